@@ -1,0 +1,3 @@
+# Mail redirection
+
+An HTTP service for dated mail forwarding orders. SPEC.md says what it's for.

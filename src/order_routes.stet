@@ -1,0 +1,43 @@
+// The routes for filing and handling orders.
+import error
+import json { Json }
+import time { Date }
+import server/http { Created, Reply, Request, Response, SignedIn }
+import server/verbs { Verbs }
+import ./envelope { Address, Name }
+import ./order { Order }
+import ./state { database }
+
+pub fn add_routes(edit router: http.Router<Text>) { router.write("POST /orders", file) }
+
+// Replies have their own type, so that a field added to the stored Order isn't sent by accident.
+data OrderView is Json {
+  id: Text,
+  status: Text,
+  filed_by: Text,
+  people: List<Name>,
+  from: Address,
+  to: Address,
+  first_day: Date,
+  last_day: Date,
+}
+
+fn view(id: Str, order: Order) -> OrderView {
+  Order { filed_by, people, from, to, first_day, last_day, status } = order
+  OrderView { id, status: status.name, filed_by, people, from, to, first_day, last_day }
+}
+
+type Names = List<Name> where 1 <= it.size <= 50, "must name 1 to 50 people"
+
+data NewOrder is Json { people: Names, from: Address, to: Address, first_day: Date, last_day: Date }
+
+fn file(caller: SignedIn<Text>, request: Request, new: NewOrder) -> Response {
+  NewOrder { people, from, to, first_day, last_day } = new
+  error.check(first_day <= last_day, "The last day is before the first.", code: "dates_reversed")
+  error.check(from != to, "The new address is the same as the old.", code: "same_address")
+
+  database.write(request, caller, (state, tx) => {
+    order = Order { filed_by: tx.user_id, people, from, to, first_day, last_day }
+    Created(view(state.file(edit tx, order), order)).respond()
+  })
+}

@@ -1,0 +1,22 @@
+// Values that the tests share.
+import time { Date }
+import ./envelope { Address }
+import ./order { Order }
+
+pub fn march(day: Int) -> Date { Date.of(2027, 3, day) else panic("March has no such day") }
+
+pub fn house(number: Int) -> Address {
+  Address { street: "{number} Elm Road", postcode: "AB1 2CD" }
+}
+
+// Ann's pending order, from house 1 to house 2 for the 10th to the 20th.
+pub fn anns_order() -> Order {
+  Order {
+    filed_by: "ann",
+    people: ["Ann Lee"],
+    from: house(1),
+    to: house(2),
+    first_day: march(10),
+    last_day: march(20),
+  }
+}

@@ -1,0 +1,48 @@
+// The stored data, and the rules that every change has to follow. The table is private, so routes
+// reach an order only through access.stet.
+part access
+
+import server/saved_state { Tx }
+import server/store
+import ./order { Order }
+
+const max_orders_per_account = 1_000
+
+data OrderIndexes { filer: store.Index<Text> }
+
+OrderIndexes is store.Indexes<Text, Order> {
+  fn add_keys(edit self, _id: Text, order: Order) { @filer.add(order.filed_by) }
+}
+
+pub type State { orders: store.Table<Text, Order, store.InMemory, OrderIndexes> = store.Table() }
+pub State is store.Tables
+
+pub const database = saved_state.Database<State>.new()
+
+pub State is saved_state.Stored {
+  keeps_members = true
+
+  // This runs after every change, whichever route made it. If a rule is broken, nothing is saved.
+  fn rules(before: State, after: State, edit tx: Tx) {
+    State { orders } = after
+
+    filed_honestly = orders.all_changes(before.orders, (_, was, now) => match (was, now) {
+      (none, some(order)) => order.filed_by == tx.user_id
+      else => true
+    })
+
+    tx.guard_rule("a new order belongs to whoever filed it", filed_honestly)
+
+    // A request may break this rule, so it has a message, and gets 409.
+    within_quota = orders.all_new_values(
+      before.orders,
+      order => order.filed_by,
+      filer => orders.count_by(it => it.filer, filer) <= max_orders_per_account,
+    )
+    tx.guard_rule(
+      "an account has at most 1,000 orders",
+      within_quota,
+      message: "You have filed too many orders.",
+    )
+  }
+}
