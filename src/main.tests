@@ -1,8 +1,10 @@
 // These tests run the real server on a simulated network, disk and clock.
 import json
+import tasks
 import server/access_test { Customer }
 import server/request_search
-import server/scenarios { TestClient, anonymous, as_user }
+import server/scenarios { Reply, TestClient, anonymous, as_user }
+import server/two_worlds
 import ./samples { house, march }
 
 fn with_server(scene: fn()) { scenarios.run(main, scene) }
@@ -26,6 +28,9 @@ fn move(people: List<Text>, from: Int, to: Int, first: Int = 10, last: Int = 20)
     .put("last_day", march(last))
     .finish()
 }
+
+// Files an order, and returns its id.
+fn file(resident: TestClient, order: Str) -> Text { resident.post("/orders", order).text_at("id") }
 
 // ## Filing
 
@@ -54,6 +59,42 @@ test "an order that makes no sense is refused" with scenarios {
   })
 }
 
+test "a resident reads their own orders, a page at a time, and nobody else's" with scenarios {
+  with_server(() => {
+    (ann, bo) = (sign_up("ann"), sign_up("bo"))
+    ids = [2, 3, 4].map(to => file(ann, move(["Ann Lee"], 1, to)))
+    expect ann.get("/orders/{ids[1]}").text_at("to.street") == "3 Elm Road"
+    expect bo.get("/orders/{ids[1]}").status() == 404
+      and bo.get("/orders").int_at("orders.size") == 0
+
+    first = ann.get("/orders?limit=2")
+    expect first.int_at("orders.size") == 2 and first.text_at("orders.0.id") == ids[0]
+    rest = ann.get("/orders?cursor={first.text_at("next")}")
+    expect rest.int_at("orders.size") == 1 and rest.text_at("orders.0.id") == ids[2]
+  })
+}
+
+fn file_once(resident: TestClient, key: Int) -> Reply {
+  resident.with_header("idempotency-key", "key-{key}").post("/orders", move(["Ann Lee"], 1, 2))
+}
+
+// This runs many times, each with a different fault: a crash, a power loss or a bad disk.
+test "whatever fails, an acknowledged order is kept and a retry doesn't file it twice"
+    with scenarios {
+  with_server(() => {
+    ann = sign_up("ann")
+    replies = simulate(() => tasks.map_index(3, key => file_once(ann, key)))
+    saved = ann.get("/orders")
+    for reply in replies {
+      if reply.end is :status(201) { expect saved.contains(reply.text_at("id")) }
+    }
+
+    retries = tasks.map_index(3, key => file_once(ann, key))
+    expect retries.all(reply => reply.status() == 201)
+    expect ann.get("/orders").int_at("orders.size") == 3
+  })
+}
+
 // ## Every route
 
 // The tests below find each route by themselves. If one of them can't make a request work,
@@ -71,4 +112,15 @@ test "each route keeps residents apart" with scenarios {
 
 test "no sequence of requests breaks a rule" (seed: request_search.Seed) with scenarios {
   request_search.run(with_server, seed, set_up_customer)
+}
+
+test "no other resident can tell that Ann is moving" with scenarios {
+  two_worlds.run(with_server, worlds => {
+    (ann, bo) = (set_up_customer("ann").people[0], set_up_customer("bo").people[0])
+    _ = worlds.secretly(
+      owner: ann,
+      outsiders: [bo, anonymous()],
+      () => ann.post("/orders", move(["Ann Lee"], 2, 3)),
+    )
+  })
 }

@@ -3,12 +3,17 @@ import error
 import json { Json }
 import time { Date }
 import server/http { Created, Reply, Request, Response, SignedIn }
+import server/store
 import server/verbs { Verbs }
 import ./envelope { Address, Name }
 import ./order { Order }
-import ./state { database }
+import ./state { database, Paging }
 
-pub fn add_routes(edit router: http.Router<Text>) { router.write("POST /orders", file) }
+pub fn add_routes(edit router: http.Router<Text>) {
+  router.write("POST /orders", file)
+  router.read("GET /orders", list_own)
+  router.read("GET /orders/:id", show)
+}
 
 // Replies have their own type, so that a field added to the stored Order isn't sent by accident.
 data OrderView is Json {
@@ -40,4 +45,19 @@ fn file(caller: SignedIn<Text>, request: Request, new: NewOrder) -> Response {
     order = Order { filed_by: tx.user_id, people, from, to, first_day, last_day }
     Created(view(state.file(edit tx, order), order)).respond()
   })
+}
+
+fn show(caller: SignedIn<Text>, request: Request, id: Str) -> OrderView {
+  database.read(request, state => view(id, state.order(caller, id)))
+}
+
+data OrderList { orders: List<OrderView>, next: Text? }
+OrderList is Json { writes_null = true }
+
+fn list_of(page: store.Page<(Text, Order)>) -> OrderList {
+  OrderList { orders: page.items.map(((id, order)) => view(id, order)), next: page.next }
+}
+
+fn list_own(caller: SignedIn<Text>, request: Request, paging: Paging) -> OrderList {
+  database.read(request, state => list_of(state.own_orders(caller, paging)))
 }

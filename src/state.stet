@@ -2,6 +2,8 @@
 // reach an order only through access.stet.
 part access
 
+import error
+import server/http { SignedIn }
 import server/saved_state { Tx }
 import server/store
 import ./order { Order }
