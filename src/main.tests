@@ -52,6 +52,9 @@ test "an order that makes no sense is refused" with scenarios {
     expect ann.post("/orders", move(["Ann Lee"], 1, 1)).text_at("error") == "same_address"
     expect ann.post("/orders", move(["Ann Lee"], 1, 2, 11, 10)).text_at("error") == "dates_reversed"
     expect ann.post("/orders", move(["Ann Lee"], 1, 2, 10, 10)).status() == 201
+    expect ann.post("/orders", move(["Ann Lee", "ANN LEE"], 1, 2)).text_at("error") == "named_twice"
+    respelled = move(["Ann Lee"], 1, 2).replace("2 Elm Road", "1, ELM ROAD")
+    expect ann.post("/orders", respelled).text_at("error") == "same_address"
     expect ann.post("/orders", move([], 1, 2)).status() == 400
     expect ann.post("/orders", move([" "], 1, 2)).status() == 400
     expect ann.post("/orders", move(List.filled_by(51, i => "Lee {i}"), 1, 2)).status() == 400

@@ -5,7 +5,7 @@ import time { Date }
 import server/http { Created, Reply, Request, Response, SignedIn }
 import server/store
 import server/verbs { Verbs }
-import ./envelope { Address, Name }
+import ./envelope { Address, Name, Person, Place }
 import ./order { Order }
 import ./state { database, Paging }
 
@@ -28,8 +28,16 @@ data OrderView is Json {
 }
 
 fn view(id: Str, order: Order) -> OrderView {
-  Order { filed_by, people, from, to, first_day, last_day, status } = order
-  OrderView { id, status: status.name, filed_by, people, from, to, first_day, last_day }
+  OrderView {
+    id,
+    status: order.status.name,
+    filed_by: order.filed_by,
+    people: order.people.map(person => person.name),
+    from: order.from.address,
+    to: order.to.address,
+    first_day: order.first_day,
+    last_day: order.last_day,
+  }
 }
 
 type Names = List<Name> where 1 <= it.size <= 50, "must name 1 to 50 people"
@@ -37,9 +45,13 @@ type Names = List<Name> where 1 <= it.size <= 50, "must name 1 to 50 people"
 data NewOrder is Json { people: Names, from: Address, to: Address, first_day: Date, last_day: Date }
 
 fn file(caller: SignedIn<Text>, request: Request, new: NewOrder) -> Response {
-  NewOrder { people, from, to, first_day, last_day } = new
+  (from, to) = (Place(new.from), Place(new.to))
+  (first_day, last_day) = (new.first_day, new.last_day)
+  people = new.people.map(name => Person(name))
+  are_distinct = Set.of(people.map(person => person.key)).size == people.size
+  error.check(are_distinct, "Someone is named twice.", code: "named_twice")
   error.check(first_day <= last_day, "The last day is before the first.", code: "dates_reversed")
-  error.check(from != to, "The new address is the same as the old.", code: "same_address")
+  error.check(from.key != to.key, "The new address is the same as the old.", code: "same_address")
 
   database.write(request, caller, (state, tx) => {
     order = Order { filed_by: tx.user_id, people, from, to, first_day, last_day }

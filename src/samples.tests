@@ -1,6 +1,6 @@
 // Values that the tests share.
 import time { Date }
-import ./envelope { Address }
+import ./envelope { Address, Person, Place }
 import ./order { Order }
 
 pub fn march(day: Int) -> Date { Date.of(2027, 3, day) else panic("March has no such day") }
@@ -13,9 +13,9 @@ pub fn house(number: Int) -> Address {
 pub fn anns_order() -> Order {
   Order {
     filed_by: "ann",
-    people: ["Ann Lee"],
-    from: house(1),
-    to: house(2),
+    people: [Person("Ann Lee")],
+    from: Place(house(1)),
+    to: Place(house(2)),
     first_day: march(10),
     last_day: march(20),
   }

@@ -1,0 +1,37 @@
+fn is_same_person(a: Name, b: Name) -> Bool { Person(a).key == Person(b).key }
+
+fn key_of(street: Street, postcode: Postcode) -> Text { Place(Address { street, postcode }).key }
+
+test "a name is the same however it's typed" {
+  expect is_same_person(
+    "Ann Lee",
+    each("ANN LEE", " ann \u{a0} lee ", "Ann Lee.", "An\u{200b}n Lee"),
+  )
+  expect is_same_person("Ren\u{e9}e O'Neil-Day", "RENE\u{301}E O\u{2019}NEIL\u{2013}DAY")
+  expect is_same_person("Tom Lee, Jr.", "Tom Lee Jr")
+}
+
+test "a relative is a different person" {
+  relative = each("Cy Lee", "Lee", "A. Lee", "Anna Lee", "Ann Lee Jr", "Ann B. Lee", "\u{c1}nn Lee")
+  expect not is_same_person("Ann Lee", relative)
+}
+
+test "an address is the same however it's typed" {
+  expect key_of("Flat 2, 1 Elm Rd.", "AB1 2CD") == key_of("flat 2  1 ELM RD", "ab12cd")
+}
+
+test "a neighbor's address is different" {
+  street =
+    each("1 2 Elm Road", "1-2 Elm Road", "1.2 Elm Road", "12a Elm Road", "Flat 1, 12 Elm Road")
+  expect key_of("12 Elm Road", "AB1") != key_of(street, "AB1")
+  expect key_of("12 Elm Road", "AB1") != key_of("12 Elm Road", "AB2")
+  expect key_of("Elm Road 1", "23") != key_of("Elm Road 12", "3")
+}
+
+test "a name has to be one readable line" {
+  unreadable = each("", " ", ".,", "\u{200b}", "\u{3164}", "Ann\nLee", "Ann \u{202e}eeL")
+  expect Name.of(unreadable) is none
+  expect Name.of("\u{e9}".repeat(200)) is not none and Name.of("a".repeat(201)) is none
+}
+
+test "no name has an empty key" (name: Name) { expect not Person(name).key.is_empty() }
