@@ -1,11 +1,18 @@
-// Signing up, and logging in and out. Accounts are never removed, since orders refer to them.
-import server/http { Anyone, NoLimit, Request, Response, SignedIn }
-import server/members
+// Signing up, logging in and appointing staff. Accounts are never removed, since orders refer to
+// them.
+import error
+import json { Json }
+import server/http { Anyone, NoLimit, Request, Response, SignedIn, Staff }
+import server/members { Member }
 import server/verbs { Verbs }
-import ./state { database }
+import ./roles { Role }
+import ./state { database, Paging }
 
+// To the library, `Staff` is whoever may manage accounts, which here is only a postmaster.
 pub fn add_routes(edit router: http.Router<Text>) {
   router.write("POST /logout", log_out)
+  router.read("GET /accounts", list)
+  router.write("PUT /accounts/:id/role", appoint)
 
   // These hash a password, so they get a longer time limit.
   router.with(members.slow, group => {
@@ -14,15 +21,45 @@ pub fn add_routes(edit router: http.Router<Text>) {
   })
 }
 
-// server/members limits these two itself.
+data AccountView is Json { id: Text, name: Text, role: Role }
+
+fn view(member: Member) -> AccountView {
+  AccountView { id: member.id, name: member.name, role: Role.at_level(member.role) }
+}
+
+// server/members limits these two itself, and adds the token to their replies.
 fn join(_: Anyone<NoLimit>, request: Request) -> Response {
-  members.sign_up_by_name(request, database)
+  login = members.login_in(request, "name")
+  members.sign_up_and_log_in(request, login, database, (_, member) => {
+    http.json_of(201, view(member.to_member()))
+  })
 }
 
 fn log_in(_: Anyone<NoLimit>, request: Request) -> Response {
-  members.log_in_by_name(request, database)
+  login = members.login_in(request, "name")
+  members.log_in(request, login, database, (_, member) => http.json_of(200, view(member)))
 }
 
 fn log_out(caller: SignedIn<Text>, request: Request) -> Response {
   members.log_out(request, caller, database)
+}
+
+data AccountList { accounts: List<AccountView>, next: Text? }
+AccountList is Json { writes_null = true }
+
+fn list(_: Staff<Text>, paging: Paging) -> AccountList {
+  page = database.members().list(paging.cursor, paging.limit)
+  AccountList { accounts: page.items.map(member => view(member)), next: page.next }
+}
+
+// One postmaster can't dismiss another, so appointing one by mistake couldn't be undone.
+type GivenRole = Role where it is not :postmaster, "must be resident, sorter or clerk"
+
+data Appointment is Json { role: GivenRole }
+
+fn appoint(postmaster: Staff<Text>, request: Request, id: Str, new: Appointment) -> Response {
+  database.write(request, postmaster, (_, tx) => {
+    members.set_role(edit tx, id, new.role.level, members.as_staff(postmaster), database)
+    http.json_of(200, view(error.found(tx.members.get(id))))
+  })
 }

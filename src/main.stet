@@ -10,6 +10,7 @@ import server/members
 import server/saved_state
 import ./accounts
 import ./order_routes
+import ./roles { Role }
 import ./state { database }
 
 fn add_routes(edit router: http.Router<Text>) {
@@ -30,12 +31,20 @@ fn main() {
 
   http_config = http.Config {
     max_body: 65_536,
+    staff_role: Role.postmaster.level,
     logged_params: ["id"],  // The log shows each write's :id, so it mustn't be a secret.
   }
 
   // Check the settings first, since opening the data may upgrade it, and that can't be undone.
   http_config.validate(host)
   with saved_state.Store = database.open() {
+    members.add_admin_from_env(
+      "POSTMASTER_NAME",
+      "POSTMASTER_PASSWORD",
+      database,
+      role: Role.postmaster.level,
+    )
+
     // Up to four cores serve requests. They share what's provided above, and each has its own
     // copy of anything that's created inside this call.
     cores.each(config.core_count(port), _ => {

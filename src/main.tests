@@ -7,7 +7,9 @@ import server/scenarios { Reply, TestClient, anonymous, as_user }
 import server/two_worlds
 import ./samples { house, march }
 
-fn with_server(scene: fn()) { scenarios.run(main, scene) }
+fn with_server(scene: fn()) {
+  scenarios.run(main, settings: ["POSTMASTER_NAME=pat", "POSTMASTER_PASSWORD=pat password"], scene)
+}
 
 fn sign_up(name: Str) -> TestClient {
   as_user(name).with_login(anonymous().post("/join", "name={name}&password={name}+password", :form))
@@ -16,6 +18,21 @@ fn sign_up(name: Str) -> TestClient {
 fn log_in(name: Str) -> TestClient {
   as_user(name)
     .with_login(anonymous().post("/login", "name={name}&password={name}+password", :form))
+}
+
+fn set_role(by: TestClient, account_id: Str, role: Str) -> Reply {
+  by.put("/accounts/{account_id}/role", json.object().put("role", role).finish())
+}
+
+fn account_id(name: Str) -> Text {
+  anonymous().post("/login", "name={name}&password={name}+password", :form).text_at("id")
+}
+
+// Signs someone up, and has the postmaster give them a role.
+fn hire(name: Str, role: Str) -> TestClient {
+  client = sign_up(name)
+  expect set_role(log_in("pat"), account_id(name), role).text_at("role") == role
+  client
 }
 
 // The body of an order between two houses, for some days in March.
@@ -31,6 +48,29 @@ fn move(people: List<Text>, from: Int, to: Int, first: Int = 10, last: Int = 20)
 
 // Files an order, and returns its id.
 fn file(resident: TestClient, order: Str) -> Text { resident.post("/orders", order).text_at("id") }
+
+// ## Accounts
+
+test "everyone joins as a resident, and only the postmaster appoints staff" with scenarios {
+  with_server(() => {
+    joined = anonymous().post("/join", `{"name":"ann","password":"ann password","role":"clerk"}`)
+    expect joined.status() == 201 and joined.text_at("role") == "resident"
+
+    ann_id = joined.text_at("id")
+    for other in [log_in("ann"), hire("sam", "sorter"), hire("cleo", "clerk")] {
+      expect set_role(other, ann_id, "sorter").status() == 403
+      expect other.get("/accounts").status() == 403
+    }
+
+    pat = log_in("pat")
+    expect set_role(pat, ann_id, "postmaster").status() == 400
+    expect set_role(pat, account_id("pat"), "clerk").status() == 403
+    expect set_role(pat, "nobody", "clerk").status() == 404
+    first = pat.get("/accounts?limit=3")
+    expect first.int_at("accounts.size") == 3
+    expect pat.get("/accounts?cursor={first.text_at("next")}").int_at("accounts.size") == 1
+  })
+}
 
 // ## Filing
 
@@ -105,7 +145,12 @@ test "whatever fails, an acknowledged order is kept and a retry doesn't file it 
 fn set_up_customer(name: Str) -> Customer {
   (owner, spare) = (sign_up(name), log_in(name))
   expect owner.post("/orders", move(["{name} Lee"], 1, 2)).status() == 201
-  Customer { people: [owner], leavers: [(spare, spare.new_request("POST", "/logout", ""))] }
+  Customer {
+    people: [owner],
+    staff: [log_in("pat")],
+    staff_only: ["/accounts/*"],
+    leavers: [(spare, spare.new_request("POST", "/logout", ""))],
+  }
 }
 
 test "each route keeps residents apart" with scenarios {
