@@ -1,6 +1,52 @@
 // Who may do what with the stored orders. Handlers don't test the caller themselves.
 part of state
 
+// Who is asking. The fields are private, so a handler can't make one up.
+pub check Actor { id: Text, role: Role }
+
+pub fn reader(caller: SignedIn<Text>) -> Actor {
+  Actor { id: caller.id, role: Role.at_level(caller.role) }
+}
+
+fn writer(tx: Tx) -> Actor { Actor { id: tx.user_id, role: Role.at_level(tx.role) } }
+
+fn Actor.must_be_clerk(self) {
+  if @role is not :clerk {
+    fail error.forbidden("Only a clerk may do that.", code: "not_allowed")
+  }
+}
+
+// ## Reading
+
+// An order is for its filer and the clerks. Anyone else gets 404, as if it didn't exist.
+pub fn State.order(self, actor: Actor, id: Str) -> Order {
+  claim if succeeds { result.filed_by == actor.id or actor.role is :clerk }
+
+  order = error.found(@orders.get(id))
+  if order.filed_by != actor.id and actor.role is not :clerk { fail error.not_found() }
+  order
+}
+
+pub type PageSize = Int where 1 <= it <= 200
+pub data Paging is http.Query { cursor: Text = "", limit: PageSize = 50 }
+
+// The orders that the actor filed, with their ids, oldest first.
+pub fn State.own_orders(self, actor: Actor, paging: Paging) -> store.Page<(Text, Order)> {
+  rows = @orders.all_with_key(it => it.filer, actor.id)
+  rows.page(paging.cursor, paging.limit, (id, order) => (copy id, copy order))
+}
+
+// The orders that are waiting for a clerk, oldest first.
+pub fn State.queue(self, actor: Actor, paging: Paging) -> store.Page<(Text, Order)> {
+  claim if succeeds { actor.role is :clerk }
+
+  actor.must_be_clerk()
+  rows = @orders.all_with_key(it => it.status, Status.pending.name)
+  rows.page(paging.cursor, paging.limit, (id, order) => (copy id, copy order))
+}
+
+// ## Changing
+
 // Anyone who's signed in may file an order, since staff move house too. Returns the order's id.
 pub fn State.file(edit self, edit tx: Tx, take order: Order) -> Text {
   id = tx.new_id()
@@ -8,20 +54,39 @@ pub fn State.file(edit self, edit tx: Tx, take order: Order) -> Text {
   id
 }
 
-// Someone else's order gets 404, as if it didn't exist.
-pub fn State.order(self, caller: SignedIn<Text>, id: Str) -> Order {
-  claim if succeeds { result.filed_by == caller.id }
+pub fn State.withdraw(edit self, tx: Tx, id: Str) -> Order {
+  var order = @order(writer(tx), id)
+  if order.filed_by != tx.user_id {
+    fail error.forbidden("Only its filer may withdraw an order.", code: "not_allowed")
+  }
 
-  order = error.found(@orders.get(id))
-  if order.filed_by != caller.id { fail error.not_found() }
+  must_be_pending(order)
+  order.status = :withdrawn
+  @orders.put(id, order)
   order
 }
 
-pub type PageSize = Int where 1 <= it <= 200
-pub data Paging is http.Query { cursor: Text = "", limit: PageSize = 50 }
+pub fn State.reject(edit self, tx: Tx, id: Str, reason: Reason) -> Order {
+  var order = @order_to_decide(writer(tx), id)
+  order.status = :rejected
+  order.decision = Decision { clerk: tx.user_id, at: tx.now, reason }
+  @orders.put(id, order)
+  order
+}
 
-// The orders that the caller filed, with their ids, oldest first.
-pub fn State.own_orders(self, caller: SignedIn<Text>, paging: Paging) -> store.Page<(Text, Order)> {
-  rows = @orders.all_with_key(it => it.filer, caller.id)
-  rows.page(paging.cursor, paging.limit, (id, order) => (copy id, copy order))
+fn State.order_to_decide(self, actor: Actor, id: Str) -> Order {
+  actor.must_be_clerk()
+  order = @order(actor, id)
+  if order.filed_by == actor.id {
+    fail error.forbidden("Another clerk has to decide on your own order.", code: "own_order")
+  }
+
+  must_be_pending(order)
+  order
+}
+
+fn must_be_pending(order: Order) {
+  if order.status is not :pending {
+    fail error.conflict("The order is already {order.status}.", code: "not_pending")
+  }
 }

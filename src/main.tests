@@ -138,17 +138,67 @@ test "whatever fails, an acknowledged order is kept and a retry doesn't file it 
   })
 }
 
+// ## Deciding
+
+fn reject(clerk: TestClient, id: Str) -> Reply {
+  clerk.post("/orders/{id}/reject", `{"reason":"No proof of address."}`)
+}
+
+test "a clerk rejects an order from the queue, and its filer is told why" with scenarios {
+  with_server(() => {
+    (ann, cleo) = (sign_up("ann"), hire("cleo", "clerk"))
+    ids = [2, 3].map(to => file(ann, move(["Ann Lee"], 1, to)))
+    expect cleo.get("/queue").text_at("orders.0.id") == ids[0]
+    expect reject(cleo, ids[0]).text_at("decided_by") == account_id("cleo")
+
+    rejected = ann.get("/orders/{ids[0]}")
+    expect rejected.text_at("status") == "rejected"
+      and rejected.text_at("reason") == "No proof of address."
+    queue = cleo.get("/queue")
+    expect queue.int_at("orders.size") == 1 and queue.text_at("orders.0.id") == ids[1]
+    expect reject(cleo, ids[0]).text_at("error") == "not_pending"
+  })
+}
+
+test "only its filer withdraws an order, and only while it's pending" with scenarios {
+  with_server(() => {
+    (ann, cleo) = (sign_up("ann"), hire("cleo", "clerk"))
+    id = file(ann, move(["Ann Lee"], 1, 2))
+    expect sign_up("bo").post("/orders/{id}/withdraw", "").status() == 404
+    expect cleo.post("/orders/{id}/withdraw", "").status() == 403
+    expect ann.post("/orders/{id}/withdraw", "").text_at("status") == "withdrawn"
+    expect ann.post("/orders/{id}/withdraw", "").text_at("error") == "not_pending"
+    expect reject(cleo, id).text_at("error") == "not_pending"
+  })
+}
+
+test "only a clerk decides, and never on their own order" with scenarios {
+  with_server(() => {
+    (ann, cleo, dismissed) = (sign_up("ann"), hire("cleo", "clerk"), hire("dev", "clerk"))
+    expect set_role(log_in("pat"), account_id("dev"), "resident").status() == 200
+    id = file(ann, move(["Ann Lee"], 1, 2))
+    for other in [ann, hire("sam", "sorter"), log_in("pat"), dismissed] {
+      expect reject(other, id).status() == 403 and other.get("/queue").status() == 403
+    }
+
+    own = file(cleo, move(["Cleo Diaz"], 3, 4))
+    expect reject(cleo, own).text_at("error") == "own_order"
+  })
+}
+
 // ## Every route
 
 // The tests below find each route by themselves. If one of them can't make a request work,
 // send that route one here.
 fn set_up_customer(name: Str) -> Customer {
   (owner, spare) = (sign_up(name), log_in(name))
-  expect owner.post("/orders", move(["{name} Lee"], 1, 2)).status() == 201
+  clerk = hire("{name}-clerk", "clerk")
+  ids = [2, 3].map(to => file(owner, move(["{name} Lee"], 1, to)))
+  expect reject(clerk, ids[0]).status() == 200
   Customer {
     people: [owner],
-    staff: [log_in("pat")],
-    staff_only: ["/accounts/*"],
+    staff: [log_in("pat"), clerk],
+    staff_only: ["/accounts/*", "/queue", "/orders/:id/reject"],
     leavers: [(spare, spare.new_request("POST", "/logout", ""))],
   }
 }

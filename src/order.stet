@@ -1,8 +1,15 @@
 // One forwarding order, and the steps in its life.
+import json { Json }
 import time { Date }
 import ./envelope { Person, Place }
 
-pub type Status = pending
+pub type Status = pending | rejected | withdrawn
+pub Status is Json
+
+pub type Reason = Text where not it.is_blank() and it.char_count() <= 1_000
+
+// What a clerk did with an order. Only a rejection has a reason.
+pub data Decision { clerk: Text, at: Moment, reason: Reason? = none }
 
 // The order runs from `first_day` to `last_day`, and includes both.
 pub data Order {
@@ -13,4 +20,10 @@ pub data Order {
   first_day: Date,
   last_day: Date,
   status: Status = :pending,
+  decision: Decision? = none,
+}
+
+// Whether this is what was filed as `original`, whatever has been decided since.
+pub fn Order.has_terms_of(self, original: Order) -> Bool {
+  self == Order { ..original, status: @status, decision: @decision }
 }

@@ -6,37 +6,46 @@ import server/http { Created, Reply, Request, Response, SignedIn }
 import server/store
 import server/verbs { Verbs }
 import ./envelope { Address, Name, Person, Place }
-import ./order { Order }
-import ./state { database, Paging }
+import ./order { Order, Reason, Status }
+import ./state { database, Paging, reader }
 
 pub fn add_routes(edit router: http.Router<Text>) {
   router.write("POST /orders", file)
   router.read("GET /orders", list_own)
   router.read("GET /orders/:id", show)
+  router.write("POST /orders/:id/withdraw", withdraw)
+  router.read("GET /queue", list_pending)
+  router.write("POST /orders/:id/reject", reject)
 }
 
 // Replies have their own type, so that a field added to the stored Order isn't sent by accident.
 data OrderView is Json {
   id: Text,
-  status: Text,
+  status: Status,
   filed_by: Text,
   people: List<Name>,
   from: Address,
   to: Address,
   first_day: Date,
   last_day: Date,
+  decided_by: Text?,
+  decided_at: Moment?,
+  reason: Reason?,
 }
 
 fn view(id: Str, order: Order) -> OrderView {
   OrderView {
     id,
-    status: order.status.name,
+    status: order.status,
     filed_by: order.filed_by,
     people: order.people.map(person => person.name),
     from: order.from.address,
     to: order.to.address,
     first_day: order.first_day,
     last_day: order.last_day,
+    decided_by: order.decision?.clerk,
+    decided_at: order.decision?.at,
+    reason: order.decision?.reason,
   }
 }
 
@@ -60,7 +69,7 @@ fn file(caller: SignedIn<Text>, request: Request, new: NewOrder) -> Response {
 }
 
 fn show(caller: SignedIn<Text>, request: Request, id: Str) -> OrderView {
-  database.read(request, state => view(id, state.order(caller, id)))
+  database.read(request, state => view(id, state.order(reader(caller), id)))
 }
 
 data OrderList { orders: List<OrderView>, next: Text? }
@@ -71,5 +80,25 @@ fn list_of(page: store.Page<(Text, Order)>) -> OrderList {
 }
 
 fn list_own(caller: SignedIn<Text>, request: Request, paging: Paging) -> OrderList {
-  database.read(request, state => list_of(state.own_orders(caller, paging)))
+  database.read(request, state => list_of(state.own_orders(reader(caller), paging)))
+}
+
+fn list_pending(caller: SignedIn<Text>, request: Request, paging: Paging) -> OrderList {
+  database.read(request, state => list_of(state.queue(reader(caller), paging)))
+}
+
+fn withdraw(caller: SignedIn<Text>, request: Request, id: Str) -> Response {
+  database.write(
+    request,
+    caller,
+    (state, tx) => http.json_of(200, view(id, state.withdraw(tx, id))),
+  )
+}
+
+data Rejection is Json { reason: Reason }
+
+fn reject(caller: SignedIn<Text>, request: Request, id: Str, rejection: Rejection) -> Response {
+  database.write(request, caller, (state, tx) => {
+    http.json_of(200, view(id, state.reject(tx, id, rejection.reason)))
+  })
 }

@@ -1,7 +1,7 @@
 // Values that the tests share.
 import time { Date }
 import ./envelope { Address, Person, Place }
-import ./order { Order }
+import ./order { Decision, Order, Status }
 
 pub fn march(day: Int) -> Date { Date.of(2027, 3, day) else panic("March has no such day") }
 
@@ -19,4 +19,8 @@ pub fn anns_order() -> Order {
     first_day: march(10),
     last_day: march(20),
   }
+}
+
+pub fn decided(order: Order, status: Status, by: Str = "cleo") -> Order {
+  Order { ..order, status, decision: Decision { clerk: by, at: Moment.epoch() } }
 }

@@ -6,14 +6,18 @@ import error
 import server/http { SignedIn }
 import server/saved_state { Tx }
 import server/store
-import ./order { Order }
+import ./order { Decision, Order, Reason, Status }
+import ./roles { Role }
 
 const max_orders_per_account = 1_000
 
-data OrderIndexes { filer: store.Index<Text> }
+data OrderIndexes { filer: store.Index<Text>, status: store.Index<Text> }
 
 OrderIndexes is store.Indexes<Text, Order> {
-  fn add_keys(edit self, _id: Text, order: Order) { @filer.add(order.filed_by) }
+  fn add_keys(edit self, _id: Text, order: Order) {
+    @filer.add(order.filed_by)
+    @status.add(order.status.name)
+  }
 }
 
 pub type State { orders: store.Table<Text, Order, store.InMemory, OrderIndexes> = store.Table() }
@@ -29,11 +33,29 @@ pub State is saved_state.Stored {
     State { orders } = after
 
     filed_honestly = orders.all_changes(before.orders, (_, was, now) => match (was, now) {
-      (none, some(order)) => order.filed_by == tx.user_id
+      (none, some(order)) => order.status is :pending and order.filed_by == tx.user_id
       else => true
     })
 
-    tx.guard_rule("a new order belongs to whoever filed it", filed_honestly)
+    tx.guard_rule("a new order is pending, and belongs to whoever filed it", filed_honestly)
+
+    terms_stand = orders.all_changes(before.orders, (_, was, now) => match (was, now) {
+      (some(earlier), some(order)) => order.has_terms_of(earlier)
+      (some(_), none) => false
+      (none, _) => true
+    })
+
+    tx.guard_rule("an order is never removed, and its terms never change", terms_stand)
+
+    settled_properly = orders.all_changes(before.orders, (_, was, now) => match (was, now) {
+      (some(earlier), some(order)) => may_settle(tx, earlier, order)
+      else => true
+    })
+
+    tx.guard_rule(
+      "an order is settled once: by its filer if withdrawn, or else by another clerk",
+      settled_properly,
+    )
 
     // A request may break this rule, so it has a message, and gets 409.
     within_quota = orders.all_new_values(
@@ -47,4 +69,13 @@ pub State is saved_state.Stored {
       message: "You have filed too many orders.",
     )
   }
+}
+
+// Whether this change may give `order` its status and its decision.
+fn may_settle(tx: Tx, earlier: Order, order: Order) -> Bool {
+  if order.status == earlier.status { return order.decision == earlier.decision }
+  if earlier.status is not :pending { return false }
+  is_filer = earlier.filed_by == tx.user_id
+  if order.status is :withdrawn { return is_filer }
+  tx.role == Role.clerk.level and not is_filer and order.decision?.clerk == tx.user_id
 }

@@ -1,19 +1,37 @@
 // These tests break each rule in `State.rules` on purpose. The routes never do, so nothing else
 // would notice if a rule were weakened or removed.
-import ./samples { anns_order }
+import ./envelope { Person, Place }
+import ./samples { anns_order, decided, house, march }
 
 // Returns whether the rules let `user_id` make this edit to a State that has only these orders,
-// whose ids are "0", "1" and so on.
+// whose ids are "0", "1" and so on. Cleo is a clerk, and Pat is the postmaster.
 fn is_allowed(user_id: Str, orders: [Order], make_edit: fn(edit State)) -> Bool {
+  role = if user_id == "cleo" {
+    Role.clerk
+  } else if user_id == "pat" {
+    Role.postmaster
+  } else {
+    Role.resident
+  }
+
   var before = State {}
   for id, order in orders { before.orders.insert("{id}", order) }
-  var after = copy before, tx = saved_state.fake_tx(user_id, Moment.epoch())
+  var after = copy before, tx = saved_state.fake_tx(user_id, Moment.epoch(), role.level)
   make_edit(edit after)
   saved_state.run_rules(before, after, edit tx)
   tx.broken_rule is none
 }
 
-test "a new order belongs to whoever filed it" {
+fn may_replace(user_id: Str, earlier: Order, order: Order) -> Bool {
+  is_allowed(user_id, [earlier], state => state.orders.put("0", order))
+}
+
+test "a new order is pending, and belongs to whoever filed it" {
+  expect not is_allowed(
+    "ann",
+    [],
+    state => state.orders.insert("new", decided(anns_order(), :rejected)),
+  )
   expect is_allowed("ann", [], state => state.orders.insert("new", anns_order()))
   expect not is_allowed("bo", [], state => state.orders.insert("new", anns_order()))
 }
@@ -22,4 +40,37 @@ test "an account has at most 1,000 orders" {
   orders = List.filled(1_000, anns_order())
   expect is_allowed("ann", orders[1..], state => state.orders.insert("new", anns_order()))
   expect not is_allowed("ann", orders, state => state.orders.insert("new", anns_order()))
+}
+
+test "an order is never removed, and its terms never change" {
+  order = anns_order()
+  expect not is_allowed("ann", [order], state => state.orders.remove("0"))
+  altered = each(
+    Order { ..order, filed_by: "bo" },
+    Order { ..order, people: [Person("Cy Lee")] },
+    Order { ..order, from: Place(house(3)) },
+    Order { ..order, to: Place(house(3)) },
+    Order { ..order, first_day: march(9) },
+    Order { ..order, last_day: march(21) },
+  )
+  expect not may_replace(each("ann", "cleo"), order, altered)
+}
+
+test "only its filer withdraws an order" {
+  withdrawn = Order { ..anns_order(), status: :withdrawn }
+  expect may_replace("ann", anns_order(), withdrawn)
+  expect not may_replace(each("bo", "cleo"), anns_order(), withdrawn)
+}
+
+test "only a clerk decides, in their own name, once, and not on their own order" {
+  (order, status) = (anns_order(), Status.rejected)
+  expect may_replace("cleo", order, decided(order, status))
+  other = each("ann", "bo", "pat")
+  expect not may_replace(other, order, decided(order, status, by: other))
+  expect not may_replace("cleo", order, decided(order, status, by: "dev"))
+  expect not may_replace("cleo", decided(order, status), order)
+  expect not may_replace("cleo", decided(order, status, by: "dev"), decided(order, status))
+
+  own = Order { ..order, filed_by: "cleo" }
+  expect not may_replace("cleo", own, decided(own, status))
 }
