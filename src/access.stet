@@ -66,6 +66,16 @@ pub fn State.withdraw(edit self, tx: Tx, id: Str) -> Order {
   order
 }
 
+// An order that's in conflict stays pending, and this fails with the `routing.Conflict`.
+pub fn State.verify(edit self, tx: Tx, id: Str) -> Order {
+  var order = @order_to_decide(writer(tx), id)
+  if routing.conflict(@orders, order) is some(conflict) { fail conflict }
+  order.status = :verified
+  order.decision = Decision { clerk: tx.user_id, at: tx.now }
+  @orders.put(id, order)
+  order
+}
+
 pub fn State.reject(edit self, tx: Tx, id: Str, reason: Reason) -> Order {
   var order = @order_to_decide(writer(tx), id)
   order.status = :rejected

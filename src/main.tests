@@ -140,6 +140,8 @@ test "whatever fails, an acknowledged order is kept and a retry doesn't file it 
 
 // ## Deciding
 
+fn verify(clerk: TestClient, id: Str) -> Reply { clerk.post("/orders/{id}/verify", "") }
+
 fn reject(clerk: TestClient, id: Str) -> Reply {
   clerk.post("/orders/{id}/reject", `{"reason":"No proof of address."}`)
 }
@@ -157,6 +159,7 @@ test "a clerk rejects an order from the queue, and its filer is told why" with s
     queue = cleo.get("/queue")
     expect queue.int_at("orders.size") == 1 and queue.text_at("orders.0.id") == ids[1]
     expect reject(cleo, ids[0]).text_at("error") == "not_pending"
+    expect verify(cleo, ids[0]).text_at("error") == "not_pending"
   })
 }
 
@@ -178,11 +181,62 @@ test "only a clerk decides, and never on their own order" with scenarios {
     expect set_role(log_in("pat"), account_id("dev"), "resident").status() == 200
     id = file(ann, move(["Ann Lee"], 1, 2))
     for other in [ann, hire("sam", "sorter"), log_in("pat"), dismissed] {
+      expect verify(other, id).status() == 403
       expect reject(other, id).status() == 403 and other.get("/queue").status() == 403
     }
 
     own = file(cleo, move(["Cleo Diaz"], 3, 4))
+    expect verify(cleo, own).text_at("error") == "own_order"
     expect reject(cleo, own).text_at("error") == "own_order"
+  })
+}
+
+test "an order that's in conflict stays pending, and the clerk is told why" with scenarios {
+  with_server(() => {
+    (ann, cleo) = (sign_up("ann"), hire("cleo", "clerk"))
+    away = file(ann, move(["Ann Lee"], 1, 2))
+    expect verify(cleo, away).text_at("status") == "verified"
+
+    for (order, code) in [
+      (move(["Ann Lee"], 2, 1, 15, 25), "loop"),
+      (move(["Ann Lee"], 1, 3, 15, 25), "overlap"),
+    ] {
+      id = file(ann, order)
+      refusal = verify(cleo, id)
+      expect refusal.status() == 409 and refusal.text_at("error") == code
+      expect refusal.text_at("person") == "Ann Lee" and refusal.text_at("day") == "2027-03-15"
+      expect refusal.text_at("orders.0") == away
+      expect ann.get("/orders/{id}").text_at("status") == "pending"
+    }
+  })
+}
+
+// With `only: []` there are no faults, and just the order of the server's tasks changes.
+test "when three clerks verify the sides of a circle at once, one is refused" with scenarios {
+  with_server(() => {
+    ann = sign_up("ann")
+    clerks = ["cleo", "dev", "eli"].map(name => hire(name, "clerk"))
+    ids = [0, 1, 2].map(from => file(ann, move(["Ann Lee"], from, (from + 1) % 3)))
+    statuses = simulate(only: [], () => tasks.map_index(3, i => verify(clerks[i], ids[i]).status()))
+    expect statuses.sorted() == [200, 200, 409]
+  })
+}
+
+test "when an order is verified, rejected and withdrawn at once, just one of them happens"
+    with scenarios {
+  with_server(() => {
+    (ann, cleo, dev) = (sign_up("ann"), hire("cleo", "clerk"), hire("dev", "clerk"))
+    id = file(ann, move(["Ann Lee"], 1, 2))
+    replies = simulate(only: [], () => tasks.map_index(3, i => match i {
+      0 => verify(cleo, id)
+      1 => reject(dev, id)
+      else => ann.post("/orders/{id}/withdraw", "")
+    }))
+
+    expect replies.map(reply => reply.status()).sorted() == [200, 409, 409]
+    for reply in replies {
+      if reply.status() == 200 { expect ann.get("/orders/{id}").body == reply.body }
+    }
   })
 }
 
@@ -193,12 +247,13 @@ test "only a clerk decides, and never on their own order" with scenarios {
 fn set_up_customer(name: Str) -> Customer {
   (owner, spare) = (sign_up(name), log_in(name))
   clerk = hire("{name}-clerk", "clerk")
-  ids = [2, 3].map(to => file(owner, move(["{name} Lee"], 1, to)))
-  expect reject(clerk, ids[0]).status() == 200
+  ids = [2, 3, 4, 5].map(to => file(owner, move(["{name} Lee"], 1, to)))
+  expect reject(clerk, ids[0]).status() == 200 and verify(clerk, ids[1]).status() == 200
+  expect owner.post("/orders/{ids[2]}/withdraw", "").status() == 200
   Customer {
     people: [owner],
     staff: [log_in("pat"), clerk],
-    staff_only: ["/accounts/*", "/queue", "/orders/:id/reject"],
+    staff_only: ["/accounts/*", "/queue", "/orders/:id/verify", "/orders/:id/reject"],
     leavers: [(spare, spare.new_request("POST", "/logout", ""))],
   }
 }
@@ -215,10 +270,13 @@ test "no sequence of requests breaks a rule" (seed: request_search.Seed) with sc
 test "no other resident can tell that Ann is moving" with scenarios {
   two_worlds.run(with_server, worlds => {
     (ann, bo) = (set_up_customer("ann").people[0], set_up_customer("bo").people[0])
-    _ = worlds.secretly(
-      owner: ann,
-      outsiders: [bo, anonymous()],
-      () => ann.post("/orders", move(["Ann Lee"], 2, 3)),
-    )
+    cleo = hire("cleo", "clerk")
+    _ = worlds.secretly(owner: ann, outsiders: [bo, anonymous()], () => {
+      verify(cleo, file(ann, move(["Ann Lee"], 6, 7)))
+    })
+
+    // Bo guesses where she has gone, with an order that would be in conflict with hers.
+    guess = file(bo, move(["Ann Lee"], 7, 6))
+    _ = bo.post("/orders/{guess}/withdraw", "")
   })
 }

@@ -1,9 +1,9 @@
 // One forwarding order, and the steps in its life.
 import json { Json }
-import time { Date }
+import ./days { Days }
 import ./envelope { Person, Place }
 
-pub type Status = pending | rejected | withdrawn
+pub type Status = pending | verified | rejected | withdrawn
 pub Status is Json
 
 pub type Reason = Text where not it.is_blank() and it.char_count() <= 1_000
@@ -11,14 +11,12 @@ pub type Reason = Text where not it.is_blank() and it.char_count() <= 1_000
 // What a clerk did with an order. Only a rejection has a reason.
 pub data Decision { clerk: Text, at: Moment, reason: Reason? = none }
 
-// The order runs from `first_day` to `last_day`, and includes both.
 pub data Order {
   filed_by: Text,
   people: List<Person>,
   from: Place,
   to: Place,
-  first_day: Date,
-  last_day: Date,
+  days: Days,
   status: Status = :pending,
   decision: Decision? = none,
 }

@@ -5,8 +5,10 @@ import time { Date }
 import server/http { Created, Reply, Request, Response, SignedIn }
 import server/store
 import server/verbs { Verbs }
+import ./days { Days }
 import ./envelope { Address, Name, Person, Place }
 import ./order { Order, Reason, Status }
+import ./routing { Conflict }
 import ./state { database, Paging, reader }
 
 pub fn add_routes(edit router: http.Router<Text>) {
@@ -15,6 +17,7 @@ pub fn add_routes(edit router: http.Router<Text>) {
   router.read("GET /orders/:id", show)
   router.write("POST /orders/:id/withdraw", withdraw)
   router.read("GET /queue", list_pending)
+  router.write("POST /orders/:id/verify", verify)
   router.write("POST /orders/:id/reject", reject)
 }
 
@@ -41,8 +44,8 @@ fn view(id: Str, order: Order) -> OrderView {
     people: order.people.map(person => person.name),
     from: order.from.address,
     to: order.to.address,
-    first_day: order.first_day,
-    last_day: order.last_day,
+    first_day: order.days.first,
+    last_day: order.days.last,
     decided_by: order.decision?.clerk,
     decided_at: order.decision?.at,
     reason: order.decision?.reason,
@@ -55,15 +58,15 @@ data NewOrder is Json { people: Names, from: Address, to: Address, first_day: Da
 
 fn file(caller: SignedIn<Text>, request: Request, new: NewOrder) -> Response {
   (from, to) = (Place(new.from), Place(new.to))
-  (first_day, last_day) = (new.first_day, new.last_day)
+  days = Days { first: new.first_day, last: new.last_day }
   people = new.people.map(name => Person(name))
   are_distinct = Set.of(people.map(person => person.key)).size == people.size
   error.check(are_distinct, "Someone is named twice.", code: "named_twice")
-  error.check(first_day <= last_day, "The last day is before the first.", code: "dates_reversed")
+  error.check(not days.is_empty(), "The last day is before the first.", code: "dates_reversed")
   error.check(from.key != to.key, "The new address is the same as the old.", code: "same_address")
 
   database.write(request, caller, (state, tx) => {
-    order = Order { filed_by: tx.user_id, people, from, to, first_day, last_day }
+    order = Order { filed_by: tx.user_id, people, from, to, days }
     Created(view(state.file(edit tx, order), order)).respond()
   })
 }
@@ -93,6 +96,33 @@ fn withdraw(caller: SignedIn<Text>, request: Request, id: Str) -> Response {
     caller,
     (state, tx) => http.json_of(200, view(id, state.withdraw(tx, id))),
   )
+}
+
+fn verify(caller: SignedIn<Text>, request: Request, id: Str) -> Response {
+  database.write(request, caller, (state, tx) => {
+    order = state.verify(tx, id) catch Conflict(conflict) { return explain(conflict) }
+    http.json_of(200, view(id, order))
+  })
+}
+
+// The fields of any other error, and what a clerk needs to settle the conflict.
+data ConflictView is Json {
+  error: Text,
+  message: Text,
+  person: Name,
+  day: Date,
+  orders: List<Text>,
+}
+
+fn explain(conflict: Conflict) -> Response {
+  Conflict { kind, person, day, order_ids } = conflict
+  (code, message) = match kind {
+    :overlap => ("overlap", "Another order already forwards this person's mail from that address.")
+    :circle => ("loop", "This person's mail would go in a circle.")
+  }
+
+  body = ConflictView { error: code, message, person: person.name, day, orders: order_ids }
+  http.json(409, json.encode(body))
 }
 
 data Rejection is Json { reason: Reason }

@@ -1,5 +1,6 @@
 // Values that the tests share.
 import time { Date }
+import ./days { Days }
 import ./envelope { Address, Person, Place }
 import ./order { Decision, Order, Status }
 
@@ -16,8 +17,7 @@ pub fn anns_order() -> Order {
     people: [Person("Ann Lee")],
     from: Place(house(1)),
     to: Place(house(2)),
-    first_day: march(10),
-    last_day: march(20),
+    days: Days { first: march(10), last: march(20) },
   }
 }
 

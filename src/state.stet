@@ -8,19 +8,11 @@ import server/saved_state { Tx }
 import server/store
 import ./order { Decision, Order, Reason, Status }
 import ./roles { Role }
+import ./routing { Orders }
 
 const max_orders_per_account = 1_000
 
-data OrderIndexes { filer: store.Index<Text>, status: store.Index<Text> }
-
-OrderIndexes is store.Indexes<Text, Order> {
-  fn add_keys(edit self, _id: Text, order: Order) {
-    @filer.add(order.filed_by)
-    @status.add(order.status.name)
-  }
-}
-
-pub type State { orders: store.Table<Text, Order, store.InMemory, OrderIndexes> = store.Table() }
+pub type State { orders: Orders = store.Table() }
 pub State is store.Tables
 
 pub const database = saved_state.Database<State>.new()

@@ -1,5 +1,6 @@
 // These tests break each rule in `State.rules` on purpose. The routes never do, so nothing else
 // would notice if a rule were weakened or removed.
+import ./days { Days }
 import ./envelope { Person, Place }
 import ./samples { anns_order, decided, house, march }
 
@@ -30,7 +31,7 @@ test "a new order is pending, and belongs to whoever filed it" {
   expect not is_allowed(
     "ann",
     [],
-    state => state.orders.insert("new", decided(anns_order(), :rejected)),
+    state => state.orders.insert("new", decided(anns_order(), each(:verified, :rejected))),
   )
   expect is_allowed("ann", [], state => state.orders.insert("new", anns_order()))
   expect not is_allowed("bo", [], state => state.orders.insert("new", anns_order()))
@@ -50,8 +51,8 @@ test "an order is never removed, and its terms never change" {
     Order { ..order, people: [Person("Cy Lee")] },
     Order { ..order, from: Place(house(3)) },
     Order { ..order, to: Place(house(3)) },
-    Order { ..order, first_day: march(9) },
-    Order { ..order, last_day: march(21) },
+    Order { ..order, days: Days { ..order.days, first: march(9) } },
+    Order { ..order, days: Days { ..order.days, last: march(21) } },
   )
   expect not may_replace(each("ann", "cleo"), order, altered)
 }
@@ -63,7 +64,7 @@ test "only its filer withdraws an order" {
 }
 
 test "only a clerk decides, in their own name, once, and not on their own order" {
-  (order, status) = (anns_order(), Status.rejected)
+  (order, status) = (anns_order(), each(Status.verified, Status.rejected))
   expect may_replace("cleo", order, decided(order, status))
   other = each("ann", "bo", "pat")
   expect not may_replace(other, order, decided(order, status, by: other))

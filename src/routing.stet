@@ -1,0 +1,83 @@
+// Where verified orders send mail, and whether another order may join them.
+//
+// Each person's mail is routed by itself. Here a `person` or an `address` is its key.
+import time { Date }
+import server/store
+import ./days { Days }
+import ./envelope { Person, Place }
+import ./order { Order }
+
+pub type Orders = store.Table<Text, Order, store.InMemory, OrderIndexes>
+
+pub data OrderIndexes {
+  filer: store.Index<Text>,
+  status: store.Index<Text>,
+  leaving: store.Index<(Text, Text)>,  // by person and old address
+}
+
+pub OrderIndexes is store.Indexes<Text, Order> {
+  fn add_keys(edit self, _id: Text, order: Order) {
+    @filer.add(order.filed_by)
+    @status.add(order.status.name)
+
+    // Anyone can file an order in any name, so the others are left out, and can't slow a lookup.
+    if order.status is :verified {
+      for person in order.people { @leaving.add((person.key, order.from.key)) }
+    }
+  }
+}
+
+// One person's part in a verified order.
+data Leg { order_id: Text, to: Place, days: Days }
+
+fn legs_from(orders: Orders, person: Text, address: Text) -> List<Leg> {
+  rows = orders.all_with_key(it => it.leaving, (person, address)).to_list()
+  rows.map(((order_id, order)) => Leg { order_id, to: order.to, days: order.days })
+}
+
+// ## Conflicts
+
+// An overlap is two orders that take one person's mail from one address on the same day.
+pub type ConflictKind = overlap | circle
+
+// A day on which an order would conflict with these verified ones. Those in a circle are listed
+// as the mail would pass through them, from the order's new address back to its old one.
+pub data Conflict { kind: ConflictKind, person: Person, day: Date, order_ids: List<Text> }
+
+// Returns a reason why `order` can't be verified, if there is one.
+pub fn conflict(orders: Orders, order: Order) -> Conflict? {
+  for person in order.people {
+    if conflict_for(orders, order, person) is some(found) { return found }
+  }
+
+  none
+}
+
+fn conflict_for(orders: Orders, order: Order, person: Person) -> Conflict? {
+  for leg in legs_from(orders, person.key, order.from.key) {
+    shared = leg.days.shared_with(order.days)
+    if not shared.is_empty() {
+      return Conflict { kind: :overlap, person, day: shared.first, order_ids: [leg.order_id] }
+    }
+  }
+
+  way_back = try find_way(orders, person.key, order.to.key, order.from.key, order.days)
+  Conflict { kind: :circle, person, day: way_back.day, order_ids: way_back.order_ids }
+}
+
+data Way { day: Date, order_ids: List<Text> }
+
+// Looks for one of `days` on which the person's mail for `from` would pass through `to`. Each step
+// keeps only the days that all the orders so far share, so the work doesn't grow with their length.
+fn find_way(orders: Orders, person: Text, from: Text, to: Text, days: Days) -> Way? {
+  if days.is_empty() { return none }
+  if from == to { return Way { day: days.first, order_ids: [] } }
+
+  for leg in legs_from(orders, person, from) {
+    if find_way(orders, person, leg.to.key, to, days.shared_with(leg.days)) is some(rest) {
+      return Way { day: rest.day, order_ids: [leg.order_id] + rest.order_ids }
+    }
+  }
+
+  none
+}

@@ -1,0 +1,69 @@
+import ./samples { anns_order, decided, house, march }
+
+fn pending(from: Int, to: Int, first: Int, last: Int, people: List<Text> = ["Ann Lee"]) -> Order {
+  Order {
+    ..anns_order(),
+    people: people.map(name => Person(name)),
+    from: Place(house(from)),
+    to: Place(house(to)),
+    days: Days { first: march(first), last: march(last) },
+  }
+}
+
+// A table of these orders, all verified, whose ids are "0", "1" and so on.
+fn verified(list: [Order]) -> Orders {
+  var orders: Orders = store.Table()
+  for id, order in list { orders.insert("{id}", decided(order, :verified)) }
+  orders
+}
+
+test "a circle on a single day is a conflict, and going back the day after isn't" {
+  orders = verified([pending(1, 2, 10, 20)])
+  expect conflict(orders, pending(2, 1, 20, 30))
+    == Conflict { kind: :circle, person: Person("Ann Lee"), day: march(20), order_ids: ["0"] }
+  expect conflict(orders, pending(2, 1, 1, 10))?.day == march(10)
+  expect conflict(orders, pending(2, 1, 21, 30)) is none
+  expect conflict(orders, pending(2, 1, 1, 9)) is none
+}
+
+test "a circle needs one day that all of its orders share" {
+  expect conflict(verified([pending(1, 2, 1, 10), pending(2, 3, 11, 20)]), pending(3, 1, 1, 31))
+    is none
+
+  // Mail for house 2 goes to house 4 at first, and only later on round the circle.
+  orders = verified([pending(1, 2, 1, 15), pending(2, 4, 1, 14), pending(2, 3, 15, 20)])
+  expect conflict(orders, pending(3, 1, 1, 31))
+    == Conflict { kind: :circle, person: Person("Ann Lee"), day: march(15), order_ids: ["0", "2"] }
+}
+
+test "two people may swap homes, but a circle for any one of a family is a conflict" {
+  orders = verified([pending(1, 2, 10, 20)])
+  expect conflict(orders, pending(2, 1, 10, 20, ["Cy Lee"])) is none
+  expect conflict(orders, pending(2, 1, 10, 20, ["Cy Lee", "ANN LEE"]))?.person.name == "ANN LEE"
+}
+
+test "only one order at a time takes a person's mail from an address" {
+  orders = verified([pending(1, 2, 10, 20)])
+  expect conflict(orders, pending(1, each(2, 3), 20, 30))
+    == Conflict { kind: :overlap, person: Person("Ann Lee"), day: march(20), order_ids: ["0"] }
+  expect conflict(orders, pending(1, 3, 21, 30)) is none
+  expect conflict(orders, pending(1, 3, 10, 20, ["Cy Lee"])) is none
+  expect conflict(orders, pending(3, 2, 10, 20)) is none
+}
+
+test "an order that isn't verified is in nobody's way" {
+  var orders = verified([])
+  orders.insert("0", Order {
+    ..pending(1, 2, 10, 20),
+    status: each(:pending, :rejected, :withdrawn),
+  })
+
+  expect conflict(orders, each(pending(2, 1, 10, 20), pending(1, 3, 10, 20))) is none
+}
+
+test "a circle is found however far off its day is" {
+  (dawn, doom) = (Date.of(1, 1, 1) else panic("a date"), Date.of(9999, 12, 31) else panic("a date"))
+  orders = verified([Order { ..pending(1, 2, 1, 1), days: Days { first: doom, last: doom } }])
+  back = Order { ..pending(2, 1, 1, 1), days: Days { first: dawn, last: doom } }
+  expect conflict(orders, back)?.day == doom
+}
