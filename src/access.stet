@@ -45,6 +45,17 @@ pub fn State.queue(self, actor: Actor, paging: Paging) -> store.Page<(Text, Orde
   rows.page(paging.cursor, paging.limit, (id, order) => (copy id, copy order))
 }
 
+// Clerks may ask too, since they can read every order anyway.
+pub fn State.look_up(self, actor: Actor, person: Person, address: Place, day: Date) -> Chain {
+  claim succeeds == (actor.role is :sorter | :clerk)
+
+  if actor.role is not (:sorter | :clerk) {
+    fail error.forbidden("Only a sorter or a clerk may do that.", code: "not_allowed")
+  }
+
+  routing.follow(@orders, person.key, address, day)
+}
+
 // ## Changing
 
 // Anyone who's signed in may file an order, since staff move house too. Returns the order's id.

@@ -11,11 +11,13 @@ import server/saved_state
 import ./accounts
 import ./order_routes
 import ./roles { Role }
+import ./sorting_routes
 import ./state { database }
 
 fn add_routes(edit router: http.Router<Text>) {
   accounts.add_routes(edit router)
   order_routes.add_routes(edit router)
+  sorting_routes.add_routes(edit router)
   router.health("/healthz", () => true)
 }
 

@@ -3,7 +3,7 @@ import json
 import tasks
 import server/access_test { Customer }
 import server/request_search
-import server/scenarios { Reply, TestClient, anonymous, as_user }
+import server/scenarios { Reply, TestClient, anonymous, as_user, power_loss, start }
 import server/two_worlds
 import ./samples { house, march }
 
@@ -240,6 +240,69 @@ test "when an order is verified, rejected and withdrawn at once, just one of the
   })
 }
 
+// ## Sorting
+
+fn look_up(sorter: TestClient, name: Str, at: Int, day: Int) -> Reply {
+  sorter.get(
+    "/destination?name={name.percent_encode()}&street={at}+Elm+Road&postcode=ab12cd&day={march(day)}"
+  )
+}
+
+// The number of the house that the letter is delivered to.
+fn delivered(sorter: TestClient, name: Str, at: Int, day: Int) -> Int {
+  street = look_up(sorter, name, at, day).text_at("deliver_to.street")
+  street.trim_suffix(" Elm Road").to_int() else panic("every house is on Elm Road")
+}
+
+fn file_verified(resident: TestClient, clerk: TestClient, order: Str) -> Text {
+  id = file(resident, order)
+  expect verify(clerk, id).status() == 200
+  id
+}
+
+test "an order diverts the people it names, from its first day to its last" with scenarios {
+  with_server(() => {
+    (ann, cleo, sam) = (sign_up("ann"), hire("cleo", "clerk"), hire("sam", "sorter"))
+    _ = file_verified(ann, cleo, move(["Ann Lee", "Cy Lee"], 1, 2, 10, 20))
+    expect [9, 10, 20, 21].map(day => delivered(sam, "ANN LEE", 1, day)) == [1, 2, 2, 1]
+    expect delivered(sam, "Cy Lee", 1, 15) == 2 and delivered(sam, "Ann Lee", 3, 15) == 3
+    expect look_up(sam, "Di Lee", 1, 15).body
+      == `{"deliver_to":{"street":"1 Elm Road","postcode":"ab12cd"},"redirected":false,"orders":[]}`
+  })
+}
+
+test "a chain is followed as far as its orders are verified, in force and name the person"
+    with scenarios {
+  with_server(() => {
+    (ann, cleo, sam) = (sign_up("ann"), hire("cleo", "clerk"), hire("sam", "sorter"))
+    first = file_verified(ann, cleo, move(["Ann Lee", "Cy Lee"], 1, 2, 1, 31))
+    second = file_verified(ann, cleo, move(["Ann Lee"], 2, 3, 10, 20))
+    third = file(ann, move(["Ann Lee"], 3, 4, 1, 31))
+    expect [9, 10, 21].map(day => delivered(sam, "Ann Lee", 1, day)) == [2, 3, 2]
+    expect delivered(sam, "Cy Lee", 1, 15) == 2
+
+    expect verify(cleo, third).status() == 200
+    power_loss()
+    start([])
+    expect [9, 10, 21].map(day => delivered(sam, "Ann Lee", 1, day)) == [2, 4, 2]
+    reply = look_up(sam, "Ann Lee", 1, 15)
+    expect reply.json_at("redirected") == "true"
+    expect [0, 1, 2].map(i => reply.text_at("orders.{i}")) == [first, second, third]
+  })
+}
+
+test "only sorters and clerks look up, and a sorter can't read the order" with scenarios {
+  with_server(() => {
+    (ann, cleo, sam) = (sign_up("ann"), hire("cleo", "clerk"), hire("sam", "sorter"))
+    id = file_verified(ann, cleo, move(["Ann Lee"], 1, 2))
+    askers = [sam, cleo, ann, log_in("pat"), anonymous()]
+    expect askers.map(asker => look_up(asker, "Ann Lee", 1, 15).status())
+      == [200, 200, 403, 403, 401]
+    expect sam.get("/orders/{id}").status() == 404
+    expect sam.get("/destination?name=Ann+Lee&street=1+Elm+Road&postcode=ab12cd").status() == 400
+  })
+}
+
 // ## Every route
 
 // The tests below find each route by themselves. If one of them can't make a request work,
@@ -250,10 +313,13 @@ fn set_up_customer(name: Str) -> Customer {
   ids = [2, 3, 4, 5].map(to => file(owner, move(["{name} Lee"], 1, to)))
   expect reject(clerk, ids[0]).status() == 200 and verify(clerk, ids[1]).status() == 200
   expect owner.post("/orders/{ids[2]}/withdraw", "").status() == 200
+  expect delivered(clerk, "{name} Lee", 1, 15) == 3
   Customer {
     people: [owner],
     staff: [log_in("pat"), clerk],
-    staff_only: ["/accounts/*", "/queue", "/orders/:id/verify", "/orders/:id/reject"],
+    staff_only: [
+      "/accounts/*", "/queue", "/destination", "/orders/:id/verify", "/orders/:id/reject",
+    ],
     leavers: [(spare, spare.new_request("POST", "/logout", ""))],
   }
 }

@@ -35,6 +35,22 @@ fn legs_from(orders: Orders, person: Text, address: Text) -> List<Leg> {
   rows.map(((order_id, order)) => Leg { order_id, to: order.to, days: order.days })
 }
 
+// ## Following a chain
+
+// The orders that a letter passes through, and where it's delivered.
+pub data Chain { order_ids: List<Text>, end: Place }
+
+// This ends because no order that closes a circle is ever verified.
+pub fn follow(orders: Orders, person: Text, start: Place, day: Date) -> Chain {
+  var chain = Chain { order_ids: [], end: start }
+  loop {
+    legs = legs_from(orders, person, chain.end.key)
+    next = legs.first_where(leg => leg.days.has(day)) else return chain
+    chain.order_ids.push(next.order_id)
+    chain.end = next.to
+  }
+}
+
 // ## Conflicts
 
 // An overlap is two orders that take one person's mail from one address on the same day.

@@ -3,12 +3,14 @@
 part access
 
 import error
+import time { Date }
 import server/http { SignedIn }
 import server/saved_state { Tx }
 import server/store
+import ./envelope { Person, Place }
 import ./order { Decision, Order, Reason, Status }
 import ./roles { Role }
-import ./routing { Orders }
+import ./routing { Chain, Orders }
 
 const max_orders_per_account = 1_000
 
