@@ -95,6 +95,32 @@ pub fn State.reject(edit self, tx: Tx, id: Str, reason: Reason) -> Order {
   order
 }
 
+// Ends a verified order early for some of its people, or with none, for all of them. Its filer or a
+// clerk may. That needs no verifying, since it can't divert any mail that wasn't diverted already.
+pub fn State.end(edit self, tx: Tx, id: Str, only: List<Person>?, last_day: Date) -> Order {
+  var order = @order(writer(tx), id)
+  if order.status is not :verified {
+    fail error.conflict(
+      "The order is {order.status}, so there's nothing to end.",
+      code: "not_verified",
+    )
+  }
+
+  people = only else copy order.people
+  are_named = people.all(person => order.people.any(named => named.key == person.key))
+  error.check(are_named, "The order doesn't name all of those people.", code: "not_named")
+  if people.all(person => order.days_for(person.key).last < last_day) {
+    fail error.conflict(
+      "It ends before that already. To go on longer, file a new order.",
+      code: "ends_earlier",
+    )
+  }
+
+  order.end_for(people, Ending { last_day, by: tx.user_id })
+  @orders.put(id, order)
+  order
+}
+
 fn State.order_to_decide(self, actor: Actor, id: Str) -> Order {
   actor.must_be_clerk()
   order = @order(actor, id)

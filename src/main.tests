@@ -303,6 +303,63 @@ test "only sorters and clerks look up, and a sorter can't read the order" with s
   })
 }
 
+// ## Moving back home
+
+fn end(by: TestClient, id: Str, last: Int, people: List<Text> = []) -> Reply {
+  var body = json.object().put("last_day", march(last))
+  if not people.is_empty() { body = body.put("people", people) }
+  by.post("/orders/{id}/end", body.finish())
+}
+
+test "one of a family moves back home, once the first order has ended for her" with scenarios {
+  with_server(() => {
+    (ann, cleo, sam) = (sign_up("ann"), hire("cleo", "clerk"), hire("sam", "sorter"))
+    away = file_verified(ann, cleo, move(["Ann Lee", "Cy Lee"], 1, 2, 1, 31))
+    _ = file_verified(ann, cleo, move(["Ann Lee", "Cy Lee"], 2, 3, 5, 31))
+    home = file(ann, move(["Ann Lee"], 3, 1, 15, 31))
+    expect verify(cleo, home).text_at("error") == "loop"
+
+    // The last day counts, so this still leaves a loop on the 15th.
+    expect end(ann, away, 15, ["ann lee"]).text_at("ended.0.name") == "Ann Lee"
+    expect verify(cleo, home).text_at("day") == "2027-03-15"
+    expect end(ann, away, 14, ["Ann Lee"]).int_at("ended.size") == 1
+    expect verify(cleo, home).status() == 200
+
+    expect [1, 2, 3].map(at => delivered(sam, "Ann Lee", at, 14)) == [3, 3, 3]
+    expect [1, 2, 3].map(at => delivered(sam, "Ann Lee", at, 15)) == [1, 1, 1]
+    expect [1, 2, 3].map(at => delivered(sam, "Cy Lee", at, 15)) == [3, 3, 3]
+
+    // Ending it later for everyone doesn't bring Ann's loop back.
+    expect end(ann, away, 20, ["Ann Lee"]).text_at("error") == "ends_earlier"
+    expect end(ann, away, 20).text_at("ended.0.last_day") == "2027-03-14"
+    expect [20, 21].map(day => delivered(sam, "Cy Lee", 1, day)) == [3, 1]
+    expect delivered(sam, "Ann Lee", 1, 15) == 1
+  })
+}
+
+test "a verified order is ended by its filer or a clerk, for people that it names" with scenarios {
+  with_server(() => {
+    (ann, cleo, sam) = (sign_up("ann"), hire("cleo", "clerk"), hire("sam", "sorter"))
+    id = file(ann, move(["Ann Lee"], 1, 2, 10, 20))
+    expect end(ann, id, 15).text_at("error") == "not_verified"
+    expect verify(cleo, id).status() == 200
+    for other in [sign_up("bo"), sam, log_in("pat")] { expect end(other, id, 15).status() == 404 }
+    expect end(ann, id, 15, ["Ann Lee", "Cy Lee"]).text_at("error") == "not_named"
+    expect end(ann, id, 21).text_at("error") == "ends_earlier"
+    for nobody in ["null", "[]"] {
+      body = `{"last_day":"2027-03-15","people":NOBODY}`.replace("NOBODY", nobody)
+      expect ann.post("/orders/{id}/end", body).status() == 400
+    }
+
+    expect delivered(sam, "Ann Lee", 1, 20) == 2
+
+    // A last day before the first cancels it altogether.
+    expect end(cleo, id, 9).text_at("ended.0.by") == account_id("cleo")
+    expect [9, 10].map(day => delivered(sam, "Ann Lee", 1, day)) == [1, 1]
+    _ = file_verified(ann, cleo, move(["Ann Lee"], 2, 1, 1, 31))
+  })
+}
+
 // ## Every route
 
 // The tests below find each route by themselves. If one of them can't make a request work,
@@ -313,7 +370,7 @@ fn set_up_customer(name: Str) -> Customer {
   ids = [2, 3, 4, 5].map(to => file(owner, move(["{name} Lee"], 1, to)))
   expect reject(clerk, ids[0]).status() == 200 and verify(clerk, ids[1]).status() == 200
   expect owner.post("/orders/{ids[2]}/withdraw", "").status() == 200
-  expect delivered(clerk, "{name} Lee", 1, 15) == 3
+  expect delivered(clerk, "{name} Lee", 1, 15) == 3 and end(owner, ids[1], 18).status() == 200
   Customer {
     people: [owner],
     staff: [log_in("pat"), clerk],

@@ -1,5 +1,6 @@
 // One forwarding order, and the steps in its life.
 import json { Json }
+import time { Date }
 import ./days { Days }
 import ./envelope { Person, Place }
 
@@ -11,6 +12,10 @@ pub type Reason = Text where not it.is_blank() and it.char_count() <= 1_000
 // What a clerk did with an order. Only a rejection has a reason.
 pub data Decision { clerk: Text, at: Moment, reason: Reason? = none }
 
+// An early end to one person's forwarding, and the account that set it. If `last_day` is before
+// the order begins, it never runs for them.
+pub data Ending { last_day: Date, by: Text }
+
 pub data Order {
   filed_by: Text,
   people: List<Person>,
@@ -19,9 +24,23 @@ pub data Order {
   days: Days,
   status: Status = :pending,
   decision: Decision? = none,
+  endings: Map<Text, Ending> = Map(),  // by the person's key
 }
 
 // Whether this is what was filed as `original`, whatever has been decided since.
 pub fn Order.has_terms_of(self, original: Order) -> Bool {
-  self == Order { ..original, status: @status, decision: @decision }
+  self == Order { ..original, status: @status, decision: @decision, endings: @endings }
+}
+
+// The days on which the order runs for one of its people.
+pub fn Order.days_for(self, person: Text) -> Days {
+  ending = @endings.get(person) else return @days
+  Days { first: @days.first, last: min(@days.last, ending.last_day) }
+}
+
+// Anyone whose forwarding already ends by then keeps their own last day.
+pub fn Order.end_for(edit self, people: [Person], ending: Ending) {
+  for person in people {
+    if ending.last_day < @days_for(person.key).last { @endings[person.key] = ending }
+  }
 }

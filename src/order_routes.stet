@@ -16,6 +16,7 @@ pub fn add_routes(edit router: http.Router<Text>) {
   router.read("GET /orders", list_own)
   router.read("GET /orders/:id", show)
   router.write("POST /orders/:id/withdraw", withdraw)
+  router.write("POST /orders/:id/end", end)
   router.read("GET /queue", list_pending)
   router.write("POST /orders/:id/verify", verify)
   router.write("POST /orders/:id/reject", reject)
@@ -31,10 +32,13 @@ data OrderView is Json {
   to: Address,
   first_day: Date,
   last_day: Date,
+  ended: List<EndingView>,
   decided_by: Text?,
   decided_at: Moment?,
   reason: Reason?,
 }
+
+data EndingView { name: Name, last_day: Date, by: Text }
 
 fn view(id: Str, order: Order) -> OrderView {
   OrderView {
@@ -46,6 +50,10 @@ fn view(id: Str, order: Order) -> OrderView {
     to: order.to.address,
     first_day: order.days.first,
     last_day: order.days.last,
+    ended: order.people.filter_map(person => {
+      ending = try order.endings.get(person.key)
+      EndingView { name: person.name, last_day: ending.last_day, by: ending.by }
+    }),
     decided_by: order.decision?.clerk,
     decided_at: order.decision?.at,
     reason: order.decision?.reason,
@@ -96,6 +104,17 @@ fn withdraw(caller: SignedIn<Text>, request: Request, id: Str) -> Response {
     caller,
     (state, tx) => http.json_of(200, view(id, state.withdraw(tx, id))),
   )
+}
+
+// Leaving `people` out ends the order for everyone, so a null there is more likely a mistake.
+data EarlyEnd { last_day: Date, people: Names? }
+EarlyEnd is Json { null_is_none = false }
+
+fn end(caller: SignedIn<Text>, request: Request, id: Str, early: EarlyEnd) -> Response {
+  only = early.people.map(names => names.map(name => Person(name)))
+  database.write(request, caller, (state, tx) => {
+    http.json_of(200, view(id, state.end(tx, id, only, early.last_day)))
+  })
 }
 
 fn verify(caller: SignedIn<Text>, request: Request, id: Str) -> Response {

@@ -32,7 +32,7 @@ data Leg { order_id: Text, to: Place, days: Days }
 
 fn legs_from(orders: Orders, person: Text, address: Text) -> List<Leg> {
   rows = orders.all_with_key(it => it.leaving, (person, address)).to_list()
-  rows.map(((order_id, order)) => Leg { order_id, to: order.to, days: order.days })
+  rows.map(((order_id, order)) => Leg { order_id, to: order.to, days: order.days_for(person) })
 }
 
 // ## Following a chain
@@ -70,14 +70,15 @@ pub fn conflict(orders: Orders, order: Order) -> Conflict? {
 }
 
 fn conflict_for(orders: Orders, order: Order, person: Person) -> Conflict? {
+  days = order.days_for(person.key)
   for leg in legs_from(orders, person.key, order.from.key) {
-    shared = leg.days.shared_with(order.days)
+    shared = leg.days.shared_with(days)
     if not shared.is_empty() {
       return Conflict { kind: :overlap, person, day: shared.first, order_ids: [leg.order_id] }
     }
   }
 
-  way_back = try find_way(orders, person.key, order.to.key, order.from.key, order.days)
+  way_back = try find_way(orders, person.key, order.to.key, order.from.key, days)
   Conflict { kind: :circle, person, day: way_back.day, order_ids: way_back.order_ids }
 }
 

@@ -8,7 +8,7 @@ import server/http { SignedIn }
 import server/saved_state { Tx }
 import server/store
 import ./envelope { Person, Place }
-import ./order { Decision, Order, Reason, Status }
+import ./order { Decision, Ending, Order, Reason, Status }
 import ./roles { Role }
 import ./routing { Chain, Orders }
 
@@ -51,6 +51,16 @@ pub State is saved_state.Stored {
       settled_properly,
     )
 
+    ended_properly = orders.all_changes(before.orders, (_, was, now) => match (was, now) {
+      (some(earlier), some(order)) => may_end(tx, earlier, order)
+      else => true
+    })
+
+    tx.guard_rule(
+      "only its filer or a clerk ends an order, and it never runs longer",
+      ended_properly,
+    )
+
     // A request may break this rule, so it has a message, and gets 409.
     within_quota = orders.all_new_values(
       before.orders,
@@ -72,4 +82,13 @@ fn may_settle(tx: Tx, earlier: Order, order: Order) -> Bool {
   is_filer = earlier.filed_by == tx.user_id
   if order.status is :withdrawn { return is_filer }
   tx.role == Role.clerk.level and not is_filer and order.decision?.clerk == tx.user_id
+}
+
+// Whether this change may give `order` its endings.
+fn may_end(tx: Tx, earlier: Order, order: Order) -> Bool {
+  if order.endings == earlier.endings { return true }
+  (earlier.filed_by == tx.user_id or tx.role == Role.clerk.level)
+    and earlier.people.all(
+      person => order.days_for(person.key).last <= earlier.days_for(person.key).last
+    )
 }

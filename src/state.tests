@@ -75,3 +75,17 @@ test "only a clerk decides, in their own name, once, and not on their own order"
   own = Order { ..order, filed_by: "cleo" }
   expect not may_replace("cleo", own, decided(own, status))
 }
+
+fn ended(order: Order, last: Int) -> Order {
+  Order {
+    ..order,
+    endings: Map.of_pairs([("ann lee", Ending { last_day: march(last), by: "ann" })]),
+  }
+}
+
+test "only its filer or a clerk ends an order, and it never runs longer" {
+  order = decided(anns_order(), :verified)
+  expect may_replace(each("ann", "cleo"), ended(order, 15), ended(order, 14))
+  expect not may_replace(each("bo", "pat"), order, ended(order, 14))
+  expect not may_replace("ann", ended(order, 15), each(ended(order, 16), order))
+}
