@@ -86,6 +86,7 @@ data Way { day: Date, order_ids: List<Text> }
 
 // Looks for one of `days` on which the person's mail for `from` would pass through `to`. Each step
 // keeps only the days that all the orders so far share, so the work doesn't grow with their length.
+// allow(may-not-terminate): Verified orders have no circle, so a walk uses each at most once.
 fn find_way(orders: Orders, person: Text, from: Text, to: Text, days: Days) -> Way? {
   if days.is_empty() { return none }
   if from == to { return Way { day: days.first, order_ids: [] } }

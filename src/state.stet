@@ -31,7 +31,9 @@ pub State is saved_state.Stored {
       else => true
     })
 
-    tx.guard_rule("a new order is pending, and belongs to whoever filed it", filed_honestly)
+    kept_filed_honestly =
+      tx.keeps_rule("a new order is pending, and belongs to whoever filed it", filed_honestly)
+    proved require kept_filed_honestly
 
     terms_stand = orders.all_changes(before.orders, (_, was, now) => match (was, now) {
       (some(earlier), some(order)) => order.has_terms_of(earlier)
@@ -39,27 +41,31 @@ pub State is saved_state.Stored {
       (none, _) => true
     })
 
-    tx.guard_rule("an order is never removed, and its terms never change", terms_stand)
+    kept_terms_stand =
+      tx.keeps_rule("an order is never removed, and its terms never change", terms_stand)
+    proved require kept_terms_stand
 
     settled_properly = orders.all_changes(before.orders, (_, was, now) => match (was, now) {
       (some(earlier), some(order)) => may_settle(tx, earlier, order)
       else => true
     })
 
-    tx.guard_rule(
+    kept_settled_properly = tx.keeps_rule(
       "an order is settled once: by its filer if withdrawn, or else by another clerk",
       settled_properly,
     )
+    proved require kept_settled_properly
 
     ended_properly = orders.all_changes(before.orders, (_, was, now) => match (was, now) {
       (some(earlier), some(order)) => may_end(tx, earlier, order)
       else => true
     })
 
-    tx.guard_rule(
+    kept_ended_properly = tx.keeps_rule(
       "only its filer or a clerk ends an order, and it never runs longer",
       ended_properly,
     )
+    proved require kept_ended_properly
 
     // A request may break this rule, so it has a message, and gets 409.
     within_quota = orders.all_new_values(
