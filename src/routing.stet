@@ -2,6 +2,9 @@
 //
 // Each person's mail is routed by itself. Here a `person` or an `address` is its key.
 import time { Date }
+
+part routing_terms
+
 import server/store
 import ./days { Days }
 import ./envelope { Person, Place }
@@ -17,6 +20,14 @@ pub data OrderIndexes {
 
 pub OrderIndexes is store.Indexes<Text, Order> {
   fn add_keys(edit self, _id: Text, order: Order) {
+    claim every person: Text, address: Text {
+      @leaving.has((person, address))
+        == ((old @leaving).has((person, address))
+          or (order.status is :verified
+            and order.from.key == address
+            and (any named in order.people { named.key == person })))
+    }
+
     @filer.add(order.filed_by)
     @status.add(order.status.name)
 
@@ -31,6 +42,22 @@ pub OrderIndexes is store.Indexes<Text, Order> {
 data Leg { order_id: Text, to: Place, days: Days }
 
 fn legs_from(orders: Orders, person: Text, address: Text) -> List<Leg> {
+  claim every leg in result {
+    orders.row(leg.order_id) is some(order) and order.to == leg.to
+  }
+
+  claim every leg in result {
+    every day: Date {
+      leg.days.has(day) == diverts(orders, leg.order_id, person, day, address)
+    }
+  }
+
+  claim every id: Text, day: Date {
+    if diverts(orders, id, person, day, address) {
+      any leg in result { leg.order_id == id }
+    }
+  }
+
   rows = orders.all_with_key(it => it.leaving, (person, address)).to_list()
   rows.map(((order_id, order)) => Leg { order_id, to: order.to, days: order.days_for(person) })
 }
@@ -42,10 +69,35 @@ pub data Chain { order_ids: List<Text>, end: Place }
 
 // This ends because no order that closes a circle is ever verified.
 pub fn follow(orders: Orders, person: Text, start: Place, day: Date) -> Chain {
+  claim leads(orders, person, day, start.key, result.order_ids, result.end.key)
+  claim every id: Text { not diverts(orders, id, person, day, result.end.key) }
+  claim if result.order_ids.last() is some(id) {
+    orders.row(id)?.to == result.end
+  } else {
+    result.end == start
+  }
+
   var chain = Chain { order_ids: [], end: start }
   loop {
+    invariant leads(orders, person, day, start.key, chain.order_ids, chain.end.key)
+    invariant if chain.order_ids.last() is some(id) {
+      orders.row(id)?.to == chain.end
+    } else {
+      chain.end == start
+    }
+
     legs = legs_from(orders, person, chain.end.key)
     next = legs.first_where(leg => leg.days.has(day)) else return chain
+    proof ways_join(
+      orders,
+      person,
+      day,
+      start.key,
+      chain.order_ids,
+      chain.end.key,
+      [next.order_id],
+      next.to.key,
+    )
     chain.order_ids.push(next.order_id)
     chain.end = next.to
   }

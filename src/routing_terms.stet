@@ -1,0 +1,47 @@
+// The spec's rules about where mail goes, as terms for claims. Nothing here runs, and it calls none
+// of the code that it describes.
+part of routing
+
+// Whether the order names the person, and covers the day for them, whatever its status.
+spec fn covers(order: Order, person: Text, day: Date) -> Bool {
+  (any named in order.people { named.key == person })
+    and order.days.first <= day <= order.days.last
+    and (if order.endings.get(person) is some(ending) { day <= ending.last_day })
+}
+
+// Whether order `id` sends the person's mail on from `address` on that day.
+spec fn diverts(orders: Orders, id: Text, person: Text, day: Date, address: Text) -> Bool {
+  orders.row(id) is some(order)
+    and order.status is :verified
+    and order.from.key == address
+    and covers(order, person, day)
+}
+
+// Whether the orders in `ids`, one after another, take the person's mail from one address to
+// another on that day.
+spec fn leads(orders: Orders, person: Text, day: Date, from: Text, ids: [Text], to: Text) -> Bool {
+  id = ids.first() else return from == to
+  diverts(orders, id, person, day, from)
+    and orders.row(id) is some(order)
+    and leads(orders, person, day, order.to.key, ids[1..], to)
+}
+
+proof fn ways_join(
+  orders: Orders,
+  person: Text,
+  day: Date,
+  from: Text,
+  first: [Text],
+  middle: Text,
+  second: [Text],
+  to: Text,
+) {
+  require leads(orders, person, day, from, first, middle)
+  require leads(orders, person, day, middle, second, to)
+  claim leads(orders, person, day, from, first + second, to)
+
+  if first.first() is some(id) and orders.row(id) is some(order) {
+    ways_join(orders, person, day, order.to.key, first[1..], middle, second, to)
+    prove (first + second)[1..] == first[1..] + second
+  }
+}
