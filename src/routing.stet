@@ -114,6 +114,8 @@ pub data Conflict { kind: ConflictKind, person: Person, day: Date, order_ids: Li
 
 // Returns a reason why `order` can't be verified, if there is one.
 pub fn conflict(orders: Orders, order: Order) -> Conflict? {
+  claim if result is some(found) { is_real(orders, order, found) } else { is_clear(orders, order) }
+
   for person in order.people {
     if conflict_for(orders, order, person) is some(found) { return found }
   }
@@ -122,6 +124,13 @@ pub fn conflict(orders: Orders, order: Order) -> Conflict? {
 }
 
 fn conflict_for(orders: Orders, order: Order, person: Person) -> Conflict? {
+  proved require order.people.has(person)
+  claim if result is some(found) {
+    is_real(orders, order, found)
+  } else {
+    every day: Date { is_clear_for(orders, order, person.key, day) }
+  }
+
   days = order.days_for(person.key)
   for leg in legs_from(orders, person.key, order.from.key) {
     shared = leg.days.shared_with(days)
@@ -140,13 +149,36 @@ data Way { day: Date, order_ids: List<Text> }
 // keeps only the days that all the orders so far share, so the work doesn't grow with their length.
 // allow(may-not-terminate): Verified orders have no circle, so a walk uses each at most once.
 fn find_way(orders: Orders, person: Text, from: Text, to: Text, days: Days) -> Way? {
+  claim if result is some(way) {
+    days.has(way.day) and leads(orders, person, way.day, from, way.order_ids, to)
+  }
+
+  claim if result is none {
+    every day: Date, ids: [Text] {
+      not (days.has(day) and leads(orders, person, day, from, ids, to))
+    }
+  }
+
   if days.is_empty() { return none }
   if from == to { return Way { day: days.first, order_ids: [] } }
 
-  for leg in legs_from(orders, person, from) {
+  legs = legs_from(orders, person, from)
+  for at, leg in legs {
+    invariant every tried in legs[..at], day: Date, ids: [Text] {
+      not (days.has(day)
+        and tried.days.has(day)
+        and leads(orders, person, day, tried.to.key, ids, to))
+    }
+
     if find_way(orders, person, leg.to.key, to, days.shared_with(leg.days)) is some(rest) {
       return Way { day: rest.day, order_ids: [leg.order_id] + rest.order_ids }
     }
+  }
+
+  prove every day: Date, ids: [Text] {
+    not (days.has(day) and leads(orders, person, day, from, ids, to))
+  } by {
+    unfold leads(orders, person, day, from, ids, to) 1
   }
 
   none

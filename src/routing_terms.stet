@@ -26,6 +26,29 @@ spec fn leads(orders: Orders, person: Text, day: Date, from: Text, ids: [Text], 
     and leads(orders, person, day, order.to.key, ids[1..], to)
 }
 
+// Whether verifying `order` would leave each letter one way to go, and no way back.
+pub spec fn is_clear(orders: Orders, order: Order) -> Bool {
+  every person: Text, day: Date { is_clear_for(orders, order, person, day) }
+}
+
+spec fn is_clear_for(orders: Orders, order: Order, person: Text, day: Date) -> Bool {
+  if covers(order, person, day) {
+    (every id: Text { not diverts(orders, id, person, day, order.from.key) })
+      and (every ids: [Text] {
+        not leads(orders, person, day, order.to.key, ids, order.from.key)
+      })
+  }
+}
+
+// Whether `found` is really in the way of `order`.
+spec fn is_real(orders: Orders, order: Order, found: Conflict) -> Bool {
+  Conflict { kind, person, day, order_ids } = found
+  covers(order, person.key, day) and match kind {
+    :overlap => order_ids is [id] and diverts(orders, id, person.key, day, order.from.key)
+    :circle => leads(orders, person.key, day, order.to.key, order_ids, order.from.key)
+  }
+}
+
 proof fn ways_join(
   orders: Orders,
   person: Text,
