@@ -60,12 +60,18 @@ pub fn State.look_up(self, actor: Actor, person: Person, address: Place, day: Da
 
 // Anyone who's signed in may file an order, since staff move house too. Returns the order's id.
 pub fn State.file(edit self, edit tx: Tx, take order: Order) -> Text {
+  proved require order.status is :pending
+  claim if routing.is_sound(old @orders) { routing.is_sound(@orders) }
+
   id = tx.new_id()
   @orders.insert(id, order)
+  proof routing.diverting_no_more_is_sound(old @orders, @orders, id)
   id
 }
 
 pub fn State.withdraw(edit self, tx: Tx, id: Str) -> Order {
+  claim if routing.is_sound(old @orders) { routing.is_sound(@orders) }
+
   var order = @order(writer(tx), id)
   if order.filed_by != tx.user_id {
     fail error.forbidden("Only its filer may withdraw an order.", code: "not_allowed")
@@ -74,30 +80,39 @@ pub fn State.withdraw(edit self, tx: Tx, id: Str) -> Order {
   must_be_pending(order)
   order.status = :withdrawn
   @orders.put(id, order)
+  proof routing.diverting_no_more_is_sound(old @orders, @orders, id)
   order
 }
 
 // An order that's in conflict stays pending, and this fails with the `routing.Conflict`.
 pub fn State.verify(edit self, tx: Tx, id: Str) -> Order {
+  claim if routing.is_sound(old @orders) { routing.is_sound(@orders) }
+
   var order = @order_to_decide(writer(tx), id)
   if routing.conflict(@orders, order) is some(conflict) { fail conflict }
   order.status = :verified
   order.decision = Decision { clerk: tx.user_id, at: tx.now }
   @orders.put(id, order)
+  proof routing.verifying_is_sound(old @orders, @orders, id, order)
   order
 }
 
 pub fn State.reject(edit self, tx: Tx, id: Str, reason: Reason) -> Order {
+  claim if routing.is_sound(old @orders) { routing.is_sound(@orders) }
+
   var order = @order_to_decide(writer(tx), id)
   order.status = :rejected
   order.decision = Decision { clerk: tx.user_id, at: tx.now, reason }
   @orders.put(id, order)
+  proof routing.diverting_no_more_is_sound(old @orders, @orders, id)
   order
 }
 
 // Ends a verified order early for some of its people, or with none, for all of them. Its filer or a
 // clerk may. That needs no verifying, since it can't divert any mail that wasn't diverted already.
 pub fn State.end(edit self, tx: Tx, id: Str, only: List<Person>?, last_day: Date) -> Order {
+  claim if routing.is_sound(old @orders) { routing.is_sound(@orders) }
+
   var order = @order(writer(tx), id)
   if order.status is not :verified {
     fail error.conflict(
@@ -118,6 +133,7 @@ pub fn State.end(edit self, tx: Tx, id: Str, only: List<Person>?, last_day: Date
 
   order.end_for(people, Ending { last_day, by: tx.user_id })
   @orders.put(id, order)
+  proof routing.diverting_no_more_is_sound(old @orders, @orders, id)
   order
 }
 

@@ -40,6 +40,16 @@ pub fn Order.days_for(self, person: Text) -> Days {
 
 // Anyone whose forwarding already ends by then keeps their own last day.
 pub fn Order.end_for(edit self, people: [Person], ending: Ending) {
+  claim identical(self, Order { ..old self, endings: @endings })
+  claim every key: Text {
+    @days_for(key).last
+      == if people.any(person => person.key == key) {
+        min((old self).days_for(key).last, ending.last_day)
+      } else {
+        (old self).days_for(key).last
+      }
+  }
+
   for person in people {
     if ending.last_day < @days_for(person.key).last { @endings[person.key] = ending }
   }

@@ -3,7 +3,7 @@
 // Each person's mail is routed by itself. Here a `person` or an `address` is its key.
 import time { Date }
 
-part routing_terms
+part routing_terms, soundness
 
 import server/store
 import ./days { Days }

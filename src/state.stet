@@ -78,8 +78,16 @@ pub State is saved_state.Stored {
       within_quota,
       message: "You have filed too many orders.",
     )
+
+    // This covers every day and every chain, so it can only be proved, and isn't tested here. The
+    // `if` leaves out the tests that break a rule on purpose.
+    if not tx.skips_proof {
+      proved require if routing.is_sound(before.orders) { routing.is_sound(orders) }
+    }
   }
 }
+
+pub proof fn new_state_is_sound() { claim routing.is_sound(State {}.orders) }
 
 // Whether this change may give `order` its status and its decision.
 fn may_settle(tx: Tx, earlier: Order, order: Order) -> Bool {
