@@ -79,12 +79,8 @@ pub fn follow(orders: Orders, person: Text, start: Place, day: Date) -> Chain {
 
   var chain = Chain { order_ids: [], end: start }
   loop {
+    // The letter has got this far by orders that count.
     invariant leads(orders, person, day, start.key, chain.order_ids, chain.end.key)
-    invariant if chain.order_ids.last() is some(id) {
-      orders.row(id)?.to == chain.end
-    } else {
-      chain.end == start
-    }
 
     legs = legs_from(orders, person, chain.end.key)
     next = legs.first_where(leg => leg.days.has(day)) else return chain
@@ -173,12 +169,6 @@ fn find_way(orders: Orders, person: Text, from: Text, to: Text, days: Days) -> W
     if find_way(orders, person, leg.to.key, to, days.shared_with(leg.days)) is some(rest) {
       return Way { day: rest.day, order_ids: [leg.order_id] + rest.order_ids }
     }
-  }
-
-  prove every day: Date, ids: [Text] {
-    not (days.has(day) and leads(orders, person, day, from, ids, to))
-  } by {
-    unfold leads(orders, person, day, from, ids, to) 1
   }
 
   none

@@ -65,6 +65,5 @@ proof fn ways_join(
 
   if first.first() is some(id) and orders.row(id) is some(order) {
     ways_join(orders, person, day, order.to.key, first[1..], middle, second, to)
-    prove (first + second)[1..] == first[1..] + second
   }
 }

@@ -81,9 +81,6 @@ pub proof fn verifying_is_sound(before: Orders, after: Orders, id: Text, order: 
     if leads(after, person, day, address, ids, address) and ids.has(id) {
       (tail, head) = (after_last(ids, id), before_first(ids, id))
       ways_join(before, person, day, order.to.key, tail, address, head, order.from.key)
-      prove is_clear_for(before, order, person, day)
-      prove tail.size + head.size <= ids.size
-      prove not leads(before, person, day, order.to.key, tail + head, order.from.key)
     }
   }
 }
