@@ -18,8 +18,10 @@ pub fn add_routes(edit router: http.Router<Text>) {
   router.write("POST /orders/:id/withdraw", withdraw)
   router.write("POST /orders/:id/end", end)
   router.read("GET /queue", list_pending)
-  router.write("POST /orders/:id/verify", verify)
   router.write("POST /orders/:id/reject", reject)
+
+  // The search for a loop has to be in the change, and grows with the chains of everyone named.
+  router.with(http.Options { cpu: 5s }, group => group.write("POST /orders/:id/verify", verify))
 }
 
 // Replies have their own type, so that a field added to the stored Order isn't sent by accident.

@@ -58,8 +58,19 @@ fn legs_from(orders: Orders, person: Text, address: Text) -> List<Leg> {
     }
   }
 
-  rows = orders.all_with_key(it => it.leaving, (person, address)).to_list()
-  rows.map(((order_id, order)) => Leg { order_id, to: order.to, days: order.days_for(person) })
+  // Each order is read where it's stored, since copying a large family's would be most of the work.
+  var legs = List<Leg>()
+  for order_id in orders.all_with_key(it => it.leaving, (person, address)).keys() {
+    leg = orders.read(order_id, order => Leg {
+      order_id,
+      to: order.to,
+      days: order.days_for(person),
+    })
+
+    legs.push(leg else panic("the index lists only stored orders"))
+  }
+
+  legs
 }
 
 // ## Following a chain
