@@ -191,6 +191,16 @@ test "only a clerk decides, and never on their own order" with scenarios {
   })
 }
 
+test "a dismissed clerk can't see an order again by repeating a request" with scenarios {
+  with_server(() => {
+    id = file(sign_up("ann"), move(["Ann Lee"], 1, 2))
+    cleo = hire("cleo", "clerk").with_header("idempotency-key", "k")
+    expect verify(cleo, id).contains("2 Elm Road") and verify(cleo, id).contains("2 Elm Road")
+    expect set_role(log_in("pat"), account_id("cleo"), "resident").status() == 200
+    expect not verify(cleo, id).contains("2 Elm Road")
+  })
+}
+
 test "an order that's in conflict stays pending, and the clerk is told why" with scenarios {
   with_server(() => {
     (ann, cleo) = (sign_up("ann"), hire("cleo", "clerk"))
