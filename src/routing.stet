@@ -1,10 +1,9 @@
 // Where verified orders send mail, and whether another order may join them.
 //
 // Each person's mail is routed by itself. Here a `person` or an `address` is its key.
-import time { Date }
-
 part routing_terms, soundness
 
+import time { Date }
 import server/store
 import ./days { Days }
 import ./envelope { Person, Place }
