@@ -3,9 +3,12 @@
 ## Open questions
 - **Two people with the same full name at one address** can't be told apart, since an envelope
   carries nothing else. For now they count as one person, unless they write their names
-  differently, as with "Jr". Should an order carry something more?
+  differently, as with "Jr". That includes a namesake at an address that someone moves to, whose
+  own order then carries both people's mail on. Should an order carry something more?
 - **What does a clerk check?** The spec doesn't say. The service records the decision, and leaves it
   to the clerk to make sure that the filer may speak for the people named.
+- **Should the people named have a say?** Only the filer and the clerks can see or end an order, so
+  anyone else that it names has to ask a clerk, and a filer can end it for them without asking.
 - **Who appoints staff?** The spec doesn't say, so there's a fourth role, the postmaster, who does.
 - **May dates be in the past?** For now they may, both in a new order and when one is ended, so that
   a conflict that is noticed late can be settled. A lookup of a past day therefore answers from the
@@ -19,3 +22,23 @@
 5. Only a clerk verifies or rejects an order, never their own, and what they verified never grows.
 6. No other resident can see or change my order, or learn where I've gone.
 7. An order or a decision that was acknowledged is never lost.
+
+## Other rules
+- Days are calendar dates, and the server's clock plays no part. Every order has a last day.
+- An order names 1 to 50 people, each once. Its addresses differ, and its last day isn't before its
+  first. It can't be edited: withdraw or end it, and file another.
+- A name or a street is one line of up to 200 characters, and a postcode of up to 20. Each needs a
+  letter or a digit. A rejection's reason has up to 1,000 characters.
+- Accents and hyphens count in a name or an address, but not which look-alike form was typed, and
+  nor do invisible characters. Spaces in a postcode don't count at all.
+- Filing never reports a conflict, since that would tell a stranger where someone has gone.
+- Two orders overlap even if they lead to the same new address, so a renewal starts after the last
+  day of the order that it renews.
+- A conflict for one of an order's people holds up the whole order.
+- Ending an order can't be undone. A last day before its first cancels it, though its status stays
+  `verified`, and its `ended` list shows each person's new last day.
+- When an order is ended, anyone whose forwarding already stops earlier keeps their day. If that's
+  everyone asked for, the request gets 409 `ends_earlier`.
+- An account's 1,000 orders include those that were withdrawn or rejected. Neither orders nor
+  accounts are ever removed.
+- A dismissed clerk's decisions stand. A postmaster can't read others' orders, decide or look up.

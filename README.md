@@ -1,3 +1,99 @@
 # Mail redirection
 
-An HTTP service for dated mail forwarding orders. SPEC.md says what it's for.
+An HTTP service for dated mail forwarding orders. A resident files an order, a clerk verifies or
+rejects it, and a sorter asks where a letter goes on a given day.
+
+## Running it
+
+    stet build
+    POSTMASTER_NAME=pat POSTMASTER_PASSWORD='a long password' tmp/main
+
+It listens on `HOST` (127.0.0.1) and `PORT` (8080), and keeps its data in the folder `DATA` (data).
+The first start makes the postmaster's account. Everyone else joins as a resident, and the
+postmaster appoints clerks and sorters. In another shell:
+
+```sh
+call() { curl -s -X "$1" "127.0.0.1:8080$2" -H "Authorization: Bearer $3" ${4:+--json} ${4:+"$4"}; }
+enter() { curl -s "127.0.0.1:8080/$1" --json "{\"name\": \"$2\", \"password\": \"a long password\"}"; }
+field() { python3 -c "import json, sys; print(json.load(sys.stdin)['$1'])"; }
+
+pat=$(enter login pat | field token)
+ann=$(enter join ann | field token)
+call PUT /accounts/$(enter join cleo | field id)/role $pat '{"role": "clerk"}'
+call PUT /accounts/$(enter join sam | field id)/role $pat '{"role": "sorter"}'
+cleo=$(enter login cleo | field token)
+sam=$(enter login sam | field token)
+
+order=$(call POST /orders $ann '{
+  "people": ["Ann Lee"],
+  "from": {"street": "1 Elm Road", "postcode": "AB1 2CD"},
+  "to": {"street": "Flat 2, 9 Quay Street", "postcode": "EF3 4GH"},
+  "first_day": "2027-03-01", "last_day": "2027-08-31"}' | field id)
+call POST /orders/$order/verify $cleo
+
+call GET '/destination?name=ANN+LEE&street=1+Elm+Road&postcode=AB12CD&day=2027-04-01' $sam
+# {"deliver_to":{"street":"Flat 2, 9 Quay Street","postcode":"EF3 4GH"},"redirected":true,"orders":["…"]}
+
+call POST /orders/$order/end $ann '{"last_day": "2027-05-31"}'
+```
+
+## Routes
+
+| Route | Who | What |
+|-|-|-|
+| `POST /join`, `POST /login` | anyone | Takes `name` and `password`, and gives a bearer `token` that lasts 30 days |
+| `POST /logout` | any account | Ends that token |
+| `POST /orders` | any account | Files an order, which is `pending` |
+| `GET /orders` | any account | Lists the caller's own orders |
+| `GET /orders/:id` | its filer, a clerk | Shows one |
+| `POST /orders/:id/withdraw` | its filer | Withdraws a pending order |
+| `POST /orders/:id/end` | its filer, a clerk | Ends a verified order after `last_day`, for everyone or just for `people` |
+| `GET /queue` | a clerk | Lists the pending orders, oldest first |
+| `POST /orders/:id/verify` | a clerk who didn't file it | Verifies a pending order |
+| `POST /orders/:id/reject` | a clerk who didn't file it | Rejects one, with a `reason` |
+| `GET /destination` | a sorter, a clerk | Says where mail for `name`, `street` and `postcode` goes on `day` |
+| `GET /accounts` | the postmaster | Lists the accounts |
+| `PUT /accounts/:id/role` | the postmaster | Sets `role` to `resident`, `sorter` or `clerk` |
+| `GET /healthz` | anyone | Says that the server is up |
+
+A list takes `limit` (up to 200) and `cursor`, which is the last page's `next`. An error has a code in
+`error`, and a `message`. A write to an order may be retried with the same `Idempotency-Key` header.
+
+**People and addresses.** A person is their full name, and an address is a `street` line and a
+`postcode`. Case, extra spaces, commas and full stops don't matter. Nothing else is guessed, so
+"A. Lee" isn't "Ann Lee", and "Rd" isn't "Road". An order can list several spellings of a name.
+
+**Conflicts.** Verifying gets 409, and the order stays pending, if on any day it would send someone's
+mail in a circle (`loop`), or take it from an address that another order already does (`overlap`).
+The reply has the `person`, one such `day`, and the verified `orders` that are in the way.
+
+**Moving back home.** End the earlier order on the day before the move, for whoever is going back,
+and file a new one. An order includes both its first day and its last.
+
+## What's proved
+
+The proofs take a person and an address as the keys that their spellings are reduced to, and trust
+the store and sign-in.
+
+- No route can leave anyone's mail going in a circle, or with two ways to go, on any date.
+- The function that follows a chain uses only orders that are verified, in force that day and name
+  the person, and it stops only where no such order leads on.
+- The search for a conflict reports one exactly when there is one, and what it reports is true.
+- Whichever route makes a change: a new order is pending and belongs to its filer. It leaves pending
+  at most once, when its filer withdraws it or another account that's a clerk decides. It's never
+  removed, and its terms never change, except that its filer or a clerk may make it end sooner.
+- The functions that read one order, the queue and a destination refuse anyone but those in the table.
+
+## What's only tested
+
+- Which spellings count as the same person or address.
+- That the routes pass the right values to those functions and send their answers, and that a
+  clerk can verify every order that has no conflict. Verifying, ending and lookups are also compared
+  with a plain model.
+- That a resident lists only their own orders and learns nothing of another's, and that only the
+  postmaster appoints staff.
+- That acknowledged orders and verifications survive crashes, and that clerks can act at once.
+- That the searches finish, and in good time. With a chain of 999 moves, a lookup takes about 3 ms,
+  and verifying for 50 people about 50 ms, or 300 ms if every name and address is as long as it can be.
+
+The limit of 1,000 orders for an account is checked on every change.
