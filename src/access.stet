@@ -5,6 +5,8 @@ part of state
 pub check Actor { id: Text, role: Role }
 
 pub fn reader(caller: SignedIn<Text>) -> Actor {
+  claim result.id == caller.id and result.role.level == caller.role
+
   Actor { id: caller.id, role: Role.at_level(caller.role) }
 }
 
@@ -48,6 +50,9 @@ pub fn State.queue(self, actor: Actor, paging: Paging) -> store.Page<(Text, Orde
 // Clerks may ask too, since they can read every order anyway.
 pub fn State.look_up(self, actor: Actor, person: Person, address: Place, day: Date) -> Chain {
   claim succeeds == (actor.role is :sorter | :clerk)
+  claim if succeeds {
+    routing.is_whole_chain(@orders, person.key, address, day, result)
+  }
 
   if actor.role is not (:sorter | :clerk) {
     fail error.forbidden("Only a sorter or a clerk may do that.", code: "not_allowed")

@@ -79,13 +79,7 @@ pub data Chain { order_ids: List<Text>, end: Place }
 
 // This ends because no order that closes a circle is ever verified.
 pub fn follow(orders: Orders, person: Text, start: Place, day: Date) -> Chain {
-  claim leads(orders, person, day, start.key, result.order_ids, result.end.key)
-  claim every id: Text { not diverts(orders, id, person, day, result.end.key) }
-  claim if result.order_ids.last() is some(id) {
-    orders.row(id)?.to == result.end
-  } else {
-    result.end == start
-  }
+  claim is_whole_chain(orders, person, start, day, result)
 
   var chain = Chain { order_ids: [], end: start }
   loop {

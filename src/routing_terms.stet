@@ -26,6 +26,23 @@ spec fn leads(orders: Orders, person: Text, day: Date, from: Text, ids: [Text], 
     and leads(orders, person, day, order.to.key, ids[1..], to)
 }
 
+// Whether the chain takes the person's mail from `start` on that day, as far as any order leads.
+pub spec fn is_whole_chain(
+  orders: Orders,
+  person: Text,
+  start: Place,
+  day: Date,
+  chain: Chain,
+) -> Bool {
+  leads(orders, person, day, start.key, chain.order_ids, chain.end.key)
+    and (every id: Text { not diverts(orders, id, person, day, chain.end.key) })
+    and if chain.order_ids.last() is some(id) {
+      orders.row(id)?.to == chain.end
+    } else {
+      chain.end == start
+    }
+}
+
 // Whether verifying `order` would leave each letter one way to go, and no way back.
 pub spec fn is_clear(orders: Orders, order: Order) -> Bool {
   every person: Text, day: Date { is_clear_for(orders, order, person, day) }

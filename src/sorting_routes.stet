@@ -4,7 +4,7 @@ import time { Date }
 import server/http { Request, SignedIn }
 import server/verbs { Verbs }
 import ./envelope { Address, Name, Person, Place, Postcode, Street }
-import ./state { database, reader }
+import ./state { Actor, database, reader, State }
 
 pub fn add_routes(edit router: http.Router<Text>) { router.read("GET /destination", destination) }
 
@@ -13,10 +13,28 @@ data Letter is http.Query { name: Name, street: Street, postcode: Postcode, day:
 data Destination is Json { deliver_to: Address, redirected: Bool, orders: List<Text> }
 
 fn destination(caller: SignedIn<Text>, request: Request, letter: Letter) -> Destination {
-  person = Person(letter.name)
+  claim before destination_of(_, actor, asked) { actor == reader(caller) and asked == letter }
+  claim if succeeds { destination_of returned result }
+
+  database.read(request, state => destination_of(state, reader(caller), letter))
+}
+
+fn destination_of(state: State, actor: Actor, letter: Letter) -> Destination {
+  // The reply is the chain for the name, the address and the day that were asked about.
+  claim if succeeds {
+    state.look_up(
+      actor,
+      Person(letter.name),
+      Place(Address { street: letter.street, postcode: letter.postcode }),
+      letter.day,
+    ) returns chain
+      and result.deliver_to == chain.end.address
+      and result.orders == chain.order_ids
+      and result.redirected == (chain.order_ids.size > 0)
+  }
+
   addressed_to = Place(Address { street: letter.street, postcode: letter.postcode })
-  chain =
-    database.read(request, state => state.look_up(reader(caller), person, addressed_to, letter.day))
+  chain = state.look_up(actor, Person(letter.name), addressed_to, letter.day)
   Destination {
     deliver_to: chain.end.address,
     redirected: not chain.order_ids.is_empty(),

@@ -20,6 +20,49 @@ spec fn has_no_fork(orders: Orders) -> Bool {
   }
 }
 
+// ## What that means for a letter
+
+// A letter has just one whole chain, so a lookup has just one right answer.
+pub proof fn whole_chain_is_unique(
+  orders: Orders,
+  person: Text,
+  start: Place,
+  day: Date,
+  one: Chain,
+  other: Chain,
+) {
+  require is_sound(orders)
+  require is_whole_chain(orders, person, start, day, one)
+  require is_whole_chain(orders, person, start, day, other)
+  claim one == other
+
+  ways_agree(
+    orders, person, day, start.key, one.order_ids, one.end.key, other.order_ids, other.end.key,
+  )
+}
+
+proof fn ways_agree(
+  orders: Orders,
+  person: Text,
+  day: Date,
+  from: Text,
+  one: [Text],
+  one_end: Text,
+  other: [Text],
+  other_end: Text,
+) {
+  require has_no_fork(orders)
+  require leads(orders, person, day, from, one, one_end)
+  require leads(orders, person, day, from, other, other_end)
+  require every id: Text { not diverts(orders, id, person, day, one_end) }
+  require every id: Text { not diverts(orders, id, person, day, other_end) }
+  claim one == other
+
+  if one.first() is some(id) and other.size > 0 and orders.row(id) is some(order) {
+    ways_agree(orders, person, day, order.to.key, one[1..], one_end, other[1..], other_end)
+  }
+}
+
 // ## Changes that divert no more mail
 
 // Whether the order `id` takes mail in `after` only as it did in `before`, and the rest are the
