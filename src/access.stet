@@ -75,6 +75,15 @@ pub fn State.file(edit self, edit tx: Tx, take order: Order) -> Text {
 }
 
 pub fn State.withdraw(edit self, tx: Tx, id: Str) -> Order {
+  claim succeeds
+    == ((old @orders).row(id) is some(was)
+      and was.filed_by == tx.user_id
+      and was.status is :pending)
+  claim if succeeds and (old @orders).row(id) is some(was) {
+    stores_only(old @orders, @orders, id, result)
+      and identical(result, Order { ..was, status: :withdrawn })
+  }
+
   claim if routing.is_sound(old @orders) { routing.is_sound(@orders) }
 
   var order = @order(writer(tx), id)
@@ -91,6 +100,26 @@ pub fn State.withdraw(edit self, tx: Tx, id: Str) -> Order {
 
 // An order that's in conflict stays pending, and this fails with the `routing.Conflict`.
 pub fn State.verify(edit self, tx: Tx, id: Str) -> Order {
+  claim succeeds
+    == ((old @orders).row(id) is some(was)
+      and may_decide(tx, was)
+      and routing.is_clear(old @orders, was))
+  claim if succeeds and (old @orders).row(id) is some(was) {
+    stores_only(old @orders, @orders, id, result) and identical(result, Order {
+      ..was,
+      status: :verified,
+      decision: Decision { clerk: tx.user_id, at: tx.now },
+    })
+  }
+
+  // A conflict tells where someone has gone, so only a clerk hears of one.
+  claim if fails routing.Conflict(found) {
+    @orders.row(id) is some(order)
+      and may_decide(tx, order)
+      and routing.is_real(@orders, order, found)
+  }
+
+  claim if fails { identical(self, old self) }
   claim if routing.is_sound(old @orders) { routing.is_sound(@orders) }
 
   var order = @order_to_decide(writer(tx), id)
@@ -103,6 +132,15 @@ pub fn State.verify(edit self, tx: Tx, id: Str) -> Order {
 }
 
 pub fn State.reject(edit self, tx: Tx, id: Str, reason: Reason) -> Order {
+  claim succeeds == ((old @orders).row(id) is some(was) and may_decide(tx, was))
+  claim if succeeds and (old @orders).row(id) is some(was) {
+    stores_only(old @orders, @orders, id, result) and identical(result, Order {
+      ..was,
+      status: :rejected,
+      decision: Decision { clerk: tx.user_id, at: tx.now, reason },
+    })
+  }
+
   claim if routing.is_sound(old @orders) { routing.is_sound(@orders) }
 
   var order = @order_to_decide(writer(tx), id)

@@ -115,6 +115,7 @@ pub data Conflict { kind: ConflictKind, person: Person, day: Date, order_ids: Li
 // Returns a reason why `order` can't be verified, if there is one.
 pub fn conflict(orders: Orders, order: Order) -> Conflict? {
   claim if result is some(found) { is_real(orders, order, found) } else { is_clear(orders, order) }
+  claim (result is none) == is_clear(orders, order)
 
   for person in order.people {
     if conflict_for(orders, order, person) is some(found) { return found }

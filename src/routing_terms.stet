@@ -58,7 +58,7 @@ spec fn is_clear_for(orders: Orders, order: Order, person: Text, day: Date) -> B
 }
 
 // Whether `found` is really in the way of `order`.
-spec fn is_real(orders: Orders, order: Order, found: Conflict) -> Bool {
+pub spec fn is_real(orders: Orders, order: Order, found: Conflict) -> Bool {
   Conflict { kind, person, day, order_ids } = found
   covers(order, person.key, day) and match kind {
     :overlap => order_ids is [id] and diverts(orders, id, person.key, day, order.from.key)
