@@ -154,6 +154,22 @@ pub fn State.reject(edit self, tx: Tx, id: Str, reason: Reason) -> Order {
 // Ends a verified order early for some of its people, or with none, for all of them. Its filer or a
 // clerk may. That needs no verifying, since it can't divert any mail that wasn't diverted already.
 pub fn State.end(edit self, tx: Tx, id: Str, only: List<Person>?, last_day: Date) -> Order {
+  claim succeeds
+    == ((old @orders).row(id) is some(was) and may_end_for(tx, was, old only, last_day))
+  claim if succeeds and (old @orders).row(id) is some(was) {
+    stores_only(old @orders, @orders, id, result)
+      and identical(result, Order { ..was, endings: result.endings })
+  }
+
+  // The people asked for lose just the days after `last_day`, and the others lose none.
+  claim if succeeds and (old @orders).row(id) is some(was) {
+    every person: Text, day: Date {
+      routing.covers(result, person, day)
+        == (routing.covers(was, person, day)
+          and not (is_asked_for(old only, person) and day > last_day))
+    }
+  }
+
   claim if routing.is_sound(old @orders) { routing.is_sound(@orders) }
 
   var order = @order(writer(tx), id)

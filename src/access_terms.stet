@@ -7,6 +7,30 @@ spec fn may_decide(tx: Tx, order: Order) -> Bool {
   tx.role == Role.clerk.level and order.filed_by != tx.user_id and order.status is :pending
 }
 
+// Whether this change may end the order after `last_day`. It has to name everyone in `only`, and
+// run at least that long for one of those who are asked for.
+spec fn may_end_for(tx: Tx, order: Order, only: List<Person>?, last_day: Date) -> Bool {
+  (order.filed_by == tx.user_id or tx.role == Role.clerk.level)
+    and order.status is :verified
+    and (if only is some(people) {
+      every person in people {
+        any named in order.people { named.key == person.key }
+      }
+    })
+    and last_day <= order.days.last
+    and any named in order.people {
+      is_asked_for(only, named.key)
+        and if order.endings.get(named.key) is some(ending) { last_day <= ending.last_day }
+    }
+}
+
+// With no list of people, everyone is asked for.
+spec fn is_asked_for(only: List<Person>?, key: Text) -> Bool {
+  if only is some(people) {
+    any person in people { person.key == key }
+  }
+}
+
 // Whether `after` has `order` under this id, and is otherwise the same as `before`.
 spec fn stores_only(before: Orders, after: Orders, id: Text, order: Order) -> Bool {
   after.differs_only_at(before, id) and identical(after.row(id), some(order))

@@ -9,7 +9,7 @@ import ./days { Days }
 import ./envelope { Address, Name, Person, Place }
 import ./order { Order, Reason, Status }
 import ./routing { Conflict }
-import ./state { database, Paging, reader }
+import ./state { database, Paging, reader, State }
 
 pub fn add_routes(edit router: http.Router<Text>) {
   router.write("POST /orders", file)
@@ -113,6 +113,15 @@ data EarlyEnd { last_day: Date, people: Names? }
 EarlyEnd is Json { null_is_none = false }
 
 fn end(caller: SignedIn<Text>, request: Request, id: Str, early: EarlyEnd) -> Response {
+  claim before State.end(_, _, ended_id, people, last_day) {
+    ended_id == id and last_day == early.last_day and match (people, early.people) {
+      (none, none) => true
+      (some(asked), some(names)) => asked.size == names.size
+        and every at, name in names { asked[at] == Person(name) }
+      else => false
+    }
+  }
+
   only = early.people.map(names => names.map(name => Person(name)))
   database.write(request, caller, (state, tx) => {
     http.json_of(200, view(id, state.end(tx, id, only, early.last_day)))

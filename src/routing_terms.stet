@@ -3,7 +3,7 @@
 part of routing
 
 // Whether the order names the person, and covers the day for them, whatever its status.
-spec fn covers(order: Order, person: Text, day: Date) -> Bool {
+pub spec fn covers(order: Order, person: Text, day: Date) -> Bool {
   (any named in order.people { named.key == person })
     and order.days.first <= day <= order.days.last
     and (if order.endings.get(person) is some(ending) { day <= ending.last_day })
