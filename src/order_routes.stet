@@ -67,18 +67,33 @@ type Names = List<Name> where 1 <= it.size <= 50, "must name 1 to 50 people"
 data NewOrder is Json { people: Names, from: Address, to: Address, first_day: Date, last_day: Date }
 
 fn file(caller: SignedIn<Text>, request: Request, new: NewOrder) -> Response {
-  (from, to) = (Place(new.from), Place(new.to))
-  days = Days { first: new.first_day, last: new.last_day }
-  people = new.people.map(name => Person(name))
+  // The order is made inside the change, where the proof of `State.rules` can see its checks.
+  database.write(request, caller, (state, tx) => {
+    order = new.to_order(tx.user_id)
+    Created(view(state.file(edit tx, order), order)).respond()
+  })
+}
+
+fn NewOrder.to_order(self, filed_by: Str) -> Order {
+  // Just the orders that make sense are accepted, and each says what was sent.
+  claim succeeds
+    == (@people.all_distinct(name => Person(name).key)
+      and Place(@from).key != Place(@to).key
+      and @first_day <= @last_day)
+  claim if succeeds {
+    result.people.map(person => person.name) == @people
+      and (result.from.address, result.to.address) == (@from, @to)
+      and (result.days.first, result.days.last) == (@first_day, @last_day)
+  }
+
+  (from, to) = (Place(@from), Place(@to))
+  days = Days { first: @first_day, last: @last_day }
+  people = @people.map(name => Person(name))
   are_distinct = Set.of(people.map(person => person.key)).size == people.size
   error.check(are_distinct, "Someone is named twice.", code: "named_twice")
   error.check(not days.is_empty(), "The last day is before the first.", code: "dates_reversed")
   error.check(from.key != to.key, "The new address is the same as the old.", code: "same_address")
-
-  database.write(request, caller, (state, tx) => {
-    order = Order { filed_by: tx.user_id, people, from, to, days }
-    Created(view(state.file(edit tx, order), order)).respond()
-  })
+  Order { filed_by, people, from, to, days }
 }
 
 fn show(caller: SignedIn<Text>, request: Request, id: Str) -> OrderView {

@@ -35,6 +35,17 @@ pub State is saved_state.Stored {
       tx.keeps_rule("a new order is pending, and belongs to whoever filed it", filed_honestly)
     proved require kept_filed_honestly
 
+    well_formed = orders.all_changes(before.orders, (_, was, now) => match (was, now) {
+      (none, some(order)) => is_well_formed(order)
+      else => true
+    })
+
+    kept_well_formed = tx.keeps_rule(
+      "a new order moves 1 to 50 different people to another address, for at least a day",
+      well_formed,
+    )
+    proved require kept_well_formed
+
     terms_stand = orders.all_changes(before.orders, (_, was, now) => match (was, now) {
       (some(earlier), some(order)) => order.has_terms_of(earlier)
       (some(_), none) => false
@@ -88,6 +99,15 @@ pub State is saved_state.Stored {
 }
 
 pub proof fn new_state_is_sound() { claim routing.is_sound(State {}.orders) }
+
+// The route that files an order has tests of its own, which tell the caller what's wrong.
+fn is_well_formed(order: Order) -> Bool {
+  people = order.people
+  1 <= people.size <= 50
+    and (every i in 0..people.size, j in 0..i { people[i].key != people[j].key })
+    and order.from.key != order.to.key
+    and order.days.first <= order.days.last
+}
 
 // Whether this change may give `order` its status and its decision.
 fn may_settle(tx: Tx, earlier: Order, order: Order) -> Bool {

@@ -1,7 +1,7 @@
 // These tests break each rule in `State.rules` on purpose. The routes never do, so nothing else
 // would notice if a rule were weakened or removed.
 import ./days { Days }
-import ./envelope { Person, Place }
+import ./envelope { Address, Person, Place }
 import ./samples { anns_order, decided, house, march }
 
 // Returns whether the rules let `user_id` make this edit to a State that has only these orders,
@@ -35,6 +35,27 @@ test "a new order is pending, and belongs to whoever filed it" {
   )
   expect is_allowed("ann", [], state => state.orders.insert("new", anns_order()))
   expect not is_allowed("bo", [], state => state.orders.insert("new", anns_order()))
+}
+
+fn may_file(order: Order) -> Bool {
+  is_allowed("ann", [], state => state.orders.insert("new", order))
+}
+
+fn lees(count: Size) -> List<Person> { List.filled_by(count, i => Person("Lee {i}")) }
+
+test "a new order moves 1 to 50 different people to another address, for at least a day" {
+  order = anns_order()
+  expect may_file(Order { ..order, people: lees(each(1, 50)) })
+  expect may_file(Order { ..order, days: Days { first: march(10), last: march(10) } })
+  expect not may_file(
+    each(
+      Order { ..order, people: [] },
+      Order { ..order, people: lees(51) },
+      Order { ..order, people: [Person("Ann Lee"), Person("Cy Lee"), Person("ANN LEE")] },
+      Order { ..order, to: Place(Address { street: "1, ELM ROAD", postcode: "ab12cd" }) },
+      Order { ..order, days: Days { first: march(10), last: march(9) } },
+    )
+  )
 }
 
 test "an account has at most 1,000 orders" {
