@@ -28,6 +28,15 @@ test "a neighbor's address is different" {
   expect key_of("Elm Road 1", "23") != key_of("Elm Road 12", "3")
 }
 
+// If this fails, the orders that are saved would no longer be found. Upgrade their keys first.
+test "keys are spelled as they were when they were saved" {
+  expect Person(" Tom\u{a0} Lee,Jr. ").key == "tom lee jr"
+  expect Person("RENE\u{301}E Stra\u{df}\u{200b}e").key == "ren\u{e9}e strasse"
+  expect Person("O{each("'", "\u{2018}", "\u{2019}", "\u{2bc}")}Neil").key == "o'neil"
+  expect Person("Lee{each("-", "\u{2010}", "\u{2014}")}Day").key == "lee-day"
+  expect key_of("Flat 2, 1 Elm Rd.", "AB1 2CD") == "flat 2 1 elm rd,ab12cd"
+}
+
 test "a name has to be one readable line" {
   unreadable = each("", " ", ".,", "\u{200b}", "\u{3164}", "Ann\nLee", "Ann \u{202e}eeL")
   expect Name.of(unreadable) is none

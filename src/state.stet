@@ -46,6 +46,16 @@ pub State is saved_state.Stored {
     )
     proved require kept_well_formed
 
+    // A clerk reads the names and addresses, but it's the keys that divert the mail.
+    keys_match = orders.all_changes(before.orders, (_, was, now) => match (was, now) {
+      (none, some(order)) => has_true_keys(order)
+      else => true
+    })
+
+    kept_keys_match =
+      tx.keeps_rule("a new order's keys are those of its names and addresses", keys_match)
+    proved require kept_keys_match
+
     terms_stand = orders.all_changes(before.orders, (_, was, now) => match (was, now) {
       (some(earlier), some(order)) => order.has_terms_of(earlier)
       (some(_), none) => false
@@ -107,6 +117,12 @@ fn is_well_formed(order: Order) -> Bool {
     and (every i in 0..people.size, j in 0..i { people[i].key != people[j].key })
     and order.from.key != order.to.key
     and order.days.first <= order.days.last
+}
+
+fn has_true_keys(order: Order) -> Bool {
+  order.people.all(person => person == Person(person.name))
+    and order.from == Place(order.from.address)
+    and order.to == Place(order.to.address)
 }
 
 // Whether this change may give `order` its status and its decision.

@@ -58,6 +58,19 @@ test "a new order moves 1 to 50 different people to another address, for at leas
   )
 }
 
+test "a new order's keys are those of its names and addresses" {
+  order = anns_order()
+  (cy, elsewhere) = (Person("Cy Lee").key, Place(house(3)).key)
+  expect may_file(Order { ..order, people: [Person("ANN  LEE."), Person("Cy Lee")] })
+  expect not may_file(
+    each(
+      Order { ..order, people: [Person("Ann Lee"), Person { name: "Di Lee", key: cy }] },
+      Order { ..order, from: Place { ..order.from, key: elsewhere } },
+      Order { ..order, to: Place { ..order.to, key: elsewhere } },
+    )
+  )
+}
+
 test "an account has at most 1,000 orders" {
   orders = List.filled(1_000, anns_order())
   expect is_allowed("ann", orders[1..], state => state.orders.insert("new", anns_order()))
