@@ -50,6 +50,10 @@ pub fn Order.end_for(edit self, people: [Person], ending: Ending) {
       }
   }
 
+  claim every key: Text {
+    @endings.get(key) == (old @endings).get(key) or @endings.get(key) == ending
+  }
+
   for person in people {
     if ending.last_day < @days_for(person.key).last { @endings[person.key] = ending }
   }

@@ -27,7 +27,7 @@ pub State is saved_state.Stored {
     State { orders } = after
 
     filed_honestly = orders.all_changes(before.orders, (_, was, now) => match (was, now) {
-      (none, some(order)) => order.status is :pending and order.filed_by == tx.user_id
+      (none, some(order)) => is_fresh(order) and order.filed_by == tx.user_id
       else => true
     })
 
@@ -110,6 +110,11 @@ pub State is saved_state.Stored {
 
 pub proof fn new_state_is_sound() { claim routing.is_sound(State {}.orders) }
 
+// Whether nobody has acted on the order yet.
+fn is_fresh(order: Order) -> Bool {
+  order.status is :pending and order.decision is none and order.endings.is_empty()
+}
+
 // The route that files an order has tests of its own, which tell the caller what's wrong.
 fn is_well_formed(order: Order) -> Bool {
   people = order.people
@@ -130,7 +135,7 @@ fn may_settle(tx: Tx, earlier: Order, order: Order) -> Bool {
   if order.status == earlier.status { return order.decision == earlier.decision }
   if earlier.status is not :pending { return false }
   is_filer = earlier.filed_by == tx.user_id
-  if order.status is :withdrawn { return is_filer }
+  if order.status is :withdrawn { return is_filer and order.decision == earlier.decision }
   tx.role == Role.clerk.level and not is_filer and order.decision?.clerk == tx.user_id
 }
 
@@ -138,6 +143,10 @@ fn may_settle(tx: Tx, earlier: Order, order: Order) -> Bool {
 fn may_end(tx: Tx, earlier: Order, order: Order) -> Bool {
   if order.endings == earlier.endings { return true }
   (earlier.filed_by == tx.user_id or tx.role == Role.clerk.level)
+    and earlier.status is :verified
+    and (every key, ending in order.endings {
+      ending.by == tx.user_id or earlier.endings.get(key) == ending
+    })
     and earlier.people.all(
       person => order.days_for(person.key).last <= earlier.days_for(person.key).last
     )

@@ -35,6 +35,7 @@ test "a new order is pending, and belongs to whoever filed it" {
   )
   expect is_allowed("ann", [], state => state.orders.insert("new", anns_order()))
   expect not is_allowed("bo", [], state => state.orders.insert("new", anns_order()))
+  expect not may_file(each(decided(anns_order(), :pending), ended(anns_order(), 15)))
 }
 
 fn may_file(order: Order) -> Bool {
@@ -95,6 +96,7 @@ test "only its filer withdraws an order" {
   withdrawn = Order { ..anns_order(), status: :withdrawn }
   expect may_replace("ann", anns_order(), withdrawn)
   expect not may_replace(each("bo", "cleo"), anns_order(), withdrawn)
+  expect not may_replace("ann", anns_order(), decided(anns_order(), :withdrawn))
 }
 
 test "only a clerk decides, in their own name, once, and not on their own order" {
@@ -110,16 +112,21 @@ test "only a clerk decides, in their own name, once, and not on their own order"
   expect not may_replace("cleo", own, decided(own, status))
 }
 
-fn ended(order: Order, last: Int) -> Order {
-  Order {
-    ..order,
-    endings: Map.of_pairs([("ann lee", Ending { last_day: march(last), by: "ann" })]),
-  }
+fn ended(order: Order, last: Int, by: Str = "ann") -> Order {
+  Order { ..order, endings: Map.of_pairs([("ann lee", Ending { last_day: march(last), by })]) }
 }
 
 test "only its filer or a clerk ends an order, and it never runs longer" {
   order = decided(anns_order(), :verified)
-  expect may_replace(each("ann", "cleo"), ended(order, 15), ended(order, 14))
-  expect not may_replace(each("bo", "pat"), order, ended(order, 14))
+  (allowed, other) = (each("ann", "cleo"), each("bo", "pat"))
+  expect may_replace(allowed, ended(order, 15), ended(order, 14, by: allowed))
+  expect not may_replace(other, order, ended(order, 14, by: other))
   expect not may_replace("ann", ended(order, 15), each(ended(order, 16), order))
+}
+
+test "only a verified order is ended, and in the name of whoever ends it" {
+  order = decided(anns_order(), :verified)
+  expect not may_replace("ann", anns_order(), ended(anns_order(), 14))
+  expect not may_replace("ann", order, ended(order, 14, by: "cleo"))
+  expect not may_replace("cleo", ended(order, 15), ended(order, 14, by: "ann"))
 }
