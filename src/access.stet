@@ -23,6 +23,9 @@ fn Actor.must_be_clerk(self) {
 // An order is for its filer and the clerks. Anyone else gets 404, as if it didn't exist.
 pub fn State.order(self, actor: Actor, id: Str) -> Order {
   claim if succeeds { result.filed_by == actor.id or actor.role is :clerk }
+  claim if succeeds { identical(@orders.row(id), some(result)) }
+  claim succeeds
+    == (@orders.row(id) is some(order) and (order.filed_by == actor.id or actor.role is :clerk))
 
   order = error.found(@orders.get(id))
   if order.filed_by != actor.id and actor.role is not :clerk { fail error.not_found() }
@@ -34,13 +37,22 @@ pub data Paging is http.Query { cursor: Text = "", limit: PageSize = 50 }
 
 // The orders that the actor filed, with their ids, oldest first.
 pub fn State.own_orders(self, actor: Actor, paging: Paging) -> store.Page<(Text, Order)> {
+  claim every (id, order) in result.items {
+    order.filed_by == actor.id and identical(@orders.row(id), some(order))
+  }
+
   rows = @orders.all_with_key(it => it.filer, actor.id)
   rows.page(paging.cursor, paging.limit, (id, order) => (copy id, copy order))
 }
 
 // The orders that are waiting for a clerk, oldest first.
 pub fn State.queue(self, actor: Actor, paging: Paging) -> store.Page<(Text, Order)> {
-  claim if succeeds { actor.role is :clerk }
+  claim succeeds == (actor.role is :clerk)
+  claim if succeeds {
+    every (id, order) in result.items {
+      order.status is :pending and identical(@orders.row(id), some(order))
+    }
+  }
 
   actor.must_be_clerk()
   rows = @orders.all_with_key(it => it.status, Status.pending.name)

@@ -175,6 +175,37 @@ test "only its filer withdraws an order, and only while it's pending" with scena
   })
 }
 
+// The ids on every page of a list.
+fn listed(client: TestClient, list: Str) -> List<Text> {
+  var ids = List<Text>(), cursor = ""
+  loop {
+    page = client.get("{list}?limit=2&cursor={cursor}")
+    for at in 0..page.int_at("orders.size") { ids.push(page.text_at("orders.{at}.id")) }
+    if page.json_at("next") == "null" { return ids }
+    cursor = page.text_at("next")
+  }
+}
+
+test "a list leaves out none of its orders, whatever has become of the others" with scenarios {
+  with_server(() => {
+    (ann, bo, cleo) = (sign_up("ann"), sign_up("bo"), hire("cleo", "clerk"))
+    var anns = List<Text>(), bos = List<Text>()
+    for from in 1..=5 {
+      anns.push(file(ann, move(["Ann Lee"], from, 9)))
+      bos.push(file(bo, move(["Bo Ray"], from, 9)))
+    }
+
+    expect reject(cleo, anns[0]).status() == 200
+    expect ann.post("/orders/{anns[1]}/withdraw", "").status() == 200
+    expect verify(cleo, anns[2]).status() == 200 and verify(cleo, anns[3]).status() == 200
+    expect end(ann, anns[3], 9).status() == 200
+
+    expect listed(ann, "/orders") == anns and listed(bo, "/orders") == bos
+    expect listed(cleo, "/orders").is_empty()
+    expect listed(cleo, "/queue") == bos[..4] + [anns[4], bos[4]]
+  })
+}
+
 test "only a clerk decides, and never on their own order" with scenarios {
   with_server(() => {
     (ann, cleo, dismissed) = (sign_up("ann"), hire("cleo", "clerk"), hire("dev", "clerk"))

@@ -27,6 +27,14 @@ pub OrderIndexes is store.Indexes<Text, Order> {
             and (any named in order.people { named.key == person })))
     }
 
+    claim every key: Text {
+      @filer.has(key) == ((old @filer).has(key) or key == order.filed_by)
+    }
+
+    claim every key: Text {
+      @status.has(key) == ((old @status).has(key) or key == order.status.name)
+    }
+
     @filer.add(order.filed_by)
     @status.add(order.status.name)
 
