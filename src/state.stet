@@ -1,6 +1,6 @@
 // The stored data, and the rules that every change has to follow. The table is private, so routes
 // reach an order only through access.stet.
-part access, access_terms
+part access, access_terms, privacy
 
 import error
 import time { Date }
