@@ -431,16 +431,50 @@ test "no sequence of requests breaks a rule" (seed: request_search.Seed) with sc
   request_search.run(with_server, seed, set_up_customer)
 }
 
-test "no other resident can tell that Ann is moving" with scenarios {
+// ## Privacy
+
+// What becomes of an order.
+type Fate = pending | verified | rejected | withdrawn | ended | ended_for_one
+
+fn meet(fate: Fate, filer: TestClient, clerk: TestClient, id: Str) -> Reply {
+  if fate is :ended | :ended_for_one { expect verify(clerk, id).status() == 200 }
+  reply = match fate {
+    :pending => filer.get("/orders/{id}")
+    :verified => verify(clerk, id)
+    :rejected => reject(clerk, id)
+    :withdrawn => filer.post("/orders/{id}/withdraw", "")
+    :ended => end(filer, id, 15)
+    :ended_for_one => end(clerk, id, 15, ["Ann Lee"])
+  }
+
+  expect reply.status() == 200
+  reply
+}
+
+test "no other resident can tell that Ann is moving, whatever becomes of her order" with scenarios {
+  set_time_limit(5m)
+  fate = each(Fate.all)
   two_worlds.run(with_server, worlds => {
     (ann, bo) = (set_up_customer("ann").people[0], set_up_customer("bo").people[0])
     cleo = hire("cleo", "clerk")
-    _ = worlds.secretly(owner: ann, outsiders: [bo, anonymous()], () => {
-      verify(cleo, file(ann, move(["Ann Lee"], 6, 7)))
+    secret = worlds.secretly(owner: ann, outsiders: [bo, log_in("pat"), anonymous()], () => {
+      meet(fate, ann, cleo, file(ann, move(["Ann Lee", "Cy Lee"], 6, 7)))
     })
 
-    // Bo guesses where she has gone, with an order that would be in conflict with hers.
-    guess = file(bo, move(["Ann Lee"], 7, 6))
-    _ = bo.post("/orders/{guess}/withdraw", "")
+    // Bo has come by the order's id, and tries names that it does and doesn't have.
+    id = secret.text_at("id")
+    _ = [bo.post("/orders/{id}/withdraw", ""), verify(bo, id), reject(bo, id)]
+    _ = [
+      end(bo, id, 12),
+      end(bo, id, 25),
+      end(bo, id, 12, ["Ann Lee"]),
+      end(bo, id, 12, ["Di Lee"]),
+    ]
+
+    // Bo guesses where she has gone, with orders that would be in conflict with hers or the same.
+    for (from, to) in [(7, 6), (6, 8), (6, 7)] {
+      guess = file(bo, move(["Ann Lee", "Cy Lee"], from, to))
+      _ = bo.post("/orders/{guess}/withdraw", "")
+    }
   })
 }
