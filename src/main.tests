@@ -401,6 +401,64 @@ test "a verified order is ended by its filer or a clerk, for people that it name
   })
 }
 
+test "when an order is ended three ways at once, each person keeps their earliest day"
+    with scenarios {
+  with_server(() => {
+    (ann, cleo, sam) = (sign_up("ann"), hire("cleo", "clerk"), hire("sam", "sorter"))
+    family: List<Text> = ["Ann Lee", "Cy Lee", "Di Lee"]
+    id = file_verified(ann, cleo, move(family, 1, 2, 10, 20))
+    statuses = simulate(only: [], () => tasks.map_index(3, i => match i {
+      0 => end(ann, id, 12, ["Ann Lee"]).status()
+      1 => end(cleo, id, 14, ["Cy Lee"]).status()
+      else => end(ann, id, 16).status()
+    }))
+
+    expect statuses == [200, 200, 200]
+    for at, name in family {
+      last = 12 + 2 * at
+      expect [last, last + 1].map(day => delivered(sam, name, 1, day)) == [2, 1]
+    }
+  })
+}
+
+// ## Crashes
+
+// Verifies, rejects, withdraws or ends one of four orders. A repeat has the same idempotency key.
+fn settle_once(filer: TestClient, clerk: TestClient, ids: [Text], at: Int) -> Reply {
+  by = (if at < 2 { clerk } else { filer }).with_header("idempotency-key", "key-{at}")
+  match at {
+    0 => verify(by, ids[at])
+    1 => reject(by, ids[at])
+    2 => by.post("/orders/{ids[at]}/withdraw", "")
+    else => end(by, ids[at], 14)
+  }
+}
+
+test "whatever fails, an acknowledged decision or ending is kept, and lookups follow it"
+    with scenarios {
+  with_server(() => {
+    (ann, cleo) = (sign_up("ann"), hire("cleo", "clerk"))
+    ids = [0, 1, 2, 3].map(from => file(ann, move(["Ann Lee"], from, 9)))
+    expect verify(cleo, ids[3]).status() == 200
+
+    replies = simulate(() => tasks.map_index(4, at => settle_once(ann, cleo, ids, at)))
+    power_loss()
+    start([])
+    for at, reply in replies {
+      if reply.end is :status(200) { expect ann.get("/orders/{ids[at]}").body == reply.body }
+    }
+
+    for at, id in ids {
+      retry = settle_once(ann, cleo, ids, at)
+      expect retry.status() == 200 and ann.get("/orders/{id}").body == retry.body
+    }
+
+    expect [0, 1, 2, 3].map(at => delivered(cleo, "Ann Lee", at, 14)) == [9, 1, 2, 9]
+    expect [0, 1, 2, 3].map(at => delivered(cleo, "Ann Lee", at, 15)) == [9, 1, 2, 3]
+    expect listed(cleo, "/queue").is_empty()
+  })
+}
+
 // ## Every route
 
 // The tests below find each route by themselves. If one of them can't make a request work,
