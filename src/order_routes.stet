@@ -43,6 +43,12 @@ data OrderView is Json {
 data EndingView { name: Name, last_day: Date, by: Text }
 
 fn view(id: Str, order: Order) -> OrderView {
+  // A clerk decides from this, so it shows the terms that would divert the mail.
+  claim result.id == id
+    and result.people == order.people.map(person => person.name)
+    and (result.from, result.to) == (order.from.address, order.to.address)
+    and (result.first_day, result.last_day) == (order.days.first, order.days.last)
+
   OrderView {
     id,
     status: order.status,
