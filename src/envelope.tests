@@ -43,4 +43,11 @@ test "a name has to be one readable line" {
   expect Name.of("\u{e9}".repeat(200)) is not none and Name.of("a".repeat(201)) is none
 }
 
+test "a street and a postcode are each one readable line" {
+  unreadable = each("", ".,", "1\nElm", "1 \u{202e}mlE")
+  expect Street.of(unreadable) is none and Postcode.of(unreadable) is none
+  expect Street.of("\u{e9}".repeat(200)) is not none and Street.of("a".repeat(201)) is none
+  expect Postcode.of("\u{e9}".repeat(20)) is not none and Postcode.of("a".repeat(21)) is none
+}
+
 test "no name has an empty key" (name: Name) { expect not Person(name).key.is_empty() }

@@ -163,6 +163,17 @@ test "a clerk rejects an order from the queue, and its filer is told why" with s
   })
 }
 
+test "a rejection needs a reason, of up to 1,000 characters" with scenarios {
+  with_server(() => {
+    (id, cleo) = (file(sign_up("ann"), move(["Ann Lee"], 1, 2)), hire("cleo", "clerk"))
+    statuses = [" ", "a".repeat(1_001), "\u{e9}".repeat(1_000)].map(reason => {
+      cleo.post("/orders/{id}/reject", json.object().put("reason", reason).finish()).status()
+    })
+
+    expect statuses == [400, 400, 200]
+  })
+}
+
 test "only its filer withdraws an order, and only while it's pending" with scenarios {
   with_server(() => {
     (ann, cleo) = (sign_up("ann"), hire("cleo", "clerk"))
@@ -341,6 +352,19 @@ test "only sorters and clerks look up, and a sorter can't read the order" with s
       == [200, 200, 403, 403, 401]
     expect sam.get("/orders/{id}").status() == 404
     expect sam.get("/destination?name=Ann+Lee&street=1+Elm+Road&postcode=ab12cd").status() == 400
+  })
+}
+
+test "dismissed staff can't look up, but their decisions stand" with scenarios {
+  with_server(() => {
+    (ann, cleo, sam) = (sign_up("ann"), hire("cleo", "clerk"), hire("sam", "sorter"))
+    id = file_verified(ann, cleo, move(["Ann Lee"], 1, 2))
+    expect set_role(log_in("pat"), account_id("cleo"), "resident").status() == 200
+    expect look_up(cleo, "Ann Lee", 1, 15).status() == 403 and end(cleo, id, 12).status() == 404
+    expect delivered(sam, "Ann Lee", 1, 15) == 2
+
+    expect set_role(log_in("pat"), account_id("sam"), "resident").status() == 200
+    expect look_up(sam, "Ann Lee", 1, 15).status() == 403
   })
 }
 

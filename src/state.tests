@@ -78,6 +78,14 @@ test "an account has at most 1,000 orders" {
   expect not is_allowed("ann", orders, state => state.orders.insert("new", anns_order()))
 }
 
+test "the limit counts all of an account's own orders, and nobody else's" {
+  settled = Order { ..anns_order(), status: each(Status.all) }
+  orders = List.filled(1_000, settled)
+  expect not is_allowed("ann", orders, state => state.orders.insert("new", anns_order()))
+  bos = Order { ..anns_order(), filed_by: "bo" }
+  expect is_allowed("bo", orders, state => state.orders.insert("new", bos))
+}
+
 test "an order is never removed, and its terms never change" {
   order = anns_order()
   expect not is_allowed("ann", [order], state => state.orders.remove("0"))
