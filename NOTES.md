@@ -9,6 +9,9 @@
   to the clerk to make sure that the filer may speak for the people named.
 - **Should the people named have a say?** Only the filer and the clerks can see or end an order, so
   anyone else that it names has to ask a clerk, and a filer can end it for them without asking.
+- **May a clerk's decision give a move away?** Anyone can file an order in my name, and it can't be
+  verified if it's in conflict with mine. So whether it's verified, or a rejection's reason, can
+  confirm a guess at where I've gone. For now only the clerk's check of the filer prevents that.
 - **Who appoints staff?** The spec doesn't say, so there's a fourth role, the postmaster, who does.
 - **May dates be in the past?** For now they may, both in a new order and when one is ended, so that
   a conflict that is noticed late can be settled. A lookup of a past day therefore answers from the
@@ -22,6 +25,7 @@
 5. Only a clerk verifies or rejects an order, never their own, and what they verified never grows.
 6. No other resident can see or change my order, or learn where I've gone.
 7. An order or a decision that was acknowledged is never lost.
+8. The names and addresses that a clerk reads in an order are the ones that divert the mail.
 
 ## Other rules
 - Days are calendar dates, and the server's clock plays no part. Every order has a last day.

@@ -72,28 +72,57 @@ and file a new one. An order includes both its first day and its last.
 
 ## What's proved
 
-The proofs take a person and an address as the keys that their spellings are reduced to, and trust
-the store and sign-in.
+The proofs trust the store and sign-in, and are about calls that finish. Two spellings are the same
+person or address if they're reduced to the same key.
 
-- No route can leave anyone's mail going in a circle, or with two ways to go, on any date.
-- The function that follows a chain uses only orders that are verified, in force that day and name
-  the person, and it stops only where no such order leads on.
-- The search for a conflict reports one exactly when there is one, and what it reports is true.
-- Whichever route makes a change: a new order is pending and belongs to its filer. It leaves pending
-  at most once, when its filer withdraws it or another account that's a clerk decides. It's never
-  removed, and its terms never change, except that its filer or a clerk may make it end sooner.
-- The functions that read one order, the queue and a destination refuse anyone but those in the table.
+**For every route,** including one that's added later:
+
+- Nobody's mail is left going in a circle, or with two ways to go, on any date.
+- A new order is pending and belongs to its filer. It names 1 to 50 people, each once, its addresses
+  differ, and its last day isn't before its first. Its keys are those of the names and addresses
+  that are stored beside them.
+- An order leaves pending at most once, when its filer withdraws it or another account that's a
+  clerk decides. It's never removed, and its terms never change, except that its filer or a clerk
+  may make a verified order end sooner. Nobody records a decision or an ending in another's name.
+
+These proofs are about changes, so they take it that the saved data came from this service. All but
+the first are also checked on every change.
+
+**For the functions that today's routes call:**
+
+- `GET /destination` answers sorters and clerks, and nobody else, with the chain for the name,
+  address and day that it read from the request. The chain uses only orders that are verified, in
+  force that day and name the person, and stops only where no such order leads on. There's just one
+  such chain.
+- An order that meets the rules above passes the checks on filing, with the names, addresses and
+  days that were sent. A reply shows those as they're stored.
+- A clerk can reject any pending order but their own, and verify it exactly when it has no conflict.
+  A conflict that's reported is real. A filer can withdraw any of their pending orders.
+- Ending an order takes just the days after `last_day` from just the people asked for. It's refused
+  only to someone who may not end it, or if the order isn't verified, doesn't name one of them, or
+  already ends earlier for them all.
+- Verifying, rejecting, withdrawing and ending change no other order, and nothing else in that one.
+- An order is shown to its filer and the clerks alone. Someone's own list has only their orders, and
+  the queue has only pending ones and is only for clerks.
+- When a resident or the postmaster reads, withdraws, ends or tries to decide an order, or asks for
+  the queue or a destination, neither the answer nor the refusal depends on anyone else's orders.
+  That goes for a sorter too, but for a destination. It says nothing of how long a reply takes.
 
 ## What's only tested
 
-- Which spellings count as the same person or address.
-- That the routes pass the right values to those functions and send their answers, and that a
-  clerk can verify every order that has no conflict. Verifying, ending and lookups are also compared
-  with a plain model.
-- That a resident lists only their own orders and learns nothing of another's, and that only the
-  postmaster appoints staff.
-- That acknowledged orders and verifications survive crashes, and that clerks can act at once.
+- Which spellings count as the same person or address, and that keys and roles are spelled as they
+  were when they were saved.
+- That requests are parsed and replies written correctly, and that each route calls the right
+  function and saves its change. Apart from a lookup and an ending, also that it passes the right
+  values. Verifying, ending and lookups are compared with a plain model too.
+- That a list leaves out no order, and is oldest first.
+- That no whole reply, including a list, its cursor and a new order, tells another resident that
+  someone has an order, whether it's pending, verified, rejected, withdrawn or ended.
+- That only the postmaster appoints staff, and that dismissed staff lose their rights.
+- That acknowledged orders, decisions, withdrawals and endings survive crashes and disk faults, and
+  that several people can act at once.
 - That the searches finish, and in good time. With a chain of 999 moves, a lookup takes about 3 ms,
   and verifying for 50 people about 50 ms, or 300 ms if every name and address is as long as it can be.
 
-The limit of 1,000 orders for an account is checked on every change.
+The limit of 1,000 orders for an account is checked on every change. The limits on a name, an address
+and a reason are checked as they're read.
