@@ -90,8 +90,8 @@ the first are also checked on every change.
 
 **For the functions that today's routes call:**
 
-- `GET /destination` answers sorters and clerks, and nobody else, with the chain for the name,
-  address and day that it read from the request. The chain uses only orders that are verified, in
+- A lookup answers sorters and clerks, and nobody else, with the chain for the name,
+  address and day that were read from the request. The chain uses only orders that are verified, in
   force that day and name the person, and stops only where no such order leads on. There's just one
   such chain.
 - An order that meets the rules above passes the checks on filing, with the names, addresses and
@@ -113,8 +113,8 @@ the first are also checked on every change.
 - Which spellings count as the same person or address, and that keys and roles are spelled as they
   were when they were saved.
 - That requests are parsed and replies written correctly, and that each route calls the right
-  function and saves its change. Apart from a lookup and an ending, also that it passes the right
-  values. Verifying, ending and lookups are compared with a plain model too.
+  function on the stored data and saves its change. That it passes on the request's values is proved
+  only for a lookup and an ending. Verifying, ending and lookups are compared with a plain model too.
 - That a list leaves out no order, and is oldest first.
 - That no whole reply, including a list, its cursor and a new order, tells another resident that
   someone has an order, whether it's pending, verified, rejected, withdrawn or ended.

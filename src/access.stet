@@ -1,8 +1,8 @@
 // Who may do what with the stored orders. Handlers don't test the caller themselves.
 part of state
 
-// Who is asking. The fields are private, so a handler can't make one up.
-pub check Actor { id: Text, role: Role }
+// Who is asking. Only this module can set the fields, so a handler can't make one up.
+pub check Actor { id: Text, pub readonly role: Role }
 
 pub fn reader(caller: SignedIn<Text>) -> Actor {
   claim result.id == caller.id and result.role.level == caller.role

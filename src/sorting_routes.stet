@@ -20,6 +20,8 @@ fn destination(caller: SignedIn<Text>, request: Request, letter: Letter) -> Dest
 }
 
 fn destination_of(state: State, actor: Actor, letter: Letter) -> Destination {
+  claim succeeds == (actor.role is :sorter | :clerk)
+
   // The reply is the chain for the name, the address and the day that were asked about.
   claim if succeeds {
     state.look_up(
