@@ -37,6 +37,11 @@ call GET '/destination?name=ANN+LEE&street=1+Elm+Road&postcode=AB12CD&day=2027-0
 call POST /orders/$order/end $ann '{"last_day": "2027-05-31"}'
 ```
 
+**Upgrading.** Take a backup first. If a release changes which spellings count as the same, its first
+start applies that to the saved orders, and you then need the backup to go back. If that would put
+verified orders in conflict, it logs their ids, changes no order and stops. Start the last release
+again, and have a clerk end one order of each conflict.
+
 ## Routes
 
 | Route | Who | What |
@@ -86,7 +91,8 @@ person or address if they're reduced to the same key.
   may make a verified order end sooner. Nobody records a decision or an ending in another's name.
 
 These proofs are about changes, so they take it that the saved data came from this service. All but
-the first are also checked on every change.
+the first are also checked on every change. The first covers an upgrade's new keys too. That an
+upgrade changes nothing but keys is checked as it's saved.
 
 **For the functions that today's routes call:**
 
@@ -112,6 +118,7 @@ the first are also checked on every change.
 
 - Which spellings count as the same person or address, and that keys and roles are spelled as they
   were when they were saved.
+- That an upgrade gives every saved order its new keys, and keeps its endings.
 - That requests are parsed and replies written correctly, and that each route calls the right
   function on the stored data and saves its change. That it passes on the request's values is proved
   only for a lookup and an ending. Verifying, ending and lookups are compared with a plain model too.

@@ -30,8 +30,11 @@ fn is_legible(c: Char) -> Bool {
 // number.
 pub data Address is Json { street: Street, postcode: Postcode }
 
-// A name or an address as it was written, with a key that all of its spellings share. The keys are
-// saved with each order, so a change to `plain_words` has to upgrade the saved ones.
+// Keys are saved with each order, so add 1 to this whenever the key of any name or address changes.
+// The next start then makes the saved ones again.
+pub const key_version = 1
+
+// A name or an address as it was written, with a key that all of its spellings share.
 pub data Person { name: Name, key: Text }
 pub data Place { address: Address, key: Text }
 

@@ -28,7 +28,7 @@ test "a neighbor's address is different" {
   expect key_of("Elm Road 1", "23") != key_of("Elm Road 12", "3")
 }
 
-// If this fails, the orders that are saved would no longer be found. Upgrade their keys first.
+// If this fails, the orders that are saved would no longer be found. Add 1 to `key_version`.
 test "keys are spelled as they were when they were saved" {
   expect Person(" Tom\u{a0} Lee,Jr. ").key == "tom lee jr"
   expect Person("RENE\u{301}E Stra\u{df}\u{200b}e").key == "ren\u{e9}e strasse"

@@ -39,7 +39,11 @@ fn main() {
 
   // Check the settings first, since opening the data may upgrade it, and that can't be undone.
   http_config.validate(host)
-  with saved_state.Store = database.open() {
+
+  // A request changes one order, but `update_keys` may have to change them all at once.
+  store_options = saved_state.Options { max_change_bytes: system.no_limit }
+  with saved_state.Store = database.open(store_options) {
+    state.update_keys()
     members.add_admin_from_env(
       "POSTMASTER_NAME",
       "POSTMASTER_PASSWORD",

@@ -1,11 +1,16 @@
 // These tests run the real server on a simulated network, disk and clock.
+import io
 import json
 import tasks
 import server/access_test { Customer }
 import server/request_search
-import server/scenarios { Reply, TestClient, anonymous, as_user, power_loss, start }
+import server/rules
+import server/scenarios { Reply, TestClient, anonymous, as_user, power_loss, run_command, start }
+import server/store
 import server/two_worlds
-import ./samples { house, march }
+import ./order { Order }
+import ./routing { Orders }
+import ./samples { house, march, old_move }
 
 fn with_server(scene: fn()) {
   scenarios.run(main, settings: ["POSTMASTER_NAME=pat", "POSTMASTER_PASSWORD=pat password"], scene)
@@ -480,6 +485,71 @@ test "whatever fails, an acknowledged decision or ending is kept, and lookups fo
     expect [0, 1, 2, 3].map(at => delivered(cleo, "Ann Lee", at, 14)) == [9, 1, 2, 9]
     expect [0, 1, 2, 3].map(at => delivered(cleo, "Ann Lee", at, 15)) == [9, 1, 2, 3]
     expect listed(cleo, "/queue").is_empty()
+  })
+}
+
+// ## Upgrades
+
+// The data of a release that made its keys in another way.
+type OldState { orders: Orders = store.Table(), key_version: Int = 0 }
+OldState is store.Tables
+
+OldState is saved_state.Stored {
+  keeps_members = true
+  fn rules(_before: OldState, _after: OldState, edit _tx: saved_state.Tx) {}
+}
+
+// Stands in for that release, unless there's saved data already.
+fn save_as_old_release(orders: [Order]) {
+  io.make_folders("data")
+  if not io.list_names("data").is_empty() { return }
+
+  old_database = saved_state.Database<OldState>.new()
+  with saved_state.Store = old_database.open() {
+    old_database.change(rules.no_caller(), (old_state, _) => {
+      for id, order in orders { old_state.orders.insert("{id}", order) }
+    })
+
+    old_database.close()
+  }
+}
+
+// Runs the real server, whose first start finds these orders.
+fn upgrade_from(orders: [Order]) -> u8 {
+  save_as_old_release(orders) catch e { panic("{e}") }
+  main()
+}
+
+test "orders that were saved with other keys still divert mail after an upgrade" with scenarios {
+  orders = [
+    old_move("Ann Lee", "1 Elm Road", "2 ELM ROAD"),
+    old_move("ANN LEE", "2 Elm Road", "3 Elm Road"),
+  ]
+
+  settings = ["POSTMASTER_NAME=pat", "POSTMASTER_PASSWORD=pat password"]
+  scenarios.run(() => upgrade_from(orders), settings: settings, () => {
+    sam = hire("sam", "sorter")
+    expect delivered(sam, "Ann Lee", 1, 15) == 3
+    power_loss()
+    start([])
+    expect delivered(sam, "Ann Lee", 1, 15) == 3
+  })
+}
+
+test "an upgrade whose keys would make a circle stops, and leaves the data as it was"
+    with scenarios {
+  orders = [
+    old_move("Ann Lee", "1 Elm Road", "2 Elm Road"),
+    old_move("Ann Lee", "2 ELM ROAD", "1 ELM ROAD"),
+  ]
+
+  // If the first attempt saved anything, the second would find no conflict.
+  scenarios.run(() => upgrade_from(orders), autostart: false, () => {
+    for _ in 0..2 {
+      attempt = run_command("")
+      expect attempt.exit_code == 1 and attempt.stderr.contains("1 and 0 on 2027-03-10")
+      expect not attempt.stderr.lower_ascii().contains(each("ann lee", "elm road"))
+    }
   })
 }
 

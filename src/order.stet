@@ -32,6 +32,24 @@ pub fn Order.has_terms_of(self, original: Order) -> Bool {
   self == Order { ..original, status: @status, decision: @decision, endings: @endings }
 }
 
+// The same order, with today's keys for its names and addresses. If two of its names now have one
+// key, that person's forwarding stops on the earlier of their last days.
+pub fn Order.rekeyed(self) -> Order {
+  var order = Order {
+    ..self,
+    people: @people.map(person => Person(person.name)),
+    from: Place(@from.address),
+    to: Place(@to.address),
+    endings: Map(),
+  }
+
+  for person in @people {
+    if @endings.get(person.key) is some(ending) { order.end_for([Person(person.name)], ending) }
+  }
+
+  order
+}
+
 // The days on which the order runs for one of its people.
 pub fn Order.days_for(self, person: Text) -> Days {
   ending = @endings.get(person) else return @days

@@ -1,7 +1,7 @@
 // Values that the tests share.
 import time { Date }
 import ./days { Days }
-import ./envelope { Address, Person, Place }
+import ./envelope { Address, Name, Person, Place, Street }
 import ./order { Decision, Order, Status }
 
 pub fn march(day: Int) -> Date { Date.of(2027, 3, day) else panic("March has no such day") }
@@ -23,4 +23,24 @@ pub fn anns_order() -> Order {
 
 pub fn decided(order: Order, status: Status, by: Str = "cleo") -> Order {
   Order { ..order, status, decision: Decision { clerk: by, at: Moment.epoch() } }
+}
+
+// The order with the keys of a release in which no two spellings were the same.
+pub fn with_old_keys(order: Order) -> Order {
+  Order {
+    ..order,
+    people: order.people.map(person => Person { ..person, key: person.name }),
+    from: Place { ..order.from, key: order.from.address.street },
+    to: Place { ..order.to, key: order.to.address.street },
+  }
+}
+
+// A verified order with such keys.
+pub fn old_move(name: Name, from: Street, to: Street) -> Order {
+  with_old_keys(Order {
+    ..decided(anns_order(), :verified),
+    people: [Person(name)],
+    from: Place(Address { ..house(1), street: from }),
+    to: Place(Address { ..house(1), street: to }),
+  })
 }

@@ -1,10 +1,11 @@
 // The stored data, and the rules that every change has to follow. The table is private, so routes
 // reach an order only through access.stet.
-part access, access_terms, privacy
+part access, access_terms, privacy, rekeying
 
 import error
 import time { Date }
 import server/http { SignedIn }
+import server/rules
 import server/saved_state { Tx }
 import server/store
 import ./envelope { Person, Place }
@@ -14,7 +15,11 @@ import ./routing { Chain, Orders }
 
 const max_orders_per_account = 1_000
 
-pub type State { orders: Orders = store.Table() }
+pub type State {
+  orders: Orders = store.Table(),
+  key_version: Int = 1,  // the `envelope.key_version` that the orders' keys were made by
+}
+
 pub State is store.Tables
 
 pub const database = saved_state.Database<State>.new()
@@ -24,7 +29,23 @@ pub State is saved_state.Stored {
 
   // This runs after every change, whichever route made it. If a rule is broken, nothing is saved.
   fn rules(before: State, after: State, edit tx: Tx) {
-    State { orders } = after
+    State { orders, key_version } = after
+
+    // This covers every day and every chain, so it can only be proved, and isn't tested here. The
+    // `if` leaves out the tests that break a rule on purpose.
+    if not tx.skips_proof {
+      proved require if routing.is_sound(before.orders) { routing.is_sound(orders) }
+    }
+
+    // Only `update_keys` changes the version, before any request is served.
+    if key_version != before.key_version {
+      kept_no_caller = tx.keeps_rule("no account changes the keys' version", tx.user_id == "")
+      proved require kept_no_caller
+
+      just_rekeyed = orders.all_changes(before.orders, (_, was, now) => now == was?.rekeyed())
+      tx.guard_rule("a new version of the keys changes nothing but keys", just_rekeyed)
+      return
+    }
 
     filed_honestly = orders.all_changes(before.orders, (_, was, now) => match (was, now) {
       (none, some(order)) => is_fresh(order) and order.filed_by == tx.user_id
@@ -99,12 +120,6 @@ pub State is saved_state.Stored {
       within_quota,
       message: "You have filed too many orders.",
     )
-
-    // This covers every day and every chain, so it can only be proved, and isn't tested here. The
-    // `if` leaves out the tests that break a rule on purpose.
-    if not tx.skips_proof {
-      proved require if routing.is_sound(before.orders) { routing.is_sound(orders) }
-    }
   }
 }
 

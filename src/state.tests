@@ -2,7 +2,7 @@
 // would notice if a rule were weakened or removed.
 import ./days { Days }
 import ./envelope { Address, Person, Place }
-import ./samples { anns_order, decided, house, march }
+import ./samples { anns_order, decided, house, march, old_move, with_old_keys }
 
 // Returns whether the rules let `user_id` make this edit to a State that has only these orders,
 // whose ids are "0", "1" and so on. Cleo is a clerk, and Pat is the postmaster.
@@ -137,4 +137,64 @@ test "only a verified order is ended, and in the name of whoever ends it" {
   expect not may_replace("ann", anns_order(), ended(anns_order(), 14))
   expect not may_replace("ann", order, ended(order, 14, by: "cleo"))
   expect not may_replace("cleo", ended(order, 15), ended(order, 14, by: "ann"))
+}
+
+// ## New keys
+
+fn old_state(orders: [Order]) -> State {
+  var state = State { key_version: 0 }
+  for id, order in orders { state.orders.insert("{id}", order) }
+  state
+}
+
+test "a new version of the keys changes nothing but keys" {
+  saved = with_old_keys(anns_order())
+  expect not may_replace(each("", "ann", "cleo"), saved, anns_order())
+  expect not is_allowed(each("ann", "cleo", "pat"), [], state => state.key_version += 1)
+  for order in [anns_order(), decided(anns_order(), :verified), ended(anns_order(), 15)] {
+    expect (order == anns_order()) == is_allowed("", [saved], state => {
+      state.orders.put("0", order)
+      state.key_version += 1
+    })
+  }
+
+  adds = each(true, false)
+  expect not is_allowed("", [saved], state => {
+    if adds { state.orders.insert("new", anns_order()) } else { state.orders.remove("0") }
+    state.key_version += 1
+  })
+}
+
+test "saved orders get today's keys, and keep their decisions and endings" {
+  order = decided(anns_order(), each(Status.all))
+  endings = Map.of_pairs([(Text("Ann Lee"), Ending { last_day: march(15), by: "ann" })])
+  var state = old_state([Order { ..with_old_keys(order), endings }])
+  state.rekey()
+  expect state.orders.get("0") == ended(order, 15) and state.key_version == envelope.key_version
+}
+
+test "two spellings that become one person keep the earlier of their last days" {
+  (first, second) = each((12, 15), (15, 12))
+  order = with_old_keys(Order { ..anns_order(), people: [Person("Ann Lee"), Person("ANN LEE")] })
+  var endings = Map<Text, Ending>()
+  endings["Ann Lee"] = Ending { last_day: march(first), by: "ann" }
+  endings["ANN LEE"] = Ending { last_day: march(second), by: "ann" }
+  expect Order { ..order, endings }.rekeyed().days_for("ann lee").last == march(12)
+}
+
+test "new keys are refused if they'd make a circle or an overlap, and each one is reported" {
+  var state = old_state([
+    old_move("Ann Lee", "1 Elm Road", "2 Elm Road"),
+    old_move("ANN LEE", "2 ELM ROAD", "1 ELM ROAD"),
+    old_move("Ann Lee", "1 ELM ROAD", "3 Elm Road"),
+    old_move("Cy Lee", "1 Elm Road", "1 ELM ROAD"),
+    Order { ..old_move("Ann Lee", "2 Elm Road", "1 Elm Road"), status: :pending },
+  ])
+
+  clashes = [
+    Clash { order_ids: ["1", "0"], day: march(10) },
+    Clash { order_ids: ["2", "0"], day: march(10) },
+    Clash { order_ids: ["3"], day: march(10) },
+  ]
+  expect state.rekey() fails KeysClash { clashes }
 }

@@ -1,0 +1,68 @@
+// Makes the saved keys again, after a release has changed which spellings count as the same.
+//
+// Spellings that were apart may now meet, and so put verified orders in conflict. That's why this
+// is a change and not a row's `upgrade`, which sees one order at a time and can't be refused.
+part of state
+
+// Fails if verified orders would be in conflict. Nothing is saved then, so the last release can
+// still start, and a clerk can end one of them there.
+pub fn update_keys() {
+  database.change(rules.no_caller(), (state, _) => {
+    if state.key_version != envelope.key_version { state.rekey() }
+  })
+}
+
+// Verified orders that would be in conflict, and a day on which they would.
+data Clash { order_ids: List<Text>, day: Date }
+data KeysClash { clashes: List<Clash> }
+
+// This is logged, so it has no names or addresses.
+KeysClash is Shown {
+  fn text(self) -> LogLine {
+    list = @clashes.map(clash => "{clash.order_ids.join(" and ")} on {clash.day}").join("; ")
+    "this release's spelling rules put verified orders in conflict. End them in the last release: {list}"
+  }
+}
+
+fn State.rekey(edit self) {
+  claim if succeeds { @key_version == envelope.key_version }
+  claim if routing.is_sound(old @orders) { routing.is_sound(@orders) }
+
+  var clashes = List<Clash>()
+  for id in @orders.all().keys() {
+    invariant if routing.is_sound(old @orders) { routing.is_sound(@orders) }
+
+    if @rekey_order(id) is some(conflict) {
+      clashes.push(Clash { order_ids: [id] + conflict.order_ids, day: conflict.day })
+    }
+  }
+
+  if not clashes.is_empty() { fail KeysClash { clashes } }
+  @key_version = envelope.key_version
+}
+
+// Takes the order out, and puts it back with its new keys unless it's then in conflict.
+fn State.rekey_order(edit self, id: Text) -> routing.Conflict? {
+  claim if routing.is_sound(old @orders) { routing.is_sound(@orders) }
+
+  saved = @orders.get(id) else panic("the id is a stored order's")
+  order = saved.rekeyed()
+  if order == saved { return none }
+
+  @orders.remove(id)
+  proof routing.diverting_no_more_is_sound(old @orders, @orders, id)
+  if order.status is :verified and routing.conflict(@orders, order) is some(conflict) {
+    return conflict
+  }
+
+  spec others = @orders
+  spec rekeyed = order
+  @orders.insert(id, order)
+  proof if rekeyed.status is :verified {
+    routing.verifying_is_sound(others, @orders, id, rekeyed)
+  } else {
+    routing.diverting_no_more_is_sound(others, @orders, id)
+  }
+
+  none
+}
