@@ -373,6 +373,18 @@ test "dismissed staff can't look up, but their decisions stand" with scenarios {
   })
 }
 
+// ## Spelling
+
+test "mail doesn't go in a circle through a P.O. Box that's also written PO Box" with scenarios {
+  with_server(() => {
+    (ann, cleo) = (sign_up("ann"), hire("cleo", "clerk"))
+    _ = file_verified(ann, cleo, move(["Ann Lee"], 1, 2).replace("2 Elm Road", "P.O. Box 5"))
+    back = file(ann, move(["Ann Lee"], 2, 1).replace("2 Elm Road", "PO Box 5"))
+    refusal = verify(cleo, back)
+    expect refusal.status() == 409 and refusal.text_at("error") == "loop"
+  })
+}
+
 // ## Moving back home
 
 fn end(by: TestClient, id: Str, last: Int, people: List<Text> = []) -> Reply {
