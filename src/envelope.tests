@@ -28,6 +28,38 @@ test "a neighbor's address is different" {
   expect key_of("Elm Road 1", "23") != key_of("Elm Road 12", "3")
 }
 
+// Every text of up to two letters, digits, spaces and marks of punctuation.
+fn short_texts() -> List<Text> {
+  var texts: List<Text> = [""]
+  for _ in 0..2 {
+    texts = texts.flat_map(text => ["", "a", "1", "-", "'", "(", " "].map(c => text + c))
+  }
+
+  texts
+}
+
+fn is_digit_at(edge: Char?) -> Bool { edge is some(c) and c.is_digit() }
+
+fn is_word_at(edge: Char?) -> Bool { edge is some(c) and (c.is_digit() or unicode.is_letter(c)) }
+
+test "a space, a comma or a full stop matters only where it parts two words or numbers" {
+  for left in short_texts() {
+    for right in short_texts() {
+      (before, after) = (left.char_list().last(), right.char_list().first())
+      parts_words = is_word_at(before) and is_word_at(after)
+      parts_number = parts_words and (is_digit_at(before) or is_digit_at(after))
+
+      // A first and a last word make it a valid name or street.
+      closed = "x {left}{right} y"
+      for gap in [" ", ".", ",", ". ", " , "] {
+        open = "x {left}{gap}{right} y"
+        expect is_same_person(open, closed) == not parts_words
+        expect (key_of(open, "AB1") == key_of(closed, "AB1")) == not parts_number
+      }
+    }
+  }
+}
+
 // If this fails, the orders that are saved would no longer be found. Add 1 to `key_version`.
 test "keys are spelled as they were when they were saved" {
   expect Person(" Tom\u{a0} Lee,Jr. ").key == "tom lee jr"
