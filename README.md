@@ -65,8 +65,10 @@ A list takes `limit` (up to 200) and `cursor`, which is the last page's `next`. 
 `error`, and a `message`. A write to an order may be retried with the same `Idempotency-Key` header.
 
 **People and addresses.** A person is their full name, and an address is a `street` line and a
-`postcode`. Case, extra spaces, commas and full stops don't matter. Nothing else is guessed, so
-"A. Lee" isn't "Ann Lee", and "Rd" isn't "Road". An order can list several spellings of a name.
+`postcode`. Case doesn't matter. Spaces, commas and full stops are all alike, and matter only where
+they part two words of a name, or set off a number in a street. So "P.O. Box 5" is "PO Box 5", but
+"A.L. Lee" isn't "Al Lee", and "1.2" isn't "12". Nothing else is guessed, so "A. Lee" isn't "Ann Lee",
+and "Rd" isn't "Road". An order can list several spellings of a name.
 
 **Conflicts.** Verifying gets 409, and the order stays pending, if on any day it would send someone's
 mail in a circle (`loop`), or take it from an address that another order already does (`overlap`).

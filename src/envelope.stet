@@ -32,18 +32,49 @@ pub data Address is Json { street: Street, postcode: Postcode }
 
 // Keys are saved with each order, so add 1 to this whenever the key of any name or address changes.
 // The next start then makes the saved ones again.
-pub const key_version = 1
+pub const key_version = 2
 
 // A name or an address as it was written, with a key that all of its spellings share.
 pub data Person { name: Name, key: Text }
 pub data Place { address: Address, key: Text }
 
-pub fn Person.new(name: Name) -> Person { Person { name, key: plain_words(name).join(" ") } }
+// Words stay apart in a name, since "A.L. Lee" may be a relative of "Al Lee".
+pub fn Person.new(name: Name) -> Person {
+  Person { name, key: join_words(plain_words(name), are_both_in_words) }
+}
 
 pub fn Place.new(address: Address) -> Place {
+  // "P.O. Box" is "PO Box", but "1.2 Elm Road" isn't "12 Elm Road".
+  street = join_words(plain_words(address.street), (left, right) => {
+    are_both_in_words(left, right) and (is_numeral(left) or is_numeral(right))
+  })
+
   // Neither part can contain a comma, so different pairs have different keys.
-  key = "{plain_words(address.street).join(" ")},{plain_words(address.postcode).join("")}"
-  Place { address, key }
+  Place { address, key: "{street},{plain_words(address.postcode).join("")}" }
+}
+
+// Puts a space between two words only if `needs_space` says so, of the characters that would meet.
+fn join_words(words: [Text], needs_space: fn(Char, Char) -> Bool) -> Text {
+  var joined = "", last: Char? = none
+  for word in words {
+    chars = word.char_list()
+    if last is some(left) and chars.first() is some(right) and needs_space(left, right) {
+      joined.push(' ')
+    }
+
+    joined.add(word)
+    last = chars.last()
+  }
+
+  joined
+}
+
+fn are_both_in_words(left: Char, right: Char) -> Bool {
+  not unicode.is_punctuation_or_symbol(left) and not unicode.is_punctuation_or_symbol(right)
+}
+
+fn is_numeral(c: Char) -> Bool {
+  unicode.category(c) is :decimal_number | :letter_number | :other_number
 }
 
 // Drops what doesn't change the meaning: case, spacing, commas, full stops, invisible characters,

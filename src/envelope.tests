@@ -14,6 +14,7 @@ test "a name is the same however it's typed" {
 test "a relative is a different person" {
   relative = each("Cy Lee", "Lee", "A. Lee", "Anna Lee", "Ann Lee Jr", "Ann B. Lee", "\u{c1}nn Lee")
   expect not is_same_person("Ann Lee", relative)
+  expect not is_same_person("Al Lee", "A.L. Lee") and not is_same_person("Joann Lee", "Jo Ann Lee")
 }
 
 test "an address is the same however it's typed" {
@@ -25,6 +26,7 @@ test "a neighbor's address is different" {
     each("1 2 Elm Road", "1-2 Elm Road", "1.2 Elm Road", "12a Elm Road", "Flat 1, 12 Elm Road")
   expect key_of("12 Elm Road", "AB1") != key_of(street, "AB1")
   expect key_of("12 Elm Road", "AB1") != key_of("12 Elm Road", "AB2")
+  expect key_of("11/2 Elm Road", "AB1") != key_of(each("1 1/2 Elm Road", "1\u{bd} Elm Road"), "AB1")
   expect key_of("Elm Road 1", "23") != key_of("Elm Road 12", "3")
 }
 
@@ -62,11 +64,13 @@ test "a space, a comma or a full stop matters only where it parts two words or n
 
 // If this fails, the orders that are saved would no longer be found. Add 1 to `key_version`.
 test "keys are spelled as they were when they were saved" {
+  expect key_version == 2
   expect Person(" Tom\u{a0} Lee,Jr. ").key == "tom lee jr"
   expect Person("RENE\u{301}E Stra\u{df}\u{200b}e").key == "ren\u{e9}e strasse"
   expect Person("O{each("'", "\u{2018}", "\u{2019}", "\u{2bc}")}Neil").key == "o'neil"
   expect Person("Lee{each("-", "\u{2010}", "\u{2014}")}Day").key == "lee-day"
-  expect key_of("Flat 2, 1 Elm Rd.", "AB1 2CD") == "flat 2 1 elm rd,ab12cd"
+  expect key_of("Flat 2, 1 Elm Rd.", "AB1 2CD") == "flat 2 1 elmrd,ab12cd"
+  expect Person("Lee - Day (Jr.)").key == "lee-day(jr)"
 }
 
 test "a name has to be one readable line" {
