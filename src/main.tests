@@ -385,6 +385,27 @@ test "mail doesn't go in a circle through a P.O. Box that's also written PO Box"
   })
 }
 
+// Whether an order that has one spelling, as a name and as a street, diverts a letter with another.
+fn diverts_as(filed: Str, on_envelope: Str) -> Bool {
+  (ann, cleo) = (sign_up("ann"), hire("cleo", "clerk"))
+  _ = file_verified(ann, cleo, move([filed], 1, 2).replace("1 Elm Road", filed))
+  asked = on_envelope.percent_encode()
+  reply = cleo.get("/destination?name={asked}&street={asked}&postcode=AB12CD&day={march(15)}")
+  reply.json_at("redirected") == "true"
+}
+
+test "mail is forwarded whichever look-alike was typed" with scenarios {
+  (filed, on_envelope) = each(
+    ("O\u{b4}Neil", "O'Neil"),
+    ("Ginza 1\u{2212}2", "Ginza 1-2"),
+    ("\u{15e}tefan Pop", "\u{218}tefan Pop"),
+    ("Lee\u{ff0c}Jr", "Lee, Jr"),
+    ("Ann\u{3164}Lee", "Ann Lee"),
+  )
+
+  with_server(() => { expect diverts_as(filed, on_envelope) })
+}
+
 // ## Moving back home
 
 fn end(by: TestClient, id: Str, last: Int, people: List<Text> = []) -> Reply {
