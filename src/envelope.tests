@@ -62,6 +62,43 @@ test "a space, a comma or a full stop matters only where it parts two words or n
   }
 }
 
+// The characters that Unicode's own tables give a property or a category.
+fn chars_with(property: Str) -> List<Char> {
+  ranges = unicode.property_ranges(property) else panic("Unicode has that property")
+  var chars = List<Char>()
+  for range in ranges.chunks(2) {
+    for code in range[0]..=range[1] { chars.push(Char.of(u32(code)) else continue) }
+  }
+
+  chars
+}
+
+// Whether the two are the same between letters and between digits, in every part of an envelope.
+fn are_alike(one: Str, other: Str) -> Bool {
+  ["s", "1"].all(beside => {
+    (a, b) = ("{beside}{one}{beside}", "{beside}{other}{beside}")
+    is_same_person(a, b) and key_of(a, a) == key_of(b, b)
+  })
+}
+
+test "every dash that Unicode knows is a hyphen" {
+  expect chars_with("Dash").filter(c => not are_alike("{c}", "-")) == []
+}
+
+test "every wide, narrow or small form of punctuation is the plain one, as is every wide letter" {
+  wide = chars_with("Assigned").filter(c => c is '\u{ff01}'..='\u{ffef}')
+  expect (chars_with("P") + wide).filter(c => not are_alike("{c}", unicode.nfkc("{c}"))) == []
+}
+
+test "other look-alikes are the same too, but a raised number or a fraction isn't a digit" {
+  expect "`\u{b4}\u{2b9}\u{2bb}\u{2bc}\u{2018}\u{2019}\u{201b}\u{2032}".chars.all(
+    c => are_alike("{c}", "'")
+  )
+  expect "\u{60c}\u{6d4}\u{3001}\u{3002}\u{2800}\u{3164}".chars.all(c => are_alike("{c}", " "))
+  expect are_alike("\u{15f}\u{162}", "\u{219}\u{21a}") and not are_alike("\u{15f}", "s")
+  expect not are_alike("\u{b2}", "2") and not are_alike("\u{bd}", "1/2")
+}
+
 // If this fails, the orders that are saved would no longer be found. Add 1 to `key_version`.
 test "keys are spelled as they were when they were saved" {
   expect key_version == 2
