@@ -33,8 +33,10 @@
   first. It can't be edited: withdraw or end it, and file another.
 - A name or a street is one line of up to 200 characters, and a postcode of up to 20. Each needs a
   letter or a digit. A rejection's reason has up to 1,000 characters.
-- Accents and hyphens count in a name or an address, but not which look-alike form was typed, and
-  nor do invisible characters. Spaces in a postcode don't count at all.
+- Accents, hyphens and apostrophes count in a name or an address, but not which look-alike form was
+  typed. Nor does a character's width. An invisible character doesn't count, unless it takes up
+  room, and then it's a space. Letters from different alphabets differ, however alike they look.
+  Spaces in a postcode don't count at all.
 - Filing never reports a conflict, since that would tell a stranger where someone has gone.
 - Two orders overlap even if they lead to the same new address, so a renewal starts after the last
   day of the order that it renews.

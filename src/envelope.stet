@@ -32,7 +32,7 @@ pub data Address is Json { street: Street, postcode: Postcode }
 
 // Keys are saved with each order, so add 1 to this whenever the key of any name or address changes.
 // The next start then makes the saved ones again.
-pub const key_version = 2
+pub const key_version = 3
 
 // A name or an address as it was written, with a key that all of its spellings share.
 pub data Person { name: Name, key: Text }
@@ -81,15 +81,39 @@ fn is_numeral(c: Char) -> Bool {
 // and which of several look-alike apostrophes, hyphens or forms of an accent was typed.
 fn plain_words(text: Str) -> List<Text> {
   var plain = ""
+  for c in unicode.nfd(unicode.name_key(in_usual_widths(text))).chars {
+    if plain_char(c) is some(kept) { plain.push_char(kept) }
+  }
+
+  key = unicode.nfc(plain)
+  unicode.words(key).map(word => copy word)
+}
+
+// NFKC is kept from the other characters, since it would make house 12² into house 122.
+fn in_usual_widths(text: Str) -> Text {
+  var usual = ""
   for c in text.chars {
-    match c {
-      ',' | '.' => plain.push(' ')
-      '\u{2018}' | '\u{2019}' | '\u{2bc}' => plain.push('\'')
-      '\u{2010}'..='\u{2014}' => plain.push('-')
-      else => if not unicode.is_default_ignorable(c) { plain.push_char(c) }
+    if c is '\u{ff01}'..='\u{ffef}' or unicode.category(c).label.starts_with("P") {
+      usual.add(unicode.nfkc("{c}"))
+    } else {
+      usual.push_char(c)
     }
   }
 
-  key = unicode.name_key(plain)
-  unicode.words(key).map(word => copy word)
+  usual
+}
+
+// The character that stands for `c` and its look-alikes, or none if it's invisible.
+fn plain_char(c: Char) -> Char? {
+  match c {
+    ',' | '.' | '\u{60c}' | '\u{6d4}' | '\u{3001}' | '\u{3002}' => ' '  // also Arabic and Chinese
+    '\u{115f}' | '\u{1160}' | '\u{3164}' | '\u{2800}' => ' '  // blanks that take up room
+    '`' | '\u{b4}' | '\u{2b9}' | '\u{2bb}' | '\u{2bc}' => '\''  // accents and letters
+    '\u{2018}' | '\u{2019}' | '\u{201b}' | '\u{2032}' => '\''  // quotation marks and the prime
+    '\u{2212}' | '\u{207b}' | '\u{208b}' | '\u{2053}' => '-'  // minus signs and the swung dash
+    '\u{326}' => '\u{327}'  // A comma under a letter is a cedilla.
+    _ if unicode.category(c) is :dash_punctuation => '-'
+    _ if unicode.is_default_ignorable(c) => none
+    else => c
+  }
 }
