@@ -406,6 +406,11 @@ test "mail is forwarded whichever look-alike was typed" with scenarios {
   with_server(() => { expect diverts_as(filed, on_envelope) })
 }
 
+test "mail is forwarded when a Turkish name or street is in capitals" with scenarios {
+  (filed, on_envelope) = each(("Can Y\u{131}lmaz", "CAN YILMAZ"), ("Ali Kaya", "AL\u{130} KAYA"))
+  with_server(() => { expect diverts_as(filed, on_envelope) })
+}
+
 // ## Moving back home
 
 fn end(by: TestClient, id: Str, last: Int, people: List<Text> = []) -> Reply {
