@@ -99,6 +99,24 @@ test "other look-alikes are the same too, but a raised number or a fraction isn'
   expect not are_alike("\u{b2}", "2") and not are_alike("\u{bd}", "1/2")
 }
 
+test "every letter is the same in either case, by Unicode's rules and by Turkish ones" {
+  differ = chars_with("Cased").filter(c => {
+    letter = "{c}"
+    cases = [
+      unicode.upper(letter),
+      unicode.lower(letter),
+      "{unicode.title_char(c)}",
+      unicode.upper(letter.replace("i", "\u{130}")),
+      unicode.lower(letter.replace("I", "\u{131}").replace("\u{130}", "i")),
+    ]
+
+    not cases.all(other => are_alike(letter, other))
+  })
+
+  expect differ == []
+  expect not are_alike("\u{17c}", "z")  // The dot on another letter is an accent.
+}
+
 // If this fails, the orders that are saved would no longer be found. Add 1 to `key_version`.
 test "keys are spelled as they were when they were saved" {
   expect key_version == 3
