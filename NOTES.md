@@ -37,6 +37,7 @@
   typed. Nor does a character's width. An invisible character doesn't count, unless it takes up
   room, and then it's a space. Letters from different alphabets differ, however alike they look.
   Spaces in a postcode don't count at all.
+- The Turkish ı and İ are both the letter i, since a name in capitals doesn't say which was meant.
 - Filing never reports a conflict, since that would tell a stranger where someone has gone.
 - Two orders overlap even if they lead to the same new address, so a renewal starts after the last
   day of the order that it renews.

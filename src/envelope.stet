@@ -32,7 +32,7 @@ pub data Address is Json { street: Street, postcode: Postcode }
 
 // Keys are saved with each order, so add 1 to this whenever the key of any name or address changes.
 // The next start then makes the saved ones again.
-pub const key_version = 3
+pub const key_version = 4
 
 // A name or an address as it was written, with a key that all of its spellings share.
 pub data Person { name: Name, key: Text }
@@ -85,7 +85,8 @@ fn plain_words(text: Str) -> List<Text> {
     if plain_char(c) is some(kept) { plain.push_char(kept) }
   }
 
-  key = unicode.nfc(plain)
+  // Turkish pairs ı with I and i with İ, and other languages pair i with I, so all four are one.
+  key = unicode.nfc(plain.replace("\u{131}", "i").replace("i\u{307}", "i"))
   unicode.words(key).map(word => copy word)
 }
 

@@ -119,13 +119,14 @@ test "every letter is the same in either case, by Unicode's rules and by Turkish
 
 // If this fails, the orders that are saved would no longer be found. Add 1 to `key_version`.
 test "keys are spelled as they were when they were saved" {
-  expect key_version == 3
+  expect key_version == 4
   expect Person(" Tom\u{a0} Lee,Jr. ").key == "tom lee jr"
   expect Person("RENE\u{301}E Stra\u{df}\u{200b}e").key == "ren\u{e9}e strasse"
   expect Person("O{each("'", "\u{2018}", "\u{2019}", "\u{2bc}")}Neil").key == "o'neil"
   expect Person("Lee{each("-", "\u{2010}", "\u{2014}")}Day").key == "lee-day"
   expect key_of("Flat 2, 1 Elm Rd.", "AB1 2CD") == "flat 2 1 elmrd,ab12cd"
   expect Person("\u{218}tefan\u{3164}\u{ff30}op").key == "\u{15f}tefan pop"
+  expect Person("\u{130}pek Y\u{131}lmaz").key == "ipek yilmaz"
   expect Person("Lee - Day (Jr.)").key == "lee-day(jr)"
 }
 
