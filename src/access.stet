@@ -78,6 +78,7 @@ pub fn State.look_up(self, actor: Actor, person: Person, address: Place, day: Da
 // Anyone who's signed in may file an order, since staff move house too. Returns the order's id.
 pub fn State.file(edit self, edit tx: Tx, take order: Order) -> Text {
   proved require order.status is :pending
+  claim (old @orders).row(result) is none and stores_only(old @orders, @orders, result, old order)
   claim if routing.is_sound(old @orders) { routing.is_sound(@orders) }
 
   id = tx.new_id()
