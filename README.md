@@ -40,7 +40,8 @@ call POST /orders/$order/end $ann '{"last_day": "2027-05-31"}'
 **Upgrading.** Take a backup first. If a release changes which spellings count as the same, its first
 start applies that to the saved orders, and you then need the backup to go back. If that would put
 verified orders in conflict, it logs their ids, changes no order and stops. Start the last release
-again, and have a clerk end one order of each conflict.
+again, and have a clerk end one order of each conflict. That first start also needs free disk, and
+memory for a second copy of the orders.
 
 ## Routes
 

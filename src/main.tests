@@ -5,7 +5,9 @@ import tasks
 import server/access_test { Customer }
 import server/request_search
 import server/rules
-import server/scenarios { Reply, TestClient, anonymous, as_user, power_loss, run_command, start }
+import server/scenarios {
+  Reply, TestClient, anonymous, as_user, power_loss, run_command, set_disk_fault, start,
+}
 import server/store
 import server/two_worlds
 import ./order { Order }
@@ -523,6 +525,16 @@ test "whatever fails, an acknowledged decision or ending is kept, and lookups fo
     expect [0, 1, 2, 3].map(at => delivered(cleo, "Ann Lee", at, 14)) == [9, 1, 2, 9]
     expect [0, 1, 2, 3].map(at => delivered(cleo, "Ann Lee", at, 15)) == [9, 1, 2, 3]
     expect listed(cleo, "/queue").is_empty()
+  })
+}
+
+test "the server starts on a full disk, and still answers sorters" with scenarios {
+  with_server(() => {
+    (ann, cleo) = (sign_up("ann"), hire("cleo", "clerk"))
+    _ = file_verified(ann, cleo, move(["Ann Lee"], 1, 2))
+    set_disk_fault(:full)
+    start([])
+    expect delivered(cleo, "Ann Lee", 1, 15) == 2
   })
 }
 

@@ -7,10 +7,14 @@ part of state
 // Fails if verified orders would be in conflict. Nothing is saved then, so the last release can
 // still start, and a clerk can end one of them there.
 pub fn update_keys() {
+  // Even a change that does nothing fails on a full disk, when the server should still start.
+  if not database.state().has_old_keys() { return }
   database.change(rules.no_caller(), (state, _) => {
-    if state.key_version != envelope.key_version { state.rekey() }
+    if state.has_old_keys() { state.rekey() }
   })
 }
+
+fn State.has_old_keys(self) -> Bool { @key_version != envelope.key_version }
 
 // Verified orders that would be in conflict, and a day on which they would.
 data Clash { order_ids: List<Text>, day: Date }
