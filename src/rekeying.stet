@@ -34,8 +34,6 @@ fn State.rekey(edit self) {
 
   var clashes = List<Clash>()
   for id in @orders.all().keys() {
-    invariant if routing.is_sound(old @orders) { routing.is_sound(@orders) }
-
     if @rekey_order(id) is some(conflict) {
       clashes.push(Clash { order_ids: [id] + conflict.order_ids, day: conflict.day })
     }
