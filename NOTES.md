@@ -1,12 +1,25 @@
 # Notes
 
 ## Open questions
+- **Should a stranger be able to fill the store?** Anyone may join, 600 times an hour from one
+  address, and an account's 1,000 orders can take 170 MB. Five accounts fill a server with 1 GB in
+  about a minute, and bury the clerks' queue. No resident can then file or end an order, though
+  lookups and clerks' decisions go on. Nothing is ever removed, so only more memory helps. Should
+  joining be vetted, or the quota be smaller, or the postmaster be able to purge an account?
 - **Two people with the same full name at one address** can't be told apart, since an envelope
   carries nothing else. For now they count as one person, unless they write their names
   differently, as with "Jr". That includes a namesake at an address that someone moves to, whose
   own order then carries both people's mail on. Should an order carry something more?
 - **What does a clerk check?** The spec doesn't say. The service records the decision, and leaves it
-  to the clerk to make sure that the filer may speak for the people named.
+  to the clerk to make sure that the filer may speak for the people named. But a clerk sees only the
+  id of the filer's account, and an order carries no evidence. Should it?
+- **Can staff be trusted with a second account?** "Their own order" goes by account. A clerk who
+  joins again can file an order for anyone's mail and verify it, and the postmaster can make a second
+  account a clerk. The order records who verified it. Should it take two clerks?
+- **How far should spellings be guessed at?** Mail stays at the old address if the envelope has "Rd"
+  for "Road", "JR Lee" for "J.R. Lee", or capitals without their accents, as is usual in Greek. Nor
+  is a loop noticed if it goes to "2 Oak Rd" and back from "2 Oak Road". An order can list several
+  spellings of a name, but has just one of an address. A register of addresses would close that gap.
 - **Should the people named have a say?** Only the filer and the clerks can see or end an order, so
   anyone else that it names has to ask a clerk, and a filer can end it for them without asking.
 - **May a clerk's decision give a move away?** Anyone can file an order in my name, and it can't be
@@ -37,6 +50,10 @@
   typed. Nor does a character's width. An invisible character doesn't count, unless it takes up
   room, and then it's a space. Letters from different alphabets differ, however alike they look.
   Spaces in a postcode don't count at all.
+- Since few spaces count in a street, "Oak Wood Drive" is "Oakwood Drive" if the postcode is the
+  same, and "Flat -1" is "Flat-1".
+- If an upgrade makes two of an order's names one person, and they were ended on different days, the
+  earlier day counts.
 - The Turkish ı and İ are both the letter i, since a name in capitals doesn't say which was meant.
 - Filing never reports a conflict, since that would tell a stranger where someone has gone.
 - Two orders overlap even if they lead to the same new address, so a renewal starts after the last

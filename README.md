@@ -104,7 +104,8 @@ upgrade changes nothing but keys is checked as it's saved.
   force that day and name the person, and stops only where no such order leads on. There's just one
   such chain.
 - An order that meets the rules above passes the checks on filing, with the names, addresses and
-  days that were sent. A reply shows those as they're stored.
+  days that were sent. Filing stores it and changes no other order. A reply shows its names,
+  addresses and days as they're stored.
 - A clerk can reject any pending order but their own, and verify it exactly when it has no conflict.
   A conflict that's reported is real. A filer can withdraw any of their pending orders.
 - Ending an order takes just the days after `last_day` from just the people asked for. It's refused
@@ -133,6 +134,7 @@ upgrade changes nothing but keys is checked as it's saved.
   that several people can act at once.
 - That the searches finish, and in good time. With a chain of 999 moves, a lookup takes about 3 ms,
   and verifying for 50 people about 50 ms, or 300 ms if every name and address is as long as it can be.
+  It takes about 3 s if those people have 1,000 one-day orders along the way, and other writes wait.
 
 The limit of 1,000 orders for an account is checked on every change. The limits on a name, an address
 and a reason are checked as they're read.
