@@ -6,29 +6,6 @@
   about a minute, and bury the clerks' queue. No resident can then file or end an order, though
   lookups and clerks' decisions go on. Nothing is ever removed, so only more memory helps. Should
   joining be vetted, or the quota be smaller, or the postmaster be able to purge an account?
-- **Two people with the same full name at one address** can't be told apart, since an envelope
-  carries nothing else. For now they count as one person, unless they write their names
-  differently, as with "Jr". That includes a namesake at an address that someone moves to, whose
-  own order then carries both people's mail on. Should an order carry something more?
-- **What does a clerk check?** The spec doesn't say. The service records the decision, and leaves it
-  to the clerk to make sure that the filer may speak for the people named. But a clerk sees only the
-  id of the filer's account, and an order carries no evidence. Should it?
-- **Can staff be trusted with a second account?** "Their own order" goes by account. A clerk who
-  joins again can file an order for anyone's mail and verify it, and the postmaster can make a second
-  account a clerk. The order records who verified it. Should it take two clerks?
-- **How far should spellings be guessed at?** Mail stays at the old address if the envelope has "Rd"
-  for "Road", "JR Lee" for "J.R. Lee", or capitals without their accents, as is usual in Greek. Nor
-  is a loop noticed if it goes to "2 Oak Rd" and back from "2 Oak Road". An order can list several
-  spellings of a name, but has just one of an address. A register of addresses would close that gap.
-- **Should the people named have a say?** Only the filer and the clerks can see or end an order, so
-  anyone else that it names has to ask a clerk, and a filer can end it for them without asking.
-- **May a clerk's decision give a move away?** Anyone can file an order in my name, and it can't be
-  verified if it's in conflict with mine. So whether it's verified, or a rejection's reason, can
-  confirm a guess at where I've gone. For now only the clerk's check of the filer prevents that.
-- **Who appoints staff?** The spec doesn't say, so there's a fourth role, the postmaster, who does.
-- **May dates be in the past?** For now they may, both in a new order and when one is ended, so that
-  a conflict that is noticed late can be settled. A lookup of a past day therefore answers from the
-  orders as they stand now, and isn't a record of where mail went.
 
 ## What must always hold
 1. My mail is only diverted by an order that names me, whoever else at my address has moved.
@@ -66,3 +43,16 @@
 - An account's 1,000 orders include those that were withdrawn or rejected. Neither orders nor
   accounts are ever removed.
 - A dismissed clerk's decisions stand. A postmaster can't read others' orders, decide or look up.
+- Namesakes at one address are one person, unless they write their names differently, as with "Jr".
+  That includes a namesake at an address that someone moves to, whose own order then carries both
+  people's mail on.
+- A clerk checks the filer's papers outside the service, and should do so before deciding, since a
+  decision may confirm a guessed move.
+- One clerk is enough to decide. "Their own order" goes by account, and staff are trusted with second
+  accounts.
+- Anyone else that an order names goes through a clerk to see or end it.
+- The postmaster appoints staff.
+- Dates may be in the past, in a new order and when one is ended. So a lookup of a past day answers
+  from the orders as they stand now, and isn't a record of where mail went.
+- Spellings aren't guessed at any further than README.md and these notes say. So a loop isn't noticed
+  if it goes to "2 Oak Rd" and back from "2 Oak Road".
