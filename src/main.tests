@@ -490,6 +490,50 @@ test "when an order is ended three ways at once, each person keeps their earlies
   })
 }
 
+// ## Floods
+
+// Tries to file that many orders, one after another, and returns each reply's status.
+fn file_many(filer: TestClient, count: Size) -> List<Int> {
+  List.filled_by(count, i => filer.post("/orders", move(["Mal Ray"], 1, i + 2)).status())
+}
+
+test "a resident has ten places for undecided orders, and only a clerk's decision frees one"
+    with scenarios {
+  with_server(() => {
+    (ann, mal, cleo) = (sign_up("ann"), sign_up("mal"), hire("cleo", "clerk"))
+    expect file_many(mal, 10) == List.filled(10, 201)
+    refusal = mal.post("/orders", move(["Mal Ray"], 1, 2))
+    expect refusal.status() == 409 and refusal.text_at("error") == "too_many_undecided"
+    expect file_many(ann, 1) == [201]
+
+    ids = listed(mal, "/orders")
+    expect mal.post("/orders/{ids[0]}/withdraw", "").status() == 200
+    expect mal.post("/orders", move(["Mal Ray"], 1, 2)).text_at("error") == "too_many_undecided"
+    expect file_many(ann, 1) == [201]
+
+    expect reject(cleo, ids[1]).status() == 200 and verify(cleo, ids[2]).status() == 200
+    expect file_many(mal, 3) == [201, 201, 409] and file_many(ann, 1) == [201]
+    for staff in [hire("sam", "sorter"), cleo, log_in("pat")] {
+      expect file_many(staff, 11) == List.filled(11, 201)
+    }
+  })
+}
+
+test "when three orders race for the last place, one gets it, and can be repeated" with scenarios {
+  with_server(() => {
+    mal = sign_up("mal")
+    expect file_many(mal, 9) == List.filled(9, 201)
+    replies = simulate(only: [], () => tasks.map_index(3, key => file_once(mal, key)))
+    expect replies.map(reply => reply.status()).sorted() == [201, 409, 409]
+    for key, reply in replies {
+      repeat = file_once(mal, key)
+      expect repeat.status() == reply.status() and repeat.body == reply.body
+    }
+
+    expect listed(mal, "/orders").size == 10
+  })
+}
+
 // ## Crashes
 
 // Verifies, rejects, withdraws or ends one of four orders. A repeat has the same idempotency key.
