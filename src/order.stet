@@ -27,6 +27,9 @@ pub data Order {
   endings: Map<Text, Ending> = Map(),  // by the person's key
 }
 
+// Whether no clerk has verified or rejected it.
+pub fn Order.is_undecided(self) -> Bool { @status is :pending | :withdrawn }
+
 // Whether this is what was filed as `original`, whatever has been decided since.
 pub fn Order.has_terms_of(self, original: Order) -> Bool {
   self == Order { ..original, status: @status, decision: @decision, endings: @endings }

@@ -13,6 +13,7 @@ pub type Orders = store.Table<Text, Order, store.InMemory, OrderIndexes>
 
 pub data OrderIndexes {
   filer: store.Index<Text>,
+  undecided: store.Index<Text>,  // by filer
   status: store.Index<Text>,
   leaving: store.Index<(Text, Text)>,  // by person and old address
 }
@@ -32,10 +33,17 @@ pub OrderIndexes is store.Indexes<Text, Order> {
     }
 
     claim every key: Text {
+      @undecided.has(key)
+        == ((old @undecided).has(key)
+          or (key == order.filed_by and order.status is :pending | :withdrawn))
+    }
+
+    claim every key: Text {
       @status.has(key) == ((old @status).has(key) or key == order.status.name)
     }
 
     @filer.add(order.filed_by)
+    if order.is_undecided() { @undecided.add(order.filed_by) }
     @status.add(order.status.name)
 
     // Anyone can file an order in any name, so the others are left out, and can't slow a lookup.

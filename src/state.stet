@@ -14,6 +14,7 @@ import ./roles { Role }
 import ./routing { Chain, Orders }
 
 const max_orders_per_account = 1_000
+const max_undecided_per_resident = 10
 
 pub type State {
   orders: Orders = store.Table(),
@@ -108,6 +109,17 @@ pub State is saved_state.Stored {
       ended_properly,
     )
     proved require kept_ended_properly
+
+    // Only filing is limited, since dismissed staff and older accounts may have more already.
+    had_a_place = orders.all_changes(before.orders, (_, was, now) => match (was, now) {
+      (none, some(order)) => tx.role != Role.resident.level
+        or orders.count_by(it => it.undecided, order.filed_by) <= max_undecided_per_resident
+      else => true
+    })
+
+    kept_had_a_place =
+      tx.keeps_rule("no resident files their way past 10 undecided orders", had_a_place)
+    proved require kept_had_a_place
 
     // A request may break this rule, so it has a message, and gets 409.
     within_quota = orders.all_new_values(

@@ -5,14 +5,13 @@ import ./envelope { Address, Person, Place }
 import ./samples { anns_order, decided, house, march, old_move, with_old_keys }
 
 // Returns whether the rules let `user_id` make this edit to a State that has only these orders,
-// whose ids are "0", "1" and so on. Cleo is a clerk, and Pat is the postmaster.
+// whose ids are "0", "1" and so on. Sam is a sorter, Cleo a clerk, and Pat the postmaster.
 fn is_allowed(user_id: Str, orders: [Order], make_edit: fn(edit State)) -> Bool {
-  role = if user_id == "cleo" {
-    Role.clerk
-  } else if user_id == "pat" {
-    Role.postmaster
-  } else {
-    Role.resident
+  role = match user_id {
+    "sam" => Role.sorter
+    "cleo" => Role.clerk
+    "pat" => Role.postmaster
+    else => Role.resident
   }
 
   var before = State {}
@@ -72,18 +71,39 @@ test "a new order's keys are those of its names and addresses" {
   )
 }
 
+// Whether the rules let `filer` add one to their `count` orders that have this status.
+fn may_file_beside(filer: Str, count: Size, status: Status) -> Bool {
+  order = Order { ..anns_order(), filed_by: filer }
+  saved = List.filled(count, Order { ..order, status })
+  is_allowed(filer, saved, state => state.orders.insert("new", order))
+}
+
 test "an account has at most 1,000 orders" {
-  orders = List.filled(1_000, anns_order())
-  expect is_allowed("ann", orders[1..], state => state.orders.insert("new", anns_order()))
-  expect not is_allowed("ann", orders, state => state.orders.insert("new", anns_order()))
+  (filer, status) = each(("ann", Status.verified), ("sam", Status.pending))
+  expect may_file_beside(filer, 999, status) and not may_file_beside(filer, 1_000, status)
 }
 
 test "the limit counts all of an account's own orders, and nobody else's" {
-  settled = Order { ..anns_order(), status: each(Status.all) }
-  orders = List.filled(1_000, settled)
-  expect not is_allowed("ann", orders, state => state.orders.insert("new", anns_order()))
+  status = each(Status.all)
+  expect not may_file_beside(each("ann", "sam"), 1_000, status)
+  orders = List.filled(1_000, Order { ..anns_order(), status })
   bos = Order { ..anns_order(), filed_by: "bo" }
   expect is_allowed("bo", orders, state => state.orders.insert("new", bos))
+}
+
+test "no resident files their way past 10 undecided orders" {
+  undecided = each(Status.pending, Status.withdrawn)
+  expect may_file_beside("ann", 9, undecided) and not may_file_beside("ann", 10, undecided)
+  expect may_file_beside("ann", 10, each(:verified, :rejected))
+  expect may_file_beside(each("sam", "cleo", "pat"), 10, undecided)
+
+  // Nor can they file two in one change, though they can withdraw when they're over the limit.
+  expect not is_allowed("ann", List.filled(9, anns_order()), state => {
+    for id in ["one", "two"] { state.orders.insert(id, anns_order()) }
+  })
+
+  withdrawn = Order { ..anns_order(), status: :withdrawn }
+  expect is_allowed("ann", List.filled(12, anns_order()), state => state.orders.put("0", withdrawn))
 }
 
 test "an order is never removed, and its terms never change" {
