@@ -16,6 +16,7 @@
 6. No other resident can see or change my order, or learn where I've gone.
 7. An order or a decision that was acknowledged is never lost.
 8. The names and addresses that a clerk reads in an order are the ones that divert the mail.
+9. No resident can file their way past 10 undecided orders.
 
 ## Other rules
 - Days are calendar dates, and the server's clock plays no part. Every order has a last day.

@@ -75,6 +75,10 @@ and "Rd" isn't "Road". An order can list several spellings of a name.
 mail in a circle (`loop`), or take it from an address that another order already does (`overlap`).
 The reply has the `person`, one such `day`, and the verified `orders` that are in the way.
 
+**Undecided orders** are those that are pending or withdrawn. A resident who has 10 or more gets 409
+`too_many_undecided` on filing. A clerk's decision frees a place, and withdrawing doesn't. Staff are
+exempt, but no account may have more than 1,000 orders in all.
+
 **Moving back home.** End the earlier order on the day before the move, for whoever is going back,
 and file a new one. An order includes both its first day and its last.
 

@@ -78,8 +78,21 @@ pub fn State.look_up(self, actor: Actor, person: Person, address: Place, day: Da
 // Anyone who's signed in may file an order, since staff move house too. Returns the order's id.
 pub fn State.file(edit self, edit tx: Tx, take order: Order) -> Text {
   proved require order.status is :pending
-  claim (old @orders).row(result) is none and stores_only(old @orders, @orders, result, old order)
+  claim succeeds == has_a_place(old tx, old @orders)
+  claim if succeeds {
+    (old @orders).row(result) is none and stores_only(old @orders, @orders, result, old order)
+  }
+
   claim if routing.is_sound(old @orders) { routing.is_sound(@orders) }
+
+  actor = writer(tx)
+  if actor.role is :resident
+      and @orders.count_by(it => it.undecided, actor.id) >= max_undecided_per_resident {
+    fail error.conflict(
+      "You have too many orders that no clerk has decided.",
+      code: "too_many_undecided",
+    )
+  }
 
   id = tx.new_id()
   @orders.insert(id, order)

@@ -2,6 +2,11 @@
 // runs, and it calls none of the code that it describes.
 part of state
 
+// Whether this change is made by staff, or by a resident who has fewer than 10 undecided orders.
+spec fn has_a_place(tx: Tx, orders: Orders) -> Bool {
+  tx.role != Role.resident.level or orders.rows_with(it => it.undecided, tx.user_id).size() < 10
+}
+
 // Whether this change is made by a clerk, and the order is someone else's and is still pending.
 spec fn may_decide(tx: Tx, order: Order) -> Bool {
   tx.role == Role.clerk.level and order.filed_by != tx.user_id and order.status is :pending

@@ -519,6 +519,22 @@ test "a resident has ten places for undecided orders, and only a clerk's decisio
   })
 }
 
+test "an account that's over the limit keeps its orders, and can withdraw and end them"
+    with scenarios {
+  with_server(() => {
+    (mal, cleo) = (hire("mal", "sorter"), hire("cleo", "clerk"))
+    expect file_many(mal, 13) == List.filled(13, 201)
+    expect set_role(log_in("pat"), account_id("mal"), "resident").status() == 200
+    start([])
+
+    ids = listed(mal, "/orders")
+    expect ids.size == 13 and file_many(mal, 1) == [409]
+    expect verify(cleo, ids[0]).status() == 200 and end(mal, ids[0], 15).status() == 200
+    expect mal.post("/orders/{ids[1]}/withdraw", "").status() == 200
+    expect file_many(mal, 1) == [409]
+  })
+}
+
 test "when three orders race for the last place, one gets it, and can be repeated" with scenarios {
   with_server(() => {
     mal = sign_up("mal")

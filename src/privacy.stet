@@ -3,8 +3,8 @@
 part of state
 
 // Each function in access.stet that a route calls, with its inputs. Add a case for each new one.
-// `own_orders` has a claim of its own instead, since a proof can't compare two walks of an index,
-// and `file` reads no order.
+// `own_orders` and `file` have claims of their own instead, since a proof can't compare what two
+// States have in an index.
 pub type Ask =
   | show(id: Text)
   | queue(paging: Paging)

@@ -52,6 +52,11 @@ fn enter(path: Url, name: Str) -> (Text, web.Client) {
   )
 }
 
+fn set_role(postmaster: web.Client, id: Str, role: Str) {
+  body = json.object().put("role", role).finish()
+  _ = postmaster.request("/accounts/{id}/role", web.Request { method: "PUT", body: :json(body) })
+}
+
 // Text of exactly `size` characters, nearly all of which take four bytes.
 fn longest(number: Int, size: Int) -> Text { number.zero_pad(4) + "\u{20bb7}".repeat(size - 4) }
 
@@ -96,12 +101,10 @@ fn look_up(clerk: web.Client) -> Destination {
 fn main() {
   var server = start()
   (_, postmaster) = enter("/login", "pat")
-  (_, ann) = enter("/join", "ann")
+  (ann_id, ann) = enter("/join", "ann")
   (clerk_id, clerk) = enter("/join", "cleo")
-  _ = postmaster.request("/accounts/{clerk_id}/role", web.Request {
-    method: "PUT",
-    body: :json(`{"role":"clerk"}`),
-  })
+  set_role(postmaster, ann_id, "sorter")  // Only staff can have so many pending orders.
+  set_role(postmaster, clerk_id, "clerk")
 
   // The orders form a ring, so the last can't be verified.
   var ids = List<Text>()
