@@ -6,7 +6,7 @@ import server/access_test { Customer }
 import server/request_search
 import server/rules
 import server/scenarios {
-  Reply, TestClient, anonymous, as_user, power_loss, run_command, set_disk_fault, start,
+  Reply, TestClient, anonymous, as_user, power_loss, run_command, set_disk_fault, start, wait,
 }
 import server/store
 import server/two_worlds
@@ -547,6 +547,23 @@ test "when three orders race for the last place, one gets it, and can be repeate
     }
 
     expect listed(mal, "/orders").size == 10
+  })
+}
+
+fn join_as(name: Str) -> Reply {
+  anonymous().post("/join", json.object().put("name", name).put("password", "a password").finish())
+}
+
+// Tries to make that many accounts, one after another, and returns each reply's status.
+fn join_many(prefix: Str, count: Size) -> List<Int> {
+  List.filled_by(count, i => join_as("{prefix}{i}").status())
+}
+
+test "one network address joins 60 times at once, and then once a minute" with scenarios {
+  with_server(() => {
+    expect join_many("early", 70) == List.filled(60, 201) + List.filled(10, 429)
+    wait(5m)
+    expect join_many("late", 6) == List.filled(5, 201) + [429]
   })
 }
 
