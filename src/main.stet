@@ -40,8 +40,11 @@ fn main() {
   // Check the settings first, since opening the data may upgrade it, and that can't be undone.
   http_config.validate(host)
 
-  // A request changes one order, but `update_keys` may have to change them all at once.
-  store_options = saved_state.Options { max_change_bytes: system.no_limit }
+  store_options = saved_state.Options {
+    members: members.Options { max_hourly_sign_ups_per_ip: 60 },
+    max_change_bytes: system.no_limit,  // `update_keys` may have to change every order at once.
+  }
+
   with saved_state.Store = database.open(store_options) {
     state.update_keys()
     members.add_admin_from_env(
