@@ -2,93 +2,21 @@
 // longest chain that one account can have.
 import exec
 import json { Json }
-import settings
 import web
-
-const most_orders = 1_000
-
-data Login is Json { name: Text, password: Text }
-data Account is Json { id: Text, token: Text }
-data Address is Json { street: Text, postcode: Text }
-
-data NewOrder is Json {
-  people: List<Text>,
-  from: Address,
-  to: Address,
-  first_day: Text,
-  last_day: Text,
+import ./harness {
+  Address, Order, count_listed, enter, house, largest_order, longest, most_orders, set_role, start,
 }
 
-data Order is Json { id: Text, status: Text, people: List<Text> }
-data Orders is Json { orders: List<Order>, next: Text? }
 data Destination is Json { deliver_to: Address, orders: List<Text> }
-
-// Starts the server, and waits until it says that it's ready.
-fn start() -> exec.Child {
-  program = settings.program("PROGRAM") else panic("PROGRAM isn't set")
-  options = exec.Start {
-    output: :pipe,
-    error: :inherit,
-    overrides: exec.any_environment(),
-    settings: [
-      exec.EnvVar { name: "POSTMASTER_NAME", value: "pat" },
-      exec.EnvVar { name: "POSTMASTER_PASSWORD", value: "a long password" },
-    ],
-  }
-
-  :started(server) = exec.start(program, options) else panic("the server didn't start")
-  if Exec.stream(server, :output)?.next() is none { panic("the server didn't start") }
-  server
-}
-
-// Joins or logs in, and returns the account's id and a client that sends its token.
-fn enter(path: Url, name: Str) -> (Text, web.Client) {
-  url = settings.url("URL") else panic("URL isn't set")
-  login = json.encode(Login { name, password: "a long password" })
-  account = web.Client { site: web.site(url) }.post_json<Account>(path, login)
-  (
-    account.id,
-    web.Client { site: web.site(url), auth: web.bearer_from_secret(copy account.token, url) },
-  )
-}
-
-fn set_role(postmaster: web.Client, id: Str, role: Str) {
-  body = json.object().put("role", role).finish()
-  _ = postmaster.request("/accounts/{id}/role", web.Request { method: "PUT", body: :json(body) })
-}
-
-// Text of exactly `size` characters, nearly all of which take four bytes.
-fn longest(number: Int, size: Int) -> Text { number.zero_pad(4) + "\u{20bb7}".repeat(size - 4) }
-
-fn house(number: Int) -> Address {
-  Address { street: longest(number, 200), postcode: longest(0, 20) }
-}
 
 // Files the largest order. Its text is escaped, as some clients do, which takes 12 bytes a
 // character.
 fn file(resident: web.Client, from: Int, to: Int) -> Text {
-  people = List.filled_by(50, i => longest(i, 200))
-  order = NewOrder {
-    people,
-    from: house(from),
-    to: house(to),
-    first_day: "2000-01-01",
-    last_day: "9999-12-31",
-  }
-
+  order = largest_order(from, to)
   body = json.encode(order).replace("\u{20bb7}", `\ud842\udfb7`)
   filed = resident.post_json<Order>("/orders", body)
-  if filed.people != people { panic("the names were changed") }
+  if filed.people != order.people { panic("the names were changed") }
   filed.id
-}
-
-fn count_listed(client: web.Client, list: Str) -> Int {
-  var count = 0, cursor = ""
-  loop {
-    page = client.get_json<Orders>("/{list}?limit=200&cursor={cursor}")
-    count += page.orders.size
-    cursor = page.next else return count
-  }
 }
 
 fn look_up(clerk: web.Client) -> Destination {
