@@ -60,6 +60,7 @@ memory for a second copy of the orders.
 | `GET /destination` | a sorter, a clerk | Says where mail for `name`, `street` and `postcode` goes on `day` |
 | `GET /accounts` | the postmaster | Lists the accounts |
 | `PUT /accounts/:id/role` | the postmaster | Sets `role` to `resident`, `sorter` or `clerk` |
+| `POST /accounts/:id/close` | the postmaster | Closes a resident's account for good |
 | `GET /healthz` | anyone | Says that the server is up |
 
 A list takes `limit` (up to 200) and `cursor`, which is the last page's `next`. An error has a code in

@@ -1,5 +1,5 @@
-// Signing up, logging in and appointing staff. Accounts are never removed, since orders refer to
-// them.
+// Signing up, logging in, appointing staff and closing accounts. Accounts are never removed, since
+// orders refer to them. A closed one is what server/members calls disabled.
 import error
 import json { Json }
 import server/http { Anyone, NoLimit, Request, Response, SignedIn, Staff }
@@ -13,6 +13,7 @@ pub fn add_routes(edit router: http.Router<Text>) {
   router.write("POST /logout", log_out)
   router.read("GET /accounts", list)
   router.write("PUT /accounts/:id/role", appoint)
+  router.write("POST /accounts/:id/close", close)
 
   // These hash a password, so they get a longer time limit.
   router.with(members.slow, group => {
@@ -21,10 +22,15 @@ pub fn add_routes(edit router: http.Router<Text>) {
   })
 }
 
-data AccountView is Json { id: Text, name: Text, role: Role }
+data AccountView is Json { id: Text, name: Text, role: Role, closed: Bool }
 
 fn view(member: Member) -> AccountView {
-  AccountView { id: member.id, name: member.name, role: Role.at_level(member.role) }
+  AccountView {
+    id: member.id,
+    name: member.name,
+    role: Role.at_level(member.role),
+    closed: member.disabled,
+  }
 }
 
 // server/members limits these two itself, and adds the token to their replies.
@@ -59,7 +65,22 @@ data Appointment is Json { role: GivenRole }
 
 fn appoint(postmaster: Staff<Text>, request: Request, id: Str, new: Appointment) -> Response {
   database.write(request, postmaster, (_, tx) => {
+    if error.found(tx.members.get(id)).disabled {
+      fail error.conflict("That account is closed.", code: "closed")
+    }
+
     members.set_role(edit tx, id, new.role.level, members.as_staff(postmaster), database)
+    http.json_of(200, view(error.found(tx.members.get(id))))
+  })
+}
+
+fn close(postmaster: Staff<Text>, request: Request, id: Str) -> Response {
+  database.write(request, postmaster, (_, tx) => {
+    if error.found(tx.members.get(id)).role != Role.resident.level {
+      fail error.conflict("Only a resident's account can be closed.", code: "is_staff")
+    }
+
+    members.disable(edit tx, id, members.as_staff(postmaster), database)
     http.json_of(200, view(error.found(tx.members.get(id))))
   })
 }

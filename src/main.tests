@@ -6,7 +6,8 @@ import server/access_test { Customer }
 import server/request_search
 import server/rules
 import server/scenarios {
-  Reply, TestClient, anonymous, as_user, power_loss, run_command, set_disk_fault, start, wait,
+  Reply, TestClient, anonymous, as_user, power_loss, run_command, set_disk_fault, start,
+  stored_rows, wait,
 }
 import server/store
 import server/two_worlds
@@ -564,6 +565,80 @@ test "one network address joins 60 times at once, and then once a minute" with s
     expect join_many("early", 70) == List.filled(60, 201) + List.filled(10, 429)
     wait(5m)
     expect join_many("late", 6) == List.filled(5, 201) + [429]
+  })
+}
+
+// ## Closing an account
+
+fn close(by: TestClient, id: Str) -> Reply { by.post("/accounts/{id}/close", "") }
+
+test "only the postmaster closes an account, and only a resident's" with scenarios {
+  with_server(() => {
+    (ann, mal, pat) = (sign_up("ann"), sign_up("mal"), log_in("pat"))
+    mal_id = account_id("mal")
+    for other in [ann, mal, hire("cleo", "clerk"), hire("sam", "sorter")] {
+      expect close(other, mal_id).status() == 403 and close(other, "nobody").status() == 403
+    }
+
+    expect close(anonymous(), mal_id).status() == 401 and close(pat, "nobody").status() == 404
+    for staff in ["cleo", "sam", "pat"] {
+      refusal = close(pat, account_id(staff))
+      expect refusal.status() == 409 and refusal.text_at("error") == "is_staff"
+    }
+
+    closed = json.object()
+      .put("id", mal_id)
+      .put("name", "mal")
+      .put("role", "resident")
+      .put("closed", true)
+      .finish()
+    reply = close(pat, mal_id)
+    expect reply.status() == 200 and reply.body == closed
+
+    accounts = pat.get("/accounts")
+    expect accounts.int_at("accounts.size") == 5
+    for at in 0..5 {
+      is_mal = accounts.text_at("accounts.{at}.id") == mal_id
+      expect accounts.json_at("accounts.{at}.closed") == "{is_mal}"
+    }
+
+    expect join_as("bo").json_at("closed") == "false"
+  })
+}
+
+test "closing is final, and repeating it changes nothing" with scenarios {
+  with_server(() => {
+    (mal, pat) = (sign_up("mal"), log_in("pat"))
+    (mal_id, other_device) = (account_id("mal"), log_in("mal"))
+    first = close(pat, mal_id)
+    saved = stored_rows()
+    again = close(pat, mal_id)
+    expect again.status() == 200 and again.body == first.body and stored_rows() == saved
+
+    for _ in 0..2 {
+      expect mal.get("/orders").status() == 401 and file_many(other_device, 1) == [401]
+      expect anonymous().post("/login", "name=mal&password=mal+password", :form).status() == 403
+      expect join_as("mal").status() == 409 and join_as("MAL").status() == 409
+      for role in ["resident", "sorter", "clerk"] {
+        refusal = set_role(pat, mal_id, role)
+        expect refusal.status() == 409 and refusal.text_at("error") == "closed"
+      }
+
+      power_loss()
+      start([])
+    }
+  })
+}
+
+test "when an account is closed and appointed at once, just one of them happens" with scenarios {
+  with_server(() => {
+    (mal_id, pat) = (join_as("mal").text_at("id"), log_in("pat"))
+    statuses = simulate(only: [], () => tasks.map_index(2, i => match i {
+      0 => close(pat, mal_id).status()
+      else => set_role(pat, mal_id, "clerk").status()
+    }))
+
+    expect statuses.sorted() == [200, 409]
   })
 }
 
