@@ -1,11 +1,8 @@
 # Notes
 
 ## Open questions
-- **Should a stranger be able to fill the store?** Anyone may join, 600 times an hour from one
-  address, and an account's 1,000 orders can take 170 MB. Five accounts fill a server with 1 GB in
-  about a minute, and bury the clerks' queue. No resident can then file or end an order, though
-  lookups and clerks' decisions go on. Nothing is ever removed, so only more memory helps. Should
-  joining be vetted, or the quota be smaller, or the postmaster be able to purge an account?
+- **Should joining be vetted too?** The limits slow a flood, and closing accounts clears it, but one
+  network address can still fill a server with 512 MB in about two hours (README.md, Floods).
 
 ## What must always hold
 1. My mail is only diverted by an order that names me, whoever else at my address has moved.
@@ -14,9 +11,12 @@
 4. My mail never goes in a circle, on any date.
 5. Only a clerk verifies or rejects an order, never their own, and what they verified never grows.
 6. No other resident can see or change my order, or learn where I've gone.
-7. An order or a decision that was acknowledged is never lost.
+7. An order or a decision that was acknowledged is never lost, except that closing an account erases
+   its undecided orders.
 8. The names and addresses that a clerk reads in an order are the ones that divert the mail.
 9. No resident can file their way past 10 undecided orders.
+10. An order that a clerk has decided is never removed, and closing an account never changes where
+    anyone's mail goes.
 
 ## Other rules
 - Days are calendar dates, and the server's clock plays no part. Every order has a last day.
@@ -41,8 +41,11 @@
   `verified`, and its `ended` list shows each person's new last day.
 - When an order is ended, anyone whose forwarding already stops earlier keeps their day. If that's
   everyone asked for, the request gets 409 `ends_earlier`.
-- An account's 1,000 orders include those that were withdrawn or rejected. Neither orders nor
-  accounts are ever removed.
+- An account's 1,000 orders include those that were withdrawn or rejected. Accounts are never removed.
+- A resident who's over the limit of 10, such as dismissed staff, keeps their orders and can still
+  withdraw and end them. An order that makes no sense gets its 400 before the limit is looked at.
+- A closed account's tokens get 401, and its login gets 403 `shut_out`. Dismissed staff are residents,
+  so their accounts can be closed.
 - A dismissed clerk's decisions stand. A postmaster can't read others' orders, decide or look up.
 - Namesakes at one address are one person, unless they write their names differently, as with "Jr".
   That includes a namesake at an address that someone moves to, whose own order then carries both

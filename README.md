@@ -83,6 +83,27 @@ exempt, but no account may have more than 1,000 orders in all.
 **Moving back home.** End the earlier order on the day before the move, for whoever is going back,
 and file a new one. An order includes both its first day and its last.
 
+**Closing an account** is final, and repeating it changes nothing. The account shows `closed` as true,
+its tokens stop working, it can't log in, its name stays taken, and giving it a role gets 409 `closed`.
+Its undecided orders are erased. The others stay as they are, and clerks can still read them and end
+the verified ones. Closing a member of staff gets 409 `is_staff`.
+
+## Floods
+
+One network address may join 60 times at once, and then once a minute. So it can still add 60 accounts
+and 600 undecided orders an hour. At their largest those take about 100 MB of memory, or 160 MB with
+the replies that are kept for a day for retries. Its first hour can have twice that, as can the hour
+after a restart. Once three quarters of the server's memory is in use, residents get 507.
+
+To clear a flood:
+
+1. Have a clerk go through `GET /queue`, and give the postmaster each false order's `filed_by`. Don't
+   reject those orders, since a rejected one stays for good and frees a place for another.
+2. Withdrawn orders aren't in the queue, so also look in `GET /accounts` for a run of new accounts,
+   and in the log for those that filed them. Be sure of each one, since closing can't be undone.
+3. Have the postmaster call `POST /accounts/:id/close` for each. That works on a full store, and gives
+   the room back at once.
+
 ## What's proved
 
 The proofs trust the store and sign-in, and are about calls that finish. Two spellings are the same

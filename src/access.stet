@@ -222,6 +222,38 @@ pub fn State.end(edit self, tx: Tx, id: Str, only: List<Person>?, last_day: Date
   order
 }
 
+// Removes the pending and withdrawn orders of an account that the postmaster has closed. It returns
+// nothing, since a postmaster mustn't learn whether there were any.
+pub fn State.erase_undecided(edit self, tx: Tx, filer: Str) {
+  claim succeeds == (tx.role == Role.postmaster.level and is_closed(tx, filer))
+  claim if succeeds { erases_only_undecided(old @orders, @orders, filer) }
+  claim routing.delivers_alike(old @orders, @orders)
+  claim if routing.is_sound(old @orders) { routing.is_sound(@orders) }
+
+  if writer(tx).role is not :postmaster or not is_closed(tx, filer) { fail error.forbidden() }
+  remove_undecided(edit @orders, filer)
+  proof routing.same_verified_orders_deliver_alike(old @orders, @orders)
+}
+
+fn remove_undecided(edit orders: Orders, filer: Str) {
+  claim erases_only_undecided(old orders, orders, filer)
+
+  ids = orders.all_with_key(it => it.undecided, filer).keys()
+  for done, id in ids {
+    invariant every other: Text {
+      if ids[..done].has(other) {
+        orders.row(other) is none
+      } else {
+        identical(orders.row(other), (old orders).row(other))
+      }
+    }
+
+    orders.remove(id)
+  }
+}
+
+fn is_closed(tx: Tx, account_id: Str) -> Bool { tx.members.get(account_id)?.disabled == true }
+
 fn State.order_to_decide(self, actor: Actor, id: Str) -> Order {
   actor.must_be_clerk()
   order = @order(actor, id)

@@ -40,3 +40,16 @@ spec fn is_asked_for(only: List<Person>?, key: Text) -> Bool {
 spec fn stores_only(before: Orders, after: Orders, id: Text, order: Order) -> Bool {
   after.differs_only_at(before, id) and identical(after.row(id), some(order))
 }
+
+// Whether `after` is `before` without the filer's pending and withdrawn orders.
+spec fn erases_only_undecided(before: Orders, after: Orders, filer: Text) -> Bool {
+  every id: Text {
+    if before.row(id) is some(was)
+        and was.filed_by == filer
+        and was.status is :pending | :withdrawn {
+      after.row(id) is none
+    } else {
+      identical(after.row(id), before.row(id))
+    }
+  }
+}

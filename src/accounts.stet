@@ -13,7 +13,9 @@ pub fn add_routes(edit router: http.Router<Text>) {
   router.write("POST /logout", log_out)
   router.read("GET /accounts", list)
   router.write("PUT /accounts/:id/role", appoint)
-  router.write("POST /accounts/:id/close", close)
+
+  // An account may have 1,000 orders to erase, and 100,000 replies that were kept for retries.
+  router.with(http.Options { cpu: 20s }, group => group.write("POST /accounts/:id/close", close))
 
   // These hash a password, so they get a longer time limit.
   router.with(members.slow, group => {
@@ -75,12 +77,17 @@ fn appoint(postmaster: Staff<Text>, request: Request, id: Str, new: Appointment)
 }
 
 fn close(postmaster: Staff<Text>, request: Request, id: Str) -> Response {
-  database.write(request, postmaster, (_, tx) => {
+  database.write(request, postmaster, (state, tx) => {
     if error.found(tx.members.get(id)).role != Role.resident.level {
       fail error.conflict("Only a resident's account can be closed.", code: "is_staff")
     }
 
+    tx.allow_when_full()
     members.disable(edit tx, id, members.as_staff(postmaster), database)
+
+    // The replies that are kept for retries have copies of the orders, and take room too.
+    while tx.remove_idempotency_keys(id) {}
+    state.erase_undecided(tx, id)
     http.json_of(200, view(error.found(tx.members.get(id))))
   })
 }

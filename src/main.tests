@@ -630,6 +630,94 @@ test "closing is final, and repeating it changes nothing" with scenarios {
   })
 }
 
+// The body of an order from 1 Elm Road to 9 Quay Street, for March to August.
+fn to_the_quay(people: List<Text>) -> Text {
+  move(people, 1, 9, 1, 31).replace("9 Elm Road", "9 Quay Street").replace("03-31", "08-31")
+}
+
+test "closing erases the account's undecided orders, and leaves the rest as they are"
+    with scenarios {
+  with_server(() => {
+    (ann, mal) = (sign_up("ann"), sign_up("mal"))
+    (cleo, sam) = (hire("cleo", "clerk"), hire("sam", "sorter"))
+    [pending, withdrawn, rejected, verified] =
+      [0; 4].map(_ => file(mal, to_the_quay(["Mal Ray"]))) else panic("there are four")
+    expect mal.post("/orders/{withdrawn}/withdraw", "").status() == 200
+    (rejection, verification) = (reject(cleo, rejected), verify(cleo, verified))
+    anns = file(ann, to_the_quay(["Ann Lee"]))
+    letter = "/destination?name=Mal+Ray&street=1+Elm+Road&postcode=AB12CD&day=2027-04-01"
+
+    reply = close(log_in("pat"), account_id("mal"))
+    expect reply.status() == 200 and reply.json_at("closed") == "true"
+    for _ in 0..2 {
+      expect [pending, withdrawn].map(id => cleo.get("/orders/{id}").status()) == [404, 404]
+      expect cleo.get("/orders/{rejected}").body == rejection.body
+      expect cleo.get("/orders/{verified}").body == verification.body
+      expect listed(cleo, "/queue") == [anns]
+      expect sam.get(letter).text_at("deliver_to.street") == "9 Quay Street"
+      power_loss()
+      start([])
+    }
+
+    expect end(cleo, verified, 31).status() == 200
+    expect sam.get(letter).text_at("deliver_to.street") == "1 Elm Road"
+  })
+}
+
+test "closing leaves no copy of an erased order among the replies kept for retries" with scenarios {
+  with_server(() => {
+    (mal, mal_id) = (sign_up("mal"), account_id("mal"))
+    before = stored_rows("kit_keys_used").size
+    for key in 0..3 { expect file_once(mal, key).status() == 201 }
+    expect stored_rows("kit_keys_used").size == before + 3
+    expect close(log_in("pat"), mal_id).status() == 200
+    expect stored_rows("kit_keys_used").size == before and stored_rows("orders").is_empty()
+  })
+}
+
+test "closing doesn't tell the postmaster whether there were orders" with scenarios {
+  with_server(() => {
+    (mal, mal_id, ann_id) = (sign_up("mal"), account_id("mal"), join_as("ann").text_at("id"))
+    expect file_many(mal, 3) == [201, 201, 201]
+    pat = log_in("pat")
+    expect close(pat, mal_id).body.replace(mal_id, ann_id).replace(`"mal"`, `"ann"`)
+      == close(pat, ann_id).body
+  })
+}
+
+test "when an account is closed as it files and a clerk verifies, just a verified order is left"
+    with scenarios {
+  with_server(() => {
+    (mal, cleo, pat) = (sign_up("mal"), hire("cleo", "clerk"), log_in("pat"))
+    (mal_id, id) = (account_id("mal"), file(mal, move(["Mal Ray"], 1, 2)))
+    statuses = simulate(only: [], () => tasks.map_index(3, i => match i {
+      0 => close(pat, mal_id).status()
+      1 => verify(cleo, id).status()
+      else => file_once(mal, 0).status()
+    }))
+
+    expect statuses[0] == 200 and statuses[1] is 200 | 404 and statuses[2] is 201 | 401 | 403
+    expect listed(cleo, "/queue").is_empty()
+    expect cleo.get("/orders/{id}").status() == statuses[1]
+    expect delivered(cleo, "Mal Ray", 1, 15) == if statuses[1] == 200 { 2 } else { 1 }
+  })
+}
+
+test "whatever fails, an account is closed and its orders erased together, or neither"
+    with scenarios {
+  with_server(() => {
+    (mal, cleo, pat) = (sign_up("mal"), hire("cleo", "clerk"), log_in("pat"))
+    mal_id = account_id("mal")
+    expect file_many(mal, 2) == [201, 201]
+    reply = simulate(() => close(pat, mal_id))
+    power_loss()
+    start([])
+
+    found = (mal.get("/orders").status(), listed(cleo, "/queue").size)
+    expect found == (401, 0) or (found == (200, 2) and reply.end is not :status(200))
+  })
+}
+
 test "when an account is closed and appointed at once, just one of them happens" with scenarios {
   with_server(() => {
     (mal_id, pat) = (join_as("mal").text_at("id"), log_in("pat"))

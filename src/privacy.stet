@@ -13,8 +13,10 @@ pub type Ask =
   | verify(id: Text)
   | reject(id: Text, reason: Reason)
   | end(id: Text, only: List<Person>?, last_day: Date)
+  | erase_undecided(filer: Text)
 
 type Outcome =
+  | done
   | order(Order)
   | page(store.Page<(Text, Order)>)
   | chain(Chain)
@@ -32,6 +34,10 @@ fn outcome(edit state: State, tx: Tx, ask: Ask) -> Outcome {
       :verify(id) => :order(state.verify(tx, id))
       :reject(id, reason) => :order(state.reject(tx, id, reason))
       :end(id, only, last_day) => :order(state.end(tx, id, only, last_day))
+      :erase_undecided(filer) => {
+        state.erase_undecided(tx, filer)
+        :done
+      }
     }
   } catch failure {
     match failure {

@@ -106,6 +106,59 @@ proof fn way_was_there(
   }
 }
 
+// ## Changes that leave the verified orders alone
+
+// Whether every letter, on every day, has the same chain in both.
+pub spec fn delivers_alike(before: Orders, after: Orders) -> Bool {
+  every person: Text, start: Place, day: Date, chain: Chain {
+    is_whole_chain(after, person, start, day, chain)
+      == is_whole_chain(before, person, start, day, chain)
+  }
+}
+
+spec fn have_same_verified(before: Orders, after: Orders) -> Bool {
+  every id: Text {
+    if before.row(id)?.status == :verified or after.row(id)?.status == :verified {
+      identical(after.row(id), before.row(id))
+    }
+  }
+}
+
+pub proof fn same_verified_orders_deliver_alike(before: Orders, after: Orders) {
+  require have_same_verified(before, after)
+  claim delivers_alike(before, after)
+  claim if is_sound(before) { is_sound(after) }
+
+  prove every person: Text, day: Date, from: Text, ids: [Text], to: Text {
+    leads(after, person, day, from, ids, to) == leads(before, person, day, from, ids, to)
+      and if leads(before, person, day, from, ids, to) and ids.last() is some(id) {
+        identical(after.row(id), before.row(id))
+      }
+  } by {
+    way_is_the_same(before, after, person, day, from, ids, to)
+  }
+}
+
+proof fn way_is_the_same(
+  before: Orders,
+  after: Orders,
+  person: Text,
+  day: Date,
+  from: Text,
+  ids: [Text],
+  to: Text,
+) {
+  require have_same_verified(before, after)
+  claim leads(after, person, day, from, ids, to) == leads(before, person, day, from, ids, to)
+  claim if leads(before, person, day, from, ids, to) and ids.last() is some(id) {
+    identical(after.row(id), before.row(id))
+  }
+
+  if ids.first() is some(step) and before.row(step) is some(order) {
+    way_is_the_same(before, after, person, day, order.to.key, ids[1..], to)
+  }
+}
+
 // ## Verifying
 
 // A circle that's new would pass through the new order. What's left of it after its last pass, and

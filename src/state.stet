@@ -80,13 +80,22 @@ pub State is saved_state.Stored {
 
     terms_stand = orders.all_changes(before.orders, (_, was, now) => match (was, now) {
       (some(earlier), some(order)) => order.has_terms_of(earlier)
-      (some(_), none) => false
-      (none, _) => true
+      else => true
     })
 
-    kept_terms_stand =
-      tx.keeps_rule("an order is never removed, and its terms never change", terms_stand)
+    kept_terms_stand = tx.keeps_rule("an order's terms never change", terms_stand)
     proved require kept_terms_stand
+
+    removed_properly = orders.all_changes(before.orders, (_, was, now) => match (was, now) {
+      (some(order), none) => may_remove(tx, order)
+      else => true
+    })
+
+    kept_removed_properly = tx.keeps_rule(
+      "only the postmaster removes an order, and only a closed account's undecided one",
+      removed_properly,
+    )
+    proved require kept_removed_properly
 
     settled_properly = orders.all_changes(before.orders, (_, was, now) => match (was, now) {
       (some(earlier), some(order)) => may_settle(tx, earlier, order)
@@ -155,6 +164,12 @@ fn has_true_keys(order: Order) -> Bool {
   order.people.all(person => person == Person(person.name))
     and order.from == Place(order.from.address)
     and order.to == Place(order.to.address)
+}
+
+fn may_remove(tx: Tx, order: Order) -> Bool {
+  tx.role == Role.postmaster.level
+    and is_closed(tx, order.filed_by)
+    and order.status is :pending | :withdrawn
 }
 
 // Whether this change may give `order` its status and its decision.

@@ -1,5 +1,6 @@
 // These tests break each rule in `State.rules` on purpose. The routes never do, so nothing else
 // would notice if a rule were weakened or removed.
+import server/members
 import ./days { Days }
 import ./envelope { Address, Person, Place }
 import ./samples { anns_order, decided, house, march, old_move, with_old_keys }
@@ -106,9 +107,33 @@ test "no resident files their way past 10 undecided orders" {
   expect is_allowed("ann", List.filled(12, anns_order()), state => state.orders.put("0", withdrawn))
 }
 
-test "an order is never removed, and its terms never change" {
+// Whether the rules let someone in this role remove an order whose filer's account is closed or
+// not.
+fn may_erase(role: Role, status: Status, is_closed_account: Bool) -> Bool {
+  var tx = saved_state.fake_tx("someone", Moment.epoch(), role.level)
+  filer = members.add_account(edit tx, "mal", members.no_password(), database).id
+  if is_closed_account {
+    members.disable(edit tx, filer, members.allowed_by_app(), database)
+  }
+
+  var before = State {}
+  before.orders.insert("0", Order { ..anns_order(), filed_by: filer, status })
+  var after = copy before
+  after.orders.remove("0")
+  saved_state.run_rules(before, after, edit tx)
+  tx.broken_rule is none
+}
+
+test "only the postmaster removes an order, and only a closed account's undecided one" {
+  expect not is_allowed("ann", [anns_order()], state => state.orders.remove("0"))
+  undecided = each(Status.pending, Status.withdrawn)
+  expect may_erase(:postmaster, undecided, true) and not may_erase(:postmaster, undecided, false)
+  expect not may_erase(:postmaster, each(:verified, :rejected), true)
+  expect not may_erase(each(:resident, :sorter, :clerk), undecided, true)
+}
+
+test "an order's terms never change" {
   order = anns_order()
-  expect not is_allowed("ann", [order], state => state.orders.remove("0"))
   altered = each(
     Order { ..order, filed_by: "bo" },
     Order { ..order, people: [Person("Cy Lee")] },
