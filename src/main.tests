@@ -80,6 +80,22 @@ test "everyone joins as a resident, and only the postmaster appoints staff" with
   })
 }
 
+fn join_as(name: Str) -> Reply {
+  anonymous().post("/join", json.object().put("name", name).put("password", "a password").finish())
+}
+
+test "an account can't pass for another by a look-alike letter" with scenarios {
+  with_server(() => {
+    expect join_as("cleo").status() == 201
+    for name in ["cl\u{435}o", "\u{ff50}\u{ff41}\u{ff54}", "a b"] {
+      refusal = join_as(name)
+      expect refusal.status() == 400 and refusal.text_at("error") == "bad_name"
+    }
+
+    expect join_as("ann.lee-2@post_office").status() == 201
+  })
+}
+
 // ## Filing
 
 test "a resident files an order, which is pending" with scenarios {
@@ -549,10 +565,6 @@ test "when three orders race for the last place, one gets it, and can be repeate
 
     expect listed(mal, "/orders").size == 10
   })
-}
-
-fn join_as(name: Str) -> Reply {
-  anonymous().post("/join", json.object().put("name", name).put("password", "a password").finish())
 }
 
 // Tries to make that many accounts, one after another, and returns each reply's status.
