@@ -96,6 +96,36 @@ test "an account can't pass for another by a look-alike letter" with scenarios {
   })
 }
 
+const name_chars = "abcdefghijklmnopqrstuvwxyzABCDEFGHIJKLMNOPQRSTUVWXYZ0123456789._-@"
+
+// Expects the name to be taken as it's written if it's allowed, and to get `bad_name` if it isn't.
+fn expect_joining(name: Str, is_allowed: Bool) {
+  reply = join_as(name)
+  if is_allowed {
+    expect reply.status() == 201 and reply.text_at("name") == name
+  } else {
+    expect reply.status() == 400 and reply.text_at("error") == "bad_name"
+  }
+}
+
+test "a name for joining has 1 to 64 ASCII letters, digits and . _ - @" with scenarios {
+  with_server(() => {
+    for size in [0, 1, 64, 65] { expect_joining("a".repeat(size), 1 <= size <= 64) }
+    for code in 0..128 {
+      if code % 32 == 0 { start([]) }  // which forgets how often this address has joined
+      c = Char(u8(code))
+      expect_joining("a{c}{code}", name_chars.char_list().has(c))
+    }
+  })
+}
+
+test "no other character gets into a name, wherever it stands" (c: Char) with scenarios {
+  if name_chars.char_list().has(c) { return }
+  with_server(() => {
+    for name in ["{c}", "{c}cleo", "cl{c}eo", "cleo{c}"] { expect_joining(name, false) }
+  })
+}
+
 // ## Filing
 
 test "a resident files an order, which is pending" with scenarios {
