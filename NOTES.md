@@ -44,6 +44,8 @@
 - An account's 1,000 orders include those that were withdrawn or rejected. Accounts are never removed.
 - A resident who's over the limit of 10, such as dismissed staff, keeps their orders and can still
   withdraw and end them. An order that makes no sense gets its 400 before the limit is looked at.
+- Accounts' names that differ only in case are the same name. "." and ".." get `bad_name` too. The
+  postmaster's name comes from a setting, and isn't held to the rule for joining.
 - A closed account's tokens get 401, and its login gets 403 `shut_out`. Dismissed staff are residents,
   so their accounts can be closed.
 - A dismissed clerk's decisions stand. A postmaster can't read others' orders, decide or look up.

@@ -66,6 +66,11 @@ memory for a second copy of the orders.
 A list takes `limit` (up to 200) and `cursor`, which is the last page's `next`. An error has a code in
 `error`, and a `message`. A write to an order may be retried with the same `Idempotency-Key` header.
 
+**An account's name** has 1 to 64 characters, each an ASCII letter, a digit or one of `. _ - @`. Joining
+with any other gets 400 `bad_name`, though accounts that were saved with one still log in. "c1eo" still
+resembles "cleo", so appoint by the id that the person gives you, and never by a name in the list.
+They get their `id` on joining and on logging in.
+
 **People and addresses.** A person is their full name, and an address is a `street` line and a
 `postcode`. Case doesn't matter. Spaces, commas and full stops are all alike, and matter only where
 they part two words of a name, or set off a number in a street. So "P.O. Box 5" is "PO Box 5", but

@@ -35,9 +35,22 @@ fn view(member: Member) -> AccountView {
   }
 }
 
-// server/members limits these two itself, and adds the token to their replies.
+// Other alphabets have letters that look just like these, so one account could pass for another.
+fn is_plain_name(name: Str) -> Bool {
+  1 <= name.char_count() <= 64
+    and name.chars.all(c => c is 'a'..='z' | 'A'..='Z' | '0'..='9' | '.' | '_' | '-' | '@')
+}
+
+// server/members limits these two itself, and adds the token to their replies. Only joining checks
+// the name, since saved accounts may have others.
 fn join(_: Anyone<NoLimit>, request: Request) -> Response {
   login = members.login_in(request, "name")
+  error.check(
+    is_plain_name(login.name),
+    "A name has 1 to 64 characters, each an ASCII letter, a digit or one of . _ - @",
+    code: "bad_name",
+  )
+
   members.sign_up_and_log_in(request, login, database, (_, member) => {
     http.json_of(201, view(member.to_member()))
   })

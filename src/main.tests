@@ -3,6 +3,7 @@ import io
 import json
 import tasks
 import server/access_test { Customer }
+import server/members
 import server/request_search
 import server/rules
 import server/scenarios {
@@ -111,6 +112,7 @@ fn expect_joining(name: Str, is_allowed: Bool) {
 test "a name for joining has 1 to 64 ASCII letters, digits and . _ - @" with scenarios {
   with_server(() => {
     for size in [0, 1, 64, 65] { expect_joining("a".repeat(size), 1 <= size <= 64) }
+    for dots in 1..=3 { expect_joining(".".repeat(dots), dots == 3) }
     for code in 0..128 {
       if code % 32 == 0 { start([]) }  // which forgets how often this address has joined
       c = Char(u8(code))
@@ -831,14 +833,16 @@ OldState is saved_state.Stored {
   fn rules(_before: OldState, _after: OldState, edit _tx: saved_state.Tx) {}
 }
 
-// Stands in for that release, unless there's saved data already.
+// Stands in for that release, unless there's saved data already. It let José join, too.
 fn save_as_old_release(orders: [Order]) {
   io.make_folders("data")
   if not io.list_names("data").is_empty() { return }
 
   old_database = saved_state.Database<OldState>.new()
   with saved_state.Store = old_database.open() {
-    old_database.change(rules.no_caller(), (old_state, _) => {
+    password = members.hash_password("an old password", old_database)
+    old_database.change(rules.no_caller(), (old_state, tx) => {
+      _ = members.add_account(edit tx, "jos\u{e9}", password, old_database)
       for id, order in orders { old_state.orders.insert("{id}", order) }
     })
 
@@ -852,14 +856,26 @@ fn upgrade_from(orders: [Order]) -> u8 {
   main()
 }
 
+fn with_upgraded_server(orders: [Order], scene: fn()) {
+  settings = ["POSTMASTER_NAME=pat", "POSTMASTER_PASSWORD=pat password"]
+  scenarios.run(() => upgrade_from(orders), settings: settings, scene)
+}
+
+test "a saved account logs in, though its name could no longer join" with scenarios {
+  with_upgraded_server([], () => {
+    reply = anonymous().post("/login", "name=jos%C3%A9&password=an+old+password", :form)
+    expect reply.status() == 200 and reply.text_at("name") == "jos\u{e9}"
+    expect as_user("jose").with_login(reply).get("/orders").status() == 200
+  })
+}
+
 test "orders that were saved with other keys still divert mail after an upgrade" with scenarios {
   orders = [
     old_move("Ann Lee", "1 Elm Road", "2 ELM ROAD"),
     old_move("ANN LEE", "2 Elm Road", "3 Elm Road"),
   ]
 
-  settings = ["POSTMASTER_NAME=pat", "POSTMASTER_PASSWORD=pat password"]
-  scenarios.run(() => upgrade_from(orders), settings: settings, () => {
+  with_upgraded_server(orders, () => {
     sam = hire("sam", "sorter")
     expect delivered(sam, "Ann Lee", 1, 15) == 3
     power_loss()
