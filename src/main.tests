@@ -10,11 +10,14 @@ import server/scenarios {
   Reply, TestClient, anonymous, as_user, power_loss, run_command, set_disk_fault, start,
   stored_rows, wait,
 }
+import time { Date }
 import server/store
 import server/two_worlds
-import ./order { Order }
+import ./days { Days }
+import ./envelope { Name, Person }
+import ./order { Ending, Order }
 import ./routing { Orders }
-import ./samples { house, march, old_move }
+import ./samples { anns_order, decided, house, march, old_move, with_old_keys }
 
 fn with_server(scene: fn()) {
   scenarios.run(main, settings: ["POSTMASTER_NAME=pat", "POSTMASTER_PASSWORD=pat password"], scene)
@@ -881,6 +884,35 @@ test "orders that were saved with other keys still divert mail after an upgrade"
     power_loss()
     start([])
     expect delivered(sam, "Ann Lee", 1, 15) == 3
+  })
+}
+
+fn day_in_2027(month: Int, day: Int) -> Date {
+  Date.of(2027, month, day) else panic("there's no such day")
+}
+
+// A verified order with old keys, from house 1 to house 2 for March to August, that was ended for
+// Ann alone.
+fn ended_for_ann(people: [Name], last_day: Date) -> Order {
+  with_old_keys(Order {
+    ..decided(anns_order(), :verified),
+    people: people.map(name => Person(name)),
+    days: Days { first: march(1), last: day_in_2027(8, 31) },
+    endings: Map.of_pairs([(Text("Ann Lee"), Ending { last_day, by: "ann" })]),
+  })
+}
+
+test "after an upgrade, an ending for one person still leaves the others forwarded" with scenarios {
+  with_upgraded_server([ended_for_ann(["Ann Lee", "Cy Lee"], march(15))], () => {
+    sam = hire("sam", "sorter")
+    expect [15, 16].map(day => delivered(sam, "Ann Lee", 1, day)) == [2, 1]
+    expect [15, 16].map(day => delivered(sam, "Cy Lee", 1, day)) == [2, 2]
+  })
+}
+
+test "after an upgrade, a cancelled order still diverts nothing" with scenarios {
+  with_upgraded_server([ended_for_ann(["Ann Lee"], day_in_2027(2, 28))], () => {
+    expect delivered(hire("sam", "sorter"), "Ann Lee", 1, 1) == 1
   })
 }
 
