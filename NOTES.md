@@ -17,6 +17,7 @@
 9. No resident can file their way past 10 undecided orders.
 10. An order that a clerk has decided is never removed, and closing an account never changes where
     anyone's mail goes.
+11. An upgrade changes only which spellings match.
 
 ## Other rules
 - Days are calendar dates, and the server's clock plays no part. Every order has a last day.

@@ -123,10 +123,12 @@ person or address if they're reduced to the same key.
 - An order leaves pending at most once, when its filer withdraws it or another account that's a
   clerk decides. It's never removed, and its terms never change, except that its filer or a clerk
   may make a verified order end sooner. Nobody records a decision or an ending in another's name.
+- An upgrade adds and removes no order, and keeps each one's filer, written names, addresses, days,
+  status and decision. It keeps each person's last day, or the earliest where names merge, and who
+  set it. No account's request can change a key.
 
 These proofs are about changes, so they take it that the saved data came from this service. All but
-the first are also checked on every change. The first covers an upgrade's new keys too. That an
-upgrade changes nothing but keys is checked as it's saved.
+the first are also checked on every change. The first covers an upgrade's new keys too.
 
 **For the functions that today's routes call:**
 
@@ -143,6 +145,7 @@ upgrade changes nothing but keys is checked as it's saved.
   only to someone who may not end it, or if the order isn't verified, doesn't name one of them, or
   already ends earlier for them all.
 - Verifying, rejecting, withdrawing and ending change no other order, and nothing else in that one.
+- An upgrade that finishes leaves every order with today's keys.
 - An order is shown to its filer and the clerks alone. Someone's own list has only their orders, and
   the queue has only pending ones and is only for clerks.
 - When a resident or the postmaster reads, withdraws, ends or tries to decide an order, or asks for
@@ -153,7 +156,7 @@ upgrade changes nothing but keys is checked as it's saved.
 
 - Which spellings count as the same person or address, and that keys and roles are spelled as they
   were when they were saved.
-- That an upgrade gives every saved order its new keys, and keeps its endings.
+- That the server upgrades older keys as it starts, unless that would put orders in conflict.
 - That requests are parsed and replies written correctly, and that each route calls the right
   function on the stored data and saves its change. That it passes on the request's values is proved
   only for a lookup and an ending. Verifying, ending and lookups are compared with a plain model too.

@@ -35,9 +35,41 @@ pub fn Order.has_terms_of(self, original: Order) -> Bool {
   self == Order { ..original, status: @status, decision: @decision, endings: @endings }
 }
 
+// Whether this is `saved` in all but its keys and its endings. This and `ends_as` judge an upgrade,
+// so they mustn't call `rekeyed`.
+pub fn Order.reads_as(self, saved: Order) -> Bool {
+  Order { filed_by, people, from, to, days, status, decision, endings: _ } = self
+  filed_by == saved.filed_by
+    and people.size == saved.people.size
+    and (every i in 0..people.size { people[i].name == saved.people[i].name })
+    and from.address == saved.from.address
+    and to.address == saved.to.address
+    and days == saved.days
+    and status == saved.status
+    and decision == saved.decision
+}
+
+// Whether nobody's forwarding runs longer than in `saved`, and each ending was set there for a name
+// that's now that person's.
+pub fn Order.ends_as(self, saved: Order) -> Bool {
+  @people.size == saved.people.size
+    and (every i in 0..@people.size {
+      @days_for(@people[i].key).last <= saved.days_for(saved.people[i].key).last
+    })
+    and (every key, ending in @endings {
+      any i in 0..@people.size {
+        @people[i].key == key and saved.endings.get(saved.people[i].key) == ending
+      }
+    })
+}
+
 // The same order, with today's keys for its names and addresses. If two of its names now have one
 // key, that person's forwarding stops on the earlier of their last days.
 pub fn Order.rekeyed(self) -> Order {
+  claim result.reads_as(self) and result.ends_as(self)
+  claim result.people.all(person => person == Person(person.name))
+  claim result.from == Place(@from.address) and result.to == Place(@to.address)
+
   var order = Order {
     ..self,
     people: @people.map(person => Person(person.name)),
@@ -46,7 +78,20 @@ pub fn Order.rekeyed(self) -> Order {
     endings: Map(),
   }
 
-  for person in @people {
+  spec unended = order
+  for done, person in @people {
+    invariant identical(order, Order { ..unended, endings: order.endings })
+    invariant every i in 0..done {
+      order.days_for(unended.people[i].key).last <= @days_for(@people[i].key).last
+    }
+
+    invariant every key, ending in order.endings {
+      any i in 0..done {
+        unended.people[i].key == key and @endings.get(@people[i].key) == ending
+      }
+    }
+
+    prove unended.people[done] == Person(person.name)
     if @endings.get(person.key) is some(ending) { order.end_for([Person(person.name)], ending) }
   }
 
@@ -72,7 +117,8 @@ pub fn Order.end_for(edit self, people: [Person], ending: Ending) {
   }
 
   claim every key: Text {
-    @endings.get(key) == (old @endings).get(key) or @endings.get(key) == ending
+    @endings.get(key) == (old @endings).get(key)
+      or (@endings.get(key) == ending and people.any(person => person.key == key))
   }
 
   for person in people {

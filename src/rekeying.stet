@@ -28,12 +28,31 @@ KeysClash is Shown {
   }
 }
 
+// Whether a row was upgraded as `State.rules` asks, and was neither added nor removed.
+spec fn is_upgraded(was: Order?, now: Order?) -> Bool {
+  earlier = was else return now is none
+  now is some(order) and may_upgrade(earlier, order)
+}
+
 fn State.rekey(edit self) {
   claim if succeeds { @key_version == envelope.key_version }
+  claim if succeeds {
+    every id: Text { is_upgraded((old @orders).row(id), @orders.row(id)) }
+  }
+
   claim if routing.is_sound(old @orders) { routing.is_sound(@orders) }
 
   var clashes = List<Clash>()
-  for id in @orders.all().keys() {
+  ids = @orders.all().keys()
+  for done, id in ids {
+    invariant every other: Text {
+      if not ids[..done].has(other) {
+        identical(@orders.row(other), (old @orders).row(other))
+      } else if clashes.is_empty() {
+        is_upgraded((old @orders).row(other), @orders.row(other))
+      }
+    }
+
     if @rekey_order(id) is some(conflict) {
       clashes.push(Clash { order_ids: [id] + conflict.order_ids, day: conflict.day })
     }
@@ -45,6 +64,11 @@ fn State.rekey(edit self) {
 
 // Takes the order out, and puts it back with its new keys unless it's then in conflict.
 fn State.rekey_order(edit self, id: Text) -> routing.Conflict? {
+  claim if result is none { is_upgraded((old @orders).row(id), @orders.row(id)) }
+  claim every other: Text {
+    if other != id { identical(@orders.row(other), (old @orders).row(other)) }
+  }
+
   claim if routing.is_sound(old @orders) { routing.is_sound(@orders) }
 
   saved = @orders.get(id) else panic("the id is a stored order's")
@@ -67,4 +91,15 @@ fn State.rekey_order(edit self, id: Text) -> routing.Conflict? {
   }
 
   none
+}
+
+// An upgrade that the rules allow neither stops anyone's forwarding nor starts it: the order covers
+// a day for a person just if it did so for each of the names that are now theirs.
+pub proof fn upgrade_keeps_everyones_days(earlier: Order, order: Order, at: Size, day: Date) {
+  require may_upgrade(earlier, order), at < order.people.size
+
+  spec person = order.people[at].key
+  claim routing.covers(order, person, day) == every i in 0..order.people.size {
+    if order.people[i].key == person { routing.covers(earlier, earlier.people[i].key, day) }
+  }
 }

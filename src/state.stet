@@ -43,8 +43,14 @@ pub State is saved_state.Stored {
       kept_no_caller = tx.keeps_rule("no account changes the keys' version", tx.user_id == "")
       proved require kept_no_caller
 
-      just_rekeyed = orders.all_changes(before.orders, (_, was, now) => now == was?.rekeyed())
-      tx.guard_rule("a new version of the keys changes nothing but keys", just_rekeyed)
+      just_rekeyed = orders.all_changes(before.orders, (_, was, now) => match (was, now) {
+        (some(earlier), some(order)) => may_upgrade(earlier, order)
+        else => false
+      })
+
+      kept_just_rekeyed =
+        tx.keeps_rule("an upgrade changes only which spellings match", just_rekeyed)
+      proved require kept_just_rekeyed
       return
     }
 
@@ -164,6 +170,10 @@ fn has_true_keys(order: Order) -> Bool {
   order.people.all(person => person == Person(person.name))
     and order.from == Place(order.from.address)
     and order.to == Place(order.to.address)
+}
+
+fn may_upgrade(earlier: Order, order: Order) -> Bool {
+  order.reads_as(earlier) and order.ends_as(earlier) and has_true_keys(order)
 }
 
 fn may_remove(tx: Tx, order: Order) -> Bool {

@@ -197,10 +197,7 @@ test "a new version of the keys changes nothing but keys" {
   expect not may_replace(each("", "ann", "cleo"), saved, anns_order())
   expect not is_allowed(each("ann", "cleo", "pat"), [], state => state.key_version += 1)
   for order in [anns_order(), decided(anns_order(), :verified), ended(anns_order(), 15)] {
-    expect (order == anns_order()) == is_allowed("", [saved], state => {
-      state.orders.put("0", order)
-      state.key_version += 1
-    })
+    expect (order == anns_order()) == may_upgrade_to(saved, order)
   }
 
   adds = each(true, false)
@@ -208,6 +205,60 @@ test "a new version of the keys changes nothing but keys" {
     if adds { state.orders.insert("new", anns_order()) } else { state.orders.remove("0") }
     state.key_version += 1
   })
+}
+
+fn may_upgrade_to(saved: Order, order: Order) -> Bool {
+  is_allowed("", [saved], state => {
+    state.orders.put("0", order)
+    state.key_version += 1
+  })
+}
+
+test "an upgrade keeps an order's filer, written names, addresses, days, status and decision" {
+  order = decided(anns_order(), :verified)
+  expect may_upgrade_to(with_old_keys(order), order)
+  respelled = Place(Address { ..house(1), postcode: "ab1 2cd" })
+  altered = each(
+    Order { ..order, filed_by: "bo" },
+    Order { ..order, people: [] },
+    Order { ..order, people: [Person("ANN LEE")] },
+    Order { ..order, people: [Person("Ann Lee"), Person("Cy Lee")] },
+    Order { ..order, people: [Person { name: "Ann Lee", key: "cy lee" }] },
+    Order { ..order, from: respelled },
+    Order { ..order, to: Place(house(3)) },
+    Order { ..order, to: Place { ..order.to, key: Place(house(3)).key } },
+    Order { ..order, days: Days { ..order.days, first: march(9) } },
+    Order { ..order, days: Days { ..order.days, last: march(19) } },
+    Order { ..order, status: :rejected },
+    decided(order, :verified, by: "dev"),
+  )
+  expect not may_upgrade_to(with_old_keys(order), altered)
+}
+
+// An order for Ann, in two spellings, and Cy, with a last day in March for some of those keys.
+fn family_order(last_days: [(Text, Int)], by: Str = "ann") -> Order {
+  Order {
+    ..decided(anns_order(), :verified),
+    people: [Person("Ann Lee"), Person("ANN LEE"), Person("Cy Lee")],
+    endings: Map.of_pairs(
+      last_days.map(((key, last)) => (key, Ending { last_day: march(last), by }))
+    ),
+  }
+}
+
+test "an upgrade keeps each person's last day, or the earliest where names merge" {
+  last = each(9, 12)  // The order begins on the 10th, so the 9th cancels it.
+  saved = with_old_keys(family_order([("Ann Lee", 15), ("ANN LEE", last)]))
+  expect may_upgrade_to(saved, family_order([("ann lee", last)]))
+  altered = each(
+    family_order([]),
+    family_order([("ann lee", 15)]),
+    family_order([("ann lee", last - 1)]),
+    family_order([("ANN LEE", last)]),
+    family_order([("ann lee", last), ("cy lee", last)]),
+    family_order([("ann lee", last)], by: "cleo"),
+  )
+  expect not may_upgrade_to(saved, altered)
 }
 
 test "saved orders get today's keys, and keep their decisions and endings" {
