@@ -121,8 +121,11 @@ person or address if they're reduced to the same key.
   differ, and its last day isn't before its first. Its keys are those of the names and addresses
   that are stored beside them.
 - An order leaves pending at most once, when its filer withdraws it or another account that's a
-  clerk decides. It's never removed, and its terms never change, except that its filer or a clerk
-  may make a verified order end sooner. Nobody records a decision or an ending in another's name.
+  clerk decides. Its terms never change, except that its filer or a clerk may make a verified order
+  end sooner. Nobody records a decision or an ending in another's name.
+- No resident's filing leaves them with more than 10 undecided orders.
+- An order that a clerk has decided is never removed. An undecided one is removed only by the
+  postmaster, and only if its filer's account is closed.
 - An upgrade adds and removes no order, and keeps each one's filer, written names, addresses, days,
   status and decision. It keeps each person's last day, or the earliest where names merge, and who
   set it. No account's request can change a key.
@@ -137,20 +140,24 @@ the first are also checked on every change. The first covers an upgrade's new ke
   force that day and name the person, and stops only where no such order leads on. There's just one
   such chain.
 - An order that meets the rules above passes the checks on filing, with the names, addresses and
-  days that were sent. Filing stores it and changes no other order. A reply shows its names,
-  addresses and days as they're stored.
+  days that were sent. Filing stores it and changes no other order, unless the filer is a resident
+  with 10 or more undecided orders, when it's refused. A reply shows its names, addresses and days
+  as they're stored.
 - A clerk can reject any pending order but their own, and verify it exactly when it has no conflict.
   A conflict that's reported is real. A filer can withdraw any of their pending orders.
 - Ending an order takes just the days after `last_day` from just the people asked for. It's refused
   only to someone who may not end it, or if the order isn't verified, doesn't name one of them, or
   already ends earlier for them all.
 - Verifying, rejecting, withdrawing and ending change no other order, and nothing else in that one.
+- Erasing a closed account's orders takes all of its undecided ones, and changes no other order. Every
+  letter has the same chain afterwards, on every day.
 - An upgrade that finishes leaves every order with today's keys.
 - An order is shown to its filer and the clerks alone. Someone's own list has only their orders, and
   the queue has only pending ones and is only for clerks.
-- When a resident or the postmaster reads, withdraws, ends or tries to decide an order, or asks for
-  the queue or a destination, neither the answer nor the refusal depends on anyone else's orders.
-  That goes for a sorter too, but for a destination. It says nothing of how long a reply takes.
+- When a resident or the postmaster reads, withdraws, ends or tries to decide an order, asks for the
+  queue or a destination, or erases an account's orders, neither the answer nor the refusal depends
+  on anyone else's orders. That goes for a sorter too, but for a destination. It says nothing of how
+  long a reply takes.
 
 ## What's only tested
 
@@ -164,8 +171,11 @@ the first are also checked on every change. The first covers an upgrade's new ke
 - That no whole reply, including a list, its cursor and a new order, tells another resident that
   someone has an order, whether it's pending, verified, rejected, withdrawn or ended.
 - That only the postmaster appoints staff, and that dismissed staff lose their rights.
-- That acknowledged orders, decisions, withdrawals and endings survive crashes and disk faults, and
-  that several people can act at once.
+- That only the postmaster closes an account, only a resident's, and for good. That it shuts the account
+  out, erases that account's orders in the same change, and gives their room back on a full store.
+- Which names may join, and how often one network address may.
+- That acknowledged orders, decisions, withdrawals, endings and closings survive crashes and disk
+  faults, and that several people can act at once.
 - That the searches finish, and in good time. With a chain of 999 moves, a lookup takes about 3 ms,
   and verifying for 50 people about 50 ms, or 300 ms if every name and address is as long as it can be.
   It takes about 3 s if those people have 1,000 one-day orders along the way, and other writes wait.
