@@ -1,14 +1,14 @@
 # Notes
 
 ## Open questions
-- **Should joining be vetted too?** The limits slow a flood, and closing accounts clears it, but one
-  network address can still fill a server with 512 MB in about two hours (README.md, Floods).
+None.
 
 ## What must always hold
 1. My mail is only diverted by an order that names me, whoever else at my address has moved.
 2. Only verified orders that are in force on the day count, at every step of a chain.
-3. My mail follows me to the end of the chain, and there's never more than one way for it to go.
-4. My mail never goes in a circle, on any date.
+3. My mail follows me to the end of the chain, and there's never more than one way for it to go,
+   however it's addressed.
+4. My mail never comes back to an address that it has left, on any date and under any name.
 5. Only a clerk verifies or rejects an order, never their own, and what they verified never grows.
 6. No other resident can see or change my order, or learn where I've gone.
 7. An order or a decision that was acknowledged is never lost, except that closing an account erases
@@ -18,11 +18,17 @@
 10. An order that a clerk has decided is never removed, and closing an account never changes where
     anyone's mail goes.
 11. An upgrade changes only which spellings match.
+12. On any day when an order takes a letter under a stated spelling, it goes exactly where a letter
+    with that person's full name and the order's old address goes.
+13. Only a spelling that a clerk has verified diverts mail.
 
 ## Other rules
 - Days are calendar dates, and the server's clock plays no part. Every order has a last day.
-- An order names 1 to 50 people, each once. Its addresses differ, and its last day isn't before its
+- An order names at least one person, and has at most 50 names, full and other, no two of which match.
+  It has up to 10 other streets. No two of its addresses match, and its last day isn't before its
   first. It can't be edited: withdraw or end it, and file another.
+- An other name's `person` is matched like any name, so it needn't be typed as it is in `people`. It's
+  shown as it was filed, and the label gets the one in `people`.
 - A name or a street is one line of up to 200 characters, and a postcode of up to 20. Each needs a
   letter or a digit. A rejection's reason has up to 1,000 characters.
 - Accents, hyphens and apostrophes count in a name or an address, but not which look-alike form was
@@ -32,16 +38,21 @@
 - Since few spaces count in a street, "Oak Wood Drive" is "Oakwood Drive" if the postcode is the
   same, and "Flat -1" is "Flat-1".
 - If an upgrade makes two of an order's names one person, and they were ended on different days, the
-  earlier day counts.
+  earlier day counts. That goes for other names too, and each stays with the person it was filed for.
+- If an upgrade makes an other name match a name of someone else in the same order, the order overlaps
+  itself for as long as that name runs. A verified one stops the upgrade, and a pending one gets 409
+  `overlap` with no `orders`.
 - The Turkish ı and İ are both the letter i, since a name in capitals doesn't say which was meant.
 - Filing never reports a conflict, since that would tell a stranger where someone has gone.
 - Two orders overlap even if they lead to the same new address, so a renewal starts after the last
   day of the order that it renews.
-- A conflict for one of an order's people holds up the whole order.
+- A conflict under one of an order's names holds up the whole order. The first such name is reported,
+  full names first, and its overlap before its loop.
+- A loop's `orders` are listed round the circle, starting from the new address of the refused order.
 - Ending an order can't be undone. A last day before its first cancels it, though its status stays
-  `verified`, and its `ended` list shows each person's new last day.
-- When an order is ended, anyone whose forwarding already stops earlier keeps their day. If that's
-  everyone asked for, the request gets 409 `ends_earlier`.
+  `verified`, and its `ended` list shows each name's new last day.
+- When an order is ended, any name whose forwarding already stops by then keeps its day, and who set
+  it. If every name asked for stops earlier, the request gets 409 `ends_earlier`.
 - An account's 1,000 orders include those that were withdrawn or rejected. Accounts are never removed.
 - A resident who's over the limit of 10, such as dismissed staff, keeps their orders and can still
   withdraw and end them. An order that makes no sense gets its 400 before the limit is looked at.
@@ -59,7 +70,8 @@
   accounts.
 - Anyone else that an order names goes through a clerk to see or end it.
 - The postmaster appoints staff.
+- Joining isn't vetted, since the limits and closing an account are enough against a flood.
 - Dates may be in the past, in a new order and when one is ended. So a lookup of a past day answers
   from the orders as they stand now, and isn't a record of where mail went.
 - Spellings aren't guessed at any further than README.md and these notes say. So a loop isn't noticed
-  if it goes to "2 Oak Rd" and back from "2 Oak Road".
+  if it goes to "2 Oak Rd" and back from "2 Oak Road", unless the order back states both.
