@@ -32,7 +32,7 @@ fn main() {
   port = settings.port("PORT") else 8080
 
   http_config = http.Config {
-    max_body: 131_072,  // The largest order fits, even if every character is escaped.
+    max_body: 131_072,  // An ending for 50 names fits, even if every character is escaped.
     staff_role: Role.postmaster.level,
     logged_params: ["id"],  // The log shows each write's :id, so it mustn't be a secret.
   }

@@ -1,6 +1,6 @@
 // These tests run the real server on a simulated network, disk and clock.
 import io
-import json
+import json { Json }
 import tasks
 import server/access_test { Customer }
 import server/members
@@ -14,7 +14,7 @@ import time { Date }
 import server/store
 import server/two_worlds
 import ./days { Days }
-import ./envelope { Name, Person }
+import ./envelope { Address, Name, Person }
 import ./order { Ending, Order }
 import ./routing { Orders }
 import ./samples { anns_order, decided, house, march, old_move, with_old_keys }
@@ -542,6 +542,134 @@ test "when an order is ended three ways at once, each person keeps their earlies
   })
 }
 
+// ## Other names and streets
+
+const elm = Address { street: "1 Elm Road", postcode: "AB1 2CD" }
+const elm_rd = Address { street: "1 Elm Rd", postcode: "AB1 2CD" }
+const quay = Address { street: "9 Quay Street", postcode: "EF3 4GH" }
+
+data Alias is Json { name: Text, person: Text }
+
+// The body of an order. A list that's none is left out.
+data Filing is Json {
+  people: List<Text>,
+  other_names: List<Alias>? = none,
+  from: Address,
+  other_streets: List<Text>? = none,
+  to: Address,
+  first_day: Text = "2027-03-01",
+  last_day: Text = "2027-08-31",
+}
+
+fn aliases(person: Str, names: [Text]) -> List<Alias> { names.map(name => Alias { name, person }) }
+
+fn order_a() -> Filing {
+  Filing {
+    people: ["Ann Lee", "Cy Lee"],
+    other_names: aliases("Ann Lee", ["A. Lee", "Ann Smith"]),
+    from: elm,
+    other_streets: ["1 Elm Rd"],
+    to: quay,
+  }
+}
+
+// What `move` gives, with an other name for the first person, and "Rd" for the old house's "Road".
+fn spelled_move(people: List<Text>, other_name: Text, from: Int, to: Int) -> Text {
+  json.encode(Filing {
+    people,
+    other_names: aliases(people[0], [other_name]),
+    from: house(from),
+    other_streets: ["{from} Elm Rd"],
+    to: house(to),
+    first_day: "{march(10)}",
+    last_day: "{march(20)}",
+  })
+}
+
+test "an order shows its other names and streets as they were filed, or empty" with scenarios {
+  with_server(() => {
+    (ann, cleo) = (sign_up("ann"), hire("cleo", "clerk"))
+    other_names = aliases("CY  LEE.", ["c lee"]) + aliases("Ann Lee", ["A. Lee", "Ann Smith"])
+    filed = ann.post("/orders", json.encode(Filing { ..order_a(), other_names }))
+    expect filed.json_at("other_names") == json.encode(other_names)
+    expect filed.json_at("other_streets") == `["1 Elm Rd"]`
+    expect cleo.get("/queue").json_at("orders.0") == filed.body
+
+    plain = ann.post("/orders", move(["Ann Lee"], 1, 2))
+    expect plain.json_at("other_names") == "[]" and plain.json_at("other_streets") == "[]"
+  })
+}
+
+test "other names and streets that make no sense are refused" with scenarios {
+  with_server(() => {
+    (ann, a) = (sign_up("ann"), order_a())
+    anns = aliases("Ann Lee", ["A. Lee", "Ann Smith"])
+    for (order, code) in [
+      (Filing { ..a, other_names: anns + aliases("Di Lee", ["D. Lee"]) }, "not_named"),
+      (Filing { ..a, other_names: anns + aliases("A. Lee", ["Annie Lee"]) }, "not_named"),
+      (Filing { ..a, other_names: anns + aliases("Ann Lee", ["cy lee"]) }, "named_twice"),
+      (Filing { ..a, other_names: anns + aliases("Cy Lee", ["A Lee"]) }, "named_twice"),
+      (Filing { ..a, other_streets: ["1 Elm Rd", "1 elm road"] }, "same_address"),
+      (Filing { ..a, other_streets: ["1 Elm Rd", "1 ELM RD."] }, "same_address"),
+      (Filing { ..a, to: elm_rd }, "same_address"),
+    ] {
+      refusal = ann.post("/orders", json.encode(order))
+      expect refusal.status() == 400 and refusal.text_at("error") == code
+    }
+
+    for bad in [Text(" "), "Ann\nLee", "a".repeat(201)] {
+      for order in [
+        Filing { ..a, other_names: aliases("Ann Lee", [bad]) },
+        Filing { ..a, other_streets: [bad] },
+      ] {
+        expect ann.post("/orders", json.encode(order)).status() == 400
+      }
+    }
+  })
+}
+
+// Text of `size` characters that each take four bytes, and is different for each number.
+fn widest(number: Int, size: Int) -> Text {
+  "{Char.of(u32(0x20000 + number)) else panic("it's an ideograph")}".repeat(size)
+}
+
+// An order with that many of each, all as long as they can be, and every character escaped.
+fn longest_order(people: Size, other_names: Size, other_streets: Size) -> Text {
+  postcode = widest(0, 20)
+  order = Filing {
+    people: List.filled_by(people, i => widest(i, 200)),
+    other_names: aliases(widest(0, 200), List.filled_by(other_names, i => widest(people + i, 200))),
+    from: Address { street: widest(0, 200), postcode },
+    other_streets: List.filled_by(other_streets, i => widest(2 + i, 200)),
+    to: Address { street: widest(1, 200), postcode },
+  }
+
+  var body = "", is_in_string = false
+  for c in json.encode(order).chars {
+    if c == '"' { is_in_string = not is_in_string }
+    if c == '"' or not is_in_string {
+      body.push_char(c)
+    } else if Int(c) < 0x20000 {
+      body.add(`\u` + Int(c).hex(4))
+    } else {
+      body.add(`\ud840\u` + (0xdc00 + Int(c) - 0x20000).hex(4))
+    }
+  }
+
+  body
+}
+
+test "an order has up to 50 names and 10 other streets, however long they are" with scenarios {
+  with_server(() => {
+    ann = sign_up("ann")
+    for people in [1, 2, 50] {
+      expect ann.post("/orders", longest_order(people, 50 - people, 10)).status() == 201
+      expect ann.post("/orders", longest_order(people, 51 - people, 10)).status() == 400
+      expect ann.post("/orders", longest_order(people, 50 - people, 11)).status() == 400
+    }
+  })
+}
+
 // ## Floods
 
 // Tries to file that many orders, one after another, and returns each reply's status.
@@ -940,7 +1068,7 @@ test "an upgrade whose keys would make a circle stops, and leaves the data as it
 fn set_up_customer(name: Str) -> Customer {
   (owner, spare) = (sign_up(name), log_in(name))
   clerk = hire("{name}-clerk", "clerk")
-  ids = [2, 3, 4, 5].map(to => file(owner, move(["{name} Lee"], 1, to)))
+  ids = [2, 3, 4, 5].map(to => file(owner, spelled_move(["{name} Lee"], "{name} Smith", 1, to)))
   expect reject(clerk, ids[0]).status() == 200 and verify(clerk, ids[1]).status() == 200
   expect owner.post("/orders/{ids[2]}/withdraw", "").status() == 200
   expect delivered(clerk, "{name} Lee", 1, 15) == 3 and end(owner, ids[1], 18).status() == 200
@@ -990,7 +1118,7 @@ test "no other resident can tell that Ann is moving, whatever becomes of her ord
     (ann, bo) = (set_up_customer("ann").people[0], set_up_customer("bo").people[0])
     cleo = hire("cleo", "clerk")
     secret = worlds.secretly(owner: ann, outsiders: [bo, log_in("pat"), anonymous()], () => {
-      meet(fate, ann, cleo, file(ann, move(["Ann Lee", "Cy Lee"], 6, 7)))
+      meet(fate, ann, cleo, file(ann, spelled_move(["Ann Lee", "Cy Lee"], "A. Lee", 6, 7)))
     })
 
     // Bo has come by the order's id, and tries names that it does and doesn't have.
@@ -1000,12 +1128,13 @@ test "no other resident can tell that Ann is moving, whatever becomes of her ord
       end(bo, id, 12),
       end(bo, id, 25),
       end(bo, id, 12, ["Ann Lee"]),
+      end(bo, id, 12, ["A. Lee"]),
       end(bo, id, 12, ["Di Lee"]),
     ]
 
     // Bo guesses where she has gone, with orders that would be in conflict with hers or the same.
     for (from, to) in [(7, 6), (6, 8), (6, 7)] {
-      guess = file(bo, move(["Ann Lee", "Cy Lee"], from, to))
+      guess = file(bo, spelled_move(["Ann Lee", "Cy Lee"], "A. Lee", from, to))
       _ = bo.post("/orders/{guess}/withdraw", "")
     }
   })

@@ -2,7 +2,7 @@
 import json { Json }
 import time { Date }
 import ./days { Days }
-import ./envelope { Person, Place }
+import ./envelope { Name, Person, Place }
 
 pub type Status = pending | verified | rejected | withdrawn
 pub Status is Json
@@ -16,16 +16,28 @@ pub data Decision { clerk: Text, at: Moment, reason: Reason? = none }
 // the order begins, it never runs for them.
 pub data Ending { last_day: Date, by: Text }
 
+// Another way to address the person at `position` in the order's `people`. `person` is how the
+// filer wrote whose name it is, and is only shown, since an upgrade may change what it matches.
+pub data OtherName { name: Person, person: Name, position: Size }
+
 pub data Order {
   filed_by: Text,
-  people: List<Person>,
+  people: List<Person>,  // by their full names
+  other_names: List<OtherName> = [],
   from: Place,
+  other_streets: List<Place> = [],  // more spellings of `from`
   to: Place,
   days: Days,
   status: Status = :pending,
   decision: Decision? = none,
   endings: Map<Text, Ending> = Map(),  // by the person's key
 }
+
+// The full names, and then the other names.
+pub fn Order.names(self) -> List<Person> { @people + @other_names.map(other => other.name) }
+
+// Every spelling of the old address.
+pub fn Order.old_addresses(self) -> List<Place> { [@from] + @other_streets }
 
 // Whether no clerk has verified or rejected it.
 pub fn Order.is_undecided(self) -> Bool { @status is :pending | :withdrawn }
@@ -38,11 +50,25 @@ pub fn Order.has_terms_of(self, original: Order) -> Bool {
 // Whether this is `saved` in all but its keys and its endings. This and `ends_as` judge an upgrade,
 // so they mustn't call `rekeyed`.
 pub fn Order.reads_as(self, saved: Order) -> Bool {
-  Order { filed_by, people, from, to, days, status, decision, endings: _ } = self
+  Order {
+    filed_by,
+    people,
+    other_names,
+    from,
+    other_streets,
+    to,
+    days,
+    status,
+    decision,
+    endings: _,
+  } = self
+
   filed_by == saved.filed_by
     and people.size == saved.people.size
     and (every i in 0..people.size { people[i].name == saved.people[i].name })
+    and other_names == saved.other_names
     and from.address == saved.from.address
+    and other_streets == saved.other_streets
     and to.address == saved.to.address
     and days == saved.days
     and status == saved.status

@@ -6,13 +6,14 @@ import server/http { Created, Reply, Request, Response, SignedIn }
 import server/store
 import server/verbs { Verbs }
 import ./days { Days }
-import ./envelope { Address, Name, Person, Place }
-import ./order { Order, Reason, Status }
+import ./envelope { Address, Name, Person, Place, Street }
+import ./order { Order, OtherName, Reason, Status }
 import ./routing { Conflict }
 import ./state { database, Paging, reader, State }
 
 pub fn add_routes(edit router: http.Router<Text>) {
-  router.write("POST /orders", file)
+  // The largest order fits, even if every character is escaped.
+  router.with(http.Options { max_body: 300_000 }, group => group.write("POST /orders", file))
   router.read("GET /orders", list_own)
   router.read("GET /orders/:id", show)
   router.write("POST /orders/:id/withdraw", withdraw)
@@ -30,7 +31,9 @@ data OrderView is Json {
   status: Status,
   filed_by: Text,
   people: List<Name>,
+  other_names: List<StatedName>,
   from: Address,
+  other_streets: List<Street>,
   to: Address,
   first_day: Date,
   last_day: Date,
@@ -40,13 +43,23 @@ data OrderView is Json {
   reason: Reason?,
 }
 
+// An other name, and whose it is, as they're filed and shown.
+data StatedName { name: Name, person: Name }
+
+fn stated(other: OtherName) -> StatedName {
+  StatedName { name: other.name.name, person: other.person }
+}
+
 data EndingView { name: Name, last_day: Date, by: Text }
 
 fn view(id: Str, order: Order) -> OrderView {
   // A clerk decides from this, so it shows the terms that would divert the mail.
   claim result.id == id
     and result.people == order.people.map(person => person.name)
+    and result.other_names.map(other => (other.name, other.person))
+      == order.other_names.map(other => (other.name.name, other.person))
     and (result.from, result.to) == (order.from.address, order.to.address)
+    and result.other_streets == order.other_streets.map(other => other.address.street)
     and (result.first_day, result.last_day) == (order.days.first, order.days.last)
 
   OrderView {
@@ -54,7 +67,9 @@ fn view(id: Str, order: Order) -> OrderView {
     status: order.status,
     filed_by: order.filed_by,
     people: order.people.map(person => person.name),
+    other_names: order.other_names.map(other => stated(other)),
     from: order.from.address,
+    other_streets: order.other_streets.map(other => other.address.street),
     to: order.to.address,
     first_day: order.days.first,
     last_day: order.days.last,
@@ -70,7 +85,17 @@ fn view(id: Str, order: Order) -> OrderView {
 
 type Names = List<Name> where 1 <= it.size <= 50, "must name 1 to 50 people"
 
-data NewOrder is Json { people: Names, from: Address, to: Address, first_day: Date, last_day: Date }
+type OtherStreets = List<Street> where it.size <= 10, "must have at most 10 streets"
+
+data NewOrder is Json {
+  people: Names,
+  other_names: List<StatedName> = [],
+  from: Address,
+  other_streets: OtherStreets = [],
+  to: Address,
+  first_day: Date,
+  last_day: Date,
+} where people.size + other_names.size <= 50, "must have at most 50 full and other names"
 
 fn file(caller: SignedIn<Text>, request: Request, new: NewOrder) -> Response {
   // The order is made inside the change, where the proof of `State.rules` can see its checks.
@@ -83,23 +108,56 @@ fn file(caller: SignedIn<Text>, request: Request, new: NewOrder) -> Response {
 fn NewOrder.to_order(self, filed_by: Str) -> Order {
   // Just the orders that make sense are accepted, and each says what was sent.
   claim succeeds
-    == (@people.all_distinct(name => Person(name).key)
-      and Place(@from).key != Place(@to).key
+    == (@other_names.all(other => @people.any(name => Person(name).key == Person(other.person).key))
+      and (@people + @other_names.map(other => other.name)).all_distinct(name => Person(name).key)
+      and (
+        [@from] + @other_streets.map(street => Address { ..@from, street }) + [@to]
+      ).all_distinct(address => Place(address).key)
       and @first_day <= @last_day)
   claim if succeeds {
     result.people.map(person => person.name) == @people
+      and result.other_names.map(other => stated(other)) == @other_names
       and (result.from.address, result.to.address) == (@from, @to)
+      and result.other_streets.map(other => other.address.street) == @other_streets
       and (result.days.first, result.days.last) == (@first_day, @last_day)
   }
 
-  (from, to) = (Place(@from), Place(@to))
-  days = Days { first: @first_day, last: @last_day }
   people = @people.map(name => Person(name))
-  are_distinct = Set.of(people.map(person => person.key)).size == people.size
-  error.check(are_distinct, "Someone is named twice.", code: "named_twice")
-  error.check(not days.is_empty(), "The last day is before the first.", code: "dates_reversed")
-  error.check(from.key != to.key, "The new address is the same as the old.", code: "same_address")
-  Order { filed_by, people, from, to, days }
+  order = Order {
+    filed_by,
+    people,
+    other_names: @other_names.map(other => other.among(people)),
+    from: Place(@from),
+    other_streets: @other_streets.map(street => Place(Address { ..@from, street })),
+    to: Place(@to),
+    days: Days { first: @first_day, last: @last_day },
+  }
+
+  names_differ = are_distinct(order.names().map(name => name.key))
+  addresses_differ = are_distinct((order.old_addresses() + [order.to]).map(place => place.key))
+  error.check(names_differ, "Someone is named twice.", code: "named_twice")
+  error.check(
+    not order.days.is_empty(),
+    "The last day is before the first.",
+    code: "dates_reversed",
+  )
+  error.check(addresses_differ, "Two of the order's addresses are the same.", code: "same_address")
+  order
+}
+
+fn are_distinct(keys: [Text]) -> Bool {
+  claim result == keys.all_distinct(key => key)
+
+  Set.of(keys).size == keys.size
+}
+
+fn StatedName.among(self, people: [Person]) -> OtherName {
+  key = Person(@person).key
+  position = people.find_where(person => person.key == key) else fail error.bad_request(
+    "An other name is for someone who isn't in `people`.",
+    code: "not_named",
+  )
+  OtherName { name: Person(@name), person: @person, position }
 }
 
 fn show(caller: SignedIn<Text>, request: Request, id: Str) -> OrderView {

@@ -2,7 +2,7 @@
 import time { Date }
 import ./days { Days }
 import ./envelope { Address, Name, Person, Place, Street }
-import ./order { Decision, Order, Status }
+import ./order { Decision, Order, OtherName, Status }
 
 pub fn march(day: Int) -> Date { Date.of(2027, 3, day) else panic("March has no such day") }
 
@@ -18,6 +18,23 @@ pub fn anns_order() -> Order {
     from: Place(house(1)),
     to: Place(house(2)),
     days: Days { first: march(10), last: march(20) },
+  }
+}
+
+// An other name for Ann, who is the first of an order's people.
+pub fn ann_as(name: Name) -> OtherName {
+  OtherName { name: Person(name), person: "Ann Lee", position: 0 }
+}
+
+pub fn on_street(street: Street) -> Place { Place(Address { ..house(1), street }) }
+
+// Ann's order, which also names Cy, and has "A. Lee" for her and "1 Elm Rd" for house 1.
+pub fn spelled_order() -> Order {
+  Order {
+    ..anns_order(),
+    people: [Person("Ann Lee"), Person("Cy Lee")],
+    other_names: [ann_as("A. Lee")],
+    other_streets: [on_street("1 Elm Rd")],
   }
 }
 

@@ -69,7 +69,7 @@ pub State is saved_state.Stored {
     })
 
     kept_well_formed = tx.keeps_rule(
-      "a new order moves 1 to 50 different people to another address, for at least a day",
+      "a new order moves someone for at least a day, and its spellings differ and aren't too many",
       well_formed,
     )
     proved require kept_well_formed
@@ -159,16 +159,24 @@ fn is_fresh(order: Order) -> Bool {
 
 // The route that files an order has tests of its own, which tell the caller what's wrong.
 fn is_well_formed(order: Order) -> Bool {
-  people = order.people
-  1 <= people.size <= 50
-    and (every i in 0..people.size, j in 0..i { people[i].key != people[j].key })
-    and order.from.key != order.to.key
+  (names, places) = (order.names(), order.old_addresses() + [order.to])
+  1 <= order.people.size
+    and names.size <= 50
+    and (every i in 0..names.size, j in 0..i { names[i].key != names[j].key })
+    and order.other_names.all(
+      other => order.people.get(other.position)?.key == Person(other.person).key
+    )
+    and order.other_streets.size <= 10
+    and order.other_streets.all(other => other.address.postcode == order.from.address.postcode)
+    and (every i in 0..places.size, j in 0..i { places[i].key != places[j].key })
     and order.days.first <= order.days.last
 }
 
 fn has_true_keys(order: Order) -> Bool {
   order.people.all(person => person == Person(person.name))
+    and order.other_names.all(other => other.name == Person(other.name.name))
     and order.from == Place(order.from.address)
+    and order.other_streets.all(other => other == Place(other.address))
     and order.to == Place(order.to.address)
 }
 

@@ -3,7 +3,10 @@
 import server/members
 import ./days { Days }
 import ./envelope { Address, Person, Place }
-import ./samples { anns_order, decided, house, march, old_move, with_old_keys }
+import ./order { OtherName }
+import ./samples {
+  ann_as, anns_order, decided, house, march, old_move, on_street, spelled_order, with_old_keys,
+}
 
 // Returns whether the rules let `user_id` make this edit to a State that has only these orders,
 // whose ids are "0", "1" and so on. Sam is a sorter, Cleo a clerk, and Pat the postmaster.
@@ -59,6 +62,29 @@ test "a new order moves 1 to 50 different people to another address, for at leas
   )
 }
 
+fn initials(count: Size) -> List<OtherName> { List.filled_by(count, i => ann_as("A{i} Lee")) }
+
+fn lanes(count: Size) -> List<Place> { List.filled_by(count, i => on_street("{i} Elm Lane")) }
+
+test "a new order's other names and streets are its own, all differ and aren't too many" {
+  order = spelled_order()
+  expect may_file(Order { ..order, other_names: initials(48), other_streets: lanes(10) })
+  expect not may_file(
+    each(
+      Order { ..order, other_names: initials(49) },
+      Order { ..order, other_names: [ann_as("CY LEE")] },
+      Order { ..order, other_names: [ann_as("A. Lee"), ann_as("A Lee")] },
+      Order { ..order, other_names: [OtherName { ..ann_as("A. Lee"), position: 1 }] },
+      Order { ..order, other_names: [OtherName { ..ann_as("A. Lee"), position: 2 }] },
+      Order { ..order, other_streets: lanes(11) },
+      Order { ..order, other_streets: [on_street("1 ELM ROAD")] },
+      Order { ..order, other_streets: [on_street("2 ELM ROAD")] },
+      Order { ..order, other_streets: [on_street("1 Elm Rd"), on_street("1 Elm Rd.")] },
+      Order { ..order, other_streets: [Place(Address { ..house(1), postcode: "AB1 2CE" })] },
+    )
+  )
+}
+
 test "a new order's keys are those of its names and addresses" {
   order = anns_order()
   (cy, elsewhere) = (Person("Cy Lee").key, Place(house(3)).key)
@@ -68,6 +94,11 @@ test "a new order's keys are those of its names and addresses" {
       Order { ..order, people: [Person("Ann Lee"), Person { name: "Di Lee", key: cy }] },
       Order { ..order, from: Place { ..order.from, key: elsewhere } },
       Order { ..order, to: Place { ..order.to, key: elsewhere } },
+      Order {
+        ..order,
+        other_names: [OtherName { ..ann_as("A. Lee"), name: Person { name: "A. Lee", key: cy } }],
+      },
+      Order { ..order, other_streets: [Place { ..on_street("1 Elm Rd"), key: elsewhere }] },
     )
   )
 }
@@ -137,7 +168,9 @@ test "an order's terms never change" {
   altered = each(
     Order { ..order, filed_by: "bo" },
     Order { ..order, people: [Person("Cy Lee")] },
+    Order { ..order, other_names: [ann_as("A. Lee")] },
     Order { ..order, from: Place(house(3)) },
+    Order { ..order, other_streets: [on_street("1 Elm Rd")] },
     Order { ..order, to: Place(house(3)) },
     Order { ..order, days: Days { ..order.days, first: march(9) } },
     Order { ..order, days: Days { ..order.days, last: march(21) } },
