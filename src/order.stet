@@ -39,6 +39,10 @@ pub fn Order.names(self) -> List<Person> { @people + @other_names.map(other => o
 // Every spelling of the old address.
 pub fn Order.old_addresses(self) -> List<Place> { [@from] + @other_streets }
 
+pub fn Order.is_from(self, address: Text) -> Bool {
+  @from.key == address or @other_streets.any(other => other.key == address)
+}
+
 // Whether no clerk has verified or rejected it.
 pub fn Order.is_undecided(self) -> Bool { @status is :pending | :withdrawn }
 

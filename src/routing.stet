@@ -4,6 +4,7 @@
 part routing_terms, soundness
 
 import time { Date }
+import xxh
 import server/store
 import ./days { Days }
 import ./envelope { Person, Place }
@@ -15,17 +16,21 @@ pub data OrderIndexes {
   filer: store.Index<Text>,
   undecided: store.Index<Text>,  // by filer
   status: store.Index<Text>,
-  leaving: store.Index<(Text, Text)>,  // by person and old address
+  leaving: store.Index<(u64, u64)>,  // by the hashes of each name and each old address
 }
+
+// An order has up to 550 pairs of a name and an old address, whose keys in full could take a
+// megabyte. Two keys may have the same hash, so test each order that's found by one.
+fn hash(key: Text) -> u64 { xxh.xxh64(key) }
 
 pub OrderIndexes is store.Indexes<Text, Order> {
   fn add_keys(edit self, _id: Text, order: Order) {
-    claim every person: Text, address: Text {
-      @leaving.has((person, address))
-        == ((old @leaving).has((person, address))
+    claim every name: u64, address: u64 {
+      @leaving.has((name, address))
+        == ((old @leaving).has((name, address))
           or (order.status is :verified
-            and order.from.key == address
-            and (any named in order.people { named.key == person })))
+            and (any place in order.old_addresses() { hash(place.key) == address })
+            and (any named in order.people { hash(named.key) == name })))
     }
 
     claim every key: Text {
@@ -48,7 +53,10 @@ pub OrderIndexes is store.Indexes<Text, Order> {
 
     // Anyone can file an order in any name, so the others are left out, and can't slow a lookup.
     if order.status is :verified {
-      for person in order.people { @leaving.add((person.key, order.from.key)) }
+      addresses = order.old_addresses().map(place => hash(place.key))
+      for name in order.people.map(named => hash(named.key)) {
+        for address in addresses { @leaving.add((name, address)) }
+      }
     }
   }
 }
@@ -75,17 +83,21 @@ fn legs_from(orders: Orders, person: Text, address: Text) -> List<Leg> {
 
   // Each order is read where it's stored, since copying a large family's would be most of the work.
   var legs = List<Leg>()
-  for order_id in orders.all_with_key(it => it.leaving, (person, address)).keys() {
-    leg = orders.read(order_id, order => Leg {
-      order_id,
-      to: order.to,
-      days: order.days_for(person),
-    })
-
-    legs.push(leg else panic("the index lists only stored orders"))
+  for order_id in orders.all_with_key(it => it.leaving, (hash(person), hash(address))).keys() {
+    found = orders.read(order_id, order => leg_of(order_id, order, person, address))
+      else panic("the index lists only stored orders")
+    if found is some(leg) { legs.push(leg) }
   }
 
   legs
+}
+
+fn leg_of(order_id: Text, order: Order, person: Text, address: Text) -> Leg? {
+  if not order.is_from(address) or not order.people.any(named => named.key == person) {
+    return none
+  }
+
+  Leg { order_id, to: order.to, days: order.days_for(person) }
 }
 
 // ## Following a chain
@@ -149,15 +161,23 @@ fn conflict_for(orders: Orders, order: Order, person: Person) -> Conflict? {
   }
 
   days = order.days_for(person.key)
-  for leg in legs_from(orders, person.key, order.from.key) {
-    shared = leg.days.shared_with(days)
-    if not shared.is_empty() {
-      return Conflict { kind: :overlap, person, day: shared.first, order_ids: [leg.order_id] }
+  old_addresses = order.old_addresses()
+  for from in old_addresses {
+    for leg in legs_from(orders, person.key, from.key) {
+      shared = leg.days.shared_with(days)
+      if not shared.is_empty() {
+        return Conflict { kind: :overlap, person, day: shared.first, order_ids: [leg.order_id] }
+      }
     }
   }
 
-  way_back = try find_way(orders, person.key, order.to.key, order.from.key, days)
-  Conflict { kind: :circle, person, day: way_back.day, order_ids: way_back.order_ids }
+  for from in old_addresses {
+    if find_way(orders, person.key, order.to.key, from.key, days) is some(way_back) {
+      return Conflict { kind: :circle, person, day: way_back.day, order_ids: way_back.order_ids }
+    }
+  }
+
+  none
 }
 
 data Way { day: Date, order_ids: List<Text> }

@@ -67,3 +67,29 @@ test "a circle is found however far off its day is" {
   back = Order { ..pending(2, 1, 1, 1), days: Days { first: dawn, last: doom } }
   expect conflict(orders, back)?.day == doom
 }
+
+// The order, with these houses as other streets of its old address.
+fn also_from(order: Order, houses: [Int]) -> Order {
+  Order { ..order, other_streets: houses.map(number => Place(house(number))) }
+}
+
+test "orders overlap by any spelling of either's old address" {
+  orders = verified([also_from(pending(1, 2, 10, 20), [11, 12])])
+  order = each(pending(12, 3, 20, 30), also_from(pending(5, 3, 20, 30), [6, each(1, 11)]))
+  expect conflict(orders, order)
+    == Conflict { kind: :overlap, person: Person("Ann Lee"), day: march(20), order_ids: ["0"] }
+  expect conflict(orders, also_from(pending(5, 3, 10, 20), [6])) is none
+}
+
+test "a circle comes back to any spelling of an old address" {
+  (away, back) = (also_from(pending(1, 2, 10, 20), [11]), pending(2, 11, 20, 30))
+  (first, second) = each((away, back), (back, away))
+  expect conflict(verified([first]), second)
+    == Conflict { kind: :circle, person: Person("Ann Lee"), day: march(20), order_ids: ["0"] }
+}
+
+test "an order that the index finds by another key's hash takes nothing" {
+  (order, ann, home) = (anns_order(), Person("Ann Lee").key, Place(house(1)).key)
+  expect leg_of("0", order, ann, home) is not none
+  expect leg_of("0", order, "cy lee", home) is none and leg_of("0", order, ann, "elsewhere") is none
+}

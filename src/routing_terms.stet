@@ -9,11 +9,16 @@ pub spec fn covers(order: Order, person: Text, day: Date) -> Bool {
     and (if order.endings.get(person) is some(ending) { day <= ending.last_day })
 }
 
+// Whether the address is one of the spellings of the order's old address.
+spec fn leaves(order: Order, address: Text) -> Bool {
+  order.from.key == address or any other in order.other_streets { other.key == address }
+}
+
 // Whether order `id` sends the person's mail on from `address` on that day.
 spec fn diverts(orders: Orders, id: Text, person: Text, day: Date, address: Text) -> Bool {
   orders.row(id) is some(order)
     and order.status is :verified
-    and order.from.key == address
+    and leaves(order, address)
     and covers(order, person, day)
 }
 
@@ -49,20 +54,22 @@ pub spec fn is_clear(orders: Orders, order: Order) -> Bool {
 }
 
 spec fn is_clear_for(orders: Orders, order: Order, person: Text, day: Date) -> Bool {
-  if covers(order, person, day) {
-    (every id: Text { not diverts(orders, id, person, day, order.from.key) })
-      and (every ids: [Text] {
-        not leads(orders, person, day, order.to.key, ids, order.from.key)
-      })
+  every from: Text {
+    if covers(order, person, day) and leaves(order, from) {
+      (every id: Text { not diverts(orders, id, person, day, from) })
+        and (every ids: [Text] { not leads(orders, person, day, order.to.key, ids, from) })
+    }
   }
 }
 
 // Whether `found` is really in the way of `order`.
 pub spec fn is_real(orders: Orders, order: Order, found: Conflict) -> Bool {
   Conflict { kind, person, day, order_ids } = found
-  covers(order, person.key, day) and match kind {
-    :overlap => order_ids is [id] and diverts(orders, id, person.key, day, order.from.key)
-    :circle => leads(orders, person.key, day, order.to.key, order_ids, order.from.key)
+  covers(order, person.key, day) and any from: Text {
+    leaves(order, from) and match kind {
+      :overlap => order_ids is [id] and diverts(orders, id, person.key, day, from)
+      :circle => leads(orders, person.key, day, order.to.key, order_ids, from)
+    }
   }
 }
 
