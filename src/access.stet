@@ -63,14 +63,14 @@ pub fn State.queue(self, actor: Actor, paging: Paging) -> store.Page<(Text, Orde
 pub fn State.look_up(self, actor: Actor, person: Person, address: Place, day: Date) -> Chain {
   claim succeeds == (actor.role is :sorter | :clerk)
   claim if succeeds {
-    routing.is_whole_chain(@orders, person.key, address, day, result)
+    routing.is_whole_chain(@orders, person, address, day, result)
   }
 
   if actor.role is not (:sorter | :clerk) {
     fail error.forbidden("Only a sorter or a clerk may do that.", code: "not_allowed")
   }
 
-  routing.follow(@orders, person.key, address, day)
+  routing.follow(@orders, person, address, day)
 }
 
 // ## Changing

@@ -378,7 +378,7 @@ test "an order diverts the people it names, from its first day to its last" with
     expect [9, 10, 20, 21].map(day => delivered(sam, "ANN LEE", 1, day)) == [1, 2, 2, 1]
     expect delivered(sam, "Cy Lee", 1, 15) == 2 and delivered(sam, "Ann Lee", 3, 15) == 3
     expect look_up(sam, "Di Lee", 1, 15).body
-      == `{"deliver_to":{"street":"1 Elm Road","postcode":"ab12cd"},"redirected":false,"orders":[]}`
+      == `{"name":"Di Lee","deliver_to":{"street":"1 Elm Road","postcode":"ab12cd"},"redirected":false,"orders":[]}`
   })
 }
 
@@ -547,6 +547,9 @@ test "when an order is ended three ways at once, each person keeps their earlies
 const elm = Address { street: "1 Elm Road", postcode: "AB1 2CD" }
 const elm_rd = Address { street: "1 Elm Rd", postcode: "AB1 2CD" }
 const quay = Address { street: "9 Quay Street", postcode: "EF3 4GH" }
+const quay_st = Address { street: "9 Quay St", postcode: "EF3 4GH" }
+const hill = Address { street: "5 Hill Lane", postcode: "JK5 6LM" }
+const mill = Address { street: "7 Mill Way", postcode: "NP7 8QR" }
 
 data Alias is Json { name: Text, person: Text }
 
@@ -667,6 +670,87 @@ test "an order has up to 50 names and 10 other streets, however long they are" w
       expect ann.post("/orders", longest_order(people, 51 - people, 10)).status() == 400
       expect ann.post("/orders", longest_order(people, 50 - people, 11)).status() == 400
     }
+  })
+}
+
+data Routed is Json { name: Text, deliver_to: Address, redirected: Bool, orders: List<Text> }
+
+fn route(sorter: TestClient, name: Str, at: Address, day: Str = "2027-04-01") -> Routed {
+  place = "street={at.street.percent_encode()}&postcode={at.postcode.percent_encode()}"
+  reply = sorter.get("/destination?name={name.percent_encode()}&{place}&day={day}")
+  json.try_decode<Routed>(reply.body) else panic("the lookup was refused")
+}
+
+fn sent(name: Str, deliver_to: Address, orders: [Text]) -> Routed {
+  Routed { name, deliver_to, redirected: true, orders }
+}
+
+fn stays(sorter: TestClient, name: Str, at: Address, day: Str = "2027-04-01") -> Bool {
+  route(sorter, name, at, day) == Routed { name, deliver_to: at, redirected: false, orders: [] }
+}
+
+test "once it's verified, an order takes each spelling that it states, and no other"
+    with scenarios {
+  with_server(() => {
+    (ann, cleo, sam) = (sign_up("ann"), hire("cleo", "clerk"), hire("sam", "sorter"))
+    a = file(ann, json.encode(order_a()))
+    expect stays(sam, "A. Lee", elm_rd)
+    expect verify(cleo, a).status() == 200
+
+    for _ in 0..2 {
+      to_ann = sent("Ann Lee", quay, [a])
+      expect route(sam, "a lee", Address { ..elm, street: "1 ELM RD." }) == to_ann
+      expect route(sam, "Ann Smith", elm) == to_ann and route(sam, "Ann Lee", elm_rd) == to_ann
+      expect route(sam, "Cy Lee", elm_rd) == sent("Cy Lee", quay, [a])
+      expect stays(sam, "Al Lee", elm) and stays(sam, "C. Lee", elm)
+      expect stays(sam, "Ann Lee", Address { ..elm_rd, postcode: "AB1 2CE" })
+      power_loss()
+      start([])
+    }
+  })
+}
+
+test "a letter goes on under the full name, and a spelling counts for its own order alone"
+    with scenarios {
+  with_server(() => {
+    (ann, cleo, sam) = (sign_up("ann"), hire("cleo", "clerk"), hire("sam", "sorter"))
+    [a, b, c] = [
+      order_a(),
+      Filing { people: ["ANN LEE"], from: quay, to: hill },
+      Filing {
+        people: ["Al Lee"],
+        other_names: aliases("Al Lee", ["A. Lee"]),
+        from: quay,
+        to: mill,
+      },
+    ].map(order => file_verified(ann, cleo, json.encode(order))) else panic("there are three")
+
+    expect route(sam, "A. Lee", elm_rd) == sent("ANN LEE", hill, [a, b])
+    expect route(sam, "A. Lee", quay) == sent("Al Lee", mill, [c])
+    expect stays(sam, "Ann Smith", quay)
+  })
+}
+
+fn order_d() -> Filing { Filing { people: ["Ann Smith"], from: elm, to: quay_st } }
+
+fn order_e() -> Filing {
+  Filing {
+    people: ["Ann Lee"],
+    other_names: aliases("ann lee", ["Ann Smith"]),
+    from: quay,
+    other_streets: [quay_st.street],
+    to: hill,
+  }
+}
+
+test "an order along the way takes a letter by an other name and an other street" with scenarios {
+  with_server(() => {
+    (ann, cleo, sam) = (sign_up("ann"), hire("cleo", "clerk"), hire("sam", "sorter"))
+    ids = [order_d(), order_e(), Filing { people: ["Ann Lee"], from: hill, to: mill }].map(
+      order => file_verified(ann, cleo, json.encode(order))
+    )
+    expect route(sam, "Ann Smith", elm) == sent("Ann Lee", mill, ids)
+    expect route(sam, "Ann Smith", quay) == sent("Ann Lee", mill, ids[1..])
   })
 }
 

@@ -39,6 +39,13 @@ pub fn Order.names(self) -> List<Person> { @people + @other_names.map(other => o
 // Every spelling of the old address.
 pub fn Order.old_addresses(self) -> List<Place> { [@from] + @other_streets }
 
+// The key of the person who has this full or other name.
+pub fn Order.person_named(self, name: Text) -> read Text? {
+  if @people.first_where(person => person.key == name) is some(person) { return person.key }
+  other = try @other_names.first_where(other => other.name.key == name)
+  (try @people.get(other.position)).key
+}
+
 pub fn Order.is_from(self, address: Text) -> Bool {
   @from.key == address or @other_streets.any(other => other.key == address)
 }

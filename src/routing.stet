@@ -1,13 +1,14 @@
 // Where verified orders send mail, and whether another order may join them.
 //
-// Each person's mail is routed by itself. Here a `person` or an `address` is its key.
+// Here a `name` or an `address` is its key. Each order that takes a letter gives it a new label,
+// with the person's full name and the new address.
 part routing_terms, soundness
 
 import time { Date }
 import xxh
 import server/store
 import ./days { Days }
-import ./envelope { Person, Place }
+import ./envelope { Name, Person, Place }
 import ./order { Order }
 
 pub type Orders = store.Table<Text, Order, store.InMemory, OrderIndexes>
@@ -30,7 +31,7 @@ pub OrderIndexes is store.Indexes<Text, Order> {
         == ((old @leaving).has((name, address))
           or (order.status is :verified
             and (any place in order.old_addresses() { hash(place.key) == address })
-            and (any named in order.people { hash(named.key) == name })))
+            and (any named in order.names() { hash(named.key) == name })))
     }
 
     claim every key: Text {
@@ -54,37 +55,36 @@ pub OrderIndexes is store.Indexes<Text, Order> {
     // Anyone can file an order in any name, so the others are left out, and can't slow a lookup.
     if order.status is :verified {
       addresses = order.old_addresses().map(place => hash(place.key))
-      for name in order.people.map(named => hash(named.key)) {
+      for name in order.names().map(named => hash(named.key)) {
         for address in addresses { @leaving.add((name, address)) }
       }
     }
   }
 }
 
-// One person's part in a verified order.
-data Leg { order_id: Text, to: Place, days: Days }
+// How a letter is addressed.
+pub data Label { name: Text, address: Text }
 
-fn legs_from(orders: Orders, person: Text, address: Text) -> List<Leg> {
-  claim every leg in result {
-    orders.row(leg.order_id) is some(order) and order.to == leg.to
-  }
+// The days on which a verified order takes a letter, and how it sends it on.
+data Leg { order_id: Text, next: Label, days: Days }
 
-  claim every leg in result {
-    every day: Date {
-      leg.days.has(day) == diverts(orders, leg.order_id, person, day, address)
-    }
+fn legs_from(orders: Orders, letter: Label) -> List<Leg> {
+  claim every leg in result, day: Date {
+    sent_by(orders, leg.order_id, day, letter)
+      == if leg.days.has(day) { some(leg.next) } else { none }
   }
 
   claim every id: Text, day: Date {
-    if diverts(orders, id, person, day, address) {
+    if diverts(orders, id, day, letter) {
       any leg in result { leg.order_id == id }
     }
   }
 
   // Each order is read where it's stored, since copying a large family's would be most of the work.
   var legs = List<Leg>()
-  for order_id in orders.all_with_key(it => it.leaving, (hash(person), hash(address))).keys() {
-    found = orders.read(order_id, order => leg_of(order_id, order, person, address))
+  key = (hash(letter.name), hash(letter.address))
+  for order_id in orders.all_with_key(it => it.leaving, key).keys() {
+    found = orders.read(order_id, order => leg_of(order_id, order, letter))
       else panic("the index lists only stored orders")
     if found is some(leg) { legs.push(leg) }
   }
@@ -92,52 +92,48 @@ fn legs_from(orders: Orders, person: Text, address: Text) -> List<Leg> {
   legs
 }
 
-fn leg_of(order_id: Text, order: Order, person: Text, address: Text) -> Leg? {
-  if not order.is_from(address) or not order.people.any(named => named.key == person) {
-    return none
-  }
-
-  Leg { order_id, to: order.to, days: order.days_for(person) }
+fn leg_of(order_id: Text, order: Order, letter: Label) -> Leg? {
+  if not order.is_from(letter.address) { return none }
+  next = Label { name: try order.person_named(letter.name), address: order.to.key }
+  Leg { order_id, next, days: order.days_for(letter.name) }
 }
 
 // ## Following a chain
 
-// The orders that a letter passes through, and where it's delivered.
-pub data Chain { order_ids: List<Text>, end: Place }
+// The orders that a letter passes through, and where it's delivered and under what name.
+pub data Chain { order_ids: List<Text>, name: Name, end: Place }
 
 // This ends because no order that closes a circle is ever verified.
-pub fn follow(orders: Orders, person: Text, start: Place, day: Date) -> Chain {
-  claim is_whole_chain(orders, person, start, day, result)
+pub fn follow(orders: Orders, addressee: Person, start: Place, day: Date) -> Chain {
+  claim is_whole_chain(orders, addressee, start, day, result)
 
-  var chain = Chain { order_ids: [], end: start }
+  var order_ids = List<Text>(), letter = Label { name: addressee.key, address: start.key }
+  spec posted = letter
   loop {
     // The letter has got this far by orders that count.
-    invariant leads(orders, person, day, start.key, chain.order_ids, chain.end.key)
+    invariant carried(orders, day, posted, order_ids) == letter
 
-    legs = legs_from(orders, person, chain.end.key)
-    next = legs.first_where(leg => leg.days.has(day)) else return chain
-    proof ways_join(
-      orders,
-      person,
-      day,
-      start.key,
-      chain.order_ids,
-      chain.end.key,
-      [next.order_id],
-      next.to.key,
-    )
-    chain.order_ids.push(next.order_id)
-    chain.end = next.to
+    legs = legs_from(orders, letter)
+    leg = legs.first_where(leg => leg.days.has(day)) else break
+    proof ways_join(orders, day, posted, order_ids, [leg.order_id])
+    order_ids.push(leg.order_id)
+    letter = leg.next
   }
+
+  last_id = order_ids.last() else return Chain { order_ids, name: addressee.name, end: start }
+  last = orders.get(last_id) else panic("a leg is a stored order's")
+  person = last.people.first_where(person => person.key == letter.name)
+    else panic("an order sends a letter on under one of its full names")
+  Chain { order_ids, name: person.name, end: last.to }
 }
 
 // ## Conflicts
 
-// An overlap is two orders that take one person's mail from one address on the same day.
+// An overlap is two orders that take the same name from the same address on the same day.
 pub type ConflictKind = overlap | circle
 
-// A day on which an order would conflict with these verified ones. Those in a circle are listed
-// as the mail would pass through them, from the order's new address back to its old one.
+// A day on which an order would conflict with these verified ones, under one of its names. Those in
+// a circle are listed round it, from the order's new address back to its old one.
 pub data Conflict { kind: ConflictKind, person: Person, day: Date, order_ids: List<Text> }
 
 // Returns a reason why `order` can't be verified, if there is one.
@@ -145,35 +141,38 @@ pub fn conflict(orders: Orders, order: Order) -> Conflict? {
   claim if result is some(found) { is_real(orders, order, found) } else { is_clear(orders, order) }
   claim (result is none) == is_clear(orders, order)
 
-  for person in order.people {
-    if conflict_for(orders, order, person) is some(found) { return found }
+  for named in order.names() {
+    if overlap_for(orders, order, named) is some(found) { return found }
+    if circle_for(orders, order, named) is some(found) { return found }
   }
 
   none
 }
 
-fn conflict_for(orders: Orders, order: Order, person: Person) -> Conflict? {
-  proved require order.people.has(person)
-  claim if result is some(found) {
-    is_real(orders, order, found)
-  } else {
-    every day: Date { is_clear_for(orders, order, person.key, day) }
-  }
-
-  days = order.days_for(person.key)
-  old_addresses = order.old_addresses()
-  for from in old_addresses {
-    for leg in legs_from(orders, person.key, from.key) {
+fn overlap_for(orders: Orders, order: Order, named: Person) -> Conflict? {
+  days = order.days_for(named.key)
+  for from in order.old_addresses() {
+    for leg in legs_from(orders, Label { name: named.key, address: from.key }) {
       shared = leg.days.shared_with(days)
       if not shared.is_empty() {
-        return Conflict { kind: :overlap, person, day: shared.first, order_ids: [leg.order_id] }
+        return Conflict {
+          kind: :overlap,
+          person: named,
+          day: shared.first,
+          order_ids: [leg.order_id],
+        }
       }
     }
   }
 
-  for from in old_addresses {
-    if find_way(orders, person.key, order.to.key, from.key, days) is some(way_back) {
-      return Conflict { kind: :circle, person, day: way_back.day, order_ids: way_back.order_ids }
+  none
+}
+
+fn circle_for(orders: Orders, order: Order, named: Person) -> Conflict? {
+  sent = Label { name: try order.person_named(named.key), address: order.to.key }
+  for from in order.old_addresses() {
+    if find_way(orders, sent, from.key, order.days_for(named.key)) is some(way) {
+      return Conflict { kind: :circle, person: named, day: way.day, order_ids: way.order_ids }
     }
   }
 
@@ -182,32 +181,28 @@ fn conflict_for(orders: Orders, order: Order, person: Person) -> Conflict? {
 
 data Way { day: Date, order_ids: List<Text> }
 
-// Looks for one of `days` on which the person's mail for `from` would pass through `to`. Each step
-// keeps only the days that all the orders so far share, so the work doesn't grow with their length.
+// Looks for one of `days` on which the letter would pass through the address `to`. Each step keeps
+// only the days that all the orders so far share, so the work doesn't grow with their length.
 // allow(may-not-terminate): Verified orders have no circle, so a walk uses each at most once.
-fn find_way(orders: Orders, person: Text, from: Text, to: Text, days: Days) -> Way? {
+fn find_way(orders: Orders, letter: Label, to: Text, days: Days) -> Way? {
   claim if result is some(way) {
-    days.has(way.day) and leads(orders, person, way.day, from, way.order_ids, to)
+    days.has(way.day) and leads(orders, way.day, letter, way.order_ids, to)
   }
 
   claim if result is none {
-    every day: Date, ids: [Text] {
-      not (days.has(day) and leads(orders, person, day, from, ids, to))
-    }
+    every day: Date, ids: [Text] { not (days.has(day) and leads(orders, day, letter, ids, to)) }
   }
 
   if days.is_empty() { return none }
-  if from == to { return Way { day: days.first, order_ids: [] } }
+  if letter.address == to { return Way { day: days.first, order_ids: [] } }
 
-  legs = legs_from(orders, person, from)
+  legs = legs_from(orders, letter)
   for at, leg in legs {
     invariant every tried in legs[..at], day: Date, ids: [Text] {
-      not (days.has(day)
-        and tried.days.has(day)
-        and leads(orders, person, day, tried.to.key, ids, to))
+      not (days.has(day) and tried.days.has(day) and leads(orders, day, tried.next, ids, to))
     }
 
-    if find_way(orders, person, leg.to.key, to, days.shared_with(leg.days)) is some(rest) {
+    if find_way(orders, leg.next, to, days.shared_with(leg.days)) is some(rest) {
       return Way { day: rest.day, order_ids: [leg.order_id] + rest.order_ids }
     }
   }

@@ -1,3 +1,4 @@
+import ./order { OtherName }
 import ./samples { anns_order, decided, house, march }
 
 fn pending(from: Int, to: Int, first: Int, last: Int, people: List<Text> = ["Ann Lee"]) -> Order {
@@ -89,7 +90,29 @@ test "a circle comes back to any spelling of an old address" {
 }
 
 test "an order that the index finds by another key's hash takes nothing" {
-  (order, ann, home) = (anns_order(), Person("Ann Lee").key, Place(house(1)).key)
-  expect leg_of("0", order, ann, home) is not none
-  expect leg_of("0", order, "cy lee", home) is none and leg_of("0", order, ann, "elsewhere") is none
+  (order, letter) = (anns_order(), Label { name: "ann lee", address: Place(house(1)).key })
+  expect leg_of("0", order, letter) is not none
+  other = each(Label { ..letter, name: "cy lee" }, Label { ..letter, address: "elsewhere" })
+  expect leg_of("0", order, other) is none
+}
+
+// The order, with these other names for the first of its people.
+fn also_as(order: Order, names: [Text]) -> Order {
+  Order {
+    ..order,
+    other_names: names.map(name => OtherName {
+      name: Person(name),
+      person: order.people[0].name,
+      position: 0,
+    }),
+  }
+}
+
+test "orders overlap by any of their names, and the conflict has this order's" {
+  orders = verified([also_as(pending(1, 2, 10, 20), ["A. Lee"])])
+  name = each(Text("A LEE"), "ANN LEE")
+  order = each(pending(1, 3, 20, 30, [name]), also_as(pending(1, 3, 20, 30, ["Al Lee"]), [name]))
+  expect conflict(orders, order)
+    == Conflict { kind: :overlap, person: Person(name), day: march(20), order_ids: ["0"] }
+  expect conflict(orders, also_as(pending(2, 3, 10, 20, ["Al Lee"]), ["A. Lee"])) is none
 }

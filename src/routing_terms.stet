@@ -2,11 +2,18 @@
 // of the code that it describes.
 part of routing
 
-// Whether the order names the person, and covers the day for them, whatever its status.
-pub spec fn covers(order: Order, person: Text, day: Date) -> Bool {
-  (any named in order.people { named.key == person })
+// The full name of the person who has this name in the order, if anyone does.
+pub spec fn full_name(order: Order, name: Text) -> Text? {
+  if order.people.any(person => person.key == name) { return name }
+  other = try order.other_names.first_where(other => other.name.key == name)
+  order.people.get(other.position)?.key
+}
+
+// Whether the order has the name, and covers the day for it, whatever its status.
+pub spec fn covers(order: Order, name: Text, day: Date) -> Bool {
+  full_name(order, name) is not none
     and order.days.first <= day <= order.days.last
-    and (if order.endings.get(person) is some(ending) { day <= ending.last_day })
+    and (if order.endings.get(name) is some(ending) { day <= ending.last_day })
 }
 
 // Whether the address is one of the spellings of the order's old address.
@@ -14,50 +21,60 @@ spec fn leaves(order: Order, address: Text) -> Bool {
   order.from.key == address or any other in order.other_streets { other.key == address }
 }
 
-// Whether order `id` sends the person's mail on from `address` on that day.
-spec fn diverts(orders: Orders, id: Text, person: Text, day: Date, address: Text) -> Bool {
-  orders.row(id) is some(order)
-    and order.status is :verified
-    and leaves(order, address)
-    and covers(order, person, day)
+// How the order sends the letter on that day, if it takes it, whatever its status.
+spec fn sent_on(order: Order, day: Date, letter: Label) -> Label? {
+  if not (covers(order, letter.name, day) and leaves(order, letter.address)) { return none }
+  Label { name: try full_name(order, letter.name), address: order.to.key }
 }
 
-// Whether the orders in `ids`, one after another, take the person's mail from one address to
-// another on that day.
-spec fn leads(orders: Orders, person: Text, day: Date, from: Text, ids: [Text], to: Text) -> Bool {
-  id = ids.first() else return from == to
-  diverts(orders, id, person, day, from)
-    and orders.row(id) is some(order)
-    and leads(orders, person, day, order.to.key, ids[1..], to)
+// The same of the stored order `id`, which has to be verified.
+spec fn sent_by(orders: Orders, id: Text, day: Date, letter: Label) -> Label? {
+  order = try orders.row(id)
+  if order.status is :verified { sent_on(order, day, letter) } else { none }
 }
 
-// Whether the chain takes the person's mail from `start` on that day, as far as any order leads.
+spec fn diverts(orders: Orders, id: Text, day: Date, letter: Label) -> Bool {
+  sent_by(orders, id, day, letter) is not none
+}
+
+// The letter's label after the orders in `ids`, if they take it one after another on that day.
+spec fn carried(orders: Orders, day: Date, letter: Label, ids: [Text]) -> Label? {
+  id = ids.first() else return letter
+  carried(orders, day, try sent_by(orders, id, day, letter), ids[1..])
+}
+
+// Whether they take it to this address, under whatever name.
+spec fn leads(orders: Orders, day: Date, letter: Label, ids: [Text], to: Text) -> Bool {
+  carried(orders, day, letter, ids) is some(end) and end.address == to
+}
+
+// Whether the chain takes the addressee's mail from `start` on that day, as far as any order leads.
+// It ends with the name and the address as its last order writes them, or else as they were given.
 pub spec fn is_whole_chain(
   orders: Orders,
-  person: Text,
+  addressee: Person,
   start: Place,
   day: Date,
   chain: Chain,
 ) -> Bool {
-  leads(orders, person, day, start.key, chain.order_ids, chain.end.key)
-    and (every id: Text { not diverts(orders, id, person, day, chain.end.key) })
+  carried(orders, day, Label { name: addressee.key, address: start.key }, chain.order_ids)
+      is some(end)
+    and (every id: Text { not diverts(orders, id, day, end) })
     and if chain.order_ids.last() is some(id) {
-      orders.row(id)?.to == chain.end
+      orders.row(id) is some(last)
+        and last.to == chain.end
+        and last.people.first_where(person => person.key == end.name)?.name == chain.name
     } else {
-      chain.end == start
+      chain.end == start and chain.name == addressee.name
     }
 }
 
 // Whether verifying `order` would leave each letter one way to go, and no way back.
 pub spec fn is_clear(orders: Orders, order: Order) -> Bool {
-  every person: Text, day: Date { is_clear_for(orders, order, person, day) }
-}
-
-spec fn is_clear_for(orders: Orders, order: Order, person: Text, day: Date) -> Bool {
-  every from: Text {
-    if covers(order, person, day) and leaves(order, from) {
-      (every id: Text { not diverts(orders, id, person, day, from) })
-        and (every ids: [Text] { not leads(orders, person, day, order.to.key, ids, from) })
+  every day: Date, letter: Label {
+    if sent_on(order, day, letter) is some(sent) {
+      (every id: Text { not diverts(orders, id, day, letter) })
+        and (every ids: [Text] { not leads(orders, day, sent, ids, letter.address) })
     }
   }
 }
@@ -65,29 +82,20 @@ spec fn is_clear_for(orders: Orders, order: Order, person: Text, day: Date) -> B
 // Whether `found` is really in the way of `order`.
 pub spec fn is_real(orders: Orders, order: Order, found: Conflict) -> Bool {
   Conflict { kind, person, day, order_ids } = found
-  covers(order, person.key, day) and any from: Text {
-    leaves(order, from) and match kind {
-      :overlap => order_ids is [id] and diverts(orders, id, person.key, day, from)
-      :circle => leads(orders, person.key, day, order.to.key, order_ids, from)
+  any letter: Label {
+    letter.name == person.key and sent_on(order, day, letter) is some(sent) and match kind {
+      :overlap => order_ids is [id] and diverts(orders, id, day, letter)
+      :circle => leads(orders, day, sent, order_ids, letter.address)
     }
   }
 }
 
-proof fn ways_join(
-  orders: Orders,
-  person: Text,
-  day: Date,
-  from: Text,
-  first: [Text],
-  middle: Text,
-  second: [Text],
-  to: Text,
-) {
-  require leads(orders, person, day, from, first, middle)
-  require leads(orders, person, day, middle, second, to)
-  claim leads(orders, person, day, from, first + second, to)
+proof fn ways_join(orders: Orders, day: Date, letter: Label, first: [Text], second: [Text]) {
+  claim if carried(orders, day, letter, first) is some(middle) {
+    carried(orders, day, letter, first + second) == carried(orders, day, middle, second)
+  }
 
-  if first.first() is some(id) and orders.row(id) is some(order) {
-    ways_join(orders, person, day, order.to.key, first[1..], middle, second, to)
+  if first.first() is some(id) and sent_by(orders, id, day, letter) is some(next) {
+    ways_join(orders, day, next, first[1..], second)
   }
 }

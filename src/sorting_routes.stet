@@ -10,7 +10,7 @@ pub fn add_routes(edit router: http.Router<Text>) { router.read("GET /destinatio
 
 data Letter is http.Query { name: Name, street: Street, postcode: Postcode, day: Date }
 
-data Destination is Json { deliver_to: Address, redirected: Bool, orders: List<Text> }
+data Destination is Json { name: Name, deliver_to: Address, redirected: Bool, orders: List<Text> }
 
 fn destination(caller: SignedIn<Text>, request: Request, letter: Letter) -> Destination {
   claim before destination_of(_, actor, asked) { actor == reader(caller) and asked == letter }
@@ -30,6 +30,7 @@ fn destination_of(state: State, actor: Actor, letter: Letter) -> Destination {
       Place(Address { street: letter.street, postcode: letter.postcode }),
       letter.day,
     ) returns chain
+      and result.name == chain.name
       and result.deliver_to == chain.end.address
       and result.orders == chain.order_ids
       and result.redirected == (chain.order_ids.size > 0)
@@ -38,6 +39,7 @@ fn destination_of(state: State, actor: Actor, letter: Letter) -> Destination {
   addressed_to = Place(Address { street: letter.street, postcode: letter.postcode })
   chain = state.look_up(actor, Person(letter.name), addressed_to, letter.day)
   Destination {
+    name: chain.name,
     deliver_to: chain.end.address,
     redirected: not chain.order_ids.is_empty(),
     orders: chain.order_ids,

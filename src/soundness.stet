@@ -4,19 +4,17 @@ part of routing
 
 pub spec fn is_sound(orders: Orders) -> Bool { has_no_circle(orders) and has_no_fork(orders) }
 
-// On no day does anyone's mail come back to an address that it has left.
+// On no day does any letter come back to the address where it began.
 spec fn has_no_circle(orders: Orders) -> Bool {
-  every person: Text, day: Date, address: Text, ids: [Text] {
-    if leads(orders, person, day, address, ids, address) { ids.size == 0 }
+  every day: Date, letter: Label, ids: [Text] {
+    if leads(orders, day, letter, ids, letter.address) { ids.size == 0 }
   }
 }
 
-// On no day do two orders take the same person's mail from the same address.
+// On no day do two orders take the same letter.
 spec fn has_no_fork(orders: Orders) -> Bool {
-  every person: Text, day: Date, address: Text, one: Text, other: Text {
-    if diverts(orders, one, person, day, address) and diverts(orders, other, person, day, address) {
-      one == other
-    }
+  every day: Date, letter: Label, one: Text, other: Text {
+    if diverts(orders, one, day, letter) and diverts(orders, other, day, letter) { one == other }
   }
 }
 
@@ -25,41 +23,34 @@ spec fn has_no_fork(orders: Orders) -> Bool {
 // A letter has just one whole chain, so a lookup has just one right answer.
 pub proof fn whole_chain_is_unique(
   orders: Orders,
-  person: Text,
+  addressee: Person,
   start: Place,
   day: Date,
   one: Chain,
   other: Chain,
 ) {
   require is_sound(orders)
-  require is_whole_chain(orders, person, start, day, one)
-  require is_whole_chain(orders, person, start, day, other)
+  require is_whole_chain(orders, addressee, start, day, one)
+  require is_whole_chain(orders, addressee, start, day, other)
   claim one == other
 
-  ways_agree(
-    orders, person, day, start.key, one.order_ids, one.end.key, other.order_ids, other.end.key,
-  )
+  letter = Label { name: addressee.key, address: start.key }
+  ways_agree(orders, day, letter, one.order_ids, other.order_ids)
 }
 
-proof fn ways_agree(
-  orders: Orders,
-  person: Text,
-  day: Date,
-  from: Text,
-  one: [Text],
-  one_end: Text,
-  other: [Text],
-  other_end: Text,
-) {
+// Whether the orders in `ids` take the letter as far as it goes.
+spec fn is_whole_way(orders: Orders, day: Date, letter: Label, ids: [Text]) -> Bool {
+  carried(orders, day, letter, ids) is some(end)
+    and every id: Text { not diverts(orders, id, day, end) }
+}
+
+proof fn ways_agree(orders: Orders, day: Date, letter: Label, one: [Text], other: [Text]) {
   require has_no_fork(orders)
-  require leads(orders, person, day, from, one, one_end)
-  require leads(orders, person, day, from, other, other_end)
-  require every id: Text { not diverts(orders, id, person, day, one_end) }
-  require every id: Text { not diverts(orders, id, person, day, other_end) }
+  require is_whole_way(orders, day, letter, one), is_whole_way(orders, day, letter, other)
   claim one == other
 
-  if one.first() is some(id) and other.size > 0 and orders.row(id) is some(order) {
-    ways_agree(orders, person, day, order.to.key, one[1..], one_end, other[1..], other_end)
+  if one.first() is some(id) and other.size > 0 and sent_by(orders, id, day, letter) is some(next) {
+    ways_agree(orders, day, next, one[1..], other[1..])
   }
 }
 
@@ -68,10 +59,8 @@ proof fn ways_agree(
 // Whether the order `id` takes mail in `after` only as it did in `before`, and the rest are the
 // same.
 pub spec fn diverts_no_more(before: Orders, after: Orders, id: Text) -> Bool {
-  after.differs_only_at(before, id) and every person: Text, day: Date, address: Text {
-    if diverts(after, id, person, day, address) {
-      diverts(before, id, person, day, address) and after.row(id)?.to == before.row(id)?.to
-    }
+  after.differs_only_at(before, id) and every day: Date, letter: Label {
+    if sent_by(after, id, day, letter) is some(next) { sent_by(before, id, day, letter) == next }
   }
 }
 
@@ -79,12 +68,12 @@ pub proof fn diverting_no_more_is_sound(before: Orders, after: Orders, id: Text)
   require diverts_no_more(before, after, id)
   claim if is_sound(before) { is_sound(after) }
 
-  prove every person: Text, day: Date, address: Text, ids: [Text] {
-    if leads(after, person, day, address, ids, address) {
-      leads(before, person, day, address, ids, address)
+  prove every day: Date, letter: Label, ids: [Text] {
+    if leads(after, day, letter, ids, letter.address) {
+      leads(before, day, letter, ids, letter.address)
     }
   } by {
-    way_was_there(before, after, id, person, day, address, ids, address)
+    way_was_there(before, after, id, day, letter, ids)
   }
 }
 
@@ -92,17 +81,17 @@ proof fn way_was_there(
   before: Orders,
   after: Orders,
   id: Text,
-  person: Text,
   day: Date,
-  from: Text,
+  letter: Label,
   ids: [Text],
-  to: Text,
 ) {
   require diverts_no_more(before, after, id)
-  claim if leads(after, person, day, from, ids, to) { leads(before, person, day, from, ids, to) }
+  claim if carried(after, day, letter, ids) is some(end) {
+    carried(before, day, letter, ids) == end
+  }
 
-  if ids.first() is some(step) and after.row(step) is some(order) {
-    way_was_there(before, after, id, person, day, order.to.key, ids[1..], to)
+  if ids.first() is some(step) and sent_by(after, step, day, letter) is some(next) {
+    way_was_there(before, after, id, day, next, ids[1..])
   }
 }
 
@@ -110,9 +99,9 @@ proof fn way_was_there(
 
 // Whether every letter, on every day, has the same chain in both.
 pub spec fn delivers_alike(before: Orders, after: Orders) -> Bool {
-  every person: Text, start: Place, day: Date, chain: Chain {
-    is_whole_chain(after, person, start, day, chain)
-      == is_whole_chain(before, person, start, day, chain)
+  every addressee: Person, start: Place, day: Date, chain: Chain {
+    is_whole_chain(after, addressee, start, day, chain)
+      == is_whole_chain(before, addressee, start, day, chain)
   }
 }
 
@@ -129,94 +118,32 @@ pub proof fn same_verified_orders_deliver_alike(before: Orders, after: Orders) {
   claim delivers_alike(before, after)
   claim if is_sound(before) { is_sound(after) }
 
-  prove every person: Text, day: Date, from: Text, ids: [Text], to: Text {
-    leads(after, person, day, from, ids, to) == leads(before, person, day, from, ids, to)
-      and if leads(before, person, day, from, ids, to) and ids.last() is some(id) {
+  prove every day: Date, letter: Label, ids: [Text] {
+    carried(after, day, letter, ids) == carried(before, day, letter, ids)
+      and if carried(before, day, letter, ids) is not none and ids.last() is some(id) {
         identical(after.row(id), before.row(id))
       }
   } by {
-    way_is_the_same(before, after, person, day, from, ids, to)
+    way_is_the_same(before, after, day, letter, ids)
   }
 }
 
-proof fn way_is_the_same(
-  before: Orders,
-  after: Orders,
-  person: Text,
-  day: Date,
-  from: Text,
-  ids: [Text],
-  to: Text,
-) {
+proof fn way_is_the_same(before: Orders, after: Orders, day: Date, letter: Label, ids: [Text]) {
   require have_same_verified(before, after)
-  claim leads(after, person, day, from, ids, to) == leads(before, person, day, from, ids, to)
-  claim if leads(before, person, day, from, ids, to) and ids.last() is some(id) {
+  claim carried(after, day, letter, ids) == carried(before, day, letter, ids)
+  claim if carried(before, day, letter, ids) is not none and ids.last() is some(id) {
     identical(after.row(id), before.row(id))
   }
 
-  if ids.first() is some(step) and before.row(step) is some(order) {
-    way_is_the_same(before, after, person, day, order.to.key, ids[1..], to)
+  if ids.first() is some(step) and sent_by(before, step, day, letter) is some(next) {
+    way_is_the_same(before, after, day, next, ids[1..])
   }
 }
 
 // ## Verifying
 
-// A circle that's new would pass through the new order. What's left of it after its last pass, and
-// then up to its first, would be a way back among the old orders, and `is_clear` says there's none.
 pub proof fn verifying_is_sound(before: Orders, after: Orders, id: Text, order: Order) {
   require after.differs_only_at(before, id) and identical(after.row(id), some(order))
   require is_clear(before, order)
   claim if is_sound(before) { is_sound(after) }
-
-  prove every person: Text, day: Date, address: Text, ids: [Text] {
-    if leads(after, person, day, address, ids, address) {
-      leads(before, person, day, address, ids, address)
-    }
-  } by {
-    way_splits(before, after, id, order, person, day, address, ids, address)
-    if leads(after, person, day, address, ids, address) and ids.has(id) {
-      (tail, head) = (after_last(ids, id), before_first(ids, id))
-      ways_join(before, person, day, order.to.key, tail, address, head, order.from.key)
-    }
-  }
-}
-
-spec fn before_first(ids: [Text], id: Text) -> [Text] {
-  step = ids.first() else return []
-  if step == id { [] } else { [step] + before_first(ids[1..], id) }
-}
-
-spec fn after_last(ids: [Text], id: Text) -> [Text] {
-  claim result.size <= ids.size
-
-  if ids.size == 0 { return [] }
-  if ids[1..].has(id) { after_last(ids[1..], id) } else { ids[1..] }
-}
-
-proof fn way_splits(
-  before: Orders,
-  after: Orders,
-  id: Text,
-  order: Order,
-  person: Text,
-  day: Date,
-  from: Text,
-  ids: [Text],
-  to: Text,
-) {
-  require after.differs_only_at(before, id) and identical(after.row(id), some(order))
-  claim if leads(after, person, day, from, ids, to) {
-    if ids.has(id) {
-      covers(order, person, day)
-        and before_first(ids, id).size + after_last(ids, id).size < ids.size
-        and leads(before, person, day, from, before_first(ids, id), order.from.key)
-        and leads(before, person, day, order.to.key, after_last(ids, id), to)
-    } else {
-      leads(before, person, day, from, ids, to)
-    }
-  }
-
-  if ids.first() is some(step) and after.row(step) is some(next) {
-    way_splits(before, after, id, order, person, day, next.to.key, ids[1..], to)
-  }
 }
