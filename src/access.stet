@@ -177,7 +177,7 @@ pub fn State.reject(edit self, tx: Tx, id: Str, reason: Reason) -> Order {
   order
 }
 
-// Ends a verified order early for some of its people, or with none, for all of them. Its filer or a
+// Ends a verified order early for some of its names, or with none, for all of them. Its filer or a
 // clerk may. That needs no verifying, since it can't divert any mail that wasn't diverted already.
 pub fn State.end(edit self, tx: Tx, id: Str, only: List<Person>?, last_day: Date) -> Order {
   claim succeeds
@@ -187,12 +187,13 @@ pub fn State.end(edit self, tx: Tx, id: Str, only: List<Person>?, last_day: Date
       and identical(result, Order { ..was, endings: result.endings })
   }
 
-  // The people asked for lose just the days after `last_day`, and the others lose none.
+  // The names asked for, and the other names of the people asked for, lose just the days after
+  // `last_day`. The rest lose none.
   claim if succeeds and (old @orders).row(id) is some(was) {
-    every person: Text, day: Date {
-      routing.covers(result, person, day)
-        == (routing.covers(was, person, day)
-          and not (is_asked_for(old only, person) and day > last_day))
+    every name: Text, day: Date {
+      routing.covers(result, name, day)
+        == (routing.covers(was, name, day)
+          and not (is_ended_by(old only, was, name) and day > last_day))
     }
   }
 
@@ -207,7 +208,7 @@ pub fn State.end(edit self, tx: Tx, id: Str, only: List<Person>?, last_day: Date
   }
 
   people = only else copy order.people
-  are_named = people.all(person => order.people.any(named => named.key == person.key))
+  are_named = people.all(person => order.person_named(person.key) is not none)
   error.check(are_named, "The order doesn't name all of those people.", code: "not_named")
   if people.all(person => order.days_for(person.key).last < last_day) {
     fail error.conflict(
@@ -216,7 +217,8 @@ pub fn State.end(edit self, tx: Tx, id: Str, only: List<Person>?, last_day: Date
     )
   }
 
-  order.end_for(people, Ending { last_day, by: tx.user_id })
+  running = people.filter(person => last_day < order.days_for(person.key).last)
+  order.end_for(running, Ending { last_day, by: tx.user_id })
   @orders.put(id, order)
   proof routing.diverting_no_more_is_sound(old @orders, @orders, id)
   order

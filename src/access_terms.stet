@@ -12,27 +12,27 @@ spec fn may_decide(tx: Tx, order: Order) -> Bool {
   tx.role == Role.clerk.level and order.filed_by != tx.user_id and order.status is :pending
 }
 
-// Whether this change may end the order after `last_day`. It has to name everyone in `only`, and
-// run at least that long for one of those who are asked for.
+// Whether this change may end the order after `last_day`. It has to have each name in `only`, and
+// run at least that long for one of those that are asked for.
 spec fn may_end_for(tx: Tx, order: Order, only: List<Person>?, last_day: Date) -> Bool {
+  asked = only else order.people
   (order.filed_by == tx.user_id or tx.role == Role.clerk.level)
     and order.status is :verified
-    and (if only is some(people) {
-      every person in people {
-        any named in order.people { named.key == person.key }
-      }
-    })
+    and (every named in asked { routing.full_name(order, named.key) is not none })
     and last_day <= order.days.last
-    and any named in order.people {
-      is_asked_for(only, named.key)
-        and if order.endings.get(named.key) is some(ending) { last_day <= ending.last_day }
+    and any named in asked {
+      routing.full_name(order, named.key) is some(person)
+        and (if order.endings.get(named.key) is some(ending) { last_day <= ending.last_day })
+        and (if order.endings.get(person) is some(ending) { last_day <= ending.last_day })
     }
 }
 
-// With no list of people, everyone is asked for.
-spec fn is_asked_for(only: List<Person>?, key: Text) -> Bool {
-  if only is some(people) {
-    any person in people { person.key == key }
+// Whether the list has this name, or the full name that it stands for. No list means everyone.
+spec fn is_ended_by(only: List<Person>?, order: Order, name: Text) -> Bool {
+  if only is some(asked) {
+    any named in asked {
+      named.key == name or routing.full_name(order, name) == named.key
+    }
   }
 }
 

@@ -754,6 +754,88 @@ test "an order along the way takes a letter by an other name and an other street
   })
 }
 
+fn end_names(by: TestClient, id: Str, last_day: Str, people: List<Text>) -> Reply {
+  by.post(
+    "/orders/{id}/end",
+    json.object().put("last_day", last_day).put("people", people).finish(),
+  )
+}
+
+// One field of each item of an order's `ended`.
+fn ended(order: Reply, field: Str) -> List<Text> {
+  List.filled_by(order.int_at("ended.size"), at => order.text_at("ended.{at}.{field}"))
+}
+
+fn expect_conflict(refusal: Reply, code: Str, person: Str, orders: List<Text>) {
+  expect refusal.status() == 409 and refusal.text_at("error") == code
+  expect refusal.text_at("person") == person and refusal.json_at("orders") == json.encode(orders)
+}
+
+test "an other name is ended by itself, so that a relative can have it" with scenarios {
+  with_server(() => {
+    (ann, cleo, sam) = (sign_up("ann"), hire("cleo", "clerk"), hire("sam", "sorter"))
+    a = file_verified(ann, cleo, json.encode(order_a()))
+    g = file(
+      sign_up("al"),
+      json.encode(Filing {
+        people: ["Al Lee"],
+        other_names: aliases("Al Lee", ["A Lee"]),
+        from: elm_rd,
+        to: hill,
+        first_day: "2027-05-01",
+      }),
+    )
+
+    expect_conflict(verify(cleo, g), "overlap", "A Lee", [a])
+    expect ended(end_names(cleo, a, "2027-04-30", ["A. Lee"]), "name") == ["A. Lee"]
+    expect verify(cleo, g).status() == 200
+
+    expect route(sam, "A. Lee", elm_rd, "2027-04-30") == sent("Ann Lee", quay, [a])
+    expect route(sam, "A. Lee", elm_rd, "2027-05-01") == sent("Al Lee", hill, [g])
+    expect route(sam, "Ann Smith", elm_rd, "2027-05-01") == sent("Ann Lee", quay, [a])
+    expect stays(sam, "A. Lee", elm, "2027-05-01")
+  })
+}
+
+test "a full name ends a person under all of their names" with scenarios {
+  with_server(() => {
+    (ann, cleo, sam) = (sign_up("ann"), hire("cleo", "clerk"), hire("sam", "sorter"))
+    a = file_verified(ann, cleo, json.encode(order_a()))
+    back = Filing { people: ["Ann Lee"], from: quay, to: elm_rd, first_day: "2027-06-01" }
+    home = file(ann, json.encode(back))
+    expect_conflict(verify(cleo, home), "loop", "Ann Lee", [a])
+
+    expect end_names(ann, a, "2027-03-31", ["Ann Smith"]).status() == 200
+    order = end_names(ann, a, "2027-05-31", ["Ann Lee"])
+    expect ended(order, "name") == ["Ann Lee", "A. Lee", "Ann Smith"]
+    expect ended(order, "last_day") == ["2027-05-31", "2027-05-31", "2027-03-31"]
+    refusal = end_names(ann, a, "2027-06-15", ["A. Lee"])
+    expect refusal.status() == 409 and refusal.text_at("error") == "ends_earlier"
+    expect end_names(ann, a, "2027-05-01", ["1 Elm Rd"]).text_at("error") == "not_named"
+
+    expect verify(cleo, home).status() == 200
+    expect stays(sam, "A. Lee", elm, "2027-06-01")
+    expect route(sam, "Cy Lee", elm, "2027-06-01") == sent("Cy Lee", quay, [a])
+  })
+}
+
+test "a name's ending is shown as set by whoever first gave it that day" with scenarios {
+  with_server(() => {
+    (ann, cleo) = (sign_up("ann"), hire("cleo", "clerk"))
+    (anns, cleos) = (account_id("ann"), account_id("cleo"))
+    a = file_verified(ann, cleo, json.encode(order_a()))
+    expect ended(end_names(ann, a, "2027-08-31", ["A. Lee", "Ann Lee"]), "by").is_empty()
+    expect ended(end_names(cleo, a, "2027-05-31", ["A. Lee"]), "by") == [cleos]
+    expect ended(end_names(ann, a, "2027-05-31", ["Ann Lee"]), "by") == [anns, cleos, anns]
+    expect ended(end_names(cleo, a, "2027-05-31", ["Ann Smith"]), "by") == [anns, cleos, anns]
+
+    for_everyone = end(ann, a, 15)
+    expect ended(for_everyone, "name") == ["Ann Lee", "Cy Lee", "A. Lee", "Ann Smith"]
+    expect ended(for_everyone, "last_day").all(day => day == "2027-03-15")
+    expect ended(for_everyone, "by").all(by => by == anns)
+  })
+}
+
 // ## Floods
 
 // Tries to file that many orders, one after another, and returns each reply's status.

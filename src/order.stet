@@ -12,7 +12,7 @@ pub type Reason = Text where not it.is_blank() and it.char_count() <= 1_000
 // What a clerk did with an order. Only a rejection has a reason.
 pub data Decision { clerk: Text, at: Moment, reason: Reason? = none }
 
-// An early end to one person's forwarding, and the account that set it. If `last_day` is before
+// An early end to one name's forwarding, and the account that set it. If `last_day` is before
 // the order begins, it never runs for them.
 pub data Ending { last_day: Date, by: Text }
 
@@ -30,7 +30,7 @@ pub data Order {
   days: Days,
   status: Status = :pending,
   decision: Decision? = none,
-  endings: Map<Text, Ending> = Map(),  // by the person's key
+  endings: Map<Text, Ending> = Map(),  // by the name's key
 }
 
 // The full names, and then the other names.
@@ -91,7 +91,7 @@ pub fn Order.reads_as(self, saved: Order) -> Bool {
 pub fn Order.ends_as(self, saved: Order) -> Bool {
   @people.size == saved.people.size
     and (every i in 0..@people.size {
-      @days_for(@people[i].key).last <= saved.days_for(saved.people[i].key).last
+      @own_days(@people[i].key).last <= saved.own_days(saved.people[i].key).last
     })
     and (every key, ending in @endings {
       any i in 0..@people.size {
@@ -119,7 +119,7 @@ pub fn Order.rekeyed(self) -> Order {
   for done, person in @people {
     invariant identical(order, Order { ..unended, endings: order.endings })
     invariant every i in 0..done {
-      order.days_for(unended.people[i].key).last <= @days_for(@people[i].key).last
+      order.own_days(unended.people[i].key).last <= @own_days(@people[i].key).last
     }
 
     invariant every key, ending in order.endings {
@@ -135,21 +135,34 @@ pub fn Order.rekeyed(self) -> Order {
   order
 }
 
-// The days on which the order runs for one of its people.
-pub fn Order.days_for(self, person: Text) -> Days {
-  ending = @endings.get(person) else return @days
+// The days on which the order runs for one of its names. An other name ends with its full name.
+pub fn Order.days_for(self, name: Text) -> Days {
+  person = @person_named(name) else return @own_days(name)
+  @own_days(name).shared_with(@own_days(person))
+}
+
+// The days that are left by any ending that was set for this very name.
+pub fn Order.own_days(self, name: Text) -> Days {
+  ending = @endings.get(name) else return @days
   Days { first: @days.first, last: min(@days.last, ending.last_day) }
 }
 
-// Anyone whose forwarding already ends by then keeps their own last day.
+// The ending that gives a name its last day. In a tie that's its own, which was set first.
+pub fn Order.ending_for(self, name: Text) -> Ending? {
+  own = @endings.get(name)
+  full = @endings.get(try @person_named(name)) else return own
+  if own is some(ending) and ending.last_day <= full.last_day { own } else { full }
+}
+
+// A name that has an ending of its own by then keeps it.
 pub fn Order.end_for(edit self, people: [Person], ending: Ending) {
   claim identical(self, Order { ..old self, endings: @endings })
   claim every key: Text {
-    @days_for(key).last
+    @own_days(key).last
       == if people.any(person => person.key == key) {
-        min((old self).days_for(key).last, ending.last_day)
+        min((old self).own_days(key).last, ending.last_day)
       } else {
-        (old self).days_for(key).last
+        (old self).own_days(key).last
       }
   }
 
@@ -159,6 +172,6 @@ pub fn Order.end_for(edit self, people: [Person], ending: Ending) {
   }
 
   for person in people {
-    if ending.last_day < @days_for(person.key).last { @endings[person.key] = ending }
+    if ending.last_day < @own_days(person.key).last { @endings[person.key] = ending }
   }
 }

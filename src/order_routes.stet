@@ -73,9 +73,9 @@ fn view(id: Str, order: Order) -> OrderView {
     to: order.to.address,
     first_day: order.days.first,
     last_day: order.days.last,
-    ended: order.people.filter_map(person => {
-      ending = try order.endings.get(person.key)
-      EndingView { name: person.name, last_day: ending.last_day, by: ending.by }
+    ended: order.names().filter_map(named => {
+      ending = try order.ending_for(named.key)
+      EndingView { name: named.name, last_day: ending.last_day, by: ending.by }
     }),
     decided_by: order.decision?.clerk,
     decided_at: order.decision?.at,

@@ -11,8 +11,12 @@ pub spec fn full_name(order: Order, name: Text) -> Text? {
 
 // Whether the order has the name, and covers the day for it, whatever its status.
 pub spec fn covers(order: Order, name: Text, day: Date) -> Bool {
-  full_name(order, name) is not none
-    and order.days.first <= day <= order.days.last
+  full_name(order, name) is some(person) and runs(order, name, day) and runs(order, person, day)
+}
+
+// Whether the day is one of the order's, and isn't after an ending that was set for this very name.
+pub spec fn runs(order: Order, name: Text, day: Date) -> Bool {
+  order.days.first <= day <= order.days.last
     and (if order.endings.get(name) is some(ending) { day <= ending.last_day })
 }
 

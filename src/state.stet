@@ -207,7 +207,6 @@ fn may_end(tx: Tx, earlier: Order, order: Order) -> Bool {
     and (every key, ending in order.endings {
       ending.by == tx.user_id or earlier.endings.get(key) == ending
     })
-    and earlier.people.all(
-      person => order.days_for(person.key).last <= earlier.days_for(person.key).last
-    )
+    and earlier.names()
+      .all(named => order.own_days(named.key).last <= earlier.own_days(named.key).last)
 }

@@ -210,6 +210,16 @@ test "only its filer or a clerk ends an order, and it never runs longer" {
   expect not may_replace("ann", ended(order, 15), each(ended(order, 16), order))
 }
 
+test "an other name never runs longer either" {
+  order = decided(spelled_order(), :verified)
+  [early, late] = [14, 15].map(last => Order {
+    ..order,
+    endings: Map.of_pairs([("a lee", Ending { last_day: march(last), by: "ann" })]),
+  }) else panic("there are two")
+
+  expect may_replace("ann", late, early) and not may_replace("ann", early, each(late, order))
+}
+
 test "only a verified order is ended, and in the name of whoever ends it" {
   order = decided(anns_order(), :verified)
   expect not may_replace("ann", anns_order(), ended(anns_order(), 14))
