@@ -754,6 +754,49 @@ test "an order along the way takes a letter by an other name and an other street
   })
 }
 
+fn order_h() -> Filing { Filing { people: ["Ann Lee"], from: hill, to: elm } }
+
+test "a letter can't come back under another name, whichever order is verified last"
+    with scenarios {
+  (last, step) = (each(0..3), each(1, 2))
+  with_server(() => {
+    (ann, cleo) = (sign_up("ann"), hire("cleo", "clerk"))
+    ids = [order_d(), order_e(), order_h()].map(order => file(ann, json.encode(order)))
+    for turn in 1..=2 {
+      expect verify(cleo, ids[(last + turn * step) % 3]).status() == 200
+    }
+
+    person = if last < 2 { "Ann Smith" } else { "Ann Lee" }
+    expect_conflict(verify(cleo, ids[last]), "loop", person, ids[last + 1..] + ids[..last])
+  })
+}
+
+test "those orders are all verified if they share no day" with scenarios {
+  (last, step) = (each(0..3), each(1, 2))
+  with_server(() => {
+    (ann, cleo) = (sign_up("ann"), hire("cleo", "clerk"))
+    ids = [
+      Filing { ..order_d(), last_day: "2027-05-31" },
+      order_e(),
+      Filing { ..order_h(), first_day: "2027-06-01" },
+    ].map(order => file(ann, json.encode(order)))
+
+    for turn in 1..=3 {
+      expect verify(cleo, ids[(last + turn * step) % 3]).status() == 200
+    }
+  })
+}
+
+test "when three clerks verify such a circle at once, one is refused" with scenarios {
+  with_server(() => {
+    ann = sign_up("ann")
+    clerks = ["cleo", "dev", "eli"].map(name => hire(name, "clerk"))
+    ids = [order_d(), order_e(), order_h()].map(order => file(ann, json.encode(order)))
+    statuses = simulate(only: [], () => tasks.map_index(3, i => verify(clerks[i], ids[i]).status()))
+    expect statuses.sorted() == [200, 200, 409]
+  })
+}
+
 fn end_names(by: TestClient, id: Str, last_day: Str, people: List<Text>) -> Reply {
   by.post(
     "/orders/{id}/end",

@@ -46,6 +46,17 @@ pub fn Order.person_named(self, name: Text) -> read Text? {
   (try @people.get(other.position)).key
 }
 
+// The keys of all of one person's names.
+pub fn Order.names_of(self, person: Text) -> Set<Text> {
+  var names = Set<Text>()
+  if @person_named(person) == person { names.add(person) }
+  for other in @other_names {
+    if @person_named(other.name.key) == person { names.add(other.name.key) }
+  }
+
+  names
+}
+
 pub fn Order.is_from(self, address: Text) -> Bool {
   @from.key == address or @other_streets.any(other => other.key == address)
 }

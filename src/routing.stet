@@ -2,7 +2,7 @@
 //
 // Here a `name` or an `address` is its key. Each order that takes a letter gives it a new label,
 // with the person's full name and the new address.
-part routing_terms, soundness
+part circles, routing_terms, soundness
 
 import time { Date }
 import xxh
@@ -17,7 +17,9 @@ pub data OrderIndexes {
   filer: store.Index<Text>,
   undecided: store.Index<Text>,  // by filer
   status: store.Index<Text>,
-  leaving: store.Index<(u64, u64)>,  // by the hashes of each name and each old address
+  leaving: store.Index<(u64, u64)>,   // by the hashes of each name and each old address
+  left: store.Index<u64>,             // by the hash of each old address
+  arriving: store.Index<(u64, u64)>,  // by the hashes of each full name and the new address
 }
 
 // An order has up to 550 pairs of a name and an old address, whose keys in full could take a
@@ -32,6 +34,21 @@ pub OrderIndexes is store.Indexes<Text, Order> {
           or (order.status is :verified
             and (any place in order.old_addresses() { hash(place.key) == address })
             and (any named in order.names() { hash(named.key) == name })))
+    }
+
+    claim every address: u64 {
+      @left.has(address)
+        == ((old @left).has(address)
+          or (order.status is :verified
+            and (any place in order.old_addresses() { hash(place.key) == address })))
+    }
+
+    claim every name: u64, address: u64 {
+      @arriving.has((name, address))
+        == ((old @arriving).has((name, address))
+          or (order.status is :verified
+            and hash(order.to.key) == address
+            and (any person in order.people { hash(person.key) == name })))
     }
 
     claim every key: Text {
@@ -58,6 +75,9 @@ pub OrderIndexes is store.Indexes<Text, Order> {
       for name in order.names().map(named => hash(named.key)) {
         for address in addresses { @leaving.add((name, address)) }
       }
+
+      for address in addresses { @left.add(address) }
+      for person in order.people { @arriving.add((hash(person.key), hash(order.to.key))) }
     }
   }
 }
@@ -162,48 +182,6 @@ fn overlap_for(orders: Orders, order: Order, named: Person) -> Conflict? {
           order_ids: [leg.order_id],
         }
       }
-    }
-  }
-
-  none
-}
-
-fn circle_for(orders: Orders, order: Order, named: Person) -> Conflict? {
-  sent = Label { name: try order.person_named(named.key), address: order.to.key }
-  for from in order.old_addresses() {
-    if find_way(orders, sent, from.key, order.days_for(named.key)) is some(way) {
-      return Conflict { kind: :circle, person: named, day: way.day, order_ids: way.order_ids }
-    }
-  }
-
-  none
-}
-
-data Way { day: Date, order_ids: List<Text> }
-
-// Looks for one of `days` on which the letter would pass through the address `to`. Each step keeps
-// only the days that all the orders so far share, so the work doesn't grow with their length.
-// allow(may-not-terminate): Verified orders have no circle, so a walk uses each at most once.
-fn find_way(orders: Orders, letter: Label, to: Text, days: Days) -> Way? {
-  claim if result is some(way) {
-    days.has(way.day) and leads(orders, way.day, letter, way.order_ids, to)
-  }
-
-  claim if result is none {
-    every day: Date, ids: [Text] { not (days.has(day) and leads(orders, day, letter, ids, to)) }
-  }
-
-  if days.is_empty() { return none }
-  if letter.address == to { return Way { day: days.first, order_ids: [] } }
-
-  legs = legs_from(orders, letter)
-  for at, leg in legs {
-    invariant every tried in legs[..at], day: Date, ids: [Text] {
-      not (days.has(day) and tried.days.has(day) and leads(orders, day, tried.next, ids, to))
-    }
-
-    if find_way(orders, leg.next, to, days.shared_with(leg.days)) is some(rest) {
-      return Way { day: rest.day, order_ids: [leg.order_id] + rest.order_ids }
     }
   }
 

@@ -1,4 +1,4 @@
-import ./order { OtherName }
+import ./order { Ending, OtherName }
 import ./samples { anns_order, decided, house, march }
 
 fn pending(from: Int, to: Int, first: Int, last: Int, people: List<Text> = ["Ann Lee"]) -> Order {
@@ -115,4 +115,48 @@ test "orders overlap by any of their names, and the conflict has this order's" {
   expect conflict(orders, order)
     == Conflict { kind: :overlap, person: Person(name), day: march(20), order_ids: ["0"] }
   expect conflict(orders, also_as(pending(2, 3, 10, 20, ["Al Lee"]), ["A. Lee"])) is none
+}
+
+// Ann Smith's mail for house 1 becomes Ann Lee's at house 2, and comes back to a spelling of
+// house 1.
+fn renaming_circle() -> List<Order> {
+  [
+    also_from(pending(1, 2, 1, 20, ["Ann Smith"]), [11]),
+    also_as(pending(2, 3, 10, 31), ["Ann Smith"]),
+    pending(3, 4, 5, 31),
+    pending(4, 11, 1, 25),
+  ]
+}
+
+test "a circle under two names is found wherever the order falls along it" {
+  (ring, at) = (renaming_circle(), each(0..4))
+  others = verified(ring[at + 1..] + ring[..at])
+  person = Person(if at < 2 { "Ann Smith" } else { "Ann Lee" })
+  expect conflict(others, ring[at])
+    == Conflict { kind: :circle, person, day: march(10), order_ids: ["0", "1", "2"] }
+}
+
+test "such a circle needs a day on which the other name still runs" {
+  (at, last) = (each(0..4), each(9, 10))
+  var ring = renaming_circle()
+  ring[1].end_for([Person(each("Ann Smith", "Ann Lee"))], Ending {
+    last_day: march(last),
+    by: "ann",
+  })
+
+  expect (conflict(verified(ring[at + 1..] + ring[..at]), ring[at]) is none) == (last == 9)
+}
+
+test "a letter hasn't left an address that only another letter on the same way has" {
+  orders = verified([pending(1, 2, 10, 20, ["Ann Smith"]), pending(5, 3, 10, 20, ["Cy Lee"])])
+  onward = also_as(pending(2, 5, 10, 20, ["Ann Lee", "Cy Lee"]), ["Ann Smith"])
+  expect conflict(orders, onward) is none
+  expect conflict(orders, also_as(pending(2, 1, 10, 20, ["Cy Lee", "Ann Lee"]), ["C. Lee"])) is none
+}
+
+test "spellings that an upgrade has made the same don't multiply the search" {
+  chain =
+    List.filled_by(60, at => also_as(also_from(pending(at, at + 1, 10, 20), [at]), ["ANN LEE"]))
+  orders = verified(chain + [pending(99, 100, 10, 20, ["Cy Lee"])])
+  expect conflict(orders, pending(60, 99, 10, 20)) is none
 }

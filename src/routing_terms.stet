@@ -73,12 +73,21 @@ pub spec fn is_whole_chain(
     }
 }
 
+// Whether some letter would come back to its first address on that day, if a new order took
+// `letter` and sent it on as `sent`.
+spec fn closes_circle(orders: Orders, day: Date, letter: Label, sent: Label) -> Bool {
+  any first: Label, earlier: [Text], later: [Text] {
+    carried(orders, day, first, earlier) == letter
+      and leads(orders, day, sent, later, first.address)
+  }
+}
+
 // Whether verifying `order` would leave each letter one way to go, and no way back.
 pub spec fn is_clear(orders: Orders, order: Order) -> Bool {
   every day: Date, letter: Label {
     if sent_on(order, day, letter) is some(sent) {
       (every id: Text { not diverts(orders, id, day, letter) })
-        and (every ids: [Text] { not leads(orders, day, sent, ids, letter.address) })
+        and not closes_circle(orders, day, letter, sent)
     }
   }
 }
@@ -89,7 +98,11 @@ pub spec fn is_real(orders: Orders, order: Order, found: Conflict) -> Bool {
   any letter: Label {
     letter.name == person.key and sent_on(order, day, letter) is some(sent) and match kind {
       :overlap => order_ids is [id] and diverts(orders, id, day, letter)
-      :circle => leads(orders, day, sent, order_ids, letter.address)
+      :circle => any first: Label, earlier: [Text], later: [Text] {
+        order_ids == later + earlier
+          and carried(orders, day, first, earlier) == letter
+          and leads(orders, day, sent, later, first.address)
+      }
     }
   }
 }
