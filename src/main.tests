@@ -14,10 +14,10 @@ import time { Date }
 import server/store
 import server/two_worlds
 import ./days { Days }
-import ./envelope { Address, Name, Person }
-import ./order { Ending, Order }
+import ./envelope { Address, Name, Person, Place }
+import ./order { Decision, Ending, Order, Status }
 import ./routing { Orders }
-import ./samples { anns_order, decided, house, march, old_move, with_old_keys }
+import ./samples { anns_order, decided, house, march, old_move, spelled_order, with_old_keys }
 
 fn with_server(scene: fn()) {
   scenarios.run(main, settings: ["POSTMASTER_NAME=pat", "POSTMASTER_PASSWORD=pat password"], scene)
@@ -1251,6 +1251,80 @@ test "after an upgrade, a cancelled order still diverts nothing" with scenarios 
   with_upgraded_server([ended_for_ann(["Ann Lee"], day_in_2027(2, 28))], () => {
     expect delivered(hire("sam", "sorter"), "Ann Lee", 1, 1) == 1
   })
+}
+
+test "after an upgrade, other names and streets still divert mail until they end" with scenarios {
+  order = with_old_keys(Order {
+    ..decided(spelled_order(), :verified),
+    endings: Map.of_pairs([(Text("A. Lee"), Ending { last_day: march(15), by: "ann" })]),
+  })
+
+  with_upgraded_server([order], () => {
+    sam = hire("sam", "sorter")
+    expect route(sam, "A LEE", elm_rd, "2027-03-15") == sent("Ann Lee", house(2), ["0"])
+    expect stays(sam, "A LEE", elm_rd, "2027-03-16")
+    expect route(sam, "ANN LEE", elm_rd, "2027-03-16") == sent("Ann Lee", house(2), ["0"])
+  })
+}
+
+// The data of the last release that had no other names or streets.
+data PlainOrder {
+  filed_by: Text,
+  people: List<Person>,
+  from: Place,
+  to: Place,
+  days: Days,
+  status: Status,
+  decision: Decision?,
+  endings: Map<Text, Ending>,
+}
+
+type PlainState { orders: store.Table<Text, PlainOrder> = store.Table(), key_version: Int = 4 }
+PlainState is store.Tables
+
+PlainState is saved_state.Stored {
+  keeps_members = true
+  fn rules(_before: PlainState, _after: PlainState, edit _tx: saved_state.Tx) {}
+}
+
+fn save_as_plain_release(order: PlainOrder) {
+  io.make_folders("data")
+  old_database = saved_state.Database<PlainState>.new()
+  with saved_state.Store = old_database.open() {
+    old_database.change(rules.no_caller(), (old_state, _) => old_state.orders.insert("0", order))
+    old_database.close()
+  }
+}
+
+test "an order that was saved without the lists keeps its answers, and its people stay apart"
+    with scenarios {
+  order = PlainOrder {
+    filed_by: "ann",
+    people: [Person("Ann Lee"), Person("A. Lee")],
+    from: Place(elm),
+    to: Place(quay),
+    days: Days { first: march(1), last: day_in_2027(8, 31) },
+    status: :verified,
+    decision: Decision { clerk: "cleo", at: Moment.epoch() },
+    endings: Map.of_pairs([(Text("ann lee"), Ending { last_day: march(15), by: "ann" })]),
+  }
+
+  settings = ["POSTMASTER_NAME=pat", "POSTMASTER_PASSWORD=pat password"]
+  scenarios.run(
+    () => {
+      save_as_plain_release(order) catch e { panic("{e}") }
+      main()
+    },
+    settings: settings,
+    () => {
+      cleo = hire("cleo", "clerk")
+      shown = cleo.get("/orders/0")
+      expect shown.json_at("other_names") == "[]" and shown.json_at("other_streets") == "[]"
+      expect shown.json_at("ended") == `[{"name":"Ann Lee","last_day":"2027-03-15","by":"ann"}]`
+      expect route(cleo, "A. Lee", elm) == sent("A. Lee", quay, ["0"])
+        and stays(cleo, "Ann Lee", elm)
+    },
+  )
 }
 
 test "an upgrade whose keys would make a circle stops, and leaves the data as it was"

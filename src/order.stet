@@ -57,6 +57,13 @@ pub fn Order.names_of(self, person: Text) -> Set<Text> {
   names
 }
 
+// Whether the name is two people's, as only an upgrade can make it.
+pub fn Order.is_ambiguous(self, name: Text) -> Bool {
+  @other_names.any(
+    other => other.name.key == name and @people.get(other.position)?.key != @person_named(name)
+  )
+}
+
 pub fn Order.is_from(self, address: Text) -> Bool {
   @from.key == address or @other_streets.any(other => other.key == address)
 }
@@ -88,59 +95,73 @@ pub fn Order.reads_as(self, saved: Order) -> Bool {
   filed_by == saved.filed_by
     and people.size == saved.people.size
     and (every i in 0..people.size { people[i].name == saved.people[i].name })
-    and other_names == saved.other_names
+    and other_names.size == saved.other_names.size
+    and (every i in 0..other_names.size { other_names[i].reads_as(saved.other_names[i]) })
     and from.address == saved.from.address
-    and other_streets == saved.other_streets
+    and other_streets.size == saved.other_streets.size
+    and (every i in 0..other_streets.size {
+      other_streets[i].address == saved.other_streets[i].address
+    })
     and to.address == saved.to.address
     and days == saved.days
     and status == saved.status
     and decision == saved.decision
 }
 
-// Whether nobody's forwarding runs longer than in `saved`, and each ending was set there for a name
-// that's now that person's.
+fn OtherName.reads_as(self, saved: OtherName) -> Bool {
+  OtherName { name, person, position } = self
+  name.name == saved.name.name and person == saved.person and position == saved.position
+}
+
+// Whether no name's forwarding runs longer than in `saved`, and each ending was set there for a
+// name that now has its key.
 pub fn Order.ends_as(self, saved: Order) -> Bool {
-  @people.size == saved.people.size
-    and (every i in 0..@people.size {
-      @own_days(@people[i].key).last <= saved.own_days(saved.people[i].key).last
+  (names, saved_names) = (@names(), saved.names())
+  names.size == saved_names.size
+    and (every i in 0..names.size {
+      @own_days(names[i].key).last <= saved.own_days(saved_names[i].key).last
     })
     and (every key, ending in @endings {
-      any i in 0..@people.size {
-        @people[i].key == key and saved.endings.get(saved.people[i].key) == ending
+      any i in 0..names.size {
+        names[i].key == key and saved.endings.get(saved_names[i].key) == ending
       }
     })
 }
 
 // The same order, with today's keys for its names and addresses. If two of its names now have one
-// key, that person's forwarding stops on the earlier of their last days.
+// key, its forwarding stops on the earlier of their last days.
 pub fn Order.rekeyed(self) -> Order {
   claim result.reads_as(self) and result.ends_as(self)
   claim result.people.all(person => person == Person(person.name))
+  claim result.other_names.all(other => other.name == Person(other.name.name))
   claim result.from == Place(@from.address) and result.to == Place(@to.address)
+  claim result.other_streets.all(other => other == Place(other.address))
 
   var order = Order {
     ..self,
     people: @people.map(person => Person(person.name)),
+    other_names: @other_names.map(other => OtherName { ..other, name: Person(other.name.name) }),
     from: Place(@from.address),
+    other_streets: @other_streets.map(other => Place(other.address)),
     to: Place(@to.address),
     endings: Map(),
   }
 
   spec unended = order
-  for done, person in @people {
+  (names, saved_names) = (order.names(), @names())
+  for done, saved in saved_names {
     invariant identical(order, Order { ..unended, endings: order.endings })
     invariant every i in 0..done {
-      order.own_days(unended.people[i].key).last <= @own_days(@people[i].key).last
+      order.own_days(names[i].key).last <= @own_days(saved_names[i].key).last
     }
 
     invariant every key, ending in order.endings {
       any i in 0..done {
-        unended.people[i].key == key and @endings.get(@people[i].key) == ending
+        names[i].key == key and @endings.get(saved_names[i].key) == ending
       }
     }
 
-    prove unended.people[done] == Person(person.name)
-    if @endings.get(person.key) is some(ending) { order.end_for([Person(person.name)], ending) }
+    if @endings.get(saved.key) is some(ending) { order.end_for([names[done]], ending) }
   }
 
   order

@@ -93,13 +93,14 @@ fn State.rekey_order(edit self, id: Text) -> routing.Conflict? {
   none
 }
 
-// An upgrade that the rules allow neither stops anyone's forwarding nor starts it: the order covers
-// a day for a person just if it did so for each of the names that are now theirs.
+// An upgrade that the rules allow neither stops a name's forwarding nor starts it: the order runs
+// on a day for a name just if it did so for each of the names that now match it.
 pub proof fn upgrade_keeps_everyones_days(earlier: Order, order: Order, at: Size, day: Date) {
-  require may_upgrade(earlier, order), at < order.people.size
+  spec names = order.names()
 
-  spec person = order.people[at].key
-  claim routing.covers(order, person, day) == every i in 0..order.people.size {
-    if order.people[i].key == person { routing.covers(earlier, earlier.people[i].key, day) }
+  require may_upgrade(earlier, order), at < names.size
+
+  claim routing.runs(order, names[at].key, day) == every i in 0..names.size {
+    if names[i].key == names[at].key { routing.runs(earlier, earlier.names()[i].key, day) }
   }
 }

@@ -149,7 +149,8 @@ pub fn follow(orders: Orders, addressee: Person, start: Place, day: Date) -> Cha
 
 // ## Conflicts
 
-// An overlap is two orders that take the same name from the same address on the same day.
+// An overlap is two orders that take the same name from the same address on the same day, or
+// one order that takes it for two people.
 pub type ConflictKind = overlap | circle
 
 // A day on which an order would conflict with these verified ones, under one of its names. Those in
@@ -171,6 +172,10 @@ pub fn conflict(orders: Orders, order: Order) -> Conflict? {
 
 fn overlap_for(orders: Orders, order: Order, named: Person) -> Conflict? {
   days = order.days_for(named.key)
+  if order.is_ambiguous(named.key) and not days.is_empty() {
+    return Conflict { kind: :overlap, person: named, day: days.first, order_ids: [] }
+  }
+
   for from in order.old_addresses() {
     for leg in legs_from(orders, Label { name: named.key, address: from.key }) {
       shared = leg.days.shared_with(days)

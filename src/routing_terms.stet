@@ -9,6 +9,15 @@ pub spec fn full_name(order: Order, name: Text) -> Text? {
   order.people.get(other.position)?.key
 }
 
+// Whether each other name that matches this one was stated for that same person.
+spec fn has_one_owner(order: Order, name: Text) -> Bool {
+  every other in order.other_names {
+    if other.name.key == name {
+      order.people.get(other.position)?.key == full_name(order, name)
+    }
+  }
+}
+
 // Whether the order has the name, and covers the day for it, whatever its status.
 pub spec fn covers(order: Order, name: Text, day: Date) -> Bool {
   full_name(order, name) is some(person) and runs(order, name, day) and runs(order, person, day)
@@ -86,7 +95,8 @@ spec fn closes_circle(orders: Orders, day: Date, letter: Label, sent: Label) -> 
 pub spec fn is_clear(orders: Orders, order: Order) -> Bool {
   every day: Date, letter: Label {
     if sent_on(order, day, letter) is some(sent) {
-      (every id: Text { not diverts(orders, id, day, letter) })
+      has_one_owner(order, letter.name)
+        and (every id: Text { not diverts(orders, id, day, letter) })
         and not closes_circle(orders, day, letter, sent)
     }
   }
@@ -97,7 +107,8 @@ pub spec fn is_real(orders: Orders, order: Order, found: Conflict) -> Bool {
   Conflict { kind, person, day, order_ids } = found
   any letter: Label {
     letter.name == person.key and sent_on(order, day, letter) is some(sent) and match kind {
-      :overlap => order_ids is [id] and diverts(orders, id, day, letter)
+      :overlap => (order_ids is [id] and diverts(orders, id, day, letter))
+        or (order_ids.size == 0 and not has_one_owner(order, letter.name))
       :circle => any first: Label, earlier: [Text], later: [Text] {
         order_ids == later + earlier
           and carried(orders, day, first, earlier) == letter

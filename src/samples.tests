@@ -47,7 +47,12 @@ pub fn with_old_keys(order: Order) -> Order {
   Order {
     ..order,
     people: order.people.map(person => Person { ..person, key: person.name }),
+    other_names: order.other_names.map(other => OtherName {
+      ..other,
+      name: Person { ..other.name, key: other.name.name },
+    }),
     from: Place { ..order.from, key: order.from.address.street },
+    other_streets: order.other_streets.map(other => Place { ..other, key: other.address.street }),
     to: Place { ..order.to, key: order.to.address.street },
   }
 }

@@ -11,10 +11,12 @@ spec fn has_no_circle(orders: Orders) -> Bool {
   }
 }
 
-// On no day do two orders take the same letter.
+// On no day do two orders take the same letter, or one order take it for two people.
 spec fn has_no_fork(orders: Orders) -> Bool {
   every day: Date, letter: Label, one: Text, other: Text {
-    if diverts(orders, one, day, letter) and diverts(orders, other, day, letter) { one == other }
+    if diverts(orders, one, day, letter) and diverts(orders, other, day, letter) {
+      one == other and orders.row(one) is some(order) and has_one_owner(order, letter.name)
+    }
   }
 }
 
@@ -60,7 +62,11 @@ proof fn ways_agree(orders: Orders, day: Date, letter: Label, one: [Text], other
 // same.
 pub spec fn diverts_no_more(before: Orders, after: Orders, id: Text) -> Bool {
   after.differs_only_at(before, id) and every day: Date, letter: Label {
-    if sent_by(after, id, day, letter) is some(next) { sent_by(before, id, day, letter) == next }
+    if sent_by(after, id, day, letter) is some(next) {
+      sent_by(before, id, day, letter) == next
+        and after.row(id)?.people == before.row(id)?.people
+        and after.row(id)?.other_names == before.row(id)?.other_names
+    }
   }
 }
 

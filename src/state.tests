@@ -337,3 +337,72 @@ test "new keys are refused if they'd make a circle or an overlap, and each one i
   ]
   expect state.rekey() fails KeysClash { clashes }
 }
+
+fn ended_for(order: Order, last_days: [(Text, Int)]) -> Order {
+  Order { ..order, endings: family_order(last_days).endings }
+}
+
+test "an upgrade keeps the other names and streets, whose they are and when they end" {
+  order = ended_for(decided(spelled_order(), :verified), [("a lee", 12)])
+  saved = ended_for(with_old_keys(order), [("A. Lee", 12)])
+  expect saved.rekeyed() == order and may_upgrade_to(saved, order)
+  altered = each(
+    Order { ..order, other_names: [], endings: Map() },
+    Order { ..order, other_names: [ann_as("A LEE")] },
+    Order { ..order, other_names: [ann_as("A. Lee"), ann_as("Ann Smith")] },
+    Order { ..order, other_names: [OtherName { ..ann_as("A. Lee"), position: 1 }] },
+    Order { ..order, other_names: [OtherName { ..ann_as("A. Lee"), person: "Cy Lee" }] },
+    Order { ..order, other_names: saved.other_names, endings: saved.endings },
+    Order { ..order, other_streets: [] },
+    Order { ..order, other_streets: [on_street("1 ELM RD")] },
+    Order { ..order, other_streets: saved.other_streets },
+    ended_for(order, []),
+    ended_for(order, [("a lee", 13)]),
+    ended_for(order, [("a lee", 12), ("ann lee", 12)]),
+  )
+  expect not may_upgrade_to(saved, altered)
+}
+
+test "other names that become one keep the earlier of their last days" {
+  (first, second) = each((12, 15), (15, 12))
+  order = Order { ..spelled_order(), other_names: [ann_as("A. Lee"), ann_as("A LEE")] }
+  upgraded = ended_for(with_old_keys(order), [("A. Lee", first), ("A LEE", second)]).rekeyed()
+  expect upgraded == ended_for(order, [("a lee", 12)])
+}
+
+test "new keys are refused if an other name or street would make a conflict" {
+  spelled = with_old_keys(decided(spelled_order(), :verified))
+  other = each(
+    old_move("A LEE", "1 Elm Road", "3 Elm Road"),
+    old_move("Cy Lee", "1 ELM RD", "3 Elm Road"),
+    old_move("Cy Lee", "2 Elm Road", "1 ELM RD"),
+    Order {
+      ..old_move("Al Lee", "2 Elm Road", "1 Elm Rd"),
+      other_names: [
+        OtherName {
+          name: Person { name: "ANN LEE", key: "ANN LEE" },
+          person: "Al Lee",
+          position: 0,
+        },
+      ],
+    },
+  )
+
+  var state = old_state([spelled, other])
+  expect state.rekey() fails KeysClash {
+    clashes: [Clash { order_ids: ["1", "0"], day: march(10) }],
+  }
+}
+
+test "a name that an upgrade makes two people's is a conflict, unless it was cancelled" {
+  cys = OtherName { name: Person(each("A LEE", "ANN LEE")), person: "Cy Lee", position: 1 }
+  pending = with_old_keys(Order { ..spelled_order(), other_names: [ann_as("A. Lee"), cys] })
+  var state = old_state([decided(pending, :verified)])
+  expect state.rekey() fails KeysClash { clashes: [Clash { order_ids: ["0"], day: march(10) }] }
+
+  state = old_state([ended_for(decided(pending, :verified), [(cys.name.name, 9)]), pending])
+  state.rekey()
+  clerk = saved_state.fake_tx("cleo", Moment.epoch(), Role.clerk.level)
+  state.orders.remove("0")
+  expect state.verify(clerk, "1") fails routing.Conflict { kind: :overlap, order_ids: [], .. }
+}
