@@ -1,35 +1,48 @@
 // Compares the stored orders with a slow, plain model that's written from the spec's words. It
-// lists each person's forwarding on each single day, and calls none of the real code.
+// lists each name's forwarding on each single day, and calls none of the real code.
 import random
 import ./days { Days }
 import ./envelope { Name }
+import ./order { OtherName }
 import ./samples { anns_order, house, march }
 
 // The world is small, so that orders often meet.
-const houses = 4
 const month_end = 5
-const family: List<Name> = ["Ann Lee", "Cy Lee"]
+const all_names: List<Name> = ["Ann Lee", "Cy Lee", "A. Lee", "Ann Smith"]
 
-data Forward { order_id: Text, name: Name, day: Int, from: Int, to: Int }
+// On that day, mail for `name` at any of the houses in `from` goes on as `person`'s.
+data Forward { order_id: Text, name: Name, person: Name, day: Int, from: List<Int>, to: Int }
 
-// Returns none if the letter is never delivered, or could go two ways.
-fn deliver(model: [Forward], name: Str, addressed_to: Int, day: Int) -> Int? {
-  var at = addressed_to
-  for _ in 0..houses {
-    ways = model.filter(way => way.name == name and way.day == day and way.from == at)
-    if ways.is_empty() { return at }
+data Delivery { name: Name, at: Int, order_ids: List<Text> }
+
+// Returns none if the letter comes back to a house that it has left, or could go two ways.
+fn deliver(model: [Forward], name: Name, addressed_to: Int, day: Int) -> Delivery? {
+  var letter = Delivery { name, at: addressed_to, order_ids: [] }, left = List<Int>()
+  while not left.has(letter.at) {
+    ways =
+      model.filter(way => way.name == letter.name and way.day == day and way.from.has(letter.at))
+    if ways.is_empty() { return letter }
     if ways.size > 1 { return none }
-    at = ways[0].to
+    way = ways[0]
+    left.extend(way.from)
+    letter = Delivery { name: way.person, at: way.to, order_ids: letter.order_ids + [way.order_id] }
   }
 
   none
 }
 
 fn is_sound(model: [Forward]) -> Bool {
-  model.all(way => deliver(model, way.name, way.from, way.day) is not none)
+  model.all(way => way.from.all(from => deliver(model, way.name, from, way.day) is not none))
 }
 
-type World { state: State = State {}, model: List<Forward> = [], rng: random.Rng }
+type World {
+  houses: Size,
+  names: List<Name>,
+  has_spellings: Bool,
+  state: State = State {},
+  model: List<Forward> = [],
+  rng: random.Rng,
+}
 
 fn as_clerk() -> Tx {
   saved_state.fake_tx("cleo", Moment.epoch(), Role.clerk.level)
@@ -37,23 +50,44 @@ fn as_clerk() -> Tx {
 
 // Files a random order, and usually tries to verify it.
 fn World.move(edit self, id: Text) {
-  names = if @rng.below(3) == 0 { copy family } else { [family[@rng.below(2)]] }
-  from = @rng.below(houses)
-  to = (from + 1 + @rng.below(houses - 1)) % houses
+  var names = copy @names, houses = List.filled_by(@houses, number => Int(number))
+  @rng.shuffle(edit names)
+  @rng.shuffle(edit houses)
+  people = names[..if @rng.below(3) == 0 { 2 } else { 1 }]
+  (other_names, other_streets) = if @has_spellings {
+    (@rng.below(3), @rng.below(2))
+  } else {
+    (0, 0)
+  }
+
+  others = names[people.size..][..other_names].map(name => (copy name, @rng.below(people.size)))
+  (to, from) = (houses[0], copy houses[1..2 + other_streets])
   first = 1 + @rng.below(month_end)
   last = first + @rng.below(month_end - first + 1)
   @state.orders.insert(id, Order {
     ..anns_order(),
-    people: names.map(name => Person(name)),
-    from: Place(house(from)),
+    people: people.map(name => Person(name)),
+    other_names: others.map(((name, position)) => OtherName {
+      name: Person(name),
+      person: people[position],
+      position,
+    }),
+    from: Place(house(from[0])),
+    other_streets: from[1..].map(number => Place(house(number))),
     to: Place(house(to)),
     days: Days { first: march(first), last: march(last) },
   })
 
   if @rng.below(5) == 0 { return }
   var wanted = copy @model
-  for name in names {
-    for day in first..=last { wanted.push(Forward { order_id: id, name, day, from, to }) }
+  for day in first..=last {
+    for name in people {
+      wanted.push(Forward { order_id: id, name, person: name, day, from, to })
+    }
+
+    for (name, position) in others {
+      wanted.push(Forward { order_id: id, name, person: people[position], day, from, to })
+    }
   }
 
   if is_sound(wanted) {
@@ -64,7 +98,7 @@ fn World.move(edit self, id: Text) {
   }
 }
 
-// Ends a random order, on one of its days or just before, for one or all of its people.
+// Ends a random order, on one of its days or just before, for one or all of its names.
 fn World.end(edit self) {
   way = copy (@rng.choice(@model) else return)
   last = way.day - @rng.below(2)
@@ -73,29 +107,47 @@ fn World.end(edit self) {
   _ = @state.end(as_clerk(), way.order_id, only, march(1).plus_days(last - 1) else panic("a date"))
   @model.retain(other => {
     not (other.order_id == way.order_id
-      and (is_for_all or other.name == way.name)
+      and (is_for_all or other.name == way.name or other.person == way.name)
       and other.day > last)
   })
 }
 
 fn World.expect_same_deliveries(self) {
   sorter = Actor { id: "sam", role: :sorter }
-  for at in 0..houses {
+  addressees = @names.map(name => Person(name))
+  for at in 0..@houses {
     place = Place(house(at))
-    for name in family {
+    for addressee in addressees {
       for day in 1..=month_end + 1 {
-        expected = deliver(@model, name, at, day) else panic("the model is kept sound")
-        expect @state.look_up(sorter, Person(name), place, march(day)).end.address
-          == house(expected)
+        expected = deliver(@model, addressee.name, at, day) else panic("the model is kept sound")
+        chain = @state.look_up(sorter, addressee, place, march(day))
+        expect chain.end.address == house(expected.at)
+        expect chain.name == expected.name and chain.order_ids == expected.order_ids
       }
     }
   }
 }
 
-test "just the sound orders are verified, and every letter goes where the model says" (seed: u64) {
-  var world = World { rng: random.new(seed) }
+fn World.run(edit self) {
   for step in 0..20 {
-    if world.rng.below(5) == 0 { world.end() } else { world.move("{step}") }
-    world.expect_same_deliveries()
+    if @rng.below(5) == 0 { @end() } else { @move("{step}") }
+    @expect_same_deliveries()
   }
+}
+
+test "just the sound orders are verified, and every letter goes where the model says" (seed: u64) {
+  var world = World {
+    houses: 4,
+    names: all_names[..2],
+    has_spellings: false,
+    rng: random.new(seed),
+  }
+
+  world.run()
+}
+
+// Any name may be a full one in one order and an other in the next, and so may any house.
+test "the same holds of orders with other names and streets" (seed: u64) {
+  var world = World { houses: 6, names: all_names, has_spellings: true, rng: random.new(seed) }
+  world.run()
 }
