@@ -44,9 +44,7 @@ fn circle_for(orders: Orders, order: Order, named: Person) -> Conflict? {
 fn add_stops(edit stops: Stops, orders: Orders, letter: Label, days: Days) {
   if days.is_empty() { return }
   stops.get_or_insert(hash(letter.address), []).push(days)
-  for leg in legs_from(orders, letter) {
-    add_stops(edit stops, orders, leg.next, days.shared_with(leg.days))
-  }
+  for leg in legs_from(orders, letter, days) { add_stops(edit stops, orders, leg.next, leg.days) }
 }
 
 fn Onward.may_reach(self, address: Text, days: Days) -> Bool {
@@ -70,13 +68,13 @@ fn find_way(orders: Orders, letter: Label, to: Text, days: Days) -> Way? {
   if days.is_empty() { return none }
   if letter.address == to { return Way { day: days.first, order_ids: [] } }
 
-  legs = legs_from(orders, letter)
+  legs = legs_from(orders, letter, days)
   for at, leg in legs {
     invariant every tried in legs[..at], day: Date, ids: [Text] {
-      not (days.has(day) and tried.days.has(day) and leads(orders, day, tried.next, ids, to))
+      not (tried.days.has(day) and leads(orders, day, tried.next, ids, to))
     }
 
-    if find_way(orders, leg.next, to, days.shared_with(leg.days)) is some(rest) {
+    if find_way(orders, leg.next, to, leg.days) is some(rest) {
       return Way { day: rest.day, order_ids: [leg.order_id] + rest.order_ids }
     }
   }

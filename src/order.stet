@@ -169,6 +169,7 @@ pub fn Order.rekeyed(self) -> Order {
 
 // The days on which the order runs for one of its names. An other name ends with its full name.
 pub fn Order.days_for(self, name: Text) -> Days {
+  if @endings.is_empty() { return @days }  // as most are, which saves searching the names
   person = @person_named(name) else return @own_days(name)
   @own_days(name).shared_with(@own_days(person))
 }

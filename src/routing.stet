@@ -85,17 +85,19 @@ pub OrderIndexes is store.Indexes<Text, Order> {
 // How a letter is addressed.
 pub data Label { name: Text, address: Text }
 
-// The days on which a verified order takes a letter, and how it sends it on.
+// Days on which a verified order takes a letter, and how it sends it on.
 data Leg { order_id: Text, next: Label, days: Days }
 
-fn legs_from(orders: Orders, letter: Label) -> List<Leg> {
+// The orders that take the letter on any of `days`.
+fn legs_from(orders: Orders, letter: Label, days: Days) -> List<Leg> {
+  claim every leg in result { not leg.days.is_empty() }
   claim every leg in result, day: Date {
-    sent_by(orders, leg.order_id, day, letter)
-      == if leg.days.has(day) { some(leg.next) } else { none }
+    leg.days.has(day) == (days.has(day) and diverts(orders, leg.order_id, day, letter))
+      and if leg.days.has(day) { sent_by(orders, leg.order_id, day, letter) == leg.next }
   }
 
   claim every id: Text, day: Date {
-    if diverts(orders, id, day, letter) {
+    if days.has(day) and diverts(orders, id, day, letter) {
       any leg in result { leg.order_id == id }
     }
   }
@@ -104,7 +106,7 @@ fn legs_from(orders: Orders, letter: Label) -> List<Leg> {
   var legs = List<Leg>()
   key = (hash(letter.name), hash(letter.address))
   for order_id in orders.all_with_key(it => it.leaving, key).keys() {
-    found = orders.read(order_id, order => leg_of(order_id, order, letter))
+    found = orders.read(order_id, order => leg_of(order_id, order, letter, days))
       else panic("the index lists only stored orders")
     if found is some(leg) { legs.push(leg) }
   }
@@ -112,10 +114,13 @@ fn legs_from(orders: Orders, letter: Label) -> List<Leg> {
   legs
 }
 
-fn leg_of(order_id: Text, order: Order, letter: Label) -> Leg? {
-  if not order.is_from(letter.address) { return none }
-  next = Label { name: try order.person_named(letter.name), address: order.to.key }
-  Leg { order_id, next, days: order.days_for(letter.name) }
+fn leg_of(order_id: Text, order: Order, letter: Label, days: Days) -> Leg? {
+  // The order's own days rule most out, without a search of its names.
+  if days.shared_with(order.days).is_empty() or not order.is_from(letter.address) { return none }
+  person = try order.person_named(letter.name)
+  shared = days.shared_with(order.days_for(letter.name))
+  if shared.is_empty() { return none }
+  Leg { order_id, next: Label { name: person, address: order.to.key }, days: shared }
 }
 
 // ## Following a chain
@@ -133,8 +138,8 @@ pub fn follow(orders: Orders, addressee: Person, start: Place, day: Date) -> Cha
     // The letter has got this far by orders that count.
     invariant carried(orders, day, posted, order_ids) == letter
 
-    legs = legs_from(orders, letter)
-    leg = legs.first_where(leg => leg.days.has(day)) else break
+    legs = legs_from(orders, letter, Days { first: day, last: day })
+    leg = legs.first() else break
     proof ways_join(orders, day, posted, order_ids, [leg.order_id])
     order_ids.push(leg.order_id)
     letter = leg.next
@@ -177,15 +182,13 @@ fn overlap_for(orders: Orders, order: Order, named: Person) -> Conflict? {
   }
 
   for from in order.old_addresses() {
-    for leg in legs_from(orders, Label { name: named.key, address: from.key }) {
-      shared = leg.days.shared_with(days)
-      if not shared.is_empty() {
-        return Conflict {
-          kind: :overlap,
-          person: named,
-          day: shared.first,
-          order_ids: [leg.order_id],
-        }
+    legs = legs_from(orders, Label { name: named.key, address: from.key }, days)
+    if legs.first() is some(leg) {
+      return Conflict {
+        kind: :overlap,
+        person: named,
+        day: leg.days.first,
+        order_ids: [leg.order_id],
       }
     }
   }

@@ -91,9 +91,9 @@ test "a circle comes back to any spelling of an old address" {
 
 test "an order that the index finds by another key's hash takes nothing" {
   (order, letter) = (anns_order(), Label { name: "ann lee", address: Place(house(1)).key })
-  expect leg_of("0", order, letter) is not none
+  expect leg_of("0", order, letter, order.days) is not none
   other = each(Label { ..letter, name: "cy lee" }, Label { ..letter, address: "elsewhere" })
-  expect leg_of("0", order, other) is none
+  expect leg_of("0", order, other, order.days) is none
 }
 
 // The order, with these other names for the first of its people.
