@@ -12,8 +12,9 @@ import ./routing { Conflict }
 import ./state { database, Paging, reader, State }
 
 pub fn add_routes(edit router: http.Router<Text>) {
-  // The largest order fits, even if every character is escaped.
-  router.with(http.Options { max_body: 300_000 }, group => group.write("POST /orders", file))
+  // The largest order fits, even if every character is escaped. Making its keys may take 100 ms.
+  largest = http.Options { max_body: 300_000, cpu: 1s }
+  router.with(largest, group => group.write("POST /orders", file))
   router.read("GET /orders", list_own)
   router.read("GET /orders/:id", show)
   router.write("POST /orders/:id/withdraw", withdraw)

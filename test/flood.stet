@@ -5,7 +5,7 @@ import web
 import ./harness { Order, count_listed, enter, largest_order, most_orders, set_role, start }
 
 // This has room for one account's 1,000 orders, and little more.
-fn start_small() -> exec.Child { start([exec.EnvVar { name: "STET_MEMORY", value: "208M" }]) }
+fn start_small() -> exec.Child { start([exec.EnvVar { name: "STET_MEMORY", value: "352M" }]) }
 
 // Tries to file the largest order, and returns the reply's status. With an idempotency key, the
 // reply is stored too.

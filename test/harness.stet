@@ -12,9 +12,14 @@ data Account is Json { id: Text, token: Text }
 pub data Address { street: Text, postcode: Text }
 pub Address is Json
 
+pub data OtherName { name: Text, person: Text }
+pub OtherName is Json
+
 pub data NewOrder {
   people: List<Text>,
+  other_names: List<OtherName>,
   from: Address,
+  other_streets: List<Text>,
   to: Address,
   first_day: Text,
   last_day: Text,
@@ -22,7 +27,14 @@ pub data NewOrder {
 
 pub NewOrder is Json
 
-pub data Order { id: Text, status: Text, people: List<Text> }
+pub data Order {
+  id: Text,
+  status: Text,
+  people: List<Text>,
+  other_names: List<OtherName>,
+  other_streets: List<Text>,
+}
+
 pub Order is Json
 
 data Orders is Json { orders: List<Order>, next: Text? }
@@ -68,10 +80,18 @@ pub fn house(number: Int) -> Address {
   Address { street: longest(number, 200), postcode: longest(0, 20) }
 }
 
-pub fn largest_order(from: Int, to: Int) -> NewOrder {
+pub fn other_street(number: Int, spelling: Int) -> Text { longest(number, 199) + "{spelling}" }
+
+// Its 50 names are those of that many people. It takes the most room with one.
+pub fn largest_order(from: Int, to: Int, people: Size = 1) -> NewOrder {
   NewOrder {
-    people: List.filled_by(50, i => longest(i, 200)),
+    people: List.filled_by(people, i => longest(i, 200)),
+    other_names: List.filled_by(50 - people, i => OtherName {
+      name: longest(people + i, 200),
+      person: longest(0, 200),
+    }),
     from: house(from),
+    other_streets: List.filled_by(10, i => other_street(from, i)),
     to: house(to),
     first_day: "2000-01-01",
     last_day: "9999-12-31",
