@@ -18,16 +18,45 @@ type Stops = Map<u64, List<Days>>
 // A letter as the new order sends it on, and where it goes.
 data Onward { sent: Label, stops: Stops }
 
+// The letter's label as it reaches the new order, if it really comes back from `sent`.
+spec fn reached(orders: Orders, sent: Label, circle: Circle) -> Label? {
+  Circle { day, first, earlier, later } = circle
+  if leads(orders, day, sent, later, first.address) {
+    carried(orders, day, first, earlier)
+  } else {
+    none
+  }
+}
+
 fn circle_for(orders: Orders, order: Order, named: Person) -> Conflict? {
+  claim if result is some(found) { is_real(orders, order, found) }
+  claim if result is none {
+    every day: Date, letter: Label {
+      if letter.name == named.key and sent_on(order, day, letter) is some(next) {
+        not closes_circle(orders, day, letter, next)
+      }
+    }
+  }
+
   days = order.days_for(named.key)
   sent = Label { name: try order.person_named(named.key), address: order.to.key }
+  prove every day: Date { days.has(day) == covers(order, named.key, day) }
+  prove full_name(order, named.key) == sent.name
   var stops: Stops = Map()
   add_stops(edit stops, orders, sent, days)
 
   // If no order leaves any of them, as when a chain is extended, there's no need to work back.
-  is_any_left = order.old_addresses().any(from => stops.has(hash(from.key)))
-    or stops.any((address, _) => orders.count_by(it => it.left, address) > 0)
-  if not is_any_left { return none }
+  if not is_any_left(orders, order, stops) {
+    prove every day: Date, letter: Label {
+      if days.has(day) and leaves(order, letter.address) {
+        not closes_circle(orders, day, letter, sent)
+      }
+    } by {
+      circle_leaves_a_stop(orders, stops, days, day, letter, sent)
+    }
+
+    return none
+  }
 
   circle = try circle_taken_by(orders, Onward { sent, stops }, order, named.key, days)
   Conflict {
@@ -38,18 +67,84 @@ fn circle_for(orders: Orders, order: Order, named: Person) -> Conflict? {
   }
 }
 
+fn is_any_left(orders: Orders, order: Order, stops: Stops) -> Bool {
+  claim if not result {
+    every address: Text { not (stops.has(hash(address)) and leaves(order, address)) }
+  }
+
+  claim if not result { none_is_left(orders, stops) }
+
+  order.old_addresses().any(from => stops.has(hash(from.key)))
+    or stops.any((address, _) => is_left(orders, address))
+}
+
+spec fn none_is_left(orders: Orders, stops: Stops) -> Bool {
+  every id: Text, address: u64 {
+    if stops.has(address) and orders.row(id) is some(order) and order.status is :verified {
+      not has_from_hash(order, address)
+    }
+  }
+}
+
+proof fn circle_leaves_a_stop(
+  orders: Orders,
+  stops: Stops,
+  days: Days,
+  day: Date,
+  letter: Label,
+  sent: Label,
+) {
+  require has_every_stop(stops, orders, sent, days), days.has(day)
+  require none_is_left(orders, stops), not stops.has(hash(letter.address))
+  claim not closes_circle(orders, day, letter, sent)
+
+  prove every first: Label, earlier: [Text], later: [Text] {
+    if leads(orders, day, sent, later, first.address) {
+      carried(orders, day, first, earlier) != letter
+    }
+  } by {
+    prove passes(stops, hash(first.address), day)
+    if earlier.first() is some(id) and orders.row(id) is some(order) {
+      is_indexed(order, day, first)
+    }
+  }
+}
+
 // ## Going on
+
+spec fn passes(stops: Stops, address: u64, day: Date) -> Bool {
+  stops.get(address) is some(spans) and any span in spans { span.has(day) }
+}
+
+// Whether `stops` has all that the letter passes through on those days.
+spec fn has_every_stop(stops: Stops, orders: Orders, letter: Label, days: Days) -> Bool {
+  every day: Date, ids: [Text] {
+    if days.has(day) and carried(orders, day, letter, ids) is some(end) {
+      passes(stops, hash(end.address), day)
+    }
+  }
+}
 
 // allow(may-not-terminate): Verified orders have no circle, so a walk uses each at most once.
 fn add_stops(edit stops: Stops, orders: Orders, letter: Label, days: Days) {
+  claim every address: u64, day: Date {
+    if passes(old stops, address, day) { passes(stops, address, day) }
+  }
+
+  claim has_every_stop(stops, orders, letter, days)
+
   if days.is_empty() { return }
   stops.get_or_insert(hash(letter.address), []).push(days)
   for leg in legs_from(orders, letter, days) { add_stops(edit stops, orders, leg.next, leg.days) }
 }
 
 fn Onward.may_reach(self, address: Text, days: Days) -> Bool {
-  @stops.get(hash(address)) is some(passes)
-    and passes.any(pass => not pass.shared_with(days).is_empty())
+  claim every day: Date {
+    if days.has(day) and passes(@stops, hash(address), day) { result }
+  }
+
+  @stops.get(hash(address)) is some(spans)
+    and spans.any(span => not span.shared_with(days).is_empty())
 }
 
 data Way { day: Date, order_ids: List<Text> }
@@ -95,10 +190,37 @@ fn circle_taken_by(
   name: Text,
   days: Days,
 ) -> Circle? {
+  proved require has_every_stop(onward.stops, orders, onward.sent, days)
+  claim if result is some(circle) {
+    days.has(circle.day)
+      and reached(orders, onward.sent, circle) is some(letter)
+      and letter.name == name
+      and leaves(order, letter.address)
+  }
+
+  claim if result is none {
+    every day: Date, letter: Label {
+      if days.has(day) and letter.name == name and leaves(order, letter.address) {
+        not closes_circle(orders, day, letter, onward.sent)
+      }
+    }
+  }
+
   if days.is_empty() { return none }
 
   // An upgrade may have made two spellings the same, which would double the work at each step.
-  for address in Set.of(order.old_addresses().map(from => from.key)) {
+  addresses = Set.of(order.old_addresses().map(from => from.key))
+  prove every address: Text { addresses.has(address) == leaves(order, address) }
+  for address in addresses {
+    invariant every day: Date, letter: Label {
+      if days.has(day)
+          and letter.name == name
+          and addresses.has(letter.address)
+          and not _rest.has(letter.address) {
+        not closes_circle(orders, day, letter, onward.sent)
+      }
+    }
+
     if circle_at(orders, onward, Label { name, address }, days) is some(circle) { return circle }
   }
 
@@ -107,18 +229,46 @@ fn circle_taken_by(
 
 // Looks for a circle by a letter that has this label, from the start or along its way.
 fn circle_at(orders: Orders, onward: Onward, letter: Label, days: Days) -> Circle? {
+  proved require has_every_stop(onward.stops, orders, onward.sent, days)
+  claim if result is some(circle) {
+    days.has(circle.day) and reached(orders, onward.sent, circle) == letter
+  }
+
+  claim if result is none {
+    every day: Date {
+      if days.has(day) { not closes_circle(orders, day, letter, onward.sent) }
+    }
+  }
+
   if onward.may_reach(letter.address, days)
       and find_way(orders, onward.sent, letter.address, days) is some(way) {
     return Circle { day: way.day, first: letter, earlier: [], later: way.order_ids }
   }
 
-  key = (hash(letter.name), hash(letter.address))
-  for order_id in orders.all_with_key(it => it.arriving, key).keys() {
+  prove every day: Date, later: [Text] {
+    not (days.has(day) and leads(orders, day, onward.sent, later, letter.address))
+  }
+
+  ids = ids_arriving(orders, letter)
+  for done, order_id in ids {
+    invariant every id in ids[..done], day: Date, taken: Label {
+      if days.has(day) and sent_by(orders, id, day, taken) == letter {
+        not closes_circle(orders, day, taken, onward.sent)
+      }
+    }
+
     found = orders.read(order_id, order => circle_sent_by(orders, onward, order, letter, days))
       else panic("the index lists only stored orders")
     if found is some(circle) {
+      proof way_grows(orders, circle.day, circle.first, circle.earlier, order_id)
       return Circle { ..circle, earlier: circle.earlier + [order_id] }
     }
+  }
+
+  prove every day: Date {
+    if days.has(day) { not closes_circle(orders, day, letter, onward.sent) }
+  } by {
+    circle_starts_here_or_before(orders, day, letter, onward.sent)
   }
 
   none
@@ -132,11 +282,59 @@ fn circle_sent_by(
   sent: Label,
   days: Days,
 ) -> Circle? {
+  proved require has_every_stop(onward.stops, orders, onward.sent, days)
+  claim if result is some(circle) {
+    days.has(circle.day)
+      and reached(orders, onward.sent, circle) is some(letter)
+      and sent_on(order, circle.day, letter) == sent
+  }
+
+  claim if result is none {
+    every day: Date, letter: Label {
+      if days.has(day) and sent_on(order, day, letter) == sent {
+        not closes_circle(orders, day, letter, onward.sent)
+      }
+    }
+  }
+
   if order.to.key != sent.address or days.shared_with(order.days).is_empty() { return none }
-  for name in order.names_of(sent.name) {
+  names = order.names_of(sent.name)
+  prove every name: Text { names.has(name) == (full_name(order, name) == sent.name) }
+  for name in names {
+    invariant every day: Date, letter: Label {
+      if days.has(day) and sent_on(order, day, letter) == sent and not _rest.has(letter.name) {
+        not closes_circle(orders, day, letter, onward.sent)
+      }
+    }
+
     shared = days.shared_with(order.days_for(name))
+    prove every day: Date {
+      shared.has(day) == (days.has(day) and covers(order, name, day))
+    }
+
     if circle_taken_by(orders, onward, order, name, shared) is some(circle) { return circle }
   }
 
   none
+}
+
+proof fn circle_starts_here_or_before(orders: Orders, day: Date, letter: Label, sent: Label) {
+  require every later: [Text] { not leads(orders, day, sent, later, letter.address) }
+  require every id: Text, taken: Label {
+    if sent_by(orders, id, day, taken) == letter { not closes_circle(orders, day, taken, sent) }
+  }
+
+  claim not closes_circle(orders, day, letter, sent)
+
+  prove every first: Label, earlier: [Text], later: [Text] {
+    if carried(orders, day, first, earlier) == letter {
+      not leads(orders, day, sent, later, first.address)
+    }
+  } by {
+    if earlier.last() is some(id) {
+      rest = earlier[..earlier.size - 1]
+      way_grows(orders, day, first, rest, id)
+      prove rest + [id] == earlier
+    }
+  }
 }

@@ -34,10 +34,25 @@ pub data Order {
 }
 
 // The full names, and then the other names.
-pub fn Order.names(self) -> List<Person> { @people + @other_names.map(other => other.name) }
+pub fn Order.names(self) -> List<Person> {
+  claim result.size == @people.size + @other_names.size
+  claim every i in 0..@people.size { result[i] == @people[i] }
+  claim every i in 0..@other_names.size { result[@people.size + i] == @other_names[i].name }
+
+  @people + @other_names.map(other => other.name)
+}
 
 // Every spelling of the old address.
-pub fn Order.old_addresses(self) -> List<Place> { [@from] + @other_streets }
+pub fn Order.old_addresses(self) -> List<Place> {
+  claim every address: Text {
+    result.any(place => place.key == address) == @is_from(address)
+  }
+
+  [@from] + @other_streets
+}
+
+// Those, and then the new address.
+pub fn Order.addresses(self) -> List<Place> { @old_addresses() + [@to] }
 
 // The key of the person who has this full or other name.
 pub fn Order.person_named(self, name: Text) -> read Text? {
@@ -48,6 +63,8 @@ pub fn Order.person_named(self, name: Text) -> read Text? {
 
 // The keys of all of one person's names.
 pub fn Order.names_of(self, person: Text) -> Set<Text> {
+  claim every name: Text { result.has(name) == (@person_named(name) == person) }
+
   var names = Set<Text>()
   if @person_named(person) == person { names.add(person) }
   for other in @other_names {

@@ -2,7 +2,7 @@
 //
 // Here a `name` or an `address` is its key. Each order that takes a letter gives it a new label,
 // with the person's full name and the new address.
-part circles, routing_terms, soundness
+part circles, indexes, routing_terms, soundness
 
 import time { Date }
 import xxh
@@ -12,75 +12,6 @@ import ./envelope { Name, Person, Place }
 import ./order { Order }
 
 pub type Orders = store.Table<Text, Order, store.InMemory, OrderIndexes>
-
-pub data OrderIndexes {
-  filer: store.Index<Text>,
-  undecided: store.Index<Text>,  // by filer
-  status: store.Index<Text>,
-  leaving: store.Index<(u64, u64)>,   // by the hashes of each name and each old address
-  left: store.Index<u64>,             // by the hash of each old address
-  arriving: store.Index<(u64, u64)>,  // by the hashes of each full name and the new address
-}
-
-// An order has up to 550 pairs of a name and an old address, whose keys in full could take a
-// megabyte. Two keys may have the same hash, so test each order that's found by one.
-fn hash(key: Text) -> u64 { xxh.xxh64(key) }
-
-pub OrderIndexes is store.Indexes<Text, Order> {
-  fn add_keys(edit self, _id: Text, order: Order) {
-    claim every name: u64, address: u64 {
-      @leaving.has((name, address))
-        == ((old @leaving).has((name, address))
-          or (order.status is :verified
-            and (any place in order.old_addresses() { hash(place.key) == address })
-            and (any named in order.names() { hash(named.key) == name })))
-    }
-
-    claim every address: u64 {
-      @left.has(address)
-        == ((old @left).has(address)
-          or (order.status is :verified
-            and (any place in order.old_addresses() { hash(place.key) == address })))
-    }
-
-    claim every name: u64, address: u64 {
-      @arriving.has((name, address))
-        == ((old @arriving).has((name, address))
-          or (order.status is :verified
-            and hash(order.to.key) == address
-            and (any person in order.people { hash(person.key) == name })))
-    }
-
-    claim every key: Text {
-      @filer.has(key) == ((old @filer).has(key) or key == order.filed_by)
-    }
-
-    claim every key: Text {
-      @undecided.has(key)
-        == ((old @undecided).has(key)
-          or (key == order.filed_by and order.status is :pending | :withdrawn))
-    }
-
-    claim every key: Text {
-      @status.has(key) == ((old @status).has(key) or key == order.status.name)
-    }
-
-    @filer.add(order.filed_by)
-    if order.is_undecided() { @undecided.add(order.filed_by) }
-    @status.add(order.status.name)
-
-    // Anyone can file an order in any name, so the others are left out, and can't slow a lookup.
-    if order.status is :verified {
-      addresses = order.old_addresses().map(place => hash(place.key))
-      for name in order.names().map(named => hash(named.key)) {
-        for address in addresses { @leaving.add((name, address)) }
-      }
-
-      for address in addresses { @left.add(address) }
-      for person in order.people { @arriving.add((hash(person.key), hash(order.to.key))) }
-    }
-  }
-}
 
 // How a letter is addressed.
 pub data Label { name: Text, address: Text }
@@ -104,8 +35,14 @@ fn legs_from(orders: Orders, letter: Label, days: Days) -> List<Leg> {
 
   // Each order is read where it's stored, since copying a large family's would be most of the work.
   var legs = List<Leg>()
-  key = (hash(letter.name), hash(letter.address))
-  for order_id in orders.all_with_key(it => it.leaving, key).keys() {
+  ids = ids_leaving(orders, letter)
+  for done, order_id in ids {
+    invariant every id in ids[..done], day: Date {
+      if days.has(day) and diverts(orders, id, day, letter) {
+        any leg in legs { leg.order_id == id }
+      }
+    }
+
     found = orders.read(order_id, order => leg_of(order_id, order, letter, days))
       else panic("the index lists only stored orders")
     if found is some(leg) { legs.push(leg) }
@@ -115,6 +52,16 @@ fn legs_from(orders: Orders, letter: Label, days: Days) -> List<Leg> {
 }
 
 fn leg_of(order_id: Text, order: Order, letter: Label, days: Days) -> Leg? {
+  claim if result is some(leg) { leg.order_id == order_id and not leg.days.is_empty() }
+  claim every day: Date {
+    (result is some(leg) and leg.days.has(day))
+      == (days.has(day) and sent_on(order, day, letter) is not none)
+  }
+
+  claim every day: Date {
+    if result is some(leg) and leg.days.has(day) { sent_on(order, day, letter) == leg.next }
+  }
+
   // The order's own days rule most out, without a search of its names.
   if days.shared_with(order.days).is_empty() or not order.is_from(letter.address) { return none }
   person = try order.person_named(letter.name)
@@ -140,7 +87,7 @@ pub fn follow(orders: Orders, addressee: Person, start: Place, day: Date) -> Cha
 
     legs = legs_from(orders, letter, Days { first: day, last: day })
     leg = legs.first() else break
-    proof ways_join(orders, day, posted, order_ids, [leg.order_id])
+    proof way_grows(orders, day, posted, order_ids, leg.order_id)
     order_ids.push(leg.order_id)
     letter = leg.next
   }
@@ -176,14 +123,37 @@ pub fn conflict(orders: Orders, order: Order) -> Conflict? {
 }
 
 fn overlap_for(orders: Orders, order: Order, named: Person) -> Conflict? {
+  claim if result is some(found) { is_real(orders, order, found) }
+  claim if result is none {
+    every day: Date, letter: Label {
+      if letter.name == named.key and sent_on(order, day, letter) is not none {
+        has_one_owner(order, letter.name)
+          and every id: Text { not diverts(orders, id, day, letter) }
+      }
+    }
+  }
+
+  if order.person_named(named.key) is none { return none }
   days = order.days_for(named.key)
+  prove every day: Date { days.has(day) == covers(order, named.key, day) }
   if order.is_ambiguous(named.key) and not days.is_empty() {
+    prove sent_on(order, days.first, Label { name: named.key, address: order.from.key }) is not none
     return Conflict { kind: :overlap, person: named, day: days.first, order_ids: [] }
   }
 
-  for from in order.old_addresses() {
+  old_addresses = order.old_addresses()
+  for done, from in old_addresses {
+    invariant every tried in old_addresses[..done], id: Text, day: Date {
+      not (days.has(day)
+        and diverts(orders, id, day, Label { name: named.key, address: tried.key }))
+    }
+
     legs = legs_from(orders, Label { name: named.key, address: from.key }, days)
     if legs.first() is some(leg) {
+      spec letter = Label { name: named.key, address: from.key }
+      prove leg.days.has(leg.days.first)
+      prove sent_on(order, leg.days.first, letter) is not none
+        and diverts(orders, leg.order_id, leg.days.first, letter)
       return Conflict {
         kind: :overlap,
         person: named,

@@ -118,12 +118,15 @@ pub spec fn is_real(orders: Orders, order: Order, found: Conflict) -> Bool {
   }
 }
 
-proof fn ways_join(orders: Orders, day: Date, letter: Label, first: [Text], second: [Text]) {
-  claim if carried(orders, day, letter, first) is some(middle) {
-    carried(orders, day, letter, first + second) == carried(orders, day, middle, second)
-  }
+proof fn way_grows(orders: Orders, day: Date, letter: Label, ids: [Text], last: Text) {
+  claim carried(orders, day, letter, ids + [last])
+    == if carried(orders, day, letter, ids) is some(middle) {
+      sent_by(orders, last, day, middle)
+    } else {
+      none
+    }
 
-  if first.first() is some(id) and sent_by(orders, id, day, letter) is some(next) {
-    ways_join(orders, day, next, first[1..], second)
+  if ids.first() is some(id) and sent_by(orders, id, day, letter) is some(next) {
+    way_grows(orders, day, next, ids[1..], last)
   }
 }

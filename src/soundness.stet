@@ -22,6 +22,81 @@ spec fn has_no_fork(orders: Orders) -> Bool {
 
 // ## What that means for a letter
 
+// No letter comes back, under any name, to any spelling of an address that it has left.
+pub proof fn no_letter_comes_back(orders: Orders, day: Date, letter: Label, ids: [Text], at: Size) {
+  require is_sound(orders)
+  claim if carried(orders, day, letter, ids) is some(end)
+      and at < ids.size
+      and orders.row(ids[at]) is some(order) {
+    not leaves(order, end.address)
+  }
+
+  if ids.first() is some(id)
+      and sent_by(orders, id, day, letter) is some(next)
+      and carried(orders, day, letter, ids) is some(end) {
+    if at > 0 {
+      no_letter_comes_back(orders, day, next, ids[1..], at - 1)
+    } else {
+      again = Label { name: letter.name, address: end.address }
+      prove not leads(orders, day, again, ids, again.address)
+      prove sent_by(orders, id, day, again) != next
+    }
+  }
+}
+
+// A letter that an order takes has the same chain as one for the full name that its name was stated
+// for, at the order's old address.
+pub proof fn spelling_goes_with_full_name(
+  orders: Orders,
+  id: Text,
+  order: Order,
+  person: Person,
+  addressee: Person,
+  start: Place,
+  day: Date,
+  chain: Chain,
+) {
+  spec letter = Label { name: addressee.key, address: start.key }
+
+  require is_sound(orders), identical(orders.row(id), some(order)), diverts(orders, id, day, letter)
+  require order.people.has(person)
+  require addressee.key == person.key or any other in order.other_names {
+    other.name.key == addressee.key and order.people.get(other.position) == person
+  }
+
+  claim is_whole_chain(orders, addressee, start, day, chain)
+    == is_whole_chain(orders, person, order.from, day, chain)
+
+  full = Label { name: person.key, address: order.from.key }
+  prove has_one_owner(order, letter.name)
+  prove full_name(order, letter.name) == person.key and full_name(order, person.key) == person.key
+  prove sent_by(orders, id, day, full) == sent_by(orders, id, day, letter)
+  if chain.order_ids.first() is some(step) {
+    prove sent_by(orders, step, day, full) == sent_by(orders, step, day, letter)
+    prove carried(orders, day, full, chain.order_ids)
+      == carried(orders, day, letter, chain.order_ids)
+  }
+}
+
+// A letter stays as it was addressed, unless one verified order states both its name and its
+// address.
+pub proof fn only_verified_spellings_divert(
+  orders: Orders,
+  addressee: Person,
+  start: Place,
+  day: Date,
+  chain: Chain,
+) {
+  require is_whole_chain(orders, addressee, start, day, chain)
+  claim chain == Chain { order_ids: [], name: addressee.name, end: start }
+    or (chain.order_ids.first() is some(id)
+      and orders.row(id) is some(order)
+      and order.status is :verified
+      and (order.people.any(person => person.key == addressee.key)
+        or order.other_names.any(other => other.name.key == addressee.key))
+      and (order.from.key == start.key or order.other_streets.any(other => other.key == start.key)))
+}
+
 // A letter has just one whole chain, so a lookup has just one right answer.
 pub proof fn whole_chain_is_unique(
   orders: Orders,
@@ -148,8 +223,127 @@ proof fn way_is_the_same(before: Orders, after: Orders, day: Date, letter: Label
 
 // ## Verifying
 
+// A circle that's new would pass through the new order. If it did so once, the rest of it would be
+// among the old orders. If twice, so would the part between. `is_clear` says there's no such way.
 pub proof fn verifying_is_sound(before: Orders, after: Orders, id: Text, order: Order) {
-  require after.differs_only_at(before, id) and identical(after.row(id), some(order))
-  require is_clear(before, order)
+  require stores_clear(before, after, id, order)
   claim if is_sound(before) { is_sound(after) }
+
+  if is_sound(before) {
+    prove every day: Date, letter: Label, ids: [Text] {
+      if leads(after, day, letter, ids, letter.address) { ids.size == 0 }
+    } by {
+      none_returns_from_before(before, after, id, order, day, letter, [], letter, ids)
+    }
+  }
+}
+
+// An `every` or an `any` is only about the lists that code could hold.
+const longest_list = 1 << 48
+
+spec fn stores_clear(before: Orders, after: Orders, id: Text, order: Order) -> Bool {
+  after.differs_only_at(before, id)
+    and identical(after.row(id), some(order))
+    and is_clear(before, order)
+}
+
+// The old orders in `earlier` have taken `first` as far as `letter`.
+proof fn none_returns_from_before(
+  before: Orders,
+  after: Orders,
+  id: Text,
+  order: Order,
+  day: Date,
+  first: Label,
+  earlier: [Text],
+  letter: Label,
+  ids: [Text],
+) {
+  require stores_clear(before, after, id, order), has_no_circle(before)
+  require carried(before, day, first, earlier) == letter
+  require earlier.size + ids.size <= longest_list
+  claim if leads(after, day, letter, ids, first.address) { earlier.size + ids.size == 0 }
+
+  if ids.first() is some(step) and sent_by(after, step, day, letter) is some(next) {
+    if step == id {
+      prove not closes_circle(before, day, letter, next)
+      none_returns_from_after(
+        before,
+        after,
+        id,
+        order,
+        day,
+        first,
+        earlier,
+        letter,
+        next,
+        [],
+        next,
+        ids[1..],
+      )
+    } else {
+      way_grows(before, day, first, earlier, step)
+      none_returns_from_before(
+        before,
+        after,
+        id,
+        order,
+        day,
+        first,
+        earlier + [step],
+        next,
+        ids[1..],
+      )
+    }
+  } else if ids.size == 0 {
+    prove leads(before, day, first, earlier, letter.address)
+  }
+}
+
+// The new order has then sent it on as `sent`, and the old ones in `later` have taken it to `at`.
+proof fn none_returns_from_after(
+  before: Orders,
+  after: Orders,
+  id: Text,
+  order: Order,
+  day: Date,
+  first: Label,
+  earlier: [Text],
+  letter: Label,
+  sent: Label,
+  later: [Text],
+  at: Label,
+  ids: [Text],
+) {
+  require stores_clear(before, after, id, order)
+  require carried(before, day, first, earlier) == letter, sent_on(order, day, letter) == sent
+  require carried(before, day, sent, later) == at
+  require earlier.size + later.size + ids.size <= longest_list
+  claim not leads(after, day, at, ids, first.address)
+
+  prove leads(before, day, sent, later, at.address) and not closes_circle(before, day, letter, sent)
+
+  if ids.first() is some(step) and sent_by(after, step, day, at) is some(next) {
+    if step == id {
+      again = Label { name: letter.name, address: at.address }
+      prove sent_on(order, day, again) == sent and carried(before, day, again, []) == again
+      prove closes_circle(before, day, again, sent)
+    } else {
+      way_grows(before, day, sent, later, step)
+      none_returns_from_after(
+        before,
+        after,
+        id,
+        order,
+        day,
+        first,
+        earlier,
+        letter,
+        sent,
+        later + [step],
+        next,
+        ids[1..],
+      )
+    }
+  }
 }

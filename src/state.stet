@@ -159,7 +159,7 @@ fn is_fresh(order: Order) -> Bool {
 
 // The route that files an order has tests of its own, which tell the caller what's wrong.
 fn is_well_formed(order: Order) -> Bool {
-  (names, places) = (order.names(), order.old_addresses() + [order.to])
+  (names, places) = (order.names(), order.addresses())
   1 <= order.people.size
     and names.size <= 50
     and (every i in 0..names.size, j in 0..i { names[i].key != names[j].key })
