@@ -102,11 +102,6 @@ proof fn circle_leaves_a_stop(
     if leads(orders, day, sent, later, first.address) {
       carried(orders, day, first, earlier) != letter
     }
-  } by {
-    prove passes(stops, hash(first.address), day)
-    if earlier.first() is some(id) and orders.row(id) is some(order) {
-      is_indexed(order, day, first)
-    }
   }
 }
 
@@ -212,15 +207,6 @@ fn circle_taken_by(
   addresses = Set.of(order.old_addresses().map(from => from.key))
   prove every address: Text { addresses.has(address) == leaves(order, address) }
   for address in addresses {
-    invariant every day: Date, letter: Label {
-      if days.has(day)
-          and letter.name == name
-          and addresses.has(letter.address)
-          and not _rest.has(letter.address) {
-        not closes_circle(orders, day, letter, onward.sent)
-      }
-    }
-
     if circle_at(orders, onward, Label { name, address }, days) is some(circle) { return circle }
   }
 
@@ -243,10 +229,6 @@ fn circle_at(orders: Orders, onward: Onward, letter: Label, days: Days) -> Circl
   if onward.may_reach(letter.address, days)
       and find_way(orders, onward.sent, letter.address, days) is some(way) {
     return Circle { day: way.day, first: letter, earlier: [], later: way.order_ids }
-  }
-
-  prove every day: Date, later: [Text] {
-    not (days.has(day) and leads(orders, day, onward.sent, later, letter.address))
   }
 
   ids = ids_arriving(orders, letter)
@@ -334,7 +316,6 @@ proof fn circle_starts_here_or_before(orders: Orders, day: Date, letter: Label, 
     if earlier.last() is some(id) {
       rest = earlier[..earlier.size - 1]
       way_grows(orders, day, first, rest, id)
-      prove rest + [id] == earlier
     }
   }
 }

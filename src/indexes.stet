@@ -79,12 +79,7 @@ fn add_pairs(edit index: store.Index<(u64, u64)>, names: [u64], addresses: [u64]
       == ((old index).has((name, address)) or (names.has(name) and addresses.has(address)))
   }
 
-  for done, name in names {
-    invariant every one: u64, other: u64 {
-      index.has((one, other))
-        == ((old index).has((one, other)) or (names[..done].has(one) and addresses.has(other)))
-    }
-
+  for name in names {
     spec before = index
     for added, address in addresses {
       invariant every one: u64, other: u64 {

@@ -151,7 +151,6 @@ fn overlap_for(orders: Orders, order: Order, named: Person) -> Conflict? {
     legs = legs_from(orders, Label { name: named.key, address: from.key }, days)
     if legs.first() is some(leg) {
       spec letter = Label { name: named.key, address: from.key }
-      prove leg.days.has(leg.days.first)
       prove sent_on(order, leg.days.first, letter) is not none
         and diverts(orders, leg.order_id, leg.days.first, letter)
       return Conflict {

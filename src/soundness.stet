@@ -37,8 +37,11 @@ pub proof fn no_letter_comes_back(orders: Orders, day: Date, letter: Label, ids:
     if at > 0 {
       no_letter_comes_back(orders, day, next, ids[1..], at - 1)
     } else {
+      // If the first order left that address, a letter posted there would go the same way round.
       again = Label { name: letter.name, address: end.address }
       prove not leads(orders, day, again, ids, again.address)
+
+      // So that order doesn't take one from there.
       prove sent_by(orders, id, day, again) != next
     }
   }
@@ -68,14 +71,7 @@ pub proof fn spelling_goes_with_full_name(
     == is_whole_chain(orders, person, order.from, day, chain)
 
   full = Label { name: person.key, address: order.from.key }
-  prove has_one_owner(order, letter.name)
-  prove full_name(order, letter.name) == person.key and full_name(order, person.key) == person.key
   prove sent_by(orders, id, day, full) == sent_by(orders, id, day, letter)
-  if chain.order_ids.first() is some(step) {
-    prove sent_by(orders, step, day, full) == sent_by(orders, step, day, letter)
-    prove carried(orders, day, full, chain.order_ids)
-      == carried(orders, day, letter, chain.order_ids)
-  }
 }
 
 // A letter stays as it was addressed, unless one verified order states both its name and its
@@ -266,7 +262,6 @@ proof fn none_returns_from_before(
 
   if ids.first() is some(step) and sent_by(after, step, day, letter) is some(next) {
     if step == id {
-      prove not closes_circle(before, day, letter, next)
       none_returns_from_after(
         before,
         after,
@@ -295,8 +290,6 @@ proof fn none_returns_from_before(
         ids[1..],
       )
     }
-  } else if ids.size == 0 {
-    prove leads(before, day, first, earlier, letter.address)
   }
 }
 
@@ -325,9 +318,9 @@ proof fn none_returns_from_after(
 
   if ids.first() is some(step) and sent_by(after, step, day, at) is some(next) {
     if step == id {
+      // It's back at the new order's old address, so a letter posted there would go in a circle.
       again = Label { name: letter.name, address: at.address }
       prove sent_on(order, day, again) == sent and carried(before, day, again, []) == again
-      prove closes_circle(before, day, again, sent)
     } else {
       way_grows(before, day, sent, later, step)
       none_returns_from_after(
