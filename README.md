@@ -25,14 +25,14 @@ cleo=$(enter login cleo | field token)
 sam=$(enter login sam | field token)
 
 order=$(call POST /orders $ann '{
-  "people": ["Ann Lee"],
-  "from": {"street": "1 Elm Road", "postcode": "AB1 2CD"},
+  "people": ["Ann Lee"], "other_names": [{"name": "A. Lee", "person": "Ann Lee"}],
+  "from": {"street": "1 Elm Road", "postcode": "AB1 2CD"}, "other_streets": ["1 Elm Rd"],
   "to": {"street": "Flat 2, 9 Quay Street", "postcode": "EF3 4GH"},
   "first_day": "2027-03-01", "last_day": "2027-08-31"}' | field id)
 call POST /orders/$order/verify $cleo
 
-call GET '/destination?name=ANN+LEE&street=1+Elm+Road&postcode=AB12CD&day=2027-04-01' $sam
-# {"deliver_to":{"street":"Flat 2, 9 Quay Street","postcode":"EF3 4GH"},"redirected":true,"orders":["…"]}
+call GET '/destination?name=A+LEE&street=1+Elm+Rd&postcode=AB12CD&day=2027-04-01' $sam
+# {"name":"Ann Lee","deliver_to":{"street":"Flat 2, 9 Quay Street","postcode":"EF3 4GH"},"redirected":true,"orders":["…"]}
 
 call POST /orders/$order/end $ann '{"last_day": "2027-05-31"}'
 ```
@@ -41,7 +41,8 @@ call POST /orders/$order/end $ann '{"last_day": "2027-05-31"}'
 start applies that to the saved orders, and you then need the backup to go back. If that would put
 verified orders in conflict, it logs their ids, changes no order and stops. Start the last release
 again, and have a clerk end one order of each conflict. That first start also needs free disk, and
-memory for a second copy of the orders.
+memory for a second copy of the orders. A release from before other names and streets won't start once
+an order has any.
 
 ## Routes
 
@@ -53,11 +54,11 @@ memory for a second copy of the orders.
 | `GET /orders` | any account | Lists the caller's own orders |
 | `GET /orders/:id` | its filer, a clerk | Shows one |
 | `POST /orders/:id/withdraw` | its filer | Withdraws a pending order |
-| `POST /orders/:id/end` | its filer, a clerk | Ends a verified order after `last_day`, for everyone or just for `people` |
+| `POST /orders/:id/end` | its filer, a clerk | Ends a verified order after `last_day`, for everyone or just for the names in `people` |
 | `GET /queue` | a clerk | Lists the pending orders, oldest first |
 | `POST /orders/:id/verify` | a clerk who didn't file it | Verifies a pending order |
 | `POST /orders/:id/reject` | a clerk who didn't file it | Rejects one, with a `reason` |
-| `GET /destination` | a sorter, a clerk | Says where mail for `name`, `street` and `postcode` goes on `day` |
+| `GET /destination` | a sorter, a clerk | Says where mail for `name`, `street` and `postcode` goes on `day`, and the `name` for its label |
 | `GET /accounts` | the postmaster | Lists the accounts |
 | `PUT /accounts/:id/role` | the postmaster | Sets `role` to `resident`, `sorter` or `clerk` |
 | `POST /accounts/:id/close` | the postmaster | Closes a resident's account for good |
@@ -75,11 +76,37 @@ They get their `id` on joining and on logging in.
 `postcode`. Case doesn't matter. Spaces, commas and full stops are all alike, and matter only where
 they part two words of a name, or set off a number in a street. So "P.O. Box 5" is "PO Box 5", but
 "A.L. Lee" isn't "Al Lee", and "1.2" isn't "12". Nothing else is guessed, so "A. Lee" isn't "Ann Lee",
-and "Rd" isn't "Road". An order can list several spellings of a name.
+and "Rd" isn't "Road".
 
-**Conflicts.** Verifying gets 409, and the order stays pending, if on any day it would send someone's
-mail in a circle (`loop`), or take it from an address that another order already does (`overlap`).
-The reply has the `person`, one such `day`, and the verified `orders` that are in the way.
+**Other names and streets.** An order may state more spellings, which the clerk verifies with it:
+
+- `other_names`, each a `name` and the `person` it's for, who is one of the full names in `people`.
+  Full and other names together number at most 50.
+- `other_streets`, which are up to 10 more ways to write the old street, in the same postcode.
+
+Filing gets 400 `not_named` if a `person` isn't in `people`, `named_twice` if any two names match, and
+`same_address` if any two of the old address's spellings and the new address match.
+
+The order takes a letter that has any of its names, at any spelling of its old address, and sends it
+on under that person's full name. A stated spelling counts for its own order alone. A lookup's `name` is
+the full name as the last order used writes it, or the name as asked if no order applies.
+
+**Clerks: reject an order if one of its names also fits someone who stays.** "A. Lee" would take Al
+Lee's mail along with Ann's, and the service can't know that he lives there.
+
+**Conflicts.** Verifying gets 409, and the order stays pending, if on any day:
+
+- it and a verified order would take the same name from the same address (`overlap`), or
+- a letter would come back, under any name, to an address that it has left (`loop`). It has left every
+  spelling of the old address of each order that took it.
+
+The reply has one such `day`, the verified `orders` that are in the way, and in `person` the order's
+full or other name under which it happens. A loop through a spelling that no order states goes
+unnoticed, as when mail goes to "2 Oak Rd" and the order back has only "2 Oak Road".
+
+**Ending.** A full name in `people` ends that person under all of their names. An other name ends only
+itself, so a relative who stayed can get "A. Lee" back. A street can't be ended by itself. An order's
+`ended` lists each name whose last day is now before the order's, full names first.
 
 **Undecided orders** are those that are pending or withdrawn. A resident who has 10 or more gets 409
 `too_many_undecided` on filing. A clerk's decision frees a place, and withdrawing doesn't. Staff are
@@ -96,9 +123,10 @@ the verified ones. Closing a member of staff gets 409 `is_staff`.
 ## Floods
 
 One network address may join 60 times at once, and then once a minute. So it can still add 60 accounts
-and 600 undecided orders an hour. At their largest those take about 100 MB of memory, or 160 MB with
+and 600 undecided orders an hour. At their largest those take about 150 MB of memory, or 290 MB with
 the replies that are kept for a day for retries. Its first hour can have twice that, as can the hour
-after a restart. Once three quarters of the server's memory is in use, residents get 507.
+after a restart. Once three quarters of the server's memory is in use, residents get 507, so one
+address can fill a server with 512 MB within an hour. Joining isn't vetted.
 
 To clear a flood:
 
@@ -116,10 +144,13 @@ person or address if they're reduced to the same key.
 
 **For every route,** including one that's added later:
 
-- Nobody's mail is left going in a circle, or with two ways to go, on any date.
-- A new order is pending and belongs to its filer. It names 1 to 50 people, each once, its addresses
-  differ, and its last day isn't before its first. Its keys are those of the names and addresses
-  that are stored beside them.
+- On no date does a letter have two ways to go, or come back to any spelling of an address that it
+  has left, however it's addressed. One that an order takes under a stated spelling has the same
+  chain as one with that person's full name and the order's old address.
+- A new order is pending and belongs to its filer. It has at least one person, at most 50 names and at
+  most 10 other streets. Its names all differ, and so do its addresses. Each other name is for one of
+  its people, each other street is in the old postcode, and its last day isn't before its first. Its
+  keys are those of the names and addresses that are stored beside them.
 - An order leaves pending at most once, when its filer withdraws it or another account that's a
   clerk decides. Its terms never change, except that its filer or a clerk may make a verified order
   end sooner. Nobody records a decision or an ending in another's name.
@@ -127,8 +158,8 @@ person or address if they're reduced to the same key.
 - An order that a clerk has decided is never removed. An undecided one is removed only by the
   postmaster, and only if its filer's account is closed.
 - An upgrade adds and removes no order, and keeps each one's filer, written names, addresses, days,
-  status and decision. It keeps each person's last day, or the earliest where names merge, and who
-  set it. No account's request can change a key.
+  status and decision, and whose each other name is. It keeps the last day that was set for each name,
+  or the earliest where names merge, and who set it. No account's request can change a key.
 
 These proofs are about changes, so they take it that the saved data came from this service. All but
 the first are also checked on every change. The first covers an upgrade's new keys too.
@@ -137,17 +168,17 @@ the first are also checked on every change. The first covers an upgrade's new ke
 
 - A lookup answers sorters and clerks, and nobody else, with the chain for the name,
   address and day that were read from the request. The chain uses only orders that are verified, in
-  force that day and name the person, and stops only where no such order leads on. There's just one
-  such chain.
+  force that day for the letter's name, and state both that name and its address. It stops only where
+  no such order leads on, and there's just one such chain. The reply's `name` is as described above.
 - An order that meets the rules above passes the checks on filing, with the names, addresses and
   days that were sent. Filing stores it and changes no other order, unless the filer is a resident
   with 10 or more undecided orders, when it's refused. A reply shows its names, addresses and days
   as they're stored.
 - A clerk can reject any pending order but their own, and verify it exactly when it has no conflict.
   A conflict that's reported is real. A filer can withdraw any of their pending orders.
-- Ending an order takes just the days after `last_day` from just the people asked for. It's refused
-  only to someone who may not end it, or if the order isn't verified, doesn't name one of them, or
-  already ends earlier for them all.
+- Ending an order takes just the days after `last_day`, from just the names asked for and the other
+  names of the people asked for. It's refused only to someone who may not end it, or if the order isn't
+  verified, doesn't have one of those names, or already ends earlier for them all.
 - Verifying, rejecting, withdrawing and ending change no other order, and nothing else in that one.
 - Erasing a closed account's orders takes all of its undecided ones, and changes no other order. Every
   letter has the same chain afterwards, on every day.
@@ -167,6 +198,8 @@ the first are also checked on every change. The first covers an upgrade's new ke
 - That requests are parsed and replies written correctly, and that each route calls the right
   function on the stored data and saves its change. That it passes on the request's values is proved
   only for a lookup and an ending. Verifying, ending and lookups are compared with a plain model too.
+- Which code a refused filing gets, what `ended` lists, and that the largest order fits in a request.
+- That orders saved before other names and streets keep their answers.
 - That a list leaves out no order, and is oldest first.
 - That no whole reply, including a list, its cursor and a new order, tells another resident that
   someone has an order, whether it's pending, verified, rejected, withdrawn or ended.
@@ -177,8 +210,9 @@ the first are also checked on every change. The first covers an upgrade's new ke
 - That acknowledged orders, decisions, withdrawals, endings and closings survive crashes and disk
   faults, and that several people can act at once.
 - That the searches finish, and in good time. With a chain of 999 moves, a lookup takes about 3 ms,
-  and verifying for 50 people about 50 ms, or 300 ms if every name and address is as long as it can be.
-  It takes about 3 s if those people have 1,000 one-day orders along the way, and other writes wait.
+  and verifying for 50 people about 100 ms, or 250 ms if every name and address is as long as it can
+  be. That's up to 1.5 s if the chain leads into the order, and each move has 10 other streets. It
+  takes about 3.5 s if those people have 1,000 one-day orders before or after it, and other writes wait.
 
 The limit of 1,000 orders for an account is checked on every change. The limits on a name, an address
 and a reason are checked as they're read.
