@@ -1,7 +1,9 @@
 # Notes
 
 ## Open questions
-None.
+- What should restoring do if an order that was verified since the ending is now in the way? The ticket
+  doesn't say, and going ahead would break rules 3 and 4. So it gets 409 `overlap` or `loop`, as
+  verifying does, and no name is restored.
 
 ## What must always hold
 1. My mail is only diverted by an order that names me, whoever else at my address has moved.
@@ -9,7 +11,8 @@ None.
 3. My mail follows me to the end of the chain, and there's never more than one way for it to go,
    however it's addressed.
 4. My mail never comes back to an address that it has left, on any date and under any name.
-5. Only a clerk verifies or rejects an order, never their own, and what they verified never grows.
+5. Only a clerk verifies or rejects an order, never their own, and its terms never grow past what they
+   verified.
 6. No other resident can see or change my order, or learn where I've gone.
 7. An order or a decision that was acknowledged is never lost, except that closing an account erases
    its undecided orders.
@@ -21,6 +24,9 @@ None.
 12. On any day when an order takes a letter under a stated spelling, it goes exactly where a letter
     with that person's full name and the order's old address goes.
 13. Only a spelling that a clerk has verified diverts mail.
+14. Only a clerk who didn't file an order can undo its ending, and it never runs outside the days that
+    were verified.
+15. Restoring changes nothing in the order but its endings, and changes no other order.
 
 ## Other rules
 - Days are calendar dates, and the server's clock plays no part. Every order has a last day.
@@ -49,10 +55,20 @@ None.
 - A conflict under one of an order's names holds up the whole order. The first such name is reported,
   full names first, and its overlap before its loop.
 - A loop's `orders` are listed round the circle, starting from the new address of the refused order.
-- Ending an order can't be undone. A last day before its first cancels it, though its status stays
-  `verified`, and its `ended` list shows each name's new last day.
+- Ending an order before its first day cancels it, though its status stays `verified`, and its `ended`
+  list shows each name's new last day.
 - When an order is ended, any name whose forwarding already stops by then keeps its day, and who set
   it. If every name asked for stops earlier, the request gets 409 `ends_earlier`.
+- Restoring takes back all of a name's endings, and not just the latest. The order keeps no record of
+  them, or of who restored it.
+- An ending that lists an other name on or after the day when it already stops doesn't cut it short. So
+  if it has no ending of its own, it comes back with its full name.
+- An other name that's restored while its full name is ended loses its own day, even if `ended` looks
+  the same. It then comes back with its full name.
+- Restoring is refused in this order: `not_allowed`, 404, `own_order`, `not_verified`, `not_named`, and
+  then a conflict. A body that can't be read gets its 400 before any of those.
+- Any clerk but the filer may restore an order, including the one who verified or ended it, and even if
+  the filer's account is closed.
 - An account's 1,000 orders include those that were withdrawn or rejected. Accounts are never removed.
 - A resident who's over the limit of 10, such as dismissed staff, keeps their orders and can still
   withdraw and end them. An order that makes no sense gets its 400 before the limit is looked at.
