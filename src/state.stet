@@ -115,12 +115,12 @@ pub State is saved_state.Stored {
     proved require kept_settled_properly
 
     ended_properly = orders.all_changes(before.orders, (_, was, now) => match (was, now) {
-      (some(earlier), some(order)) => may_end(tx, earlier, order)
+      (some(earlier), some(order)) => may_end(tx, earlier, order) or may_restore(tx, earlier, order)
       else => true
     })
 
     kept_ended_properly = tx.keeps_rule(
-      "only its filer or a clerk ends an order, and it never runs longer",
+      "only its filer or a clerk ends an order, and only another clerk undoes that",
       ended_properly,
     )
     proved require kept_ended_properly
@@ -199,7 +199,7 @@ fn may_settle(tx: Tx, earlier: Order, order: Order) -> Bool {
   tx.role == Role.clerk.level and not is_filer and order.decision?.clerk == tx.user_id
 }
 
-// Whether this change may give `order` its endings.
+// Whether this change may give `order` its endings, none of which is later than it was.
 fn may_end(tx: Tx, earlier: Order, order: Order) -> Bool {
   if order.endings == earlier.endings { return true }
   (earlier.filed_by == tx.user_id or tx.role == Role.clerk.level)
@@ -209,4 +209,12 @@ fn may_end(tx: Tx, earlier: Order, order: Order) -> Bool {
     })
     and earlier.names()
       .all(named => order.own_days(named.key).last <= earlier.own_days(named.key).last)
+}
+
+// Whether this change may take back the endings that `order` no longer has.
+fn may_restore(tx: Tx, earlier: Order, order: Order) -> Bool {
+  tx.role == Role.clerk.level
+    and earlier.filed_by != tx.user_id
+    and earlier.status is :verified
+    and every key, ending in order.endings { earlier.endings.get(key) == ending }
 }

@@ -202,7 +202,7 @@ fn ended(order: Order, last: Int, by: Str = "ann") -> Order {
   Order { ..order, endings: Map.of_pairs([("ann lee", Ending { last_day: march(last), by })]) }
 }
 
-test "only its filer or a clerk ends an order, and it never runs longer" {
+test "only its filer or a clerk ends an order, and its filer can't make it run longer" {
   order = decided(anns_order(), :verified)
   (allowed, other) = (each("ann", "cleo"), each("bo", "pat"))
   expect may_replace(allowed, ended(order, 15), ended(order, 14, by: allowed))
@@ -210,7 +210,7 @@ test "only its filer or a clerk ends an order, and it never runs longer" {
   expect not may_replace("ann", ended(order, 15), each(ended(order, 16), order))
 }
 
-test "an other name never runs longer either" {
+test "nor can its filer make an other name run longer" {
   order = decided(spelled_order(), :verified)
   [early, late] = [14, 15].map(last => Order {
     ..order,
@@ -225,6 +225,31 @@ test "only a verified order is ended, and in the name of whoever ends it" {
   expect not may_replace("ann", anns_order(), ended(anns_order(), 14))
   expect not may_replace("ann", order, ended(order, 14, by: "cleo"))
   expect not may_replace("cleo", ended(order, 15), ended(order, 14, by: "ann"))
+}
+
+test "only a clerk who didn't file an order undoes its ending" {
+  order = decided(spelled_order(), :verified)
+  earlier = ended_for(order, [("ann lee", 15), ("a lee", 12)])
+  restored = each(order, ended_for(order, [("ann lee", 15)]), ended_for(order, [("a lee", 12)]))
+  expect may_replace("cleo", earlier, restored)
+  expect not may_replace(each("ann", "bo", "sam", "pat", ""), earlier, restored)
+  expect not may_replace(
+    "cleo",
+    Order { ..earlier, filed_by: "cleo" },
+    Order { ..restored, filed_by: "cleo" },
+  )
+}
+
+test "undoing an ending only takes it back, and changes nothing else in a verified order" {
+  order = decided(anns_order(), :verified)
+  altered = each(
+    ended(order, 16, by: "cleo"),
+    ended(order, 15, by: "dev"),
+    Order { ..order, days: Days { ..order.days, last: march(21) } },
+    decided(order, :verified, by: "dev"),
+  )
+  expect not may_replace("cleo", ended(order, 15), altered)
+  expect not may_replace("cleo", ended(anns_order(), 15), anns_order())
 }
 
 // ## New keys
