@@ -200,16 +200,9 @@ pub fn State.end(edit self, tx: Tx, id: Str, only: List<Person>?, last_day: Date
   claim if routing.is_sound(old @orders) { routing.is_sound(@orders) }
 
   var order = @order(writer(tx), id)
-  if order.status is not :verified {
-    fail error.conflict(
-      "The order is {order.status}, so there's nothing to end.",
-      code: "not_verified",
-    )
-  }
-
+  must_be_verified(order, "end")
   people = only else copy order.people
-  are_named = people.all(person => order.person_named(person.key) is not none)
-  error.check(are_named, "The order doesn't name all of those people.", code: "not_named")
+  must_have_names(order, people)
   if people.all(person => order.days_for(person.key).last < last_day) {
     fail error.conflict(
       "It ends before that already. To go on longer, file a new order.",
@@ -222,6 +215,31 @@ pub fn State.end(edit self, tx: Tx, id: Str, only: List<Person>?, last_day: Date
   @orders.put(id, order)
   proof routing.diverting_no_more_is_sound(old @orders, @orders, id)
   order
+}
+
+// Takes back the endings that were set for some of a verified order's names, or with none, for all
+// of them. An order that was verified since may have taken those days, and then this fails with the
+// `routing.Conflict`.
+pub fn State.restore(edit self, tx: Tx, id: Str, only: List<Person>?) -> Order {
+  saved = @order_for_another_clerk(writer(tx), id)
+  must_be_verified(saved, "restore")
+  var order = Order { ..saved, endings: Map() }
+  if only is some(people) {
+    must_have_names(saved, people)
+    order.endings = saved.endings.filter((name, _) => not people.any(person => person.key == name))
+  }
+
+  if order.endings == saved.endings { return saved }
+  if routing.conflict(without(@orders, id), order) is some(conflict) { fail conflict }
+  @orders.put(id, order)
+  order
+}
+
+// The other orders, since a verified one would overlap itself. A table's copy shares its rows.
+fn without(orders: Orders, id: Str) -> Orders {
+  var others = copy orders
+  others.remove(id)
+  others
 }
 
 // Removes the pending and withdrawn orders of an account that the postmaster has closed. It returns
@@ -257,13 +275,18 @@ fn remove_undecided(edit orders: Orders, filer: Str) {
 fn is_closed(tx: Tx, account_id: Str) -> Bool { tx.members.get(account_id)?.disabled == true }
 
 fn State.order_to_decide(self, actor: Actor, id: Str) -> Order {
+  order = @order_for_another_clerk(actor, id)
+  must_be_pending(order)
+  order
+}
+
+fn State.order_for_another_clerk(self, actor: Actor, id: Str) -> Order {
   actor.must_be_clerk()
   order = @order(actor, id)
   if order.filed_by == actor.id {
     fail error.forbidden("Another clerk has to decide on your own order.", code: "own_order")
   }
 
-  must_be_pending(order)
   order
 }
 
@@ -271,4 +294,18 @@ fn must_be_pending(order: Order) {
   if order.status is not :pending {
     fail error.conflict("The order is already {order.status}.", code: "not_pending")
   }
+}
+
+fn must_be_verified(order: Order, action: Literal) {
+  if order.status is not :verified {
+    fail error.conflict(
+      "The order is {order.status}, so there's nothing to {action}.",
+      code: "not_verified",
+    )
+  }
+}
+
+fn must_have_names(order: Order, people: [Person]) {
+  are_named = people.all(person => order.person_named(person.key) is not none)
+  error.check(are_named, "The order doesn't name all of those people.", code: "not_named")
 }

@@ -879,6 +879,176 @@ test "a name's ending is shown as set by whoever first gave it that day" with sc
   })
 }
 
+// ## Undoing an ending
+
+fn restore(by: TestClient, id: Str, people: List<Text> = []) -> Reply {
+  var body = json.object()
+  if not people.is_empty() { body = body.put("people", people) }
+  by.post("/orders/{id}/restore", body.finish())
+}
+
+fn end_all(by: TestClient, id: Str, last_day: Str) -> Reply {
+  by.post("/orders/{id}/end", json.object().put("last_day", last_day).finish())
+}
+
+fn expect_refusal(reply: Reply, status: Int, code: Str) {
+  expect reply.status() == status and reply.text_at("error") == code
+}
+
+// Expects `ended` to have just Ann's three names, each ended by her on 31 May.
+fn expect_ann_ended_in_may(order: Reply) {
+  expect ended(order, "name") == ["Ann Lee", "A. Lee", "Ann Smith"]
+  expect ended(order, "last_day").all(day => day == "2027-05-31")
+  expect ended(order, "by") == List.filled(3, account_id("ann"))
+}
+
+test "a clerk restores an order that was cancelled by mistake, for just its own days"
+    with scenarios {
+  with_server(() => {
+    (ann, cleo, sam) = (sign_up("ann"), hire("cleo", "clerk"), hire("sam", "sorter"))
+    a = file_verified(ann, cleo, json.encode(order_a()))
+    verified = ann.get("/orders/{a}").body
+    expect end_all(ann, a, "2026-05-31").status() == 200 and stays(sam, "Cy Lee", elm)
+
+    restored = restore(hire("dev", "clerk"), a)
+    expect restored.status() == 200 and restored.json_at("ended") == "[]"
+    expect restored.body == verified
+    for _ in 0..2 {
+      expect ann.get("/orders/{a}").body == verified
+      for day in ["2027-03-01", "2027-08-31"] {
+        expect route(sam, "Cy Lee", elm, day) == sent("Cy Lee", quay, [a])
+        expect route(sam, "A. Lee", elm_rd, day) == sent("Ann Lee", quay, [a])
+      }
+
+      for day in ["2027-02-28", "2027-09-01"] {
+        expect stays(sam, "Cy Lee", elm, day) and stays(sam, "A. Lee", elm_rd, day)
+      }
+
+      power_loss()
+      start([])
+    }
+  })
+}
+
+test "one person is restored, a repeat changes nothing, and they can be ended again"
+    with scenarios {
+  with_server(() => {
+    (ann, cleo, sam) = (sign_up("ann"), hire("cleo", "clerk"), hire("sam", "sorter"))
+    a = file_verified(ann, cleo, json.encode(order_a()))
+    expect end_all(ann, a, "2027-05-31").status() == 200
+    restored = restore(cleo, a, ["cy lee"])
+    expect_ann_ended_in_may(restored)
+    expect route(sam, "Cy Lee", elm, "2027-06-01") == sent("Cy Lee", quay, [a])
+    expect stays(sam, "Ann Lee", elm, "2027-06-01")
+
+    again = restore(cleo, a, ["cy lee"])
+    expect again.status() == 200 and again.body == restored.body
+    expect end_names(ann, a, "2027-07-31", ["Cy Lee"]).status() == 200
+    expect stays(sam, "Cy Lee", elm, "2027-08-01")
+  })
+}
+
+// Order A, which the clerk has ended in March for "A. Lee", and then Ann in May for herself.
+fn file_twice_ended(ann: TestClient, clerk: TestClient) -> Text {
+  a = file_verified(ann, clerk, json.encode(order_a()))
+  expect end_names(clerk, a, "2027-03-31", ["A. Lee"]).status() == 200
+  expect end_names(ann, a, "2027-05-31", ["Ann Lee"]).status() == 200
+  a
+}
+
+test "a full name comes back with the other names that ended only because it did" with scenarios {
+  with_server(() => {
+    (ann, cleo, sam) = (sign_up("ann"), hire("cleo", "clerk"), hire("sam", "sorter"))
+    a = file_twice_ended(ann, cleo)
+    restored = restore(cleo, a, ["Ann Lee"])
+    expect ended(restored, "name") == ["A. Lee"] and ended(restored, "last_day") == ["2027-03-31"]
+    expect route(sam, "Ann Smith", elm, "2027-06-01") == sent("Ann Lee", quay, [a])
+    expect stays(sam, "A. Lee", elm, "2027-06-01")
+
+    expect restore(cleo, a).json_at("ended") == "[]"
+    expect route(sam, "A. Lee", elm, "2027-06-01") == sent("Ann Lee", quay, [a])
+  })
+}
+
+test "a restored other name still stops when its full name does" with scenarios {
+  with_server(() => {
+    (ann, cleo, sam) = (sign_up("ann"), hire("cleo", "clerk"), hire("sam", "sorter"))
+    a = file_twice_ended(ann, cleo)
+    expect_ann_ended_in_may(restore(cleo, a, ["A. Lee"]))
+    expect route(sam, "A. Lee", elm, "2027-05-31") == sent("Ann Lee", quay, [a])
+    expect stays(sam, "A. Lee", elm, "2027-06-01")
+  })
+}
+
+test "a restored order joins its chain again, and the next order stays as it was" with scenarios {
+  with_server(() => {
+    (ann, cleo, sam) = (sign_up("ann"), hire("cleo", "clerk"), hire("sam", "sorter"))
+    a = file_verified(ann, cleo, json.encode(order_a()))
+    b = file_verified(ann, cleo, json.encode(Filing { people: ["Ann Lee"], from: quay, to: hill }))
+    shown = ann.get("/orders/{b}").body
+    expect end_all(ann, a, "2027-03-31").status() == 200 and restore(cleo, a).status() == 200
+    expect route(sam, "Ann Smith", elm) == sent("Ann Lee", hill, [a, b])
+    expect ann.get("/orders/{b}").body == shown
+  })
+}
+
+test "only a clerk restores an order, and only names that it has" with scenarios {
+  with_server(() => {
+    (ann, cleo) = (sign_up("ann"), hire("cleo", "clerk"))
+    a = file_verified(ann, cleo, json.encode(order_a()))
+    shown = end_all(ann, a, "2027-05-31").body
+    for other in [ann, sign_up("bo"), hire("sam", "sorter"), log_in("pat")] {
+      for id in [copy a, "nothing"] { expect_refusal(restore(other, id), 403, "not_allowed") }
+      expect ann.get("/orders/{a}").body == shown
+    }
+
+    expect restore(anonymous(), a).status() == 401 and restore(cleo, "nothing").status() == 404
+    expect_refusal(restore(cleo, a, ["Cy Lee", "Di Lee"]), 400, "not_named")
+    expect ann.get("/orders/{a}").body == shown
+    for body in [`{"people":[]}`, `{"people":null}`, `{"person":["Cy Lee"]}`, ""] {
+      expect cleo.post("/orders/{a}/restore", body).status() == 400
+      expect ann.get("/orders/{a}").body == shown
+    }
+  })
+}
+
+test "a clerk restores only a verified order, and never their own" with scenarios {
+  with_server(() => {
+    (ann, cleo, dev) = (sign_up("ann"), hire("cleo", "clerk"), hire("dev", "clerk"))
+    ids = [0; 3].map(_ => file(ann, json.encode(order_a())))
+    expect reject(cleo, ids[1]).status() == 200
+    expect ann.post("/orders/{ids[2]}/withdraw", "").status() == 200
+    for id in ids { expect_refusal(restore(cleo, id), 409, "not_verified") }
+
+    own = file_verified(cleo, dev, json.encode(order_a()))
+    expect_refusal(restore(cleo, own), 403, "own_order")
+    shown = end_all(cleo, own, "2027-05-31").body
+    expect_refusal(restore(cleo, own), 403, "own_order")
+    expect cleo.get("/orders/{own}").body == shown
+  })
+}
+
+test "restoring is refused if an order that was verified since would overlap it or close a loop"
+    with scenarios {
+  (from, to, code) = each((elm_rd, hill, "overlap"), (quay, elm_rd, "loop"))
+  with_server(() => {
+    (ann, cleo) = (sign_up("ann"), hire("cleo", "clerk"))
+    a = file_verified(ann, cleo, json.encode(order_a()))
+    shown = end_all(ann, a, "2027-05-31").body
+    since = Filing { people: ["Cy Lee"], from, to, first_day: "2027-08-31", last_day: "2027-12-31" }
+    b = file_verified(ann, cleo, json.encode(since))
+
+    refusal = restore(cleo, a)
+    expect_conflict(refusal, code, "Cy Lee", [b])
+    expect refusal.text_at("day") == "2027-08-31" and ann.get("/orders/{a}").body == shown
+
+    // The names that nothing is in the way of can come back, and the rest once it's settled.
+    expect ended(restore(cleo, a, ["Ann Lee"]), "name") == ["Cy Lee"]
+    expect end_all(ann, b, "2027-08-30").status() == 200
+    expect restore(cleo, a).json_at("ended") == "[]"
+  })
+}
+
 // ## Floods
 
 // Tries to file that many orders, one after another, and returns each reply's status.
@@ -1360,6 +1530,7 @@ fn set_up_customer(name: Str) -> Customer {
     staff: [log_in("pat"), clerk],
     staff_only: [
       "/accounts/*", "/queue", "/destination", "/orders/:id/verify", "/orders/:id/reject",
+      "/orders/:id/restore",
     ],
     leavers: [(spare, spare.new_request("POST", "/logout", ""))],
   }

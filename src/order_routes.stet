@@ -23,7 +23,10 @@ pub fn add_routes(edit router: http.Router<Text>) {
   router.write("POST /orders/:id/reject", reject)
 
   // The search for a loop has to be in the change, and grows with the chains of everyone named.
-  router.with(http.Options { cpu: 5s }, group => group.write("POST /orders/:id/verify", verify))
+  router.with(http.Options { cpu: 5s }, group => {
+    group.write("POST /orders/:id/verify", verify)
+    group.write("POST /orders/:id/restore", restore)
+  })
 }
 
 // Replies have their own type, so that a field added to the stored Order isn't sent by accident.
@@ -272,6 +275,18 @@ fn end(caller: SignedIn<Text>, request: Request, id: Str, early: EarlyEnd) -> Re
   only = early.people.map(names => names.map(name => Person(name)))
   database.write(request, caller, (state, tx) => {
     http.json_of(200, view(id, state.end(tx, id, only, early.last_day)))
+  })
+}
+
+// As for an ending, leaving `people` out means every name, and a null is refused.
+data Restoration { people: Names? }
+Restoration is Json { null_is_none = false }
+
+fn restore(caller: SignedIn<Text>, request: Request, id: Str, asked: Restoration) -> Response {
+  only = asked.people.map(names => names.map(name => Person(name)))
+  database.write(request, caller, (state, tx) => {
+    order = state.restore(tx, id, only) catch Conflict(conflict) { return explain(conflict) }
+    http.json_of(200, view(id, order))
   })
 }
 

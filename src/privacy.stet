@@ -13,6 +13,7 @@ pub type Ask =
   | verify(id: Text)
   | reject(id: Text, reason: Reason)
   | end(id: Text, only: List<Person>?, last_day: Date)
+  | restore(id: Text, only: List<Person>?)
   | erase_undecided(filer: Text)
 
 type Outcome =
@@ -34,6 +35,7 @@ fn outcome(edit state: State, tx: Tx, ask: Ask) -> Outcome {
       :verify(id) => :order(state.verify(tx, id))
       :reject(id, reason) => :order(state.reject(tx, id, reason))
       :end(id, only, last_day) => :order(state.end(tx, id, only, last_day))
+      :restore(id, only) => :order(state.restore(tx, id, only))
       :erase_undecided(filer) => {
         state.erase_undecided(tx, filer)
         :done
