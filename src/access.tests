@@ -13,6 +13,9 @@ const all_names: List<Name> = ["Ann Lee", "Cy Lee", "A. Lee", "Ann Smith"]
 // On that day, mail for `name` at any of the houses in `from` goes on as `person`'s.
 data Forward { order_id: Text, name: Name, person: Name, day: Int, from: List<Int>, to: Int }
 
+// An ending listed this other name, and cut it short after `last`.
+data Cut { order_id: Text, name: Name, last: Int }
+
 data Delivery { name: Name, at: Int, order_ids: List<Text> }
 
 // Returns none if the letter comes back to a house that it has left, or could go two ways.
@@ -41,6 +44,8 @@ type World {
   has_spellings: Bool,
   state: State = State {},
   model: List<Forward> = [],
+  ended: List<Forward> = [],  // what was verified, and has been taken out of the model
+  cuts: List<Cut> = [],
   rng: random.Rng,
 }
 
@@ -98,18 +103,53 @@ fn World.move(edit self, id: Text) {
   }
 }
 
-// Ends a random order, on one of its days or just before, for one or all of its names.
+// Ends a random order, on one of its days or just before, for one, two or all of its names.
 fn World.end(edit self) {
   way = copy (@rng.choice(@model) else return)
   last = way.day - @rng.below(2)
   is_for_all = @rng.below(2) == 0
-  only: List<Person>? = if is_for_all { none } else { some([Person(way.name)]) }
+  names: List<Name> = if @rng.below(4) == 0 { [way.name, way.person] } else { [way.name] }
+  only: List<Person>? = if is_for_all { none } else { some(names.map(name => Person(name))) }
   _ = @state.end(as_clerk(), way.order_id, only, march(1).plus_days(last - 1) else panic("a date"))
-  @model.retain(other => {
-    not (other.order_id == way.order_id
-      and (is_for_all or other.name == way.name or other.person == way.name)
-      and other.day > last)
+  lost = @model.filter(other => {
+    other.order_id == way.order_id
+      and (is_for_all or names.has(other.name) or names.has(other.person))
+      and other.day > last
   })
+
+  if not is_for_all and way.name != way.person and lost.any(other => other.name == way.name) {
+    @cuts.push(Cut { order_id: way.order_id, name: way.name, last })
+  }
+
+  @model.retain(other => not lost.has(other))
+  @ended.extend(lost)
+}
+
+// Tries to restore a random order that was ended, for some or all of its names.
+fn World.restore(edit self) {
+  id = copy (@rng.choice(@ended) else return).order_id
+  ways = (@model + @ended).filter(way => way.order_id == id)
+  is_for_all = @rng.below(3) == 0
+  var names = Set.of(ways.map(way => way.name)).keys()
+  @rng.shuffle(edit names)
+  if not is_for_all { names.truncate(1 + @rng.below(2)) }
+  only: List<Person>? = if is_for_all { none } else { some(names.map(name => Person(name))) }
+
+  cuts = @cuts.filter(cut => not (cut.order_id == id and names.has(cut.name)))
+  back = @ended.filter(way => {
+    way.order_id == id
+      and (names.has(way.person) or @model.has(Forward { ..way, name: way.person }))
+      and not cuts.any(cut => cut.order_id == id and cut.name == way.name and way.day > cut.last)
+  })
+
+  if is_sound(@model + back) {
+    _ = @state.restore(as_clerk(), id, only)
+    @model.extend(back)
+    @ended.retain(way => not back.has(way))
+    @cuts = cuts
+  } else {
+    expect @state.restore(as_clerk(), id, only) fails routing.Conflict { .. }
+  }
 }
 
 fn World.expect_same_deliveries(self) {
@@ -129,13 +169,20 @@ fn World.expect_same_deliveries(self) {
 }
 
 fn World.run(edit self) {
-  for step in 0..20 {
-    if @rng.below(5) == 0 { @end() } else { @move("{step}") }
+  for step in 0..28 {
+    match @rng.below(7) {
+      0 | 1 => @end()
+      2 => @restore()
+      else => @move("{step}")
+    }
+
     @expect_same_deliveries()
   }
 }
 
-test "just the sound orders are verified, and every letter goes where the model says" (seed: u64) {
+test "just the sound orders are verified or restored, and letters go where the model says" (
+  seed: u64,
+) {
   var world = World {
     houses: 4,
     names: all_names[..2],

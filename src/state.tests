@@ -431,3 +431,17 @@ test "a name that an upgrade makes two people's is a conflict, unless it was can
   state.orders.remove("0")
   expect state.verify(clerk, "1") fails routing.Conflict { kind: :overlap, order_ids: [], .. }
 }
+
+test "an order that was cancelled to let an upgrade through can't be restored" {
+  cys = OtherName { name: Person("A LEE"), person: "Cy Lee", position: 1 }
+  two_peoples = Order { ..spelled_order(), other_names: [ann_as("A. Lee"), cys] }
+  (order, name, kind) = each(
+    (with_old_keys(decided(two_peoples, :verified)), Text("A LEE"), routing.ConflictKind.overlap),
+    (old_move("Cy Lee", "1 Elm Road", "1 ELM ROAD"), Text("Cy Lee"), routing.ConflictKind.circle),
+  )
+
+  var state = old_state([ended_for(order, [(name, 9)])])
+  state.rekey()
+  clerk = saved_state.fake_tx("cleo", Moment.epoch(), Role.clerk.level)
+  expect state.restore(clerk, "0", none) fails routing.Conflict { kind, order_ids: [], .. }
+}
