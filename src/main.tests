@@ -1049,6 +1049,66 @@ test "restoring is refused if an order that was verified since would overlap it 
   })
 }
 
+test "a relative keeps an other name that an ending listed, even along with its full name"
+    with scenarios {
+  with_server(() => {
+    (ann, cleo, sam) = (sign_up("ann"), hire("cleo", "clerk"), hire("sam", "sorter"))
+    a = file_verified(ann, cleo, json.encode(order_a()))
+    expect end_names(ann, a, "2027-03-31", ["Ann Lee", "A. Lee"]).status() == 200
+    expect end_names(ann, a, "2027-03-31", ["Ann Smith"]).status() == 200  // which cuts nothing
+    als = Filing { people: ["A Lee"], from: elm, to: hill, first_day: "2027-04-01" }
+    g = file_verified(sign_up("al"), cleo, json.encode(als))
+
+    expect_conflict(restore(cleo, a), "overlap", "A. Lee", [g])
+    expect ended(restore(cleo, a, ["Ann Lee"]), "name") == ["A. Lee"]
+    expect_conflict(restore(cleo, a, ["A. Lee"]), "overlap", "A. Lee", [g])
+    expect route(sam, "A. Lee", elm) == sent("A Lee", hill, [g])
+  })
+}
+
+test "an other name that's restored before its full name comes back with it" with scenarios {
+  with_server(() => {
+    (ann, cleo) = (sign_up("ann"), hire("cleo", "clerk"))
+    a = file_twice_ended(ann, cleo)
+    shown = end_names(ann, a, "2027-03-15", ["Ann Lee"]).body
+    expect restore(cleo, a, ["A. Lee"]).body == shown
+    expect restore(cleo, a, ["Ann Lee"]).json_at("ended") == "[]"
+  })
+}
+
+test "when the sides of a circle are restored and verified at once, one is refused" with scenarios {
+  with_server(() => {
+    ann = sign_up("ann")
+    clerks = ["cleo", "dev", "eli"].map(name => hire(name, "clerk"))
+    ids = [order_d(), order_e(), order_h()].map(order => file(ann, json.encode(order)))
+    for id in ids[..2] {
+      expect verify(clerks[0], id).status() == 200
+        and end_all(ann, id, "2026-05-31").status() == 200
+    }
+
+    statuses = simulate(only: [], () => tasks.map_index(3, i => match i {
+      2 => verify(clerks[i], ids[i]).status()
+      else => restore(clerks[i], ids[i]).status()
+    }))
+
+    expect statuses.sorted() == [200, 200, 409]
+  })
+}
+
+test "when names are restored and ended at once, none of the changes is lost" with scenarios {
+  with_server(() => {
+    (ann, cleo, dev) = (sign_up("ann"), hire("cleo", "clerk"), hire("dev", "clerk"))
+    a = file_twice_ended(ann, cleo)
+    statuses = simulate(only: [], () => tasks.map_index(3, i => match i {
+      0 => restore(cleo, a, ["Ann Lee"]).status()
+      1 => restore(dev, a, ["A. Lee"]).status()
+      else => end_names(ann, a, "2027-07-31", ["Cy Lee"]).status()
+    }))
+
+    expect statuses == [200, 200, 200] and ended(ann.get("/orders/{a}"), "name") == ["Cy Lee"]
+  })
+}
+
 // ## Floods
 
 // Tries to file that many orders, one after another, and returns each reply's status.
@@ -1322,6 +1382,26 @@ test "whatever fails, an acknowledged decision or ending is kept, and lookups fo
   })
 }
 
+test "whatever fails, an acknowledged restoring is kept, and a retry doesn't undo a later ending"
+    with scenarios {
+  with_server(() => {
+    (ann, cleo) = (sign_up("ann"), hire("cleo", "clerk"))
+    id = file_verified(ann, cleo, move(["Ann Lee"], 1, 2))
+    expect end(ann, id, 9).status() == 200
+
+    once = cleo.with_header("idempotency-key", "k")
+    reply = simulate(() => restore(once, id))
+    power_loss()
+    start([])
+    if reply.end is :status(200) { expect ann.get("/orders/{id}").body == reply.body }
+
+    retry = restore(once, id)
+    expect retry.status() == 200 and delivered(cleo, "Ann Lee", 1, 20) == 2
+    expect end(ann, id, 15).status() == 200
+    expect restore(once, id).body == retry.body and delivered(cleo, "Ann Lee", 1, 20) == 1
+  })
+}
+
 test "the server starts on a full disk, and still answers sorters" with scenarios {
   with_server(() => {
     (ann, cleo) = (sign_up("ann"), hire("cleo", "clerk"))
@@ -1420,6 +1500,14 @@ test "after an upgrade, an ending for one person still leaves the others forward
 test "after an upgrade, a cancelled order still diverts nothing" with scenarios {
   with_upgraded_server([ended_for_ann(["Ann Lee"], day_in_2027(2, 28))], () => {
     expect delivered(hire("sam", "sorter"), "Ann Lee", 1, 1) == 1
+  })
+}
+
+test "an order that was ended before an upgrade can be restored" with scenarios {
+  with_upgraded_server([ended_for_ann(["Ann Lee", "Cy Lee"], day_in_2027(2, 28))], () => {
+    cleo = hire("cleo", "clerk")
+    expect restore(cleo, "0", ["ANN LEE"]).json_at("ended") == "[]"
+    expect delivered(cleo, "Ann Lee", 1, 1) == 2
   })
 }
 
@@ -1548,10 +1636,11 @@ test "no sequence of requests breaks a rule" (seed: request_search.Seed) with sc
 // ## Privacy
 
 // What becomes of an order.
-type Fate = pending | verified | rejected | withdrawn | ended | ended_for_one
+type Fate = pending | verified | rejected | withdrawn | ended | ended_for_one | restored
 
 fn meet(fate: Fate, filer: TestClient, clerk: TestClient, id: Str) -> Reply {
-  if fate is :ended | :ended_for_one { expect verify(clerk, id).status() == 200 }
+  if fate is :ended | :ended_for_one | :restored { expect verify(clerk, id).status() == 200 }
+  if fate is :restored { expect end(filer, id, 15).status() == 200 }
   reply = match fate {
     :pending => filer.get("/orders/{id}")
     :verified => verify(clerk, id)
@@ -1559,6 +1648,7 @@ fn meet(fate: Fate, filer: TestClient, clerk: TestClient, id: Str) -> Reply {
     :withdrawn => filer.post("/orders/{id}/withdraw", "")
     :ended => end(filer, id, 15)
     :ended_for_one => end(clerk, id, 15, ["Ann Lee"])
+    :restored => restore(clerk, id)
   }
 
   expect reply.status() == 200
@@ -1577,7 +1667,7 @@ test "no other resident can tell that Ann is moving, whatever becomes of her ord
 
     // Bo has come by the order's id, and tries names that it does and doesn't have.
     id = secret.text_at("id")
-    _ = [bo.post("/orders/{id}/withdraw", ""), verify(bo, id), reject(bo, id)]
+    _ = [bo.post("/orders/{id}/withdraw", ""), verify(bo, id), reject(bo, id), restore(bo, id)]
     _ = [
       end(bo, id, 12),
       end(bo, id, 25),
