@@ -24,6 +24,14 @@ fn file(resident: web.Client, from: Int, to: Int, people: Size) -> Text {
   filed.id
 }
 
+// Restores all 50 of an order's names, escaped likewise, and returns the reply's status.
+fn restore_by_name(clerk: web.Client, id: Str) -> Int {
+  names = json.object().put("people", List.filled_by(50, i => longest(i, 200))).finish()
+  request = web.Request { method: "POST", body: :json(names.replace("\u{20bb7}", `\ud842\udfb7`)) }
+  :response(reply) = clerk.send("/orders/{id}/restore", request) else panic("there was no reply")
+  reply.status
+}
+
 fn look_up(clerk: web.Client) -> Destination {
   (name, at) = (longest(49, 200), Address { ..house(0), street: other_street(0, 9) })
   clerk.get_json<Destination>(
@@ -67,6 +75,14 @@ fn main() {
   _ = ann.post_json<Order>("/orders/{ids[most_orders - 2]}/end", `{"last_day":"1999-12-31"}`)
   _ = clerk.post_json<Order>("/orders/{closing}/verify", `{}`)
   if look_up(clerk).deliver_to != house(most_orders - 2) { panic("the order didn't end") }
+
+  // Restoring it would close the ring. An order in the middle is restored for each of 50 people.
+  if restore_by_name(clerk, ids[most_orders - 2]) != 409 { panic("the ring was restored") }
+  middle = ids[most_orders / 2 - 1]
+  _ = ann.post_json<Order>("/orders/{middle}/end", `{"last_day":"1999-12-31"}`)
+  if restore_by_name(clerk, middle) != 200 or look_up(clerk).deliver_to != house(most_orders - 2) {
+    panic("the order wasn't restored")
+  }
 
   // Another order leaves the address that this one leads to, so it's checked back along the chain.
   (_, bo) = enter("/join", "bo")
