@@ -221,6 +221,36 @@ pub fn State.end(edit self, tx: Tx, id: Str, only: List<Person>?, last_day: Date
 // of them. An order that was verified since may have taken those days, and then this fails with the
 // `routing.Conflict`.
 pub fn State.restore(edit self, tx: Tx, id: Str, only: List<Person>?) -> Order {
+  claim if succeeds {
+    (old @orders).row(id) is some(was)
+      and may_restore_for(tx, was, only)
+      and is_restored(result, was, only)
+  }
+
+  claim if succeeds { stores_only(old @orders, @orders, id, result) }
+
+  // No name loses a day, and none runs outside the days that were verified.
+  claim if succeeds and (old @orders).row(id) is some(was) {
+    every name: Text, day: Date {
+      (if routing.covers(was, name, day) { routing.covers(result, name, day) })
+        and (if routing.covers(result, name, day) { was.days.first <= day <= was.days.last })
+    }
+  }
+
+  // Whoever may restore it is refused only for a real conflict, and nobody else hears of one.
+  claim if fails error.Error(_) {
+    not (@orders.row(id) is some(was) and may_restore_for(tx, was, only))
+  }
+
+  claim if fails routing.Conflict(found) {
+    @orders.row(id) is some(was) and may_restore_for(tx, was, only) and any order: Order {
+      is_restored(order, was, only) and routing.is_real(without(@orders, id), order, found)
+    }
+  }
+
+  claim if fails { identical(self, old self) }
+  claim if routing.is_sound(old @orders) { routing.is_sound(@orders) }
+
   saved = @order_for_another_clerk(writer(tx), id)
   must_be_verified(saved, "restore")
   var order = Order { ..saved, endings: Map() }
@@ -230,13 +260,18 @@ pub fn State.restore(edit self, tx: Tx, id: Str, only: List<Person>?) -> Order {
   }
 
   if order.endings == saved.endings { return saved }
-  if routing.conflict(without(@orders, id), order) is some(conflict) { fail conflict }
+  others = without(@orders, id)
+  if routing.conflict(others, order) is some(conflict) { fail conflict }
   @orders.put(id, order)
+  proof routing.diverting_no_more_is_sound(old @orders, others, id)
+  proof routing.verifying_is_sound(others, @orders, id, order)
   order
 }
 
 // The other orders, since a verified one would overlap itself. A table's copy shares its rows.
 fn without(orders: Orders, id: Str) -> Orders {
+  claim result.differs_only_at(orders, id) and result.row(id) is none
+
   var others = copy orders
   others.remove(id)
   others

@@ -36,6 +36,29 @@ spec fn is_ended_by(only: List<Person>?, order: Order, name: Text) -> Bool {
   }
 }
 
+// Whether this change is made by a clerk, and the order is someone else's, is verified and has each
+// name in `only`.
+spec fn may_restore_for(tx: Tx, order: Order, only: List<Person>?) -> Bool {
+  tx.role == Role.clerk.level
+    and order.filed_by != tx.user_id
+    and order.status is :verified
+    and if only is some(asked) {
+      every named in asked { routing.full_name(order, named.key) is not none }
+    }
+}
+
+// Whether `order` is `was` without the endings that were set for the very names in the list. No
+// list means every name.
+spec fn is_restored(order: Order, was: Order, only: List<Person>?) -> Bool {
+  identical(order, Order { ..was, endings: order.endings }) and every name: Text {
+    if only is some(asked) and (every named in asked { named.key != name }) {
+      order.endings.get(name) == was.endings.get(name)
+    } else {
+      order.endings.get(name) is none
+    }
+  }
+}
+
 // Whether `after` has `order` under this id, and is otherwise the same as `before`.
 spec fn stores_only(before: Orders, after: Orders, id: Text, order: Order) -> Bool {
   after.differs_only_at(before, id) and identical(after.row(id), some(order))

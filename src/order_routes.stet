@@ -264,12 +264,7 @@ EarlyEnd is Json { null_is_none = false }
 
 fn end(caller: SignedIn<Text>, request: Request, id: Str, early: EarlyEnd) -> Response {
   claim before State.end(_, _, ended_id, people, last_day) {
-    ended_id == id and last_day == early.last_day and match (people, early.people) {
-      (none, none) => true
-      (some(asked), some(names)) => asked.size == names.size
-        and every at, name in names { asked[at] == Person(name) }
-      else => false
-    }
+    ended_id == id and last_day == early.last_day and are_as_sent(people, early.people)
   }
 
   only = early.people.map(names => names.map(name => Person(name)))
@@ -278,11 +273,25 @@ fn end(caller: SignedIn<Text>, request: Request, id: Str, early: EarlyEnd) -> Re
   })
 }
 
+// Whether those are just the names that were sent, or there's no list of either.
+spec fn are_as_sent(people: List<Person>?, sent: Names?) -> Bool {
+  match (people, sent) {
+    (none, none) => true
+    (some(asked), some(names)) => asked.size == names.size
+      and every at, name in names { asked[at] == Person(name) }
+    else => false
+  }
+}
+
 // As for an ending, leaving `people` out means every name, and a null is refused.
 data Restoration { people: Names? }
 Restoration is Json { null_is_none = false }
 
 fn restore(caller: SignedIn<Text>, request: Request, id: Str, asked: Restoration) -> Response {
+  claim before State.restore(_, _, restored_id, people) {
+    restored_id == id and are_as_sent(people, asked.people)
+  }
+
   only = asked.people.map(names => names.map(name => Person(name)))
   database.write(request, caller, (state, tx) => {
     order = state.restore(tx, id, only) catch Conflict(conflict) { return explain(conflict) }
