@@ -35,6 +35,7 @@ call GET '/destination?name=A+LEE&street=1+Elm+Rd&postcode=AB12CD&day=2027-04-01
 # {"name":"Ann Lee","deliver_to":{"street":"Flat 2, 9 Quay Street","postcode":"EF3 4GH"},"redirected":true,"orders":["…"]}
 
 call POST /orders/$order/end $ann '{"last_day": "2027-05-31"}'
+call POST /orders/$order/restore $cleo '{}'
 ```
 
 **Upgrading.** Take a backup first. If a release changes which spellings count as the same, its first
@@ -55,6 +56,7 @@ an order has any.
 | `GET /orders/:id` | its filer, a clerk | Shows one |
 | `POST /orders/:id/withdraw` | its filer | Withdraws a pending order |
 | `POST /orders/:id/end` | its filer, a clerk | Ends a verified order after `last_day`, for everyone or just for the names in `people` |
+| `POST /orders/:id/restore` | a clerk who didn't file it | Undoes a verified order's ending, for every name or just those in `people` |
 | `GET /queue` | a clerk | Lists the pending orders, oldest first |
 | `POST /orders/:id/verify` | a clerk who didn't file it | Verifies a pending order |
 | `POST /orders/:id/reject` | a clerk who didn't file it | Rejects one, with a `reason` |
@@ -94,9 +96,9 @@ the full name as the last order used writes it, or the name as asked if no order
 **Clerks: reject an order if one of its names also fits someone who stays.** "A. Lee" would take Al
 Lee's mail along with Ann's, and the service can't know that he lives there.
 
-**Conflicts.** Verifying gets 409, and the order stays pending, if on any day:
+**Conflicts.** Verifying or restoring gets 409, and the order stays as it was, if on any day:
 
-- it and a verified order would take the same name from the same address (`overlap`), or
+- it and another verified order would take the same name from the same address (`overlap`), or
 - a letter would come back, under any name, to an address that it has left (`loop`). It has left every
   spelling of the old address of each order that took it.
 
@@ -107,6 +109,22 @@ unnoticed, as when mail goes to "2 Oak Rd" and the order back has only "2 Oak Ro
 **Ending.** A full name in `people` ends that person under all of their names. An other name ends only
 itself, so a relative who stayed can get "A. Lee" back. A street can't be ended by itself. An order's
 `ended` lists each name whose last day is now before the order's, full names first.
+
+**Restoring** lets the full or other names in `people` run to the order's own `last_day` again, and the
+body `{}` means every name. The order can then be ended again.
+
+- A full name comes back with the other names that ended only because it did.
+- An other name that an ending listed, and cut short, keeps that day unless it's being restored too.
+- A restored other name still stops when its full name does.
+- A name that hasn't been ended is left as it is.
+
+It gets 403 `not_allowed` for anyone but a clerk, 403 `own_order` for the clerk's own, 409 `not_verified`
+for an order that isn't verified, and 400 `not_named` for a name that the order doesn't have. If an order
+that was verified since the ending is in conflict, no name is restored. End that order first, or list
+just the names that can come back.
+
+**Clerks: read `ended` before restoring with `{}`.** That also takes back an "A. Lee" that was ended for a
+relative who stayed. Listing the full names doesn't.
 
 **Undecided orders** are those that are pending or withdrawn. A resident who has 10 or more gets 409
 `too_many_undecided` on filing. A clerk's decision frees a place, and withdrawing doesn't. Staff are
@@ -153,7 +171,8 @@ person or address if they're reduced to the same key.
   keys are those of the names and addresses that are stored beside them.
 - An order leaves pending at most once, when its filer withdraws it or another account that's a
   clerk decides. Its terms never change, except that its filer or a clerk may make a verified order
-  end sooner. Nobody records a decision or an ending in another's name.
+  end sooner, and only a clerk who didn't file it may take an ending back. Nobody records a decision
+  or an ending in another's name.
 - No resident's filing leaves them with more than 10 undecided orders.
 - An order that a clerk has decided is never removed. An undecided one is removed only by the
   postmaster, and only if its filer's account is closed.
@@ -179,16 +198,20 @@ the first are also checked on every change. The first covers an upgrade's new ke
 - Ending an order takes just the days after `last_day`, from just the names asked for and the other
   names of the people asked for. It's refused only to someone who may not end it, or if the order isn't
   verified, doesn't have one of those names, or already ends earlier for them all.
-- Verifying, rejecting, withdrawing and ending change no other order, and nothing else in that one.
+- Restoring takes back the endings that were set for the names asked for, and no others. No name loses a
+  day, or runs outside the days that were verified. It's refused only to someone who may not restore it,
+  or if the order isn't verified, doesn't have one of those names, or would have a real conflict.
+- Verifying, rejecting, withdrawing, ending and restoring change no other order, and nothing else in
+  that one.
 - Erasing a closed account's orders takes all of its undecided ones, and changes no other order. Every
   letter has the same chain afterwards, on every day.
 - An upgrade that finishes leaves every order with today's keys.
 - An order is shown to its filer and the clerks alone. Someone's own list has only their orders, and
   the queue has only pending ones and is only for clerks.
-- When a resident or the postmaster reads, withdraws, ends or tries to decide an order, asks for the
-  queue or a destination, or erases an account's orders, neither the answer nor the refusal depends
-  on anyone else's orders. That goes for a sorter too, but for a destination. It says nothing of how
-  long a reply takes.
+- When a resident or the postmaster reads, withdraws, ends or tries to decide or restore an order, asks
+  for the queue or a destination, or erases an account's orders, neither the answer nor the refusal
+  depends on anyone else's orders. That goes for a sorter too, but for a destination. It says nothing
+  of how long a reply takes.
 
 ## What's only tested
 
@@ -197,22 +220,26 @@ the first are also checked on every change. The first covers an upgrade's new ke
 - That the server upgrades older keys as it starts, unless that would put orders in conflict.
 - That requests are parsed and replies written correctly, and that each route calls the right
   function on the stored data and saves its change. That it passes on the request's values is proved
-  only for a lookup and an ending. Verifying, ending and lookups are compared with a plain model too.
-- Which code a refused filing gets, what `ended` lists, and that the largest order fits in a request.
+  only for a lookup, an ending and restoring. Those and verifying are compared with a plain model too.
+- Which code a refused filing or restoring gets, what `ended` lists, and that the largest order fits in
+  a request.
+- That an other name has an ending of its own just if an ending listed it and cut it short, which is
+  what keeps it from coming back with its full name.
 - That orders saved before other names and streets keep their answers.
 - That a list leaves out no order, and is oldest first.
 - That no whole reply, including a list, its cursor and a new order, tells another resident that
-  someone has an order, whether it's pending, verified, rejected, withdrawn or ended.
+  someone has an order, whether it's pending, verified, rejected, withdrawn, ended or restored.
 - That only the postmaster appoints staff, and that dismissed staff lose their rights.
 - That only the postmaster closes an account, only a resident's, and for good. That it shuts the account
   out, erases that account's orders in the same change, and gives their room back on a full store.
 - Which names may join, and how often one network address may.
-- That acknowledged orders, decisions, withdrawals, endings and closings survive crashes and disk
-  faults, and that several people can act at once.
+- That acknowledged orders, decisions, withdrawals, endings, restorings and closings survive crashes and
+  disk faults, and that several people can act at once.
 - That the searches finish, and in good time. With a chain of 999 moves, a lookup takes about 3 ms,
   and verifying for 50 people about 100 ms, or 250 ms if every name and address is as long as it can
   be. That's up to 1.5 s if the chain leads into the order, and each move has 10 other streets. It
   takes about 3.5 s if those people have 1,000 one-day orders before or after it, and other writes wait.
+  Restoring makes the same search as verifying, and takes about as long.
 
 The limit of 1,000 orders for an account is checked on every change. The limits on a name, an address
 and a reason are checked as they're read.
