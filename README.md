@@ -123,8 +123,9 @@ for an order that isn't verified, and 400 `not_named` for a name that the order 
 that was verified since the ending is in conflict, no name is restored. End that order first, or list
 just the names that can come back.
 
-**Clerks: read `ended` before restoring with `{}`.** That also takes back an "A. Lee" that was ended for a
-relative who stayed. Listing the full names doesn't.
+**Clerks: ask who has stayed or moved back before restoring.** `ended` shows only each name's earliest
+last day, so a mistaken ending can hide one that was meant. `{}` takes back both, even for an "A. Lee" that
+was cut short for a relative who stayed. To avoid that, list just the full names of those still away.
 
 **Undecided orders** are those that are pending or withdrawn. A resident who has 10 or more gets 409
 `too_many_undecided` on filing. A clerk's decision frees a place, and withdrawing doesn't. Staff are
@@ -157,14 +158,20 @@ To clear a flood:
 
 ## What's proved
 
-The proofs trust the store and sign-in, and are about calls that finish. Two spellings are the same
-person or address if they're reduced to the same key.
+The proofs trust the store and sign-in. Two gaps apply to all of the rules below:
+
+- Names and addresses are compared by their *key*, which is the spelling with case, spacing and the like
+  taken out. That the right spellings share a key is only tested. To the proofs, "2 Oak Rd" and
+  "2 Oak Road" are different addresses.
+- A request that a rule allows can still be refused by a limit, such as full memory or disk, an
+  account's 1,000 orders, or the 5 seconds allowed for verifying or restoring.
 
 **For every route,** including one that's added later:
 
-- On no date does a letter have two ways to go, or come back to any spelling of an address that it
-  has left, however it's addressed. One that an order takes under a stated spelling has the same
-  chain as one with that person's full name and the order's old address.
+- On no date does a letter have two ways to go. Nor does it come back, under any name, to the old
+  address or an other street of an order that took it.
+- A letter that an order takes under an other name or street goes the same way as one with that
+  person's full name and the order's old address.
 - A new order is pending and belongs to its filer. It has at least one person, at most 50 names and at
   most 10 other streets. Its names all differ, and so do its addresses. Each other name is for one of
   its people, each other street is in the old postcode, and its last day isn't before its first. Its
@@ -180,8 +187,8 @@ person or address if they're reduced to the same key.
   status and decision, and whose each other name is. It keeps the last day that was set for each name,
   or the earliest where names merge, and who set it. No account's request can change a key.
 
-These proofs are about changes, so they take it that the saved data came from this service. All but
-the first are also checked on every change. The first covers an upgrade's new keys too.
+These proofs are about changes, so they take it that the saved data came from this service. The two
+rules about letters hold after an upgrade too. The rest are also checked on every change.
 
 **For the functions that today's routes call:**
 
@@ -198,9 +205,10 @@ the first are also checked on every change. The first covers an upgrade's new ke
 - Ending an order takes just the days after `last_day`, from just the names asked for and the other
   names of the people asked for. It's refused only to someone who may not end it, or if the order isn't
   verified, doesn't have one of those names, or already ends earlier for them all.
-- Restoring takes back the endings that were set for the names asked for, and no others. No name loses a
-  day, or runs outside the days that were verified. It's refused only to someone who may not restore it,
-  or if the order isn't verified, doesn't have one of those names, or would have a real conflict.
+- Restoring takes back the endings that the order holds for the names asked for, and no others. Which
+  other names come back with their full name is only tested. No name loses a day, or runs outside the
+  days that were verified. It's refused only to someone who may not restore it, or if the order isn't
+  verified, doesn't have one of those names, or would have a real conflict.
 - Verifying, rejecting, withdrawing, ending and restoring change no other order, and nothing else in
   that one.
 - Erasing a closed account's orders takes all of its undecided ones, and changes no other order. Every
@@ -208,10 +216,8 @@ the first are also checked on every change. The first covers an upgrade's new ke
 - An upgrade that finishes leaves every order with today's keys.
 - An order is shown to its filer and the clerks alone. Someone's own list has only their orders, and
   the queue has only pending ones and is only for clerks.
-- When a resident or the postmaster reads, withdraws, ends or tries to decide or restore an order, asks
-  for the queue or a destination, or erases an account's orders, neither the answer nor the refusal
-  depends on anyone else's orders. That goes for a sorter too, but for a destination. It says nothing
-  of how long a reply takes.
+- No answer or refusal depends on anyone else's orders, unless it's to a clerk or to a sorter's lookup.
+  For filing and for someone's own list, that's only tested. How long a reply takes isn't covered.
 
 ## What's only tested
 
