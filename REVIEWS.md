@@ -61,3 +61,65 @@ All of it was on the built server.
   That's the store's way of starting.
 
 Upgrades from older keys were read, but not run.
+
+## 2027-01-06, at 9c4a20a
+
+This one looked where the last didn't: upgrades, accounts, and a full disk or memory. It found one small
+bug, and no lost data or wrong chain. Orders below run from 2027-03-01 to 2027-08-31, in one postcode.
+
+### Bug: a refused upgrade names only its first 11 conflicts
+
+- **Input.** On the first release (d27e0b1), for each of "Ann 0" to "Ann 11", verify an order from
+  1 Elm Road to "P.O. Box 5", and one back from "PO Box 5". Start today's release on that data.
+- **Right answer.** It stops, and logs the orders of all 12 loops. README.md says that it "logs their ids",
+  so that a clerk can "end one order of each conflict".
+- **What it did.** It stopped, but its one line named 11 loops, and broke off in the middle of an id with
+  `...`. It gave no count. Once those 11 were ended, the upgrade failed again. With 30 loops it failed three
+  times, naming 11, 11 and 8, and with 200 it also named just 11. Each round means stopping the service and
+  going back to the last release. No order was changed or lost.
+
+Only data with older keys is affected, so the mend of the last review's bug would bring it into play.
+
+### For the owner to decide
+
+Each of these was seen.
+
+1. **A refused upgrade names one conflict for each order.** Ann and Cy each have an order from "PO Box 5",
+   and then share one from "P.O. Box 5". Only Ann's conflict is logged. Ending her own order, as README.md
+   allows, makes the next try fail on Cy's. Should both be logged?
+2. **A leaked postmaster's password works for good.** No route changes a password. After a restart with a
+   new `POSTMASTER_PASSWORD`, the old one logs in and the new one doesn't, with no warning. A new
+   `POSTMASTER_NAME` makes a second postmaster, who gets 403 on dismissing the first and 409 on closing that
+   account. A postmaster can appoint clerks, who read every order. Should there be a way to shut one out?
+3. **`people` is ignored where it isn't expected.** Verifying an order for X and Y with the body
+   `{"people": ["X"]}` gets 200, and verifies it for both. Withdrawing does the same, and
+   `/end?people=X` ends everyone. Since ending and restoring take that body, should these get 400?
+4. **Greek in capitals isn't forwarded.** An order for "Γιώργος Παπάς" doesn't take "ΓΙΩΡΓΟΣ ΠΑΠΑΣ", though
+   Greek drops its accents in capitals. That follows "accents count". Nor does `Robert “Bob” Lee` match
+   `Robert "Bob" Lee`, or the Hebrew U+05F4 match `"`. Should they, as apostrophes do?
+5. **An invisible mark of direction gets a puzzling 400.** Pasted Hebrew or Arabic often has U+200F or
+   U+200E. Filing or looking up such a name is told that it "must be a line of up to 200 characters, with a
+   letter or digit", which it seems to be. The code means to refuse it, but NOTES.md says only that an
+   invisible character doesn't count.
+6. **On full memory, a clerk's ending can get 507,** while verifying still gets 200. So during a flood a
+   clerk can divert mail and be unable to stop it. README.md says that it's residents who get 507.
+7. **One resident can take half of the memory, with nothing in the queue.** Sending the same ending of a
+   verified order with 50 names 100,000 times, each with a new `Idempotency-Key`, took 90 s and left 245 of
+   512 MB in use. Others were still served, and closing the account worked. README.md's flood figures leave
+   this out.
+8. **A token may not last its 30 days.** An account keeps 20, and further logins end the least recently used.
+
+### What was tried
+
+All of it was on built servers, including three earlier releases (d27e0b1, 7afc884 and 25ed2aa).
+
+- Upgrading the first release's data, with endings and the account "josé". Going back after a refused
+  upgrade works, and after a finished one it's refused, as it is once an order has other names.
+- Upgrading 40,000 orders, which took 6 s. Killing it at 12 points, or running out of memory, did no harm.
+  It needed more than 128 MB, though the old release had served them in 60 MB.
+- Restoring orders that earlier releases ended, including one that was ended to let an upgrade through.
+- The postmaster giving up their own role, retry keys on joining and logging in, and wrong passwords.
+- 40 races of closing an account with its filings, a verifying and an appointment.
+- Paging through a queue of 250 large orders while verifying them, and 1,000 endings of 50 long names.
+- A data file that can't grow, and a data folder that's linked, copied or replaced while in use, or opened
+  by a second server. Writes that couldn't be kept were refused.
