@@ -1066,6 +1066,60 @@ test "a relative keeps an other name that an ending listed, even along with its 
   })
 }
 
+// Ann and Cy's move from Elm to Quay, whose one other name is "A. Lee".
+fn lees_order() -> Text {
+  json.encode(Filing {
+    ..order_a(),
+    other_names: aliases("Ann Lee", ["A. Lee"]),
+    other_streets: none,
+  })
+}
+
+test "a relative keeps an other name that was ended on the day when its full name stops"
+    with scenarios {
+  with_server(() => {
+    (ann, cleo) = (sign_up("ann"), hire("cleo", "clerk"))
+    (anns, cleos) = (account_id("ann"), account_id("cleo"))
+    a = file_verified(ann, cleo, lees_order())
+    expect end_all(ann, a, "2027-03-31").status() == 200
+    order = end_names(cleo, a, "2027-03-31", ["A. Lee"])
+    expect ended(order, "last_day") == ["2027-03-31", "2027-03-31", "2027-03-31"]
+
+    restored = restore(cleo, a, ["Ann Lee"])
+    for _ in 0..2 {
+      expect route(cleo, "Ann Lee", elm) == sent("Ann Lee", quay, [a])
+      expect stays(cleo, "A. Lee", elm)
+      power_loss()
+      start([])
+    }
+
+    expect ended(order, "by") == [anns, anns, cleos]
+    expect ended(restored, "name") == ["Cy Lee", "A. Lee"]
+      and ended(restored, "by") == [anns, cleos]
+    expect ended(restored, "last_day") == ["2027-03-31", "2027-03-31"]
+  })
+}
+
+test "an other name gets a day of its own, though its full name stops earlier" with scenarios {
+  with_server(() => {
+    (ann, cleo) = (sign_up("ann"), hire("cleo", "clerk"))
+    a = file_verified(ann, cleo, lees_order())
+    cancelled = end_all(ann, a, "2026-05-31")
+    expect ended(cancelled, "by") == List.filled(3, account_id("ann"))
+    als = Filing { people: ["A. Lee"], from: elm, to: hill, first_day: "2027-04-01" }
+    g = file_verified(sign_up("al"), cleo, json.encode(als))
+
+    expect end_names(cleo, a, "2027-03-31", ["A. Lee"]).body == cancelled.body
+    expect_refusal(end_names(cleo, a, "2027-04-30", ["A. Lee"]), 409, "ends_earlier")
+
+    restored = restore(cleo, a, ["Ann Lee", "Cy Lee"])
+    expect ended(restored, "name") == ["A. Lee"] and ended(restored, "last_day") == ["2027-03-31"]
+    expect ended(restored, "by") == [account_id("cleo")]
+    expect route(cleo, "A. Lee", elm, "2027-03-31") == sent("Ann Lee", quay, [a])
+    expect route(cleo, "A. Lee", elm) == sent("A. Lee", hill, [g])
+  })
+}
+
 test "an other name that's restored before its full name comes back with it" with scenarios {
   with_server(() => {
     (ann, cleo) = (sign_up("ann"), hire("cleo", "clerk"))
