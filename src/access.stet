@@ -197,6 +197,22 @@ pub fn State.end(edit self, tx: Tx, id: Str, only: List<Person>?, last_day: Date
     }
   }
 
+  // A name that's listed stops by itself, so it stays ended whichever others are restored.
+  claim if succeeds and (old only) is some(asked) {
+    every named in asked, day: Date {
+      if day > last_day { not routing.runs(result, named.key, day) }
+    }
+  }
+
+  // A name's own ending changes only if it's asked for, and the new day is earlier.
+  claim if succeeds and (old @orders).row(id) is some(was) {
+    every name: Text {
+      if not is_cut_short(old only, was, name, last_day) {
+        result.endings.get(name) == was.endings.get(name)
+      }
+    }
+  }
+
   claim if routing.is_sound(old @orders) { routing.is_sound(@orders) }
 
   var order = @order(writer(tx), id)

@@ -13,7 +13,7 @@ const all_names: List<Name> = ["Ann Lee", "Cy Lee", "A. Lee", "Ann Smith"]
 // On that day, mail for `name` at any of the houses in `from` goes on as `person`'s.
 data Forward { order_id: Text, name: Name, person: Name, day: Int, from: List<Int>, to: Int }
 
-// An ending listed this other name, and cut it short after `last`.
+// An ending was for this very name, and gave it `last` as its own day.
 data Cut { order_id: Text, name: Name, last: Int }
 
 data Delivery { name: Name, at: Int, order_ids: List<Text> }
@@ -103,23 +103,40 @@ fn World.move(edit self, id: Text) {
   }
 }
 
-// Ends a random order, on one of its days or just before, for one, two or all of its names.
+// Tries to end a random order, on one of its days or just before, for one, two or all of its names.
+// They may have stopped by then already.
 fn World.end(edit self) {
-  way = copy (@rng.choice(@model) else return)
+  ways = @model + @ended
+  way = copy (@rng.choice(ways) else return)
   last = way.day - @rng.below(2)
+  last_day = march(1).plus_days(last - 1) else panic("a date")
   is_for_all = @rng.below(2) == 0
-  names: List<Name> = if @rng.below(4) == 0 { [way.name, way.person] } else { [way.name] }
+  names: List<Name> = if is_for_all {
+    ways.filter(other => other.order_id == way.order_id).map(other => other.person)
+  } else if @rng.below(4) == 0 {
+    [way.name, way.person]
+  } else {
+    [way.name]
+  }
+
   only: List<Person>? = if is_for_all { none } else { some(names.map(name => Person(name))) }
-  _ = @state.end(as_clerk(), way.order_id, only, march(1).plus_days(last - 1) else panic("a date"))
+  earlier = @cuts.filter(cut => cut.order_id == way.order_id and cut.last < last)
+  if names.all(name => earlier.any(cut => cut.name == name)) {
+    expect @state.end(as_clerk(), way.order_id, only, last_day) fails error.Error {
+      status: 409,
+      ..,
+    }
+
+    return
+  }
+
+  _ = @state.end(as_clerk(), way.order_id, only, last_day)
+  for name in names { @cuts.push(Cut { order_id: way.order_id, name, last }) }
   lost = @model.filter(other => {
     other.order_id == way.order_id
-      and (is_for_all or names.has(other.name) or names.has(other.person))
+      and (names.has(other.name) or names.has(other.person))
       and other.day > last
   })
-
-  if not is_for_all and way.name != way.person and lost.any(other => other.name == way.name) {
-    @cuts.push(Cut { order_id: way.order_id, name: way.name, last })
-  }
 
   @model.retain(other => not lost.has(other))
   @ended.extend(lost)

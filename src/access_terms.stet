@@ -13,7 +13,7 @@ spec fn may_decide(tx: Tx, order: Order) -> Bool {
 }
 
 // Whether this change may end the order after `last_day`. It has to have each name in `only`, and
-// run at least that long for one of those that are asked for.
+// run at least that long. One of the names that are asked for must have no earlier day of its own.
 spec fn may_end_for(tx: Tx, order: Order, only: List<Person>?, last_day: Date) -> Bool {
   asked = only else order.people
   (order.filed_by == tx.user_id or tx.role == Role.clerk.level)
@@ -21,10 +21,17 @@ spec fn may_end_for(tx: Tx, order: Order, only: List<Person>?, last_day: Date) -
     and (every named in asked { routing.full_name(order, named.key) is not none })
     and last_day <= order.days.last
     and any named in asked {
-      routing.full_name(order, named.key) is some(person)
-        and (if order.endings.get(named.key) is some(ending) { last_day <= ending.last_day })
-        and (if order.endings.get(person) is some(ending) { last_day <= ending.last_day })
+      if order.endings.get(named.key) is some(ending) { last_day <= ending.last_day }
     }
+}
+
+// Whether the list has this very name, and `last_day` is before the name's own day and the order's.
+// No list means the full names.
+spec fn is_cut_short(only: List<Person>?, order: Order, name: Text, last_day: Date) -> Bool {
+  asked = only else order.people
+  (any named in asked { named.key == name })
+    and last_day < order.days.last
+    and (if order.endings.get(name) is some(ending) { last_day < ending.last_day })
 }
 
 // Whether the list has this name, or the full name that it stands for. No list means everyone.
