@@ -27,6 +27,8 @@
 14. Only a clerk who didn't file an order can undo its ending, and it never runs outside the days that
     were verified.
 15. Restoring changes nothing in the order but its endings, and changes no other order.
+16. Once an ending that lists an other name is accepted, that order takes no mail under that name after
+    that day, until that name itself is restored.
 
 ## Other rules
 - Days are calendar dates, and the server's clock plays no part. Every order has a last day.
@@ -57,12 +59,10 @@
 - A loop's `orders` are listed round the circle, starting from the new address of the refused order.
 - Ending an order before its first day cancels it, though its status stays `verified`, and its `ended`
   list shows each name's new last day.
-- When an order is ended, any name whose forwarding already stops by then keeps its day, and who set
-  it. If every name asked for stops earlier, the request gets 409 `ends_earlier`.
+- When an order is ended, any name whose own day is the same or earlier keeps it, and who set it. If every
+  name asked for has an earlier day of its own, or else the order does, the request gets 409 `ends_earlier`.
 - Restoring takes back all of a name's endings, and not just the latest. The order keeps no record of
   them, or of who restored it.
-- An ending that lists an other name on or after the day when it already stops doesn't cut it short. So
-  if it has no ending of its own, it comes back with its full name.
 - An other name that's restored while its full name is ended loses its own day, even if `ended` looks
   the same. It then comes back with its full name.
 - Restoring is refused in this order: `not_allowed`, 404, `own_order`, `not_verified`, `not_named`, and

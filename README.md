@@ -107,14 +107,16 @@ full or other name under which it happens. A loop through a spelling that no ord
 unnoticed, as when mail goes to "2 Oak Rd" and the order back has only "2 Oak Road".
 
 **Ending.** A full name in `people` ends that person under all of their names. An other name ends only
-itself, so a relative who stayed can get "A. Lee" back. A street can't be ended by itself. An order's
-`ended` lists each name whose last day is now before the order's, full names first.
+itself, so a relative who stayed can get "A. Lee" back. It gets that day as its own, even if its full
+name stops by then. A street can't be ended by itself. An order's `ended` lists each name whose last day
+is now before the order's, full names first. For an other name it shows the earlier of its own ending and
+its full name's, and its own on a tie.
 
 **Restoring** lets the full or other names in `people` run to the order's own `last_day` again, and the
 body `{}` means every name. The order can then be ended again.
 
 - A full name comes back with the other names that ended only because it did.
-- An other name that an ending listed, and cut short, keeps that day unless it's being restored too.
+- An other name that an ending listed keeps its own day, unless it's being restored too.
 - A restored other name still stops when its full name does.
 - A name that hasn't been ended is left as it is.
 
@@ -203,8 +205,9 @@ rules about letters hold after an upgrade too. The rest are also checked on ever
 - A clerk can reject any pending order but their own, and verify it exactly when it has no conflict.
   A conflict that's reported is real. A filer can withdraw any of their pending orders.
 - Ending an order takes just the days after `last_day`, from just the names asked for and the other
-  names of the people asked for. It's refused only to someone who may not end it, or if the order isn't
-  verified, doesn't have one of those names, or already ends earlier for them all.
+  names of the people asked for. A name that it lists then stops by itself, whatever becomes of its full
+  name, and no other name's own day changes. It's refused only to someone who may not end it, or if the
+  order isn't verified, doesn't have one of those names, or has an earlier day of its own for them all.
 - Restoring takes back the endings that the order holds for the names asked for, and no others. Which
   other names come back with their full name is only tested. No name loses a day, or runs outside the
   days that were verified. It's refused only to someone who may not restore it, or if the order isn't
@@ -229,8 +232,6 @@ rules about letters hold after an upgrade too. The rest are also checked on ever
   only for a lookup, an ending and restoring. Those and verifying are compared with a plain model too.
 - Which code a refused filing or restoring gets, what `ended` lists, and that the largest order fits in
   a request.
-- That an other name has an ending of its own just if an ending listed it and cut it short, which is
-  what keeps it from coming back with its full name.
 - That orders saved before other names and streets keep their answers.
 - That a list leaves out no order, and is oldest first.
 - That no whole reply, including a list, its cursor and a new order, tells another resident that

@@ -219,15 +219,14 @@ pub fn State.end(edit self, tx: Tx, id: Str, only: List<Person>?, last_day: Date
   must_be_verified(order, "end")
   people = only else copy order.people
   must_have_names(order, people)
-  if people.all(person => order.days_for(person.key).last < last_day) {
+  if people.all(person => order.own_days(person.key).last < last_day) {
     fail error.conflict(
       "It ends before that already. To go on longer, file a new order.",
       code: "ends_earlier",
     )
   }
 
-  running = people.filter(person => last_day < order.days_for(person.key).last)
-  order.end_for(running, Ending { last_day, by: tx.user_id })
+  order.end_for(people, Ending { last_day, by: tx.user_id })
   @orders.put(id, order)
   proof routing.diverting_no_more_is_sound(old @orders, @orders, id)
   order

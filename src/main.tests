@@ -852,7 +852,8 @@ test "a full name ends a person under all of their names" with scenarios {
     order = end_names(ann, a, "2027-05-31", ["Ann Lee"])
     expect ended(order, "name") == ["Ann Lee", "A. Lee", "Ann Smith"]
     expect ended(order, "last_day") == ["2027-05-31", "2027-05-31", "2027-03-31"]
-    refusal = end_names(ann, a, "2027-06-15", ["A. Lee"])
+    expect end_names(ann, a, "2027-06-15", ["A. Lee"]).body == order.body
+    refusal = end_names(ann, a, "2027-05-15", ["Ann Smith"])
     expect refusal.status() == 409 and refusal.text_at("error") == "ends_earlier"
     expect end_names(ann, a, "2027-05-01", ["1 Elm Rd"]).text_at("error") == "not_named"
 
@@ -862,7 +863,7 @@ test "a full name ends a person under all of their names" with scenarios {
   })
 }
 
-test "a name's ending is shown as set by whoever first gave it that day" with scenarios {
+test "a name's ending is shown as set by whoever first gave it that day as its own" with scenarios {
   with_server(() => {
     (ann, cleo) = (sign_up("ann"), hire("cleo", "clerk"))
     (anns, cleos) = (account_id("ann"), account_id("cleo"))
@@ -870,7 +871,8 @@ test "a name's ending is shown as set by whoever first gave it that day" with sc
     expect ended(end_names(ann, a, "2027-08-31", ["A. Lee", "Ann Lee"]), "by").is_empty()
     expect ended(end_names(cleo, a, "2027-05-31", ["A. Lee"]), "by") == [cleos]
     expect ended(end_names(ann, a, "2027-05-31", ["Ann Lee"]), "by") == [anns, cleos, anns]
-    expect ended(end_names(cleo, a, "2027-05-31", ["Ann Smith"]), "by") == [anns, cleos, anns]
+    expect ended(end_names(cleo, a, "2027-05-31", ["Ann Smith"]), "by") == [anns, cleos, cleos]
+    expect ended(end_names(ann, a, "2027-05-31", ["Ann Smith"]), "by") == [anns, cleos, cleos]
 
     for_everyone = end(ann, a, 15)
     expect ended(for_everyone, "name") == ["Ann Lee", "Cy Lee", "A. Lee", "Ann Smith"]
@@ -1055,12 +1057,12 @@ test "a relative keeps an other name that an ending listed, even along with its 
     (ann, cleo, sam) = (sign_up("ann"), hire("cleo", "clerk"), hire("sam", "sorter"))
     a = file_verified(ann, cleo, json.encode(order_a()))
     expect end_names(ann, a, "2027-03-31", ["Ann Lee", "A. Lee"]).status() == 200
-    expect end_names(ann, a, "2027-03-31", ["Ann Smith"]).status() == 200  // which cuts nothing
+    expect end_names(ann, a, "2027-03-31", ["Ann Smith"]).status() == 200
     als = Filing { people: ["A Lee"], from: elm, to: hill, first_day: "2027-04-01" }
     g = file_verified(sign_up("al"), cleo, json.encode(als))
 
     expect_conflict(restore(cleo, a), "overlap", "A. Lee", [g])
-    expect ended(restore(cleo, a, ["Ann Lee"]), "name") == ["A. Lee"]
+    expect ended(restore(cleo, a, ["Ann Lee"]), "name") == ["A. Lee", "Ann Smith"]
     expect_conflict(restore(cleo, a, ["A. Lee"]), "overlap", "A. Lee", [g])
     expect route(sam, "A. Lee", elm) == sent("A Lee", hill, [g])
   })

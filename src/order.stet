@@ -197,7 +197,7 @@ pub fn Order.own_days(self, name: Text) -> Days {
   Days { first: @days.first, last: min(@days.last, ending.last_day) }
 }
 
-// The ending that gives a name its last day. In a tie that's its own, which was set first.
+// The ending that gives a name its last day. In a tie that's its own.
 pub fn Order.ending_for(self, name: Text) -> Ending? {
   own = @endings.get(name)
   full = @endings.get(try @person_named(name)) else return own
