@@ -1165,6 +1165,29 @@ test "when names are restored and ended at once, none of the changes is lost" wi
   })
 }
 
+// ## What a request may carry
+
+test "a list of names is refused where it would be ignored" with scenarios {
+  with_server(() => {
+    (ann, cleo) = (sign_up("ann"), hire("cleo", "clerk"))
+    a = file(ann, lees_order())
+    for (by, path) in [(cleo, "/orders/{a}/verify"), (ann, "/orders/{a}/withdraw")] {
+      expect by.post(path, `{"people": ["Ann Lee"]}`).status() == 400
+      expect by.post(path, `{"last_day": "2027-03-31"}`).status() == 400
+      expect by.post("{path}?people=Ann+Lee", "").status() == 400
+    }
+
+    expect ann.get("/orders/{a}").text_at("status") == "pending"
+    expect cleo.post("/orders/{a}/verify", `{}`).status() == 200
+
+    expect ann.post("/orders/{a}/end?people=Ann+Lee", `{"last_day": "2027-03-31"}`).status() == 400
+    expect ann.get("/orders/{a}").json_at("ended") == "[]"
+    expect end_all(ann, a, "2027-03-31").status() == 200
+    expect cleo.post("/orders/{a}/restore?people=Ann+Lee", `{}`).status() == 400
+    expect ended(ann.get("/orders/{a}"), "name") == ["Ann Lee", "Cy Lee", "A. Lee"]
+  })
+}
+
 // ## Floods
 
 // Tries to file that many orders, one after another, and returns each reply's status.
