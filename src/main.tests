@@ -7,8 +7,8 @@ import server/members
 import server/request_search
 import server/rules
 import server/scenarios {
-  Reply, TestClient, anonymous, as_user, power_loss, run_command, set_disk_fault, start,
-  stored_rows, wait,
+  BodyType, Reply, TestClient, anonymous, as_user, power_loss, run_command, served_routes,
+  set_disk_fault, start, stored_rows, wait,
 }
 import time { Date }
 import server/store
@@ -1185,6 +1185,65 @@ test "a list of names is refused where it would be ignored" with scenarios {
     expect end_all(ann, a, "2027-03-31").status() == 200
     expect cleo.post("/orders/{a}/restore?people=Ann+Lee", `{}`).status() == 400
     expect ended(ann.get("/orders/{a}"), "name") == ["Ann Lee", "Cy Lee", "A. Lee"]
+  })
+}
+
+// The last word of each route that acts on an order, including any that's added later.
+fn order_actions() -> List<Text> {
+  served_routes().filter_map(((_, path)) => copy (try path.strip_prefix("/orders/:id/")))
+}
+
+// A request that would work, on an order that's filed for it.
+data Action { by: TestClient, path: Text, body: Text }
+
+fn prepare(action: Str, ann: TestClient, cleo: TestClient) -> Action {
+  id = file(ann, move(["{action} Lee", "{action} Ray"], 1, 2))
+  if action is "end" | "restore" { expect verify(cleo, id).status() == 200 }
+  if action == "restore" { expect end(ann, id, 15).status() == 200 }
+  (by, body) = match action {
+    "withdraw" => (ann, `{}`)
+    "verify" | "restore" => (cleo, `{}`)
+    "reject" => (cleo, `{"reason":"No proof of address."}`)
+    "end" => (ann, `{"last_day":"2027-03-15"}`)
+    else => panic("give a request that works for {action}")
+  }
+
+  Action { by, path: "/orders/{id}/{action}", body }
+}
+
+test "no action on an order goes ahead with a field or a parameter that it doesn't use" (
+  name: Text,
+  value: json.Sample,
+) with scenarios {
+  with_server(() => {
+    (ann, cleo) = (sign_up("ann"), hire("cleo", "clerk"))
+    actions = order_actions()
+    expect actions.size >= 5
+    for action in actions {
+      Action { by, path, body } = prepare(action, ann, cleo)
+      saved = stored_rows("orders")
+      parameter = "{name.percent_encode()}={value.tree().json().percent_encode()}"
+      expect by.post("{path}?{parameter}", body).status() == 400
+
+      var fields = json.Tree.read_json(body) else panic("it's JSON")
+      _ = fields.put("_{name}", value.tree())  // No field's name begins like that.
+      expect by.post(path, fields.json()).status() == 400
+      expect stored_rows("orders") == saved and by.post(path, body).status() == 200
+    }
+  })
+}
+
+test "verifying and withdrawing take no body or an empty object, whatever its type" with scenarios {
+  (action, empty) = (each("verify", "withdraw"), each("", `{}`, " \{ }\n"))
+  body_type = each(BodyType.json, BodyType.form, BodyType.text)
+  with_server(() => {
+    Action { by, path, body: _ } = prepare(action, sign_up("ann"), hire("cleo", "clerk"))
+    for body in ["null", "[]", `""`, " ", `{`, `{}{}`, `{"people":null}`, "people=Ann+Lee"] {
+      expect by.post(path, body, body_type).status() == 400
+    }
+
+    expect by.post("{path}?people", empty, body_type).status() == 400
+    expect by.post("{path}?", empty, body_type).status() == 200
   })
 }
 
