@@ -66,7 +66,9 @@
 - An other name that's restored while its full name is ended loses its own day, even if `ended` looks
   the same. It then comes back with its full name.
 - Restoring is refused in this order: `not_allowed`, 404, `own_order`, `not_verified`, `not_named`, and
-  then a conflict. A body that can't be read gets its 400 before any of those.
+  then a conflict.
+- An action on an order that's sent a body it can't take, or a query parameter, gets its 400 before the
+  caller's role or the order is looked at. A bare `?` isn't a parameter.
 - Any clerk but the filer may restore an order, including the one who verified or ended it, and even if
   the filer's account is closed.
 - An account's 1,000 orders include those that were withdrawn or rejected. Accounts are never removed.

@@ -69,6 +69,9 @@ an order has any.
 A list takes `limit` (up to 200) and `cursor`, which is the last page's `next`. An error has a code in
 `error`, and a `message`. A write to an order may be retried with the same `Idempotency-Key` header.
 
+Verifying and withdrawing are for the whole order, and get 400 for any body but none or `{}`. Those two,
+rejecting, ending and restoring get 400 for any query parameter.
+
 **An account's name** has 1 to 64 characters, each an ASCII letter, a digit or one of `. _ - @`. Joining
 with any other gets 400 `bad_name`, though accounts that were saved with one still log in. "c1eo" still
 resembles "cleo", so appoint by the id that the person gives you, and never by a name in the list.
@@ -230,6 +233,7 @@ rules about letters hold after an upgrade too. The rest are also checked on ever
 - That requests are parsed and replies written correctly, and that each route calls the right
   function on the stored data and saves its change. That it passes on the request's values is proved
   only for a lookup, an ending and restoring. Those and verifying are compared with a plain model too.
+- That an action on an order is refused if it's sent a field or a query parameter that it doesn't use.
 - Which code a refused filing or restoring gets, what `ended` lists, and that the largest order fits in
   a request.
 - That orders saved before other names and streets keep their answers.

@@ -2,7 +2,7 @@
 import error
 import json { Json }
 import time { Date }
-import server/http { Created, Reply, Request, Response, SignedIn }
+import server/http { Body, Created, Reply, Request, Response, SignedIn }
 import server/store
 import server/verbs { Verbs }
 import ./days { Days }
@@ -250,7 +250,25 @@ fn list_pending(caller: SignedIn<Text>, request: Request, paging: Paging) -> Ord
   database.read(request, state => list_of(state.queue(reader(caller), paging)))
 }
 
-fn withdraw(caller: SignedIn<Text>, request: Request, id: Str) -> Response {
+// The library ignores a query or a body that a handler doesn't read. Whoever sent one probably
+// meant to narrow the action, as with a list of names, so it mustn't go ahead for the whole order.
+fn must_have_no_query(request: Request) {
+  query = request.target().cut('?').1 else ""
+  error.check(query.is_empty(), "This takes no query parameters.")
+}
+
+data NoFields is Json {}
+
+fn must_be_empty(body: Body) {
+  if body.bytes.is_empty() { return }
+  _ = json.decode_strict<NoFields>(body.bytes) catch _ {
+    fail error.bad_request("This is for the whole order, so its body can have no fields.")
+  }
+}
+
+fn withdraw(caller: SignedIn<Text>, request: Request, id: Str, body: Body) -> Response {
+  must_have_no_query(request)
+  must_be_empty(body)
   database.write(
     request,
     caller,
@@ -267,6 +285,7 @@ fn end(caller: SignedIn<Text>, request: Request, id: Str, early: EarlyEnd) -> Re
     ended_id == id and last_day == early.last_day and are_as_sent(people, early.people)
   }
 
+  must_have_no_query(request)
   only = early.people.map(names => names.map(name => Person(name)))
   database.write(request, caller, (state, tx) => {
     http.json_of(200, view(id, state.end(tx, id, only, early.last_day)))
@@ -292,6 +311,7 @@ fn restore(caller: SignedIn<Text>, request: Request, id: Str, asked: Restoration
     restored_id == id and are_as_sent(people, asked.people)
   }
 
+  must_have_no_query(request)
   only = asked.people.map(names => names.map(name => Person(name)))
   database.write(request, caller, (state, tx) => {
     order = state.restore(tx, id, only) catch Conflict(conflict) { return explain(conflict) }
@@ -299,7 +319,9 @@ fn restore(caller: SignedIn<Text>, request: Request, id: Str, asked: Restoration
   })
 }
 
-fn verify(caller: SignedIn<Text>, request: Request, id: Str) -> Response {
+fn verify(caller: SignedIn<Text>, request: Request, id: Str, body: Body) -> Response {
+  must_have_no_query(request)
+  must_be_empty(body)
   database.write(request, caller, (state, tx) => {
     order = state.verify(tx, id) catch Conflict(conflict) { return explain(conflict) }
     http.json_of(200, view(id, order))
@@ -329,6 +351,7 @@ fn explain(conflict: Conflict) -> Response {
 data Rejection is Json { reason: Reason }
 
 fn reject(caller: SignedIn<Text>, request: Request, id: Str, rejection: Rejection) -> Response {
+  must_have_no_query(request)
   database.write(request, caller, (state, tx) => {
     http.json_of(200, view(id, state.reject(tx, id, rejection.reason)))
   })
