@@ -131,6 +131,35 @@ test "no other character gets into a name, wherever it stands" (c: Char) with sc
   })
 }
 
+// ## The postmaster's password
+
+fn log_in_with(name: Str, password: Str) -> Reply {
+  anonymous().post("/login", json.object().put("name", name).put("password", password).finish())
+}
+
+test "a restart with a new password shuts out the postmaster's old one, and nobody else"
+    with scenarios {
+  settings = ["POSTMASTER_NAME=pat", "POSTMASTER_PASSWORD=a long password"]
+  scenarios.run(main, settings: settings, () => {
+    first = log_in_with("pat", "a long password")
+    (pat, ann) = (as_user("pat").with_login(first), sign_up("ann"))
+
+    start(["POSTMASTER_PASSWORD=another long password"])
+    expect pat.get("/accounts").status() == 401
+    expect log_in_with("pat", "a long password").status() == 401
+    again = log_in_with("pat", "another long password")
+    expect again.text_at("id") == first.text_at("id") and again.text_at("role") == "postmaster"
+    expect ann.get("/orders").status() == 200
+
+    start(["POSTMASTER_NAME=", "POSTMASTER_PASSWORD="])
+    expect log_in_with("pat", "another long password").status() == 200
+
+    start(["POSTMASTER_NAME=ann", "POSTMASTER_PASSWORD=not her password"])
+    expect log_in_with("ann", "not her password").status() == 401
+    expect log_in_with("ann", "ann password").text_at("role") == "resident"
+  })
+}
+
 // ## Filing
 
 test "a resident files an order, which is pending" with scenarios {
