@@ -8,7 +8,7 @@ import server/request_search
 import server/rules
 import server/scenarios {
   BodyType, Reply, TestClient, anonymous, as_user, power_loss, run_command, served_routes,
-  set_disk_fault, start, stored_rows, wait,
+  set_disk_fault, start, start_command, stored_rows, wait,
 }
 import time { Date }
 import server/store
@@ -157,6 +157,85 @@ test "a restart with a new password shuts out the postmaster's old one, and nobo
     start(["POSTMASTER_NAME=ann", "POSTMASTER_PASSWORD=not her password"])
     expect log_in_with("ann", "not her password").status() == 401
     expect log_in_with("ann", "ann password").text_at("role") == "resident"
+  })
+}
+
+// What a start may be given. Quinn is a new postmaster, Ann a resident and Cleo a clerk.
+table GivenName | setting: Str {
+  unset         | ""
+  pat           | "pat"
+  loud          | "PAT"
+  quinn         | "quinn"
+  ann           | "ann"
+  cleo          | "cleo"
+}
+
+table GivenPassword | setting: Str {
+  unset             | ""
+  first             | "pat password"
+  second            | "a second password"
+  short             | "short"
+  common            | "iloveyou"
+}
+
+type Starts = List<(GivenName, GivenPassword)> where it.size <= 5
+
+// An account as it should be, with its tokens from before and since it got that password.
+data Holder {
+  password: Text,
+  role: Text,
+  ended: List<TestClient> = [],
+  live: List<TestClient> = [],
+}
+
+// Expects just the holder's password and live tokens to work, and gives them one more of those.
+fn Holder.expect_access(edit self, name: Str) {
+  for client in @ended { expect client.get("/orders").status() == 401 }
+  for client in @live { expect client.get("/orders").status() == 200 }
+  for other in GivenPassword.all {
+    if other.setting != @password { expect log_in_with(name, other.setting).status() == 401 }
+  }
+
+  reply = log_in_with(name, @password)
+  expect reply.text_at("role") == @role
+  @live.push(as_user(name).with_login(reply))
+}
+
+test "after any starts, a postmaster has just the last password given, and others keep theirs" (
+  starts: Starts,
+) with scenarios {
+  with_server(() => {
+    var holders = Map<Text, Holder>()
+    holders["pat"] = Holder { password: "pat password", role: "postmaster", live: [log_in("pat")] }
+    holders["ann"] = Holder { password: "ann password", role: "resident", live: [sign_up("ann")] }
+    holders["cleo"] = Holder {
+      password: "cleo password",
+      role: "clerk",
+      live: [hire("cleo", "clerk")],
+    }
+
+    for (given, password) in starts {
+      name = given.setting.lower_ascii()
+      settings = ["POSTMASTER_NAME={given.setting}", "POSTMASTER_PASSWORD={password.setting}"]
+      is_postmaster = holders.get(name)?.role == "postmaster"
+      power_loss()
+      if is_postmaster and password is :short | :common {
+        expect start_command(settings.join(" ")).wait_for_exit(10s) == 1
+        start(["POSTMASTER_NAME=", "POSTMASTER_PASSWORD="])
+      } else {
+        start(settings)
+      }
+
+      if password is :first | :second and (is_postmaster or given is :quinn) {
+        edit holder = holders.get_or_insert(name, Holder { password: "", role: "postmaster" })
+        if holder.password != password.setting {
+          holder.password = password.setting
+          holder.ended.extend(replace(edit holder.live, []))
+        }
+      }
+
+      for account, edit holder in holders { holder.expect_access(account) }
+    }
   })
 }
 
