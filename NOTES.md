@@ -29,6 +29,7 @@
 15. Restoring changes nothing in the order but its endings, and changes no other order.
 16. Once an ending that lists an other name is accepted, that order takes no mail under that name after
     that day, until that name itself is restored.
+17. Once a postmaster's password is replaced, neither it nor any token from before works.
 
 ## Other rules
 - Days are calendar dates, and the server's clock plays no part. Every order has a last day.
@@ -76,6 +77,10 @@
   withdraw and end them. An order that makes no sense gets its 400 before the limit is looked at.
 - Accounts' names that differ only in case are the same name. "." and ".." get `bad_name` too. The
   postmaster's name comes from a setting, and isn't held to the rule for joining.
+- An empty `POSTMASTER_PASSWORD` counts as left out. A start with the same password keeps the postmaster's
+  tokens, except the first time on data from a release that couldn't replace it.
+- A new `POSTMASTER_NAME` adds a postmaster, and the earlier one stays. To shut that one out, start once
+  with their name and a password that nobody keeps.
 - A closed account's tokens get 401, and its login gets 403 `shut_out`. Dismissed staff are residents,
   so their accounts can be closed.
 - A dismissed clerk's decisions stand. A postmaster can't read others' orders, decide or look up.

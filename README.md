@@ -38,6 +38,12 @@ call POST /orders/$order/end $ann '{"last_day": "2027-05-31"}'
 call POST /orders/$order/restore $cleo '{}'
 ```
 
+**A new password for the postmaster.** Start with their name in `POSTMASTER_NAME` and the new password in
+`POSTMASTER_PASSWORD`. That replaces the old one and ends their tokens. If it's too weak (under 8
+characters, or a common one), or can't be saved, the server stops and the old one stays. No other account
+changes, so after a leak, check the staff in `GET /accounts`. With either setting left out, no password
+changes.
+
 **Upgrading.** Take a backup first. If a release changes which spellings count as the same, its first
 start applies that to the saved orders, and you then need the backup to go back. If that would put
 verified orders in conflict, it logs their ids, changes no order and stops. Start the last release
@@ -241,6 +247,8 @@ rules about letters hold after an upgrade too. The rest are also checked on ever
 - That no whole reply, including a list, its cursor and a new order, tells another resident that
   someone has an order, whether it's pending, verified, rejected, withdrawn, ended or restored.
 - That only the postmaster appoints staff, and that dismissed staff lose their rights.
+- That a start with a new password shuts out the postmaster's old one and its tokens, and changes no
+  other account.
 - That only the postmaster closes an account, only a resident's, and for good. That it shuts the account
   out, erases that account's orders in the same change, and gives their room back on a full store.
 - Which names may join, and how often one network address may.

@@ -46,13 +46,13 @@ fn main() {
   }
 
   with saved_state.Store = database.open(store_options) {
+    state.add_postmaster()
+
+    // A weak password stops the start before the upgrade, and a refused upgrade before the password
+    // is saved. Either way, the last release can still start.
+    new_password = state.new_postmaster_password()
     state.update_keys()
-    members.add_admin_from_env(
-      "POSTMASTER_NAME",
-      "POSTMASTER_PASSWORD",
-      database,
-      role: Role.postmaster.level,
-    )
+    if new_password is some(password) { password.save() }
 
     // Up to four cores serve requests. They share what's provided above, and each has its own
     // copy of anything that's created inside this call.

@@ -7,8 +7,8 @@ import server/members
 import server/request_search
 import server/rules
 import server/scenarios {
-  BodyType, Reply, TestClient, anonymous, as_user, power_loss, run_command, served_routes,
-  set_disk_fault, start, start_command, stored_rows, wait,
+  BodyType, Reply, TestClient, anonymous, as_user, count_files_containing, power_loss, run_command,
+  served_routes, set_disk_fault, start, start_command, stored_rows, wait,
 }
 import time { Date }
 import server/store
@@ -220,7 +220,7 @@ test "after any starts, a postmaster has just the last password given, and other
       is_postmaster = holders.get(name)?.role == "postmaster"
       power_loss()
       if is_postmaster and password is :short | :common {
-        expect start_command(settings.join(" ")).wait_for_exit(10s) == 1
+        expect start_command(settings.join(" ")).wait_for_exit(10s) == 2  // a bad setting
         start(["POSTMASTER_NAME=", "POSTMASTER_PASSWORD="])
       } else {
         start(settings)
@@ -236,6 +236,38 @@ test "after any starts, a postmaster has just the last password given, and other
 
       for account, edit holder in holders { holder.expect_access(account) }
     }
+  })
+}
+
+test "whatever fails as a password is replaced, the old one and its tokens go together"
+    with scenarios {
+  with_server(() => {
+    pat = log_in("pat")
+    simulate(() => start(["POSTMASTER_PASSWORD=a second password"]))
+    power_loss()
+    start(["POSTMASTER_NAME=", "POSTMASTER_PASSWORD="])
+    expect pat.get("/accounts").status() == 401
+      and log_in_with("pat", "pat password").status() == 401
+    expect log_in_with("pat", "a second password").status() == 200
+  })
+}
+
+test "a start that can't save a new password stops, so that the old one isn't served"
+    with scenarios {
+  with_server(() => {
+    power_loss()
+    set_disk_fault(:full)
+    expect start_command("POSTMASTER_PASSWORD=unheard-of").wait_for_exit(10s) == 1
+  })
+}
+
+test "repeating a login with its retry key doesn't bring an old password back" with scenarios {
+  with_server(() => {
+    (thief, login) =
+      (anonymous().with_header("idempotency-key", "k"), "name=pat&password=pat+password")
+    expect thief.post("/login", login, :form).status() == 200
+    start(["POSTMASTER_PASSWORD=a second password"])
+    expect thief.post("/login", login, :form).status() == 401
   })
 }
 
@@ -1669,7 +1701,8 @@ OldState is saved_state.Stored {
   fn rules(_before: OldState, _after: OldState, edit _tx: saved_state.Tx) {}
 }
 
-// Stands in for that release, unless there's saved data already. It let José join, too.
+// Stands in for that release, unless there's saved data already. It let José join, too, and Pat was
+// its postmaster.
 fn save_as_old_release(orders: [Order]) {
   io.make_folders("data")
   if not io.list_names("data").is_empty() { return }
@@ -1679,6 +1712,8 @@ fn save_as_old_release(orders: [Order]) {
     password = members.hash_password("an old password", old_database)
     old_database.change(rules.no_caller(), (old_state, tx) => {
       _ = members.add_account(edit tx, "jos\u{e9}", password, old_database)
+      pat = members.add_account(edit tx, "pat", password, old_database).id
+      members.set_role(edit tx, pat, Role.postmaster.level, members.allowed_by_app(), old_database)
       for id, order in orders { old_state.orders.insert("{id}", order) }
     })
 
@@ -1703,6 +1738,27 @@ test "a saved account logs in, though its name could no longer join" with scenar
     expect reply.status() == 200 and reply.text_at("name") == "jos\u{e9}"
     expect as_user("jose").with_login(reply).get("/orders").status() == 200
   })
+}
+
+test "the first start replaces a password that the last release saved" with scenarios {
+  with_upgraded_server([], () => {
+    expect log_in_with("pat", "an old password").status() == 401
+    expect log_in("pat").get("/accounts").status() == 200
+  })
+}
+
+test "a weak password stops the start before anything is upgraded" with scenarios {
+  scenarios.run(
+    () => upgrade_from([old_move("ANN LEE", "1 Elm Road", "2 Elm Road")]),
+    autostart: false,
+    () => {
+      expect run_command("POSTMASTER_NAME=pat POSTMASTER_PASSWORD=short").exit_code == 2
+      expect count_files_containing("ANN LEE") > 0 and count_files_containing("ann lee") == 0
+      start([])
+      expect count_files_containing("ann lee") > 0
+        and log_in_with("pat", "an old password").status() == 200
+    },
+  )
 }
 
 test "orders that were saved with other keys still divert mail after an upgrade" with scenarios {

@@ -1,10 +1,13 @@
 // The stored data, and the rules that every change has to follow. The table is private, so routes
 // reach an order only through access.stet.
-part access, access_terms, privacy, rekeying
+part access, access_terms, postmaster, privacy, rekeying
 
 import error
+import settings
 import time { Date }
+import server/account
 import server/http { SignedIn }
+import server/members
 import server/rules
 import server/saved_state { Tx }
 import server/store
@@ -19,6 +22,10 @@ const max_undecided_per_resident = 10
 pub type State {
   orders: Orders = store.Table(),
   key_version: Int = 1,  // the `envelope.key_version` that the orders' keys were made by
+
+  // The password that the settings last gave each postmaster, by their id. A start that has the
+  // same one saves nothing, and so works on a full disk.
+  postmaster_hashes: Map<Text, Text> = Map(),
 }
 
 pub State is store.Tables
@@ -30,7 +37,7 @@ pub State is saved_state.Stored {
 
   // This runs after every change, whichever route made it. If a rule is broken, nothing is saved.
   fn rules(before: State, after: State, edit tx: Tx) {
-    State { orders, key_version } = after
+    State { orders, key_version, postmaster_hashes: _ } = after
 
     // This covers every day and every chain, so it can only be proved, and isn't tested here. The
     // `if` leaves out the tests that break a rule on purpose.
