@@ -605,6 +605,37 @@ test "mail is forwarded when a Turkish name or street is in capitals" with scena
   with_server(() => { expect diverts_as(filed, on_envelope) })
 }
 
+test "mail is forwarded whichever apostrophe or quotation mark was typed" with scenarios {
+  with_server(() => {
+    (ann, cleo) = (sign_up("ann"), hire("cleo", "clerk"))
+    george = "\u{5d2}\u{5f3}\u{5d5}\u{5e8}\u{5d2}\u{5f3} \u{5dc}\u{5d5}\u{5d9}"
+    (oneil, bob) = ("Ann O\u{2bd}Neil", "Robert \u{201c}Bob\u{201d} Lee")
+    filing = Filing { people: [george, oneil, bob, "ユーコ"], from: elm, to: quay }
+    id = file_verified(ann, cleo, json.encode(filing))
+
+    expect route(cleo, george.replace("\u{5f3}", "'"), elm) == sent(george, quay, [id])
+    expect route(cleo, "Ann O'Neil", elm) == sent(oneil, quay, [id])
+    expect route(cleo, "Ann O\u{a78c}Neil", elm) == sent(oneil, quay, [id])
+    expect route(cleo, `Robert "Bob" Lee`, elm) == sent(bob, quay, [id])
+    expect stays(cleo, "ユ-コ", elm)
+  })
+}
+
+test "a Japanese address is the same whichever hyphen was typed" with scenarios {
+  with_server(() => {
+    (ann, cleo) = (sign_up("ann"), hire("cleo", "clerk"))
+    wide = Address { street: "本町１ー２ー３", postcode: "１５１ー００７１" }
+    plain = Address { street: "本町1-2-3", postcode: "151-0071" }
+    id = file_verified(ann, cleo, json.encode(Filing { people: ["Ann Lee"], from: wide, to: quay }))
+    for at in [plain, Address { ..plain, street: "本町1ｰ2ｰ3" }] {
+      expect route(cleo, "Ann Lee", at) == sent("Ann Lee", quay, [id])
+    }
+
+    back = file(ann, json.encode(Filing { people: ["Ann Lee"], from: quay, to: plain }))
+    expect_conflict(verify(cleo, back), "loop", "Ann Lee", [id])
+  })
+}
+
 // ## Moving back home
 
 fn end(by: TestClient, id: Str, last: Int, people: List<Text> = []) -> Reply {
@@ -1703,7 +1734,7 @@ OldState is saved_state.Stored {
 
 // Stands in for that release, unless there's saved data already. It let José join, too, and Pat was
 // its postmaster.
-fn save_as_old_release(orders: [Order]) {
+fn save_as_old_release(orders: [Order], key_version: Int) {
   io.make_folders("data")
   if not io.list_names("data").is_empty() { return }
 
@@ -1715,6 +1746,7 @@ fn save_as_old_release(orders: [Order]) {
       pat = members.add_account(edit tx, "pat", password, old_database).id
       members.set_role(edit tx, pat, Role.postmaster.level, members.allowed_by_app(), old_database)
       for id, order in orders { old_state.orders.insert("{id}", order) }
+      old_state.key_version = key_version
     })
 
     old_database.close()
@@ -1722,8 +1754,8 @@ fn save_as_old_release(orders: [Order]) {
 }
 
 // Runs the real server, whose first start finds these orders.
-fn upgrade_from(orders: [Order]) -> u8 {
-  save_as_old_release(orders) catch e { panic("{e}") }
+fn upgrade_from(orders: [Order], key_version: Int = 0) -> u8 {
+  save_as_old_release(orders, key_version) catch e { panic("{e}") }
   main()
 }
 
@@ -1773,6 +1805,23 @@ test "orders that were saved with other keys still divert mail after an upgrade"
     power_loss()
     start([])
     expect delivered(sam, "Ann Lee", 1, 15) == 3
+  })
+}
+
+test "an order with the last release's keys takes mail under a look-alike" with scenarios {
+  order = Order {
+    ..decided(anns_order(), :verified),
+    people: [Person { name: "Ann O\u{2bd}Neil", key: "ann o\u{2bd}neil" }],
+    from: Place {
+      address: Address { street: "本町１ー２", postcode: "１５１ー００７１" },
+      key: "本町1ー2,151ー0071",
+    },
+  }
+
+  settings = ["POSTMASTER_NAME=pat", "POSTMASTER_PASSWORD=pat password"]
+  scenarios.run(() => upgrade_from([order], key_version: 4), settings: settings, () => {
+    at = Address { street: "本町1-2", postcode: "151-0071" }
+    expect route(hire("sam", "sorter"), "Ann O'Neil", at, "2027-03-15").orders == ["0"]
   })
 }
 
