@@ -99,6 +99,58 @@ test "other look-alikes are the same too, but a raised number or a fraction isn'
   expect not are_alike("\u{b2}", "2") and not are_alike("\u{bd}", "1/2")
 }
 
+// Each plain mark, and all that count as it. Some are here as its wide, capital or Greek form.
+const quotation_marks: List<(Text, Text)> = [
+  (
+    "'",
+    "'`\u{b4}\u{2b9}\u{2bb}\u{2bc}\u{2bd}\u{374}\u{5f3}\u{1fef}\u{1ffd}"
+      + "\u{2018}\u{2019}\u{201b}\u{2032}\u{a78b}\u{a78c}\u{ff07}\u{ff40}",
+  ),
+  ("\"", "\"\u{5f4}\u{201c}\u{201d}\u{ff02}"),
+]
+
+test "just its look-alikes count as an apostrophe or a quotation mark" {
+  (mark, look_alikes) = each(quotation_marks)
+  candidates = chars_with("P") + chars_with("S") + chars_with("Lm") + chars_with("Cased")
+  expect candidates.filter(c => are_alike("{c}", mark)).sorted() == look_alikes.char_list()
+}
+
+// Whether the two are the same as a name, as a street and as a postcode, or in none of those.
+fn are_same_everywhere(a: Str, b: Str) -> Bool {
+  is_same = is_same_person(a, b)
+  expect (key_of(a, "AB1") == key_of(b, "AB1")) == is_same
+  expect (key_of("Elm", a) == key_of("Elm", b)) == is_same
+  is_same
+}
+
+test "a look-alike is the plain mark, whatever is on either side of it" {
+  texts = short_texts()
+  for (mark, look_alikes) in quotation_marks + [("1-", "\u{30fc}\u{ff70}")] {
+    for c in look_alikes.chars {
+      typed = "{mark[..mark.size - 1]}{c}"
+      for text in texts {
+        expect are_same_everywhere("x{text}{typed}y", "x{text}{mark}y")
+        expect are_same_everywhere("x{typed}{text}y", "x{mark}{text}y")
+      }
+    }
+  }
+}
+
+test "the Japanese long vowel is a hyphen straight after any digit, and after nothing else" {
+  vowel = each("\u{30fc}", "\u{ff70}")
+  others = chars_with("Katakana") + chars_with("Nl") + chars_with("No") + "a一-\u{30fc}".char_list()
+  expect chars_with("Nd").filter(c => not are_same_everywhere("x{c}{vowel}2", "x{c}-2")) == []
+  expect others.filter(c => are_same_everywhere("x{c}{vowel}2", "x{c}-2")) == []
+  expect not are_same_everywhere("{vowel}2", "-2")
+  expect are_same_everywhere("1{vowel}{vowel}2", "1-{vowel}2")
+
+  // What doesn't count can't come between them, and in a postcode that includes a space.
+  expect are_same_everywhere("1\u{200b}{vowel}2", "1-2")
+  expect key_of("Elm", "1 {vowel} 2") == key_of("Elm", "1-2")
+  expect key_of("1 {vowel}2", "AB1") != key_of("1-2", "AB1")
+    and not is_same_person("1 {vowel}2", "1-2")
+}
+
 test "every letter is the same in either case, by Unicode's rules and by Turkish ones" {
   differ = chars_with("Cased").filter(c => {
     letter = "{c}"
