@@ -40,10 +40,12 @@
   shown as it was filed, and the label gets the one in `people`.
 - A name or a street is one line of up to 200 characters, and a postcode of up to 20. Each needs a
   letter or a digit. A rejection's reason has up to 1,000 characters.
-- Accents, hyphens and apostrophes count in a name or an address, but not which look-alike form was
-  typed. Nor does a character's width. An invisible character doesn't count, unless it takes up
-  room, and then it's a space. Letters from different alphabets differ, however alike they look.
-  Spaces in a postcode don't count at all.
+- Accents, hyphens, apostrophes and quotation marks count in a name or an address, but not which
+  look-alike form was typed. Nor does a character's width. An invisible character doesn't count, unless
+  it takes up room, and then it's a space. Letters from different alphabets differ, however alike they
+  look. Spaces in a postcode don't count at all.
+- The Japanese ー is a hyphen after a decimal digit of any script, which 一 and ② aren't. A space between
+  them keeps it a letter, except in a postcode.
 - Since few spaces count in a street, "Oak Wood Drive" is "Oakwood Drive" if the postcode is the
   same, and "Flat -1" is "Flat-1".
 - If an upgrade makes two of an order's names one person, and they were ended on different days, the

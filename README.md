@@ -89,6 +89,9 @@ they part two words of a name, or set off a number in a street. So "P.O. Box 5" 
 "A.L. Lee" isn't "Al Lee", and "1.2" isn't "12". Nothing else is guessed, so "A. Lee" isn't "Ann Lee",
 and "Rd" isn't "Road".
 
+Look-alike punctuation is the plain mark. So ’, ʽ, ꞌ and the Hebrew ׳ are `'`, while “, ” and the Hebrew ״
+are `"`. The Japanese ー and ｰ are a hyphen straight after a digit, and otherwise stay letters.
+
 **Other names and streets.** An order may state more spellings, which the clerk verifies with it:
 
 - `other_names`, each a `name` and the `person` it's for, who is one of the full names in `people`.

@@ -32,7 +32,7 @@ pub data Address is Json { street: Street, postcode: Postcode }
 
 // Keys are saved with each order, so add 1 to this whenever the key of any name or address changes.
 // The next start then makes the saved ones again.
-pub const key_version = 4
+pub const key_version = 5
 
 // A name or an address as it was written, with a key that all of its spellings share.
 pub data Person { name: Name, key: Text }
@@ -49,8 +49,11 @@ pub fn Place.new(address: Address) -> Place {
     are_both_in_words(left, right) and (is_numeral(left) or is_numeral(right))
   })
 
+  // Spaces don't count in a postcode, even between a digit and its hyphen.
+  postcode = with_hyphens_after_digits(plain_words(address.postcode).join(""))
+
   // Neither part can contain a comma, so different pairs have different keys.
-  Place { address, key: "{street},{plain_words(address.postcode).join("")}" }
+  Place { address, key: "{street},{postcode}" }
 }
 
 // Puts a space between two words only if `needs_space` says so, of the characters that would meet.
@@ -78,7 +81,7 @@ fn is_numeral(c: Char) -> Bool {
 }
 
 // Drops what doesn't change the meaning: case, spacing, commas, full stops, invisible characters,
-// and which of several look-alike apostrophes, hyphens or forms of an accent was typed.
+// and which of several look-alike quotation marks, hyphens or forms of an accent was typed.
 fn plain_words(text: Str) -> List<Text> {
   var plain = ""
   for c in unicode.nfd(unicode.name_key(in_usual_widths(text))).chars {
@@ -87,7 +90,19 @@ fn plain_words(text: Str) -> List<Text> {
 
   // Turkish pairs ı with I and i with İ, and other languages pair i with I, so all four are one.
   key = unicode.nfc(plain.replace("\u{131}", "i").replace("i\u{307}", "i"))
-  unicode.words(key).map(word => copy word)
+  unicode.words(key).map(word => with_hyphens_after_digits(word))
+}
+
+// A Japanese keyboard's hyphen key gives U+30FC, which elsewhere is a letter that lengthens a
+// vowel.
+fn with_hyphens_after_digits(text: Str) -> Text {
+  var plain = "", follows_digit = false
+  for c in text.chars {
+    plain.push_char(if follows_digit and c == '\u{30fc}' { '-' } else { c })
+    follows_digit = unicode.is_digit(c)
+  }
+
+  plain
 }
 
 // NFKC is kept from the other characters, since it would make house 12² into house 122.
@@ -109,8 +124,10 @@ fn plain_char(c: Char) -> Char? {
   match c {
     ',' | '.' | '\u{60c}' | '\u{6d4}' | '\u{3001}' | '\u{3002}' => ' '  // also Arabic and Chinese
     '\u{115f}' | '\u{1160}' | '\u{3164}' | '\u{2800}' => ' '  // blanks that take up room
-    '`' | '\u{b4}' | '\u{2b9}' | '\u{2bb}' | '\u{2bc}' => '\''  // accents and letters
+    '`' | '\u{b4}' | '\u{5f3}' => '\''  // accents and the Hebrew geresh
+    '\u{2b9}' | '\u{2bb}' | '\u{2bc}' | '\u{2bd}' | '\u{a78c}' => '\''  // letters
     '\u{2018}' | '\u{2019}' | '\u{201b}' | '\u{2032}' => '\''  // quotation marks and the prime
+    '\u{201c}' | '\u{201d}' | '\u{5f4}' => '"'  // double ones and the Hebrew gershayim
     '\u{2212}' | '\u{207b}' | '\u{208b}' | '\u{2053}' => '-'  // minus signs and the swung dash
     '\u{326}' => '\u{327}'  // A comma under a letter is a cedilla.
     _ if unicode.category(c) is :dash_punctuation => '-'

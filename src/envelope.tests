@@ -171,7 +171,7 @@ test "every letter is the same in either case, by Unicode's rules and by Turkish
 
 // If this fails, the orders that are saved would no longer be found. Add 1 to `key_version`.
 test "keys are spelled as they were when they were saved" {
-  expect key_version == 4
+  expect key_version == 5
   expect Person(" Tom\u{a0} Lee,Jr. ").key == "tom lee jr"
   expect Person("RENE\u{301}E Stra\u{df}\u{200b}e").key == "ren\u{e9}e strasse"
   expect Person("O{each("'", "\u{2018}", "\u{2019}", "\u{2bc}")}Neil").key == "o'neil"
@@ -180,6 +180,8 @@ test "keys are spelled as they were when they were saved" {
   expect Person("\u{218}tefan\u{3164}\u{ff30}op").key == "\u{15f}tefan pop"
   expect Person("\u{130}pek Y\u{131}lmaz").key == "ipek yilmaz"
   expect Person("Lee - Day (Jr.)").key == "lee-day(jr)"
+  expect Person("\u{201c}Bob\u{201d} O\u{2bd}Neil").key == "\"bob\"o'neil"
+  expect key_of("ｺｰﾎﾟ１ー２", "１５１ｰ００７１") == "コーポ1-2,151-0071"
 }
 
 test "a name has to be one readable line" {
