@@ -1953,6 +1953,77 @@ test "an upgrade whose keys would make a circle stops, and leaves the data as it
   })
 }
 
+// Stands in for a clerk on the last release, who cancels the orders with these ids.
+fn cancel_in_old_release(ids: [Int]) {
+  old_database = saved_state.Database<OldState>.new()
+  with saved_state.Store = old_database.open() {
+    old_database.change(rules.no_caller(), (old_state, _) => {
+      for id in ids {
+        var order = old_state.orders.get("{id}") else panic("it was saved")
+        order.end_for(copy order.people, Ending { last_day: day_in_2027(2, 28), by: "cleo" })
+        old_state.orders.put("{id}", order)
+      }
+    })
+
+    old_database.close()
+  }
+}
+
+// Expects the upgrade to log just these conflicts and change nothing, not even the password that it
+// was given, and then to go through once the orders in `to_cancel` are cancelled.
+fn expect_one_refusal(orders: [Order], conflicts: [List<Int>], to_cancel: [Int]) {
+  scenarios.run(
+    () => upgrade_from(orders),
+    autostart: false,
+    other_programs: _ => {
+      cancel_in_old_release(to_cancel) catch e { panic("{e}") }
+      0
+    },
+    () => {
+      attempt = run_command("POSTMASTER_NAME=pat POSTMASTER_PASSWORD=unheard-of")
+      expect attempt.exit_code == 1 and attempt.stderr.count(" on 2027-03-10") == conflicts.size
+      for ids in conflicts {
+        expect attempt.stderr.contains(" {ids.map(id => "{id}").join(" and ")} on 2027-03-10")
+      }
+
+      expect attempt.stderr.contains(" {conflicts.size} conflict")
+      expect run_command("", program: "last_release").exit_code == 0
+      start([])
+      expect log_in_with("pat", "an old password").status() == 200
+    },
+  )
+}
+
+test "a refused upgrade logs all of 200 loops" with scenarios {
+  orders = List.filled_by(400, i => match i % 2 {
+    0 => old_move("Ann {i / 2}", "1 Elm Road", "本町１ー２ー３")
+    else => old_move("Ann {i / 2}", "本町1-2-3", "1 Elm Road")
+  })
+
+  loops = List.filled_by(200, i => List.filled_by(2, at => 2 * i + 1 - at))
+  expect_one_refusal(orders, loops, loops.map(ids => ids[0]))
+}
+
+test "a refused upgrade logs both of the orders that a third overlaps" with scenarios {
+  shared = Order {
+    ..old_move("Ann Lee", "本町１ー２ー３", "5 Hill Lane"),
+    people: [Person("Ann Lee"), Person("Cy Lee")],
+  }
+
+  orders = [
+    old_move("Ann Lee", "本町1-2-3", "9 Quay Street"),
+    old_move("Cy Lee", "本町1-2-3", "9 Quay Street"),
+    with_old_keys(shared),
+  ]
+
+  expect_one_refusal(orders, [[2, 0], [2, 1]], [0, 1])
+}
+
+test "a refused upgrade logs every order of a long loop" with scenarios {
+  orders = List.filled_by(200, i => old_move("Ann Lee", "{i} Elm Road", "{(i + 1) % 200} ELM ROAD"))
+  expect_one_refusal(orders, [List.filled_by(200, at => (99 + at) % 200)], [7])
+}
+
 // ## Every route
 
 // The tests below find each route by themselves. If one of them can't make a request work,
