@@ -4,7 +4,7 @@ import random
 import ./days { Days }
 import ./envelope { Name }
 import ./order { OtherName }
-import ./samples { anns_order, house, march }
+import ./samples { anns_order, decided, house, march, with_old_keys }
 
 // The world is small, so that orders often meet.
 const month_end = 5
@@ -53,8 +53,8 @@ fn as_clerk() -> Tx {
   saved_state.fake_tx("cleo", Moment.epoch(), Role.clerk.level)
 }
 
-// Files a random order, and usually tries to verify it.
-fn World.move(edit self, id: Text) {
+// A random pending order, and what it would forward.
+fn World.draw(edit self, id: Text) -> (Order, List<Forward>) {
   var names = copy @names, houses = List.filled_by(@houses, number => Int(number))
   @rng.shuffle(edit names)
   @rng.shuffle(edit houses)
@@ -69,7 +69,7 @@ fn World.move(edit self, id: Text) {
   (to, from) = (houses[0], copy houses[1..2 + other_streets])
   first = 1 + @rng.below(month_end)
   last = first + @rng.below(month_end - first + 1)
-  @state.orders.insert(id, Order {
+  order = Order {
     ..anns_order(),
     people: people.map(name => Person(name)),
     other_names: others.map(((name, position)) => OtherName {
@@ -81,20 +81,28 @@ fn World.move(edit self, id: Text) {
     other_streets: from[1..].map(number => Place(house(number))),
     to: Place(house(to)),
     days: Days { first: march(first), last: march(last) },
-  })
+  }
 
-  if @rng.below(5) == 0 { return }
-  var wanted = copy @model
+  var ways = List<Forward>()
   for day in first..=last {
     for name in people {
-      wanted.push(Forward { order_id: id, name, person: name, day, from, to })
+      ways.push(Forward { order_id: id, name, person: name, day, from, to })
     }
 
     for (name, position) in others {
-      wanted.push(Forward { order_id: id, name, person: people[position], day, from, to })
+      ways.push(Forward { order_id: id, name, person: people[position], day, from, to })
     }
   }
 
+  (order, ways)
+}
+
+// Files a random order, and usually tries to verify it.
+fn World.move(edit self, id: Text) {
+  (order, ways) = @draw(id)
+  @state.orders.insert(id, order)
+  if @rng.below(5) == 0 { return }
+  wanted = @model + ways
   if is_sound(wanted) {
     _ = @state.verify(as_clerk(), id)
     @model = wanted
@@ -214,4 +222,81 @@ test "just the sound orders are verified or restored, and letters go where the m
 test "the same holds of orders with other names and streets" (seed: u64) {
   var world = World { houses: 6, names: all_names, has_spellings: true, rng: random.new(seed) }
   world.run()
+}
+
+// ## Upgrades
+
+// Some orders that are in conflict on that day, in the order of their ids.
+data Trouble { order_ids: List<Text>, day: Date }
+
+fn overlaps(model: [Forward]) -> List<Trouble> {
+  model.flat_map(one => model.filter_map(other => {
+    takes_the_same =
+      one.name == other.name and one.day == other.day and one.from.any(from => other.from.has(from))
+    if not (takes_the_same and one.order_id < other.order_id) { return none }
+    Trouble { order_ids: [one.order_id, other.order_id], day: march(one.day) }
+  }))
+}
+
+// Each way in which a letter that has come by `taken` gets back to its first order's old house,
+// without using an order twice.
+fn loops_after(model: [Forward], taken: [Forward]) -> List<Trouble> {
+  (first, last) = (taken[0], taken[taken.size - 1])
+  order_ids = taken.map(way => way.order_id).sorted()
+  if first.from.has(last.to) { return [Trouble { order_ids, day: march(first.day) }] }
+  model
+    .filter(way => way.name == last.person and way.day == last.day and way.from.has(last.to))
+    .filter(way => not order_ids.has(way.order_id))
+    .flat_map(way => loops_after(model, taken + [way]))
+}
+
+fn loops(model: [Forward]) -> List<Trouble> { model.flat_map(way => loops_after(model, [way])) }
+
+// Saves a random order with old keys, whatever it would be in conflict with. Most are verified, and
+// some of those were ended for one name.
+fn World.save_with_old_keys(edit self, id: Text) {
+  (drawn, ways) = @draw(id)
+  var order = with_old_keys(decided(drawn, if @rng.below(6) == 0 { :rejected } else { :verified }))
+  if order.status is :verified { @model.extend(ways) }
+  if @rng.below(3) == 0 and @rng.choice(ways) is some(cut) {
+    order.endings[cut.name] = Ending { last_day: march(cut.day), by: "ann" }
+    @model.retain(way => {
+      not (way.order_id == id and [way.name, way.person].has(cut.name) and way.day > cut.day)
+    })
+  }
+
+  @state.orders.insert(id, order)
+}
+
+fn expect_every_conflict_listed(edit world: World) {
+  for id in 0..2 + world.rng.below(12) { world.save_with_old_keys("{id}") }
+  var clashes = List<Clash>()
+  world.state.rekey() catch KeysClash(refusal) { clashes = refusal.clashes }
+  expect clashes.is_empty() == is_sound(world.model)
+
+  listed = clashes.map(clash => Trouble { order_ids: clash.order_ids.sorted(), day: clash.day })
+  pairs = overlaps(world.model)
+  real = pairs + loops(world.model)
+  expect listed.all(trouble => real.has(trouble))
+
+  // A loop through an overlapping order may wait for the next try.
+  apart = world.model.filter(way => not pairs.any(pair => pair.order_ids.has(way.order_id)))
+  expect Set.of(listed.map(trouble => trouble.order_ids)).size == listed.size
+  for wanted in pairs + loops(apart) {
+    expect listed.any(trouble => trouble.order_ids == wanted.order_ids)
+  }
+}
+
+test "a refused upgrade lists every overlap and every loop once, and nothing else" (seed: u64) {
+  for round in 0..20 {
+    var world = World {
+      houses: 3 + round % 4,
+      names: all_names,
+      has_spellings: round % 2 == 0,
+      state: State { key_version: 0 },
+      rng: random.new(seed +% u64(round)),
+    }
+
+    expect_every_conflict_listed(edit world)
+  }
 }

@@ -363,6 +363,26 @@ test "new keys are refused if they'd make a circle or an overlap, and each one i
   expect state.rekey() fails KeysClash { clashes }
 }
 
+test "an order that closes a loop for each of its people is reported with each" {
+  family = Order {
+    ..old_move("Ann Lee", "1 ELM ROAD", "2 ELM ROAD"),
+    people: [Person("Ann Lee"), Person("Cy Lee")],
+  }
+
+  var state = old_state([
+    old_move("Ann Lee", "2 Elm Road", "1 Elm Road"),
+    old_move("Cy Lee", "2 Elm Road", "1 Elm Road"),
+    with_old_keys(family),
+  ])
+
+  expect state.rekey() fails KeysClash {
+    clashes: [
+      Clash { order_ids: ["2", "0"], day: march(10) },
+      Clash { order_ids: ["2", "1"], day: march(10) },
+    ],
+  }
+}
+
 fn ended_for(order: Order, last_days: [(Text, Int)]) -> Order {
   Order { ..order, endings: family_order(last_days).endings }
 }
