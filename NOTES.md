@@ -30,6 +30,7 @@
 16. Once an ending that lists an other name is accepted, that order takes no mail under that name after
     that day, until that name itself is restored.
 17. Once a postmaster's password is replaced, neither it nor any token from before works.
+18. A refused upgrade changes no order, and names every order that overlaps another.
 
 ## Other rules
 - Days are calendar dates, and the server's clock plays no part. Every order has a last day.
@@ -53,6 +54,8 @@
 - If an upgrade makes an other name match a name of someone else in the same order, the order overlaps
   itself for as long as that name runs. A verified one stops the upgrade, and a pending one gets 409
   `overlap` with no `orders`.
+- A refused upgrade counts the same orders as one conflict, however many names and days it's for. It logs
+  only one of the days, which needn't be the first, and no name or address.
 - The Turkish ı and İ are both the letter i, since a name in capitals doesn't say which was meant.
 - Filing never reports a conflict, since that would tell a stranger where someone has gone.
 - Two orders overlap even if they lead to the same new address, so a renewal starts after the last

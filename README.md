@@ -46,8 +46,10 @@ changes.
 
 **Upgrading.** Take a backup first. If a release changes which spellings count as the same, its first
 start applies that to the saved orders, and you then need the backup to go back. If that would put
-verified orders in conflict, it logs their ids, changes no order and stops. Start the last release
-again, and have a clerk end one order of each conflict. That first start also needs free disk, and
+verified orders in conflict, it changes no order and no password, and stops. It logs how many conflicts
+there are, and a line for each with its orders' ids and one of its days. That's every pair that overlaps and
+every loop, except that a loop through an overlapping order may show only on the next try. Start the last
+release again, and have a clerk end one order of each conflict. That first start also needs free disk, and
 memory for a second copy of the orders. A release from before other names and streets won't start once
 an order has any.
 
@@ -238,7 +240,8 @@ rules about letters hold after an upgrade too. The rest are also checked on ever
 
 - Which spellings count as the same person or address, and that keys and roles are spelled as they
   were when they were saved.
-- That the server upgrades older keys as it starts, unless that would put orders in conflict.
+- That the server upgrades older keys as it starts, unless that would put orders in conflict. What it
+  then lists is compared with a plain model.
 - That requests are parsed and replies written correctly, and that each route calls the right
   function on the stored data and saves its change. That it passes on the request's values is proved
   only for a lookup, an ending and restoring. Those and verifying are compared with a plain model too.

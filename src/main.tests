@@ -1953,19 +1953,15 @@ test "an upgrade whose keys would make a circle stops, and leaves the data as it
   })
 }
 
-// Stands in for a clerk on the last release, who cancels the orders with these ids.
+// Stands in for the last release, by ending orders without upgrading their keys. It has no caller,
+// so it can cancel only those that nobody filed.
 fn cancel_in_old_release(ids: [Int]) {
-  old_database = saved_state.Database<OldState>.new()
-  with saved_state.Store = old_database.open() {
-    old_database.change(rules.no_caller(), (old_state, _) => {
-      for id in ids {
-        var order = old_state.orders.get("{id}") else panic("it was saved")
-        order.end_for(copy order.people, Ending { last_day: day_in_2027(2, 28), by: "cleo" })
-        old_state.orders.put("{id}", order)
-      }
+  with saved_state.Store = database.open() {
+    database.change(rules.no_caller(), (saved, tx) => {
+      for id in ids { _ = saved.end(tx, "{id}", none, day_in_2027(2, 28)) }
     })
 
-    old_database.close()
+    database.close()
   }
 }
 
@@ -1973,7 +1969,7 @@ fn cancel_in_old_release(ids: [Int]) {
 // was given, and then to go through once the orders in `to_cancel` are cancelled.
 fn expect_one_refusal(orders: [Order], conflicts: [List<Int>], to_cancel: [Int]) {
   scenarios.run(
-    () => upgrade_from(orders),
+    () => upgrade_from(orders.map(order => Order { ..order, filed_by: "" })),
     autostart: false,
     other_programs: _ => {
       cancel_in_old_release(to_cancel) catch e { panic("{e}") }

@@ -4,27 +4,38 @@
 // is a change and not a row's `upgrade`, which sees one order at a time and can't be refused.
 part of state
 
-// Fails if verified orders would be in conflict. Nothing is saved then, so the last release can
-// still start, and a clerk can end one of them there.
+// Logs each conflict and fails, if verified orders would be in any. Nothing is saved then, so the
+// last release can still start, and a clerk can end one of them there.
 pub fn update_keys() {
   // Even a change that does nothing fails on a full disk, when the server should still start.
   if not database.state().has_old_keys() { return }
   database.change(rules.no_caller(), (state, _) => {
     if state.has_old_keys() { state.rekey() }
-  })
+  }) catch KeysClash(refusal) {
+    for clash in refusal.clashes { log_clash(clash) }
+    fail refusal
+  }
+}
+
+// It has no names or addresses. Each id is added by itself, since a log cuts a long text short.
+fn log_clash(clash: Clash) {
+  var line: LogLine = "in conflict:"
+  for at, id in clash.order_ids {
+    line.add(if at == 0 { " {id}" } else { " and {id}" })
+  }
+
+  line.add(" on {clash.day}")
+  Log.line(line)
 }
 
 fn State.has_old_keys(self) -> Bool { @key_version != envelope.key_version }
 
-// Verified orders that would be in conflict, and a day on which they would.
-data Clash { order_ids: List<Text>, day: Date }
 data KeysClash { clashes: List<Clash> }
 
-// This is logged, so it has no names or addresses.
 KeysClash is Shown {
   fn text(self) -> LogLine {
-    list = @clashes.map(clash => "{clash.order_ids.join(" and ")} on {clash.day}").join("; ")
-    "this release's spelling rules put verified orders in conflict. End them in the last release: {list}"
+    noun = if @clashes.size == 1 { "conflict" } else { "conflicts" }
+    "this release's spelling rules put verified orders in {@clashes.size} {noun}, listed above. End one order of each in the last release"
   }
 }
 
@@ -42,28 +53,34 @@ fn State.rekey(edit self) {
 
   claim if routing.is_sound(old @orders) { routing.is_sound(@orders) }
 
-  var clashes = List<Clash>()
+  var left_out = Map<Text, Order>()
   ids = @orders.all().keys()
   for done, id in ids {
     invariant every other: Text {
       if not ids[..done].has(other) {
         identical(@orders.row(other), (old @orders).row(other))
-      } else if clashes.is_empty() {
+      } else if left_out.is_empty() {
         is_upgraded((old @orders).row(other), @orders.row(other))
       }
     }
 
-    if @rekey_order(id) is some(conflict) {
-      clashes.push(Clash { order_ids: [id] + conflict.order_ids, day: conflict.day })
-    }
+    if @rekey_order(id) is some(order) { left_out[id] = order }
   }
 
-  if not clashes.is_empty() { fail KeysClash { clashes } }
+  if not left_out.is_empty() {
+    var all = copy @orders
+
+    // allow(lost-edit): The copy is only for the report.
+    for id, order in left_out { all.insert(id, order) }
+    fail KeysClash { clashes: routing.clashes(all) }
+  }
+
   @key_version = envelope.key_version
 }
 
-// Takes the order out, and puts it back with its new keys unless it's then in conflict.
-fn State.rekey_order(edit self, id: Text) -> routing.Conflict? {
+// Takes the order out, and puts it back with its new keys. If it's then in conflict, this returns
+// it instead.
+fn State.rekey_order(edit self, id: Text) -> Order? {
   claim if result is none { is_upgraded((old @orders).row(id), @orders.row(id)) }
   claim every other: Text {
     if other != id { identical(@orders.row(other), (old @orders).row(other)) }
@@ -77,9 +94,7 @@ fn State.rekey_order(edit self, id: Text) -> routing.Conflict? {
 
   @orders.remove(id)
   proof routing.diverting_no_more_is_sound(old @orders, @orders, id)
-  if order.status is :verified and routing.conflict(@orders, order) is some(conflict) {
-    return conflict
-  }
+  if order.status is :verified and routing.conflict(@orders, order) is not none { return order }
 
   spec others = @orders
   spec rekeyed = order

@@ -2,14 +2,14 @@
 //
 // Here a `name` or an `address` is its key. Each order that takes a letter gives it a new label,
 // with the person's full name and the new address.
-part circles, indexes, routing_terms, soundness
+part circles, clashes, indexes, routing_terms, soundness
 
 import time { Date }
 import xxh
 import server/store
 import ./days { Days }
 import ./envelope { Name, Person, Place }
-import ./order { Order }
+import ./order { Order, Status }
 
 pub type Orders = store.Table<Text, Order, store.InMemory, OrderIndexes>
 

@@ -1,0 +1,158 @@
+// Lists all the conflicts among verified orders whose keys an upgrade has changed.
+//
+// `conflict` is no use for that. It stops at the first, and takes it that the orders which it
+// searches have none.
+part of routing
+
+// Verified orders that are in conflict, and a day on which they are. They're two that overlap, one
+// that overlaps itself, or those of a circle, listed round it. The latest id comes first.
+pub data Clash { order_ids: List<Text>, day: Date }
+
+// Leaves out the circles through the later order of each overlap. A letter then has just one way to
+// go, so there can't be a circle for each choice of ways.
+pub fn clashes(orders: Orders) -> List<Clash> {
+  overlapping = overlaps(orders)
+  var rest = copy orders
+
+  // allow(lost-edit): The copy is only for the search.
+  for clash in overlapping { rest.remove(clash.order_ids[0]) }
+  (overlapping + circles(rest)).sorted_by(clash => clash.order_ids)
+}
+
+fn verified_ids(orders: Orders) -> List<Text> {
+  claim every id: Text { result.has(id) == (orders.row(id)?.status == :verified) }
+
+  orders.all_with_key(it => it.status, Status.verified.name).keys()
+}
+
+// ## Overlaps
+
+fn overlaps(orders: Orders) -> List<Clash> {
+  var found = List<Clash>()
+  for id in verified_ids(orders) {
+    order = orders.get(id) else panic("the index lists only stored orders")
+    for other, day in sharing_letters(orders, order) {
+      if other < id { found.push(Clash { order_ids: [id, other], day }) }
+    }
+
+    if ambiguous_day(order) is some(day) { found.push(Clash { order_ids: [id], day }) }
+  }
+
+  found
+}
+
+// The verified orders that take any of this one's letters, each with a day on which it does.
+fn sharing_letters(orders: Orders, order: Order) -> Map<Text, Date> {
+  var found = Map<Text, Date>()
+  old_addresses = order.old_addresses()
+  for named in order.names() {
+    days = order.days_for(named.key)
+    for from in old_addresses {
+      for leg in legs_from(orders, Label { name: named.key, address: from.key }, days) {
+        found[leg.order_id] = leg.days.first
+      }
+    }
+  }
+
+  found
+}
+
+// A day on which the order takes one name for two people.
+fn ambiguous_day(order: Order) -> Date? {
+  for named in order.names() {
+    days = order.days_for(named.key)
+    if order.is_ambiguous(named.key) and not days.is_empty() { return days.first }
+  }
+
+  none
+}
+
+// ## Circles
+//
+// A letter is followed from each order in turn, so a chain of 1,000 moves for 50 people takes up to
+// 50 million steps. To keep those quick, each id, name and address is first given a number.
+
+const every_day = Days {
+  first: Date { year: 0, month: 1, day: 1 },
+  last: Date { year: 9999, month: 12, day: 31 },
+}
+
+// A `Leg`, in numbers.
+data Step { order: Size, name: Size, address: Size, days: Days }
+
+type Network {
+  texts: Set<Text> = Set(),                           // by their numbers
+  first_steps: List<Step> = [],                       // for each person in each order
+  steps_from: Map<(Size, Size), List<Step>> = Map(),  // by a letter's name and address
+  old_addresses: Map<Size, List<Size>> = Map(),       // by order
+}
+
+fn Network.new(orders: Orders) -> Network {
+  var network = Network {}
+  for id in verified_ids(orders) {
+    order = orders.get(id) else panic("the index lists only stored orders")
+    from = order.old_addresses().map(place => network.number(place.key))
+    network.old_addresses[network.number(id)] = from
+
+    // A letter with an other name goes on as one with the full name does, and on no more days.
+    for person in order.people {
+      next = Label { name: person.key, address: order.to.key }
+      step = network.step(Leg { order_id: id, next, days: order.days_for(person.key) })
+      network.first_steps.push(step)
+      if network.steps_from.has((step.name, step.address)) { continue }
+      onward = legs_from(orders, next, every_day).map(leg => network.step(leg))
+      network.steps_from[(step.name, step.address)] = onward
+    }
+  }
+
+  network
+}
+
+fn Network.number(edit self, text: Text) -> Size {
+  @texts.add(text)
+  @texts.position(text) else panic("it was just added")
+}
+
+fn Network.step(edit self, leg: Leg) -> Step {
+  Step {
+    order: @number(leg.order_id),
+    name: @number(leg.next.name),
+    address: @number(leg.next.address),
+    days: leg.days,
+  }
+}
+
+// `way` has the orders that have taken a letter so far, in turn. A circle counts once, whichever of
+// its orders a letter starts at and whoever it's for, so `found` goes by its orders when sorted.
+type Walk { way: Set<Size> = Set(), found: Map<List<Size>, (List<Size>, Date)> = Map() }
+
+// Takes the step, and each that follows, until the letter is back at one of the addresses in
+// `home`.
+// allow(may-not-terminate): A way uses each order at most once.
+fn Walk.follow(edit self, network: Network, step: Step, home: [Size]) {
+  if step.days.is_empty() or not @way.add(step.order) { return }
+  if home.has(step.address) {
+    way = @way.keys()
+    _ = @found.get_or_insert(way.sorted(), (way, step.days.first))
+  } else {
+    for next in network.steps_from[(step.name, step.address)] {
+      @follow(network, Step { ..next, days: next.days.shared_with(step.days) }, home)
+    }
+  }
+
+  @way.swap_remove(step.order)
+}
+
+fn circles(orders: Orders) -> List<Clash> {
+  network = Network(orders)
+  var walk = Walk {}
+  for step in network.first_steps {
+    walk.follow(network, step, network.old_addresses[step.order])
+  }
+
+  walk.found.values().map(((way, day)) => {
+    ids = way.map(order => copy network.texts.key_at(order))
+    latest = ids.find_max_by(id => id) else panic("a circle has an order")
+    Clash { order_ids: ids[latest..] + ids[..latest], day }
+  })
+}
