@@ -231,6 +231,8 @@ rules about letters hold after an upgrade too. The rest are also checked on ever
 - Erasing a closed account's orders takes all of its undecided ones, and changes no other order. Every
   letter has the same chain afterwards, on every day.
 - An upgrade that finishes leaves every order with today's keys.
+- The search that lists a refused upgrade's conflicts leaves out no two orders that would take the same
+  letter on some day. That it's given all the orders with their new keys is only tested.
 - An order is shown to its filer and the clerks alone. Someone's own list has only their orders, and
   the queue has only pending ones and is only for clerks.
 - No answer or refusal depends on anyone else's orders, unless it's to a clerk or to a sorter's lookup.
@@ -240,8 +242,8 @@ rules about letters hold after an upgrade too. The rest are also checked on ever
 
 - Which spellings count as the same person or address, and that keys and roles are spelled as they
   were when they were saved.
-- That the server upgrades older keys as it starts, unless that would put orders in conflict. What it
-  then lists is compared with a plain model.
+- That the server upgrades older keys as it starts, unless that would put orders in conflict. That it
+  then changes no order, lists the loops too, lists nothing that isn't real, and logs the whole list.
 - That requests are parsed and replies written correctly, and that each route calls the right
   function on the stored data and saves its change. That it passes on the request's values is proved
   only for a lookup, an ending and restoring. Those and verifying are compared with a plain model too.
@@ -264,7 +266,8 @@ rules about letters hold after an upgrade too. The rest are also checked on ever
   and verifying for 50 people about 100 ms, or 250 ms if every name and address is as long as it can
   be. That's up to 1.5 s if the chain leads into the order, and each move has 10 other streets. It
   takes about 3.5 s if those people have 1,000 one-day orders before or after it, and other writes wait.
-  Restoring makes the same search as verifying, and takes about as long.
+  Restoring makes the same search as verifying, and takes about as long. Refusing an upgrade over a loop
+  of 1,000 moves for 50 people takes about 15 s, or a minute if those orders are as large as they can be.
 
 The limit of 1,000 orders for an account is checked on every change. The limits on a name, an address
 and a reason are checked as they're read.

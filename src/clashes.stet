@@ -11,6 +11,8 @@ pub data Clash { order_ids: List<Text>, day: Date }
 // Leaves out the circles through the later order of each overlap. A letter then has just one way to
 // go, so there can't be a circle for each choice of ways.
 pub fn clashes(orders: Orders) -> List<Clash> {
+  claim lists_every_overlap(orders, result)
+
   overlapping = overlaps(orders)
   var rest = copy orders
 
@@ -27,34 +29,118 @@ fn verified_ids(orders: Orders) -> List<Text> {
 
 // ## Overlaps
 
-fn overlaps(orders: Orders) -> List<Clash> {
-  var found = List<Clash>()
-  for id in verified_ids(orders) {
-    order = orders.get(id) else panic("the index lists only stored orders")
-    for other, day in sharing_letters(orders, order) {
-      if other < id { found.push(Clash { order_ids: [id, other], day }) }
-    }
+// Whether the list has each pair of orders that would take the same letter on some day.
+spec fn lists_every_overlap(orders: Orders, found: [Clash]) -> Bool {
+  every id: Text { lists_overlaps_of(orders, id, found) }
+}
 
-    if ambiguous_day(order) is some(day) { found.push(Clash { order_ids: [id], day }) }
+spec fn lists_overlaps_of(orders: Orders, id: Text, found: [Clash]) -> Bool {
+  every other: Text, day: Date, letter: Label {
+    if other < id and diverts(orders, id, day, letter) and diverts(orders, other, day, letter) {
+      any clash in found { clash.order_ids == [id, other] }
+    }
+  }
+}
+
+fn overlaps(orders: Orders) -> List<Clash> {
+  claim lists_every_overlap(orders, result)
+
+  var found = List<Clash>()
+  ids = verified_ids(orders)
+  for done, id in ids {
+    invariant every tried in ids[..done] { lists_overlaps_of(orders, tried, found) }
+
+    found.append(overlaps_of(orders, id))
   }
 
   found
 }
 
+// The order's overlaps with those that have earlier ids, and with itself.
+fn overlaps_of(orders: Orders, id: Text) -> List<Clash> {
+  claim lists_overlaps_of(orders, id, result)
+
+  order = orders.get(id) else panic("the index lists only stored orders")
+  var found = List<Clash>()
+  for other, day in sharing_letters(orders, order) {
+    if other < id { found.push(Clash { order_ids: [id, other], day }) }
+  }
+
+  if ambiguous_day(order) is some(day) { found.push(Clash { order_ids: [id], day }) }
+  found
+}
+
 // The verified orders that take any of this one's letters, each with a day on which it does.
 fn sharing_letters(orders: Orders, order: Order) -> Map<Text, Date> {
-  var found = Map<Text, Date>()
-  old_addresses = order.old_addresses()
-  for named in order.names() {
-    days = order.days_for(named.key)
-    for from in old_addresses {
-      for leg in legs_from(orders, Label { name: named.key, address: from.key }, days) {
-        found[leg.order_id] = leg.days.first
-      }
+  claim every id: Text, day: Date, letter: Label {
+    if sent_on(order, day, letter) is not none and diverts(orders, id, day, letter) {
+      result.has(id)
     }
   }
 
+  var found = Map<Text, Date>()
+  (names, old_addresses) = (order.names(), order.old_addresses())
+  for done, named in names {
+    invariant every tried in names[..done], id: Text, day: Date, letter: Label {
+      if letter.name == tried.key
+          and sent_on(order, day, letter) is not none
+          and diverts(orders, id, day, letter) {
+        found.has(id)
+      }
+    }
+
+    days = order.days_for(named.key)
+    prove every day: Date {
+      if covers(order, named.key, day) { days.has(day) }
+    }
+
+    add_takers(edit found, orders, named.key, old_addresses, days)
+  }
+
   found
+}
+
+// Adds the orders that take this name from any of the addresses on any of the days.
+fn add_takers(
+  edit found: Map<Text, Date>,
+  orders: Orders,
+  name: Text,
+  addresses: [Place],
+  days: Days,
+) {
+  claim every id: Text {
+    if (old found).has(id) { found.has(id) }
+  }
+
+  claim every from in addresses, id: Text, day: Date {
+    if days.has(day) and diverts(orders, id, day, Label { name, address: from.key }) {
+      found.has(id)
+    }
+  }
+
+  for done, from in addresses {
+    invariant every id: Text {
+      if (old found).has(id) { found.has(id) }
+    }
+
+    invariant every tried in addresses[..done], id: Text, day: Date {
+      if days.has(day) and diverts(orders, id, day, Label { name, address: tried.key }) {
+        found.has(id)
+      }
+    }
+
+    spec before = found
+    legs = legs_from(orders, Label { name, address: from.key }, days)
+    for added, leg in legs {
+      invariant every id: Text {
+        if before.has(id) { found.has(id) }
+      }
+
+      invariant every earlier in legs[..added] { found.has(earlier.order_id) }
+
+      found[leg.order_id] = leg.days.first
+    }
+  }
 }
 
 // A day on which the order takes one name for two people.
