@@ -118,17 +118,7 @@ fn add_takers(
     }
   }
 
-  for done, from in addresses {
-    invariant every id: Text {
-      if (old found).has(id) { found.has(id) }
-    }
-
-    invariant every tried in addresses[..done], id: Text, day: Date {
-      if days.has(day) and diverts(orders, id, day, Label { name, address: tried.key }) {
-        found.has(id)
-      }
-    }
-
+  for from in addresses {
     spec before = found
     legs = legs_from(orders, Label { name, address: from.key }, days)
     for added, leg in legs {
