@@ -1,9 +1,7 @@
 # Notes
 
 ## Open questions
-- What should restoring do if an order that was verified since the ending is now in the way? The ticket
-  doesn't say, and going ahead would break rules 3 and 4. So it gets 409 `overlap` or `loop`, as
-  verifying does, and no name is restored.
+None.
 
 ## What must always hold
 1. My mail is only diverted by an order that names me, whoever else at my address has moved.
@@ -42,13 +40,12 @@
 - A name or a street is one line of up to 200 characters, and a postcode of up to 20. Each needs a
   letter or a digit. A rejection's reason has up to 1,000 characters.
 - Accents, hyphens, apostrophes and quotation marks count in a name or an address, but not which
-  look-alike form was typed. Nor does a character's width. An invisible character doesn't count, unless
-  it takes up room, and then it's a space. Letters from different alphabets differ, however alike they
-  look. Spaces in a postcode don't count at all.
+  look-alike form was typed. Nor does a character's width. An invisible character that isn't refused
+  doesn't count, unless it takes up room, and then it's a space. Letters from different alphabets differ,
+  however alike they look. Spaces in a postcode don't count at all.
 - The Japanese ー is a hyphen after a decimal digit of any script, which 一 and ② aren't. A space between
   them keeps it a letter, except in a postcode.
-- Since few spaces count in a street, "Oak Wood Drive" is "Oakwood Drive" if the postcode is the
-  same, and "Flat -1" is "Flat-1".
+- A space beside punctuation doesn't count, so "Flat -1" is "Flat-1".
 - If an upgrade makes two of an order's names one person, and they were ended on different days, the
   earlier day counts. That goes for other names too, and each stays with the person it was filed for.
 - If an upgrade makes an other name match a name of someone else in the same order, the order overlaps
@@ -89,9 +86,6 @@
 - A closed account's tokens get 401, and its login gets 403 `shut_out`. Dismissed staff are residents,
   so their accounts can be closed.
 - A dismissed clerk's decisions stand. A postmaster can't read others' orders, decide or look up.
-- Namesakes at one address are one person, unless they write their names differently, as with "Jr".
-  That includes a namesake at an address that someone moves to, whose own order then carries both
-  people's mail on.
 - A clerk checks the filer's papers outside the service, and should do so before deciding, since a
   decision may confirm a guessed move.
 - One clerk is enough to decide. "Their own order" goes by account, and staff are trusted with second
@@ -101,5 +95,3 @@
 - Joining isn't vetted, since the limits and closing an account are enough against a flood.
 - Dates may be in the past, in a new order and when one is ended. So a lookup of a past day answers
   from the orders as they stand now, and isn't a record of where mail went.
-- Spellings aren't guessed at any further than README.md and these notes say. So a loop isn't noticed
-  if it goes to "2 Oak Rd" and back from "2 Oak Road", unless the order back states both.

@@ -83,7 +83,8 @@ rejecting, ending and restoring get 400 for any query parameter.
 **An account's name** has 1 to 64 characters, each an ASCII letter, a digit or one of `. _ - @`. Joining
 with any other gets 400 `bad_name`, though accounts that were saved with one still log in. "c1eo" still
 resembles "cleo", so appoint by the id that the person gives you, and never by a name in the list.
-They get their `id` on joining and on logging in.
+They get their `id` on joining and on logging in. An account keeps 20 tokens, and a further login ends
+the one that was least recently used.
 
 **People and addresses.** A person is their full name, and an address is a `street` line and a
 `postcode`. Case doesn't matter. Spaces, commas and full stops are all alike, and matter only where
@@ -93,6 +94,15 @@ and "Rd" isn't "Road".
 
 Look-alike punctuation is the plain mark. So ’, ʽ, ꞌ and the Hebrew ׳ are `'`, while “, ” and the Hebrew ״
 are `"`. The Japanese ー and ｰ are a hyphen straight after a digit, and otherwise stay letters.
+
+Matching has these limits:
+
+- Namesakes at one address are one person, unless they write their names differently, as with "Jr". If
+  someone moves in with a namesake, that one's order carries both people's mail on.
+- Accents count, even where Greek drops them in capitals, so "ΓΙΩΡΓΟΣ" isn't "Γιώργος".
+- A mark of direction, such as the invisible U+200E or U+200F in pasted Hebrew or Arabic, gets 400.
+- Gaps between a street's letters don't count. So in one postcode "Oak Wood Drive" is "Oakwood Drive", and
+  "Flat II, I Block" is "Flat I, II Block".
 
 **Other names and streets.** An order may state more spellings, which the clerk verifies with it:
 
@@ -162,6 +172,9 @@ and 600 undecided orders an hour. At their largest those take about 150 MB of me
 the replies that are kept for a day for retries. Its first hour can have twice that, as can the hour
 after a restart. Once three quarters of the server's memory is in use, residents get 507, so one
 address can fill a server with 512 MB within an hour. Joining isn't vetted.
+
+On full memory even a clerk's ending can get 507, until the flood is cleared. One account's retry keys can
+take about 250 MB by themselves, with nothing in the queue.
 
 To clear a flood:
 
