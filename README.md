@@ -233,8 +233,9 @@ rules about letters hold after an upgrade too. The rest are also checked on ever
   A conflict that's reported is real. A filer can withdraw any of their pending orders.
 - Ending an order takes just the days after `last_day`, from just the names asked for and the other
   names of the people asked for. A name that it lists then stops by itself, whatever becomes of its full
-  name, and no other name's own day changes. It's refused only to someone who may not end it, or if the
-  order isn't verified, doesn't have one of those names, or has an earlier day of its own for them all.
+  name. A name's own day changes only if it's asked for and the new day is earlier. Ending is refused only
+  to someone who may not end it, or if the order isn't verified, doesn't have one of those names, ends
+  earlier itself, or has given each of them an earlier day of its own.
 - Restoring takes back the endings that the order holds for the names asked for, and no others. Which
   other names come back with their full name is only tested. No name loses a day, or runs outside the
   days that were verified. It's refused only to someone who may not restore it, or if the order isn't
