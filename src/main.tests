@@ -84,6 +84,18 @@ test "everyone joins as a resident, and only the postmaster appoints staff" with
   })
 }
 
+test "logging out ends just that token, for good" with scenarios {
+  with_server(() => {
+    (first, second) = (sign_up("ann"), log_in("ann"))
+    expect first.post("/logout", "").status() == 204
+    for _ in 0..2 {
+      expect first.get("/orders").status() == 401 and second.get("/orders").status() == 200
+      power_loss()
+      start([])
+    }
+  })
+}
+
 fn join_as(name: Str) -> Reply {
   anonymous().post("/join", json.object().put("name", name).put("password", "a password").finish())
 }
@@ -462,6 +474,23 @@ test "an order that's in conflict stays pending, and the clerk is told why" with
   })
 }
 
+test "a conflict is reported for the first name that has one, and its overlap before its loop"
+    with scenarios {
+  with_server(() => {
+    (ann, cleo) = (sign_up("ann"), hire("cleo", "clerk"))
+    anns =
+      file_verified(ann, cleo, json.encode(Filing { people: ["Ann Lee"], from: elm, to: hill }))
+    cys = file_verified(ann, cleo, json.encode(Filing { people: ["Cy Lee"], from: quay, to: elm }))
+    cy_first = file(ann, json.encode(Filing { people: ["Cy Lee", "Ann Lee"], from: elm, to: quay }))
+    expect_conflict(verify(cleo, cy_first), "loop", "Cy Lee", [cys])
+
+    _ = file_verified(ann, cleo, json.encode(Filing { people: ["Ann Lee"], from: quay, to: elm }))
+    ann_first =
+      file(ann, json.encode(Filing { people: ["Ann Lee", "Cy Lee"], from: elm, to: quay }))
+    expect_conflict(verify(cleo, ann_first), "overlap", "Ann Lee", [anns])
+  })
+}
+
 // With `only: []` there are no faults, and just the order of the server's tasks changes.
 test "when three clerks verify the sides of a circle at once, one is refused" with scenarios {
   with_server(() => {
@@ -633,6 +662,22 @@ test "a Japanese address is the same whichever hyphen was typed" with scenarios 
 
     back = file(ann, json.encode(Filing { people: ["Ann Lee"], from: quay, to: plain }))
     expect_conflict(verify(cleo, back), "loop", "Ann Lee", [id])
+  })
+}
+
+test "accents count in capitals, gaps between a street's letters don't, and a mark of direction is refused"
+    with scenarios {
+  with_server(() => {
+    (ann, cleo) = (sign_up("ann"), hire("cleo", "clerk"))
+    (name, from) = ("Γιώργος Παπάς", Address { ..elm, street: "Flat II, I Block" })
+    id = file_verified(ann, cleo, json.encode(Filing { people: [name], from, to: quay }))
+
+    next_door = Address { ..elm, street: "Flat I, II Block" }
+    expect route(cleo, name, next_door) == sent(name, quay, [id])
+    expect stays(cleo, "ΓΙΩΡΓΟΣ ΠΑΠΑΣ", next_door)
+    marked = "{name}\u{200e}".percent_encode()
+    letter = "name={marked}&street=Flat+I,+II+Block&postcode=AB1+2CD&day=2027-04-01"
+    expect cleo.get("/destination?{letter}").status() == 400
   })
 }
 
@@ -1185,6 +1230,20 @@ test "only a clerk restores an order, and only names that it has" with scenarios
   })
 }
 
+test "a clerk restores an order whose filer's account is closed" with scenarios {
+  with_server(() => {
+    (ann, cleo) = (sign_up("ann"), hire("cleo", "clerk"))
+    id = file_verified(ann, cleo, json.encode(Filing { people: ["Ann Lee"], from: elm, to: quay }))
+    expect end_all(ann, id, "2027-03-31").status() == 200
+    expect close(log_in("pat"), account_id("ann")).status() == 200
+    expect stays(cleo, "Ann Lee", elm)
+
+    restored = restore(cleo, id)
+    expect restored.status() == 200 and restored.json_at("ended") == "[]"
+    expect route(cleo, "Ann Lee", elm) == sent("Ann Lee", quay, [id])
+  })
+}
+
 test "a clerk restores only a verified order, and never their own" with scenarios {
   with_server(() => {
     (ann, cleo, dev) = (sign_up("ann"), hire("cleo", "clerk"), hire("dev", "clerk"))
@@ -1359,6 +1418,16 @@ test "a list of names is refused where it would be ignored" with scenarios {
   })
 }
 
+test "stray input is refused before the caller's role or the order is looked at" with scenarios {
+  with_server(() => {
+    (cleo, sam) = (hire("cleo", "clerk"), hire("sam", "sorter"))
+    expect_refusal(verify(sam, "nothing"), 403, "not_allowed")
+    expect sam.post("/orders/nothing/verify?people=Ann+Lee", "").status() == 400
+    expect verify(cleo, "nothing").status() == 404
+    expect cleo.post("/orders/nothing/verify", `{"people": ["Ann Lee"]}`).status() == 400
+  })
+}
+
 // The last word of each route that acts on an order, including any that's added later.
 fn order_actions() -> List<Text> {
   served_routes().filter_map(((_, path)) => copy (try path.strip_prefix("/orders/:id/")))
@@ -1444,6 +1513,17 @@ test "a resident has ten places for undecided orders, and only a clerk's decisio
     for staff in [hire("sam", "sorter"), cleo, log_in("pat")] {
       expect file_many(staff, 11) == List.filled(11, 201)
     }
+  })
+}
+
+test "an order that makes no sense is refused as such, even with no place for it" with scenarios {
+  with_server(() => {
+    ann = sign_up("ann")
+    expect file_many(ann, 10) == List.filled(10, 201)
+    nowhere = json.encode(Filing { people: ["Ann Lee"], from: elm, to: elm })
+    expect_refusal(ann.post("/orders", nowhere), 400, "same_address")
+    away = json.encode(Filing { people: ["Ann Lee"], from: elm, to: quay })
+    expect_refusal(ann.post("/orders", away), 409, "too_many_undecided")
   })
 }
 
