@@ -128,7 +128,7 @@ pub fn State.withdraw(edit self, tx: Tx, id: Str) -> Order {
 pub fn State.verify(edit self, tx: Tx, id: Str) -> Order {
   claim succeeds
     == ((old @orders).row(id) is some(was)
-      and may_decide(tx, was)
+      and may_ask_to_decide(tx, was)
       and routing.is_clear(old @orders, was))
   claim if succeeds and (old @orders).row(id) is some(was) {
     stores_only(old @orders, @orders, id, result) and identical(result, Order {
@@ -141,7 +141,7 @@ pub fn State.verify(edit self, tx: Tx, id: Str) -> Order {
   // A conflict tells where someone has gone, so only a clerk hears of one.
   claim if fails routing.Conflict(found) {
     @orders.row(id) is some(order)
-      and may_decide(tx, order)
+      and may_ask_to_decide(tx, order)
       and routing.is_real(@orders, order, found)
   }
 
@@ -158,7 +158,7 @@ pub fn State.verify(edit self, tx: Tx, id: Str) -> Order {
 }
 
 pub fn State.reject(edit self, tx: Tx, id: Str, reason: Reason) -> Order {
-  claim succeeds == ((old @orders).row(id) is some(was) and may_decide(tx, was))
+  claim succeeds == ((old @orders).row(id) is some(was) and may_ask_to_decide(tx, was))
   claim if succeeds and (old @orders).row(id) is some(was) {
     stores_only(old @orders, @orders, id, result) and identical(result, Order {
       ..was,
@@ -177,11 +177,12 @@ pub fn State.reject(edit self, tx: Tx, id: Str, reason: Reason) -> Order {
   order
 }
 
-// Ends a verified order early for some of its names, or with none, for all of them. Its filer or a
-// clerk may. That needs no verifying, since it can't divert any mail that wasn't diverted already.
+// Ends a verified order early for the full or other names in `only`, or with none, for everyone.
+// Its filer or a clerk may. That needs no verifying, since it can't divert any mail that wasn't
+// diverted already.
 pub fn State.end(edit self, tx: Tx, id: Str, only: List<Person>?, last_day: Date) -> Order {
   claim succeeds
-    == ((old @orders).row(id) is some(was) and may_end_for(tx, was, old only, last_day))
+    == ((old @orders).row(id) is some(was) and may_ask_to_end(tx, was, old only, last_day))
   claim if succeeds and (old @orders).row(id) is some(was) {
     stores_only(old @orders, @orders, id, result)
       and identical(result, Order { ..was, endings: result.endings })
@@ -217,16 +218,16 @@ pub fn State.end(edit self, tx: Tx, id: Str, only: List<Person>?, last_day: Date
 
   var order = @order(writer(tx), id)
   must_be_verified(order, "end")
-  people = only else copy order.people
-  must_have_names(order, people)
-  if people.all(person => order.own_days(person.key).last < last_day) {
+  names = only else copy order.people
+  must_have_names(order, names)
+  if names.all(named => order.own_days(named.key).last < last_day) {
     fail error.conflict(
       "It ends before that already. To go on longer, file a new order.",
       code: "ends_earlier",
     )
   }
 
-  order.end_for(people, Ending { last_day, by: tx.user_id })
+  order.end_for(names, Ending { last_day, by: tx.user_id })
   @orders.put(id, order)
   proof routing.diverting_no_more_is_sound(old @orders, @orders, id)
   order
@@ -238,7 +239,7 @@ pub fn State.end(edit self, tx: Tx, id: Str, only: List<Person>?, last_day: Date
 pub fn State.restore(edit self, tx: Tx, id: Str, only: List<Person>?) -> Order {
   claim if succeeds {
     (old @orders).row(id) is some(was)
-      and may_restore_for(tx, was, only)
+      and may_ask_to_restore(tx, was, only)
       and is_restored(result, was, only)
   }
 
@@ -254,11 +255,11 @@ pub fn State.restore(edit self, tx: Tx, id: Str, only: List<Person>?) -> Order {
 
   // Whoever may restore it is refused only for a real conflict, and nobody else hears of one.
   claim if fails error.Error(_) {
-    not (@orders.row(id) is some(was) and may_restore_for(tx, was, only))
+    not (@orders.row(id) is some(was) and may_ask_to_restore(tx, was, only))
   }
 
   claim if fails routing.Conflict(found) {
-    @orders.row(id) is some(was) and may_restore_for(tx, was, only) and any order: Order {
+    @orders.row(id) is some(was) and may_ask_to_restore(tx, was, only) and any order: Order {
       is_restored(order, was, only) and routing.is_real(without(@orders, id), order, found)
     }
   }
@@ -269,9 +270,9 @@ pub fn State.restore(edit self, tx: Tx, id: Str, only: List<Person>?) -> Order {
   saved = @order_for_another_clerk(writer(tx), id)
   must_be_verified(saved, "restore")
   var order = Order { ..saved, endings: Map() }
-  if only is some(people) {
-    must_have_names(saved, people)
-    order.endings = saved.endings.filter((name, _) => not people.any(person => person.key == name))
+  if only is some(names) {
+    must_have_names(saved, names)
+    order.endings = saved.endings.filter((key, _) => not names.any(named => named.key == key))
   }
 
   if order.endings == saved.endings { return saved }
@@ -355,7 +356,7 @@ fn must_be_verified(order: Order, action: Literal) {
   }
 }
 
-fn must_have_names(order: Order, people: [Person]) {
-  are_named = people.all(person => order.person_named(person.key) is not none)
+fn must_have_names(order: Order, names: [Person]) {
+  are_named = names.all(named => order.person_named(named.key) is not none)
   error.check(are_named, "The order doesn't name all of those people.", code: "not_named")
 }

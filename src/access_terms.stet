@@ -1,5 +1,7 @@
 // Who may change an order and what that does, as terms for the claims in access.stet. Nothing here
 // runs, and it calls none of the code that it describes.
+//
+// A `may_ask_to_` term is about a request. The `is_proper_` functions judge the finished change.
 part of state
 
 // Whether this change is made by staff, or by a resident who has fewer than 10 undecided orders.
@@ -8,13 +10,13 @@ spec fn has_a_place(tx: Tx, orders: Orders) -> Bool {
 }
 
 // Whether this change is made by a clerk, and the order is someone else's and is still pending.
-spec fn may_decide(tx: Tx, order: Order) -> Bool {
+spec fn may_ask_to_decide(tx: Tx, order: Order) -> Bool {
   tx.role == Role.clerk.level and order.filed_by != tx.user_id and order.status is :pending
 }
 
 // Whether this change may end the order after `last_day`. It has to have each name in `only`, and
 // run at least that long. One of the names that are asked for must have no earlier day of its own.
-spec fn may_end_for(tx: Tx, order: Order, only: List<Person>?, last_day: Date) -> Bool {
+spec fn may_ask_to_end(tx: Tx, order: Order, only: List<Person>?, last_day: Date) -> Bool {
   asked = only else order.people
   (order.filed_by == tx.user_id or tx.role == Role.clerk.level)
     and order.status is :verified
@@ -45,7 +47,7 @@ spec fn is_ended_by(only: List<Person>?, order: Order, name: Text) -> Bool {
 
 // Whether this change is made by a clerk, and the order is someone else's, is verified and has each
 // name in `only`.
-spec fn may_restore_for(tx: Tx, order: Order, only: List<Person>?) -> Bool {
+spec fn may_ask_to_restore(tx: Tx, order: Order, only: List<Person>?) -> Bool {
   tx.role == Role.clerk.level
     and order.filed_by != tx.user_id
     and order.status is :verified

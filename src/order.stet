@@ -204,12 +204,12 @@ pub fn Order.ending_for(self, name: Text) -> Ending? {
   if own is some(ending) and ending.last_day <= full.last_day { own } else { full }
 }
 
-// A name that has an ending of its own by then keeps it.
-pub fn Order.end_for(edit self, people: [Person], ending: Ending) {
+// Ends each of these full or other names. One that has an ending of its own by then keeps it.
+pub fn Order.end_for(edit self, names: [Person], ending: Ending) {
   claim identical(self, Order { ..old self, endings: @endings })
   claim every key: Text {
     @own_days(key).last
-      == if people.any(person => person.key == key) {
+      == if names.any(named => named.key == key) {
         min((old self).own_days(key).last, ending.last_day)
       } else {
         (old self).own_days(key).last
@@ -218,10 +218,10 @@ pub fn Order.end_for(edit self, people: [Person], ending: Ending) {
 
   claim every key: Text {
     @endings.get(key) == (old @endings).get(key)
-      or (@endings.get(key) == ending and people.any(person => person.key == key))
+      or (@endings.get(key) == ending and names.any(named => named.key == key))
   }
 
-  for person in people {
-    if ending.last_day < @own_days(person.key).last { @endings[person.key] = ending }
+  for named in names {
+    if ending.last_day < @own_days(named.key).last { @endings[named.key] = ending }
   }
 }

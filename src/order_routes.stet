@@ -281,8 +281,8 @@ data EarlyEnd { last_day: Date, people: Names? }
 EarlyEnd is Json { null_is_none = false }
 
 fn end(caller: SignedIn<Text>, request: Request, id: Str, early: EarlyEnd) -> Response {
-  claim before State.end(_, _, ended_id, people, last_day) {
-    ended_id == id and last_day == early.last_day and are_as_sent(people, early.people)
+  claim before State.end(_, _, ended_id, names, last_day) {
+    ended_id == id and last_day == early.last_day and are_as_sent(names, early.people)
   }
 
   must_have_no_query(request)
@@ -293,8 +293,8 @@ fn end(caller: SignedIn<Text>, request: Request, id: Str, early: EarlyEnd) -> Re
 }
 
 // Whether those are just the names that were sent, or there's no list of either.
-spec fn are_as_sent(people: List<Person>?, sent: Names?) -> Bool {
-  match (people, sent) {
+spec fn are_as_sent(only: List<Person>?, sent: Names?) -> Bool {
+  match (only, sent) {
     (none, none) => true
     (some(asked), some(names)) => asked.size == names.size
       and every at, name in names { asked[at] == Person(name) }
@@ -307,8 +307,8 @@ data Restoration { people: Names? }
 Restoration is Json { null_is_none = false }
 
 fn restore(caller: SignedIn<Text>, request: Request, id: Str, asked: Restoration) -> Response {
-  claim before State.restore(_, _, restored_id, people) {
-    restored_id == id and are_as_sent(people, asked.people)
+  claim before State.restore(_, _, restored_id, names) {
+    restored_id == id and are_as_sent(names, asked.people)
   }
 
   must_have_no_query(request)

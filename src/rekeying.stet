@@ -42,7 +42,7 @@ KeysClash is Shown {
 // Whether a row was upgraded as `State.rules` asks, and was neither added nor removed.
 spec fn is_upgraded(was: Order?, now: Order?) -> Bool {
   earlier = was else return now is none
-  now is some(order) and may_upgrade(earlier, order)
+  now is some(order) and is_proper_upgrade(earlier, order)
 }
 
 fn State.rekey(edit self) {
@@ -113,7 +113,7 @@ fn State.rekey_order(edit self, id: Text) -> Order? {
 pub proof fn upgrade_keeps_everyones_days(earlier: Order, order: Order, at: Size, day: Date) {
   spec names = order.names()
 
-  require may_upgrade(earlier, order), at < names.size
+  require is_proper_upgrade(earlier, order), at < names.size
 
   claim routing.runs(order, names[at].key, day) == every i in 0..names.size {
     if names[i].key == names[at].key { routing.runs(earlier, earlier.names()[i].key, day) }

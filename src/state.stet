@@ -51,7 +51,7 @@ pub State is saved_state.Stored {
       proved require kept_no_caller
 
       just_rekeyed = orders.all_changes(before.orders, (_, was, now) => match (was, now) {
-        (some(earlier), some(order)) => may_upgrade(earlier, order)
+        (some(earlier), some(order)) => is_proper_upgrade(earlier, order)
         else => false
       })
 
@@ -100,7 +100,7 @@ pub State is saved_state.Stored {
     proved require kept_terms_stand
 
     removed_properly = orders.all_changes(before.orders, (_, was, now) => match (was, now) {
-      (some(order), none) => may_remove(tx, order)
+      (some(order), none) => is_proper_removal(tx, order)
       else => true
     })
 
@@ -111,7 +111,7 @@ pub State is saved_state.Stored {
     proved require kept_removed_properly
 
     settled_properly = orders.all_changes(before.orders, (_, was, now) => match (was, now) {
-      (some(earlier), some(order)) => may_settle(tx, earlier, order)
+      (some(earlier), some(order)) => is_proper_settling(tx, earlier, order)
       else => true
     })
 
@@ -122,7 +122,8 @@ pub State is saved_state.Stored {
     proved require kept_settled_properly
 
     ended_properly = orders.all_changes(before.orders, (_, was, now) => match (was, now) {
-      (some(earlier), some(order)) => may_end(tx, earlier, order) or may_restore(tx, earlier, order)
+      (some(earlier), some(order)) =>
+        is_proper_ending(tx, earlier, order) or is_proper_restoring(tx, earlier, order)
       else => true
     })
 
@@ -187,18 +188,18 @@ fn has_true_keys(order: Order) -> Bool {
     and order.to == Place(order.to.address)
 }
 
-fn may_upgrade(earlier: Order, order: Order) -> Bool {
+fn is_proper_upgrade(earlier: Order, order: Order) -> Bool {
   order.reads_as(earlier) and order.ends_as(earlier) and has_true_keys(order)
 }
 
-fn may_remove(tx: Tx, order: Order) -> Bool {
+fn is_proper_removal(tx: Tx, order: Order) -> Bool {
   tx.role == Role.postmaster.level
     and is_closed(tx, order.filed_by)
     and order.status is :pending | :withdrawn
 }
 
 // Whether this change may give `order` its status and its decision.
-fn may_settle(tx: Tx, earlier: Order, order: Order) -> Bool {
+fn is_proper_settling(tx: Tx, earlier: Order, order: Order) -> Bool {
   if order.status == earlier.status { return order.decision == earlier.decision }
   if earlier.status is not :pending { return false }
   is_filer = earlier.filed_by == tx.user_id
@@ -207,7 +208,7 @@ fn may_settle(tx: Tx, earlier: Order, order: Order) -> Bool {
 }
 
 // Whether this change may give `order` its endings, none of which is later than it was.
-fn may_end(tx: Tx, earlier: Order, order: Order) -> Bool {
+fn is_proper_ending(tx: Tx, earlier: Order, order: Order) -> Bool {
   if order.endings == earlier.endings { return true }
   (earlier.filed_by == tx.user_id or tx.role == Role.clerk.level)
     and earlier.status is :verified
@@ -219,7 +220,7 @@ fn may_end(tx: Tx, earlier: Order, order: Order) -> Bool {
 }
 
 // Whether this change may take back the endings that `order` no longer has.
-fn may_restore(tx: Tx, earlier: Order, order: Order) -> Bool {
+fn is_proper_restoring(tx: Tx, earlier: Order, order: Order) -> Bool {
   tx.role == Role.clerk.level
     and earlier.filed_by != tx.user_id
     and earlier.status is :verified
