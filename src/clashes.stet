@@ -5,11 +5,11 @@
 part of routing
 
 // Verified orders that are in conflict, and a day on which they are. They're two that overlap, one
-// that overlaps itself, or those of a circle, listed round it. The latest id comes first.
+// that overlaps itself, or those of a loop, listed round it. The latest id comes first.
 pub data Clash { order_ids: List<Text>, day: Date }
 
-// Leaves out the circles through the later order of each overlap. A letter then has just one way to
-// go, so there can't be a circle for each choice of ways.
+// Leaves out the loops through the later order of each overlap. A letter then has just one way to
+// go, so there can't be a loop for each choice of ways.
 pub fn clashes(orders: Orders) -> List<Clash> {
   claim lists_every_overlap(orders, result)
 
@@ -18,7 +18,7 @@ pub fn clashes(orders: Orders) -> List<Clash> {
 
   // allow(lost-edit): The copy is only for the search.
   for clash in overlapping { rest.remove(clash.order_ids[0]) }
-  (overlapping + circles(rest)).sorted_by(clash => clash.order_ids)
+  (overlapping + loops(rest)).sorted_by(clash => clash.order_ids)
 }
 
 fn verified_ids(orders: Orders) -> List<Text> {
@@ -143,7 +143,7 @@ fn ambiguous_day(order: Order) -> Date? {
   none
 }
 
-// ## Circles
+// ## Loops
 //
 // A letter is followed from each order in turn, so a chain of 1,000 moves for 50 people takes up to
 // 50 million steps. To keep those quick, each id, name and address is first given a number.
@@ -198,7 +198,7 @@ fn Network.step(edit self, leg: Leg) -> Step {
   }
 }
 
-// `way` has the orders that have taken a letter so far, in turn. A circle counts once, whichever of
+// `way` has the orders that have taken a letter so far, in turn. A loop counts once, whichever of
 // its orders a letter starts at and whoever it's for, so `found` goes by its orders when sorted.
 type Walk { way: Set<Size> = Set(), found: Map<List<Size>, (List<Size>, Date)> = Map() }
 
@@ -219,7 +219,7 @@ fn Walk.follow(edit self, network: Network, step: Step, home: [Size]) {
   @way.swap_remove(step.order)
 }
 
-fn circles(orders: Orders) -> List<Clash> {
+fn loops(orders: Orders) -> List<Clash> {
   network = Network(orders)
   var walk = Walk {}
   for step in network.first_steps {
@@ -228,7 +228,7 @@ fn circles(orders: Orders) -> List<Clash> {
 
   walk.found.values().map(((way, day)) => {
     ids = way.map(order => copy network.texts.key_at(order))
-    latest = ids.find_max_by(id => id) else panic("a circle has an order")
+    latest = ids.find_max_by(id => id) else panic("a loop has an order")
     Clash { order_ids: ids[latest..] + ids[..latest], day }
   })
 }

@@ -492,7 +492,7 @@ test "a conflict is reported for the first name that has one, and its overlap be
 }
 
 // With `only: []` there are no faults, and just the order of the server's tasks changes.
-test "when three clerks verify the sides of a circle at once, one is refused" with scenarios {
+test "when three clerks verify the sides of a loop at once, one is refused" with scenarios {
   with_server(() => {
     ann = sign_up("ann")
     clerks = ["cleo", "dev", "eli"].map(name => hire(name, "clerk"))
@@ -598,7 +598,7 @@ test "dismissed staff can't look up, but their decisions stand" with scenarios {
 
 // ## Spelling
 
-test "mail doesn't go in a circle through a P.O. Box that's also written PO Box" with scenarios {
+test "mail doesn't go in a loop through a P.O. Box that's also written PO Box" with scenarios {
   with_server(() => {
     (ann, cleo) = (sign_up("ann"), hire("cleo", "clerk"))
     _ = file_verified(ann, cleo, move(["Ann Lee"], 1, 2).replace("2 Elm Road", "P.O. Box 5"))
@@ -1003,7 +1003,7 @@ test "those orders are all verified if they share no day" with scenarios {
   })
 }
 
-test "when three clerks verify such a circle at once, one is refused" with scenarios {
+test "when three clerks verify such a loop at once, one is refused" with scenarios {
   with_server(() => {
     ann = sign_up("ann")
     clerks = ["cleo", "dev", "eli"].map(name => hire(name, "clerk"))
@@ -1362,7 +1362,7 @@ test "an other name that's restored before its full name comes back with it" wit
   })
 }
 
-test "when the sides of a circle are restored and verified at once, one is refused" with scenarios {
+test "when the sides of a loop are restored and verified at once, one is refused" with scenarios {
   with_server(() => {
     ann = sign_up("ann")
     clerks = ["cleo", "dev", "eli"].map(name => hire(name, "clerk"))
@@ -2016,8 +2016,7 @@ test "an order that was saved without the lists keeps its answers, and its peopl
   )
 }
 
-test "an upgrade whose keys would make a circle stops, and leaves the data as it was"
-    with scenarios {
+test "an upgrade whose keys would make a loop stops, and leaves the data as it was" with scenarios {
   orders = [
     old_move("Ann Lee", "1 Elm Road", "2 Elm Road"),
     old_move("Ann Lee", "2 ELM ROAD", "1 ELM ROAD"),

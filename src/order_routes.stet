@@ -341,7 +341,7 @@ fn explain(conflict: Conflict) -> Response {
   Conflict { kind, person, day, order_ids } = conflict
   (code, message) = match kind {
     :overlap => ("overlap", "Another order already forwards this person's mail from that address.")
-    :circle => ("loop", "This person's mail would go in a circle.")
+    :loop => ("loop", "This person's mail would go in a circle.")
   }
 
   body = ConflictView { error: code, message, person: person.name, day, orders: order_ids }

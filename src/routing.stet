@@ -2,7 +2,7 @@
 //
 // Here a `name` or an `address` is its key. Each order that takes a letter gives it a new label,
 // with the person's full name and the new address.
-part circles, clashes, indexes, routing_terms, soundness
+part clashes, indexes, loops, routing_terms, soundness
 
 import time { Date }
 import xxh
@@ -75,7 +75,7 @@ fn leg_of(order_id: Text, order: Order, letter: Label, days: Days) -> Leg? {
 // The orders that a letter passes through, and where it's delivered and under what name.
 pub data Chain { order_ids: List<Text>, name: Name, end: Place }
 
-// This ends because no order that closes a circle is ever verified.
+// This ends because no order that closes a loop is ever verified.
 pub fn follow(orders: Orders, addressee: Person, start: Place, day: Date) -> Chain {
   claim is_whole_chain(orders, addressee, start, day, result)
 
@@ -103,10 +103,10 @@ pub fn follow(orders: Orders, addressee: Person, start: Place, day: Date) -> Cha
 
 // An overlap is two orders that take the same name from the same address on the same day, or
 // one order that takes it for two people.
-pub type ConflictKind = overlap | circle
+pub type ConflictKind = overlap | loop
 
 // A day on which an order would conflict with these verified ones, under one of its names. Those in
-// a circle are listed round it, from the order's new address back to its old one.
+// a loop are listed round it, from the order's new address back to its old one.
 pub data Conflict { kind: ConflictKind, person: Person, day: Date, order_ids: List<Text> }
 
 // Returns a reason why `order` can't be verified, if there is one.
@@ -116,7 +116,7 @@ pub fn conflict(orders: Orders, order: Order) -> Conflict? {
 
   for named in order.names() {
     if overlap_for(orders, order, named) is some(found) { return found }
-    if circle_for(orders, order, named) is some(found) { return found }
+    if loop_for(orders, order, named) is some(found) { return found }
   }
 
   none

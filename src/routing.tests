@@ -18,26 +18,26 @@ fn verified(list: [Order]) -> Orders {
   orders
 }
 
-test "a circle on a single day is a conflict, and going back the day after isn't" {
+test "a loop on a single day is a conflict, and going back the day after isn't" {
   orders = verified([pending(1, 2, 10, 20)])
   expect conflict(orders, pending(2, 1, 20, 30))
-    == Conflict { kind: :circle, person: Person("Ann Lee"), day: march(20), order_ids: ["0"] }
+    == Conflict { kind: :loop, person: Person("Ann Lee"), day: march(20), order_ids: ["0"] }
   expect conflict(orders, pending(2, 1, 1, 10))?.day == march(10)
   expect conflict(orders, pending(2, 1, 21, 30)) is none
   expect conflict(orders, pending(2, 1, 1, 9)) is none
 }
 
-test "a circle needs one day that all of its orders share" {
+test "a loop needs one day that all of its orders share" {
   expect conflict(verified([pending(1, 2, 1, 10), pending(2, 3, 11, 20)]), pending(3, 1, 1, 31))
     is none
 
-  // Mail for house 2 goes to house 4 at first, and only later on round the circle.
+  // Mail for house 2 goes to house 4 at first, and only later on round the loop.
   orders = verified([pending(1, 2, 1, 15), pending(2, 4, 1, 14), pending(2, 3, 15, 20)])
   expect conflict(orders, pending(3, 1, 1, 31))
-    == Conflict { kind: :circle, person: Person("Ann Lee"), day: march(15), order_ids: ["0", "2"] }
+    == Conflict { kind: :loop, person: Person("Ann Lee"), day: march(15), order_ids: ["0", "2"] }
 }
 
-test "two people may swap homes, but a circle for any one of a family is a conflict" {
+test "two people may swap homes, but a loop for any one of a family is a conflict" {
   orders = verified([pending(1, 2, 10, 20)])
   expect conflict(orders, pending(2, 1, 10, 20, ["Cy Lee"])) is none
   expect conflict(orders, pending(2, 1, 10, 20, ["Cy Lee", "ANN LEE"]))?.person.name == "ANN LEE"
@@ -62,7 +62,7 @@ test "an order that isn't verified is in nobody's way" {
   expect conflict(orders, each(pending(2, 1, 10, 20), pending(1, 3, 10, 20))) is none
 }
 
-test "a circle is found however far off its day is" {
+test "a loop is found however far off its day is" {
   (dawn, doom) = (Date.of(1, 1, 1) else panic("a date"), Date.of(9999, 12, 31) else panic("a date"))
   orders = verified([Order { ..pending(1, 2, 1, 1), days: Days { first: doom, last: doom } }])
   back = Order { ..pending(2, 1, 1, 1), days: Days { first: dawn, last: doom } }
@@ -82,11 +82,11 @@ test "orders overlap by any spelling of either's old address" {
   expect conflict(orders, also_from(pending(5, 3, 10, 20), [6])) is none
 }
 
-test "a circle comes back to any spelling of an old address" {
+test "a loop comes back to any spelling of an old address" {
   (away, back) = (also_from(pending(1, 2, 10, 20), [11]), pending(2, 11, 20, 30))
   (first, second) = each((away, back), (back, away))
   expect conflict(verified([first]), second)
-    == Conflict { kind: :circle, person: Person("Ann Lee"), day: march(20), order_ids: ["0"] }
+    == Conflict { kind: :loop, person: Person("Ann Lee"), day: march(20), order_ids: ["0"] }
 }
 
 test "an order that the index finds by another key's hash takes nothing" {
@@ -119,7 +119,7 @@ test "orders overlap by any of their names, and the conflict has this order's" {
 
 // Ann Smith's mail for house 1 becomes Ann Lee's at house 2, and comes back to a spelling of
 // house 1.
-fn renaming_circle() -> List<Order> {
+fn renaming_loop() -> List<Order> {
   [
     also_from(pending(1, 2, 1, 20, ["Ann Smith"]), [11]),
     also_as(pending(2, 3, 10, 31), ["Ann Smith"]),
@@ -128,17 +128,17 @@ fn renaming_circle() -> List<Order> {
   ]
 }
 
-test "a circle under two names is found wherever the order falls along it" {
-  (ring, at) = (renaming_circle(), each(0..4))
+test "a loop under two names is found wherever the order falls along it" {
+  (ring, at) = (renaming_loop(), each(0..4))
   others = verified(ring[at + 1..] + ring[..at])
   person = Person(if at < 2 { "Ann Smith" } else { "Ann Lee" })
   expect conflict(others, ring[at])
-    == Conflict { kind: :circle, person, day: march(10), order_ids: ["0", "1", "2"] }
+    == Conflict { kind: :loop, person, day: march(10), order_ids: ["0", "1", "2"] }
 }
 
-test "such a circle needs a day on which the other name still runs" {
+test "such a loop needs a day on which the other name still runs" {
   (at, last) = (each(0..4), each(9, 10))
-  var ring = renaming_circle()
+  var ring = renaming_loop()
   ring[1].end_for([Person(each("Ann Smith", "Ann Lee"))], Ending {
     last_day: march(last),
     by: "ann",

@@ -84,7 +84,7 @@ pub spec fn is_whole_chain(
 
 // Whether some letter would come back to its first address on that day, if a new order took
 // `letter` and sent it on as `sent`.
-spec fn closes_circle(orders: Orders, day: Date, letter: Label, sent: Label) -> Bool {
+spec fn closes_loop(orders: Orders, day: Date, letter: Label, sent: Label) -> Bool {
   any first: Label, earlier: [Text], later: [Text] {
     carried(orders, day, first, earlier) == letter
       and leads(orders, day, sent, later, first.address)
@@ -97,7 +97,7 @@ pub spec fn is_clear(orders: Orders, order: Order) -> Bool {
     if sent_on(order, day, letter) is some(sent) {
       has_one_owner(order, letter.name)
         and (every id: Text { not diverts(orders, id, day, letter) })
-        and not closes_circle(orders, day, letter, sent)
+        and not closes_loop(orders, day, letter, sent)
     }
   }
 }
@@ -109,7 +109,7 @@ pub spec fn is_real(orders: Orders, order: Order, found: Conflict) -> Bool {
     letter.name == person.key and sent_on(order, day, letter) is some(sent) and match kind {
       :overlap => (order_ids is [id] and diverts(orders, id, day, letter))
         or (order_ids.size == 0 and not has_one_owner(order, letter.name))
-      :circle => any first: Label, earlier: [Text], later: [Text] {
+      :loop => any first: Label, earlier: [Text], later: [Text] {
         order_ids == later + earlier
           and carried(orders, day, first, earlier) == letter
           and leads(orders, day, sent, later, first.address)

@@ -2,10 +2,10 @@
 // Nothing here runs. `State.rules` asks for `is_sound` after every change.
 part of routing
 
-pub spec fn is_sound(orders: Orders) -> Bool { has_no_circle(orders) and has_no_fork(orders) }
+pub spec fn is_sound(orders: Orders) -> Bool { has_no_loop(orders) and has_no_fork(orders) }
 
 // On no day does any letter come back to the address where it began.
-spec fn has_no_circle(orders: Orders) -> Bool {
+spec fn has_no_loop(orders: Orders) -> Bool {
   every day: Date, letter: Label, ids: [Text] {
     if leads(orders, day, letter, ids, letter.address) { ids.size == 0 }
   }
@@ -219,7 +219,7 @@ proof fn way_is_the_same(before: Orders, after: Orders, day: Date, letter: Label
 
 // ## Verifying
 
-// A circle that's new would pass through the new order. If it did so once, the rest of it would be
+// A loop that's new would pass through the new order. If it did so once, the rest of it would be
 // among the old orders. If twice, so would the part between. `is_clear` says there's no such way.
 pub proof fn verifying_is_sound(before: Orders, after: Orders, id: Text, order: Order) {
   require stores_clear(before, after, id, order)
@@ -255,7 +255,7 @@ proof fn none_returns_from_before(
   letter: Label,
   ids: [Text],
 ) {
-  require stores_clear(before, after, id, order), has_no_circle(before)
+  require stores_clear(before, after, id, order), has_no_loop(before)
   require carried(before, day, first, earlier) == letter
   require earlier.size + ids.size <= longest_list
   claim if leads(after, day, letter, ids, first.address) { earlier.size + ids.size == 0 }
@@ -314,11 +314,11 @@ proof fn none_returns_from_after(
   require earlier.size + later.size + ids.size <= longest_list
   claim not leads(after, day, at, ids, first.address)
 
-  prove leads(before, day, sent, later, at.address) and not closes_circle(before, day, letter, sent)
+  prove leads(before, day, sent, later, at.address) and not closes_loop(before, day, letter, sent)
 
   if ids.first() is some(step) and sent_by(after, step, day, at) is some(next) {
     if step == id {
-      // It's back at the new order's old address, so a letter posted there would go in a circle.
+      // It's back at the new order's old address, so a letter posted there would go in a loop.
       again = Label { name: letter.name, address: at.address }
       prove sent_on(order, day, again) == sent and carried(before, day, again, []) == again
     } else {

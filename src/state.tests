@@ -346,7 +346,7 @@ test "two spellings that become one person keep the earlier of their last days" 
   expect Order { ..order, endings }.rekeyed().days_for("ann lee").last == march(12)
 }
 
-test "new keys are refused if they'd make a circle or an overlap, and each one is reported" {
+test "new keys are refused if they'd make a loop or an overlap, and each one is reported" {
   var state = old_state([
     old_move("Ann Lee", "1 Elm Road", "2 Elm Road"),
     old_move("ANN LEE", "2 ELM ROAD", "1 ELM ROAD"),
@@ -457,7 +457,7 @@ test "an order that was cancelled to let an upgrade through can't be restored" {
   two_peoples = Order { ..spelled_order(), other_names: [ann_as("A. Lee"), cys] }
   (order, name, kind) = each(
     (with_old_keys(decided(two_peoples, :verified)), Text("A LEE"), routing.ConflictKind.overlap),
-    (old_move("Cy Lee", "1 Elm Road", "1 ELM ROAD"), Text("Cy Lee"), routing.ConflictKind.circle),
+    (old_move("Cy Lee", "1 Elm Road", "1 ELM ROAD"), Text("Cy Lee"), routing.ConflictKind.loop),
   )
 
   var state = old_state([ended_for(order, [(name, 9)])])

@@ -10,7 +10,7 @@ part of routing
 
 // The orders in `earlier` take the letter `first` to the new order, and those in `later` take it
 // from there back to its first address.
-data Circle { day: Date, first: Label, earlier: List<Text>, later: List<Text> }
+data Loop { day: Date, first: Label, earlier: List<Text>, later: List<Text> }
 
 // The days on which a letter passes through each address, by the address's hash.
 type Stops = Map<u64, List<Days>>
@@ -19,8 +19,8 @@ type Stops = Map<u64, List<Days>>
 data Onward { sent: Label, stops: Stops }
 
 // The letter's label as it reaches the new order, if it really comes back from `sent`.
-spec fn reached(orders: Orders, sent: Label, circle: Circle) -> Label? {
-  Circle { day, first, earlier, later } = circle
+spec fn reached(orders: Orders, sent: Label, found: Loop) -> Label? {
+  Loop { day, first, earlier, later } = found
   if leads(orders, day, sent, later, first.address) {
     carried(orders, day, first, earlier)
   } else {
@@ -28,12 +28,12 @@ spec fn reached(orders: Orders, sent: Label, circle: Circle) -> Label? {
   }
 }
 
-fn circle_for(orders: Orders, order: Order, named: Person) -> Conflict? {
+fn loop_for(orders: Orders, order: Order, named: Person) -> Conflict? {
   claim if result is some(found) { is_real(orders, order, found) }
   claim if result is none {
     every day: Date, letter: Label {
       if letter.name == named.key and sent_on(order, day, letter) is some(next) {
-        not closes_circle(orders, day, letter, next)
+        not closes_loop(orders, day, letter, next)
       }
     }
   }
@@ -49,22 +49,17 @@ fn circle_for(orders: Orders, order: Order, named: Person) -> Conflict? {
   if not is_any_left(orders, order, stops) {
     prove every day: Date, letter: Label {
       if days.has(day) and leaves(order, letter.address) {
-        not closes_circle(orders, day, letter, sent)
+        not closes_loop(orders, day, letter, sent)
       }
     } by {
-      circle_leaves_a_stop(orders, stops, days, day, letter, sent)
+      loop_leaves_a_stop(orders, stops, days, day, letter, sent)
     }
 
     return none
   }
 
-  circle = try circle_taken_by(orders, Onward { sent, stops }, order, named.key, days)
-  Conflict {
-    kind: :circle,
-    person: named,
-    day: circle.day,
-    order_ids: circle.later + circle.earlier,
-  }
+  found = try loop_taken_by(orders, Onward { sent, stops }, order, named.key, days)
+  Conflict { kind: :loop, person: named, day: found.day, order_ids: found.later + found.earlier }
 }
 
 fn is_any_left(orders: Orders, order: Order, stops: Stops) -> Bool {
@@ -86,7 +81,7 @@ spec fn none_is_left(orders: Orders, stops: Stops) -> Bool {
   }
 }
 
-proof fn circle_leaves_a_stop(
+proof fn loop_leaves_a_stop(
   orders: Orders,
   stops: Stops,
   days: Days,
@@ -96,7 +91,7 @@ proof fn circle_leaves_a_stop(
 ) {
   require has_every_stop(stops, orders, sent, days), days.has(day)
   require none_is_left(orders, stops), not stops.has(hash(letter.address))
-  claim not closes_circle(orders, day, letter, sent)
+  claim not closes_loop(orders, day, letter, sent)
 
   prove every first: Label, earlier: [Text], later: [Text] {
     if leads(orders, day, sent, later, first.address) {
@@ -120,7 +115,7 @@ spec fn has_every_stop(stops: Stops, orders: Orders, letter: Label, days: Days) 
   }
 }
 
-// allow(may-not-terminate): Verified orders have no circle, so a walk uses each at most once.
+// allow(may-not-terminate): Verified orders have no loop, so a walk uses each at most once.
 fn add_stops(edit stops: Stops, orders: Orders, letter: Label, days: Days) {
   claim every address: u64, day: Date {
     if passes(old stops, address, day) { passes(stops, address, day) }
@@ -145,7 +140,7 @@ fn Onward.may_reach(self, address: Text, days: Days) -> Bool {
 data Way { day: Date, order_ids: List<Text> }
 
 // Looks for one of `days` on which the letter would pass through the address `to`.
-// allow(may-not-terminate): Verified orders have no circle, so a walk uses each at most once.
+// allow(may-not-terminate): Verified orders have no loop, so a walk uses each at most once.
 fn find_way(orders: Orders, letter: Label, to: Text, days: Days) -> Way? {
   claim if result is some(way) {
     days.has(way.day) and leads(orders, way.day, letter, way.order_ids, to)
@@ -176,19 +171,13 @@ fn find_way(orders: Orders, letter: Label, to: Text, days: Days) -> Way? {
 //
 // Each of these is about mail that goes on into the new order on each of `days`.
 
-// Looks for a circle by a letter that `order` takes under this name.
-// allow(may-not-terminate): Verified orders have no circle, so a walk uses each at most once.
-fn circle_taken_by(
-  orders: Orders,
-  onward: Onward,
-  order: Order,
-  name: Text,
-  days: Days,
-) -> Circle? {
+// Looks for a loop by a letter that `order` takes under this name.
+// allow(may-not-terminate): Verified orders have no loop, so a walk uses each at most once.
+fn loop_taken_by(orders: Orders, onward: Onward, order: Order, name: Text, days: Days) -> Loop? {
   proved require has_every_stop(onward.stops, orders, onward.sent, days)
-  claim if result is some(circle) {
-    days.has(circle.day)
-      and reached(orders, onward.sent, circle) is some(letter)
+  claim if result is some(found) {
+    days.has(found.day)
+      and reached(orders, onward.sent, found) is some(letter)
       and letter.name == name
       and leaves(order, letter.address)
   }
@@ -196,7 +185,7 @@ fn circle_taken_by(
   claim if result is none {
     every day: Date, letter: Label {
       if days.has(day) and letter.name == name and leaves(order, letter.address) {
-        not closes_circle(orders, day, letter, onward.sent)
+        not closes_loop(orders, day, letter, onward.sent)
       }
     }
   }
@@ -207,74 +196,68 @@ fn circle_taken_by(
   addresses = Set.of(order.old_addresses().map(from => from.key))
   prove every address: Text { addresses.has(address) == leaves(order, address) }
   for address in addresses {
-    if circle_at(orders, onward, Label { name, address }, days) is some(circle) { return circle }
+    if loop_at(orders, onward, Label { name, address }, days) is some(found) { return found }
   }
 
   none
 }
 
-// Looks for a circle by a letter that has this label, from the start or along its way.
-fn circle_at(orders: Orders, onward: Onward, letter: Label, days: Days) -> Circle? {
+// Looks for a loop by a letter that has this label, from the start or along its way.
+fn loop_at(orders: Orders, onward: Onward, letter: Label, days: Days) -> Loop? {
   proved require has_every_stop(onward.stops, orders, onward.sent, days)
-  claim if result is some(circle) {
-    days.has(circle.day) and reached(orders, onward.sent, circle) == letter
+  claim if result is some(found) {
+    days.has(found.day) and reached(orders, onward.sent, found) == letter
   }
 
   claim if result is none {
     every day: Date {
-      if days.has(day) { not closes_circle(orders, day, letter, onward.sent) }
+      if days.has(day) { not closes_loop(orders, day, letter, onward.sent) }
     }
   }
 
   if onward.may_reach(letter.address, days)
       and find_way(orders, onward.sent, letter.address, days) is some(way) {
-    return Circle { day: way.day, first: letter, earlier: [], later: way.order_ids }
+    return Loop { day: way.day, first: letter, earlier: [], later: way.order_ids }
   }
 
   ids = ids_arriving(orders, letter)
   for done, order_id in ids {
     invariant every id in ids[..done], day: Date, taken: Label {
       if days.has(day) and sent_by(orders, id, day, taken) == letter {
-        not closes_circle(orders, day, taken, onward.sent)
+        not closes_loop(orders, day, taken, onward.sent)
       }
     }
 
-    found = orders.read(order_id, order => circle_sent_by(orders, onward, order, letter, days))
+    further_back = orders.read(order_id, order => loop_sent_by(orders, onward, order, letter, days))
       else panic("the index lists only stored orders")
-    if found is some(circle) {
-      proof way_grows(orders, circle.day, circle.first, circle.earlier, order_id)
-      return Circle { ..circle, earlier: circle.earlier + [order_id] }
+    if further_back is some(found) {
+      proof way_grows(orders, found.day, found.first, found.earlier, order_id)
+      return Loop { ..found, earlier: found.earlier + [order_id] }
     }
   }
 
   prove every day: Date {
-    if days.has(day) { not closes_circle(orders, day, letter, onward.sent) }
+    if days.has(day) { not closes_loop(orders, day, letter, onward.sent) }
   } by {
-    circle_starts_here_or_before(orders, day, letter, onward.sent)
+    loop_starts_here_or_before(orders, day, letter, onward.sent)
   }
 
   none
 }
 
-// Looks for a circle by a letter that `order` gives this label.
-fn circle_sent_by(
-  orders: Orders,
-  onward: Onward,
-  order: Order,
-  sent: Label,
-  days: Days,
-) -> Circle? {
+// Looks for a loop by a letter that `order` gives this label.
+fn loop_sent_by(orders: Orders, onward: Onward, order: Order, sent: Label, days: Days) -> Loop? {
   proved require has_every_stop(onward.stops, orders, onward.sent, days)
-  claim if result is some(circle) {
-    days.has(circle.day)
-      and reached(orders, onward.sent, circle) is some(letter)
-      and sent_on(order, circle.day, letter) == sent
+  claim if result is some(found) {
+    days.has(found.day)
+      and reached(orders, onward.sent, found) is some(letter)
+      and sent_on(order, found.day, letter) == sent
   }
 
   claim if result is none {
     every day: Date, letter: Label {
       if days.has(day) and sent_on(order, day, letter) == sent {
-        not closes_circle(orders, day, letter, onward.sent)
+        not closes_loop(orders, day, letter, onward.sent)
       }
     }
   }
@@ -285,7 +268,7 @@ fn circle_sent_by(
   for name in names {
     invariant every day: Date, letter: Label {
       if days.has(day) and sent_on(order, day, letter) == sent and not _rest.has(letter.name) {
-        not closes_circle(orders, day, letter, onward.sent)
+        not closes_loop(orders, day, letter, onward.sent)
       }
     }
 
@@ -294,19 +277,19 @@ fn circle_sent_by(
       shared.has(day) == (days.has(day) and covers(order, name, day))
     }
 
-    if circle_taken_by(orders, onward, order, name, shared) is some(circle) { return circle }
+    if loop_taken_by(orders, onward, order, name, shared) is some(found) { return found }
   }
 
   none
 }
 
-proof fn circle_starts_here_or_before(orders: Orders, day: Date, letter: Label, sent: Label) {
+proof fn loop_starts_here_or_before(orders: Orders, day: Date, letter: Label, sent: Label) {
   require every later: [Text] { not leads(orders, day, sent, later, letter.address) }
   require every id: Text, taken: Label {
-    if sent_by(orders, id, day, taken) == letter { not closes_circle(orders, day, taken, sent) }
+    if sent_by(orders, id, day, taken) == letter { not closes_loop(orders, day, taken, sent) }
   }
 
-  claim not closes_circle(orders, day, letter, sent)
+  claim not closes_loop(orders, day, letter, sent)
 
   prove every first: Label, earlier: [Text], later: [Text] {
     if carried(orders, day, first, earlier) == letter {
