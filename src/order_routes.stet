@@ -3,12 +3,11 @@ import error
 import json { Json }
 import time { Date }
 import server/http { Body, Created, Reply, Request, Response, SignedIn }
-import server/store
 import server/verbs { Verbs }
 import ./envelope { Address, Name, Person, Place, Street }
 import ./filing { Names, NewOrder, StatedName }
 import ./order { Order, OtherName, Reason, Status }
-import ./routing { Conflict }
+import ./order_replies { list_of, order_or_conflict, OrderList, OrderView, view }
 import ./state { database, Paging, reader, State }
 
 pub fn add_routes(edit router: http.Router<Text>) {
@@ -29,61 +28,6 @@ pub fn add_routes(edit router: http.Router<Text>) {
   })
 }
 
-// Replies have their own type, so that a field added to the stored Order isn't sent by accident.
-data OrderView is Json {
-  id: Text,
-  status: Status,
-  filed_by: Text,
-  people: List<Name>,
-  other_names: List<StatedName>,
-  from: Address,
-  other_streets: List<Street>,
-  to: Address,
-  first_day: Date,
-  last_day: Date,
-  ended: List<EndingView>,
-  decided_by: Text?,
-  decided_at: Moment?,
-  reason: Reason?,
-}
-
-fn stated(other: OtherName) -> StatedName {
-  StatedName { name: other.name.name, person: other.person }
-}
-
-data EndingView { name: Name, last_day: Date, by: Text }
-
-fn view(id: Str, order: Order) -> OrderView {
-  // A clerk decides from this, so it shows the terms that would divert the mail.
-  claim result.id == id
-    and result.people == order.people.map(person => person.name)
-    and result.other_names.map(other => (other.name, other.person))
-      == order.other_names.map(other => (other.name.name, other.person))
-    and (result.from, result.to) == (order.from.address, order.to.address)
-    and result.other_streets == order.other_streets.map(other => other.address.street)
-    and (result.first_day, result.last_day) == (order.days.first, order.days.last)
-
-  OrderView {
-    id,
-    status: order.status,
-    filed_by: order.filed_by,
-    people: order.people.map(person => person.name),
-    other_names: order.other_names.map(other => stated(other)),
-    from: order.from.address,
-    other_streets: order.other_streets.map(other => other.address.street),
-    to: order.to.address,
-    first_day: order.days.first,
-    last_day: order.days.last,
-    ended: order.names().filter_map(named => {
-      ending = try order.ending_for(named.key)
-      EndingView { name: named.name, last_day: ending.last_day, by: ending.by }
-    }),
-    decided_by: order.decision?.clerk,
-    decided_at: order.decision?.at,
-    reason: order.decision?.reason,
-  }
-}
-
 fn file(caller: SignedIn<Text>, request: Request, new: NewOrder) -> Response {
   // The order is made inside the change, where the proof of `State.rules` can see its checks.
   database.write(request, caller, (state, tx) => {
@@ -94,13 +38,6 @@ fn file(caller: SignedIn<Text>, request: Request, new: NewOrder) -> Response {
 
 fn show(caller: SignedIn<Text>, request: Request, id: Str) -> OrderView {
   database.read(request, state => view(id, state.order(reader(caller), id)))
-}
-
-data OrderList { orders: List<OrderView>, next: Text? }
-OrderList is Json { writes_null = true }
-
-fn list_of(page: store.Page<(Text, Order)>) -> OrderList {
-  OrderList { orders: page.items.map(((id, order)) => view(id, order)), next: page.next }
 }
 
 fn list_own(caller: SignedIn<Text>, request: Request, paging: Paging) -> OrderList {
@@ -174,39 +111,17 @@ fn restore(caller: SignedIn<Text>, request: Request, id: Str, asked: Restoration
 
   must_have_no_query(request)
   only = asked.people.map(names => names.map(name => Person(name)))
-  database.write(request, caller, (state, tx) => {
-    order = state.restore(tx, id, only) catch Conflict(conflict) { return explain(conflict) }
-    http.json_of(200, view(id, order))
-  })
+  database.write(
+    request,
+    caller,
+    (state, tx) => order_or_conflict(id, () => state.restore(tx, id, only)),
+  )
 }
 
 fn verify(caller: SignedIn<Text>, request: Request, id: Str, body: Body) -> Response {
   must_have_no_query(request)
   must_be_empty(body)
-  database.write(request, caller, (state, tx) => {
-    order = state.verify(tx, id) catch Conflict(conflict) { return explain(conflict) }
-    http.json_of(200, view(id, order))
-  })
-}
-
-// The fields of any other error, and what a clerk needs to settle the conflict.
-data ConflictView is Json {
-  error: Text,
-  message: Text,
-  person: Name,
-  day: Date,
-  orders: List<Text>,
-}
-
-fn explain(conflict: Conflict) -> Response {
-  Conflict { kind, person, day, order_ids } = conflict
-  (code, message) = match kind {
-    :overlap => ("overlap", "Another order already forwards this person's mail from that address.")
-    :loop => ("loop", "This person's mail would go in a circle.")
-  }
-
-  body = ConflictView { error: code, message, person: person.name, day, orders: order_ids }
-  http.json(409, json.encode(body))
+  database.write(request, caller, (state, tx) => order_or_conflict(id, () => state.verify(tx, id)))
 }
 
 data Rejection is Json { reason: Reason }
