@@ -270,11 +270,11 @@ fn World.save_with_old_keys(edit self, id: Text) {
 
 fn expect_every_conflict_listed(edit world: World) {
   for id in 0..2 + world.rng.below(12) { world.save_with_old_keys("{id}") }
-  var clashes = List<Clash>()
-  world.state.rekey() catch KeysClash(refusal) { clashes = refusal.clashes }
-  expect clashes.is_empty() == is_sound(world.model)
+  var report = List<ReportLine>()
+  world.state.rekey() catch UpgradeRefused(refusal) { report = refusal.report }
+  expect report.is_empty() == is_sound(world.model)
 
-  listed = clashes.map(clash => Trouble { order_ids: clash.order_ids.sorted(), day: clash.day })
+  listed = report.map(line => Trouble { order_ids: line.order_ids.sorted(), day: line.day })
   pairs = overlaps(world.model)
   real = pairs + loops(world.model)
   expect listed.all(trouble => real.has(trouble))

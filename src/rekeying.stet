@@ -11,31 +11,31 @@ pub fn update_keys() {
   if not database.state().has_old_keys() { return }
   database.change(rules.no_caller(), (state, _) => {
     if state.has_old_keys() { state.rekey() }
-  }) catch KeysClash(refusal) {
-    for clash in refusal.clashes { log_clash(clash) }
+  }) catch UpgradeRefused(refusal) {
+    for conflict in refusal.report { log_conflict(conflict) }
     fail refusal
   }
 }
 
 // It has no names or addresses. Each id is added by itself, since a log cuts a long text short.
-fn log_clash(clash: Clash) {
+fn log_conflict(conflict: ReportLine) {
   var line: LogLine = "in conflict:"
-  for at, id in clash.order_ids {
+  for at, id in conflict.order_ids {
     line.add(if at == 0 { " {id}" } else { " and {id}" })
   }
 
-  line.add(" on {clash.day}")
+  line.add(" on {conflict.day}")
   Log.line(line)
 }
 
 fn State.has_old_keys(self) -> Bool { @key_version != envelope.key_version }
 
-data KeysClash { clashes: List<Clash> }
+data UpgradeRefused { report: List<ReportLine> }
 
-KeysClash is Shown {
+UpgradeRefused is Shown {
   fn text(self) -> LogLine {
-    noun = if @clashes.size == 1 { "conflict" } else { "conflicts" }
-    "this release's spelling rules put verified orders in {@clashes.size} {noun}, listed above. End one order of each in the last release"
+    noun = if @report.size == 1 { "conflict" } else { "conflicts" }
+    "this release's spelling rules put verified orders in {@report.size} {noun}, listed above. End one order of each in the last release"
   }
 }
 
@@ -45,6 +45,9 @@ spec fn is_upgraded(was: Order?, now: Order?) -> Bool {
   now is some(order) and is_proper_upgrade(earlier, order)
 }
 
+// `routing.conflict` takes it that the stored orders have no conflict, and might follow a loop
+// forever if they had. So each order is taken out and checked against the rest, as when it was
+// verified, and one that's in conflict is left out.
 fn State.rekey(edit self) {
   claim if succeeds { @key_version == envelope.key_version }
   claim if succeeds {
@@ -68,11 +71,13 @@ fn State.rekey(edit self) {
   }
 
   if not left_out.is_empty() {
+    // The report needs every order. They go back in a copy, since the stored orders are proved
+    // never to have a conflict, even when this fails.
     var all = copy @orders
 
     // allow(lost-edit): The copy is only for the report.
     for id, order in left_out { all.insert(id, order) }
-    fail KeysClash { clashes: routing.clashes(all) }
+    fail UpgradeRefused { report: routing.upgrade_report(all) }
   }
 
   @key_version = envelope.key_version

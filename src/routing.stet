@@ -2,7 +2,7 @@
 //
 // Here a `name` or an `address` is its key. Each order that takes a letter gives it a new label,
 // with the person's full name and the new address.
-part clashes, indexes, loops, routing_terms, soundness
+part indexes, loops, routing_terms, soundness, upgrade_report
 
 import time { Date }
 import xxh
@@ -111,7 +111,7 @@ pub data Conflict { kind: ConflictKind, person: Person, day: Date, order_ids: Li
 
 // Returns a reason why `order` can't be verified, if there is one.
 pub fn conflict(orders: Orders, order: Order) -> Conflict? {
-  claim if result is some(found) { is_real(orders, order, found) } else { is_clear(orders, order) }
+  claim if result is some(found) { is_real(orders, order, found) }
   claim (result is none) == is_clear(orders, order)
 
   for named in order.names() {
@@ -136,9 +136,9 @@ fn overlap_for(orders: Orders, order: Order, named: Person) -> Conflict? {
   if order.person_named(named.key) is none { return none }
   days = order.days_for(named.key)
   prove every day: Date { days.has(day) == covers(order, named.key, day) }
-  if order.is_ambiguous(named.key) and not days.is_empty() {
-    prove sent_on(order, days.first, Label { name: named.key, address: order.from.key }) is not none
-    return Conflict { kind: :overlap, person: named, day: days.first, order_ids: [] }
+  if self_overlap(order, named.key) is some(day) {
+    prove sent_on(order, day, Label { name: named.key, address: order.from.key }) is not none
+    return Conflict { kind: :overlap, person: named, day, order_ids: [] }
   }
 
   old_addresses = order.old_addresses()
@@ -163,4 +163,11 @@ fn overlap_for(orders: Orders, order: Order, named: Person) -> Conflict? {
   }
 
   none
+}
+
+// The first day on which the order takes this name for two people, if it ever does.
+fn self_overlap(order: Order, name: Text) -> Date? {
+  if not order.is_ambiguous(name) { return none }
+  days = order.days_for(name)
+  if days.is_empty() { none } else { days.first }
 }

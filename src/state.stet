@@ -14,7 +14,7 @@ import server/store
 import ./envelope { Person, Place }
 import ./order { Decision, Ending, Order, Reason, Status }
 import ./roles { Role }
-import ./routing { Chain, Clash, Orders }
+import ./routing { Chain, Orders, ReportLine }
 
 const max_orders_per_account = 1_000
 const max_undecided_per_resident = 10

@@ -355,12 +355,12 @@ test "new keys are refused if they'd make a loop or an overlap, and each one is 
     Order { ..old_move("Ann Lee", "2 Elm Road", "1 Elm Road"), status: :pending },
   ])
 
-  clashes = [
-    Clash { order_ids: ["1", "0"], day: march(10) },
-    Clash { order_ids: ["2", "0"], day: march(10) },
-    Clash { order_ids: ["3"], day: march(10) },
+  report = [
+    ReportLine { order_ids: ["1", "0"], day: march(10) },
+    ReportLine { order_ids: ["2", "0"], day: march(10) },
+    ReportLine { order_ids: ["3"], day: march(10) },
   ]
-  expect state.rekey() fails KeysClash { clashes }
+  expect state.rekey() fails UpgradeRefused { report }
 }
 
 test "an order that closes a loop for each of its people is reported with each" {
@@ -375,10 +375,10 @@ test "an order that closes a loop for each of its people is reported with each" 
     with_old_keys(family),
   ])
 
-  expect state.rekey() fails KeysClash {
-    clashes: [
-      Clash { order_ids: ["2", "0"], day: march(10) },
-      Clash { order_ids: ["2", "1"], day: march(10) },
+  expect state.rekey() fails UpgradeRefused {
+    report: [
+      ReportLine { order_ids: ["2", "0"], day: march(10) },
+      ReportLine { order_ids: ["2", "1"], day: march(10) },
     ],
   }
 }
@@ -434,8 +434,8 @@ test "new keys are refused if an other name or street would make a conflict" {
   )
 
   var state = old_state([spelled, other])
-  expect state.rekey() fails KeysClash {
-    clashes: [Clash { order_ids: ["1", "0"], day: march(10) }],
+  expect state.rekey() fails UpgradeRefused {
+    report: [ReportLine { order_ids: ["1", "0"], day: march(10) }],
   }
 }
 
@@ -443,7 +443,9 @@ test "a name that an upgrade makes two people's is a conflict, unless it was can
   cys = OtherName { name: Person(each("A LEE", "ANN LEE")), person: "Cy Lee", position: 1 }
   pending = with_old_keys(Order { ..spelled_order(), other_names: [ann_as("A. Lee"), cys] })
   var state = old_state([decided(pending, :verified)])
-  expect state.rekey() fails KeysClash { clashes: [Clash { order_ids: ["0"], day: march(10) }] }
+  expect state.rekey() fails UpgradeRefused {
+    report: [ReportLine { order_ids: ["0"], day: march(10) }],
+  }
 
   state = old_state([ended_for(decided(pending, :verified), [(cys.name.name, 9)]), pending])
   state.rekey()

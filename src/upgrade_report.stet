@@ -1,4 +1,5 @@
-// Lists all the conflicts among verified orders whose keys an upgrade has changed.
+// The report that a refused upgrade logs, which lists all the conflicts among verified orders whose
+// keys it would have changed. No route uses it.
 //
 // `conflict` is no use for that. It stops at the first, and takes it that the orders which it
 // searches have none.
@@ -6,19 +7,22 @@ part of routing
 
 // Verified orders that are in conflict, and a day on which they are. They're two that overlap, one
 // that overlaps itself, or those of a loop, listed round it. The latest id comes first.
-pub data Clash { order_ids: List<Text>, day: Date }
+//
+// A `Conflict` is what keeps one order out, under one of its names. A line is the same for all of
+// its orders and names, and has no name, since it's for the log.
+pub data ReportLine { order_ids: List<Text>, day: Date }
 
 // Leaves out the loops through the later order of each overlap. A letter then has just one way to
 // go, so there can't be a loop for each choice of ways.
-pub fn clashes(orders: Orders) -> List<Clash> {
+pub fn upgrade_report(orders: Orders) -> List<ReportLine> {
   claim lists_every_overlap(orders, result)
 
-  overlapping = overlaps(orders)
+  overlapping = report_overlaps(orders)
   var rest = copy orders
 
   // allow(lost-edit): The copy is only for the search.
-  for clash in overlapping { rest.remove(clash.order_ids[0]) }
-  (overlapping + loops(rest)).sorted_by(clash => clash.order_ids)
+  for line in overlapping { rest.remove(line.order_ids[0]) }
+  (overlapping + report_loops(rest)).sorted_by(line => line.order_ids)
 }
 
 fn verified_ids(orders: Orders) -> List<Text> {
@@ -30,43 +34,46 @@ fn verified_ids(orders: Orders) -> List<Text> {
 // ## Overlaps
 
 // Whether the list has each pair of orders that would take the same letter on some day.
-spec fn lists_every_overlap(orders: Orders, found: [Clash]) -> Bool {
+spec fn lists_every_overlap(orders: Orders, found: [ReportLine]) -> Bool {
   every id: Text { lists_overlaps_of(orders, id, found) }
 }
 
-spec fn lists_overlaps_of(orders: Orders, id: Text, found: [Clash]) -> Bool {
+spec fn lists_overlaps_of(orders: Orders, id: Text, found: [ReportLine]) -> Bool {
   every other: Text, day: Date, letter: Label {
     if other < id and diverts(orders, id, day, letter) and diverts(orders, other, day, letter) {
-      any clash in found { clash.order_ids == [id, other] }
+      any line in found { line.order_ids == [id, other] }
     }
   }
 }
 
-fn overlaps(orders: Orders) -> List<Clash> {
+fn report_overlaps(orders: Orders) -> List<ReportLine> {
   claim lists_every_overlap(orders, result)
 
-  var found = List<Clash>()
+  var found = List<ReportLine>()
   ids = verified_ids(orders)
   for done, id in ids {
     invariant every tried in ids[..done] { lists_overlaps_of(orders, tried, found) }
 
-    found.append(overlaps_of(orders, id))
+    found.append(report_overlaps_of(orders, id))
   }
 
   found
 }
 
 // The order's overlaps with those that have earlier ids, and with itself.
-fn overlaps_of(orders: Orders, id: Text) -> List<Clash> {
+fn report_overlaps_of(orders: Orders, id: Text) -> List<ReportLine> {
   claim lists_overlaps_of(orders, id, result)
 
   order = orders.get(id) else panic("the index lists only stored orders")
-  var found = List<Clash>()
+  var found = List<ReportLine>()
   for other, day in sharing_letters(orders, order) {
-    if other < id { found.push(Clash { order_ids: [id, other], day }) }
+    if other < id { found.push(ReportLine { order_ids: [id, other], day }) }
   }
 
-  if ambiguous_day(order) is some(day) { found.push(Clash { order_ids: [id], day }) }
+  if order.names().filter_map(named => self_overlap(order, named.key)).first() is some(day) {
+    found.push(ReportLine { order_ids: [id], day })
+  }
+
   found
 }
 
@@ -133,16 +140,6 @@ fn add_takers(
   }
 }
 
-// A day on which the order takes one name for two people.
-fn ambiguous_day(order: Order) -> Date? {
-  for named in order.names() {
-    days = order.days_for(named.key)
-    if order.is_ambiguous(named.key) and not days.is_empty() { return days.first }
-  }
-
-  none
-}
-
 // ## Loops
 //
 // A letter is followed from each order in turn, so a chain of 1,000 moves for 50 people takes up to
@@ -153,14 +150,13 @@ const every_day = Days {
   last: Date { year: 9999, month: 12, day: 31 },
 }
 
-// A `Leg`, in numbers.
-data Step { order: Size, name: Size, address: Size, days: Days }
+data NumberedLeg { order: Size, name: Size, address: Size, days: Days }
 
 type Network {
-  texts: Set<Text> = Set(),                           // by their numbers
-  first_steps: List<Step> = [],                       // for each person in each order
-  steps_from: Map<(Size, Size), List<Step>> = Map(),  // by a letter's name and address
-  old_addresses: Map<Size, List<Size>> = Map(),       // by order
+  texts: Set<Text> = Set(),                                   // by their numbers
+  first_legs: List<NumberedLeg> = [],                         // for each person in each order
+  onward_legs: Map<(Size, Size), List<NumberedLeg>> = Map(),  // by a letter's name and address
+  old_addresses: Map<Size, List<Size>> = Map(),               // by order
 }
 
 fn Network.new(orders: Orders) -> Network {
@@ -173,11 +169,11 @@ fn Network.new(orders: Orders) -> Network {
     // A letter with an other name goes on as one with the full name does, and on no more days.
     for person in order.people {
       next = Label { name: person.key, address: order.to.key }
-      step = network.step(Leg { order_id: id, next, days: order.days_for(person.key) })
-      network.first_steps.push(step)
-      if network.steps_from.has((step.name, step.address)) { continue }
-      onward = legs_from(orders, next, every_day).map(leg => network.step(leg))
-      network.steps_from[(step.name, step.address)] = onward
+      first = network.numbered(Leg { order_id: id, next, days: order.days_for(person.key) })
+      network.first_legs.push(first)
+      if network.onward_legs.has((first.name, first.address)) { continue }
+      onward = legs_from(orders, next, every_day).map(leg => network.numbered(leg))
+      network.onward_legs[(first.name, first.address)] = onward
     }
   }
 
@@ -189,8 +185,8 @@ fn Network.number(edit self, text: Text) -> Size {
   @texts.position(text) else panic("it was just added")
 }
 
-fn Network.step(edit self, leg: Leg) -> Step {
-  Step {
+fn Network.numbered(edit self, leg: Leg) -> NumberedLeg {
+  NumberedLeg {
     order: @number(leg.order_id),
     name: @number(leg.next.name),
     address: @number(leg.next.address),
@@ -202,33 +198,31 @@ fn Network.step(edit self, leg: Leg) -> Step {
 // its orders a letter starts at and whoever it's for, so `found` goes by its orders when sorted.
 type Walk { way: Set<Size> = Set(), found: Map<List<Size>, (List<Size>, Date)> = Map() }
 
-// Takes the step, and each that follows, until the letter is back at one of the addresses in
+// Takes the leg, and each that follows, until the letter is back at one of the addresses in
 // `home`.
 // allow(may-not-terminate): A way uses each order at most once.
-fn Walk.follow(edit self, network: Network, step: Step, home: [Size]) {
-  if step.days.is_empty() or not @way.add(step.order) { return }
-  if home.has(step.address) {
+fn Walk.follow(edit self, network: Network, leg: NumberedLeg, home: [Size]) {
+  if leg.days.is_empty() or not @way.add(leg.order) { return }
+  if home.has(leg.address) {
     way = @way.keys()
-    _ = @found.get_or_insert(way.sorted(), (way, step.days.first))
+    _ = @found.get_or_insert(way.sorted(), (way, leg.days.first))
   } else {
-    for next in network.steps_from[(step.name, step.address)] {
-      @follow(network, Step { ..next, days: next.days.shared_with(step.days) }, home)
+    for next in network.onward_legs[(leg.name, leg.address)] {
+      @follow(network, NumberedLeg { ..next, days: next.days.shared_with(leg.days) }, home)
     }
   }
 
-  @way.swap_remove(step.order)
+  @way.swap_remove(leg.order)
 }
 
-fn loops(orders: Orders) -> List<Clash> {
+fn report_loops(orders: Orders) -> List<ReportLine> {
   network = Network(orders)
   var walk = Walk {}
-  for step in network.first_steps {
-    walk.follow(network, step, network.old_addresses[step.order])
-  }
+  for leg in network.first_legs { walk.follow(network, leg, network.old_addresses[leg.order]) }
 
   walk.found.values().map(((way, day)) => {
     ids = way.map(order => copy network.texts.key_at(order))
     latest = ids.find_max_by(id => id) else panic("a loop has an order")
-    Clash { order_ids: ids[latest..] + ids[..latest], day }
+    ReportLine { order_ids: ids[latest..] + ids[..latest], day }
   })
 }
