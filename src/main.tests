@@ -14,7 +14,7 @@ import time { Date }
 import server/store
 import server/two_worlds
 import ./days { Days }
-import ./envelope { Address, Name, Person, Place }
+import ./envelope { Address, Name, Person, Place, Street }
 import ./order { Decision, Ending, Order, Status }
 import ./routing { Orders }
 import ./samples { anns_order, decided, house, march, old_move, spelled_order, with_old_keys }
@@ -47,19 +47,34 @@ fn hire(name: Str, role: Str) -> TestClient {
   client
 }
 
-// The body of an order between two houses, for some days in March.
-fn move(people: List<Text>, from: Int, to: Int, first: Int = 10, last: Int = 20) -> Text {
-  json.object()
-    .put("people", people)
-    .put("from", house(from))
-    .put("to", house(to))
-    .put("first_day", march(first))
-    .put("last_day", march(last))
-    .finish()
+const elm = Address { street: "1 Elm Road", postcode: "AB1 2CD" }
+const elm_rd = Address { street: "1 Elm Rd", postcode: "AB1 2CD" }
+const quay = Address { street: "9 Quay Street", postcode: "EF3 4GH" }
+const quay_st = Address { street: "9 Quay St", postcode: "EF3 4GH" }
+const hill = Address { street: "5 Hill Lane", postcode: "JK5 6LM" }
+const mill = Address { street: "7 Mill Way", postcode: "NP7 8QR" }
+
+data Alias is Json { name: Text, person: Text }
+
+fn aliases(person: Str, names: [Text]) -> List<Alias> { names.map(name => Alias { name, person }) }
+
+// The body of an order. A list that's none is left out.
+data Filing is Json {
+  people: List<Text> = ["Ann Lee"],
+  other_names: List<Alias>? = none,
+  from: Address,
+  other_streets: List<Text>? = none,
+  to: Address,
+  first_day: Text = "2027-03-01",
+  last_day: Text = "2027-08-31",
+}
+
+fn try_filing(filer: TestClient, order: Filing) -> Reply {
+  filer.post("/orders", json.encode(order))
 }
 
 // Files an order, and returns its id.
-fn file(resident: TestClient, order: Str) -> Text { resident.post("/orders", order).text_at("id") }
+fn file(filer: TestClient, order: Filing) -> Text { try_filing(filer, order).text_at("id") }
 
 // ## Accounts
 
@@ -287,36 +302,54 @@ test "repeating a login with its retry key doesn't bring an old password back" w
 
 test "a resident files an order, which is pending" with scenarios {
   with_server(() => {
-    filed = sign_up("ann").post("/orders", move(["Ann Lee", "Cy Lee"], 1, 2))
+    order = Filing {
+      people: ["Ann Lee", "Cy Lee"],
+      from: house(1),
+      to: house(2),
+      first_day: "2027-03-10",
+      last_day: "2027-03-20",
+    }
+
+    filed = try_filing(sign_up("ann"), order)
     expect filed.status() == 201 and filed.text_at("status") == "pending"
     expect filed.int_at("people.size") == 2
     expect filed.text_at("from.street") == "1 Elm Road"
       and filed.text_at("to.street") == "2 Elm Road"
     expect filed.text_at("first_day") == "2027-03-10" and filed.text_at("last_day") == "2027-03-20"
-    expect anonymous().post("/orders", move(["Ann Lee"], 1, 2)).status() == 401
+    expect try_filing(anonymous(), Filing { from: house(1), to: house(2) }).status() == 401
   })
 }
 
 test "an order that makes no sense is refused" with scenarios {
   with_server(() => {
-    ann = sign_up("ann")
-    expect ann.post("/orders", move(["Ann Lee"], 1, 1)).text_at("error") == "same_address"
-    expect ann.post("/orders", move(["Ann Lee"], 1, 2, 11, 10)).text_at("error") == "dates_reversed"
-    expect ann.post("/orders", move(["Ann Lee"], 1, 2, 10, 10)).status() == 201
-    expect ann.post("/orders", move(["Ann Lee", "ANN LEE"], 1, 2)).text_at("error") == "named_twice"
-    respelled = move(["Ann Lee"], 1, 2).replace("2 Elm Road", "1, ELM ROAD")
-    expect ann.post("/orders", respelled).text_at("error") == "same_address"
-    expect ann.post("/orders", move([], 1, 2)).status() == 400
-    expect ann.post("/orders", move([" "], 1, 2)).status() == 400
-    expect ann.post("/orders", move(List.filled_by(51, i => "Lee {i}"), 1, 2)).status() == 400
-    expect ann.post("/orders", move(["Ann Lee"], 1, 2).replace("03-10", "02-30")).status() == 400
+    (ann, order) = (sign_up("ann"), Filing { from: elm, to: quay })
+    for (bad, code) in [
+      (Filing { ..order, to: elm }, "same_address"),
+      (Filing { ..order, to: Address { ..elm, street: "1, ELM ROAD" } }, "same_address"),
+      (Filing { ..order, first_day: "2027-03-11", last_day: "2027-03-10" }, "dates_reversed"),
+      (Filing { ..order, people: ["Ann Lee", "ANN LEE"] }, "named_twice"),
+    ] {
+      expect_refusal(try_filing(ann, bad), 400, code)
+    }
+
+    for bad in [
+      Filing { ..order, people: [] },
+      Filing { ..order, people: [" "] },
+      Filing { ..order, people: List.filled_by(51, i => "Lee {i}") },
+      Filing { ..order, first_day: "2027-02-30" },
+    ] {
+      expect try_filing(ann, bad).status() == 400
+    }
+
+    one_day = Filing { ..order, first_day: "2027-03-10", last_day: "2027-03-10" }
+    expect try_filing(ann, one_day).status() == 201
   })
 }
 
 test "a resident reads their own orders, a page at a time, and nobody else's" with scenarios {
   with_server(() => {
     (ann, bo) = (sign_up("ann"), sign_up("bo"))
-    ids = [2, 3, 4].map(to => file(ann, move(["Ann Lee"], 1, to)))
+    ids = [2, 3, 4].map(to => file(ann, Filing { from: house(1), to: house(to) }))
     expect ann.get("/orders/{ids[1]}").text_at("to.street") == "3 Elm Road"
     expect bo.get("/orders/{ids[1]}").status() == 404
       and bo.get("/orders").int_at("orders.size") == 0
@@ -328,8 +361,9 @@ test "a resident reads their own orders, a page at a time, and nobody else's" wi
   })
 }
 
-fn file_once(resident: TestClient, key: Int) -> Reply {
-  resident.with_header("idempotency-key", "key-{key}").post("/orders", move(["Ann Lee"], 1, 2))
+// Files an order with this retry key.
+fn file_once(filer: TestClient, key: Int) -> Reply {
+  try_filing(filer.with_header("idempotency-key", "key-{key}"), Filing { from: elm, to: quay })
 }
 
 // This runs many times, each with a different fault: a crash, a power loss or a bad disk.
@@ -360,7 +394,7 @@ fn reject(clerk: TestClient, id: Str) -> Reply {
 test "a clerk rejects an order from the queue, and its filer is told why" with scenarios {
   with_server(() => {
     (ann, cleo) = (sign_up("ann"), hire("cleo", "clerk"))
-    ids = [2, 3].map(to => file(ann, move(["Ann Lee"], 1, to)))
+    ids = [2, 3].map(to => file(ann, Filing { from: house(1), to: house(to) }))
     expect cleo.get("/queue").text_at("orders.0.id") == ids[0]
     expect reject(cleo, ids[0]).text_at("decided_by") == account_id("cleo")
 
@@ -376,7 +410,7 @@ test "a clerk rejects an order from the queue, and its filer is told why" with s
 
 test "a rejection needs a reason, of up to 1,000 characters" with scenarios {
   with_server(() => {
-    (id, cleo) = (file(sign_up("ann"), move(["Ann Lee"], 1, 2)), hire("cleo", "clerk"))
+    (id, cleo) = (file(sign_up("ann"), Filing { from: elm, to: quay }), hire("cleo", "clerk"))
     statuses = [" ", "a".repeat(1_001), "\u{e9}".repeat(1_000)].map(reason => {
       cleo.post("/orders/{id}/reject", json.object().put("reason", reason).finish()).status()
     })
@@ -388,7 +422,7 @@ test "a rejection needs a reason, of up to 1,000 characters" with scenarios {
 test "only its filer withdraws an order, and only while it's pending" with scenarios {
   with_server(() => {
     (ann, cleo) = (sign_up("ann"), hire("cleo", "clerk"))
-    id = file(ann, move(["Ann Lee"], 1, 2))
+    id = file(ann, Filing { from: house(1), to: house(2) })
     expect sign_up("bo").post("/orders/{id}/withdraw", "").status() == 404
     expect cleo.post("/orders/{id}/withdraw", "").status() == 403
     expect ann.post("/orders/{id}/withdraw", "").text_at("status") == "withdrawn"
@@ -413,14 +447,14 @@ test "a list leaves out none of its orders, whatever has become of the others" w
     (ann, bo, cleo) = (sign_up("ann"), sign_up("bo"), hire("cleo", "clerk"))
     var anns = List<Text>(), bos = List<Text>()
     for from in 1..=5 {
-      anns.push(file(ann, move(["Ann Lee"], from, 9)))
-      bos.push(file(bo, move(["Bo Ray"], from, 9)))
+      anns.push(file(ann, Filing { from: house(from), to: house(9) }))
+      bos.push(file(bo, Filing { people: ["Bo Ray"], from: house(from), to: house(9) }))
     }
 
     expect reject(cleo, anns[0]).status() == 200
     expect ann.post("/orders/{anns[1]}/withdraw", "").status() == 200
     expect verify(cleo, anns[2]).status() == 200 and verify(cleo, anns[3]).status() == 200
-    expect end(ann, anns[3], 9).status() == 200
+    expect end_all(ann, anns[3], "2027-02-28").status() == 200
 
     expect listed(ann, "/orders") == anns and listed(bo, "/orders") == bos
     expect listed(cleo, "/orders").is_empty()
@@ -432,13 +466,13 @@ test "only a clerk decides, and never on their own order" with scenarios {
   with_server(() => {
     (ann, cleo, dismissed) = (sign_up("ann"), hire("cleo", "clerk"), hire("dev", "clerk"))
     expect set_role(log_in("pat"), account_id("dev"), "resident").status() == 200
-    id = file(ann, move(["Ann Lee"], 1, 2))
+    id = file(ann, Filing { from: house(1), to: house(2) })
     for other in [ann, hire("sam", "sorter"), log_in("pat"), dismissed] {
       expect verify(other, id).status() == 403
       expect reject(other, id).status() == 403 and other.get("/queue").status() == 403
     }
 
-    own = file(cleo, move(["Cleo Diaz"], 3, 4))
+    own = file(cleo, Filing { people: ["Cleo Diaz"], from: house(3), to: house(4) })
     expect verify(cleo, own).text_at("error") == "own_order"
     expect reject(cleo, own).text_at("error") == "own_order"
   })
@@ -446,7 +480,7 @@ test "only a clerk decides, and never on their own order" with scenarios {
 
 test "a dismissed clerk can't see an order again by repeating a request" with scenarios {
   with_server(() => {
-    id = file(sign_up("ann"), move(["Ann Lee"], 1, 2))
+    id = file(sign_up("ann"), Filing { from: house(1), to: house(2) })
     cleo = hire("cleo", "clerk").with_header("idempotency-key", "k")
     expect verify(cleo, id).contains("2 Elm Road") and verify(cleo, id).contains("2 Elm Road")
     expect set_role(log_in("pat"), account_id("cleo"), "resident").status() == 200
@@ -457,14 +491,12 @@ test "a dismissed clerk can't see an order again by repeating a request" with sc
 test "an order that's in conflict stays pending, and the clerk is told why" with scenarios {
   with_server(() => {
     (ann, cleo) = (sign_up("ann"), hire("cleo", "clerk"))
-    away = file(ann, move(["Ann Lee"], 1, 2))
+    away =
+      file(ann, Filing { from: elm, to: quay, first_day: "2027-03-10", last_day: "2027-03-20" })
     expect verify(cleo, away).text_at("status") == "verified"
 
-    for (order, code) in [
-      (move(["Ann Lee"], 2, 1, 15, 25), "loop"),
-      (move(["Ann Lee"], 1, 3, 15, 25), "overlap"),
-    ] {
-      id = file(ann, order)
+    for (from, to, code) in [(quay, elm, "loop"), (elm, hill, "overlap")] {
+      id = file(ann, Filing { from, to, first_day: "2027-03-15", last_day: "2027-03-25" })
       refusal = verify(cleo, id)
       expect refusal.status() == 409 and refusal.text_at("error") == code
       expect refusal.text_at("person") == "Ann Lee" and refusal.text_at("day") == "2027-03-15"
@@ -478,15 +510,13 @@ test "a conflict is reported for the first name that has one, and its overlap be
     with scenarios {
   with_server(() => {
     (ann, cleo) = (sign_up("ann"), hire("cleo", "clerk"))
-    anns =
-      file_verified(ann, cleo, json.encode(Filing { people: ["Ann Lee"], from: elm, to: hill }))
-    cys = file_verified(ann, cleo, json.encode(Filing { people: ["Cy Lee"], from: quay, to: elm }))
-    cy_first = file(ann, json.encode(Filing { people: ["Cy Lee", "Ann Lee"], from: elm, to: quay }))
+    anns = file_verified(ann, cleo, Filing { from: elm, to: hill })
+    cys = file_verified(ann, cleo, Filing { people: ["Cy Lee"], from: quay, to: elm })
+    cy_first = file(ann, Filing { people: ["Cy Lee", "Ann Lee"], from: elm, to: quay })
     expect_conflict(verify(cleo, cy_first), "loop", "Cy Lee", [cys])
 
-    _ = file_verified(ann, cleo, json.encode(Filing { people: ["Ann Lee"], from: quay, to: elm }))
-    ann_first =
-      file(ann, json.encode(Filing { people: ["Ann Lee", "Cy Lee"], from: elm, to: quay }))
+    _ = file_verified(ann, cleo, Filing { from: quay, to: elm })
+    ann_first = file(ann, Filing { people: ["Ann Lee", "Cy Lee"], from: elm, to: quay })
     expect_conflict(verify(cleo, ann_first), "overlap", "Ann Lee", [anns])
   })
 }
@@ -496,7 +526,7 @@ test "when three clerks verify the sides of a loop at once, one is refused" with
   with_server(() => {
     ann = sign_up("ann")
     clerks = ["cleo", "dev", "eli"].map(name => hire(name, "clerk"))
-    ids = [0, 1, 2].map(from => file(ann, move(["Ann Lee"], from, (from + 1) % 3)))
+    ids = [0, 1, 2].map(from => file(ann, Filing { from: house(from), to: house((from + 1) % 3) }))
     statuses = simulate(only: [], () => tasks.map_index(3, i => verify(clerks[i], ids[i]).status()))
     expect statuses.sorted() == [200, 200, 409]
   })
@@ -506,7 +536,7 @@ test "when an order is verified, rejected and withdrawn at once, just one of the
     with scenarios {
   with_server(() => {
     (ann, cleo, dev) = (sign_up("ann"), hire("cleo", "clerk"), hire("dev", "clerk"))
-    id = file(ann, move(["Ann Lee"], 1, 2))
+    id = file(ann, Filing { from: house(1), to: house(2) })
     replies = simulate(only: [], () => tasks.map_index(3, i => match i {
       0 => verify(cleo, id)
       1 => reject(dev, id)
@@ -534,8 +564,8 @@ fn delivered(sorter: TestClient, name: Str, at: Int, day: Int) -> Int {
   street.trim_suffix(" Elm Road").to_int() else panic("every house is on Elm Road")
 }
 
-fn file_verified(resident: TestClient, clerk: TestClient, order: Str) -> Text {
-  id = file(resident, order)
+fn file_verified(filer: TestClient, clerk: TestClient, order: Filing) -> Text {
+  id = file(filer, order)
   expect verify(clerk, id).status() == 200
   id
 }
@@ -543,7 +573,14 @@ fn file_verified(resident: TestClient, clerk: TestClient, order: Str) -> Text {
 test "an order diverts the people it names, from its first day to its last" with scenarios {
   with_server(() => {
     (ann, cleo, sam) = (sign_up("ann"), hire("cleo", "clerk"), hire("sam", "sorter"))
-    _ = file_verified(ann, cleo, move(["Ann Lee", "Cy Lee"], 1, 2, 10, 20))
+    _ = file_verified(ann, cleo, Filing {
+      people: ["Ann Lee", "Cy Lee"],
+      from: house(1),
+      to: house(2),
+      first_day: "2027-03-10",
+      last_day: "2027-03-20",
+    })
+
     expect [9, 10, 20, 21].map(day => delivered(sam, "ANN LEE", 1, day)) == [1, 2, 2, 1]
     expect delivered(sam, "Cy Lee", 1, 15) == 2 and delivered(sam, "Ann Lee", 3, 15) == 3
     expect look_up(sam, "Di Lee", 1, 15).body
@@ -555,9 +592,16 @@ test "a chain is followed as far as its orders are verified, in force and name t
     with scenarios {
   with_server(() => {
     (ann, cleo, sam) = (sign_up("ann"), hire("cleo", "clerk"), hire("sam", "sorter"))
-    first = file_verified(ann, cleo, move(["Ann Lee", "Cy Lee"], 1, 2, 1, 31))
-    second = file_verified(ann, cleo, move(["Ann Lee"], 2, 3, 10, 20))
-    third = file(ann, move(["Ann Lee"], 3, 4, 1, 31))
+    both = Filing { people: ["Ann Lee", "Cy Lee"], from: house(1), to: house(2) }
+    first = file_verified(ann, cleo, both)
+    second = file_verified(ann, cleo, Filing {
+      from: house(2),
+      to: house(3),
+      first_day: "2027-03-10",
+      last_day: "2027-03-20",
+    })
+
+    third = file(ann, Filing { from: house(3), to: house(4) })
     expect [9, 10, 21].map(day => delivered(sam, "Ann Lee", 1, day)) == [2, 3, 2]
     expect delivered(sam, "Cy Lee", 1, 15) == 2
 
@@ -574,7 +618,7 @@ test "a chain is followed as far as its orders are verified, in force and name t
 test "only sorters and clerks look up, and a sorter can't read the order" with scenarios {
   with_server(() => {
     (ann, cleo, sam) = (sign_up("ann"), hire("cleo", "clerk"), hire("sam", "sorter"))
-    id = file_verified(ann, cleo, move(["Ann Lee"], 1, 2))
+    id = file_verified(ann, cleo, Filing { from: house(1), to: house(2) })
     askers = [sam, cleo, ann, log_in("pat"), anonymous()]
     expect askers.map(asker => look_up(asker, "Ann Lee", 1, 15).status())
       == [200, 200, 403, 403, 401]
@@ -586,7 +630,7 @@ test "only sorters and clerks look up, and a sorter can't read the order" with s
 test "dismissed staff can't look up, but their decisions stand" with scenarios {
   with_server(() => {
     (ann, cleo, sam) = (sign_up("ann"), hire("cleo", "clerk"), hire("sam", "sorter"))
-    id = file_verified(ann, cleo, move(["Ann Lee"], 1, 2))
+    id = file_verified(ann, cleo, Filing { from: house(1), to: house(2) })
     expect set_role(log_in("pat"), account_id("cleo"), "resident").status() == 200
     expect look_up(cleo, "Ann Lee", 1, 15).status() == 403 and end(cleo, id, 12).status() == 404
     expect delivered(sam, "Ann Lee", 1, 15) == 2
@@ -601,17 +645,18 @@ test "dismissed staff can't look up, but their decisions stand" with scenarios {
 test "mail doesn't go in a loop through a P.O. Box that's also written PO Box" with scenarios {
   with_server(() => {
     (ann, cleo) = (sign_up("ann"), hire("cleo", "clerk"))
-    _ = file_verified(ann, cleo, move(["Ann Lee"], 1, 2).replace("2 Elm Road", "P.O. Box 5"))
-    back = file(ann, move(["Ann Lee"], 2, 1).replace("2 Elm Road", "PO Box 5"))
+    _ = file_verified(ann, cleo, Filing { from: elm, to: Address { ..elm, street: "P.O. Box 5" } })
+    back = file(ann, Filing { from: Address { ..elm, street: "PO Box 5" }, to: elm })
     refusal = verify(cleo, back)
     expect refusal.status() == 409 and refusal.text_at("error") == "loop"
   })
 }
 
 // Whether an order that has one spelling, as a name and as a street, diverts a letter with another.
-fn diverts_as(filed: Str, on_envelope: Str) -> Bool {
+fn diverts_as(filed: Street, on_envelope: Street) -> Bool {
   (ann, cleo) = (sign_up("ann"), hire("cleo", "clerk"))
-  _ = file_verified(ann, cleo, move([filed], 1, 2).replace("1 Elm Road", filed))
+  from = Address { ..elm, street: filed }
+  _ = file_verified(ann, cleo, Filing { people: [filed], from, to: quay })
   asked = on_envelope.percent_encode()
   reply = cleo.get("/destination?name={asked}&street={asked}&postcode=AB12CD&day={march(15)}")
   reply.json_at("redirected") == "true"
@@ -640,7 +685,7 @@ test "mail is forwarded whichever apostrophe or quotation mark was typed" with s
     george = "\u{5d2}\u{5f3}\u{5d5}\u{5e8}\u{5d2}\u{5f3} \u{5dc}\u{5d5}\u{5d9}"
     (oneil, bob) = ("Ann O\u{2bd}Neil", "Robert \u{201c}Bob\u{201d} Lee")
     filing = Filing { people: [george, oneil, bob, "ユーコ"], from: elm, to: quay }
-    id = file_verified(ann, cleo, json.encode(filing))
+    id = file_verified(ann, cleo, filing)
 
     expect route(cleo, george.replace("\u{5f3}", "'"), elm) == sent(george, quay, [id])
     expect route(cleo, "Ann O'Neil", elm) == sent(oneil, quay, [id])
@@ -655,12 +700,12 @@ test "a Japanese address is the same whichever hyphen was typed" with scenarios 
     (ann, cleo) = (sign_up("ann"), hire("cleo", "clerk"))
     wide = Address { street: "本町１ー２ー３", postcode: "１５１ー００７１" }
     plain = Address { street: "本町1-2-3", postcode: "151-0071" }
-    id = file_verified(ann, cleo, json.encode(Filing { people: ["Ann Lee"], from: wide, to: quay }))
+    id = file_verified(ann, cleo, Filing { from: wide, to: quay })
     for at in [plain, Address { ..plain, street: "本町1ｰ2ｰ3" }] {
       expect route(cleo, "Ann Lee", at) == sent("Ann Lee", quay, [id])
     }
 
-    back = file(ann, json.encode(Filing { people: ["Ann Lee"], from: quay, to: plain }))
+    back = file(ann, Filing { from: quay, to: plain })
     expect_conflict(verify(cleo, back), "loop", "Ann Lee", [id])
   })
 }
@@ -670,7 +715,7 @@ test "accents count in capitals, gaps between a street's letters don't, and a ma
   with_server(() => {
     (ann, cleo) = (sign_up("ann"), hire("cleo", "clerk"))
     (name, from) = ("Γιώργος Παπάς", Address { ..elm, street: "Flat II, I Block" })
-    id = file_verified(ann, cleo, json.encode(Filing { people: [name], from, to: quay }))
+    id = file_verified(ann, cleo, Filing { people: [name], from, to: quay })
 
     next_door = Address { ..elm, street: "Flat I, II Block" }
     expect route(cleo, name, next_door) == sent(name, quay, [id])
@@ -692,9 +737,16 @@ fn end(by: TestClient, id: Str, last: Int, people: List<Text> = []) -> Reply {
 test "one of a family moves back home, once the first order has ended for her" with scenarios {
   with_server(() => {
     (ann, cleo, sam) = (sign_up("ann"), hire("cleo", "clerk"), hire("sam", "sorter"))
-    away = file_verified(ann, cleo, move(["Ann Lee", "Cy Lee"], 1, 2, 1, 31))
-    _ = file_verified(ann, cleo, move(["Ann Lee", "Cy Lee"], 2, 3, 5, 31))
-    home = file(ann, move(["Ann Lee"], 3, 1, 15, 31))
+    both = Filing { people: ["Ann Lee", "Cy Lee"], from: house(1), to: house(2) }
+    away = file_verified(ann, cleo, both)
+    _ = file_verified(ann, cleo, Filing {
+      ..both,
+      from: house(2),
+      to: house(3),
+      first_day: "2027-03-05",
+    })
+
+    home = file(ann, Filing { from: house(3), to: house(1), first_day: "2027-03-15" })
     expect verify(cleo, home).text_at("error") == "loop"
 
     // The last day counts, so this still leaves a loop on the 15th.
@@ -718,7 +770,13 @@ test "one of a family moves back home, once the first order has ended for her" w
 test "a verified order is ended by its filer or a clerk, for people that it names" with scenarios {
   with_server(() => {
     (ann, cleo, sam) = (sign_up("ann"), hire("cleo", "clerk"), hire("sam", "sorter"))
-    id = file(ann, move(["Ann Lee"], 1, 2, 10, 20))
+    id = file(ann, Filing {
+      from: house(1),
+      to: house(2),
+      first_day: "2027-03-10",
+      last_day: "2027-03-20",
+    })
+
     expect end(ann, id, 15).text_at("error") == "not_verified"
     expect verify(cleo, id).status() == 200
     for other in [sign_up("bo"), sam, log_in("pat")] { expect end(other, id, 15).status() == 404 }
@@ -734,7 +792,7 @@ test "a verified order is ended by its filer or a clerk, for people that it name
     // A last day before the first cancels it altogether.
     expect end(cleo, id, 9).text_at("ended.0.by") == account_id("cleo")
     expect [9, 10].map(day => delivered(sam, "Ann Lee", 1, day)) == [1, 1]
-    _ = file_verified(ann, cleo, move(["Ann Lee"], 2, 1, 1, 31))
+    _ = file_verified(ann, cleo, Filing { from: house(2), to: house(1) })
   })
 }
 
@@ -743,7 +801,14 @@ test "when an order is ended three ways at once, each person keeps their earlies
   with_server(() => {
     (ann, cleo, sam) = (sign_up("ann"), hire("cleo", "clerk"), hire("sam", "sorter"))
     family: List<Text> = ["Ann Lee", "Cy Lee", "Di Lee"]
-    id = file_verified(ann, cleo, move(family, 1, 2, 10, 20))
+    id = file_verified(ann, cleo, Filing {
+      people: family,
+      from: house(1),
+      to: house(2),
+      first_day: "2027-03-10",
+      last_day: "2027-03-20",
+    })
+
     statuses = simulate(only: [], () => tasks.map_index(3, i => match i {
       0 => end(ann, id, 12, ["Ann Lee"]).status()
       1 => end(cleo, id, 14, ["Cy Lee"]).status()
@@ -760,28 +825,6 @@ test "when an order is ended three ways at once, each person keeps their earlies
 
 // ## Other names and streets
 
-const elm = Address { street: "1 Elm Road", postcode: "AB1 2CD" }
-const elm_rd = Address { street: "1 Elm Rd", postcode: "AB1 2CD" }
-const quay = Address { street: "9 Quay Street", postcode: "EF3 4GH" }
-const quay_st = Address { street: "9 Quay St", postcode: "EF3 4GH" }
-const hill = Address { street: "5 Hill Lane", postcode: "JK5 6LM" }
-const mill = Address { street: "7 Mill Way", postcode: "NP7 8QR" }
-
-data Alias is Json { name: Text, person: Text }
-
-// The body of an order. A list that's none is left out.
-data Filing is Json {
-  people: List<Text>,
-  other_names: List<Alias>? = none,
-  from: Address,
-  other_streets: List<Text>? = none,
-  to: Address,
-  first_day: Text = "2027-03-01",
-  last_day: Text = "2027-08-31",
-}
-
-fn aliases(person: Str, names: [Text]) -> List<Alias> { names.map(name => Alias { name, person }) }
-
 fn order_a() -> Filing {
   Filing {
     people: ["Ann Lee", "Cy Lee"],
@@ -792,29 +835,16 @@ fn order_a() -> Filing {
   }
 }
 
-// What `move` gives, with an other name for the first person, and "Rd" for the old house's "Road".
-fn spelled_move(people: List<Text>, other_name: Text, from: Int, to: Int) -> Text {
-  json.encode(Filing {
-    people,
-    other_names: aliases(people[0], [other_name]),
-    from: house(from),
-    other_streets: ["{from} Elm Rd"],
-    to: house(to),
-    first_day: "{march(10)}",
-    last_day: "{march(20)}",
-  })
-}
-
 test "an order shows its other names and streets as they were filed, or empty" with scenarios {
   with_server(() => {
     (ann, cleo) = (sign_up("ann"), hire("cleo", "clerk"))
     other_names = aliases("CY  LEE.", ["c lee"]) + aliases("Ann Lee", ["A. Lee", "Ann Smith"])
-    filed = ann.post("/orders", json.encode(Filing { ..order_a(), other_names }))
+    filed = try_filing(ann, Filing { ..order_a(), other_names })
     expect filed.json_at("other_names") == json.encode(other_names)
     expect filed.json_at("other_streets") == `["1 Elm Rd"]`
     expect cleo.get("/queue").json_at("orders.0") == filed.body
 
-    plain = ann.post("/orders", move(["Ann Lee"], 1, 2))
+    plain = try_filing(ann, Filing { from: house(1), to: house(2) })
     expect plain.json_at("other_names") == "[]" and plain.json_at("other_streets") == "[]"
   })
 }
@@ -832,7 +862,7 @@ test "other names and streets that make no sense are refused" with scenarios {
       (Filing { ..a, other_streets: ["1 Elm Rd", "1 ELM RD."] }, "same_address"),
       (Filing { ..a, to: elm_rd }, "same_address"),
     ] {
-      refusal = ann.post("/orders", json.encode(order))
+      refusal = try_filing(ann, order)
       expect refusal.status() == 400 and refusal.text_at("error") == code
     }
 
@@ -841,7 +871,7 @@ test "other names and streets that make no sense are refused" with scenarios {
         Filing { ..a, other_names: aliases("Ann Lee", [bad]) },
         Filing { ..a, other_streets: [bad] },
       ] {
-        expect ann.post("/orders", json.encode(order)).status() == 400
+        expect try_filing(ann, order).status() == 400
       }
     }
   })
@@ -909,7 +939,7 @@ test "once it's verified, an order takes each spelling that it states, and no ot
     with scenarios {
   with_server(() => {
     (ann, cleo, sam) = (sign_up("ann"), hire("cleo", "clerk"), hire("sam", "sorter"))
-    a = file(ann, json.encode(order_a()))
+    a = file(ann, order_a())
     expect stays(sam, "A. Lee", elm_rd)
     expect verify(cleo, a).status() == 200
 
@@ -939,7 +969,7 @@ test "a letter goes on under the full name, and a spelling counts for its own or
         from: quay,
         to: mill,
       },
-    ].map(order => file_verified(ann, cleo, json.encode(order))) else panic("there are three")
+    ].map(order => file_verified(ann, cleo, order)) else panic("there are three")
 
     expect route(sam, "A. Lee", elm_rd) == sent("ANN LEE", hill, [a, b])
     expect route(sam, "A. Lee", quay) == sent("Al Lee", mill, [c])
@@ -962,22 +992,22 @@ fn order_e() -> Filing {
 test "an order along the way takes a letter by an other name and an other street" with scenarios {
   with_server(() => {
     (ann, cleo, sam) = (sign_up("ann"), hire("cleo", "clerk"), hire("sam", "sorter"))
-    ids = [order_d(), order_e(), Filing { people: ["Ann Lee"], from: hill, to: mill }].map(
-      order => file_verified(ann, cleo, json.encode(order))
+    ids = [order_d(), order_e(), Filing { from: hill, to: mill }].map(
+      order => file_verified(ann, cleo, order)
     )
     expect route(sam, "Ann Smith", elm) == sent("Ann Lee", mill, ids)
     expect route(sam, "Ann Smith", quay) == sent("Ann Lee", mill, ids[1..])
   })
 }
 
-fn order_h() -> Filing { Filing { people: ["Ann Lee"], from: hill, to: elm } }
+fn order_h() -> Filing { Filing { from: hill, to: elm } }
 
 test "a letter can't come back under another name, whichever order is verified last"
     with scenarios {
   (last, step) = (each(0..3), each(1, 2))
   with_server(() => {
     (ann, cleo) = (sign_up("ann"), hire("cleo", "clerk"))
-    ids = [order_d(), order_e(), order_h()].map(order => file(ann, json.encode(order)))
+    ids = [order_d(), order_e(), order_h()].map(order => file(ann, order))
     for turn in 1..=2 {
       expect verify(cleo, ids[(last + turn * step) % 3]).status() == 200
     }
@@ -995,7 +1025,7 @@ test "those orders are all verified if they share no day" with scenarios {
       Filing { ..order_d(), last_day: "2027-05-31" },
       order_e(),
       Filing { ..order_h(), first_day: "2027-06-01" },
-    ].map(order => file(ann, json.encode(order)))
+    ].map(order => file(ann, order))
 
     for turn in 1..=3 {
       expect verify(cleo, ids[(last + turn * step) % 3]).status() == 200
@@ -1007,7 +1037,7 @@ test "when three clerks verify such a loop at once, one is refused" with scenari
   with_server(() => {
     ann = sign_up("ann")
     clerks = ["cleo", "dev", "eli"].map(name => hire(name, "clerk"))
-    ids = [order_d(), order_e(), order_h()].map(order => file(ann, json.encode(order)))
+    ids = [order_d(), order_e(), order_h()].map(order => file(ann, order))
     statuses = simulate(only: [], () => tasks.map_index(3, i => verify(clerks[i], ids[i]).status()))
     expect statuses.sorted() == [200, 200, 409]
   })
@@ -1033,17 +1063,14 @@ fn expect_conflict(refusal: Reply, code: Str, person: Str, orders: List<Text>) {
 test "an other name is ended by itself, so that a relative can have it" with scenarios {
   with_server(() => {
     (ann, cleo, sam) = (sign_up("ann"), hire("cleo", "clerk"), hire("sam", "sorter"))
-    a = file_verified(ann, cleo, json.encode(order_a()))
-    g = file(
-      sign_up("al"),
-      json.encode(Filing {
-        people: ["Al Lee"],
-        other_names: aliases("Al Lee", ["A Lee"]),
-        from: elm_rd,
-        to: hill,
-        first_day: "2027-05-01",
-      }),
-    )
+    a = file_verified(ann, cleo, order_a())
+    g = file(sign_up("al"), Filing {
+      people: ["Al Lee"],
+      other_names: aliases("Al Lee", ["A Lee"]),
+      from: elm_rd,
+      to: hill,
+      first_day: "2027-05-01",
+    })
 
     expect_conflict(verify(cleo, g), "overlap", "A Lee", [a])
     expect ended(end_names(cleo, a, "2027-04-30", ["A. Lee"]), "name") == ["A. Lee"]
@@ -1059,9 +1086,9 @@ test "an other name is ended by itself, so that a relative can have it" with sce
 test "a full name ends a person under all of their names" with scenarios {
   with_server(() => {
     (ann, cleo, sam) = (sign_up("ann"), hire("cleo", "clerk"), hire("sam", "sorter"))
-    a = file_verified(ann, cleo, json.encode(order_a()))
-    back = Filing { people: ["Ann Lee"], from: quay, to: elm_rd, first_day: "2027-06-01" }
-    home = file(ann, json.encode(back))
+    a = file_verified(ann, cleo, order_a())
+    back = Filing { from: quay, to: elm_rd, first_day: "2027-06-01" }
+    home = file(ann, back)
     expect_conflict(verify(cleo, home), "loop", "Ann Lee", [a])
 
     expect end_names(ann, a, "2027-03-31", ["Ann Smith"]).status() == 200
@@ -1083,7 +1110,7 @@ test "a name's ending is shown as set by whoever first gave it that day as its o
   with_server(() => {
     (ann, cleo) = (sign_up("ann"), hire("cleo", "clerk"))
     (anns, cleos) = (account_id("ann"), account_id("cleo"))
-    a = file_verified(ann, cleo, json.encode(order_a()))
+    a = file_verified(ann, cleo, order_a())
     expect ended(end_names(ann, a, "2027-08-31", ["A. Lee", "Ann Lee"]), "by").is_empty()
     expect ended(end_names(cleo, a, "2027-05-31", ["A. Lee"]), "by") == [cleos]
     expect ended(end_names(ann, a, "2027-05-31", ["Ann Lee"]), "by") == [anns, cleos, anns]
@@ -1124,7 +1151,7 @@ test "a clerk restores an order that was cancelled by mistake, for just its own 
     with scenarios {
   with_server(() => {
     (ann, cleo, sam) = (sign_up("ann"), hire("cleo", "clerk"), hire("sam", "sorter"))
-    a = file_verified(ann, cleo, json.encode(order_a()))
+    a = file_verified(ann, cleo, order_a())
     verified = ann.get("/orders/{a}").body
     expect end_all(ann, a, "2026-05-31").status() == 200 and stays(sam, "Cy Lee", elm)
 
@@ -1152,7 +1179,7 @@ test "one person is restored, a repeat changes nothing, and they can be ended ag
     with scenarios {
   with_server(() => {
     (ann, cleo, sam) = (sign_up("ann"), hire("cleo", "clerk"), hire("sam", "sorter"))
-    a = file_verified(ann, cleo, json.encode(order_a()))
+    a = file_verified(ann, cleo, order_a())
     expect end_all(ann, a, "2027-05-31").status() == 200
     restored = restore(cleo, a, ["cy lee"])
     expect_ann_ended_in_may(restored)
@@ -1168,7 +1195,7 @@ test "one person is restored, a repeat changes nothing, and they can be ended ag
 
 // Order A, which the clerk has ended in March for "A. Lee", and then Ann in May for herself.
 fn file_twice_ended(ann: TestClient, clerk: TestClient) -> Text {
-  a = file_verified(ann, clerk, json.encode(order_a()))
+  a = file_verified(ann, clerk, order_a())
   expect end_names(clerk, a, "2027-03-31", ["A. Lee"]).status() == 200
   expect end_names(ann, a, "2027-05-31", ["Ann Lee"]).status() == 200
   a
@@ -1201,8 +1228,8 @@ test "a restored other name still stops when its full name does" with scenarios 
 test "a restored order joins its chain again, and the next order stays as it was" with scenarios {
   with_server(() => {
     (ann, cleo, sam) = (sign_up("ann"), hire("cleo", "clerk"), hire("sam", "sorter"))
-    a = file_verified(ann, cleo, json.encode(order_a()))
-    b = file_verified(ann, cleo, json.encode(Filing { people: ["Ann Lee"], from: quay, to: hill }))
+    a = file_verified(ann, cleo, order_a())
+    b = file_verified(ann, cleo, Filing { from: quay, to: hill })
     shown = ann.get("/orders/{b}").body
     expect end_all(ann, a, "2027-03-31").status() == 200 and restore(cleo, a).status() == 200
     expect route(sam, "Ann Smith", elm) == sent("Ann Lee", hill, [a, b])
@@ -1213,7 +1240,7 @@ test "a restored order joins its chain again, and the next order stays as it was
 test "only a clerk restores an order, and only names that it has" with scenarios {
   with_server(() => {
     (ann, cleo) = (sign_up("ann"), hire("cleo", "clerk"))
-    a = file_verified(ann, cleo, json.encode(order_a()))
+    a = file_verified(ann, cleo, order_a())
     shown = end_all(ann, a, "2027-05-31").body
     for other in [ann, sign_up("bo"), hire("sam", "sorter"), log_in("pat")] {
       for id in [copy a, "nothing"] { expect_refusal(restore(other, id), 403, "not_allowed") }
@@ -1233,7 +1260,7 @@ test "only a clerk restores an order, and only names that it has" with scenarios
 test "a clerk restores an order whose filer's account is closed" with scenarios {
   with_server(() => {
     (ann, cleo) = (sign_up("ann"), hire("cleo", "clerk"))
-    id = file_verified(ann, cleo, json.encode(Filing { people: ["Ann Lee"], from: elm, to: quay }))
+    id = file_verified(ann, cleo, Filing { from: elm, to: quay })
     expect end_all(ann, id, "2027-03-31").status() == 200
     expect close(log_in("pat"), account_id("ann")).status() == 200
     expect stays(cleo, "Ann Lee", elm)
@@ -1247,12 +1274,12 @@ test "a clerk restores an order whose filer's account is closed" with scenarios 
 test "a clerk restores only a verified order, and never their own" with scenarios {
   with_server(() => {
     (ann, cleo, dev) = (sign_up("ann"), hire("cleo", "clerk"), hire("dev", "clerk"))
-    ids = [0; 3].map(_ => file(ann, json.encode(order_a())))
+    ids = [0; 3].map(_ => file(ann, order_a()))
     expect reject(cleo, ids[1]).status() == 200
     expect ann.post("/orders/{ids[2]}/withdraw", "").status() == 200
     for id in ids { expect_refusal(restore(cleo, id), 409, "not_verified") }
 
-    own = file_verified(cleo, dev, json.encode(order_a()))
+    own = file_verified(cleo, dev, order_a())
     expect_refusal(restore(cleo, own), 403, "own_order")
     shown = end_all(cleo, own, "2027-05-31").body
     expect_refusal(restore(cleo, own), 403, "own_order")
@@ -1265,10 +1292,10 @@ test "restoring is refused if an order that was verified since would overlap it 
   (from, to, code) = each((elm_rd, hill, "overlap"), (quay, elm_rd, "loop"))
   with_server(() => {
     (ann, cleo) = (sign_up("ann"), hire("cleo", "clerk"))
-    a = file_verified(ann, cleo, json.encode(order_a()))
+    a = file_verified(ann, cleo, order_a())
     shown = end_all(ann, a, "2027-05-31").body
     since = Filing { people: ["Cy Lee"], from, to, first_day: "2027-08-31", last_day: "2027-12-31" }
-    b = file_verified(ann, cleo, json.encode(since))
+    b = file_verified(ann, cleo, since)
 
     refusal = restore(cleo, a)
     expect_conflict(refusal, code, "Cy Lee", [b])
@@ -1285,11 +1312,11 @@ test "a relative keeps an other name that an ending listed, even along with its 
     with scenarios {
   with_server(() => {
     (ann, cleo, sam) = (sign_up("ann"), hire("cleo", "clerk"), hire("sam", "sorter"))
-    a = file_verified(ann, cleo, json.encode(order_a()))
+    a = file_verified(ann, cleo, order_a())
     expect end_names(ann, a, "2027-03-31", ["Ann Lee", "A. Lee"]).status() == 200
     expect end_names(ann, a, "2027-03-31", ["Ann Smith"]).status() == 200
     als = Filing { people: ["A Lee"], from: elm, to: hill, first_day: "2027-04-01" }
-    g = file_verified(sign_up("al"), cleo, json.encode(als))
+    g = file_verified(sign_up("al"), cleo, als)
 
     expect_conflict(restore(cleo, a), "overlap", "A. Lee", [g])
     expect ended(restore(cleo, a, ["Ann Lee"]), "name") == ["A. Lee", "Ann Smith"]
@@ -1299,12 +1326,8 @@ test "a relative keeps an other name that an ending listed, even along with its 
 }
 
 // Ann and Cy's move from Elm to Quay, whose one other name is "A. Lee".
-fn lees_order() -> Text {
-  json.encode(Filing {
-    ..order_a(),
-    other_names: aliases("Ann Lee", ["A. Lee"]),
-    other_streets: none,
-  })
+fn lees_order() -> Filing {
+  Filing { ..order_a(), other_names: aliases("Ann Lee", ["A. Lee"]), other_streets: none }
 }
 
 test "a relative keeps an other name that was ended on the day when its full name stops"
@@ -1339,7 +1362,7 @@ test "an other name gets a day of its own, though its full name stops earlier" w
     cancelled = end_all(ann, a, "2026-05-31")
     expect ended(cancelled, "by") == List.filled(3, account_id("ann"))
     als = Filing { people: ["A. Lee"], from: elm, to: hill, first_day: "2027-04-01" }
-    g = file_verified(sign_up("al"), cleo, json.encode(als))
+    g = file_verified(sign_up("al"), cleo, als)
 
     expect end_names(cleo, a, "2027-03-31", ["A. Lee"]).body == cancelled.body
     expect_refusal(end_names(cleo, a, "2027-04-30", ["A. Lee"]), 409, "ends_earlier")
@@ -1366,7 +1389,7 @@ test "when the sides of a loop are restored and verified at once, one is refused
   with_server(() => {
     ann = sign_up("ann")
     clerks = ["cleo", "dev", "eli"].map(name => hire(name, "clerk"))
-    ids = [order_d(), order_e(), order_h()].map(order => file(ann, json.encode(order)))
+    ids = [order_d(), order_e(), order_h()].map(order => file(ann, order))
     for id in ids[..2] {
       expect verify(clerks[0], id).status() == 200
         and end_all(ann, id, "2026-05-31").status() == 200
@@ -1437,7 +1460,7 @@ fn order_actions() -> List<Text> {
 data Action { by: TestClient, path: Text, body: Text }
 
 fn prepare(action: Str, ann: TestClient, cleo: TestClient) -> Action {
-  id = file(ann, move(["{action} Lee", "{action} Ray"], 1, 2))
+  id = file(ann, Filing { people: ["{action} Lee", "{action} Ray"], from: house(1), to: house(2) })
   if action is "end" | "restore" { expect verify(cleo, id).status() == 200 }
   if action == "restore" { expect end(ann, id, 15).status() == 200 }
   (by, body) = match action {
@@ -1491,7 +1514,7 @@ test "verifying and withdrawing take no body or an empty object, whatever its ty
 
 // Tries to file that many orders, one after another, and returns each reply's status.
 fn file_many(filer: TestClient, count: Size) -> List<Int> {
-  List.filled_by(count, i => filer.post("/orders", move(["Mal Ray"], 1, i + 2)).status())
+  List.filled_by(count, i => try_filing(filer, Filing { from: elm, to: house(i + 2) }).status())
 }
 
 test "a resident has ten places for undecided orders, and only a clerk's decision frees one"
@@ -1499,13 +1522,13 @@ test "a resident has ten places for undecided orders, and only a clerk's decisio
   with_server(() => {
     (ann, mal, cleo) = (sign_up("ann"), sign_up("mal"), hire("cleo", "clerk"))
     expect file_many(mal, 10) == List.filled(10, 201)
-    refusal = mal.post("/orders", move(["Mal Ray"], 1, 2))
-    expect refusal.status() == 409 and refusal.text_at("error") == "too_many_undecided"
+    one_more = Filing { from: elm, to: quay }
+    expect_refusal(try_filing(mal, one_more), 409, "too_many_undecided")
     expect file_many(ann, 1) == [201]
 
     ids = listed(mal, "/orders")
     expect mal.post("/orders/{ids[0]}/withdraw", "").status() == 200
-    expect mal.post("/orders", move(["Mal Ray"], 1, 2)).text_at("error") == "too_many_undecided"
+    expect_refusal(try_filing(mal, one_more), 409, "too_many_undecided")
     expect file_many(ann, 1) == [201]
 
     expect reject(cleo, ids[1]).status() == 200 and verify(cleo, ids[2]).status() == 200
@@ -1520,10 +1543,10 @@ test "an order that makes no sense is refused as such, even with no place for it
   with_server(() => {
     ann = sign_up("ann")
     expect file_many(ann, 10) == List.filled(10, 201)
-    nowhere = json.encode(Filing { people: ["Ann Lee"], from: elm, to: elm })
-    expect_refusal(ann.post("/orders", nowhere), 400, "same_address")
-    away = json.encode(Filing { people: ["Ann Lee"], from: elm, to: quay })
-    expect_refusal(ann.post("/orders", away), 409, "too_many_undecided")
+    nowhere = Filing { from: elm, to: elm }
+    expect_refusal(try_filing(ann, nowhere), 400, "same_address")
+    away = Filing { from: elm, to: quay }
+    expect_refusal(try_filing(ann, away), 409, "too_many_undecided")
   })
 }
 
@@ -1633,21 +1656,17 @@ test "closing is final, and repeating it changes nothing" with scenarios {
   })
 }
 
-// The body of an order from 1 Elm Road to 9 Quay Street, for March to August.
-fn to_the_quay(people: List<Text>) -> Text {
-  move(people, 1, 9, 1, 31).replace("9 Elm Road", "9 Quay Street").replace("03-31", "08-31")
-}
-
 test "closing erases the account's undecided orders, and leaves the rest as they are"
     with scenarios {
   with_server(() => {
     (ann, mal) = (sign_up("ann"), sign_up("mal"))
     (cleo, sam) = (hire("cleo", "clerk"), hire("sam", "sorter"))
+    mals = Filing { people: ["Mal Ray"], from: elm, to: quay }
     [pending, withdrawn, rejected, verified] =
-      [0; 4].map(_ => file(mal, to_the_quay(["Mal Ray"]))) else panic("there are four")
+      [0; 4].map(_ => file(mal, mals)) else panic("there are four")
     expect mal.post("/orders/{withdrawn}/withdraw", "").status() == 200
     (rejection, verification) = (reject(cleo, rejected), verify(cleo, verified))
-    anns = file(ann, to_the_quay(["Ann Lee"]))
+    anns = file(ann, Filing { from: elm, to: quay })
     letter = "/destination?name=Mal+Ray&street=1+Elm+Road&postcode=AB12CD&day=2027-04-01"
 
     reply = close(log_in("pat"), account_id("mal"))
@@ -1692,7 +1711,8 @@ test "when an account is closed as it files and a clerk verifies, just a verifie
     with scenarios {
   with_server(() => {
     (mal, cleo, pat) = (sign_up("mal"), hire("cleo", "clerk"), log_in("pat"))
-    (mal_id, id) = (account_id("mal"), file(mal, move(["Mal Ray"], 1, 2)))
+    mal_id = account_id("mal")
+    id = file(mal, Filing { people: ["Mal Ray"], from: house(1), to: house(2) })
     statuses = simulate(only: [], () => tasks.map_index(3, i => match i {
       0 => close(pat, mal_id).status()
       1 => verify(cleo, id).status()
@@ -1750,7 +1770,7 @@ test "whatever fails, an acknowledged decision or ending is kept, and lookups fo
     with scenarios {
   with_server(() => {
     (ann, cleo) = (sign_up("ann"), hire("cleo", "clerk"))
-    ids = [0, 1, 2, 3].map(from => file(ann, move(["Ann Lee"], from, 9)))
+    ids = [0, 1, 2, 3].map(from => file(ann, Filing { from: house(from), to: house(9) }))
     expect verify(cleo, ids[3]).status() == 200
 
     replies = simulate(() => tasks.map_index(4, at => settle_once(ann, cleo, ids, at)))
@@ -1775,8 +1795,8 @@ test "whatever fails, an acknowledged restoring is kept, and a retry doesn't und
     with scenarios {
   with_server(() => {
     (ann, cleo) = (sign_up("ann"), hire("cleo", "clerk"))
-    id = file_verified(ann, cleo, move(["Ann Lee"], 1, 2))
-    expect end(ann, id, 9).status() == 200
+    id = file_verified(ann, cleo, Filing { from: house(1), to: house(2) })
+    expect end_all(ann, id, "2027-02-28").status() == 200
 
     once = cleo.with_header("idempotency-key", "k")
     reply = simulate(() => restore(once, id))
@@ -1794,7 +1814,7 @@ test "whatever fails, an acknowledged restoring is kept, and a retry doesn't und
 test "the server starts on a full disk, and still answers sorters" with scenarios {
   with_server(() => {
     (ann, cleo) = (sign_up("ann"), hire("cleo", "clerk"))
-    _ = file_verified(ann, cleo, move(["Ann Lee"], 1, 2))
+    _ = file_verified(ann, cleo, Filing { from: house(1), to: house(2) })
     set_disk_fault(:full)
     start([])
     expect delivered(cleo, "Ann Lee", 1, 15) == 2
@@ -2106,7 +2126,14 @@ test "a refused upgrade logs every order of a long loop" with scenarios {
 fn set_up_customer(name: Str) -> Customer {
   (owner, spare) = (sign_up(name), log_in(name))
   clerk = hire("{name}-clerk", "clerk")
-  ids = [2, 3, 4, 5].map(to => file(owner, spelled_move(["{name} Lee"], "{name} Smith", 1, to)))
+  ids = [2, 3, 4, 5].map(to => file(owner, Filing {
+    people: ["{name} Lee"],
+    other_names: aliases("{name} Lee", ["{name} Smith"]),
+    from: elm,
+    other_streets: [elm_rd.street],
+    to: house(to),
+  }))
+
   expect reject(clerk, ids[0]).status() == 200 and verify(clerk, ids[1]).status() == 200
   expect owner.post("/orders/{ids[2]}/withdraw", "").status() == 200
   expect delivered(clerk, "{name} Lee", 1, 15) == 3 and end(owner, ids[1], 18).status() == 200
@@ -2155,11 +2182,18 @@ fn meet(fate: Fate, filer: TestClient, clerk: TestClient, id: Str) -> Reply {
 test "no other resident can tell that Ann is moving, whatever becomes of her order" with scenarios {
   set_time_limit(5m)
   fate = each(Fate.all)
+  guesses = [(7, 6), (6, 8), (6, 7)].map(((from, to)) => Filing {
+    ..lees_order(),
+    from: house(from),
+    other_streets: ["{from} Elm Rd"],
+    to: house(to),
+  })
+
   two_worlds.run(with_server, worlds => {
     (ann, bo) = (set_up_customer("ann").people[0], set_up_customer("bo").people[0])
     cleo = hire("cleo", "clerk")
     secret = worlds.secretly(owner: ann, outsiders: [bo, log_in("pat"), anonymous()], () => {
-      meet(fate, ann, cleo, file(ann, spelled_move(["Ann Lee", "Cy Lee"], "A. Lee", 6, 7)))
+      meet(fate, ann, cleo, file(ann, guesses[2]))
     })
 
     // Bo has come by the order's id, and tries names that it does and doesn't have.
@@ -2167,16 +2201,13 @@ test "no other resident can tell that Ann is moving, whatever becomes of her ord
     _ = [bo.post("/orders/{id}/withdraw", ""), verify(bo, id), reject(bo, id), restore(bo, id)]
     _ = [
       end(bo, id, 12),
-      end(bo, id, 25),
+      end_all(bo, id, "2027-09-05"),
       end(bo, id, 12, ["Ann Lee"]),
       end(bo, id, 12, ["A. Lee"]),
       end(bo, id, 12, ["Di Lee"]),
     ]
 
     // Bo guesses where she has gone, with orders that would be in conflict with hers or the same.
-    for (from, to) in [(7, 6), (6, 8), (6, 7)] {
-      guess = file(bo, spelled_move(["Ann Lee", "Cy Lee"], "A. Lee", from, to))
-      _ = bo.post("/orders/{guess}/withdraw", "")
-    }
+    for guess in guesses { _ = bo.post("/orders/{file(bo, guess)}/withdraw", "") }
   })
 }
