@@ -454,7 +454,7 @@ test "a list leaves out none of its orders, whatever has become of the others" w
     expect reject(cleo, anns[0]).status() == 200
     expect ann.post("/orders/{anns[1]}/withdraw", "").status() == 200
     expect verify(cleo, anns[2]).status() == 200 and verify(cleo, anns[3]).status() == 200
-    expect end_all(ann, anns[3], "2027-02-28").status() == 200
+    expect end(ann, anns[3], "2027-02-28").status() == 200
 
     expect listed(ann, "/orders") == anns and listed(bo, "/orders") == bos
     expect listed(cleo, "/orders").is_empty()
@@ -552,15 +552,27 @@ test "when an order is verified, rejected and withdrawn at once, just one of the
 
 // ## Sorting
 
-fn look_up(sorter: TestClient, name: Str, at: Int, day: Int) -> Reply {
-  sorter.get(
-    "/destination?name={name.percent_encode()}&street={at}+Elm+Road&postcode=ab12cd&day={march(day)}"
-  )
+fn look_up(sorter: TestClient, name: Str, at: Address, day: Str = "2027-04-01") -> Reply {
+  place = "street={at.street.percent_encode()}&postcode={at.postcode.percent_encode()}"
+  sorter.get("/destination?name={name.percent_encode()}&{place}&day={day}")
 }
 
-// The number of the house that the letter is delivered to.
+data Destination is Json { name: Text, deliver_to: Address, redirected: Bool, orders: List<Text> }
+
+// The body of a lookup's reply, when these orders send the letter on.
+fn sent(name: Str, deliver_to: Address, orders: [Text]) -> Text {
+  json.encode(Destination { name, deliver_to, redirected: true, orders })
+}
+
+fn stays(sorter: TestClient, name: Str, at: Address, day: Str = "2027-04-01") -> Bool {
+  unchanged = Destination { name, deliver_to: at, redirected: false, orders: [] }
+  look_up(sorter, name, at, day).body == json.encode(unchanged)
+}
+
+// The number of the house that a letter for house `at` is delivered to, on that day in March.
 fn delivered(sorter: TestClient, name: Str, at: Int, day: Int) -> Int {
-  street = look_up(sorter, name, at, day).text_at("deliver_to.street")
+  respelled = Address { ..house(at), postcode: "ab12cd" }
+  street = look_up(sorter, name, respelled, "{march(day)}").text_at("deliver_to.street")
   street.trim_suffix(" Elm Road").to_int() else panic("every house is on Elm Road")
 }
 
@@ -583,7 +595,7 @@ test "an order diverts the people it names, from its first day to its last" with
 
     expect [9, 10, 20, 21].map(day => delivered(sam, "ANN LEE", 1, day)) == [1, 2, 2, 1]
     expect delivered(sam, "Cy Lee", 1, 15) == 2 and delivered(sam, "Ann Lee", 3, 15) == 3
-    expect look_up(sam, "Di Lee", 1, 15).body
+    expect look_up(sam, "Di Lee", Address { ..elm, postcode: "ab12cd" }, "2027-03-15").body
       == `{"name":"Di Lee","deliver_to":{"street":"1 Elm Road","postcode":"ab12cd"},"redirected":false,"orders":[]}`
   })
 }
@@ -609,7 +621,7 @@ test "a chain is followed as far as its orders are verified, in force and name t
     power_loss()
     start([])
     expect [9, 10, 21].map(day => delivered(sam, "Ann Lee", 1, day)) == [2, 4, 2]
-    reply = look_up(sam, "Ann Lee", 1, 15)
+    reply = look_up(sam, "Ann Lee", elm, "2027-03-15")
     expect reply.json_at("redirected") == "true"
     expect [0, 1, 2].map(i => reply.text_at("orders.{i}")) == [first, second, third]
   })
@@ -620,8 +632,7 @@ test "only sorters and clerks look up, and a sorter can't read the order" with s
     (ann, cleo, sam) = (sign_up("ann"), hire("cleo", "clerk"), hire("sam", "sorter"))
     id = file_verified(ann, cleo, Filing { from: house(1), to: house(2) })
     askers = [sam, cleo, ann, log_in("pat"), anonymous()]
-    expect askers.map(asker => look_up(asker, "Ann Lee", 1, 15).status())
-      == [200, 200, 403, 403, 401]
+    expect askers.map(asker => look_up(asker, "Ann Lee", elm).status()) == [200, 200, 403, 403, 401]
     expect sam.get("/orders/{id}").status() == 404
     expect sam.get("/destination?name=Ann+Lee&street=1+Elm+Road&postcode=ab12cd").status() == 400
   })
@@ -632,11 +643,12 @@ test "dismissed staff can't look up, but their decisions stand" with scenarios {
     (ann, cleo, sam) = (sign_up("ann"), hire("cleo", "clerk"), hire("sam", "sorter"))
     id = file_verified(ann, cleo, Filing { from: house(1), to: house(2) })
     expect set_role(log_in("pat"), account_id("cleo"), "resident").status() == 200
-    expect look_up(cleo, "Ann Lee", 1, 15).status() == 403 and end(cleo, id, 12).status() == 404
+    expect look_up(cleo, "Ann Lee", elm).status() == 403
+      and end(cleo, id, "2027-03-12").status() == 404
     expect delivered(sam, "Ann Lee", 1, 15) == 2
 
     expect set_role(log_in("pat"), account_id("sam"), "resident").status() == 200
-    expect look_up(sam, "Ann Lee", 1, 15).status() == 403
+    expect look_up(sam, "Ann Lee", elm).status() == 403
   })
 }
 
@@ -657,8 +669,7 @@ fn diverts_as(filed: Street, on_envelope: Street) -> Bool {
   (ann, cleo) = (sign_up("ann"), hire("cleo", "clerk"))
   from = Address { ..elm, street: filed }
   _ = file_verified(ann, cleo, Filing { people: [filed], from, to: quay })
-  asked = on_envelope.percent_encode()
-  reply = cleo.get("/destination?name={asked}&street={asked}&postcode=AB12CD&day={march(15)}")
+  reply = look_up(cleo, on_envelope, Address { street: on_envelope, postcode: "AB12CD" })
   reply.json_at("redirected") == "true"
 }
 
@@ -687,10 +698,10 @@ test "mail is forwarded whichever apostrophe or quotation mark was typed" with s
     filing = Filing { people: [george, oneil, bob, "ユーコ"], from: elm, to: quay }
     id = file_verified(ann, cleo, filing)
 
-    expect route(cleo, george.replace("\u{5f3}", "'"), elm) == sent(george, quay, [id])
-    expect route(cleo, "Ann O'Neil", elm) == sent(oneil, quay, [id])
-    expect route(cleo, "Ann O\u{a78c}Neil", elm) == sent(oneil, quay, [id])
-    expect route(cleo, `Robert "Bob" Lee`, elm) == sent(bob, quay, [id])
+    expect look_up(cleo, george.replace("\u{5f3}", "'"), elm).body == sent(george, quay, [id])
+    expect look_up(cleo, "Ann O'Neil", elm).body == sent(oneil, quay, [id])
+    expect look_up(cleo, "Ann O\u{a78c}Neil", elm).body == sent(oneil, quay, [id])
+    expect look_up(cleo, `Robert "Bob" Lee`, elm).body == sent(bob, quay, [id])
     expect stays(cleo, "ユ-コ", elm)
   })
 }
@@ -702,7 +713,7 @@ test "a Japanese address is the same whichever hyphen was typed" with scenarios 
     plain = Address { street: "本町1-2-3", postcode: "151-0071" }
     id = file_verified(ann, cleo, Filing { from: wide, to: quay })
     for at in [plain, Address { ..plain, street: "本町1ｰ2ｰ3" }] {
-      expect route(cleo, "Ann Lee", at) == sent("Ann Lee", quay, [id])
+      expect look_up(cleo, "Ann Lee", at).body == sent("Ann Lee", quay, [id])
     }
 
     back = file(ann, Filing { from: quay, to: plain })
@@ -718,19 +729,18 @@ test "accents count in capitals, gaps between a street's letters don't, and a ma
     id = file_verified(ann, cleo, Filing { people: [name], from, to: quay })
 
     next_door = Address { ..elm, street: "Flat I, II Block" }
-    expect route(cleo, name, next_door) == sent(name, quay, [id])
+    expect look_up(cleo, name, next_door).body == sent(name, quay, [id])
     expect stays(cleo, "ΓΙΩΡΓΟΣ ΠΑΠΑΣ", next_door)
-    marked = "{name}\u{200e}".percent_encode()
-    letter = "name={marked}&street=Flat+I,+II+Block&postcode=AB1+2CD&day=2027-04-01"
-    expect cleo.get("/destination?{letter}").status() == 400
+    expect look_up(cleo, "{name}\u{200e}", next_door).status() == 400
   })
 }
 
 // ## Moving back home
 
-fn end(by: TestClient, id: Str, last: Int, people: List<Text> = []) -> Reply {
-  var body = json.object().put("last_day", march(last))
-  if not people.is_empty() { body = body.put("people", people) }
+// With no `names`, this ends the order for everyone.
+fn end(by: TestClient, id: Str, last_day: Str, names: List<Text> = []) -> Reply {
+  var body = json.object().put("last_day", last_day)
+  if not names.is_empty() { body = body.put("people", names) }
   by.post("/orders/{id}/end", body.finish())
 }
 
@@ -750,9 +760,9 @@ test "one of a family moves back home, once the first order has ended for her" w
     expect verify(cleo, home).text_at("error") == "loop"
 
     // The last day counts, so this still leaves a loop on the 15th.
-    expect end(ann, away, 15, ["ann lee"]).text_at("ended.0.name") == "Ann Lee"
+    expect end(ann, away, "2027-03-15", ["ann lee"]).text_at("ended.0.name") == "Ann Lee"
     expect verify(cleo, home).text_at("day") == "2027-03-15"
-    expect end(ann, away, 14, ["Ann Lee"]).int_at("ended.size") == 1
+    expect end(ann, away, "2027-03-14", ["Ann Lee"]).int_at("ended.size") == 1
     expect verify(cleo, home).status() == 200
 
     expect [1, 2, 3].map(at => delivered(sam, "Ann Lee", at, 14)) == [3, 3, 3]
@@ -760,8 +770,8 @@ test "one of a family moves back home, once the first order has ended for her" w
     expect [1, 2, 3].map(at => delivered(sam, "Cy Lee", at, 15)) == [3, 3, 3]
 
     // Ending it later for everyone doesn't bring Ann's loop back.
-    expect end(ann, away, 20, ["Ann Lee"]).text_at("error") == "ends_earlier"
-    expect end(ann, away, 20).text_at("ended.0.last_day") == "2027-03-14"
+    expect end(ann, away, "2027-03-20", ["Ann Lee"]).text_at("error") == "ends_earlier"
+    expect end(ann, away, "2027-03-20").text_at("ended.0.last_day") == "2027-03-14"
     expect [20, 21].map(day => delivered(sam, "Cy Lee", 1, day)) == [3, 1]
     expect delivered(sam, "Ann Lee", 1, 15) == 1
   })
@@ -777,11 +787,14 @@ test "a verified order is ended by its filer or a clerk, for people that it name
       last_day: "2027-03-20",
     })
 
-    expect end(ann, id, 15).text_at("error") == "not_verified"
+    expect end(ann, id, "2027-03-15").text_at("error") == "not_verified"
     expect verify(cleo, id).status() == 200
-    for other in [sign_up("bo"), sam, log_in("pat")] { expect end(other, id, 15).status() == 404 }
-    expect end(ann, id, 15, ["Ann Lee", "Cy Lee"]).text_at("error") == "not_named"
-    expect end(ann, id, 21).text_at("error") == "ends_earlier"
+    for other in [sign_up("bo"), sam, log_in("pat")] {
+      expect end(other, id, "2027-03-15").status() == 404
+    }
+
+    expect end(ann, id, "2027-03-15", ["Ann Lee", "Cy Lee"]).text_at("error") == "not_named"
+    expect end(ann, id, "2027-03-21").text_at("error") == "ends_earlier"
     for nobody in ["null", "[]"] {
       body = `{"last_day":"2027-03-15","people":NOBODY}`.replace("NOBODY", nobody)
       expect ann.post("/orders/{id}/end", body).status() == 400
@@ -790,7 +803,7 @@ test "a verified order is ended by its filer or a clerk, for people that it name
     expect delivered(sam, "Ann Lee", 1, 20) == 2
 
     // A last day before the first cancels it altogether.
-    expect end(cleo, id, 9).text_at("ended.0.by") == account_id("cleo")
+    expect end(cleo, id, "2027-03-09").text_at("ended.0.by") == account_id("cleo")
     expect [9, 10].map(day => delivered(sam, "Ann Lee", 1, day)) == [1, 1]
     _ = file_verified(ann, cleo, Filing { from: house(2), to: house(1) })
   })
@@ -810,9 +823,9 @@ test "when an order is ended three ways at once, each person keeps their earlies
     })
 
     statuses = simulate(only: [], () => tasks.map_index(3, i => match i {
-      0 => end(ann, id, 12, ["Ann Lee"]).status()
-      1 => end(cleo, id, 14, ["Cy Lee"]).status()
-      else => end(ann, id, 16).status()
+      0 => end(ann, id, "2027-03-12", ["Ann Lee"]).status()
+      1 => end(cleo, id, "2027-03-14", ["Cy Lee"]).status()
+      else => end(ann, id, "2027-03-16").status()
     }))
 
     expect statuses == [200, 200, 200]
@@ -919,22 +932,6 @@ test "an order has up to 50 names and 10 other streets, however long they are" w
   })
 }
 
-data Routed is Json { name: Text, deliver_to: Address, redirected: Bool, orders: List<Text> }
-
-fn route(sorter: TestClient, name: Str, at: Address, day: Str = "2027-04-01") -> Routed {
-  place = "street={at.street.percent_encode()}&postcode={at.postcode.percent_encode()}"
-  reply = sorter.get("/destination?name={name.percent_encode()}&{place}&day={day}")
-  json.try_decode<Routed>(reply.body) else panic("the lookup was refused")
-}
-
-fn sent(name: Str, deliver_to: Address, orders: [Text]) -> Routed {
-  Routed { name, deliver_to, redirected: true, orders }
-}
-
-fn stays(sorter: TestClient, name: Str, at: Address, day: Str = "2027-04-01") -> Bool {
-  route(sorter, name, at, day) == Routed { name, deliver_to: at, redirected: false, orders: [] }
-}
-
 test "once it's verified, an order takes each spelling that it states, and no other"
     with scenarios {
   with_server(() => {
@@ -945,9 +942,10 @@ test "once it's verified, an order takes each spelling that it states, and no ot
 
     for _ in 0..2 {
       to_ann = sent("Ann Lee", quay, [a])
-      expect route(sam, "a lee", Address { ..elm, street: "1 ELM RD." }) == to_ann
-      expect route(sam, "Ann Smith", elm) == to_ann and route(sam, "Ann Lee", elm_rd) == to_ann
-      expect route(sam, "Cy Lee", elm_rd) == sent("Cy Lee", quay, [a])
+      expect look_up(sam, "a lee", Address { ..elm, street: "1 ELM RD." }).body == to_ann
+      expect look_up(sam, "Ann Smith", elm).body == to_ann
+        and look_up(sam, "Ann Lee", elm_rd).body == to_ann
+      expect look_up(sam, "Cy Lee", elm_rd).body == sent("Cy Lee", quay, [a])
       expect stays(sam, "Al Lee", elm) and stays(sam, "C. Lee", elm)
       expect stays(sam, "Ann Lee", Address { ..elm_rd, postcode: "AB1 2CE" })
       power_loss()
@@ -971,8 +969,8 @@ test "a letter goes on under the full name, and a spelling counts for its own or
       },
     ].map(order => file_verified(ann, cleo, order)) else panic("there are three")
 
-    expect route(sam, "A. Lee", elm_rd) == sent("ANN LEE", hill, [a, b])
-    expect route(sam, "A. Lee", quay) == sent("Al Lee", mill, [c])
+    expect look_up(sam, "A. Lee", elm_rd).body == sent("ANN LEE", hill, [a, b])
+    expect look_up(sam, "A. Lee", quay).body == sent("Al Lee", mill, [c])
     expect stays(sam, "Ann Smith", quay)
   })
 }
@@ -995,8 +993,8 @@ test "an order along the way takes a letter by an other name and an other street
     ids = [order_d(), order_e(), Filing { from: hill, to: mill }].map(
       order => file_verified(ann, cleo, order)
     )
-    expect route(sam, "Ann Smith", elm) == sent("Ann Lee", mill, ids)
-    expect route(sam, "Ann Smith", quay) == sent("Ann Lee", mill, ids[1..])
+    expect look_up(sam, "Ann Smith", elm).body == sent("Ann Lee", mill, ids)
+    expect look_up(sam, "Ann Smith", quay).body == sent("Ann Lee", mill, ids[1..])
   })
 }
 
@@ -1043,13 +1041,6 @@ test "when three clerks verify such a loop at once, one is refused" with scenari
   })
 }
 
-fn end_names(by: TestClient, id: Str, last_day: Str, people: List<Text>) -> Reply {
-  by.post(
-    "/orders/{id}/end",
-    json.object().put("last_day", last_day).put("people", people).finish(),
-  )
-}
-
 // One field of each item of an order's `ended`.
 fn ended(order: Reply, field: Str) -> List<Text> {
   List.filled_by(order.int_at("ended.size"), at => order.text_at("ended.{at}.{field}"))
@@ -1073,12 +1064,12 @@ test "an other name is ended by itself, so that a relative can have it" with sce
     })
 
     expect_conflict(verify(cleo, g), "overlap", "A Lee", [a])
-    expect ended(end_names(cleo, a, "2027-04-30", ["A. Lee"]), "name") == ["A. Lee"]
+    expect ended(end(cleo, a, "2027-04-30", ["A. Lee"]), "name") == ["A. Lee"]
     expect verify(cleo, g).status() == 200
 
-    expect route(sam, "A. Lee", elm_rd, "2027-04-30") == sent("Ann Lee", quay, [a])
-    expect route(sam, "A. Lee", elm_rd, "2027-05-01") == sent("Al Lee", hill, [g])
-    expect route(sam, "Ann Smith", elm_rd, "2027-05-01") == sent("Ann Lee", quay, [a])
+    expect look_up(sam, "A. Lee", elm_rd, "2027-04-30").body == sent("Ann Lee", quay, [a])
+    expect look_up(sam, "A. Lee", elm_rd, "2027-05-01").body == sent("Al Lee", hill, [g])
+    expect look_up(sam, "Ann Smith", elm_rd, "2027-05-01").body == sent("Ann Lee", quay, [a])
     expect stays(sam, "A. Lee", elm, "2027-05-01")
   })
 }
@@ -1091,18 +1082,18 @@ test "a full name ends a person under all of their names" with scenarios {
     home = file(ann, back)
     expect_conflict(verify(cleo, home), "loop", "Ann Lee", [a])
 
-    expect end_names(ann, a, "2027-03-31", ["Ann Smith"]).status() == 200
-    order = end_names(ann, a, "2027-05-31", ["Ann Lee"])
+    expect end(ann, a, "2027-03-31", ["Ann Smith"]).status() == 200
+    order = end(ann, a, "2027-05-31", ["Ann Lee"])
     expect ended(order, "name") == ["Ann Lee", "A. Lee", "Ann Smith"]
     expect ended(order, "last_day") == ["2027-05-31", "2027-05-31", "2027-03-31"]
-    expect end_names(ann, a, "2027-06-15", ["A. Lee"]).body == order.body
-    refusal = end_names(ann, a, "2027-05-15", ["Ann Smith"])
+    expect end(ann, a, "2027-06-15", ["A. Lee"]).body == order.body
+    refusal = end(ann, a, "2027-05-15", ["Ann Smith"])
     expect refusal.status() == 409 and refusal.text_at("error") == "ends_earlier"
-    expect end_names(ann, a, "2027-05-01", ["1 Elm Rd"]).text_at("error") == "not_named"
+    expect end(ann, a, "2027-05-01", ["1 Elm Rd"]).text_at("error") == "not_named"
 
     expect verify(cleo, home).status() == 200
     expect stays(sam, "A. Lee", elm, "2027-06-01")
-    expect route(sam, "Cy Lee", elm, "2027-06-01") == sent("Cy Lee", quay, [a])
+    expect look_up(sam, "Cy Lee", elm, "2027-06-01").body == sent("Cy Lee", quay, [a])
   })
 }
 
@@ -1111,13 +1102,13 @@ test "a name's ending is shown as set by whoever first gave it that day as its o
     (ann, cleo) = (sign_up("ann"), hire("cleo", "clerk"))
     (anns, cleos) = (account_id("ann"), account_id("cleo"))
     a = file_verified(ann, cleo, order_a())
-    expect ended(end_names(ann, a, "2027-08-31", ["A. Lee", "Ann Lee"]), "by").is_empty()
-    expect ended(end_names(cleo, a, "2027-05-31", ["A. Lee"]), "by") == [cleos]
-    expect ended(end_names(ann, a, "2027-05-31", ["Ann Lee"]), "by") == [anns, cleos, anns]
-    expect ended(end_names(cleo, a, "2027-05-31", ["Ann Smith"]), "by") == [anns, cleos, cleos]
-    expect ended(end_names(ann, a, "2027-05-31", ["Ann Smith"]), "by") == [anns, cleos, cleos]
+    expect ended(end(ann, a, "2027-08-31", ["A. Lee", "Ann Lee"]), "by").is_empty()
+    expect ended(end(cleo, a, "2027-05-31", ["A. Lee"]), "by") == [cleos]
+    expect ended(end(ann, a, "2027-05-31", ["Ann Lee"]), "by") == [anns, cleos, anns]
+    expect ended(end(cleo, a, "2027-05-31", ["Ann Smith"]), "by") == [anns, cleos, cleos]
+    expect ended(end(ann, a, "2027-05-31", ["Ann Smith"]), "by") == [anns, cleos, cleos]
 
-    for_everyone = end(ann, a, 15)
+    for_everyone = end(ann, a, "2027-03-15")
     expect ended(for_everyone, "name") == ["Ann Lee", "Cy Lee", "A. Lee", "Ann Smith"]
     expect ended(for_everyone, "last_day").all(day => day == "2027-03-15")
     expect ended(for_everyone, "by").all(by => by == anns)
@@ -1126,14 +1117,10 @@ test "a name's ending is shown as set by whoever first gave it that day as its o
 
 // ## Undoing an ending
 
-fn restore(by: TestClient, id: Str, people: List<Text> = []) -> Reply {
+fn restore(by: TestClient, id: Str, names: List<Text> = []) -> Reply {
   var body = json.object()
-  if not people.is_empty() { body = body.put("people", people) }
+  if not names.is_empty() { body = body.put("people", names) }
   by.post("/orders/{id}/restore", body.finish())
-}
-
-fn end_all(by: TestClient, id: Str, last_day: Str) -> Reply {
-  by.post("/orders/{id}/end", json.object().put("last_day", last_day).finish())
 }
 
 fn expect_refusal(reply: Reply, status: Int, code: Str) {
@@ -1153,7 +1140,7 @@ test "a clerk restores an order that was cancelled by mistake, for just its own 
     (ann, cleo, sam) = (sign_up("ann"), hire("cleo", "clerk"), hire("sam", "sorter"))
     a = file_verified(ann, cleo, order_a())
     verified = ann.get("/orders/{a}").body
-    expect end_all(ann, a, "2026-05-31").status() == 200 and stays(sam, "Cy Lee", elm)
+    expect end(ann, a, "2026-05-31").status() == 200 and stays(sam, "Cy Lee", elm)
 
     restored = restore(hire("dev", "clerk"), a)
     expect restored.status() == 200 and restored.json_at("ended") == "[]"
@@ -1161,8 +1148,8 @@ test "a clerk restores an order that was cancelled by mistake, for just its own 
     for _ in 0..2 {
       expect ann.get("/orders/{a}").body == verified
       for day in ["2027-03-01", "2027-08-31"] {
-        expect route(sam, "Cy Lee", elm, day) == sent("Cy Lee", quay, [a])
-        expect route(sam, "A. Lee", elm_rd, day) == sent("Ann Lee", quay, [a])
+        expect look_up(sam, "Cy Lee", elm, day).body == sent("Cy Lee", quay, [a])
+        expect look_up(sam, "A. Lee", elm_rd, day).body == sent("Ann Lee", quay, [a])
       }
 
       for day in ["2027-02-28", "2027-09-01"] {
@@ -1180,15 +1167,15 @@ test "one person is restored, a repeat changes nothing, and they can be ended ag
   with_server(() => {
     (ann, cleo, sam) = (sign_up("ann"), hire("cleo", "clerk"), hire("sam", "sorter"))
     a = file_verified(ann, cleo, order_a())
-    expect end_all(ann, a, "2027-05-31").status() == 200
+    expect end(ann, a, "2027-05-31").status() == 200
     restored = restore(cleo, a, ["cy lee"])
     expect_ann_ended_in_may(restored)
-    expect route(sam, "Cy Lee", elm, "2027-06-01") == sent("Cy Lee", quay, [a])
+    expect look_up(sam, "Cy Lee", elm, "2027-06-01").body == sent("Cy Lee", quay, [a])
     expect stays(sam, "Ann Lee", elm, "2027-06-01")
 
     again = restore(cleo, a, ["cy lee"])
     expect again.status() == 200 and again.body == restored.body
-    expect end_names(ann, a, "2027-07-31", ["Cy Lee"]).status() == 200
+    expect end(ann, a, "2027-07-31", ["Cy Lee"]).status() == 200
     expect stays(sam, "Cy Lee", elm, "2027-08-01")
   })
 }
@@ -1196,8 +1183,8 @@ test "one person is restored, a repeat changes nothing, and they can be ended ag
 // Order A, which the clerk has ended in March for "A. Lee", and then Ann in May for herself.
 fn file_twice_ended(ann: TestClient, clerk: TestClient) -> Text {
   a = file_verified(ann, clerk, order_a())
-  expect end_names(clerk, a, "2027-03-31", ["A. Lee"]).status() == 200
-  expect end_names(ann, a, "2027-05-31", ["Ann Lee"]).status() == 200
+  expect end(clerk, a, "2027-03-31", ["A. Lee"]).status() == 200
+  expect end(ann, a, "2027-05-31", ["Ann Lee"]).status() == 200
   a
 }
 
@@ -1207,11 +1194,11 @@ test "a full name comes back with the other names that ended only because it did
     a = file_twice_ended(ann, cleo)
     restored = restore(cleo, a, ["Ann Lee"])
     expect ended(restored, "name") == ["A. Lee"] and ended(restored, "last_day") == ["2027-03-31"]
-    expect route(sam, "Ann Smith", elm, "2027-06-01") == sent("Ann Lee", quay, [a])
+    expect look_up(sam, "Ann Smith", elm, "2027-06-01").body == sent("Ann Lee", quay, [a])
     expect stays(sam, "A. Lee", elm, "2027-06-01")
 
     expect restore(cleo, a).json_at("ended") == "[]"
-    expect route(sam, "A. Lee", elm, "2027-06-01") == sent("Ann Lee", quay, [a])
+    expect look_up(sam, "A. Lee", elm, "2027-06-01").body == sent("Ann Lee", quay, [a])
   })
 }
 
@@ -1220,7 +1207,7 @@ test "a restored other name still stops when its full name does" with scenarios 
     (ann, cleo, sam) = (sign_up("ann"), hire("cleo", "clerk"), hire("sam", "sorter"))
     a = file_twice_ended(ann, cleo)
     expect_ann_ended_in_may(restore(cleo, a, ["A. Lee"]))
-    expect route(sam, "A. Lee", elm, "2027-05-31") == sent("Ann Lee", quay, [a])
+    expect look_up(sam, "A. Lee", elm, "2027-05-31").body == sent("Ann Lee", quay, [a])
     expect stays(sam, "A. Lee", elm, "2027-06-01")
   })
 }
@@ -1231,8 +1218,8 @@ test "a restored order joins its chain again, and the next order stays as it was
     a = file_verified(ann, cleo, order_a())
     b = file_verified(ann, cleo, Filing { from: quay, to: hill })
     shown = ann.get("/orders/{b}").body
-    expect end_all(ann, a, "2027-03-31").status() == 200 and restore(cleo, a).status() == 200
-    expect route(sam, "Ann Smith", elm) == sent("Ann Lee", hill, [a, b])
+    expect end(ann, a, "2027-03-31").status() == 200 and restore(cleo, a).status() == 200
+    expect look_up(sam, "Ann Smith", elm).body == sent("Ann Lee", hill, [a, b])
     expect ann.get("/orders/{b}").body == shown
   })
 }
@@ -1241,7 +1228,7 @@ test "only a clerk restores an order, and only names that it has" with scenarios
   with_server(() => {
     (ann, cleo) = (sign_up("ann"), hire("cleo", "clerk"))
     a = file_verified(ann, cleo, order_a())
-    shown = end_all(ann, a, "2027-05-31").body
+    shown = end(ann, a, "2027-05-31").body
     for other in [ann, sign_up("bo"), hire("sam", "sorter"), log_in("pat")] {
       for id in [copy a, "nothing"] { expect_refusal(restore(other, id), 403, "not_allowed") }
       expect ann.get("/orders/{a}").body == shown
@@ -1261,13 +1248,13 @@ test "a clerk restores an order whose filer's account is closed" with scenarios 
   with_server(() => {
     (ann, cleo) = (sign_up("ann"), hire("cleo", "clerk"))
     id = file_verified(ann, cleo, Filing { from: elm, to: quay })
-    expect end_all(ann, id, "2027-03-31").status() == 200
+    expect end(ann, id, "2027-03-31").status() == 200
     expect close(log_in("pat"), account_id("ann")).status() == 200
     expect stays(cleo, "Ann Lee", elm)
 
     restored = restore(cleo, id)
     expect restored.status() == 200 and restored.json_at("ended") == "[]"
-    expect route(cleo, "Ann Lee", elm) == sent("Ann Lee", quay, [id])
+    expect look_up(cleo, "Ann Lee", elm).body == sent("Ann Lee", quay, [id])
   })
 }
 
@@ -1281,7 +1268,7 @@ test "a clerk restores only a verified order, and never their own" with scenario
 
     own = file_verified(cleo, dev, order_a())
     expect_refusal(restore(cleo, own), 403, "own_order")
-    shown = end_all(cleo, own, "2027-05-31").body
+    shown = end(cleo, own, "2027-05-31").body
     expect_refusal(restore(cleo, own), 403, "own_order")
     expect cleo.get("/orders/{own}").body == shown
   })
@@ -1293,7 +1280,7 @@ test "restoring is refused if an order that was verified since would overlap it 
   with_server(() => {
     (ann, cleo) = (sign_up("ann"), hire("cleo", "clerk"))
     a = file_verified(ann, cleo, order_a())
-    shown = end_all(ann, a, "2027-05-31").body
+    shown = end(ann, a, "2027-05-31").body
     since = Filing { people: ["Cy Lee"], from, to, first_day: "2027-08-31", last_day: "2027-12-31" }
     b = file_verified(ann, cleo, since)
 
@@ -1303,7 +1290,7 @@ test "restoring is refused if an order that was verified since would overlap it 
 
     // The names that nothing is in the way of can come back, and the rest once it's settled.
     expect ended(restore(cleo, a, ["Ann Lee"]), "name") == ["Cy Lee"]
-    expect end_all(ann, b, "2027-08-30").status() == 200
+    expect end(ann, b, "2027-08-30").status() == 200
     expect restore(cleo, a).json_at("ended") == "[]"
   })
 }
@@ -1313,15 +1300,15 @@ test "a relative keeps an other name that an ending listed, even along with its 
   with_server(() => {
     (ann, cleo, sam) = (sign_up("ann"), hire("cleo", "clerk"), hire("sam", "sorter"))
     a = file_verified(ann, cleo, order_a())
-    expect end_names(ann, a, "2027-03-31", ["Ann Lee", "A. Lee"]).status() == 200
-    expect end_names(ann, a, "2027-03-31", ["Ann Smith"]).status() == 200
+    expect end(ann, a, "2027-03-31", ["Ann Lee", "A. Lee"]).status() == 200
+    expect end(ann, a, "2027-03-31", ["Ann Smith"]).status() == 200
     als = Filing { people: ["A Lee"], from: elm, to: hill, first_day: "2027-04-01" }
     g = file_verified(sign_up("al"), cleo, als)
 
     expect_conflict(restore(cleo, a), "overlap", "A. Lee", [g])
     expect ended(restore(cleo, a, ["Ann Lee"]), "name") == ["A. Lee", "Ann Smith"]
     expect_conflict(restore(cleo, a, ["A. Lee"]), "overlap", "A. Lee", [g])
-    expect route(sam, "A. Lee", elm) == sent("A Lee", hill, [g])
+    expect look_up(sam, "A. Lee", elm).body == sent("A Lee", hill, [g])
   })
 }
 
@@ -1336,13 +1323,13 @@ test "a relative keeps an other name that was ended on the day when its full nam
     (ann, cleo) = (sign_up("ann"), hire("cleo", "clerk"))
     (anns, cleos) = (account_id("ann"), account_id("cleo"))
     a = file_verified(ann, cleo, lees_order())
-    expect end_all(ann, a, "2027-03-31").status() == 200
-    order = end_names(cleo, a, "2027-03-31", ["A. Lee"])
+    expect end(ann, a, "2027-03-31").status() == 200
+    order = end(cleo, a, "2027-03-31", ["A. Lee"])
     expect ended(order, "last_day") == ["2027-03-31", "2027-03-31", "2027-03-31"]
 
     restored = restore(cleo, a, ["Ann Lee"])
     for _ in 0..2 {
-      expect route(cleo, "Ann Lee", elm) == sent("Ann Lee", quay, [a])
+      expect look_up(cleo, "Ann Lee", elm).body == sent("Ann Lee", quay, [a])
       expect stays(cleo, "A. Lee", elm)
       power_loss()
       start([])
@@ -1359,19 +1346,19 @@ test "an other name gets a day of its own, though its full name stops earlier" w
   with_server(() => {
     (ann, cleo) = (sign_up("ann"), hire("cleo", "clerk"))
     a = file_verified(ann, cleo, lees_order())
-    cancelled = end_all(ann, a, "2026-05-31")
+    cancelled = end(ann, a, "2026-05-31")
     expect ended(cancelled, "by") == List.filled(3, account_id("ann"))
     als = Filing { people: ["A. Lee"], from: elm, to: hill, first_day: "2027-04-01" }
     g = file_verified(sign_up("al"), cleo, als)
 
-    expect end_names(cleo, a, "2027-03-31", ["A. Lee"]).body == cancelled.body
-    expect_refusal(end_names(cleo, a, "2027-04-30", ["A. Lee"]), 409, "ends_earlier")
+    expect end(cleo, a, "2027-03-31", ["A. Lee"]).body == cancelled.body
+    expect_refusal(end(cleo, a, "2027-04-30", ["A. Lee"]), 409, "ends_earlier")
 
     restored = restore(cleo, a, ["Ann Lee", "Cy Lee"])
     expect ended(restored, "name") == ["A. Lee"] and ended(restored, "last_day") == ["2027-03-31"]
     expect ended(restored, "by") == [account_id("cleo")]
-    expect route(cleo, "A. Lee", elm, "2027-03-31") == sent("Ann Lee", quay, [a])
-    expect route(cleo, "A. Lee", elm) == sent("A. Lee", hill, [g])
+    expect look_up(cleo, "A. Lee", elm, "2027-03-31").body == sent("Ann Lee", quay, [a])
+    expect look_up(cleo, "A. Lee", elm).body == sent("A. Lee", hill, [g])
   })
 }
 
@@ -1379,7 +1366,7 @@ test "an other name that's restored before its full name comes back with it" wit
   with_server(() => {
     (ann, cleo) = (sign_up("ann"), hire("cleo", "clerk"))
     a = file_twice_ended(ann, cleo)
-    shown = end_names(ann, a, "2027-03-15", ["Ann Lee"]).body
+    shown = end(ann, a, "2027-03-15", ["Ann Lee"]).body
     expect restore(cleo, a, ["A. Lee"]).body == shown
     expect restore(cleo, a, ["Ann Lee"]).json_at("ended") == "[]"
   })
@@ -1391,8 +1378,7 @@ test "when the sides of a loop are restored and verified at once, one is refused
     clerks = ["cleo", "dev", "eli"].map(name => hire(name, "clerk"))
     ids = [order_d(), order_e(), order_h()].map(order => file(ann, order))
     for id in ids[..2] {
-      expect verify(clerks[0], id).status() == 200
-        and end_all(ann, id, "2026-05-31").status() == 200
+      expect verify(clerks[0], id).status() == 200 and end(ann, id, "2026-05-31").status() == 200
     }
 
     statuses = simulate(only: [], () => tasks.map_index(3, i => match i {
@@ -1411,7 +1397,7 @@ test "when names are restored and ended at once, none of the changes is lost" wi
     statuses = simulate(only: [], () => tasks.map_index(3, i => match i {
       0 => restore(cleo, a, ["Ann Lee"]).status()
       1 => restore(dev, a, ["A. Lee"]).status()
-      else => end_names(ann, a, "2027-07-31", ["Cy Lee"]).status()
+      else => end(ann, a, "2027-07-31", ["Cy Lee"]).status()
     }))
 
     expect statuses == [200, 200, 200] and ended(ann.get("/orders/{a}"), "name") == ["Cy Lee"]
@@ -1435,7 +1421,7 @@ test "a list of names is refused where it would be ignored" with scenarios {
 
     expect ann.post("/orders/{a}/end?people=Ann+Lee", `{"last_day": "2027-03-31"}`).status() == 400
     expect ann.get("/orders/{a}").json_at("ended") == "[]"
-    expect end_all(ann, a, "2027-03-31").status() == 200
+    expect end(ann, a, "2027-03-31").status() == 200
     expect cleo.post("/orders/{a}/restore?people=Ann+Lee", `{}`).status() == 400
     expect ended(ann.get("/orders/{a}"), "name") == ["Ann Lee", "Cy Lee", "A. Lee"]
   })
@@ -1462,7 +1448,7 @@ data Action { by: TestClient, path: Text, body: Text }
 fn prepare(action: Str, ann: TestClient, cleo: TestClient) -> Action {
   id = file(ann, Filing { people: ["{action} Lee", "{action} Ray"], from: house(1), to: house(2) })
   if action is "end" | "restore" { expect verify(cleo, id).status() == 200 }
-  if action == "restore" { expect end(ann, id, 15).status() == 200 }
+  if action == "restore" { expect end(ann, id, "2027-03-15").status() == 200 }
   (by, body) = match action {
     "withdraw" => (ann, `{}`)
     "verify" | "restore" => (cleo, `{}`)
@@ -1560,7 +1546,7 @@ test "an account that's over the limit keeps its orders, and can withdraw and en
 
     ids = listed(mal, "/orders")
     expect ids.size == 13 and file_many(mal, 1) == [409]
-    expect verify(cleo, ids[0]).status() == 200 and end(mal, ids[0], 15).status() == 200
+    expect verify(cleo, ids[0]).status() == 200 and end(mal, ids[0], "2027-03-15").status() == 200
     expect mal.post("/orders/{ids[1]}/withdraw", "").status() == 200
     expect file_many(mal, 1) == [409]
   })
@@ -1667,7 +1653,6 @@ test "closing erases the account's undecided orders, and leaves the rest as they
     expect mal.post("/orders/{withdrawn}/withdraw", "").status() == 200
     (rejection, verification) = (reject(cleo, rejected), verify(cleo, verified))
     anns = file(ann, Filing { from: elm, to: quay })
-    letter = "/destination?name=Mal+Ray&street=1+Elm+Road&postcode=AB12CD&day=2027-04-01"
 
     reply = close(log_in("pat"), account_id("mal"))
     expect reply.status() == 200 and reply.json_at("closed") == "true"
@@ -1676,13 +1661,13 @@ test "closing erases the account's undecided orders, and leaves the rest as they
       expect cleo.get("/orders/{rejected}").body == rejection.body
       expect cleo.get("/orders/{verified}").body == verification.body
       expect listed(cleo, "/queue") == [anns]
-      expect sam.get(letter).text_at("deliver_to.street") == "9 Quay Street"
+      expect look_up(sam, "Mal Ray", elm).body == sent("Mal Ray", quay, [verified])
       power_loss()
       start([])
     }
 
-    expect end(cleo, verified, 31).status() == 200
-    expect sam.get(letter).text_at("deliver_to.street") == "1 Elm Road"
+    expect end(cleo, verified, "2027-03-31").status() == 200
+    expect stays(sam, "Mal Ray", elm)
   })
 }
 
@@ -1762,7 +1747,7 @@ fn settle_once(filer: TestClient, clerk: TestClient, ids: [Text], at: Int) -> Re
     0 => verify(by, ids[at])
     1 => reject(by, ids[at])
     2 => by.post("/orders/{ids[at]}/withdraw", "")
-    else => end(by, ids[at], 14)
+    else => end(by, ids[at], "2027-03-14")
   }
 }
 
@@ -1796,7 +1781,7 @@ test "whatever fails, an acknowledged restoring is kept, and a retry doesn't und
   with_server(() => {
     (ann, cleo) = (sign_up("ann"), hire("cleo", "clerk"))
     id = file_verified(ann, cleo, Filing { from: house(1), to: house(2) })
-    expect end_all(ann, id, "2027-02-28").status() == 200
+    expect end(ann, id, "2027-02-28").status() == 200
 
     once = cleo.with_header("idempotency-key", "k")
     reply = simulate(() => restore(once, id))
@@ -1806,7 +1791,7 @@ test "whatever fails, an acknowledged restoring is kept, and a retry doesn't und
 
     retry = restore(once, id)
     expect retry.status() == 200 and delivered(cleo, "Ann Lee", 1, 20) == 2
-    expect end(ann, id, 15).status() == 200
+    expect end(ann, id, "2027-03-15").status() == 200
     expect restore(once, id).body == retry.body and delivered(cleo, "Ann Lee", 1, 20) == 1
   })
 }
@@ -1921,7 +1906,8 @@ test "an order with the last release's keys takes mail under a look-alike" with 
   settings = ["POSTMASTER_NAME=pat", "POSTMASTER_PASSWORD=pat password"]
   scenarios.run(() => upgrade_from([order], key_version: 4), settings: settings, () => {
     at = Address { street: "本町1-2", postcode: "151-0071" }
-    expect route(hire("sam", "sorter"), "Ann O'Neil", at, "2027-03-15").orders == ["0"]
+    expect look_up(hire("sam", "sorter"), "Ann O'Neil", at, "2027-03-15").json_at("orders")
+      == `["0"]`
   })
 }
 
@@ -1970,9 +1956,9 @@ test "after an upgrade, other names and streets still divert mail until they end
 
   with_upgraded_server([order], () => {
     sam = hire("sam", "sorter")
-    expect route(sam, "A LEE", elm_rd, "2027-03-15") == sent("Ann Lee", house(2), ["0"])
+    expect look_up(sam, "A LEE", elm_rd, "2027-03-15").body == sent("Ann Lee", house(2), ["0"])
     expect stays(sam, "A LEE", elm_rd, "2027-03-16")
-    expect route(sam, "ANN LEE", elm_rd, "2027-03-16") == sent("Ann Lee", house(2), ["0"])
+    expect look_up(sam, "ANN LEE", elm_rd, "2027-03-16").body == sent("Ann Lee", house(2), ["0"])
   })
 }
 
@@ -2030,7 +2016,7 @@ test "an order that was saved without the lists keeps its answers, and its peopl
       shown = cleo.get("/orders/0")
       expect shown.json_at("other_names") == "[]" and shown.json_at("other_streets") == "[]"
       expect shown.json_at("ended") == `[{"name":"Ann Lee","last_day":"2027-03-15","by":"ann"}]`
-      expect route(cleo, "A. Lee", elm) == sent("A. Lee", quay, ["0"])
+      expect look_up(cleo, "A. Lee", elm).body == sent("A. Lee", quay, ["0"])
         and stays(cleo, "Ann Lee", elm)
     },
   )
@@ -2136,7 +2122,8 @@ fn set_up_customer(name: Str) -> Customer {
 
   expect reject(clerk, ids[0]).status() == 200 and verify(clerk, ids[1]).status() == 200
   expect owner.post("/orders/{ids[2]}/withdraw", "").status() == 200
-  expect delivered(clerk, "{name} Lee", 1, 15) == 3 and end(owner, ids[1], 18).status() == 200
+  expect delivered(clerk, "{name} Lee", 1, 15) == 3
+    and end(owner, ids[1], "2027-03-18").status() == 200
   Customer {
     people: [owner],
     staff: [log_in("pat"), clerk],
@@ -2164,14 +2151,14 @@ type Fate = pending | verified | rejected | withdrawn | ended | ended_for_one | 
 
 fn meet(fate: Fate, filer: TestClient, clerk: TestClient, id: Str) -> Reply {
   if fate is :ended | :ended_for_one | :restored { expect verify(clerk, id).status() == 200 }
-  if fate is :restored { expect end(filer, id, 15).status() == 200 }
+  if fate is :restored { expect end(filer, id, "2027-03-15").status() == 200 }
   reply = match fate {
     :pending => filer.get("/orders/{id}")
     :verified => verify(clerk, id)
     :rejected => reject(clerk, id)
     :withdrawn => filer.post("/orders/{id}/withdraw", "")
-    :ended => end(filer, id, 15)
-    :ended_for_one => end(clerk, id, 15, ["Ann Lee"])
+    :ended => end(filer, id, "2027-03-15")
+    :ended_for_one => end(clerk, id, "2027-03-15", ["Ann Lee"])
     :restored => restore(clerk, id)
   }
 
@@ -2200,11 +2187,11 @@ test "no other resident can tell that Ann is moving, whatever becomes of her ord
     id = secret.text_at("id")
     _ = [bo.post("/orders/{id}/withdraw", ""), verify(bo, id), reject(bo, id), restore(bo, id)]
     _ = [
-      end(bo, id, 12),
-      end_all(bo, id, "2027-09-05"),
-      end(bo, id, 12, ["Ann Lee"]),
-      end(bo, id, 12, ["A. Lee"]),
-      end(bo, id, 12, ["Di Lee"]),
+      end(bo, id, "2027-03-12"),
+      end(bo, id, "2027-09-05"),
+      end(bo, id, "2027-03-12", ["Ann Lee"]),
+      end(bo, id, "2027-03-12", ["A. Lee"]),
+      end(bo, id, "2027-03-12", ["Di Lee"]),
     ]
 
     // Bo guesses where she has gone, with orders that would be in conflict with hers or the same.
