@@ -19,26 +19,39 @@ import ./order { Decision, Ending, Order, Status }
 import ./routing { Orders }
 import ./samples { anns_order, decided, house, march, old_move, spelled_order, with_old_keys }
 
-fn with_server(scene: fn()) {
-  scenarios.run(main, settings: ["POSTMASTER_NAME=pat", "POSTMASTER_PASSWORD=pat password"], scene)
+// The settings that give a postmaster this password. An empty one counts as left out.
+fn postmaster(name: Str = "pat", password: Str = "pat password") -> List<Text> {
+  ["POSTMASTER_NAME={name}", "POSTMASTER_PASSWORD={password}"]
 }
 
+fn with_server(scene: fn()) { scenarios.run(main, settings: postmaster(), scene) }
+
+// Cuts the power, which loses whatever wasn't synced, and starts the server again.
+fn crash_and_restart() {
+  power_loss()
+  start([])
+}
+
+fn try_joining(name: Str, password: Str = "a password") -> Reply {
+  anonymous().post("/join", json.object().put("name", name).put("password", password).finish())
+}
+
+fn try_login(name: Str, password: Str) -> Reply {
+  anonymous().post("/login", json.object().put("name", name).put("password", password).finish())
+}
+
+// This and `log_in` give Ann the password "ann password", and so on.
 fn sign_up(name: Str) -> TestClient {
-  as_user(name).with_login(anonymous().post("/join", "name={name}&password={name}+password", :form))
+  as_user(name).with_login(try_joining(name, "{name} password"))
 }
 
-fn log_in(name: Str) -> TestClient {
-  as_user(name)
-    .with_login(anonymous().post("/login", "name={name}&password={name}+password", :form))
-}
+fn log_in(name: Str) -> TestClient { as_user(name).with_login(try_login(name, "{name} password")) }
 
 fn set_role(by: TestClient, account_id: Str, role: Str) -> Reply {
   by.put("/accounts/{account_id}/role", json.object().put("role", role).finish())
 }
 
-fn account_id(name: Str) -> Text {
-  anonymous().post("/login", "name={name}&password={name}+password", :form).text_at("id")
-}
+fn account_id(name: Str) -> Text { try_login(name, "{name} password").text_at("id") }
 
 // Signs someone up, and has the postmaster give them a role.
 fn hire(name: Str, role: Str) -> TestClient {
@@ -99,31 +112,34 @@ test "everyone joins as a resident, and only the postmaster appoints staff" with
   })
 }
 
+test "joining and logging in take a form, as well as JSON" with scenarios {
+  with_server(() => {
+    form = "name=ann&password=ann+password"
+    expect anonymous().post("/join", form, :form).status() == 201
+    ann = as_user("ann").with_login(anonymous().post("/login", form, :form))
+    expect ann.get("/orders").status() == 200
+  })
+}
+
 test "logging out ends just that token, for good" with scenarios {
   with_server(() => {
     (first, second) = (sign_up("ann"), log_in("ann"))
     expect first.post("/logout", "").status() == 204
     for _ in 0..2 {
       expect first.get("/orders").status() == 401 and second.get("/orders").status() == 200
-      power_loss()
-      start([])
+      crash_and_restart()
     }
   })
 }
 
-fn join_as(name: Str) -> Reply {
-  anonymous().post("/join", json.object().put("name", name).put("password", "a password").finish())
-}
-
 test "an account can't pass for another by a look-alike letter" with scenarios {
   with_server(() => {
-    expect join_as("cleo").status() == 201
+    expect try_joining("cleo").status() == 201
     for name in ["cl\u{435}o", "\u{ff50}\u{ff41}\u{ff54}", "a b"] {
-      refusal = join_as(name)
-      expect refusal.status() == 400 and refusal.text_at("error") == "bad_name"
+      expect_refusal(try_joining(name), 400, "bad_name")
     }
 
-    expect join_as("ann.lee-2@post_office").status() == 201
+    expect try_joining("ann.lee-2@post_office").status() == 201
   })
 }
 
@@ -131,11 +147,11 @@ const name_chars = "abcdefghijklmnopqrstuvwxyzABCDEFGHIJKLMNOPQRSTUVWXYZ01234567
 
 // Expects the name to be taken as it's written if it's allowed, and to get `bad_name` if it isn't.
 fn expect_joining(name: Str, is_allowed: Bool) {
-  reply = join_as(name)
+  reply = try_joining(name)
   if is_allowed {
     expect reply.status() == 201 and reply.text_at("name") == name
   } else {
-    expect reply.status() == 400 and reply.text_at("error") == "bad_name"
+    expect_refusal(reply, 400, "bad_name")
   }
 }
 
@@ -160,30 +176,25 @@ test "no other character gets into a name, wherever it stands" (c: Char) with sc
 
 // ## The postmaster's password
 
-fn log_in_with(name: Str, password: Str) -> Reply {
-  anonymous().post("/login", json.object().put("name", name).put("password", password).finish())
-}
-
 test "a restart with a new password shuts out the postmaster's old one, and nobody else"
     with scenarios {
-  settings = ["POSTMASTER_NAME=pat", "POSTMASTER_PASSWORD=a long password"]
-  scenarios.run(main, settings: settings, () => {
-    first = log_in_with("pat", "a long password")
+  with_server(() => {
+    first = try_login("pat", "pat password")
     (pat, ann) = (as_user("pat").with_login(first), sign_up("ann"))
 
-    start(["POSTMASTER_PASSWORD=another long password"])
+    start(postmaster("pat", "another long password"))
     expect pat.get("/accounts").status() == 401
-    expect log_in_with("pat", "a long password").status() == 401
-    again = log_in_with("pat", "another long password")
+    expect try_login("pat", "pat password").status() == 401
+    again = try_login("pat", "another long password")
     expect again.text_at("id") == first.text_at("id") and again.text_at("role") == "postmaster"
     expect ann.get("/orders").status() == 200
 
-    start(["POSTMASTER_NAME=", "POSTMASTER_PASSWORD="])
-    expect log_in_with("pat", "another long password").status() == 200
+    start(postmaster("", ""))
+    expect try_login("pat", "another long password").status() == 200
 
-    start(["POSTMASTER_NAME=ann", "POSTMASTER_PASSWORD=not her password"])
-    expect log_in_with("ann", "not her password").status() == 401
-    expect log_in_with("ann", "ann password").text_at("role") == "resident"
+    start(postmaster("ann", "not her password"))
+    expect try_login("ann", "not her password").status() == 401
+    expect try_login("ann", "ann password").text_at("role") == "resident"
   })
 }
 
@@ -220,10 +231,10 @@ fn Holder.expect_access(edit self, name: Str) {
   for client in @ended { expect client.get("/orders").status() == 401 }
   for client in @live { expect client.get("/orders").status() == 200 }
   for other in GivenPassword.all {
-    if other.setting != @password { expect log_in_with(name, other.setting).status() == 401 }
+    if other.setting != @password { expect try_login(name, other.setting).status() == 401 }
   }
 
-  reply = log_in_with(name, @password)
+  reply = try_login(name, @password)
   expect reply.text_at("role") == @role
   @live.push(as_user(name).with_login(reply))
 }
@@ -243,12 +254,12 @@ test "after any starts, a postmaster has just the last password given, and other
 
     for (given, password) in starts {
       name = given.setting.lower_ascii()
-      settings = ["POSTMASTER_NAME={given.setting}", "POSTMASTER_PASSWORD={password.setting}"]
+      settings = postmaster(given.setting, password.setting)
       is_postmaster = holders.get(name)?.role == "postmaster"
       power_loss()
       if is_postmaster and password is :short | :common {
         expect start_command(settings.join(" ")).wait_for_exit(10s) == 2  // a bad setting
-        start(["POSTMASTER_NAME=", "POSTMASTER_PASSWORD="])
+        start(postmaster("", ""))
       } else {
         start(settings)
       }
@@ -270,12 +281,11 @@ test "whatever fails as a password is replaced, the old one and its tokens go to
     with scenarios {
   with_server(() => {
     pat = log_in("pat")
-    simulate(() => start(["POSTMASTER_PASSWORD=a second password"]))
+    simulate(() => start(postmaster("pat", "a second password")))
     power_loss()
-    start(["POSTMASTER_NAME=", "POSTMASTER_PASSWORD="])
-    expect pat.get("/accounts").status() == 401
-      and log_in_with("pat", "pat password").status() == 401
-    expect log_in_with("pat", "a second password").status() == 200
+    start(postmaster("", ""))
+    expect pat.get("/accounts").status() == 401 and try_login("pat", "pat password").status() == 401
+    expect try_login("pat", "a second password").status() == 200
   })
 }
 
@@ -284,7 +294,7 @@ test "a start that can't save a new password stops, so that the old one isn't se
   with_server(() => {
     power_loss()
     set_disk_fault(:full)
-    expect start_command("POSTMASTER_PASSWORD=unheard-of").wait_for_exit(10s) == 1
+    expect start_command(postmaster("pat", "unheard-of").join(" ")).wait_for_exit(10s) == 1
   })
 }
 
@@ -293,7 +303,7 @@ test "repeating a login with its retry key doesn't bring an old password back" w
     (thief, login) =
       (anonymous().with_header("idempotency-key", "k"), "name=pat&password=pat+password")
     expect thief.post("/login", login, :form).status() == 200
-    start(["POSTMASTER_PASSWORD=a second password"])
+    start(postmaster("pat", "a second password"))
     expect thief.post("/login", login, :form).status() == 401
   })
 }
@@ -385,6 +395,8 @@ test "whatever fails, an acknowledged order is kept and a retry doesn't file it 
 
 // ## Deciding
 
+fn withdraw(by: TestClient, id: Str) -> Reply { by.post("/orders/{id}/withdraw", "") }
+
 fn verify(clerk: TestClient, id: Str) -> Reply { clerk.post("/orders/{id}/verify", "") }
 
 fn reject(clerk: TestClient, id: Str) -> Reply {
@@ -403,8 +415,8 @@ test "a clerk rejects an order from the queue, and its filer is told why" with s
       and rejected.text_at("reason") == "No proof of address."
     queue = cleo.get("/queue")
     expect queue.int_at("orders.size") == 1 and queue.text_at("orders.0.id") == ids[1]
-    expect reject(cleo, ids[0]).text_at("error") == "not_pending"
-    expect verify(cleo, ids[0]).text_at("error") == "not_pending"
+    expect_refusal(reject(cleo, ids[0]), 409, "not_pending")
+    expect_refusal(verify(cleo, ids[0]), 409, "not_pending")
   })
 }
 
@@ -423,11 +435,11 @@ test "only its filer withdraws an order, and only while it's pending" with scena
   with_server(() => {
     (ann, cleo) = (sign_up("ann"), hire("cleo", "clerk"))
     id = file(ann, Filing { from: house(1), to: house(2) })
-    expect sign_up("bo").post("/orders/{id}/withdraw", "").status() == 404
-    expect cleo.post("/orders/{id}/withdraw", "").status() == 403
-    expect ann.post("/orders/{id}/withdraw", "").text_at("status") == "withdrawn"
-    expect ann.post("/orders/{id}/withdraw", "").text_at("error") == "not_pending"
-    expect reject(cleo, id).text_at("error") == "not_pending"
+    expect withdraw(sign_up("bo"), id).status() == 404
+    expect withdraw(cleo, id).status() == 403
+    expect withdraw(ann, id).text_at("status") == "withdrawn"
+    expect_refusal(withdraw(ann, id), 409, "not_pending")
+    expect_refusal(reject(cleo, id), 409, "not_pending")
   })
 }
 
@@ -452,7 +464,7 @@ test "a list leaves out none of its orders, whatever has become of the others" w
     }
 
     expect reject(cleo, anns[0]).status() == 200
-    expect ann.post("/orders/{anns[1]}/withdraw", "").status() == 200
+    expect withdraw(ann, anns[1]).status() == 200
     expect verify(cleo, anns[2]).status() == 200 and verify(cleo, anns[3]).status() == 200
     expect end(ann, anns[3], "2027-02-28").status() == 200
 
@@ -473,8 +485,8 @@ test "only a clerk decides, and never on their own order" with scenarios {
     }
 
     own = file(cleo, Filing { people: ["Cleo Diaz"], from: house(3), to: house(4) })
-    expect verify(cleo, own).text_at("error") == "own_order"
-    expect reject(cleo, own).text_at("error") == "own_order"
+    expect_refusal(verify(cleo, own), 403, "own_order")
+    expect_refusal(reject(cleo, own), 403, "own_order")
   })
 }
 
@@ -498,9 +510,8 @@ test "an order that's in conflict stays pending, and the clerk is told why" with
     for (from, to, code) in [(quay, elm, "loop"), (elm, hill, "overlap")] {
       id = file(ann, Filing { from, to, first_day: "2027-03-15", last_day: "2027-03-25" })
       refusal = verify(cleo, id)
-      expect refusal.status() == 409 and refusal.text_at("error") == code
-      expect refusal.text_at("person") == "Ann Lee" and refusal.text_at("day") == "2027-03-15"
-      expect refusal.text_at("orders.0") == away
+      expect_conflict(refusal, code, "Ann Lee", [away])
+      expect refusal.text_at("day") == "2027-03-15"
       expect ann.get("/orders/{id}").text_at("status") == "pending"
     }
   })
@@ -540,7 +551,7 @@ test "when an order is verified, rejected and withdrawn at once, just one of the
     replies = simulate(only: [], () => tasks.map_index(3, i => match i {
       0 => verify(cleo, id)
       1 => reject(dev, id)
-      else => ann.post("/orders/{id}/withdraw", "")
+      else => withdraw(ann, id)
     }))
 
     expect replies.map(reply => reply.status()).sorted() == [200, 409, 409]
@@ -618,8 +629,7 @@ test "a chain is followed as far as its orders are verified, in force and name t
     expect delivered(sam, "Cy Lee", 1, 15) == 2
 
     expect verify(cleo, third).status() == 200
-    power_loss()
-    start([])
+    crash_and_restart()
     expect [9, 10, 21].map(day => delivered(sam, "Ann Lee", 1, day)) == [2, 4, 2]
     reply = look_up(sam, "Ann Lee", elm, "2027-03-15")
     expect reply.json_at("redirected") == "true"
@@ -659,8 +669,7 @@ test "mail doesn't go in a loop through a P.O. Box that's also written PO Box" w
     (ann, cleo) = (sign_up("ann"), hire("cleo", "clerk"))
     _ = file_verified(ann, cleo, Filing { from: elm, to: Address { ..elm, street: "P.O. Box 5" } })
     back = file(ann, Filing { from: Address { ..elm, street: "PO Box 5" }, to: elm })
-    refusal = verify(cleo, back)
-    expect refusal.status() == 409 and refusal.text_at("error") == "loop"
+    expect_refusal(verify(cleo, back), 409, "loop")
   })
 }
 
@@ -757,7 +766,7 @@ test "one of a family moves back home, once the first order has ended for her" w
     })
 
     home = file(ann, Filing { from: house(3), to: house(1), first_day: "2027-03-15" })
-    expect verify(cleo, home).text_at("error") == "loop"
+    expect_refusal(verify(cleo, home), 409, "loop")
 
     // The last day counts, so this still leaves a loop on the 15th.
     expect end(ann, away, "2027-03-15", ["ann lee"]).text_at("ended.0.name") == "Ann Lee"
@@ -770,7 +779,7 @@ test "one of a family moves back home, once the first order has ended for her" w
     expect [1, 2, 3].map(at => delivered(sam, "Cy Lee", at, 15)) == [3, 3, 3]
 
     // Ending it later for everyone doesn't bring Ann's loop back.
-    expect end(ann, away, "2027-03-20", ["Ann Lee"]).text_at("error") == "ends_earlier"
+    expect_refusal(end(ann, away, "2027-03-20", ["Ann Lee"]), 409, "ends_earlier")
     expect end(ann, away, "2027-03-20").text_at("ended.0.last_day") == "2027-03-14"
     expect [20, 21].map(day => delivered(sam, "Cy Lee", 1, day)) == [3, 1]
     expect delivered(sam, "Ann Lee", 1, 15) == 1
@@ -787,14 +796,14 @@ test "a verified order is ended by its filer or a clerk, for people that it name
       last_day: "2027-03-20",
     })
 
-    expect end(ann, id, "2027-03-15").text_at("error") == "not_verified"
+    expect_refusal(end(ann, id, "2027-03-15"), 409, "not_verified")
     expect verify(cleo, id).status() == 200
     for other in [sign_up("bo"), sam, log_in("pat")] {
       expect end(other, id, "2027-03-15").status() == 404
     }
 
-    expect end(ann, id, "2027-03-15", ["Ann Lee", "Cy Lee"]).text_at("error") == "not_named"
-    expect end(ann, id, "2027-03-21").text_at("error") == "ends_earlier"
+    expect_refusal(end(ann, id, "2027-03-15", ["Ann Lee", "Cy Lee"]), 400, "not_named")
+    expect_refusal(end(ann, id, "2027-03-21"), 409, "ends_earlier")
     for nobody in ["null", "[]"] {
       body = `{"last_day":"2027-03-15","people":NOBODY}`.replace("NOBODY", nobody)
       expect ann.post("/orders/{id}/end", body).status() == 400
@@ -875,8 +884,7 @@ test "other names and streets that make no sense are refused" with scenarios {
       (Filing { ..a, other_streets: ["1 Elm Rd", "1 ELM RD."] }, "same_address"),
       (Filing { ..a, to: elm_rd }, "same_address"),
     ] {
-      refusal = try_filing(ann, order)
-      expect refusal.status() == 400 and refusal.text_at("error") == code
+      expect_refusal(try_filing(ann, order), 400, code)
     }
 
     for bad in [Text(" "), "Ann\nLee", "a".repeat(201)] {
@@ -948,8 +956,7 @@ test "once it's verified, an order takes each spelling that it states, and no ot
       expect look_up(sam, "Cy Lee", elm_rd).body == sent("Cy Lee", quay, [a])
       expect stays(sam, "Al Lee", elm) and stays(sam, "C. Lee", elm)
       expect stays(sam, "Ann Lee", Address { ..elm_rd, postcode: "AB1 2CE" })
-      power_loss()
-      start([])
+      crash_and_restart()
     }
   })
 }
@@ -1047,7 +1054,7 @@ fn ended(order: Reply, field: Str) -> List<Text> {
 }
 
 fn expect_conflict(refusal: Reply, code: Str, person: Str, orders: List<Text>) {
-  expect refusal.status() == 409 and refusal.text_at("error") == code
+  expect_refusal(refusal, 409, code)
   expect refusal.text_at("person") == person and refusal.json_at("orders") == json.encode(orders)
 }
 
@@ -1087,9 +1094,8 @@ test "a full name ends a person under all of their names" with scenarios {
     expect ended(order, "name") == ["Ann Lee", "A. Lee", "Ann Smith"]
     expect ended(order, "last_day") == ["2027-05-31", "2027-05-31", "2027-03-31"]
     expect end(ann, a, "2027-06-15", ["A. Lee"]).body == order.body
-    refusal = end(ann, a, "2027-05-15", ["Ann Smith"])
-    expect refusal.status() == 409 and refusal.text_at("error") == "ends_earlier"
-    expect end(ann, a, "2027-05-01", ["1 Elm Rd"]).text_at("error") == "not_named"
+    expect_refusal(end(ann, a, "2027-05-15", ["Ann Smith"]), 409, "ends_earlier")
+    expect_refusal(end(ann, a, "2027-05-01", ["1 Elm Rd"]), 400, "not_named")
 
     expect verify(cleo, home).status() == 200
     expect stays(sam, "A. Lee", elm, "2027-06-01")
@@ -1156,8 +1162,7 @@ test "a clerk restores an order that was cancelled by mistake, for just its own 
         expect stays(sam, "Cy Lee", elm, day) and stays(sam, "A. Lee", elm_rd, day)
       }
 
-      power_loss()
-      start([])
+      crash_and_restart()
     }
   })
 }
@@ -1263,7 +1268,7 @@ test "a clerk restores only a verified order, and never their own" with scenario
     (ann, cleo, dev) = (sign_up("ann"), hire("cleo", "clerk"), hire("dev", "clerk"))
     ids = [0; 3].map(_ => file(ann, order_a()))
     expect reject(cleo, ids[1]).status() == 200
-    expect ann.post("/orders/{ids[2]}/withdraw", "").status() == 200
+    expect withdraw(ann, ids[2]).status() == 200
     for id in ids { expect_refusal(restore(cleo, id), 409, "not_verified") }
 
     own = file_verified(cleo, dev, order_a())
@@ -1331,8 +1336,7 @@ test "a relative keeps an other name that was ended on the day when its full nam
     for _ in 0..2 {
       expect look_up(cleo, "Ann Lee", elm).body == sent("Ann Lee", quay, [a])
       expect stays(cleo, "A. Lee", elm)
-      power_loss()
-      start([])
+      crash_and_restart()
     }
 
     expect ended(order, "by") == [anns, anns, cleos]
@@ -1513,7 +1517,7 @@ test "a resident has ten places for undecided orders, and only a clerk's decisio
     expect file_many(ann, 1) == [201]
 
     ids = listed(mal, "/orders")
-    expect mal.post("/orders/{ids[0]}/withdraw", "").status() == 200
+    expect withdraw(mal, ids[0]).status() == 200
     expect_refusal(try_filing(mal, one_more), 409, "too_many_undecided")
     expect file_many(ann, 1) == [201]
 
@@ -1547,7 +1551,7 @@ test "an account that's over the limit keeps its orders, and can withdraw and en
     ids = listed(mal, "/orders")
     expect ids.size == 13 and file_many(mal, 1) == [409]
     expect verify(cleo, ids[0]).status() == 200 and end(mal, ids[0], "2027-03-15").status() == 200
-    expect mal.post("/orders/{ids[1]}/withdraw", "").status() == 200
+    expect withdraw(mal, ids[1]).status() == 200
     expect file_many(mal, 1) == [409]
   })
 }
@@ -1569,7 +1573,7 @@ test "when three orders race for the last place, one gets it, and can be repeate
 
 // Tries to make that many accounts, one after another, and returns each reply's status.
 fn join_many(prefix: Str, count: Size) -> List<Int> {
-  List.filled_by(count, i => join_as("{prefix}{i}").status())
+  List.filled_by(count, i => try_joining("{prefix}{i}").status())
 }
 
 test "one network address joins 60 times at once, and then once a minute" with scenarios {
@@ -1594,8 +1598,7 @@ test "only the postmaster closes an account, and only a resident's" with scenari
 
     expect close(anonymous(), mal_id).status() == 401 and close(pat, "nobody").status() == 404
     for staff in ["cleo", "sam", "pat"] {
-      refusal = close(pat, account_id(staff))
-      expect refusal.status() == 409 and refusal.text_at("error") == "is_staff"
+      expect_refusal(close(pat, account_id(staff)), 409, "is_staff")
     }
 
     closed = json.object()
@@ -1614,7 +1617,7 @@ test "only the postmaster closes an account, and only a resident's" with scenari
       expect accounts.json_at("accounts.{at}.closed") == "{is_mal}"
     }
 
-    expect join_as("bo").json_at("closed") == "false"
+    expect try_joining("bo").json_at("closed") == "false"
   })
 }
 
@@ -1629,15 +1632,13 @@ test "closing is final, and repeating it changes nothing" with scenarios {
 
     for _ in 0..2 {
       expect mal.get("/orders").status() == 401 and file_many(other_device, 1) == [401]
-      expect anonymous().post("/login", "name=mal&password=mal+password", :form).status() == 403
-      expect join_as("mal").status() == 409 and join_as("MAL").status() == 409
+      expect try_login("mal", "mal password").status() == 403
+      expect try_joining("mal").status() == 409 and try_joining("MAL").status() == 409
       for role in ["resident", "sorter", "clerk"] {
-        refusal = set_role(pat, mal_id, role)
-        expect refusal.status() == 409 and refusal.text_at("error") == "closed"
+        expect_refusal(set_role(pat, mal_id, role), 409, "closed")
       }
 
-      power_loss()
-      start([])
+      crash_and_restart()
     }
   })
 }
@@ -1650,7 +1651,7 @@ test "closing erases the account's undecided orders, and leaves the rest as they
     mals = Filing { people: ["Mal Ray"], from: elm, to: quay }
     [pending, withdrawn, rejected, verified] =
       [0; 4].map(_ => file(mal, mals)) else panic("there are four")
-    expect mal.post("/orders/{withdrawn}/withdraw", "").status() == 200
+    expect withdraw(mal, withdrawn).status() == 200
     (rejection, verification) = (reject(cleo, rejected), verify(cleo, verified))
     anns = file(ann, Filing { from: elm, to: quay })
 
@@ -1662,8 +1663,7 @@ test "closing erases the account's undecided orders, and leaves the rest as they
       expect cleo.get("/orders/{verified}").body == verification.body
       expect listed(cleo, "/queue") == [anns]
       expect look_up(sam, "Mal Ray", elm).body == sent("Mal Ray", quay, [verified])
-      power_loss()
-      start([])
+      crash_and_restart()
     }
 
     expect end(cleo, verified, "2027-03-31").status() == 200
@@ -1684,7 +1684,7 @@ test "closing leaves no copy of an erased order among the replies kept for retri
 
 test "closing doesn't tell the postmaster whether there were orders" with scenarios {
   with_server(() => {
-    (mal, mal_id, ann_id) = (sign_up("mal"), account_id("mal"), join_as("ann").text_at("id"))
+    (mal, mal_id, ann_id) = (sign_up("mal"), account_id("mal"), try_joining("ann").text_at("id"))
     expect file_many(mal, 3) == [201, 201, 201]
     pat = log_in("pat")
     expect close(pat, mal_id).body.replace(mal_id, ann_id).replace(`"mal"`, `"ann"`)
@@ -1718,8 +1718,7 @@ test "whatever fails, an account is closed and its orders erased together, or ne
     mal_id = account_id("mal")
     expect file_many(mal, 2) == [201, 201]
     reply = simulate(() => close(pat, mal_id))
-    power_loss()
-    start([])
+    crash_and_restart()
 
     found = (mal.get("/orders").status(), listed(cleo, "/queue").size)
     expect found == (401, 0) or (found == (200, 2) and reply.end is not :status(200))
@@ -1728,7 +1727,7 @@ test "whatever fails, an account is closed and its orders erased together, or ne
 
 test "when an account is closed and appointed at once, just one of them happens" with scenarios {
   with_server(() => {
-    (mal_id, pat) = (join_as("mal").text_at("id"), log_in("pat"))
+    (mal_id, pat) = (try_joining("mal").text_at("id"), log_in("pat"))
     statuses = simulate(only: [], () => tasks.map_index(2, i => match i {
       0 => close(pat, mal_id).status()
       else => set_role(pat, mal_id, "clerk").status()
@@ -1746,7 +1745,7 @@ fn settle_once(filer: TestClient, clerk: TestClient, ids: [Text], at: Int) -> Re
   match at {
     0 => verify(by, ids[at])
     1 => reject(by, ids[at])
-    2 => by.post("/orders/{ids[at]}/withdraw", "")
+    2 => withdraw(by, ids[at])
     else => end(by, ids[at], "2027-03-14")
   }
 }
@@ -1759,8 +1758,7 @@ test "whatever fails, an acknowledged decision or ending is kept, and lookups fo
     expect verify(cleo, ids[3]).status() == 200
 
     replies = simulate(() => tasks.map_index(4, at => settle_once(ann, cleo, ids, at)))
-    power_loss()
-    start([])
+    crash_and_restart()
     for at, reply in replies {
       if reply.end is :status(200) { expect ann.get("/orders/{ids[at]}").body == reply.body }
     }
@@ -1785,8 +1783,7 @@ test "whatever fails, an acknowledged restoring is kept, and a retry doesn't und
 
     once = cleo.with_header("idempotency-key", "k")
     reply = simulate(() => restore(once, id))
-    power_loss()
-    start([])
+    crash_and_restart()
     if reply.end is :status(200) { expect ann.get("/orders/{id}").body == reply.body }
 
     retry = restore(once, id)
@@ -1845,8 +1842,7 @@ fn upgrade_from(orders: [Order], key_version: Int = 0) -> u8 {
 }
 
 fn with_upgraded_server(orders: [Order], scene: fn()) {
-  settings = ["POSTMASTER_NAME=pat", "POSTMASTER_PASSWORD=pat password"]
-  scenarios.run(() => upgrade_from(orders), settings: settings, scene)
+  scenarios.run(() => upgrade_from(orders), settings: postmaster(), scene)
 }
 
 test "a saved account logs in, though its name could no longer join" with scenarios {
@@ -1859,7 +1855,7 @@ test "a saved account logs in, though its name could no longer join" with scenar
 
 test "the first start replaces a password that the last release saved" with scenarios {
   with_upgraded_server([], () => {
-    expect log_in_with("pat", "an old password").status() == 401
+    expect try_login("pat", "an old password").status() == 401
     expect log_in("pat").get("/accounts").status() == 200
   })
 }
@@ -1869,11 +1865,11 @@ test "a weak password stops the start before anything is upgraded" with scenario
     () => upgrade_from([old_move("ANN LEE", "1 Elm Road", "2 Elm Road")]),
     autostart: false,
     () => {
-      expect run_command("POSTMASTER_NAME=pat POSTMASTER_PASSWORD=short").exit_code == 2
+      expect run_command(postmaster("pat", "short").join(" ")).exit_code == 2
       expect count_files_containing("ANN LEE") > 0 and count_files_containing("ann lee") == 0
       start([])
       expect count_files_containing("ann lee") > 0
-        and log_in_with("pat", "an old password").status() == 200
+        and try_login("pat", "an old password").status() == 200
     },
   )
 }
@@ -1887,8 +1883,7 @@ test "orders that were saved with other keys still divert mail after an upgrade"
   with_upgraded_server(orders, () => {
     sam = hire("sam", "sorter")
     expect delivered(sam, "Ann Lee", 1, 15) == 3
-    power_loss()
-    start([])
+    crash_and_restart()
     expect delivered(sam, "Ann Lee", 1, 15) == 3
   })
 }
@@ -1903,8 +1898,7 @@ test "an order with the last release's keys takes mail under a look-alike" with 
     },
   }
 
-  settings = ["POSTMASTER_NAME=pat", "POSTMASTER_PASSWORD=pat password"]
-  scenarios.run(() => upgrade_from([order], key_version: 4), settings: settings, () => {
+  scenarios.run(() => upgrade_from([order], key_version: 4), settings: postmaster(), () => {
     at = Address { street: "本町1-2", postcode: "151-0071" }
     expect look_up(hire("sam", "sorter"), "Ann O'Neil", at, "2027-03-15").json_at("orders")
       == `["0"]`
@@ -2004,13 +1998,12 @@ test "an order that was saved without the lists keeps its answers, and its peopl
     endings: Map.of_pairs([(Text("ann lee"), Ending { last_day: march(15), by: "ann" })]),
   }
 
-  settings = ["POSTMASTER_NAME=pat", "POSTMASTER_PASSWORD=pat password"]
   scenarios.run(
     () => {
       save_as_plain_release(order) catch e { panic("{e}") }
       main()
     },
-    settings: settings,
+    settings: postmaster(),
     () => {
       cleo = hire("cleo", "clerk")
       shown = cleo.get("/orders/0")
@@ -2061,7 +2054,7 @@ fn expect_one_refusal(orders: [Order], conflicts: [List<Int>], to_cancel: [Int])
       0
     },
     () => {
-      attempt = run_command("POSTMASTER_NAME=pat POSTMASTER_PASSWORD=unheard-of")
+      attempt = run_command(postmaster("pat", "unheard-of").join(" "))
       expect attempt.exit_code == 1 and attempt.stderr.count(" on 2027-03-10") == conflicts.size
       for ids in conflicts {
         expect attempt.stderr.contains(" {ids.map(id => "{id}").join(" and ")} on 2027-03-10")
@@ -2070,7 +2063,7 @@ fn expect_one_refusal(orders: [Order], conflicts: [List<Int>], to_cancel: [Int])
       expect attempt.stderr.contains(" {conflicts.size} conflict")
       expect run_command("", program: "last_release").exit_code == 0
       start([])
-      expect log_in_with("pat", "an old password").status() == 200
+      expect try_login("pat", "an old password").status() == 200
     },
   )
 }
@@ -2121,7 +2114,7 @@ fn set_up_customer(name: Str) -> Customer {
   }))
 
   expect reject(clerk, ids[0]).status() == 200 and verify(clerk, ids[1]).status() == 200
-  expect owner.post("/orders/{ids[2]}/withdraw", "").status() == 200
+  expect withdraw(owner, ids[2]).status() == 200
   expect delivered(clerk, "{name} Lee", 1, 15) == 3
     and end(owner, ids[1], "2027-03-18").status() == 200
   Customer {
@@ -2156,7 +2149,7 @@ fn meet(fate: Fate, filer: TestClient, clerk: TestClient, id: Str) -> Reply {
     :pending => filer.get("/orders/{id}")
     :verified => verify(clerk, id)
     :rejected => reject(clerk, id)
-    :withdrawn => filer.post("/orders/{id}/withdraw", "")
+    :withdrawn => withdraw(filer, id)
     :ended => end(filer, id, "2027-03-15")
     :ended_for_one => end(clerk, id, "2027-03-15", ["Ann Lee"])
     :restored => restore(clerk, id)
@@ -2185,7 +2178,7 @@ test "no other resident can tell that Ann is moving, whatever becomes of her ord
 
     // Bo has come by the order's id, and tries names that it does and doesn't have.
     id = secret.text_at("id")
-    _ = [bo.post("/orders/{id}/withdraw", ""), verify(bo, id), reject(bo, id), restore(bo, id)]
+    _ = [withdraw(bo, id), verify(bo, id), reject(bo, id), restore(bo, id)]
     _ = [
       end(bo, id, "2027-03-12"),
       end(bo, id, "2027-09-05"),
@@ -2195,6 +2188,6 @@ test "no other resident can tell that Ann is moving, whatever becomes of her ord
     ]
 
     // Bo guesses where she has gone, with orders that would be in conflict with hers or the same.
-    for guess in guesses { _ = bo.post("/orders/{file(bo, guess)}/withdraw", "") }
+    for guess in guesses { _ = withdraw(bo, file(bo, guess)) }
   })
 }
