@@ -847,12 +847,13 @@ test "when an order is ended three ways at once, each person keeps their earlies
 
 // ## Other names and streets
 
-fn order_a() -> Filing {
+// Ann and Cy's move from Elm to Quay, with two other names for Ann and "1 Elm Rd" for Elm.
+fn lees_move() -> Filing {
   Filing {
     people: ["Ann Lee", "Cy Lee"],
     other_names: aliases("Ann Lee", ["A. Lee", "Ann Smith"]),
     from: elm,
-    other_streets: ["1 Elm Rd"],
+    other_streets: [elm_rd.street],
     to: quay,
   }
 }
@@ -861,7 +862,7 @@ test "an order shows its other names and streets as they were filed, or empty" w
   with_server(() => {
     (ann, cleo) = (sign_up("ann"), hire("cleo", "clerk"))
     other_names = aliases("CY  LEE.", ["c lee"]) + aliases("Ann Lee", ["A. Lee", "Ann Smith"])
-    filed = try_filing(ann, Filing { ..order_a(), other_names })
+    filed = try_filing(ann, Filing { ..lees_move(), other_names })
     expect filed.json_at("other_names") == json.encode(other_names)
     expect filed.json_at("other_streets") == `["1 Elm Rd"]`
     expect cleo.get("/queue").json_at("orders.0") == filed.body
@@ -873,24 +874,24 @@ test "an order shows its other names and streets as they were filed, or empty" w
 
 test "other names and streets that make no sense are refused" with scenarios {
   with_server(() => {
-    (ann, a) = (sign_up("ann"), order_a())
+    (ann, lees) = (sign_up("ann"), lees_move())
     anns = aliases("Ann Lee", ["A. Lee", "Ann Smith"])
     for (order, code) in [
-      (Filing { ..a, other_names: anns + aliases("Di Lee", ["D. Lee"]) }, "not_named"),
-      (Filing { ..a, other_names: anns + aliases("A. Lee", ["Annie Lee"]) }, "not_named"),
-      (Filing { ..a, other_names: anns + aliases("Ann Lee", ["cy lee"]) }, "named_twice"),
-      (Filing { ..a, other_names: anns + aliases("Cy Lee", ["A Lee"]) }, "named_twice"),
-      (Filing { ..a, other_streets: ["1 Elm Rd", "1 elm road"] }, "same_address"),
-      (Filing { ..a, other_streets: ["1 Elm Rd", "1 ELM RD."] }, "same_address"),
-      (Filing { ..a, to: elm_rd }, "same_address"),
+      (Filing { ..lees, other_names: anns + aliases("Di Lee", ["D. Lee"]) }, "not_named"),
+      (Filing { ..lees, other_names: anns + aliases("A. Lee", ["Annie Lee"]) }, "not_named"),
+      (Filing { ..lees, other_names: anns + aliases("Ann Lee", ["cy lee"]) }, "named_twice"),
+      (Filing { ..lees, other_names: anns + aliases("Cy Lee", ["A Lee"]) }, "named_twice"),
+      (Filing { ..lees, other_streets: ["1 Elm Rd", "1 elm road"] }, "same_address"),
+      (Filing { ..lees, other_streets: ["1 Elm Rd", "1 ELM RD."] }, "same_address"),
+      (Filing { ..lees, to: elm_rd }, "same_address"),
     ] {
       expect_refusal(try_filing(ann, order), 400, code)
     }
 
     for bad in [Text(" "), "Ann\nLee", "a".repeat(201)] {
       for order in [
-        Filing { ..a, other_names: aliases("Ann Lee", [bad]) },
-        Filing { ..a, other_streets: [bad] },
+        Filing { ..lees, other_names: aliases("Ann Lee", [bad]) },
+        Filing { ..lees, other_streets: [bad] },
       ] {
         expect try_filing(ann, order).status() == 400
       }
@@ -944,16 +945,16 @@ test "once it's verified, an order takes each spelling that it states, and no ot
     with scenarios {
   with_server(() => {
     (ann, cleo, sam) = (sign_up("ann"), hire("cleo", "clerk"), hire("sam", "sorter"))
-    a = file(ann, order_a())
+    lees = file(ann, lees_move())
     expect stays(sam, "A. Lee", elm_rd)
-    expect verify(cleo, a).status() == 200
+    expect verify(cleo, lees).status() == 200
 
     for _ in 0..2 {
-      to_ann = sent("Ann Lee", quay, [a])
+      to_ann = sent("Ann Lee", quay, [lees])
       expect look_up(sam, "a lee", Address { ..elm, street: "1 ELM RD." }).body == to_ann
       expect look_up(sam, "Ann Smith", elm).body == to_ann
         and look_up(sam, "Ann Lee", elm_rd).body == to_ann
-      expect look_up(sam, "Cy Lee", elm_rd).body == sent("Cy Lee", quay, [a])
+      expect look_up(sam, "Cy Lee", elm_rd).body == sent("Cy Lee", quay, [lees])
       expect stays(sam, "Al Lee", elm) and stays(sam, "C. Lee", elm)
       expect stays(sam, "Ann Lee", Address { ..elm_rd, postcode: "AB1 2CE" })
       crash_and_restart()
@@ -965,8 +966,8 @@ test "a letter goes on under the full name, and a spelling counts for its own or
     with scenarios {
   with_server(() => {
     (ann, cleo, sam) = (sign_up("ann"), hire("cleo", "clerk"), hire("sam", "sorter"))
-    [a, b, c] = [
-      order_a(),
+    [lees, onward, als] = [
+      lees_move(),
       Filing { people: ["ANN LEE"], from: quay, to: hill },
       Filing {
         people: ["Al Lee"],
@@ -976,28 +977,32 @@ test "a letter goes on under the full name, and a spelling counts for its own or
       },
     ].map(order => file_verified(ann, cleo, order)) else panic("there are three")
 
-    expect look_up(sam, "A. Lee", elm_rd).body == sent("ANN LEE", hill, [a, b])
-    expect look_up(sam, "A. Lee", quay).body == sent("Al Lee", mill, [c])
+    expect look_up(sam, "A. Lee", elm_rd).body == sent("ANN LEE", hill, [lees, onward])
+    expect look_up(sam, "A. Lee", quay).body == sent("Al Lee", mill, [als])
     expect stays(sam, "Ann Smith", quay)
   })
 }
 
-fn order_d() -> Filing { Filing { people: ["Ann Smith"], from: elm, to: quay_st } }
-
-fn order_e() -> Filing {
-  Filing {
-    people: ["Ann Lee"],
-    other_names: aliases("ann lee", ["Ann Smith"]),
-    from: quay,
-    other_streets: [quay_st.street],
-    to: hill,
-  }
+// Ann Smith's mail for Elm becomes Ann Lee's at Quay, goes on to Hill, and comes back to Elm.
+fn renaming_loop() -> [Filing; 3] {
+  [
+    Filing { people: ["Ann Smith"], from: elm, to: quay_st },
+    Filing {
+      people: ["Ann Lee"],
+      other_names: aliases("ann lee", ["Ann Smith"]),
+      from: quay,
+      other_streets: [quay_st.street],
+      to: hill,
+    },
+    Filing { people: ["Ann Lee"], from: hill, to: elm },
+  ]
 }
 
 test "an order along the way takes a letter by an other name and an other street" with scenarios {
   with_server(() => {
     (ann, cleo, sam) = (sign_up("ann"), hire("cleo", "clerk"), hire("sam", "sorter"))
-    ids = [order_d(), order_e(), Filing { from: hill, to: mill }].map(
+    [to_quay, to_hill, back] = renaming_loop()
+    ids = [to_quay, to_hill, Filing { ..back, to: mill }].map(
       order => file_verified(ann, cleo, order)
     )
     expect look_up(sam, "Ann Smith", elm).body == sent("Ann Lee", mill, ids)
@@ -1005,14 +1010,12 @@ test "an order along the way takes a letter by an other name and an other street
   })
 }
 
-fn order_h() -> Filing { Filing { from: hill, to: elm } }
-
 test "a letter can't come back under another name, whichever order is verified last"
     with scenarios {
   (last, step) = (each(0..3), each(1, 2))
   with_server(() => {
     (ann, cleo) = (sign_up("ann"), hire("cleo", "clerk"))
-    ids = [order_d(), order_e(), order_h()].map(order => file(ann, order))
+    ids = renaming_loop().map(order => file(ann, order))
     for turn in 1..=2 {
       expect verify(cleo, ids[(last + turn * step) % 3]).status() == 200
     }
@@ -1026,10 +1029,11 @@ test "those orders are all verified if they share no day" with scenarios {
   (last, step) = (each(0..3), each(1, 2))
   with_server(() => {
     (ann, cleo) = (sign_up("ann"), hire("cleo", "clerk"))
+    [to_quay, to_hill, back] = renaming_loop()
     ids = [
-      Filing { ..order_d(), last_day: "2027-05-31" },
-      order_e(),
-      Filing { ..order_h(), first_day: "2027-06-01" },
+      Filing { ..to_quay, last_day: "2027-05-31" },
+      to_hill,
+      Filing { ..back, first_day: "2027-06-01" },
     ].map(order => file(ann, order))
 
     for turn in 1..=3 {
@@ -1042,14 +1046,14 @@ test "when three clerks verify such a loop at once, one is refused" with scenari
   with_server(() => {
     ann = sign_up("ann")
     clerks = ["cleo", "dev", "eli"].map(name => hire(name, "clerk"))
-    ids = [order_d(), order_e(), order_h()].map(order => file(ann, order))
+    ids = renaming_loop().map(order => file(ann, order))
     statuses = simulate(only: [], () => tasks.map_index(3, i => verify(clerks[i], ids[i]).status()))
     expect statuses.sorted() == [200, 200, 409]
   })
 }
 
 // One field of each item of an order's `ended`.
-fn ended(order: Reply, field: Str) -> List<Text> {
+fn ended_column(order: Reply, field: Str) -> List<Text> {
   List.filled_by(order.int_at("ended.size"), at => order.text_at("ended.{at}.{field}"))
 }
 
@@ -1061,8 +1065,8 @@ fn expect_conflict(refusal: Reply, code: Str, person: Str, orders: List<Text>) {
 test "an other name is ended by itself, so that a relative can have it" with scenarios {
   with_server(() => {
     (ann, cleo, sam) = (sign_up("ann"), hire("cleo", "clerk"), hire("sam", "sorter"))
-    a = file_verified(ann, cleo, order_a())
-    g = file(sign_up("al"), Filing {
+    lees = file_verified(ann, cleo, lees_move())
+    als = file(sign_up("al"), Filing {
       people: ["Al Lee"],
       other_names: aliases("Al Lee", ["A Lee"]),
       from: elm_rd,
@@ -1070,13 +1074,13 @@ test "an other name is ended by itself, so that a relative can have it" with sce
       first_day: "2027-05-01",
     })
 
-    expect_conflict(verify(cleo, g), "overlap", "A Lee", [a])
-    expect ended(end(cleo, a, "2027-04-30", ["A. Lee"]), "name") == ["A. Lee"]
-    expect verify(cleo, g).status() == 200
+    expect_conflict(verify(cleo, als), "overlap", "A Lee", [lees])
+    expect ended_column(end(cleo, lees, "2027-04-30", ["A. Lee"]), "name") == ["A. Lee"]
+    expect verify(cleo, als).status() == 200
 
-    expect look_up(sam, "A. Lee", elm_rd, "2027-04-30").body == sent("Ann Lee", quay, [a])
-    expect look_up(sam, "A. Lee", elm_rd, "2027-05-01").body == sent("Al Lee", hill, [g])
-    expect look_up(sam, "Ann Smith", elm_rd, "2027-05-01").body == sent("Ann Lee", quay, [a])
+    expect look_up(sam, "A. Lee", elm_rd, "2027-04-30").body == sent("Ann Lee", quay, [lees])
+    expect look_up(sam, "A. Lee", elm_rd, "2027-05-01").body == sent("Al Lee", hill, [als])
+    expect look_up(sam, "Ann Smith", elm_rd, "2027-05-01").body == sent("Ann Lee", quay, [lees])
     expect stays(sam, "A. Lee", elm, "2027-05-01")
   })
 }
@@ -1084,22 +1088,22 @@ test "an other name is ended by itself, so that a relative can have it" with sce
 test "a full name ends a person under all of their names" with scenarios {
   with_server(() => {
     (ann, cleo, sam) = (sign_up("ann"), hire("cleo", "clerk"), hire("sam", "sorter"))
-    a = file_verified(ann, cleo, order_a())
+    lees = file_verified(ann, cleo, lees_move())
     back = Filing { from: quay, to: elm_rd, first_day: "2027-06-01" }
     home = file(ann, back)
-    expect_conflict(verify(cleo, home), "loop", "Ann Lee", [a])
+    expect_conflict(verify(cleo, home), "loop", "Ann Lee", [lees])
 
-    expect end(ann, a, "2027-03-31", ["Ann Smith"]).status() == 200
-    order = end(ann, a, "2027-05-31", ["Ann Lee"])
-    expect ended(order, "name") == ["Ann Lee", "A. Lee", "Ann Smith"]
-    expect ended(order, "last_day") == ["2027-05-31", "2027-05-31", "2027-03-31"]
-    expect end(ann, a, "2027-06-15", ["A. Lee"]).body == order.body
-    expect_refusal(end(ann, a, "2027-05-15", ["Ann Smith"]), 409, "ends_earlier")
-    expect_refusal(end(ann, a, "2027-05-01", ["1 Elm Rd"]), 400, "not_named")
+    expect end(ann, lees, "2027-03-31", ["Ann Smith"]).status() == 200
+    order = end(ann, lees, "2027-05-31", ["Ann Lee"])
+    expect ended_column(order, "name") == ["Ann Lee", "A. Lee", "Ann Smith"]
+    expect ended_column(order, "last_day") == ["2027-05-31", "2027-05-31", "2027-03-31"]
+    expect end(ann, lees, "2027-06-15", ["A. Lee"]).body == order.body
+    expect_refusal(end(ann, lees, "2027-05-15", ["Ann Smith"]), 409, "ends_earlier")
+    expect_refusal(end(ann, lees, "2027-05-01", ["1 Elm Rd"]), 400, "not_named")
 
     expect verify(cleo, home).status() == 200
     expect stays(sam, "A. Lee", elm, "2027-06-01")
-    expect look_up(sam, "Cy Lee", elm, "2027-06-01").body == sent("Cy Lee", quay, [a])
+    expect look_up(sam, "Cy Lee", elm, "2027-06-01").body == sent("Cy Lee", quay, [lees])
   })
 }
 
@@ -1107,17 +1111,17 @@ test "a name's ending is shown as set by whoever first gave it that day as its o
   with_server(() => {
     (ann, cleo) = (sign_up("ann"), hire("cleo", "clerk"))
     (anns, cleos) = (account_id("ann"), account_id("cleo"))
-    a = file_verified(ann, cleo, order_a())
-    expect ended(end(ann, a, "2027-08-31", ["A. Lee", "Ann Lee"]), "by").is_empty()
-    expect ended(end(cleo, a, "2027-05-31", ["A. Lee"]), "by") == [cleos]
-    expect ended(end(ann, a, "2027-05-31", ["Ann Lee"]), "by") == [anns, cleos, anns]
-    expect ended(end(cleo, a, "2027-05-31", ["Ann Smith"]), "by") == [anns, cleos, cleos]
-    expect ended(end(ann, a, "2027-05-31", ["Ann Smith"]), "by") == [anns, cleos, cleos]
+    lees = file_verified(ann, cleo, lees_move())
+    expect ended_column(end(ann, lees, "2027-08-31", ["A. Lee", "Ann Lee"]), "by").is_empty()
+    expect ended_column(end(cleo, lees, "2027-05-31", ["A. Lee"]), "by") == [cleos]
+    expect ended_column(end(ann, lees, "2027-05-31", ["Ann Lee"]), "by") == [anns, cleos, anns]
+    expect ended_column(end(cleo, lees, "2027-05-31", ["Ann Smith"]), "by") == [anns, cleos, cleos]
+    expect ended_column(end(ann, lees, "2027-05-31", ["Ann Smith"]), "by") == [anns, cleos, cleos]
 
-    for_everyone = end(ann, a, "2027-03-15")
-    expect ended(for_everyone, "name") == ["Ann Lee", "Cy Lee", "A. Lee", "Ann Smith"]
-    expect ended(for_everyone, "last_day").all(day => day == "2027-03-15")
-    expect ended(for_everyone, "by").all(by => by == anns)
+    for_everyone = end(ann, lees, "2027-03-15")
+    expect ended_column(for_everyone, "name") == ["Ann Lee", "Cy Lee", "A. Lee", "Ann Smith"]
+    expect ended_column(for_everyone, "last_day").all(day => day == "2027-03-15")
+    expect ended_column(for_everyone, "by").all(by => by == anns)
   })
 }
 
@@ -1135,27 +1139,27 @@ fn expect_refusal(reply: Reply, status: Int, code: Str) {
 
 // Expects `ended` to have just Ann's three names, each ended by her on 31 May.
 fn expect_ann_ended_in_may(order: Reply) {
-  expect ended(order, "name") == ["Ann Lee", "A. Lee", "Ann Smith"]
-  expect ended(order, "last_day").all(day => day == "2027-05-31")
-  expect ended(order, "by") == List.filled(3, account_id("ann"))
+  expect ended_column(order, "name") == ["Ann Lee", "A. Lee", "Ann Smith"]
+  expect ended_column(order, "last_day").all(day => day == "2027-05-31")
+  expect ended_column(order, "by") == List.filled(3, account_id("ann"))
 }
 
 test "a clerk restores an order that was cancelled by mistake, for just its own days"
     with scenarios {
   with_server(() => {
     (ann, cleo, sam) = (sign_up("ann"), hire("cleo", "clerk"), hire("sam", "sorter"))
-    a = file_verified(ann, cleo, order_a())
-    verified = ann.get("/orders/{a}").body
-    expect end(ann, a, "2026-05-31").status() == 200 and stays(sam, "Cy Lee", elm)
+    lees = file_verified(ann, cleo, lees_move())
+    verified = ann.get("/orders/{lees}").body
+    expect end(ann, lees, "2026-05-31").status() == 200 and stays(sam, "Cy Lee", elm)
 
-    restored = restore(hire("dev", "clerk"), a)
+    restored = restore(hire("dev", "clerk"), lees)
     expect restored.status() == 200 and restored.json_at("ended") == "[]"
     expect restored.body == verified
     for _ in 0..2 {
-      expect ann.get("/orders/{a}").body == verified
+      expect ann.get("/orders/{lees}").body == verified
       for day in ["2027-03-01", "2027-08-31"] {
-        expect look_up(sam, "Cy Lee", elm, day).body == sent("Cy Lee", quay, [a])
-        expect look_up(sam, "A. Lee", elm_rd, day).body == sent("Ann Lee", quay, [a])
+        expect look_up(sam, "Cy Lee", elm, day).body == sent("Cy Lee", quay, [lees])
+        expect look_up(sam, "A. Lee", elm_rd, day).body == sent("Ann Lee", quay, [lees])
       }
 
       for day in ["2027-02-28", "2027-09-01"] {
@@ -1171,48 +1175,49 @@ test "one person is restored, a repeat changes nothing, and they can be ended ag
     with scenarios {
   with_server(() => {
     (ann, cleo, sam) = (sign_up("ann"), hire("cleo", "clerk"), hire("sam", "sorter"))
-    a = file_verified(ann, cleo, order_a())
-    expect end(ann, a, "2027-05-31").status() == 200
-    restored = restore(cleo, a, ["cy lee"])
+    lees = file_verified(ann, cleo, lees_move())
+    expect end(ann, lees, "2027-05-31").status() == 200
+    restored = restore(cleo, lees, ["cy lee"])
     expect_ann_ended_in_may(restored)
-    expect look_up(sam, "Cy Lee", elm, "2027-06-01").body == sent("Cy Lee", quay, [a])
+    expect look_up(sam, "Cy Lee", elm, "2027-06-01").body == sent("Cy Lee", quay, [lees])
     expect stays(sam, "Ann Lee", elm, "2027-06-01")
 
-    again = restore(cleo, a, ["cy lee"])
+    again = restore(cleo, lees, ["cy lee"])
     expect again.status() == 200 and again.body == restored.body
-    expect end(ann, a, "2027-07-31", ["Cy Lee"]).status() == 200
+    expect end(ann, lees, "2027-07-31", ["Cy Lee"]).status() == 200
     expect stays(sam, "Cy Lee", elm, "2027-08-01")
   })
 }
 
-// Order A, which the clerk has ended in March for "A. Lee", and then Ann in May for herself.
+// The Lees' move, which the clerk has ended in March for "A. Lee", and then Ann in May for herself.
 fn file_twice_ended(ann: TestClient, clerk: TestClient) -> Text {
-  a = file_verified(ann, clerk, order_a())
-  expect end(clerk, a, "2027-03-31", ["A. Lee"]).status() == 200
-  expect end(ann, a, "2027-05-31", ["Ann Lee"]).status() == 200
-  a
+  lees = file_verified(ann, clerk, lees_move())
+  expect end(clerk, lees, "2027-03-31", ["A. Lee"]).status() == 200
+  expect end(ann, lees, "2027-05-31", ["Ann Lee"]).status() == 200
+  lees
 }
 
 test "a full name comes back with the other names that ended only because it did" with scenarios {
   with_server(() => {
     (ann, cleo, sam) = (sign_up("ann"), hire("cleo", "clerk"), hire("sam", "sorter"))
-    a = file_twice_ended(ann, cleo)
-    restored = restore(cleo, a, ["Ann Lee"])
-    expect ended(restored, "name") == ["A. Lee"] and ended(restored, "last_day") == ["2027-03-31"]
-    expect look_up(sam, "Ann Smith", elm, "2027-06-01").body == sent("Ann Lee", quay, [a])
+    lees = file_twice_ended(ann, cleo)
+    restored = restore(cleo, lees, ["Ann Lee"])
+    expect ended_column(restored, "name") == ["A. Lee"]
+      and ended_column(restored, "last_day") == ["2027-03-31"]
+    expect look_up(sam, "Ann Smith", elm, "2027-06-01").body == sent("Ann Lee", quay, [lees])
     expect stays(sam, "A. Lee", elm, "2027-06-01")
 
-    expect restore(cleo, a).json_at("ended") == "[]"
-    expect look_up(sam, "A. Lee", elm, "2027-06-01").body == sent("Ann Lee", quay, [a])
+    expect restore(cleo, lees).json_at("ended") == "[]"
+    expect look_up(sam, "A. Lee", elm, "2027-06-01").body == sent("Ann Lee", quay, [lees])
   })
 }
 
 test "a restored other name still stops when its full name does" with scenarios {
   with_server(() => {
     (ann, cleo, sam) = (sign_up("ann"), hire("cleo", "clerk"), hire("sam", "sorter"))
-    a = file_twice_ended(ann, cleo)
-    expect_ann_ended_in_may(restore(cleo, a, ["A. Lee"]))
-    expect look_up(sam, "A. Lee", elm, "2027-05-31").body == sent("Ann Lee", quay, [a])
+    lees = file_twice_ended(ann, cleo)
+    expect_ann_ended_in_may(restore(cleo, lees, ["A. Lee"]))
+    expect look_up(sam, "A. Lee", elm, "2027-05-31").body == sent("Ann Lee", quay, [lees])
     expect stays(sam, "A. Lee", elm, "2027-06-01")
   })
 }
@@ -1220,31 +1225,31 @@ test "a restored other name still stops when its full name does" with scenarios 
 test "a restored order joins its chain again, and the next order stays as it was" with scenarios {
   with_server(() => {
     (ann, cleo, sam) = (sign_up("ann"), hire("cleo", "clerk"), hire("sam", "sorter"))
-    a = file_verified(ann, cleo, order_a())
-    b = file_verified(ann, cleo, Filing { from: quay, to: hill })
-    shown = ann.get("/orders/{b}").body
-    expect end(ann, a, "2027-03-31").status() == 200 and restore(cleo, a).status() == 200
-    expect look_up(sam, "Ann Smith", elm).body == sent("Ann Lee", hill, [a, b])
-    expect ann.get("/orders/{b}").body == shown
+    lees = file_verified(ann, cleo, lees_move())
+    onward = file_verified(ann, cleo, Filing { from: quay, to: hill })
+    shown = ann.get("/orders/{onward}").body
+    expect end(ann, lees, "2027-03-31").status() == 200 and restore(cleo, lees).status() == 200
+    expect look_up(sam, "Ann Smith", elm).body == sent("Ann Lee", hill, [lees, onward])
+    expect ann.get("/orders/{onward}").body == shown
   })
 }
 
 test "only a clerk restores an order, and only names that it has" with scenarios {
   with_server(() => {
     (ann, cleo) = (sign_up("ann"), hire("cleo", "clerk"))
-    a = file_verified(ann, cleo, order_a())
-    shown = end(ann, a, "2027-05-31").body
+    lees = file_verified(ann, cleo, lees_move())
+    shown = end(ann, lees, "2027-05-31").body
     for other in [ann, sign_up("bo"), hire("sam", "sorter"), log_in("pat")] {
-      for id in [copy a, "nothing"] { expect_refusal(restore(other, id), 403, "not_allowed") }
-      expect ann.get("/orders/{a}").body == shown
+      for id in [copy lees, "nothing"] { expect_refusal(restore(other, id), 403, "not_allowed") }
+      expect ann.get("/orders/{lees}").body == shown
     }
 
-    expect restore(anonymous(), a).status() == 401 and restore(cleo, "nothing").status() == 404
-    expect_refusal(restore(cleo, a, ["Cy Lee", "Di Lee"]), 400, "not_named")
-    expect ann.get("/orders/{a}").body == shown
+    expect restore(anonymous(), lees).status() == 401 and restore(cleo, "nothing").status() == 404
+    expect_refusal(restore(cleo, lees, ["Cy Lee", "Di Lee"]), 400, "not_named")
+    expect ann.get("/orders/{lees}").body == shown
     for body in [`{"people":[]}`, `{"people":null}`, `{"person":["Cy Lee"]}`, ""] {
-      expect cleo.post("/orders/{a}/restore", body).status() == 400
-      expect ann.get("/orders/{a}").body == shown
+      expect cleo.post("/orders/{lees}/restore", body).status() == 400
+      expect ann.get("/orders/{lees}").body == shown
     }
   })
 }
@@ -1266,12 +1271,12 @@ test "a clerk restores an order whose filer's account is closed" with scenarios 
 test "a clerk restores only a verified order, and never their own" with scenarios {
   with_server(() => {
     (ann, cleo, dev) = (sign_up("ann"), hire("cleo", "clerk"), hire("dev", "clerk"))
-    ids = [0; 3].map(_ => file(ann, order_a()))
+    ids = [0; 3].map(_ => file(ann, lees_move()))
     expect reject(cleo, ids[1]).status() == 200
     expect withdraw(ann, ids[2]).status() == 200
     for id in ids { expect_refusal(restore(cleo, id), 409, "not_verified") }
 
-    own = file_verified(cleo, dev, order_a())
+    own = file_verified(cleo, dev, lees_move())
     expect_refusal(restore(cleo, own), 403, "own_order")
     shown = end(cleo, own, "2027-05-31").body
     expect_refusal(restore(cleo, own), 403, "own_order")
@@ -1284,19 +1289,26 @@ test "restoring is refused if an order that was verified since would overlap it 
   (from, to, code) = each((elm_rd, hill, "overlap"), (quay, elm_rd, "loop"))
   with_server(() => {
     (ann, cleo) = (sign_up("ann"), hire("cleo", "clerk"))
-    a = file_verified(ann, cleo, order_a())
-    shown = end(ann, a, "2027-05-31").body
-    since = Filing { people: ["Cy Lee"], from, to, first_day: "2027-08-31", last_day: "2027-12-31" }
-    b = file_verified(ann, cleo, since)
+    lees = file_verified(ann, cleo, lees_move())
+    shown = end(ann, lees, "2027-05-31").body
+    cys_move = Filing {
+      people: ["Cy Lee"],
+      from,
+      to,
+      first_day: "2027-08-31",
+      last_day: "2027-12-31",
+    }
 
-    refusal = restore(cleo, a)
-    expect_conflict(refusal, code, "Cy Lee", [b])
-    expect refusal.text_at("day") == "2027-08-31" and ann.get("/orders/{a}").body == shown
+    cys = file_verified(ann, cleo, cys_move)
+
+    refusal = restore(cleo, lees)
+    expect_conflict(refusal, code, "Cy Lee", [cys])
+    expect refusal.text_at("day") == "2027-08-31" and ann.get("/orders/{lees}").body == shown
 
     // The names that nothing is in the way of can come back, and the rest once it's settled.
-    expect ended(restore(cleo, a, ["Ann Lee"]), "name") == ["Cy Lee"]
-    expect end(ann, b, "2027-08-30").status() == 200
-    expect restore(cleo, a).json_at("ended") == "[]"
+    expect ended_column(restore(cleo, lees, ["Ann Lee"]), "name") == ["Cy Lee"]
+    expect end(ann, cys, "2027-08-30").status() == 200
+    expect restore(cleo, lees).json_at("ended") == "[]"
   })
 }
 
@@ -1304,22 +1316,22 @@ test "a relative keeps an other name that an ending listed, even along with its 
     with scenarios {
   with_server(() => {
     (ann, cleo, sam) = (sign_up("ann"), hire("cleo", "clerk"), hire("sam", "sorter"))
-    a = file_verified(ann, cleo, order_a())
-    expect end(ann, a, "2027-03-31", ["Ann Lee", "A. Lee"]).status() == 200
-    expect end(ann, a, "2027-03-31", ["Ann Smith"]).status() == 200
-    als = Filing { people: ["A Lee"], from: elm, to: hill, first_day: "2027-04-01" }
-    g = file_verified(sign_up("al"), cleo, als)
+    lees = file_verified(ann, cleo, lees_move())
+    expect end(ann, lees, "2027-03-31", ["Ann Lee", "A. Lee"]).status() == 200
+    expect end(ann, lees, "2027-03-31", ["Ann Smith"]).status() == 200
+    als_move = Filing { people: ["A Lee"], from: elm, to: hill, first_day: "2027-04-01" }
+    als = file_verified(sign_up("al"), cleo, als_move)
 
-    expect_conflict(restore(cleo, a), "overlap", "A. Lee", [g])
-    expect ended(restore(cleo, a, ["Ann Lee"]), "name") == ["A. Lee", "Ann Smith"]
-    expect_conflict(restore(cleo, a, ["A. Lee"]), "overlap", "A. Lee", [g])
-    expect look_up(sam, "A. Lee", elm).body == sent("A Lee", hill, [g])
+    expect_conflict(restore(cleo, lees), "overlap", "A. Lee", [als])
+    expect ended_column(restore(cleo, lees, ["Ann Lee"]), "name") == ["A. Lee", "Ann Smith"]
+    expect_conflict(restore(cleo, lees, ["A. Lee"]), "overlap", "A. Lee", [als])
+    expect look_up(sam, "A. Lee", elm).body == sent("A Lee", hill, [als])
   })
 }
 
-// Ann and Cy's move from Elm to Quay, whose one other name is "A. Lee".
-fn lees_order() -> Filing {
-  Filing { ..order_a(), other_names: aliases("Ann Lee", ["A. Lee"]), other_streets: none }
+// The same, with "A. Lee" as its only other spelling.
+fn lees_move_with_initial() -> Filing {
+  Filing { ..lees_move(), other_names: aliases("Ann Lee", ["A. Lee"]), other_streets: none }
 }
 
 test "a relative keeps an other name that was ended on the day when its full name stops"
@@ -1327,52 +1339,53 @@ test "a relative keeps an other name that was ended on the day when its full nam
   with_server(() => {
     (ann, cleo) = (sign_up("ann"), hire("cleo", "clerk"))
     (anns, cleos) = (account_id("ann"), account_id("cleo"))
-    a = file_verified(ann, cleo, lees_order())
-    expect end(ann, a, "2027-03-31").status() == 200
-    order = end(cleo, a, "2027-03-31", ["A. Lee"])
-    expect ended(order, "last_day") == ["2027-03-31", "2027-03-31", "2027-03-31"]
+    lees = file_verified(ann, cleo, lees_move_with_initial())
+    expect end(ann, lees, "2027-03-31").status() == 200
+    order = end(cleo, lees, "2027-03-31", ["A. Lee"])
+    expect ended_column(order, "last_day") == ["2027-03-31", "2027-03-31", "2027-03-31"]
 
-    restored = restore(cleo, a, ["Ann Lee"])
+    restored = restore(cleo, lees, ["Ann Lee"])
     for _ in 0..2 {
-      expect look_up(cleo, "Ann Lee", elm).body == sent("Ann Lee", quay, [a])
+      expect look_up(cleo, "Ann Lee", elm).body == sent("Ann Lee", quay, [lees])
       expect stays(cleo, "A. Lee", elm)
       crash_and_restart()
     }
 
-    expect ended(order, "by") == [anns, anns, cleos]
-    expect ended(restored, "name") == ["Cy Lee", "A. Lee"]
-      and ended(restored, "by") == [anns, cleos]
-    expect ended(restored, "last_day") == ["2027-03-31", "2027-03-31"]
+    expect ended_column(order, "by") == [anns, anns, cleos]
+    expect ended_column(restored, "name") == ["Cy Lee", "A. Lee"]
+      and ended_column(restored, "by") == [anns, cleos]
+    expect ended_column(restored, "last_day") == ["2027-03-31", "2027-03-31"]
   })
 }
 
 test "an other name gets a day of its own, though its full name stops earlier" with scenarios {
   with_server(() => {
     (ann, cleo) = (sign_up("ann"), hire("cleo", "clerk"))
-    a = file_verified(ann, cleo, lees_order())
-    cancelled = end(ann, a, "2026-05-31")
-    expect ended(cancelled, "by") == List.filled(3, account_id("ann"))
-    als = Filing { people: ["A. Lee"], from: elm, to: hill, first_day: "2027-04-01" }
-    g = file_verified(sign_up("al"), cleo, als)
+    lees = file_verified(ann, cleo, lees_move_with_initial())
+    cancelled = end(ann, lees, "2026-05-31")
+    expect ended_column(cancelled, "by") == List.filled(3, account_id("ann"))
+    als_move = Filing { people: ["A. Lee"], from: elm, to: hill, first_day: "2027-04-01" }
+    als = file_verified(sign_up("al"), cleo, als_move)
 
-    expect end(cleo, a, "2027-03-31", ["A. Lee"]).body == cancelled.body
-    expect_refusal(end(cleo, a, "2027-04-30", ["A. Lee"]), 409, "ends_earlier")
+    expect end(cleo, lees, "2027-03-31", ["A. Lee"]).body == cancelled.body
+    expect_refusal(end(cleo, lees, "2027-04-30", ["A. Lee"]), 409, "ends_earlier")
 
-    restored = restore(cleo, a, ["Ann Lee", "Cy Lee"])
-    expect ended(restored, "name") == ["A. Lee"] and ended(restored, "last_day") == ["2027-03-31"]
-    expect ended(restored, "by") == [account_id("cleo")]
-    expect look_up(cleo, "A. Lee", elm, "2027-03-31").body == sent("Ann Lee", quay, [a])
-    expect look_up(cleo, "A. Lee", elm).body == sent("A. Lee", hill, [g])
+    restored = restore(cleo, lees, ["Ann Lee", "Cy Lee"])
+    expect ended_column(restored, "name") == ["A. Lee"]
+      and ended_column(restored, "last_day") == ["2027-03-31"]
+    expect ended_column(restored, "by") == [account_id("cleo")]
+    expect look_up(cleo, "A. Lee", elm, "2027-03-31").body == sent("Ann Lee", quay, [lees])
+    expect look_up(cleo, "A. Lee", elm).body == sent("A. Lee", hill, [als])
   })
 }
 
 test "an other name that's restored before its full name comes back with it" with scenarios {
   with_server(() => {
     (ann, cleo) = (sign_up("ann"), hire("cleo", "clerk"))
-    a = file_twice_ended(ann, cleo)
-    shown = end(ann, a, "2027-03-15", ["Ann Lee"]).body
-    expect restore(cleo, a, ["A. Lee"]).body == shown
-    expect restore(cleo, a, ["Ann Lee"]).json_at("ended") == "[]"
+    lees = file_twice_ended(ann, cleo)
+    shown = end(ann, lees, "2027-03-15", ["Ann Lee"]).body
+    expect restore(cleo, lees, ["A. Lee"]).body == shown
+    expect restore(cleo, lees, ["Ann Lee"]).json_at("ended") == "[]"
   })
 }
 
@@ -1380,7 +1393,7 @@ test "when the sides of a loop are restored and verified at once, one is refused
   with_server(() => {
     ann = sign_up("ann")
     clerks = ["cleo", "dev", "eli"].map(name => hire(name, "clerk"))
-    ids = [order_d(), order_e(), order_h()].map(order => file(ann, order))
+    ids = renaming_loop().map(order => file(ann, order))
     for id in ids[..2] {
       expect verify(clerks[0], id).status() == 200 and end(ann, id, "2026-05-31").status() == 200
     }
@@ -1397,14 +1410,15 @@ test "when the sides of a loop are restored and verified at once, one is refused
 test "when names are restored and ended at once, none of the changes is lost" with scenarios {
   with_server(() => {
     (ann, cleo, dev) = (sign_up("ann"), hire("cleo", "clerk"), hire("dev", "clerk"))
-    a = file_twice_ended(ann, cleo)
+    lees = file_twice_ended(ann, cleo)
     statuses = simulate(only: [], () => tasks.map_index(3, i => match i {
-      0 => restore(cleo, a, ["Ann Lee"]).status()
-      1 => restore(dev, a, ["A. Lee"]).status()
-      else => end(ann, a, "2027-07-31", ["Cy Lee"]).status()
+      0 => restore(cleo, lees, ["Ann Lee"]).status()
+      1 => restore(dev, lees, ["A. Lee"]).status()
+      else => end(ann, lees, "2027-07-31", ["Cy Lee"]).status()
     }))
 
-    expect statuses == [200, 200, 200] and ended(ann.get("/orders/{a}"), "name") == ["Cy Lee"]
+    expect statuses == [200, 200, 200]
+      and ended_column(ann.get("/orders/{lees}"), "name") == ["Cy Lee"]
   })
 }
 
@@ -1413,21 +1427,22 @@ test "when names are restored and ended at once, none of the changes is lost" wi
 test "a list of names is refused where it would be ignored" with scenarios {
   with_server(() => {
     (ann, cleo) = (sign_up("ann"), hire("cleo", "clerk"))
-    a = file(ann, lees_order())
-    for (by, path) in [(cleo, "/orders/{a}/verify"), (ann, "/orders/{a}/withdraw")] {
+    lees = file(ann, lees_move_with_initial())
+    for (by, path) in [(cleo, "/orders/{lees}/verify"), (ann, "/orders/{lees}/withdraw")] {
       expect by.post(path, `{"people": ["Ann Lee"]}`).status() == 400
       expect by.post(path, `{"last_day": "2027-03-31"}`).status() == 400
       expect by.post("{path}?people=Ann+Lee", "").status() == 400
     }
 
-    expect ann.get("/orders/{a}").text_at("status") == "pending"
-    expect cleo.post("/orders/{a}/verify", `{}`).status() == 200
+    expect ann.get("/orders/{lees}").text_at("status") == "pending"
+    expect cleo.post("/orders/{lees}/verify", `{}`).status() == 200
 
-    expect ann.post("/orders/{a}/end?people=Ann+Lee", `{"last_day": "2027-03-31"}`).status() == 400
-    expect ann.get("/orders/{a}").json_at("ended") == "[]"
-    expect end(ann, a, "2027-03-31").status() == 200
-    expect cleo.post("/orders/{a}/restore?people=Ann+Lee", `{}`).status() == 400
-    expect ended(ann.get("/orders/{a}"), "name") == ["Ann Lee", "Cy Lee", "A. Lee"]
+    expect ann.post("/orders/{lees}/end?people=Ann+Lee", `{"last_day": "2027-03-31"}`).status()
+      == 400
+    expect ann.get("/orders/{lees}").json_at("ended") == "[]"
+    expect end(ann, lees, "2027-03-31").status() == 200
+    expect cleo.post("/orders/{lees}/restore?people=Ann+Lee", `{}`).status() == 400
+    expect ended_column(ann.get("/orders/{lees}"), "name") == ["Ann Lee", "Cy Lee", "A. Lee"]
   })
 }
 
@@ -2163,7 +2178,7 @@ test "no other resident can tell that Ann is moving, whatever becomes of her ord
   set_time_limit(5m)
   fate = each(Fate.all)
   guesses = [(7, 6), (6, 8), (6, 7)].map(((from, to)) => Filing {
-    ..lees_order(),
+    ..lees_move_with_initial(),
     from: house(from),
     other_streets: ["{from} Elm Rd"],
     to: house(to),
