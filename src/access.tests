@@ -4,7 +4,7 @@ import random
 import ./days { Days }
 import ./envelope { Name }
 import ./order { OtherName }
-import ./samples { anns_order, decided, house, march, with_old_keys }
+import ./samples { anns_order, decided, endings, house, march, with_old_keys }
 
 // The world is small, so that orders often meet.
 const month_end = 5
@@ -259,7 +259,7 @@ fn World.save_with_old_keys(edit self, id: Text) {
   var order = with_old_keys(decided(drawn, if @rng.below(6) == 0 { :rejected } else { :verified }))
   if order.status is :verified { @model.extend(ways) }
   if @rng.below(3) == 0 and @rng.choice(ways) is some(cut) {
-    order.endings[cut.name] = Ending { last_day: march(cut.day), by: "ann" }
+    order.endings = endings([(cut.name, cut.day)])
     @model.retain(way => {
       not (way.order_id == id and [way.name, way.person].has(cut.name) and way.day > cut.day)
     })

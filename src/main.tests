@@ -17,7 +17,9 @@ import ./days { Days }
 import ./envelope { Address, Name, Person, Place, Street }
 import ./order { Decision, Ending, Order, Status }
 import ./routing { Orders }
-import ./samples { anns_order, decided, house, march, old_move, spelled_order, with_old_keys }
+import ./samples {
+  anns_order, decided, ended, endings, house, march, old_move, spelled_order, with_old_keys,
+}
 
 // The settings that give a postmaster this password. An empty one counts as left out.
 fn postmaster(name: Str = "pat", password: Str = "pat password") -> List<Text> {
@@ -1920,23 +1922,15 @@ test "an order with the last release's keys takes mail under a look-alike" with 
   })
 }
 
-fn day_in_2027(month: Int, day: Int) -> Date {
-  Date.of(2027, month, day) else panic("there's no such day")
-}
-
-// A verified order with old keys, from house 1 to house 2 for March to August, that was ended for
-// Ann alone.
-fn ended_for_ann(people: [Name], last_day: Date) -> Order {
-  with_old_keys(Order {
-    ..decided(anns_order(), :verified),
-    people: people.map(name => Person(name)),
-    days: Days { first: march(1), last: day_in_2027(8, 31) },
-    endings: Map.of_pairs([(Text("Ann Lee"), Ending { last_day, by: "ann" })]),
-  })
+// Ann and Cy's verified order with old keys, for the 10th to the 20th, that was ended for Ann
+// alone.
+fn ended_for_ann(last: Int) -> Order {
+  both = Order { ..decided(anns_order(), :verified), people: [Person("Ann Lee"), Person("Cy Lee")] }
+  ended(with_old_keys(both), [("Ann Lee", last)])
 }
 
 test "after an upgrade, an ending for one person still leaves the others forwarded" with scenarios {
-  with_upgraded_server([ended_for_ann(["Ann Lee", "Cy Lee"], march(15))], () => {
+  with_upgraded_server([ended_for_ann(15)], () => {
     sam = hire("sam", "sorter")
     expect [15, 16].map(day => delivered(sam, "Ann Lee", 1, day)) == [2, 1]
     expect [15, 16].map(day => delivered(sam, "Cy Lee", 1, day)) == [2, 2]
@@ -1944,25 +1938,22 @@ test "after an upgrade, an ending for one person still leaves the others forward
 }
 
 test "after an upgrade, a cancelled order still diverts nothing" with scenarios {
-  with_upgraded_server([ended_for_ann(["Ann Lee"], day_in_2027(2, 28))], () => {
-    expect delivered(hire("sam", "sorter"), "Ann Lee", 1, 1) == 1
+  cancelled = ended(old_move("Ann Lee", "1 Elm Road", "2 Elm Road"), [("Ann Lee", 9)])
+  with_upgraded_server([cancelled], () => {
+    expect delivered(hire("sam", "sorter"), "Ann Lee", 1, 10) == 1
   })
 }
 
 test "an order that was ended before an upgrade can be restored" with scenarios {
-  with_upgraded_server([ended_for_ann(["Ann Lee", "Cy Lee"], day_in_2027(2, 28))], () => {
+  with_upgraded_server([ended_for_ann(9)], () => {
     cleo = hire("cleo", "clerk")
     expect restore(cleo, "0", ["ANN LEE"]).json_at("ended") == "[]"
-    expect delivered(cleo, "Ann Lee", 1, 1) == 2
+    expect delivered(cleo, "Ann Lee", 1, 10) == 2
   })
 }
 
 test "after an upgrade, other names and streets still divert mail until they end" with scenarios {
-  order = with_old_keys(Order {
-    ..decided(spelled_order(), :verified),
-    endings: Map.of_pairs([(Text("A. Lee"), Ending { last_day: march(15), by: "ann" })]),
-  })
-
+  order = ended(with_old_keys(decided(spelled_order(), :verified)), [("A. Lee", 15)])
   with_upgraded_server([order], () => {
     sam = hire("sam", "sorter")
     expect look_up(sam, "A LEE", elm_rd, "2027-03-15").body == sent("Ann Lee", house(2), ["0"])
@@ -2007,10 +1998,10 @@ test "an order that was saved without the lists keeps its answers, and its peopl
     people: [Person("Ann Lee"), Person("A. Lee")],
     from: Place(elm),
     to: Place(quay),
-    days: Days { first: march(1), last: day_in_2027(8, 31) },
+    days: Days { first: march(1), last: Date { year: 2027, month: 8, day: 31 } },
     status: :verified,
     decision: Decision { clerk: "cleo", at: Moment.epoch() },
-    endings: Map.of_pairs([(Text("ann lee"), Ending { last_day: march(15), by: "ann" })]),
+    endings: endings([("ann lee", 15)]),
   }
 
   scenarios.run(
@@ -2051,7 +2042,7 @@ test "an upgrade whose keys would make a loop stops, and leaves the data as it w
 fn cancel_in_old_release(ids: [Int]) {
   with saved_state.Store = database.open() {
     database.change(rules.no_caller(), (saved, tx) => {
-      for id in ids { _ = saved.end(tx, "{id}", none, day_in_2027(2, 28)) }
+      for id in ids { _ = saved.end(tx, "{id}", none, march(9)) }
     })
 
     database.close()

@@ -1,5 +1,5 @@
-import ./order { Ending, OtherName }
-import ./samples { anns_order, decided, house, march }
+import ./order { OtherName }
+import ./samples { anns_order, decided, ended, house, march }
 
 fn pending(from: Int, to: Int, first: Int, last: Int, people: List<Text> = ["Ann Lee"]) -> Order {
   Order {
@@ -139,11 +139,7 @@ test "a loop under two names is found wherever the order falls along it" {
 test "such a loop needs a day on which the other name still runs" {
   (at, last) = (each(0..4), each(9, 10))
   var ring = renaming_loop()
-  ring[1].end_for([Person(each("Ann Smith", "Ann Lee"))], Ending {
-    last_day: march(last),
-    by: "ann",
-  })
-
+  ring[1] = ended(ring[1], [(each(Text("ann smith"), "ann lee"), last)])
   expect (conflict(verified(ring[at + 1..] + ring[..at]), ring[at]) is none) == (last == 9)
 }
 

@@ -2,7 +2,7 @@
 import time { Date }
 import ./days { Days }
 import ./envelope { Address, Name, Person, Place, Street }
-import ./order { Decision, Order, OtherName, Status }
+import ./order { Decision, Ending, Order, OtherName, Status }
 
 pub fn march(day: Int) -> Date { Date.of(2027, 3, day) else panic("March has no such day") }
 
@@ -40,6 +40,15 @@ pub fn spelled_order() -> Order {
 
 pub fn decided(order: Order, status: Status, by: Str = "cleo") -> Order {
   Order { ..order, status, decision: Decision { clerk: by, at: Moment.epoch() } }
+}
+
+// Endings that give each of these keys a last day in March.
+pub fn endings(last_days: [(Text, Int)], by: Str = "ann") -> Map<Text, Ending> {
+  Map.of(last_days, ((key, last)) => (key, Ending { last_day: march(last), by }))
+}
+
+pub fn ended(order: Order, last_days: [(Text, Int)], by: Str = "ann") -> Order {
+  Order { ..order, endings: endings(last_days, by) }
 }
 
 // The order with the keys of a release in which no two spellings were the same.

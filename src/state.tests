@@ -5,7 +5,8 @@ import ./days { Days }
 import ./envelope { Address, Person, Place }
 import ./order { OtherName }
 import ./samples {
-  ann_as, anns_order, decided, house, march, old_move, on_street, spelled_order, with_old_keys,
+  ann_as, anns_order, decided, ended, house, march, old_move, on_street, spelled_order,
+  with_old_keys,
 }
 
 // Returns whether the rules let `user_id` make this edit to a State that has only these orders,
@@ -38,7 +39,7 @@ test "a new order is pending, and belongs to whoever filed it" {
   )
   expect is_allowed("ann", [], state => state.orders.insert("new", anns_order()))
   expect not is_allowed("bo", [], state => state.orders.insert("new", anns_order()))
-  expect not may_file(each(decided(anns_order(), :pending), ended(anns_order(), 15)))
+  expect not may_file(each(decided(anns_order(), :pending), ended(anns_order(), [("ann lee", 15)])))
 }
 
 fn may_file(order: Order) -> Bool {
@@ -198,39 +199,43 @@ test "only a clerk decides, in their own name, once, and not on their own order"
   expect not may_replace("cleo", own, decided(own, status))
 }
 
-fn ended(order: Order, last: Int, by: Str = "ann") -> Order {
-  Order { ..order, endings: Map.of_pairs([("ann lee", Ending { last_day: march(last), by })]) }
-}
-
 test "only its filer or a clerk ends an order, and its filer can't make it run longer" {
   order = decided(anns_order(), :verified)
   (allowed, other) = (each("ann", "cleo"), each("bo", "pat"))
-  expect may_replace(allowed, ended(order, 15), ended(order, 14, by: allowed))
-  expect not may_replace(other, order, ended(order, 14, by: other))
-  expect not may_replace("ann", ended(order, 15), each(ended(order, 16), order))
+  expect may_replace(
+    allowed,
+    ended(order, [("ann lee", 15)]),
+    ended(order, [("ann lee", 14)], by: allowed),
+  )
+  expect not may_replace(other, order, ended(order, [("ann lee", 14)], by: other))
+  expect not may_replace(
+    "ann",
+    ended(order, [("ann lee", 15)]),
+    each(ended(order, [("ann lee", 16)]), order),
+  )
 }
 
 test "nor can its filer make an other name run longer" {
   order = decided(spelled_order(), :verified)
-  [early, late] = [14, 15].map(last => Order {
-    ..order,
-    endings: Map.of_pairs([("a lee", Ending { last_day: march(last), by: "ann" })]),
-  }) else panic("there are two")
-
+  (early, late) = (ended(order, [("a lee", 14)]), ended(order, [("a lee", 15)]))
   expect may_replace("ann", late, early) and not may_replace("ann", early, each(late, order))
 }
 
 test "only a verified order is ended, and in the name of whoever ends it" {
   order = decided(anns_order(), :verified)
-  expect not may_replace("ann", anns_order(), ended(anns_order(), 14))
-  expect not may_replace("ann", order, ended(order, 14, by: "cleo"))
-  expect not may_replace("cleo", ended(order, 15), ended(order, 14, by: "ann"))
+  expect not may_replace("ann", anns_order(), ended(anns_order(), [("ann lee", 14)]))
+  expect not may_replace("ann", order, ended(order, [("ann lee", 14)], by: "cleo"))
+  expect not may_replace(
+    "cleo",
+    ended(order, [("ann lee", 15)]),
+    ended(order, [("ann lee", 14)], by: "ann"),
+  )
 }
 
 test "only a clerk who didn't file an order undoes its ending" {
   order = decided(spelled_order(), :verified)
-  earlier = ended_for(order, [("ann lee", 15), ("a lee", 12)])
-  restored = each(order, ended_for(order, [("ann lee", 15)]), ended_for(order, [("a lee", 12)]))
+  earlier = ended(order, [("ann lee", 15), ("a lee", 12)])
+  restored = each(order, ended(order, [("ann lee", 15)]), ended(order, [("a lee", 12)]))
   expect may_replace("cleo", earlier, restored)
   expect not may_replace(each("ann", "bo", "sam", "pat", ""), earlier, restored)
   expect not may_replace(
@@ -243,13 +248,13 @@ test "only a clerk who didn't file an order undoes its ending" {
 test "undoing an ending only takes it back, and changes nothing else in a verified order" {
   order = decided(anns_order(), :verified)
   altered = each(
-    ended(order, 16, by: "cleo"),
-    ended(order, 15, by: "dev"),
+    ended(order, [("ann lee", 16)], by: "cleo"),
+    ended(order, [("ann lee", 15)], by: "dev"),
     Order { ..order, days: Days { ..order.days, last: march(21) } },
     decided(order, :verified, by: "dev"),
   )
-  expect not may_replace("cleo", ended(order, 15), altered)
-  expect not may_replace("cleo", ended(anns_order(), 15), anns_order())
+  expect not may_replace("cleo", ended(order, [("ann lee", 15)]), altered)
+  expect not may_replace("cleo", ended(anns_order(), [("ann lee", 15)]), anns_order())
 }
 
 // ## New keys
@@ -264,7 +269,11 @@ test "a new version of the keys changes nothing but keys" {
   saved = with_old_keys(anns_order())
   expect not may_replace(each("", "ann", "cleo"), saved, anns_order())
   expect not is_allowed(each("ann", "cleo", "pat"), [], state => state.key_version += 1)
-  for order in [anns_order(), decided(anns_order(), :verified), ended(anns_order(), 15)] {
+  for order in [
+    anns_order(),
+    decided(anns_order(), :verified),
+    ended(anns_order(), [("ann lee", 15)]),
+  ] {
     expect (order == anns_order()) == may_upgrade_to(saved, order)
   }
 
@@ -303,47 +312,39 @@ test "an upgrade keeps an order's filer, written names, addresses, days, status 
   expect not may_upgrade_to(with_old_keys(order), altered)
 }
 
-// An order for Ann, in two spellings, and Cy, with a last day in March for some of those keys.
-fn family_order(last_days: [(Text, Int)], by: Str = "ann") -> Order {
-  Order {
+test "an upgrade keeps each person's last day, or the earliest where names merge" {
+  family = Order {
     ..decided(anns_order(), :verified),
     people: [Person("Ann Lee"), Person("ANN LEE"), Person("Cy Lee")],
-    endings: Map.of_pairs(
-      last_days.map(((key, last)) => (key, Ending { last_day: march(last), by }))
-    ),
   }
-}
 
-test "an upgrade keeps each person's last day, or the earliest where names merge" {
   last = each(9, 12)  // The order begins on the 10th, so the 9th cancels it.
-  saved = with_old_keys(family_order([("Ann Lee", 15), ("ANN LEE", last)]))
-  expect may_upgrade_to(saved, family_order([("ann lee", last)]))
+  saved = with_old_keys(ended(family, [("Ann Lee", 15), ("ANN LEE", last)]))
+  expect may_upgrade_to(saved, ended(family, [("ann lee", last)]))
   altered = each(
-    family_order([]),
-    family_order([("ann lee", 15)]),
-    family_order([("ann lee", last - 1)]),
-    family_order([("ANN LEE", last)]),
-    family_order([("ann lee", last), ("cy lee", last)]),
-    family_order([("ann lee", last)], by: "cleo"),
+    ended(family, []),
+    ended(family, [("ann lee", 15)]),
+    ended(family, [("ann lee", last - 1)]),
+    ended(family, [("ANN LEE", last)]),
+    ended(family, [("ann lee", last), ("cy lee", last)]),
+    ended(family, [("ann lee", last)], by: "cleo"),
   )
   expect not may_upgrade_to(saved, altered)
 }
 
 test "saved orders get today's keys, and keep their decisions and endings" {
   order = decided(anns_order(), each(Status.all))
-  endings = Map.of_pairs([(Text("Ann Lee"), Ending { last_day: march(15), by: "ann" })])
-  var state = old_state([Order { ..with_old_keys(order), endings }])
+  var state = old_state([ended(with_old_keys(order), [("Ann Lee", 15)])])
   state.rekey()
-  expect state.orders.get("0") == ended(order, 15) and state.key_version == envelope.key_version
+  expect state.orders.get("0") == ended(order, [("ann lee", 15)])
+    and state.key_version == envelope.key_version
 }
 
 test "two spellings that become one person keep the earlier of their last days" {
   (first, second) = each((12, 15), (15, 12))
   order = with_old_keys(Order { ..anns_order(), people: [Person("Ann Lee"), Person("ANN LEE")] })
-  var endings = Map<Text, Ending>()
-  endings["Ann Lee"] = Ending { last_day: march(first), by: "ann" }
-  endings["ANN LEE"] = Ending { last_day: march(second), by: "ann" }
-  expect Order { ..order, endings }.rekeyed().days_for("ann lee").last == march(12)
+  saved = ended(order, [("Ann Lee", first), ("ANN LEE", second)])
+  expect saved.rekeyed().days_for("ann lee").last == march(12)
 }
 
 test "new keys are refused if they'd make a loop or an overlap, and each one is reported" {
@@ -383,13 +384,9 @@ test "an order that closes a loop for each of its people is reported with each" 
   }
 }
 
-fn ended_for(order: Order, last_days: [(Text, Int)]) -> Order {
-  Order { ..order, endings: family_order(last_days).endings }
-}
-
 test "an upgrade keeps the other names and streets, whose they are and when they end" {
-  order = ended_for(decided(spelled_order(), :verified), [("a lee", 12)])
-  saved = ended_for(with_old_keys(order), [("A. Lee", 12)])
+  order = ended(decided(spelled_order(), :verified), [("a lee", 12)])
+  saved = ended(with_old_keys(order), [("A. Lee", 12)])
   expect saved.rekeyed() == order and may_upgrade_to(saved, order)
   altered = each(
     Order { ..order, other_names: [], endings: Map() },
@@ -401,9 +398,9 @@ test "an upgrade keeps the other names and streets, whose they are and when they
     Order { ..order, other_streets: [] },
     Order { ..order, other_streets: [on_street("1 ELM RD")] },
     Order { ..order, other_streets: saved.other_streets },
-    ended_for(order, []),
-    ended_for(order, [("a lee", 13)]),
-    ended_for(order, [("a lee", 12), ("ann lee", 12)]),
+    ended(order, []),
+    ended(order, [("a lee", 13)]),
+    ended(order, [("a lee", 12), ("ann lee", 12)]),
   )
   expect not may_upgrade_to(saved, altered)
 }
@@ -411,8 +408,8 @@ test "an upgrade keeps the other names and streets, whose they are and when they
 test "other names that become one keep the earlier of their last days" {
   (first, second) = each((12, 15), (15, 12))
   order = Order { ..spelled_order(), other_names: [ann_as("A. Lee"), ann_as("A LEE")] }
-  upgraded = ended_for(with_old_keys(order), [("A. Lee", first), ("A LEE", second)]).rekeyed()
-  expect upgraded == ended_for(order, [("a lee", 12)])
+  upgraded = ended(with_old_keys(order), [("A. Lee", first), ("A LEE", second)]).rekeyed()
+  expect upgraded == ended(order, [("a lee", 12)])
 }
 
 test "new keys are refused if an other name or street would make a conflict" {
@@ -447,7 +444,7 @@ test "a name that an upgrade makes two people's is a conflict, unless it was can
     report: [ReportLine { order_ids: ["0"], day: march(10) }],
   }
 
-  state = old_state([ended_for(decided(pending, :verified), [(cys.name.name, 9)]), pending])
+  state = old_state([ended(decided(pending, :verified), [(cys.name.name, 9)]), pending])
   state.rekey()
   clerk = saved_state.fake_tx("cleo", Moment.epoch(), Role.clerk.level)
   state.orders.remove("0")
@@ -462,7 +459,7 @@ test "an order that was cancelled to let an upgrade through can't be restored" {
     (old_move("Cy Lee", "1 Elm Road", "1 ELM ROAD"), Text("Cy Lee"), routing.ConflictKind.loop),
   )
 
-  var state = old_state([ended_for(order, [(name, 9)])])
+  var state = old_state([ended(order, [(name, 9)])])
   state.rekey()
   clerk = saved_state.fake_tx("cleo", Moment.epoch(), Role.clerk.level)
   expect state.restore(clerk, "0", none) fails routing.Conflict { kind, order_ids: [], .. }
