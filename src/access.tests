@@ -3,8 +3,7 @@
 import random
 import ./days { Days }
 import ./envelope { Name }
-import ./order { OtherName }
-import ./samples { anns_order, decided, endings, house, march, with_old_keys }
+import ./samples { anns_order, decided, endings, house, march, other_name, with_old_keys }
 
 // The world is small, so that orders often meet.
 const month_end = 5
@@ -72,11 +71,7 @@ fn World.draw(edit self, id: Text) -> (Order, List<Forward>) {
   order = Order {
     ..anns_order(),
     people: people.map(name => Person(name)),
-    other_names: others.map(((name, position)) => OtherName {
-      name: Person(name),
-      person: people[position],
-      position,
-    }),
+    other_names: others.map(((name, position)) => other_name(name, people[position], position)),
     from: Place(house(from[0])),
     other_streets: from[1..].map(number => Place(house(number))),
     to: Place(house(to)),

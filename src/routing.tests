@@ -1,11 +1,22 @@
-import ./order { OtherName }
-import ./samples { anns_order, decided, ended, house, march }
+import ./samples { anns_order, decided, ended, house, march, other_name }
 
-fn pending(from: Int, to: Int, first: Int, last: Int, people: List<Text> = ["Ann Lee"]) -> Order {
+// An order between two houses, for some days in March. Its other names are the first person's, and
+// its other streets are those of more houses.
+fn pending(
+  from: Int,
+  to: Int,
+  first: Int,
+  last: Int,
+  people: List<Text> = ["Ann Lee"],
+  other_names: List<Text> = [],
+  other_streets: List<Int> = [],
+) -> Order {
   Order {
     ..anns_order(),
     people: people.map(name => Person(name)),
+    other_names: other_names.map(name => other_name(name, people[0])),
     from: Place(house(from)),
+    other_streets: other_streets.map(number => Place(house(number))),
     to: Place(house(to)),
     days: Days { first: march(first), last: march(last) },
   }
@@ -69,21 +80,16 @@ test "a loop is found however far off its day is" {
   expect conflict(orders, back)?.day == doom
 }
 
-// The order, with these houses as other streets of its old address.
-fn also_from(order: Order, houses: [Int]) -> Order {
-  Order { ..order, other_streets: houses.map(number => Place(house(number))) }
-}
-
 test "orders overlap by any spelling of either's old address" {
-  orders = verified([also_from(pending(1, 2, 10, 20), [11, 12])])
-  order = each(pending(12, 3, 20, 30), also_from(pending(5, 3, 20, 30), [6, each(1, 11)]))
+  orders = verified([pending(1, 2, 10, 20, other_streets: [11, 12])])
+  order = each(pending(12, 3, 20, 30), pending(5, 3, 20, 30, other_streets: [6, each(1, 11)]))
   expect conflict(orders, order)
     == Conflict { kind: :overlap, person: Person("Ann Lee"), day: march(20), order_ids: ["0"] }
-  expect conflict(orders, also_from(pending(5, 3, 10, 20), [6])) is none
+  expect conflict(orders, pending(5, 3, 10, 20, other_streets: [6])) is none
 }
 
 test "a loop comes back to any spelling of an old address" {
-  (away, back) = (also_from(pending(1, 2, 10, 20), [11]), pending(2, 11, 20, 30))
+  (away, back) = (pending(1, 2, 10, 20, other_streets: [11]), pending(2, 11, 20, 30))
   (first, second) = each((away, back), (back, away))
   expect conflict(verified([first]), second)
     == Conflict { kind: :loop, person: Person("Ann Lee"), day: march(20), order_ids: ["0"] }
@@ -96,33 +102,22 @@ test "an order that the index finds by another key's hash takes nothing" {
   expect leg_of("0", order, other, order.days) is none
 }
 
-// The order, with these other names for the first of its people.
-fn also_as(order: Order, names: [Text]) -> Order {
-  Order {
-    ..order,
-    other_names: names.map(name => OtherName {
-      name: Person(name),
-      person: order.people[0].name,
-      position: 0,
-    }),
-  }
-}
-
 test "orders overlap by any of their names, and the conflict has this order's" {
-  orders = verified([also_as(pending(1, 2, 10, 20), ["A. Lee"])])
+  orders = verified([pending(1, 2, 10, 20, other_names: ["A. Lee"])])
   name = each(Text("A LEE"), "ANN LEE")
-  order = each(pending(1, 3, 20, 30, [name]), also_as(pending(1, 3, 20, 30, ["Al Lee"]), [name]))
+  order =
+    each(pending(1, 3, 20, 30, [name]), pending(1, 3, 20, 30, ["Al Lee"], other_names: [name]))
   expect conflict(orders, order)
     == Conflict { kind: :overlap, person: Person(name), day: march(20), order_ids: ["0"] }
-  expect conflict(orders, also_as(pending(2, 3, 10, 20, ["Al Lee"]), ["A. Lee"])) is none
+  expect conflict(orders, pending(2, 3, 10, 20, ["Al Lee"], other_names: ["A. Lee"])) is none
 }
 
 // Ann Smith's mail for house 1 becomes Ann Lee's at house 2, and comes back to a spelling of
 // house 1.
 fn renaming_loop() -> List<Order> {
   [
-    also_from(pending(1, 2, 1, 20, ["Ann Smith"]), [11]),
-    also_as(pending(2, 3, 10, 31), ["Ann Smith"]),
+    pending(1, 2, 1, 20, ["Ann Smith"], other_streets: [11]),
+    pending(2, 3, 10, 31, other_names: ["Ann Smith"]),
     pending(3, 4, 5, 31),
     pending(4, 11, 1, 25),
   ]
@@ -145,14 +140,17 @@ test "such a loop needs a day on which the other name still runs" {
 
 test "a letter hasn't left an address that only another letter on the same way has" {
   orders = verified([pending(1, 2, 10, 20, ["Ann Smith"]), pending(5, 3, 10, 20, ["Cy Lee"])])
-  onward = also_as(pending(2, 5, 10, 20, ["Ann Lee", "Cy Lee"]), ["Ann Smith"])
+  onward = pending(2, 5, 10, 20, ["Ann Lee", "Cy Lee"], other_names: ["Ann Smith"])
   expect conflict(orders, onward) is none
-  expect conflict(orders, also_as(pending(2, 1, 10, 20, ["Cy Lee", "Ann Lee"]), ["C. Lee"])) is none
+  expect conflict(orders, pending(2, 1, 10, 20, ["Cy Lee", "Ann Lee"], other_names: ["C. Lee"]))
+    is none
 }
 
 test "spellings that an upgrade has made the same don't multiply the search" {
-  chain =
-    List.filled_by(60, at => also_as(also_from(pending(at, at + 1, 10, 20), [at]), ["ANN LEE"]))
+  chain = List.filled_by(
+    60,
+    at => pending(at, at + 1, 10, 20, other_names: ["ANN LEE"], other_streets: [at]),
+  )
   orders = verified(chain + [pending(99, 100, 10, 20, ["Cy Lee"])])
   expect conflict(orders, pending(60, 99, 10, 20)) is none
 }

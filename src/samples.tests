@@ -21,9 +21,9 @@ pub fn anns_order() -> Order {
   }
 }
 
-// An other name for Ann, who is the first of an order's people.
-pub fn ann_as(name: Name) -> OtherName {
-  OtherName { name: Person(name), person: "Ann Lee", position: 0 }
+// An other name for the person at `position` in an order's people.
+pub fn other_name(name: Name, person: Name = "Ann Lee", position: Size = 0) -> OtherName {
+  OtherName { name: Person(name), person, position }
 }
 
 pub fn on_street(street: Street) -> Place { Place(Address { ..house(1), street }) }
@@ -33,7 +33,7 @@ pub fn spelled_order() -> Order {
   Order {
     ..anns_order(),
     people: [Person("Ann Lee"), Person("Cy Lee")],
-    other_names: [ann_as("A. Lee")],
+    other_names: [other_name("A. Lee")],
     other_streets: [on_street("1 Elm Rd")],
   }
 }
@@ -71,7 +71,7 @@ pub fn old_move(name: Name, from: Street, to: Street) -> Order {
   with_old_keys(Order {
     ..decided(anns_order(), :verified),
     people: [Person(name)],
-    from: Place(Address { ..house(1), street: from }),
-    to: Place(Address { ..house(1), street: to }),
+    from: on_street(from),
+    to: on_street(to),
   })
 }

@@ -5,7 +5,7 @@ import ./days { Days }
 import ./envelope { Address, Person, Place }
 import ./order { OtherName }
 import ./samples {
-  ann_as, anns_order, decided, ended, house, march, old_move, on_street, spelled_order,
+  anns_order, decided, ended, house, march, old_move, on_street, other_name, spelled_order,
   with_old_keys,
 }
 
@@ -63,7 +63,7 @@ test "a new order moves 1 to 50 different people to another address, for at leas
   )
 }
 
-fn initials(count: Size) -> List<OtherName> { List.filled_by(count, i => ann_as("A{i} Lee")) }
+fn initials(count: Size) -> List<OtherName> { List.filled_by(count, i => other_name("A{i} Lee")) }
 
 fn lanes(count: Size) -> List<Place> { List.filled_by(count, i => on_street("{i} Elm Lane")) }
 
@@ -73,10 +73,10 @@ test "a new order's other names and streets are its own, all differ and aren't t
   expect not may_file(
     each(
       Order { ..order, other_names: initials(49) },
-      Order { ..order, other_names: [ann_as("CY LEE")] },
-      Order { ..order, other_names: [ann_as("A. Lee"), ann_as("A Lee")] },
-      Order { ..order, other_names: [OtherName { ..ann_as("A. Lee"), position: 1 }] },
-      Order { ..order, other_names: [OtherName { ..ann_as("A. Lee"), position: 2 }] },
+      Order { ..order, other_names: [other_name("CY LEE")] },
+      Order { ..order, other_names: [other_name("A. Lee"), other_name("A Lee")] },
+      Order { ..order, other_names: [other_name("A. Lee", position: 1)] },
+      Order { ..order, other_names: [other_name("A. Lee", position: 2)] },
       Order { ..order, other_streets: lanes(11) },
       Order { ..order, other_streets: [on_street("1 ELM ROAD")] },
       Order { ..order, other_streets: [on_street("2 ELM ROAD")] },
@@ -97,7 +97,9 @@ test "a new order's keys are those of its names and addresses" {
       Order { ..order, to: Place { ..order.to, key: elsewhere } },
       Order {
         ..order,
-        other_names: [OtherName { ..ann_as("A. Lee"), name: Person { name: "A. Lee", key: cy } }],
+        other_names: [
+          OtherName { ..other_name("A. Lee"), name: Person { name: "A. Lee", key: cy } },
+        ],
       },
       Order { ..order, other_streets: [Place { ..on_street("1 Elm Rd"), key: elsewhere }] },
     )
@@ -169,7 +171,7 @@ test "an order's terms never change" {
   altered = each(
     Order { ..order, filed_by: "bo" },
     Order { ..order, people: [Person("Cy Lee")] },
-    Order { ..order, other_names: [ann_as("A. Lee")] },
+    Order { ..order, other_names: [other_name("A. Lee")] },
     Order { ..order, from: Place(house(3)) },
     Order { ..order, other_streets: [on_street("1 Elm Rd")] },
     Order { ..order, to: Place(house(3)) },
@@ -390,10 +392,10 @@ test "an upgrade keeps the other names and streets, whose they are and when they
   expect saved.rekeyed() == order and may_upgrade_to(saved, order)
   altered = each(
     Order { ..order, other_names: [], endings: Map() },
-    Order { ..order, other_names: [ann_as("A LEE")] },
-    Order { ..order, other_names: [ann_as("A. Lee"), ann_as("Ann Smith")] },
-    Order { ..order, other_names: [OtherName { ..ann_as("A. Lee"), position: 1 }] },
-    Order { ..order, other_names: [OtherName { ..ann_as("A. Lee"), person: "Cy Lee" }] },
+    Order { ..order, other_names: [other_name("A LEE")] },
+    Order { ..order, other_names: [other_name("A. Lee"), other_name("Ann Smith")] },
+    Order { ..order, other_names: [other_name("A. Lee", position: 1)] },
+    Order { ..order, other_names: [other_name("A. Lee", person: "Cy Lee")] },
     Order { ..order, other_names: saved.other_names, endings: saved.endings },
     Order { ..order, other_streets: [] },
     Order { ..order, other_streets: [on_street("1 ELM RD")] },
@@ -407,7 +409,7 @@ test "an upgrade keeps the other names and streets, whose they are and when they
 
 test "other names that become one keep the earlier of their last days" {
   (first, second) = each((12, 15), (15, 12))
-  order = Order { ..spelled_order(), other_names: [ann_as("A. Lee"), ann_as("A LEE")] }
+  order = Order { ..spelled_order(), other_names: [other_name("A. Lee"), other_name("A LEE")] }
   upgraded = ended(with_old_keys(order), [("A. Lee", first), ("A LEE", second)]).rekeyed()
   expect upgraded == ended(order, [("a lee", 12)])
 }
@@ -418,16 +420,10 @@ test "new keys are refused if an other name or street would make a conflict" {
     old_move("A LEE", "1 Elm Road", "3 Elm Road"),
     old_move("Cy Lee", "1 ELM RD", "3 Elm Road"),
     old_move("Cy Lee", "2 Elm Road", "1 ELM RD"),
-    Order {
+    with_old_keys(Order {
       ..old_move("Al Lee", "2 Elm Road", "1 Elm Rd"),
-      other_names: [
-        OtherName {
-          name: Person { name: "ANN LEE", key: "ANN LEE" },
-          person: "Al Lee",
-          position: 0,
-        },
-      ],
-    },
+      other_names: [other_name("ANN LEE", "Al Lee")],
+    }),
   )
 
   var state = old_state([spelled, other])
@@ -437,8 +433,8 @@ test "new keys are refused if an other name or street would make a conflict" {
 }
 
 test "a name that an upgrade makes two people's is a conflict, unless it was cancelled" {
-  cys = OtherName { name: Person(each("A LEE", "ANN LEE")), person: "Cy Lee", position: 1 }
-  pending = with_old_keys(Order { ..spelled_order(), other_names: [ann_as("A. Lee"), cys] })
+  cys = other_name(each("A LEE", "ANN LEE"), "Cy Lee", 1)
+  pending = with_old_keys(Order { ..spelled_order(), other_names: [other_name("A. Lee"), cys] })
   var state = old_state([decided(pending, :verified)])
   expect state.rekey() fails UpgradeRefused {
     report: [ReportLine { order_ids: ["0"], day: march(10) }],
@@ -452,8 +448,8 @@ test "a name that an upgrade makes two people's is a conflict, unless it was can
 }
 
 test "an order that was cancelled to let an upgrade through can't be restored" {
-  cys = OtherName { name: Person("A LEE"), person: "Cy Lee", position: 1 }
-  two_peoples = Order { ..spelled_order(), other_names: [ann_as("A. Lee"), cys] }
+  cys = other_name("A LEE", "Cy Lee", 1)
+  two_peoples = Order { ..spelled_order(), other_names: [other_name("A. Lee"), cys] }
   (order, name, kind) = each(
     (with_old_keys(decided(two_peoples, :verified)), Text("A LEE"), routing.ConflictKind.overlap),
     (old_move("Cy Lee", "1 Elm Road", "1 ELM ROAD"), Text("Cy Lee"), routing.ConflictKind.loop),
