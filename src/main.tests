@@ -1,95 +1,34 @@
 // These tests run the real server on a simulated network, disk and clock.
 import io
-import json { Json }
+import json
 import tasks
+import time { Date }
 import server/access_test { Customer }
 import server/members
 import server/request_search
 import server/rules
 import server/scenarios {
-  BodyType, Reply, TestClient, anonymous, as_user, count_files_containing, power_loss, run_command,
-  served_routes, set_disk_fault, start, start_command, stored_rows, wait,
+  anonymous, as_user, BodyType, count_files_containing, power_loss, Reply, run_command,
+  served_routes, set_disk_fault, start, start_command, stored_rows, TestClient, wait,
 }
-import time { Date }
 import server/store
 import server/two_worlds
 import ./days { Days }
-import ./envelope { Address, Name, Person, Place, Street }
+import ./envelope { Address, Person, Place, Street }
 import ./order { Decision, Ending, Order, Status }
 import ./routing { Orders }
 import ./samples {
   anns_order, decided, ended, endings, house, march, old_move, spelled_order, with_old_keys,
 }
-
-// The settings that give a postmaster this password. An empty one counts as left out.
-fn postmaster(name: Str = "pat", password: Str = "pat password") -> List<Text> {
-  ["POSTMASTER_NAME={name}", "POSTMASTER_PASSWORD={password}"]
+import ./scenes/helpers {
+  account_id, aliases, close, crash_and_restart, delivered, elm, elm_rd, end, ended_column,
+  expect_conflict, expect_refusal, file, file_many, file_once, file_verified, Filing, hill, hire,
+  lees_move, lees_move_with_initial, listed, log_in, look_up, mill, postmaster, quay, reject,
+  renaming_loop, restore, sent, set_role, sign_up, stays, try_filing, try_joining, try_login,
+  verify, withdraw,
 }
 
-fn with_server(scene: fn()) { scenarios.run(main, settings: postmaster(), scene) }
-
-// Cuts the power, which loses whatever wasn't synced, and starts the server again.
-fn crash_and_restart() {
-  power_loss()
-  start([])
-}
-
-fn try_joining(name: Str, password: Str = "a password") -> Reply {
-  anonymous().post("/join", json.object().put("name", name).put("password", password).finish())
-}
-
-fn try_login(name: Str, password: Str) -> Reply {
-  anonymous().post("/login", json.object().put("name", name).put("password", password).finish())
-}
-
-// This and `log_in` give Ann the password "ann password", and so on.
-fn sign_up(name: Str) -> TestClient {
-  as_user(name).with_login(try_joining(name, "{name} password"))
-}
-
-fn log_in(name: Str) -> TestClient { as_user(name).with_login(try_login(name, "{name} password")) }
-
-fn set_role(by: TestClient, account_id: Str, role: Str) -> Reply {
-  by.put("/accounts/{account_id}/role", json.object().put("role", role).finish())
-}
-
-fn account_id(name: Str) -> Text { try_login(name, "{name} password").text_at("id") }
-
-// Signs someone up, and has the postmaster give them a role.
-fn hire(name: Str, role: Str) -> TestClient {
-  client = sign_up(name)
-  expect set_role(log_in("pat"), account_id(name), role).text_at("role") == role
-  client
-}
-
-const elm = Address { street: "1 Elm Road", postcode: "AB1 2CD" }
-const elm_rd = Address { street: "1 Elm Rd", postcode: "AB1 2CD" }
-const quay = Address { street: "9 Quay Street", postcode: "EF3 4GH" }
-const quay_st = Address { street: "9 Quay St", postcode: "EF3 4GH" }
-const hill = Address { street: "5 Hill Lane", postcode: "JK5 6LM" }
-const mill = Address { street: "7 Mill Way", postcode: "NP7 8QR" }
-
-data Alias is Json { name: Text, person: Text }
-
-fn aliases(person: Str, names: [Text]) -> List<Alias> { names.map(name => Alias { name, person }) }
-
-// The body of an order. A list that's none is left out.
-data Filing is Json {
-  people: List<Text> = ["Ann Lee"],
-  other_names: List<Alias>? = none,
-  from: Address,
-  other_streets: List<Text>? = none,
-  to: Address,
-  first_day: Text = "2027-03-01",
-  last_day: Text = "2027-08-31",
-}
-
-fn try_filing(filer: TestClient, order: Filing) -> Reply {
-  filer.post("/orders", json.encode(order))
-}
-
-// Files an order, and returns its id.
-fn file(filer: TestClient, order: Filing) -> Text { try_filing(filer, order).text_at("id") }
+pub fn with_server(scene: fn()) { scenarios.run(main, settings: postmaster(), scene) }
 
 // ## Accounts
 
@@ -373,11 +312,6 @@ test "a resident reads their own orders, a page at a time, and nobody else's" wi
   })
 }
 
-// Files an order with this retry key.
-fn file_once(filer: TestClient, key: Int) -> Reply {
-  try_filing(filer.with_header("idempotency-key", "key-{key}"), Filing { from: elm, to: quay })
-}
-
 // This runs many times, each with a different fault: a crash, a power loss or a bad disk.
 test "whatever fails, an acknowledged order is kept and a retry doesn't file it twice"
     with scenarios {
@@ -396,14 +330,6 @@ test "whatever fails, an acknowledged order is kept and a retry doesn't file it 
 }
 
 // ## Deciding
-
-fn withdraw(by: TestClient, id: Str) -> Reply { by.post("/orders/{id}/withdraw", "") }
-
-fn verify(clerk: TestClient, id: Str) -> Reply { clerk.post("/orders/{id}/verify", "") }
-
-fn reject(clerk: TestClient, id: Str) -> Reply {
-  clerk.post("/orders/{id}/reject", `{"reason":"No proof of address."}`)
-}
 
 test "a clerk rejects an order from the queue, and its filer is told why" with scenarios {
   with_server(() => {
@@ -443,17 +369,6 @@ test "only its filer withdraws an order, and only while it's pending" with scena
     expect_refusal(withdraw(ann, id), 409, "not_pending")
     expect_refusal(reject(cleo, id), 409, "not_pending")
   })
-}
-
-// The ids on every page of a list.
-fn listed(client: TestClient, list: Str) -> List<Text> {
-  var ids = List<Text>(), cursor = ""
-  loop {
-    page = client.get("{list}?limit=2&cursor={cursor}")
-    for at in 0..page.int_at("orders.size") { ids.push(page.text_at("orders.{at}.id")) }
-    if page.json_at("next") == "null" { return ids }
-    cursor = page.text_at("next")
-  }
 }
 
 test "a list leaves out none of its orders, whatever has become of the others" with scenarios {
@@ -564,36 +479,6 @@ test "when an order is verified, rejected and withdrawn at once, just one of the
 }
 
 // ## Sorting
-
-fn look_up(sorter: TestClient, name: Str, at: Address, day: Str = "2027-04-01") -> Reply {
-  place = "street={at.street.percent_encode()}&postcode={at.postcode.percent_encode()}"
-  sorter.get("/destination?name={name.percent_encode()}&{place}&day={day}")
-}
-
-data Destination is Json { name: Text, deliver_to: Address, redirected: Bool, orders: List<Text> }
-
-// The body of a lookup's reply, when these orders send the letter on.
-fn sent(name: Str, deliver_to: Address, orders: [Text]) -> Text {
-  json.encode(Destination { name, deliver_to, redirected: true, orders })
-}
-
-fn stays(sorter: TestClient, name: Str, at: Address, day: Str = "2027-04-01") -> Bool {
-  unchanged = Destination { name, deliver_to: at, redirected: false, orders: [] }
-  look_up(sorter, name, at, day).body == json.encode(unchanged)
-}
-
-// The number of the house that a letter for house `at` is delivered to, on that day in March.
-fn delivered(sorter: TestClient, name: Str, at: Int, day: Int) -> Int {
-  respelled = Address { ..house(at), postcode: "ab12cd" }
-  street = look_up(sorter, name, respelled, "{march(day)}").text_at("deliver_to.street")
-  street.trim_suffix(" Elm Road").to_int() else panic("every house is on Elm Road")
-}
-
-fn file_verified(filer: TestClient, clerk: TestClient, order: Filing) -> Text {
-  id = file(filer, order)
-  expect verify(clerk, id).status() == 200
-  id
-}
 
 test "an order diverts the people it names, from its first day to its last" with scenarios {
   with_server(() => {
@@ -748,13 +633,6 @@ test "accents count in capitals, gaps between a street's letters don't, and a ma
 
 // ## Moving back home
 
-// With no `names`, this ends the order for everyone.
-fn end(by: TestClient, id: Str, last_day: Str, names: List<Text> = []) -> Reply {
-  var body = json.object().put("last_day", last_day)
-  if not names.is_empty() { body = body.put("people", names) }
-  by.post("/orders/{id}/end", body.finish())
-}
-
 test "one of a family moves back home, once the first order has ended for her" with scenarios {
   with_server(() => {
     (ann, cleo, sam) = (sign_up("ann"), hire("cleo", "clerk"), hire("sam", "sorter"))
@@ -848,17 +726,6 @@ test "when an order is ended three ways at once, each person keeps their earlies
 }
 
 // ## Other names and streets
-
-// Ann and Cy's move from Elm to Quay, with two other names for Ann and "1 Elm Rd" for Elm.
-fn lees_move() -> Filing {
-  Filing {
-    people: ["Ann Lee", "Cy Lee"],
-    other_names: aliases("Ann Lee", ["A. Lee", "Ann Smith"]),
-    from: elm,
-    other_streets: [elm_rd.street],
-    to: quay,
-  }
-}
 
 test "an order shows its other names and streets as they were filed, or empty" with scenarios {
   with_server(() => {
@@ -985,21 +852,6 @@ test "a letter goes on under the full name, and a spelling counts for its own or
   })
 }
 
-// Ann Smith's mail for Elm becomes Ann Lee's at Quay, goes on to Hill, and comes back to Elm.
-fn renaming_loop() -> [Filing; 3] {
-  [
-    Filing { people: ["Ann Smith"], from: elm, to: quay_st },
-    Filing {
-      people: ["Ann Lee"],
-      other_names: aliases("ann lee", ["Ann Smith"]),
-      from: quay,
-      other_streets: [quay_st.street],
-      to: hill,
-    },
-    Filing { people: ["Ann Lee"], from: hill, to: elm },
-  ]
-}
-
 test "an order along the way takes a letter by an other name and an other street" with scenarios {
   with_server(() => {
     (ann, cleo, sam) = (sign_up("ann"), hire("cleo", "clerk"), hire("sam", "sorter"))
@@ -1052,16 +904,6 @@ test "when three clerks verify such a loop at once, one is refused" with scenari
     statuses = simulate(only: [], () => tasks.map_index(3, i => verify(clerks[i], ids[i]).status()))
     expect statuses.sorted() == [200, 200, 409]
   })
-}
-
-// One field of each item of an order's `ended`.
-fn ended_column(order: Reply, field: Str) -> List<Text> {
-  List.filled_by(order.int_at("ended.size"), at => order.text_at("ended.{at}.{field}"))
-}
-
-fn expect_conflict(refusal: Reply, code: Str, person: Str, orders: List<Text>) {
-  expect_refusal(refusal, 409, code)
-  expect refusal.text_at("person") == person and refusal.json_at("orders") == json.encode(orders)
 }
 
 test "an other name is ended by itself, so that a relative can have it" with scenarios {
@@ -1128,16 +970,6 @@ test "a name's ending is shown as set by whoever first gave it that day as its o
 }
 
 // ## Undoing an ending
-
-fn restore(by: TestClient, id: Str, names: List<Text> = []) -> Reply {
-  var body = json.object()
-  if not names.is_empty() { body = body.put("people", names) }
-  by.post("/orders/{id}/restore", body.finish())
-}
-
-fn expect_refusal(reply: Reply, status: Int, code: Str) {
-  expect reply.status() == status and reply.text_at("error") == code
-}
 
 // Expects `ended` to have just Ann's three names, each ended by her on 31 May.
 fn expect_ann_ended_in_may(order: Reply) {
@@ -1331,11 +1163,6 @@ test "a relative keeps an other name that an ending listed, even along with its 
   })
 }
 
-// The same, with "A. Lee" as its only other spelling.
-fn lees_move_with_initial() -> Filing {
-  Filing { ..lees_move(), other_names: aliases("Ann Lee", ["A. Lee"]), other_streets: none }
-}
-
 test "a relative keeps an other name that was ended on the day when its full name stops"
     with scenarios {
   with_server(() => {
@@ -1519,11 +1346,6 @@ test "verifying and withdrawing take no body or an empty object, whatever its ty
 
 // ## Floods
 
-// Tries to file that many orders, one after another, and returns each reply's status.
-fn file_many(filer: TestClient, count: Size) -> List<Int> {
-  List.filled_by(count, i => try_filing(filer, Filing { from: elm, to: house(i + 2) }).status())
-}
-
 test "a resident has ten places for undecided orders, and only a clerk's decision frees one"
     with scenarios {
   with_server(() => {
@@ -1602,8 +1424,6 @@ test "one network address joins 60 times at once, and then once a minute" with s
 }
 
 // ## Closing an account
-
-fn close(by: TestClient, id: Str) -> Reply { by.post("/accounts/{id}/close", "") }
 
 test "only the postmaster closes an account, and only a resident's" with scenarios {
   with_server(() => {
