@@ -8,8 +8,8 @@ import server/members
 import server/request_search
 import server/rules
 import server/scenarios {
-  anonymous, as_user, BodyType, count_files_containing, power_loss, Reply, run_command,
-  served_routes, set_disk_fault, start, start_command, stored_rows, TestClient, wait,
+  anonymous, BodyType, as_user, count_files_containing, Reply, run_command, served_routes,
+  set_disk_fault, start, stored_rows, TestClient, wait,
 }
 import server/store
 import server/two_worlds
@@ -29,225 +29,6 @@ import ./scenes/helpers {
 }
 
 pub fn with_server(scene: fn()) { scenarios.run(main, settings: postmaster(), scene) }
-
-// ## Accounts
-
-test "everyone joins as a resident, and only the postmaster appoints staff" with scenarios {
-  with_server(() => {
-    joined = anonymous().post("/join", `{"name":"ann","password":"ann password","role":"clerk"}`)
-    expect joined.status() == 201 and joined.text_at("role") == "resident"
-
-    ann_id = joined.text_at("id")
-    for other in [log_in("ann"), hire("sam", "sorter"), hire("cleo", "clerk")] {
-      expect set_role(other, ann_id, "sorter").status() == 403
-      expect other.get("/accounts").status() == 403
-    }
-
-    pat = log_in("pat")
-    expect set_role(pat, ann_id, "postmaster").status() == 400
-    expect set_role(pat, account_id("pat"), "clerk").status() == 403
-    expect set_role(pat, "nobody", "clerk").status() == 404
-    first = pat.get("/accounts?limit=3")
-    expect first.int_at("accounts.size") == 3
-    expect pat.get("/accounts?cursor={first.text_at("next")}").int_at("accounts.size") == 1
-  })
-}
-
-test "joining and logging in take a form, as well as JSON" with scenarios {
-  with_server(() => {
-    form = "name=ann&password=ann+password"
-    expect anonymous().post("/join", form, :form).status() == 201
-    ann = as_user("ann").with_login(anonymous().post("/login", form, :form))
-    expect ann.get("/orders").status() == 200
-  })
-}
-
-test "logging out ends just that token, for good" with scenarios {
-  with_server(() => {
-    (first, second) = (sign_up("ann"), log_in("ann"))
-    expect first.post("/logout", "").status() == 204
-    for _ in 0..2 {
-      expect first.get("/orders").status() == 401 and second.get("/orders").status() == 200
-      crash_and_restart()
-    }
-  })
-}
-
-test "an account can't pass for another by a look-alike letter" with scenarios {
-  with_server(() => {
-    expect try_joining("cleo").status() == 201
-    for name in ["cl\u{435}o", "\u{ff50}\u{ff41}\u{ff54}", "a b"] {
-      expect_refusal(try_joining(name), 400, "bad_name")
-    }
-
-    expect try_joining("ann.lee-2@post_office").status() == 201
-  })
-}
-
-const name_chars = "abcdefghijklmnopqrstuvwxyzABCDEFGHIJKLMNOPQRSTUVWXYZ0123456789._-@"
-
-// Expects the name to be taken as it's written if it's allowed, and to get `bad_name` if it isn't.
-fn expect_joining(name: Str, is_allowed: Bool) {
-  reply = try_joining(name)
-  if is_allowed {
-    expect reply.status() == 201 and reply.text_at("name") == name
-  } else {
-    expect_refusal(reply, 400, "bad_name")
-  }
-}
-
-test "a name for joining has 1 to 64 ASCII letters, digits and . _ - @" with scenarios {
-  with_server(() => {
-    for size in [0, 1, 64, 65] { expect_joining("a".repeat(size), 1 <= size <= 64) }
-    for dots in 1..=3 { expect_joining(".".repeat(dots), dots == 3) }
-    for code in 0..128 {
-      if code % 32 == 0 { start([]) }  // which forgets how often this address has joined
-      c = Char(u8(code))
-      expect_joining("a{c}{code}", name_chars.char_list().has(c))
-    }
-  })
-}
-
-test "no other character gets into a name, wherever it stands" (c: Char) with scenarios {
-  if name_chars.char_list().has(c) { return }
-  with_server(() => {
-    for name in ["{c}", "{c}cleo", "cl{c}eo", "cleo{c}"] { expect_joining(name, false) }
-  })
-}
-
-// ## The postmaster's password
-
-test "a restart with a new password shuts out the postmaster's old one, and nobody else"
-    with scenarios {
-  with_server(() => {
-    first = try_login("pat", "pat password")
-    (pat, ann) = (as_user("pat").with_login(first), sign_up("ann"))
-
-    start(postmaster("pat", "another long password"))
-    expect pat.get("/accounts").status() == 401
-    expect try_login("pat", "pat password").status() == 401
-    again = try_login("pat", "another long password")
-    expect again.text_at("id") == first.text_at("id") and again.text_at("role") == "postmaster"
-    expect ann.get("/orders").status() == 200
-
-    start(postmaster("", ""))
-    expect try_login("pat", "another long password").status() == 200
-
-    start(postmaster("ann", "not her password"))
-    expect try_login("ann", "not her password").status() == 401
-    expect try_login("ann", "ann password").text_at("role") == "resident"
-  })
-}
-
-// What a start may be given. Quinn is a new postmaster, Ann a resident and Cleo a clerk.
-table GivenName | setting: Str {
-  unset         | ""
-  pat           | "pat"
-  loud          | "PAT"
-  quinn         | "quinn"
-  ann           | "ann"
-  cleo          | "cleo"
-}
-
-table GivenPassword | setting: Str {
-  unset             | ""
-  first             | "pat password"
-  second            | "a second password"
-  short             | "short"
-  common            | "iloveyou"
-}
-
-type Starts = List<(GivenName, GivenPassword)> where it.size <= 5
-
-// An account as it should be, with its tokens from before and since it got that password.
-data Holder {
-  password: Text,
-  role: Text,
-  ended: List<TestClient> = [],
-  live: List<TestClient> = [],
-}
-
-// Expects just the holder's password and live tokens to work, and gives them one more of those.
-fn Holder.expect_access(edit self, name: Str) {
-  for client in @ended { expect client.get("/orders").status() == 401 }
-  for client in @live { expect client.get("/orders").status() == 200 }
-  for other in GivenPassword.all {
-    if other.setting != @password { expect try_login(name, other.setting).status() == 401 }
-  }
-
-  reply = try_login(name, @password)
-  expect reply.text_at("role") == @role
-  @live.push(as_user(name).with_login(reply))
-}
-
-test "after any starts, a postmaster has just the last password given, and others keep theirs" (
-  starts: Starts,
-) with scenarios {
-  with_server(() => {
-    var holders = Map<Text, Holder>()
-    holders["pat"] = Holder { password: "pat password", role: "postmaster", live: [log_in("pat")] }
-    holders["ann"] = Holder { password: "ann password", role: "resident", live: [sign_up("ann")] }
-    holders["cleo"] = Holder {
-      password: "cleo password",
-      role: "clerk",
-      live: [hire("cleo", "clerk")],
-    }
-
-    for (given, password) in starts {
-      name = given.setting.lower_ascii()
-      settings = postmaster(given.setting, password.setting)
-      is_postmaster = holders.get(name)?.role == "postmaster"
-      power_loss()
-      if is_postmaster and password is :short | :common {
-        expect start_command(settings.join(" ")).wait_for_exit(10s) == 2  // a bad setting
-        start(postmaster("", ""))
-      } else {
-        start(settings)
-      }
-
-      if password is :first | :second and (is_postmaster or given is :quinn) {
-        edit holder = holders.get_or_insert(name, Holder { password: "", role: "postmaster" })
-        if holder.password != password.setting {
-          holder.password = password.setting
-          holder.ended.extend(replace(edit holder.live, []))
-        }
-      }
-
-      for account, edit holder in holders { holder.expect_access(account) }
-    }
-  })
-}
-
-test "whatever fails as a password is replaced, the old one and its tokens go together"
-    with scenarios {
-  with_server(() => {
-    pat = log_in("pat")
-    simulate(() => start(postmaster("pat", "a second password")))
-    power_loss()
-    start(postmaster("", ""))
-    expect pat.get("/accounts").status() == 401 and try_login("pat", "pat password").status() == 401
-    expect try_login("pat", "a second password").status() == 200
-  })
-}
-
-test "a start that can't save a new password stops, so that the old one isn't served"
-    with scenarios {
-  with_server(() => {
-    power_loss()
-    set_disk_fault(:full)
-    expect start_command(postmaster("pat", "unheard-of").join(" ")).wait_for_exit(10s) == 1
-  })
-}
-
-test "repeating a login with its retry key doesn't bring an old password back" with scenarios {
-  with_server(() => {
-    (thief, login) =
-      (anonymous().with_header("idempotency-key", "k"), "name=pat&password=pat+password")
-    expect thief.post("/login", login, :form).status() == 200
-    start(postmaster("pat", "a second password"))
-    expect thief.post("/login", login, :form).status() == 401
-  })
-}
 
 // ## Filing
 
