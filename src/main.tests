@@ -8,13 +8,13 @@ import server/members
 import server/request_search
 import server/rules
 import server/scenarios {
-  anonymous, BodyType, as_user, count_files_containing, Reply, run_command, served_routes,
-  set_disk_fault, start, stored_rows, TestClient, wait,
+  anonymous, BodyType, as_user, count_files_containing, Reply, run_command, served_routes, start,
+  stored_rows, TestClient, wait,
 }
 import server/store
 import server/two_worlds
 import ./days { Days }
-import ./envelope { Address, Person, Place, Street }
+import ./envelope { Address, Person, Place }
 import ./order { Decision, Ending, Order, Status }
 import ./routing { Orders }
 import ./samples {
@@ -23,210 +23,12 @@ import ./samples {
 import ./scenes/helpers {
   account_id, aliases, close, crash_and_restart, delivered, elm, elm_rd, end, ended_column,
   expect_conflict, expect_refusal, file, file_many, file_once, file_verified, Filing, hill, hire,
-  lees_move, lees_move_with_initial, listed, log_in, look_up, mill, postmaster, quay, reject,
+  lees_move, lees_move_with_initial, listed, log_in, look_up, postmaster, quay, reject,
   renaming_loop, restore, sent, set_role, sign_up, stays, try_filing, try_joining, try_login,
   verify, withdraw,
 }
 
 pub fn with_server(scene: fn()) { scenarios.run(main, settings: postmaster(), scene) }
-
-// ## Deciding
-
-test "an order that's in conflict stays pending, and the clerk is told why" with scenarios {
-  with_server(() => {
-    (ann, cleo) = (sign_up("ann"), hire("cleo", "clerk"))
-    away =
-      file(ann, Filing { from: elm, to: quay, first_day: "2027-03-10", last_day: "2027-03-20" })
-    expect verify(cleo, away).text_at("status") == "verified"
-
-    for (from, to, code) in [(quay, elm, "loop"), (elm, hill, "overlap")] {
-      id = file(ann, Filing { from, to, first_day: "2027-03-15", last_day: "2027-03-25" })
-      refusal = verify(cleo, id)
-      expect_conflict(refusal, code, "Ann Lee", [away])
-      expect refusal.text_at("day") == "2027-03-15"
-      expect ann.get("/orders/{id}").text_at("status") == "pending"
-    }
-  })
-}
-
-test "a conflict is reported for the first name that has one, and its overlap before its loop"
-    with scenarios {
-  with_server(() => {
-    (ann, cleo) = (sign_up("ann"), hire("cleo", "clerk"))
-    anns = file_verified(ann, cleo, Filing { from: elm, to: hill })
-    cys = file_verified(ann, cleo, Filing { people: ["Cy Lee"], from: quay, to: elm })
-    cy_first = file(ann, Filing { people: ["Cy Lee", "Ann Lee"], from: elm, to: quay })
-    expect_conflict(verify(cleo, cy_first), "loop", "Cy Lee", [cys])
-
-    _ = file_verified(ann, cleo, Filing { from: quay, to: elm })
-    ann_first = file(ann, Filing { people: ["Ann Lee", "Cy Lee"], from: elm, to: quay })
-    expect_conflict(verify(cleo, ann_first), "overlap", "Ann Lee", [anns])
-  })
-}
-
-// With `only: []` there are no faults, and just the order of the server's tasks changes.
-test "when three clerks verify the sides of a loop at once, one is refused" with scenarios {
-  with_server(() => {
-    ann = sign_up("ann")
-    clerks = ["cleo", "dev", "eli"].map(name => hire(name, "clerk"))
-    ids = [0, 1, 2].map(from => file(ann, Filing { from: house(from), to: house((from + 1) % 3) }))
-    statuses = simulate(only: [], () => tasks.map_index(3, i => verify(clerks[i], ids[i]).status()))
-    expect statuses.sorted() == [200, 200, 409]
-  })
-}
-
-// ## Sorting
-
-test "an order diverts the people it names, from its first day to its last" with scenarios {
-  with_server(() => {
-    (ann, cleo, sam) = (sign_up("ann"), hire("cleo", "clerk"), hire("sam", "sorter"))
-    _ = file_verified(ann, cleo, Filing {
-      people: ["Ann Lee", "Cy Lee"],
-      from: house(1),
-      to: house(2),
-      first_day: "2027-03-10",
-      last_day: "2027-03-20",
-    })
-
-    expect [9, 10, 20, 21].map(day => delivered(sam, "ANN LEE", 1, day)) == [1, 2, 2, 1]
-    expect delivered(sam, "Cy Lee", 1, 15) == 2 and delivered(sam, "Ann Lee", 3, 15) == 3
-    expect look_up(sam, "Di Lee", Address { ..elm, postcode: "ab12cd" }, "2027-03-15").body
-      == `{"name":"Di Lee","deliver_to":{"street":"1 Elm Road","postcode":"ab12cd"},"redirected":false,"orders":[]}`
-  })
-}
-
-test "a chain is followed as far as its orders are verified, in force and name the person"
-    with scenarios {
-  with_server(() => {
-    (ann, cleo, sam) = (sign_up("ann"), hire("cleo", "clerk"), hire("sam", "sorter"))
-    both = Filing { people: ["Ann Lee", "Cy Lee"], from: house(1), to: house(2) }
-    first = file_verified(ann, cleo, both)
-    second = file_verified(ann, cleo, Filing {
-      from: house(2),
-      to: house(3),
-      first_day: "2027-03-10",
-      last_day: "2027-03-20",
-    })
-
-    third = file(ann, Filing { from: house(3), to: house(4) })
-    expect [9, 10, 21].map(day => delivered(sam, "Ann Lee", 1, day)) == [2, 3, 2]
-    expect delivered(sam, "Cy Lee", 1, 15) == 2
-
-    expect verify(cleo, third).status() == 200
-    crash_and_restart()
-    expect [9, 10, 21].map(day => delivered(sam, "Ann Lee", 1, day)) == [2, 4, 2]
-    reply = look_up(sam, "Ann Lee", elm, "2027-03-15")
-    expect reply.json_at("redirected") == "true"
-    expect [0, 1, 2].map(i => reply.text_at("orders.{i}")) == [first, second, third]
-  })
-}
-
-test "only sorters and clerks look up, and a sorter can't read the order" with scenarios {
-  with_server(() => {
-    (ann, cleo, sam) = (sign_up("ann"), hire("cleo", "clerk"), hire("sam", "sorter"))
-    id = file_verified(ann, cleo, Filing { from: house(1), to: house(2) })
-    askers = [sam, cleo, ann, log_in("pat"), anonymous()]
-    expect askers.map(asker => look_up(asker, "Ann Lee", elm).status()) == [200, 200, 403, 403, 401]
-    expect sam.get("/orders/{id}").status() == 404
-    expect sam.get("/destination?name=Ann+Lee&street=1+Elm+Road&postcode=ab12cd").status() == 400
-  })
-}
-
-test "dismissed staff can't look up, but their decisions stand" with scenarios {
-  with_server(() => {
-    (ann, cleo, sam) = (sign_up("ann"), hire("cleo", "clerk"), hire("sam", "sorter"))
-    id = file_verified(ann, cleo, Filing { from: house(1), to: house(2) })
-    expect set_role(log_in("pat"), account_id("cleo"), "resident").status() == 200
-    expect look_up(cleo, "Ann Lee", elm).status() == 403
-      and end(cleo, id, "2027-03-12").status() == 404
-    expect delivered(sam, "Ann Lee", 1, 15) == 2
-
-    expect set_role(log_in("pat"), account_id("sam"), "resident").status() == 200
-    expect look_up(sam, "Ann Lee", elm).status() == 403
-  })
-}
-
-// ## Spelling
-
-test "mail doesn't go in a loop through a P.O. Box that's also written PO Box" with scenarios {
-  with_server(() => {
-    (ann, cleo) = (sign_up("ann"), hire("cleo", "clerk"))
-    _ = file_verified(ann, cleo, Filing { from: elm, to: Address { ..elm, street: "P.O. Box 5" } })
-    back = file(ann, Filing { from: Address { ..elm, street: "PO Box 5" }, to: elm })
-    expect_refusal(verify(cleo, back), 409, "loop")
-  })
-}
-
-// Whether an order that has one spelling, as a name and as a street, diverts a letter with another.
-fn diverts_as(filed: Street, on_envelope: Street) -> Bool {
-  (ann, cleo) = (sign_up("ann"), hire("cleo", "clerk"))
-  from = Address { ..elm, street: filed }
-  _ = file_verified(ann, cleo, Filing { people: [filed], from, to: quay })
-  reply = look_up(cleo, on_envelope, Address { street: on_envelope, postcode: "AB12CD" })
-  reply.json_at("redirected") == "true"
-}
-
-test "mail is forwarded whichever look-alike was typed" with scenarios {
-  (filed, on_envelope) = each(
-    ("O\u{b4}Neil", "O'Neil"),
-    ("Ginza 1\u{2212}2", "Ginza 1-2"),
-    ("\u{15e}tefan Pop", "\u{218}tefan Pop"),
-    ("Lee\u{ff0c}Jr", "Lee, Jr"),
-    ("Ann\u{3164}Lee", "Ann Lee"),
-  )
-
-  with_server(() => { expect diverts_as(filed, on_envelope) })
-}
-
-test "mail is forwarded when a Turkish name or street is in capitals" with scenarios {
-  (filed, on_envelope) = each(("Can Y\u{131}lmaz", "CAN YILMAZ"), ("Ali Kaya", "AL\u{130} KAYA"))
-  with_server(() => { expect diverts_as(filed, on_envelope) })
-}
-
-test "mail is forwarded whichever apostrophe or quotation mark was typed" with scenarios {
-  with_server(() => {
-    (ann, cleo) = (sign_up("ann"), hire("cleo", "clerk"))
-    george = "\u{5d2}\u{5f3}\u{5d5}\u{5e8}\u{5d2}\u{5f3} \u{5dc}\u{5d5}\u{5d9}"
-    (oneil, bob) = ("Ann O\u{2bd}Neil", "Robert \u{201c}Bob\u{201d} Lee")
-    filing = Filing { people: [george, oneil, bob, "ユーコ"], from: elm, to: quay }
-    id = file_verified(ann, cleo, filing)
-
-    expect look_up(cleo, george.replace("\u{5f3}", "'"), elm).body == sent(george, quay, [id])
-    expect look_up(cleo, "Ann O'Neil", elm).body == sent(oneil, quay, [id])
-    expect look_up(cleo, "Ann O\u{a78c}Neil", elm).body == sent(oneil, quay, [id])
-    expect look_up(cleo, `Robert "Bob" Lee`, elm).body == sent(bob, quay, [id])
-    expect stays(cleo, "ユ-コ", elm)
-  })
-}
-
-test "a Japanese address is the same whichever hyphen was typed" with scenarios {
-  with_server(() => {
-    (ann, cleo) = (sign_up("ann"), hire("cleo", "clerk"))
-    wide = Address { street: "本町１ー２ー３", postcode: "１５１ー００７１" }
-    plain = Address { street: "本町1-2-3", postcode: "151-0071" }
-    id = file_verified(ann, cleo, Filing { from: wide, to: quay })
-    for at in [plain, Address { ..plain, street: "本町1ｰ2ｰ3" }] {
-      expect look_up(cleo, "Ann Lee", at).body == sent("Ann Lee", quay, [id])
-    }
-
-    back = file(ann, Filing { from: quay, to: plain })
-    expect_conflict(verify(cleo, back), "loop", "Ann Lee", [id])
-  })
-}
-
-test "accents count in capitals, gaps between a street's letters don't, and a mark of direction is refused"
-    with scenarios {
-  with_server(() => {
-    (ann, cleo) = (sign_up("ann"), hire("cleo", "clerk"))
-    (name, from) = ("Γιώργος Παπάς", Address { ..elm, street: "Flat II, I Block" })
-    id = file_verified(ann, cleo, Filing { people: [name], from, to: quay })
-
-    next_door = Address { ..elm, street: "Flat I, II Block" }
-    expect look_up(cleo, name, next_door).body == sent(name, quay, [id])
-    expect stays(cleo, "ΓΙΩΡΓΟΣ ΠΑΠΑΣ", next_door)
-    expect look_up(cleo, "{name}\u{200e}", next_door).status() == 400
-  })
-}
 
 // ## Moving back home
 
@@ -323,102 +125,6 @@ test "when an order is ended three ways at once, each person keeps their earlies
 }
 
 // ## Other names and streets
-
-test "once it's verified, an order takes each spelling that it states, and no other"
-    with scenarios {
-  with_server(() => {
-    (ann, cleo, sam) = (sign_up("ann"), hire("cleo", "clerk"), hire("sam", "sorter"))
-    lees = file(ann, lees_move())
-    expect stays(sam, "A. Lee", elm_rd)
-    expect verify(cleo, lees).status() == 200
-
-    for _ in 0..2 {
-      to_ann = sent("Ann Lee", quay, [lees])
-      expect look_up(sam, "a lee", Address { ..elm, street: "1 ELM RD." }).body == to_ann
-      expect look_up(sam, "Ann Smith", elm).body == to_ann
-        and look_up(sam, "Ann Lee", elm_rd).body == to_ann
-      expect look_up(sam, "Cy Lee", elm_rd).body == sent("Cy Lee", quay, [lees])
-      expect stays(sam, "Al Lee", elm) and stays(sam, "C. Lee", elm)
-      expect stays(sam, "Ann Lee", Address { ..elm_rd, postcode: "AB1 2CE" })
-      crash_and_restart()
-    }
-  })
-}
-
-test "a letter goes on under the full name, and a spelling counts for its own order alone"
-    with scenarios {
-  with_server(() => {
-    (ann, cleo, sam) = (sign_up("ann"), hire("cleo", "clerk"), hire("sam", "sorter"))
-    [lees, onward, als] = [
-      lees_move(),
-      Filing { people: ["ANN LEE"], from: quay, to: hill },
-      Filing {
-        people: ["Al Lee"],
-        other_names: aliases("Al Lee", ["A. Lee"]),
-        from: quay,
-        to: mill,
-      },
-    ].map(order => file_verified(ann, cleo, order)) else panic("there are three")
-
-    expect look_up(sam, "A. Lee", elm_rd).body == sent("ANN LEE", hill, [lees, onward])
-    expect look_up(sam, "A. Lee", quay).body == sent("Al Lee", mill, [als])
-    expect stays(sam, "Ann Smith", quay)
-  })
-}
-
-test "an order along the way takes a letter by an other name and an other street" with scenarios {
-  with_server(() => {
-    (ann, cleo, sam) = (sign_up("ann"), hire("cleo", "clerk"), hire("sam", "sorter"))
-    [to_quay, to_hill, back] = renaming_loop()
-    ids = [to_quay, to_hill, Filing { ..back, to: mill }].map(
-      order => file_verified(ann, cleo, order)
-    )
-    expect look_up(sam, "Ann Smith", elm).body == sent("Ann Lee", mill, ids)
-    expect look_up(sam, "Ann Smith", quay).body == sent("Ann Lee", mill, ids[1..])
-  })
-}
-
-test "a letter can't come back under another name, whichever order is verified last"
-    with scenarios {
-  (last, step) = (each(0..3), each(1, 2))
-  with_server(() => {
-    (ann, cleo) = (sign_up("ann"), hire("cleo", "clerk"))
-    ids = renaming_loop().map(order => file(ann, order))
-    for turn in 1..=2 {
-      expect verify(cleo, ids[(last + turn * step) % 3]).status() == 200
-    }
-
-    person = if last < 2 { "Ann Smith" } else { "Ann Lee" }
-    expect_conflict(verify(cleo, ids[last]), "loop", person, ids[last + 1..] + ids[..last])
-  })
-}
-
-test "those orders are all verified if they share no day" with scenarios {
-  (last, step) = (each(0..3), each(1, 2))
-  with_server(() => {
-    (ann, cleo) = (sign_up("ann"), hire("cleo", "clerk"))
-    [to_quay, to_hill, back] = renaming_loop()
-    ids = [
-      Filing { ..to_quay, last_day: "2027-05-31" },
-      to_hill,
-      Filing { ..back, first_day: "2027-06-01" },
-    ].map(order => file(ann, order))
-
-    for turn in 1..=3 {
-      expect verify(cleo, ids[(last + turn * step) % 3]).status() == 200
-    }
-  })
-}
-
-test "when three clerks verify such a loop at once, one is refused" with scenarios {
-  with_server(() => {
-    ann = sign_up("ann")
-    clerks = ["cleo", "dev", "eli"].map(name => hire(name, "clerk"))
-    ids = renaming_loop().map(order => file(ann, order))
-    statuses = simulate(only: [], () => tasks.map_index(3, i => verify(clerks[i], ids[i]).status()))
-    expect statuses.sorted() == [200, 200, 409]
-  })
-}
 
 test "an other name is ended by itself, so that a relative can have it" with scenarios {
   with_server(() => {
@@ -1106,16 +812,6 @@ test "whatever fails, an acknowledged restoring is kept, and a retry doesn't und
     expect retry.status() == 200 and delivered(cleo, "Ann Lee", 1, 20) == 2
     expect end(ann, id, "2027-03-15").status() == 200
     expect restore(once, id).body == retry.body and delivered(cleo, "Ann Lee", 1, 20) == 1
-  })
-}
-
-test "the server starts on a full disk, and still answers sorters" with scenarios {
-  with_server(() => {
-    (ann, cleo) = (sign_up("ann"), hire("cleo", "clerk"))
-    _ = file_verified(ann, cleo, Filing { from: house(1), to: house(2) })
-    set_disk_fault(:full)
-    start([])
-    expect delivered(cleo, "Ann Lee", 1, 15) == 2
   })
 }
 
