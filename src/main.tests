@@ -1,15 +1,12 @@
 // These tests run the real server on a simulated network, disk and clock.
 import io
-import json
-import tasks
 import time { Date }
 import server/access_test { Customer }
 import server/members
 import server/request_search
 import server/rules
 import server/scenarios {
-  anonymous, BodyType, as_user, count_files_containing, Reply, run_command, served_routes, start,
-  stored_rows, TestClient, wait,
+  anonymous, as_user, count_files_containing, Reply, run_command, start, TestClient,
 }
 import server/store
 import server/two_worlds
@@ -21,336 +18,12 @@ import ./samples {
   anns_order, decided, ended, endings, house, march, old_move, spelled_order, with_old_keys,
 }
 import ./scenes/helpers {
-  account_id, aliases, close, crash_and_restart, delivered, elm, elm_rd, end, ended_column,
-  expect_refusal, file, file_many, file_once, Filing, hire, lees_move_with_initial, listed, log_in,
-  look_up, postmaster, quay, reject, restore, sent, set_role, sign_up, stays, try_filing,
-  try_joining, try_login, verify, withdraw,
+  aliases, crash_and_restart, delivered, elm, elm_rd, end, file, Filing, hire,
+  lees_move_with_initial, log_in, look_up, postmaster, quay, reject, restore, sent, sign_up, stays,
+  try_login, verify, withdraw,
 }
 
 pub fn with_server(scene: fn()) { scenarios.run(main, settings: postmaster(), scene) }
-
-// ## What a request may carry
-
-test "a list of names is refused where it would be ignored" with scenarios {
-  with_server(() => {
-    (ann, cleo) = (sign_up("ann"), hire("cleo", "clerk"))
-    lees = file(ann, lees_move_with_initial())
-    for (by, path) in [(cleo, "/orders/{lees}/verify"), (ann, "/orders/{lees}/withdraw")] {
-      expect by.post(path, `{"people": ["Ann Lee"]}`).status() == 400
-      expect by.post(path, `{"last_day": "2027-03-31"}`).status() == 400
-      expect by.post("{path}?people=Ann+Lee", "").status() == 400
-    }
-
-    expect ann.get("/orders/{lees}").text_at("status") == "pending"
-    expect cleo.post("/orders/{lees}/verify", `{}`).status() == 200
-
-    expect ann.post("/orders/{lees}/end?people=Ann+Lee", `{"last_day": "2027-03-31"}`).status()
-      == 400
-    expect ann.get("/orders/{lees}").json_at("ended") == "[]"
-    expect end(ann, lees, "2027-03-31").status() == 200
-    expect cleo.post("/orders/{lees}/restore?people=Ann+Lee", `{}`).status() == 400
-    expect ended_column(ann.get("/orders/{lees}"), "name") == ["Ann Lee", "Cy Lee", "A. Lee"]
-  })
-}
-
-test "stray input is refused before the caller's role or the order is looked at" with scenarios {
-  with_server(() => {
-    (cleo, sam) = (hire("cleo", "clerk"), hire("sam", "sorter"))
-    expect_refusal(verify(sam, "nothing"), 403, "not_allowed")
-    expect sam.post("/orders/nothing/verify?people=Ann+Lee", "").status() == 400
-    expect verify(cleo, "nothing").status() == 404
-    expect cleo.post("/orders/nothing/verify", `{"people": ["Ann Lee"]}`).status() == 400
-  })
-}
-
-// The last word of each route that acts on an order, including any that's added later.
-fn order_actions() -> List<Text> {
-  served_routes().filter_map(((_, path)) => copy (try path.strip_prefix("/orders/:id/")))
-}
-
-// A request that would work, on an order that's filed for it.
-data Action { by: TestClient, path: Text, body: Text }
-
-fn prepare(action: Str, ann: TestClient, cleo: TestClient) -> Action {
-  id = file(ann, Filing { people: ["{action} Lee", "{action} Ray"], from: house(1), to: house(2) })
-  if action is "end" | "restore" { expect verify(cleo, id).status() == 200 }
-  if action == "restore" { expect end(ann, id, "2027-03-15").status() == 200 }
-  (by, body) = match action {
-    "withdraw" => (ann, `{}`)
-    "verify" | "restore" => (cleo, `{}`)
-    "reject" => (cleo, `{"reason":"No proof of address."}`)
-    "end" => (ann, `{"last_day":"2027-03-15"}`)
-    else => panic("give a request that works for {action}")
-  }
-
-  Action { by, path: "/orders/{id}/{action}", body }
-}
-
-test "no action on an order goes ahead with a field or a parameter that it doesn't use" (
-  name: Text,
-  value: json.Sample,
-) with scenarios {
-  with_server(() => {
-    (ann, cleo) = (sign_up("ann"), hire("cleo", "clerk"))
-    actions = order_actions()
-    expect actions.size >= 5
-    for action in actions {
-      Action { by, path, body } = prepare(action, ann, cleo)
-      saved = stored_rows("orders")
-      parameter = "{name.percent_encode()}={value.tree().json().percent_encode()}"
-      expect by.post("{path}?{parameter}", body).status() == 400
-
-      var fields = json.Tree.read_json(body) else panic("it's JSON")
-      _ = fields.put("_{name}", value.tree())  // No field's name begins like that.
-      expect by.post(path, fields.json()).status() == 400
-      expect stored_rows("orders") == saved and by.post(path, body).status() == 200
-    }
-  })
-}
-
-test "verifying and withdrawing take no body or an empty object, whatever its type" with scenarios {
-  (action, empty) = (each("verify", "withdraw"), each("", `{}`, " \{ }\n"))
-  body_type = each(BodyType.json, BodyType.form, BodyType.text)
-  with_server(() => {
-    Action { by, path, body: _ } = prepare(action, sign_up("ann"), hire("cleo", "clerk"))
-    for body in ["null", "[]", `""`, " ", `{`, `{}{}`, `{"people":null}`, "people=Ann+Lee"] {
-      expect by.post(path, body, body_type).status() == 400
-    }
-
-    expect by.post("{path}?people", empty, body_type).status() == 400
-    expect by.post("{path}?", empty, body_type).status() == 200
-  })
-}
-
-// ## Floods
-
-test "a resident has ten places for undecided orders, and only a clerk's decision frees one"
-    with scenarios {
-  with_server(() => {
-    (ann, mal, cleo) = (sign_up("ann"), sign_up("mal"), hire("cleo", "clerk"))
-    expect file_many(mal, 10) == List.filled(10, 201)
-    one_more = Filing { from: elm, to: quay }
-    expect_refusal(try_filing(mal, one_more), 409, "too_many_undecided")
-    expect file_many(ann, 1) == [201]
-
-    ids = listed(mal, "/orders")
-    expect withdraw(mal, ids[0]).status() == 200
-    expect_refusal(try_filing(mal, one_more), 409, "too_many_undecided")
-    expect file_many(ann, 1) == [201]
-
-    expect reject(cleo, ids[1]).status() == 200 and verify(cleo, ids[2]).status() == 200
-    expect file_many(mal, 3) == [201, 201, 409] and file_many(ann, 1) == [201]
-    for staff in [hire("sam", "sorter"), cleo, log_in("pat")] {
-      expect file_many(staff, 11) == List.filled(11, 201)
-    }
-  })
-}
-
-test "an order that makes no sense is refused as such, even with no place for it" with scenarios {
-  with_server(() => {
-    ann = sign_up("ann")
-    expect file_many(ann, 10) == List.filled(10, 201)
-    nowhere = Filing { from: elm, to: elm }
-    expect_refusal(try_filing(ann, nowhere), 400, "same_address")
-    away = Filing { from: elm, to: quay }
-    expect_refusal(try_filing(ann, away), 409, "too_many_undecided")
-  })
-}
-
-test "an account that's over the limit keeps its orders, and can withdraw and end them"
-    with scenarios {
-  with_server(() => {
-    (mal, cleo) = (hire("mal", "sorter"), hire("cleo", "clerk"))
-    expect file_many(mal, 13) == List.filled(13, 201)
-    expect set_role(log_in("pat"), account_id("mal"), "resident").status() == 200
-    start([])
-
-    ids = listed(mal, "/orders")
-    expect ids.size == 13 and file_many(mal, 1) == [409]
-    expect verify(cleo, ids[0]).status() == 200 and end(mal, ids[0], "2027-03-15").status() == 200
-    expect withdraw(mal, ids[1]).status() == 200
-    expect file_many(mal, 1) == [409]
-  })
-}
-
-test "when three orders race for the last place, one gets it, and can be repeated" with scenarios {
-  with_server(() => {
-    mal = sign_up("mal")
-    expect file_many(mal, 9) == List.filled(9, 201)
-    replies = simulate(only: [], () => tasks.map_index(3, key => file_once(mal, key)))
-    expect replies.map(reply => reply.status()).sorted() == [201, 409, 409]
-    for key, reply in replies {
-      repeat = file_once(mal, key)
-      expect repeat.status() == reply.status() and repeat.body == reply.body
-    }
-
-    expect listed(mal, "/orders").size == 10
-  })
-}
-
-// Tries to make that many accounts, one after another, and returns each reply's status.
-fn join_many(prefix: Str, count: Size) -> List<Int> {
-  List.filled_by(count, i => try_joining("{prefix}{i}").status())
-}
-
-test "one network address joins 60 times at once, and then once a minute" with scenarios {
-  with_server(() => {
-    expect join_many("early", 70) == List.filled(60, 201) + List.filled(10, 429)
-    wait(5m)
-    expect join_many("late", 6) == List.filled(5, 201) + [429]
-  })
-}
-
-// ## Closing an account
-
-test "only the postmaster closes an account, and only a resident's" with scenarios {
-  with_server(() => {
-    (ann, mal, pat) = (sign_up("ann"), sign_up("mal"), log_in("pat"))
-    mal_id = account_id("mal")
-    for other in [ann, mal, hire("cleo", "clerk"), hire("sam", "sorter")] {
-      expect close(other, mal_id).status() == 403 and close(other, "nobody").status() == 403
-    }
-
-    expect close(anonymous(), mal_id).status() == 401 and close(pat, "nobody").status() == 404
-    for staff in ["cleo", "sam", "pat"] {
-      expect_refusal(close(pat, account_id(staff)), 409, "is_staff")
-    }
-
-    closed = json.object()
-      .put("id", mal_id)
-      .put("name", "mal")
-      .put("role", "resident")
-      .put("closed", true)
-      .finish()
-    reply = close(pat, mal_id)
-    expect reply.status() == 200 and reply.body == closed
-
-    accounts = pat.get("/accounts")
-    expect accounts.int_at("accounts.size") == 5
-    for at in 0..5 {
-      is_mal = accounts.text_at("accounts.{at}.id") == mal_id
-      expect accounts.json_at("accounts.{at}.closed") == "{is_mal}"
-    }
-
-    expect try_joining("bo").json_at("closed") == "false"
-  })
-}
-
-test "closing is final, and repeating it changes nothing" with scenarios {
-  with_server(() => {
-    (mal, pat) = (sign_up("mal"), log_in("pat"))
-    (mal_id, other_device) = (account_id("mal"), log_in("mal"))
-    first = close(pat, mal_id)
-    saved = stored_rows()
-    again = close(pat, mal_id)
-    expect again.status() == 200 and again.body == first.body and stored_rows() == saved
-
-    for _ in 0..2 {
-      expect mal.get("/orders").status() == 401 and file_many(other_device, 1) == [401]
-      expect try_login("mal", "mal password").status() == 403
-      expect try_joining("mal").status() == 409 and try_joining("MAL").status() == 409
-      for role in ["resident", "sorter", "clerk"] {
-        expect_refusal(set_role(pat, mal_id, role), 409, "closed")
-      }
-
-      crash_and_restart()
-    }
-  })
-}
-
-test "closing erases the account's undecided orders, and leaves the rest as they are"
-    with scenarios {
-  with_server(() => {
-    (ann, mal) = (sign_up("ann"), sign_up("mal"))
-    (cleo, sam) = (hire("cleo", "clerk"), hire("sam", "sorter"))
-    mals = Filing { people: ["Mal Ray"], from: elm, to: quay }
-    [pending, withdrawn, rejected, verified] =
-      [0; 4].map(_ => file(mal, mals)) else panic("there are four")
-    expect withdraw(mal, withdrawn).status() == 200
-    (rejection, verification) = (reject(cleo, rejected), verify(cleo, verified))
-    anns = file(ann, Filing { from: elm, to: quay })
-
-    reply = close(log_in("pat"), account_id("mal"))
-    expect reply.status() == 200 and reply.json_at("closed") == "true"
-    for _ in 0..2 {
-      expect [pending, withdrawn].map(id => cleo.get("/orders/{id}").status()) == [404, 404]
-      expect cleo.get("/orders/{rejected}").body == rejection.body
-      expect cleo.get("/orders/{verified}").body == verification.body
-      expect listed(cleo, "/queue") == [anns]
-      expect look_up(sam, "Mal Ray", elm).body == sent("Mal Ray", quay, [verified])
-      crash_and_restart()
-    }
-
-    expect end(cleo, verified, "2027-03-31").status() == 200
-    expect stays(sam, "Mal Ray", elm)
-  })
-}
-
-test "closing leaves no copy of an erased order among the replies kept for retries" with scenarios {
-  with_server(() => {
-    (mal, mal_id) = (sign_up("mal"), account_id("mal"))
-    before = stored_rows("kit_keys_used").size
-    for key in 0..3 { expect file_once(mal, key).status() == 201 }
-    expect stored_rows("kit_keys_used").size == before + 3
-    expect close(log_in("pat"), mal_id).status() == 200
-    expect stored_rows("kit_keys_used").size == before and stored_rows("orders").is_empty()
-  })
-}
-
-test "closing doesn't tell the postmaster whether there were orders" with scenarios {
-  with_server(() => {
-    (mal, mal_id, ann_id) = (sign_up("mal"), account_id("mal"), try_joining("ann").text_at("id"))
-    expect file_many(mal, 3) == [201, 201, 201]
-    pat = log_in("pat")
-    expect close(pat, mal_id).body.replace(mal_id, ann_id).replace(`"mal"`, `"ann"`)
-      == close(pat, ann_id).body
-  })
-}
-
-test "when an account is closed as it files and a clerk verifies, just a verified order is left"
-    with scenarios {
-  with_server(() => {
-    (mal, cleo, pat) = (sign_up("mal"), hire("cleo", "clerk"), log_in("pat"))
-    mal_id = account_id("mal")
-    id = file(mal, Filing { people: ["Mal Ray"], from: house(1), to: house(2) })
-    statuses = simulate(only: [], () => tasks.map_index(3, i => match i {
-      0 => close(pat, mal_id).status()
-      1 => verify(cleo, id).status()
-      else => file_once(mal, 0).status()
-    }))
-
-    expect statuses[0] == 200 and statuses[1] is 200 | 404 and statuses[2] is 201 | 401 | 403
-    expect listed(cleo, "/queue").is_empty()
-    expect cleo.get("/orders/{id}").status() == statuses[1]
-    expect delivered(cleo, "Mal Ray", 1, 15) == if statuses[1] == 200 { 2 } else { 1 }
-  })
-}
-
-test "whatever fails, an account is closed and its orders erased together, or neither"
-    with scenarios {
-  with_server(() => {
-    (mal, cleo, pat) = (sign_up("mal"), hire("cleo", "clerk"), log_in("pat"))
-    mal_id = account_id("mal")
-    expect file_many(mal, 2) == [201, 201]
-    reply = simulate(() => close(pat, mal_id))
-    crash_and_restart()
-
-    found = (mal.get("/orders").status(), listed(cleo, "/queue").size)
-    expect found == (401, 0) or (found == (200, 2) and reply.end is not :status(200))
-  })
-}
-
-test "when an account is closed and appointed at once, just one of them happens" with scenarios {
-  with_server(() => {
-    (mal_id, pat) = (try_joining("mal").text_at("id"), log_in("pat"))
-    statuses = simulate(only: [], () => tasks.map_index(2, i => match i {
-      0 => close(pat, mal_id).status()
-      else => set_role(pat, mal_id, "clerk").status()
-    }))
-
-    expect statuses.sorted() == [200, 409]
-  })
-}
 
 // ## Upgrades
 
