@@ -1,8 +1,8 @@
 // The rules that `State.rules` applies, by what a change does to an order.
 //
 // `keeps_rule` checks a rule as each change is saved. The `proved require` after it has every route
-// prove the rule as well. It's written out for each one, so that a failed proof points at its rule,
-// and these functions are `inline` so that the proof can see what the route has done.
+// prove the rule as well. That pair is repeated for each rule, so that a failed proof points at
+// the one that may be broken.
 //
 // The functions that judge an order are kept apart from the code that makes the change, however
 // alike they look, so that one slip can't change both.
@@ -10,7 +10,7 @@ part of state
 
 // ## A new order
 
-inline fn rules_for_new_orders(before: Orders, after: Orders, edit tx: Tx) {
+fn rules_for_new_orders(before: Orders, after: Orders, edit tx: Tx) {
   filed_honestly = tx.keeps_rule(
     "a new order is pending, and belongs to whoever filed it",
     all_new(before, after, order => is_fresh(order) and order.filed_by == tx.user_id),
@@ -41,7 +41,7 @@ inline fn rules_for_new_orders(before: Orders, after: Orders, edit tx: Tx) {
   proved require had_a_place
 }
 
-inline fn all_new(before: Orders, after: Orders, holds: fn(Order) -> Bool) -> Bool {
+fn all_new(before: Orders, after: Orders, holds: fn(Order) -> Bool) -> Bool {
   after.all_changes(before, (_, was, now) => match (was, now) {
     (none, some(order)) => holds(order)
     else => true
@@ -78,7 +78,7 @@ fn has_true_keys(order: Order) -> Bool {
 
 // ## A changed order
 
-inline fn rules_for_changed_orders(before: Orders, after: Orders, edit tx: Tx) {
+fn rules_for_changed_orders(before: Orders, after: Orders, edit tx: Tx) {
   terms_stand = tx.keeps_rule(
     "an order's terms never change",
     all_changed(before, after, (earlier, order) => order.has_terms_of(earlier)),
@@ -100,7 +100,7 @@ inline fn rules_for_changed_orders(before: Orders, after: Orders, edit tx: Tx) {
   proved require ended_properly
 }
 
-inline fn all_changed(before: Orders, after: Orders, holds: fn(Order, Order) -> Bool) -> Bool {
+fn all_changed(before: Orders, after: Orders, holds: fn(Order, Order) -> Bool) -> Bool {
   after.all_changes(before, (_, was, now) => match (was, now) {
     (some(earlier), some(order)) => holds(earlier, order)
     else => true
@@ -138,7 +138,7 @@ fn is_proper_restoring(tx: Tx, earlier: Order, order: Order) -> Bool {
 
 // ## A removed order
 
-inline fn rules_for_removed_orders(before: Orders, after: Orders, edit tx: Tx) {
+fn rules_for_removed_orders(before: Orders, after: Orders, edit tx: Tx) {
   removed_properly = tx.keeps_rule(
     "only the postmaster removes an order, and only a closed account's undecided one",
     after.all_changes(before, (_, was, now) => match (was, now) {
@@ -157,7 +157,7 @@ fn is_proper_removal(tx: Tx, order: Order) -> Bool {
 
 // ## An upgraded order
 
-inline fn rules_for_upgraded_orders(before: Orders, after: Orders, edit tx: Tx) {
+fn rules_for_upgraded_orders(before: Orders, after: Orders, edit tx: Tx) {
   has_no_caller = tx.keeps_rule("no account changes the keys' version", tx.user_id == "")
   proved require has_no_caller
 
@@ -178,7 +178,7 @@ fn is_proper_upgrade(earlier: Order, order: Order) -> Bool {
 // ## An account's orders
 
 // A request may break this rule, so it isn't proved. It has a message, and gets 409.
-inline fn rule_for_each_account(before: Orders, after: Orders, edit tx: Tx) {
+fn rule_for_each_account(before: Orders, after: Orders, edit tx: Tx) {
   within_quota = after.all_new_values(
     before,
     order => order.filed_by,

@@ -36,6 +36,7 @@ pub State is saved_state.Stored {
   keeps_members = true
 
   // This runs after every change, whichever route made it. If a rule is broken, nothing is saved.
+  // Each group of rules is in order_rules.stet.
   fn rules(before: State, after: State, edit tx: Tx) {
     State { orders, key_version, postmaster_hashes: _ } = after
 
