@@ -79,18 +79,18 @@ fn meet(fate: Fate, filer: TestClient, clerk: TestClient, id: Str) -> Reply {
 test "no other resident can tell that Ann is moving, whatever becomes of her order" with scenarios {
   set_time_limit(5m)
   fate = each(Fate.all)
-  guesses = [(7, 6), (6, 8), (6, 7)].map(((from, to)) => Filing {
+  [anns_move, back, elsewhere] = [(6, 7), (7, 6), (6, 8)].map(((from, to)) => Filing {
     ..lees_move_with_initial(),
     from: house(from),
     other_streets: ["{from} Elm Rd"],
     to: house(to),
-  })
+  }) else panic("there are three")
 
   two_worlds.run(with_server, worlds => {
     (ann, bo) = (set_up_customer("ann").people[0], set_up_customer("bo").people[0])
     cleo = hire("cleo", "clerk")
     secret = worlds.secretly(owner: ann, outsiders: [bo, log_in("pat"), anonymous()], () => {
-      meet(fate, ann, cleo, file(ann, guesses[2]))
+      meet(fate, ann, cleo, file(ann, anns_move))
     })
 
     // Bo has come by the order's id, and tries names that it does and doesn't have.
@@ -105,6 +105,6 @@ test "no other resident can tell that Ann is moving, whatever becomes of her ord
     ]
 
     // Bo guesses where she has gone, with orders that would be in conflict with hers or the same.
-    for guess in guesses { _ = withdraw(bo, file(bo, guess)) }
+    for guess in [back, elsewhere, anns_move] { _ = withdraw(bo, file(bo, guess)) }
   })
 }
