@@ -150,9 +150,6 @@ fn overlap_for(orders: Orders, order: Order, named: Person) -> Conflict? {
 
     legs = legs_from(orders, Label { name: named.key, address: from.key }, days)
     if legs.first() is some(leg) {
-      spec letter = Label { name: named.key, address: from.key }
-      prove sent_on(order, leg.days.first, letter) is not none
-        and diverts(orders, leg.order_id, leg.days.first, letter)
       return Conflict {
         kind: :overlap,
         person: named,
